@@ -1,0 +1,67 @@
+// The data that partners send, once the caller has parsed it.
+
+// A record, or any part of one.
+pub type Value =
+  | null
+  | bool(Bool)
+  | int(Int)
+  | float(F64)
+  | text(Text)
+  | list(List<Value>)
+  | record(Map<Text, Value>)
+
+// What sort of value something is. Integers and floats are both numbers.
+pub table Kind | noun: Str {
+  null         | "null"
+  bool         | "true or false"
+  number       | "a number"
+  text         | "text"
+  list         | "a list"
+  record       | "a record"
+}
+
+pub fn Value.kind(self) -> Kind {
+  match self {
+    :null => :null
+    :bool(_) => :bool
+    :int(_) | :float(_) => :number
+    :text(_) => :text
+    :list(_) => :list
+    :record(_) => :record
+  }
+}
+
+pub type Order = less | same | greater
+
+// Orders two numbers by their exact values, or two texts by their bytes. Any other pair has no
+// order, and nor does a NaN.
+pub fn compare(left: Value, right: Value) -> Order? {
+  match (left, right) {
+    (:int(a), :int(b)) => order_of(a < b, a > b)
+    (:text(a), :text(b)) => order_of(a < b, a > b)
+    (:float(a), :float(b)) => if a.is_nan() or b.is_nan() { none } else { order_of(a < b, a > b) }
+    (:int(a), :float(b)) => compare_mixed(a, b)
+    (:float(a), :int(b)) => (try compare_mixed(b, a)).reversed()
+    else => none
+  }
+}
+
+// Converting the integer to a float would round it above 2^53, so the float is split instead.
+fn compare_mixed(integer: Int, float: F64) -> Order? {
+  if float.is_nan() { return none }
+  whole = float.to_int() else return order_of(float > 0.0, float < 0.0)
+  if integer != whole { return order_of(integer < whole, integer > whole) }
+
+  order_of(F64(whole) < float, F64(whole) > float)
+}
+
+fn order_of(is_less: Bool, is_greater: Bool) -> Order {
+  if is_less { :less } else if is_greater { :greater } else { :same }
+}
+
+fn Order.reversed(self) -> Order { order_of(self == :greater, self == :less) }
+
+// Like `==`, except that 1 is the same as 1.0, since many senders can't tell those apart.
+pub fn is_same(left: Value, right: Value) -> Bool {
+  if compare(left, right) is some(order) { order == :same } else { left == right }
+}

@@ -1,0 +1,24 @@
+// What can be wrong with a schema.
+
+// Why a schema was refused.
+pub type Flaw =
+  // No value could be in the range, or in the list of allowed values.
+  | allows_nothing
+  // An end of a range is infinite or NaN. To have no limit, leave that end open.
+  | limit_not_finite
+
+pub Flaw is Shown {
+  fn text(self) -> Text {
+    match self {
+      :allows_nothing => "allows no value at all"
+      :limit_not_finite => "has a limit that isn't a finite number"
+    }
+  }
+}
+
+// A flaw, and where in the schema it is.
+pub data SchemaError { place: Text, flaw: Flaw }
+
+pub SchemaError is Shown {
+  fn text(self) -> Text { "{@place} {@flaw}" }
+}

@@ -1,0 +1,45 @@
+// What can be wrong with a record.
+
+import json
+import ./value { Kind, Value }
+
+// What's wrong with a value. Its text never quotes that value, so it doesn't leak into logs.
+pub type Problem =
+  | wrong_kind(expected: List<Kind>, found: Kind)
+  | not_an_integer
+  | not_finite
+  | too_small(min: Value)
+  | too_large(max: Value)
+  | too_short(min: Size)
+  | too_long(max: Size)
+  | not_listed(allowed: List<Value>)
+
+pub Problem is Shown {
+  fn text(self) -> Text {
+    match self {
+      :wrong_kind(expected, found) =>
+        "must be {expected.map(kind => kind.noun).join(" or ")}, not {found.noun}"
+      :not_an_integer => "must be an integer"
+      :not_finite => "must be a finite number"
+      :too_small(min) => "must be at least {literal(min)}"
+      :too_large(max) => "must be at most {literal(max)}"
+      :too_short(min) => "must have a length of at least {min}"
+      :too_long(max) => "must have a length of at most {max}"
+      :not_listed(allowed) => "must be {allowed.map(literal).join(" or ")}"
+    }
+  }
+}
+
+// Writes a value from the schema much as JSON would.
+fn literal(value: Value) -> Text {
+  match value {
+    :null => "null"
+    :bool(truth) => "{truth}"
+    :int(number) => "{number}"
+    :float(number) => "{number}"
+    :text(text) => json.quote(text)
+    :list(items) => "[{items.map(literal).join(", ")}]"
+    :record(members) =>
+      "\{{members.map((name, member) => "{json.quote(name)}: {literal(member)}").join(", ")}}"
+  }
+}

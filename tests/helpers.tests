@@ -1,0 +1,48 @@
+// Short ways to write schemas and records in tests.
+
+import json
+import ../flaw { SchemaError }
+import ../recordcheck { Schema }
+import ../shape { Range, Shape }
+import ../value { Value }
+
+pub fn integer(min: Int? = none, max: Int? = none) -> Shape { :integer(Range { min, max }) }
+pub fn number(min: F64? = none, max: F64? = none) -> Shape { :number(Range { min, max }) }
+pub fn text(min: Size? = none, max: Size? = none) -> Shape { :text(Range { min, max }) }
+pub fn one_of(words: [Str]) -> Shape { :one_of(words.map(word => Value.text(word))) }
+
+pub fn parse(source: Str) -> Value {
+  document = json.parse(source) catch e { panic("a test's JSON is wrong: {e}") }
+  value_of(document.root())
+}
+
+fn value_of(node: json.Node) -> Value {
+  match node.value() {
+    :null => :null
+    :bool(truth) => :bool(truth)
+    :number(digits) => if digits.to_int() is some(whole) {
+      :int(whole)
+    } else {
+      :float(digits.to_float() else panic("not a number"))
+    }
+    :text(words) => :text(words)
+    :list(items) => :list(items.map(value_of))
+    :object(members) =>
+      :record(Map.of_pairs(members.map(member => (Text(member.name), value_of(member.value)))))
+    :missing | :raw => panic("the whole document was parsed")
+  }
+}
+
+// Returns the text of each error in a record that's given as JSON.
+pub fn errors(shape: Shape, source: Str) -> List<Text> {
+  match Schema.compile(shape).check(parse(source)) {
+    :cleaned(_) => []
+    :rejected(problem) => ["{problem}"]
+  }
+}
+
+// Returns why a schema is refused, or none if it isn't.
+pub fn refusal(shape: Shape) -> Text? {
+  _ = Schema.compile(shape) catch SchemaError(e) { return "{e}" }
+  none
+}

@@ -6,17 +6,20 @@ pub type Flaw =
   | allows_nothing
   // An end of a range is infinite or NaN. To have no limit, leave that end open.
   | limit_not_finite
+  // A record has two fields with this name.
+  | repeated_field
 
 pub Flaw is Shown {
   fn text(self) -> Text {
     match self {
       :allows_nothing => "allows no value at all"
       :limit_not_finite => "has a limit that isn't a finite number"
+      :repeated_field => "is declared twice"
     }
   }
 }
 
-// A flaw, and where in the schema it is.
+// A flaw, and where in the schema it is, as in `root.items[].quantity`.
 pub data SchemaError { place: Text, flaw: Flaw }
 
 pub SchemaError is Shown {

@@ -1,18 +1,47 @@
-// Tests a value against the limits of one form.
+// Tests a value against the limits of one form, without descending into the value's parts.
 
-import ./form { Form }
-import ./problem { Problem }
+import ./form { Form, Layout }
+import ./problem { Problem, RecordError }
 import ./shape { Range }
 import ./value { Value, compare, is_same }
 
-// Returns the limit that the value breaks, given that the form takes its kind.
-pub fn broken_limit(form: Form, value: Value) -> Problem? {
+// Returns the errors in a value whose kind the form takes. Their paths start from that value.
+pub fn own_errors(form: Form, value: Value) -> List<RecordError> {
+  if form is :record(layout) and value is :record(members) { return field_errors(layout, members) }
+  problem = broken_limit(form, value) else return []
+
+  [RecordError { path: [], problem }]
+}
+
+fn field_errors(layout: Layout, members: Map<Text, Value>) -> List<RecordError> {
+  var errors = List<RecordError>()
+  for name, slot in layout.slots {
+    if slot.presence is :required and not members.has(name) {
+      errors.push(field_error(name, :missing))
+    }
+  }
+
+  if layout.unknown_fields == :reject {
+    for name, _ in members {
+      if not layout.slots.has(name) { errors.push(field_error(name, :unknown_field)) }
+    }
+  }
+
+  errors
+}
+
+fn field_error(name: Str, take problem: Problem) -> RecordError {
+  RecordError { path: [:field(name)], problem }
+}
+
+fn broken_limit(form: Form, value: Value) -> Problem? {
   match (form, value) {
     (:integer(range), :int(number)) => integer_problem(range, number)
     (:integer(_), _) => :not_an_integer
     (:number(range), _) => number_problem(range, value)
     (:text(range), :text(text)) => length_problem(range, text.char_count())
     (:one_of(allowed), _) if not allowed.any(each => is_same(each, value)) => :not_listed(allowed)
+    (:list(_, range), :list(items)) => length_problem(range, items.size)
     else => none
   }
 }

@@ -1,10 +1,22 @@
 // What can be wrong with a record.
 
 import json
+import ./path { Step, path_text }
 import ./value { Kind, Value }
+
+// A problem, and its location in the record as that was sent. The whole record's path is empty.
+pub data RecordError { path: List<Step>, problem: Problem }
+
+pub RecordError is Shown {
+  fn text(self) -> Text {
+    if @path.is_empty() { "{@problem}" } else { "{path_text(@path)}: {@problem}" }
+  }
+}
 
 // What's wrong with a value. Its text never quotes that value, so it doesn't leak into logs.
 pub type Problem =
+  | missing
+  | unknown_field
   | wrong_kind(expected: List<Kind>, found: Kind)
   | not_an_integer
   | not_finite
@@ -17,6 +29,8 @@ pub type Problem =
 pub Problem is Shown {
   fn text(self) -> Text {
     match self {
+      :missing => "is required"
+      :unknown_field => "isn't a known field"
       :wrong_kind(expected, found) =>
         "must be {expected.map(kind => kind.noun).join(" or ")}, not {found.noun}"
       :not_an_integer => "must be an integer"

@@ -1,28 +1,28 @@
 // Checks nested records against a compiled schema.
 
+import ./explain { explain }
 import ./flaw { SchemaError }
-import ./form { Form }
-import ./limits { broken_limit }
-import ./problem { Problem }
+import ./form { FormId, Forms }
+import ./path { Step }
+import ./problem { RecordError }
 import ./shape { Shape }
 import ./translate { translate }
-import ./value { Kind, Value }
+import ./value { Value }
 
 // A compiled schema. It never changes, so threads can share one.
-pub type Schema { root: Form }
+pub type Schema { forms: Forms, root: FormId }
 
-pub type Outcome = cleaned(Value) | rejected(Problem)
+pub type Outcome = cleaned(Value) | rejected(List<RecordError>)
 
 // Compiles a schema for records of the shape `root`.
 export fn Schema.compile(root: Shape) -> Schema fails SchemaError {
-  Schema { root: translate(root, "root") }
+  (forms, root_form) = translate(root)
+  Schema { forms, root: root_form }
 }
 
-// Returns the record cleaned up, or else what's wrong with it.
+// Returns the record cleaned up, or else all of its errors.
 export fn Schema.check(self, record: Value) -> Outcome {
-  if not @root.takes(record.kind()) {
-    return :rejected(:wrong_kind(Kind.all.filter(kind => @root.takes(kind)), record.kind()))
-  }
-
-  if broken_limit(@root, record) is some(problem) { :rejected(problem) } else { :cleaned(record) }
+  var path = List<Step>(), errors = List<RecordError>()
+  explain(@forms, @root, record, edit path, edit errors)
+  if errors.is_empty() { :cleaned(record) } else { :rejected(errors) }
 }

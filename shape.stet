@@ -16,6 +16,18 @@ pub type Shape =
   | text(Range<Size>)
   // One of these values.
   | one_of(List<Value>)
+  | list(item: Shape, length: Range<Size>)
+  | record(RecordShape)
 
 // Both ends are included, and either can be left open.
 pub data Range<T> { min: T? = none, max: T? = none }
+
+pub data RecordShape { fields: List<Field>, unknown_fields: UnknownFields = :reject }
+
+pub data Field { name: Text, shape: Shape, presence: Presence = :required }
+
+// What happens if a field is left out. A field that's null hasn't been left out.
+pub type Presence = required | optional
+
+// What happens to a field that the schema doesn't name.
+pub type UnknownFields = reject | keep

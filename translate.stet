@@ -1,13 +1,22 @@
 // Turns shapes into forms, and refuses those that make no sense.
 
 import ./flaw { Flaw, SchemaError }
-import ./form { Form }
-import ./shape { Range, Shape }
+import ./form { Form, FormId, Forms, Layout, Slot }
+import ./shape { Range, RecordShape, Shape }
 
-pub fn translate(shape: Shape, place: Str) -> Form {
+// Returns all of the forms, and the root's.
+pub fn translate(root: Shape) -> (Forms, FormId) {
+  var translator = Translator {}
+  id = translator.add(root, "root")
+  (translator.forms, id)
+}
+
+type Translator { forms: Forms = Forms {} }
+
+fn Translator.add(edit self, shape: Shape, place: Str) -> FormId {
   if own_flaw(shape) is some(flaw) { fail SchemaError { place, flaw } }
 
-  match shape {
+  form: Form = match shape {
     :anything => :anything
     :null => :null
     :bool => :bool
@@ -15,7 +24,26 @@ pub fn translate(shape: Shape, place: Str) -> Form {
     :number(range) => :number(range)
     :text(length) => :text(length)
     :one_of(allowed) => :one_of(allowed)
+    :list(item, length) => :list(@add(item, "{place}[]"), length)
+    :record(record) => :record(@layout(record, place))
   }
+
+  @forms.all.push(form)
+  @forms.all.size - 1
+}
+
+fn Translator.layout(edit self, record: RecordShape, place: Str) -> Layout {
+  var slots = Map<Text, Slot>()
+  for field in record.fields {
+    field_place = "{place}.{field.name}"
+    if slots.has(field.name) {
+      fail SchemaError { place: field_place, flaw: :repeated_field }
+    }
+
+    slots[field.name] = Slot { form: @add(field.shape, field_place), presence: field.presence }
+  }
+
+  Layout { slots, unknown_fields: record.unknown_fields }
 }
 
 fn own_flaw(shape: Shape) -> Flaw? {
@@ -25,7 +53,8 @@ fn own_flaw(shape: Shape) -> Flaw? {
       if [range.min, range.max].any(end => end is some(limit) and not limit.is_finite()) =>
         :limit_not_finite
     :number(Range { min: some(min), max: some(max) }) if min > max => :allows_nothing
-    :text(Range { min: some(min), max: some(max) }) if min > max => :allows_nothing
+    :text(length) | :list(_, length)
+      if length is Range { min: some(min), max: some(max) } and min > max => :allows_nothing
     :one_of([]) => :allows_nothing
     else => none
   }

@@ -3,13 +3,24 @@
 import json
 import ../flaw { SchemaError }
 import ../recordcheck { Schema }
-import ../shape { Range, Shape }
+import ../shape { Field, Range, RecordShape, Shape, UnknownFields }
 import ../value { Value }
 
 pub fn integer(min: Int? = none, max: Int? = none) -> Shape { :integer(Range { min, max }) }
 pub fn number(min: F64? = none, max: F64? = none) -> Shape { :number(Range { min, max }) }
 pub fn text(min: Size? = none, max: Size? = none) -> Shape { :text(Range { min, max }) }
 pub fn one_of(words: [Str]) -> Shape { :one_of(words.map(word => Value.text(word))) }
+
+pub fn list(item: Shape, min: Size? = none, max: Size? = none) -> Shape {
+  :list(item, Range { min, max })
+}
+
+pub fn record(fields: [Field], unknown_fields: UnknownFields = :reject) -> Shape {
+  :record(RecordShape { fields, unknown_fields })
+}
+
+pub fn required(name: Str, shape: Shape) -> Field { Field { name, shape } }
+pub fn optional(name: Str, shape: Shape) -> Field { Field { name, shape, presence: :optional } }
 
 pub fn parse(source: Str) -> Value {
   document = json.parse(source) catch e { panic("a test's JSON is wrong: {e}") }
@@ -37,7 +48,7 @@ fn value_of(node: json.Node) -> Value {
 pub fn errors(shape: Shape, source: Str) -> List<Text> {
   match Schema.compile(shape).check(parse(source)) {
     :cleaned(_) => []
-    :rejected(problem) => ["{problem}"]
+    :rejected(found) => found.map(error => "{error}")
   }
 }
 

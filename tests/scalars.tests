@@ -22,7 +22,8 @@ test "a range includes both of its ends" {
 
 test "a number has to be finite" {
   float = each(0.0 / 0.0, F64.infinity(), -F64.infinity())
-  expect Schema.compile(number()).check(:float(float)) is :rejected(:not_finite)
+  expect Schema.compile(number()).check(:float(float)) is :rejected([error])
+    and error.problem is :not_finite
 }
 
 test "a text's length is in characters, not bytes" {

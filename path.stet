@@ -1,0 +1,25 @@
+// Locations inside a record.
+
+import json
+
+// One move down from a record or a list. Indexes count from 0.
+pub type Step = field(Text) | index(Size)
+
+// Writes a path as in `items[2].quantity`. A name that isn't a plain word is quoted, as in
+// `["a.b"]`, so that a sender can't make one location read as another.
+pub fn path_text(path: [Step]) -> Text {
+  var text = ""
+  for step in path {
+    match step {
+      :index(index) => text.add("[{index}]")
+      :field(name) if not is_word(name) => text.add("[{json.quote(name)}]")
+      :field(name) => text.add(if text.is_empty() { name } else { ".{name}" })
+    }
+  }
+
+  text
+}
+
+fn is_word(name: Str) -> Bool {
+  not name.is_empty() and name.bytes.all(byte => byte.is_letter() or byte.is_digit() or byte == '_')
+}

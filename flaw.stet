@@ -2,7 +2,7 @@
 
 // Why a schema was refused.
 pub type Flaw =
-  // No value could be in the range, or in the list of allowed values.
+  // A range, a list of allowed values or a list of alternatives is empty.
   | allows_nothing
   // An end of a range is infinite or NaN. To have no limit, leave that end open.
   | limit_not_finite
@@ -19,7 +19,8 @@ pub Flaw is Shown {
   }
 }
 
-// A flaw, and where in the schema it is, as in `root.items[].quantity`.
+// A flaw, and where in the schema it is, as in `root.items[].quantity`. In a place, `|0` means
+// the first alternative.
 pub data SchemaError { place: Text, flaw: Flaw }
 
 pub SchemaError is Shown {

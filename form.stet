@@ -10,7 +10,11 @@ pub type FormId = Size
 
 pub fn Forms.form(self, id: FormId) -> read Form { @all[id] }
 
-// A compiled shape.
+// The alternatives for one place in a record. A shape that isn't an `either` has just one, and an
+// `either` inside another is merged into it, so that all of the alternatives compete directly.
+pub type Choice = List<FormId>
+
+// A compiled shape that has no alternatives at its top.
 pub type Form =
   | anything
   | null
@@ -19,13 +23,13 @@ pub type Form =
   | number(Range<F64>)
   | text(Range<Size>)
   | one_of(List<Value>)
-  | list(item: FormId, length: Range<Size>)
+  | list(item: Choice, length: Range<Size>)
   | record(Layout)
 
 // A compiled record shape, with a slot for each field's name.
 pub data Layout { slots: Map<Text, Slot>, unknown_fields: UnknownFields }
 
-pub data Slot { form: FormId, presence: Presence }
+pub data Slot { choice: Choice, presence: Presence }
 
 pub fn Form.takes(self, kind: Kind) -> Bool {
   match self {

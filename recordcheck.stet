@@ -2,7 +2,7 @@
 
 import ./explain { explain }
 import ./flaw { SchemaError }
-import ./form { FormId, Forms }
+import ./form { Choice, Forms }
 import ./path { Step }
 import ./problem { RecordError }
 import ./shape { Shape }
@@ -10,14 +10,14 @@ import ./translate { translate }
 import ./value { Value }
 
 // A compiled schema. It never changes, so threads can share one.
-pub type Schema { forms: Forms, root: FormId }
+pub type Schema { forms: Forms, root: Choice }
 
 pub type Outcome = cleaned(Value) | rejected(List<RecordError>)
 
 // Compiles a schema for records of the shape `root`.
 export fn Schema.compile(root: Shape) -> Schema fails SchemaError {
-  (forms, root_form) = translate(root)
-  Schema { forms, root: root_form }
+  (forms, choice) = translate(root)
+  Schema { forms, root: choice }
 }
 
 // Returns the record cleaned up, or else all of its errors.

@@ -18,6 +18,8 @@ pub type Shape =
   | one_of(List<Value>)
   | list(item: Shape, length: Range<Size>)
   | record(RecordShape)
+  // Any of these alternatives.
+  | either(List<Shape>)
 
 // Both ends are included, and either can be left open.
 pub data Range<T> { min: T? = none, max: T? = none }

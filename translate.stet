@@ -1,19 +1,19 @@
 // Turns shapes into forms, and refuses those that make no sense.
 
 import ./flaw { Flaw, SchemaError }
-import ./form { Form, FormId, Forms, Layout, Slot }
+import ./form { Choice, Form, Forms, Layout, Slot }
 import ./shape { Range, RecordShape, Shape }
 
-// Returns all of the forms, and the root's.
-pub fn translate(root: Shape) -> (Forms, FormId) {
+// Returns all of the forms, and the root's alternatives.
+pub fn translate(root: Shape) -> (Forms, Choice) {
   var translator = Translator {}
-  id = translator.add(root, "root")
-  (translator.forms, id)
+  choice = translator.add(root, "root")
+  (translator.forms, choice)
 }
 
 type Translator { forms: Forms = Forms {} }
 
-fn Translator.add(edit self, shape: Shape, place: Str) -> FormId {
+fn Translator.add(edit self, shape: Shape, place: Str) -> Choice {
   if own_flaw(shape) is some(flaw) { fail SchemaError { place, flaw } }
 
   form: Form = match shape {
@@ -26,10 +26,17 @@ fn Translator.add(edit self, shape: Shape, place: Str) -> FormId {
     :one_of(allowed) => :one_of(allowed)
     :list(item, length) => :list(@add(item, "{place}[]"), length)
     :record(record) => :record(@layout(record, place))
+    :either(shapes) => return @alternatives(shapes, place)
   }
 
   @forms.all.push(form)
-  @forms.all.size - 1
+  [@forms.all.size - 1]
+}
+
+fn Translator.alternatives(edit self, shapes: [Shape], place: Str) -> Choice {
+  var choice = Choice()
+  for index, shape in shapes { choice.append(@add(shape, "{place}|{index}")) }
+  choice
 }
 
 fn Translator.layout(edit self, record: RecordShape, place: Str) -> Layout {
@@ -40,7 +47,7 @@ fn Translator.layout(edit self, record: RecordShape, place: Str) -> Layout {
       fail SchemaError { place: field_place, flaw: :repeated_field }
     }
 
-    slots[field.name] = Slot { form: @add(field.shape, field_place), presence: field.presence }
+    slots[field.name] = Slot { choice: @add(field.shape, field_place), presence: field.presence }
   }
 
   Layout { slots, unknown_fields: record.unknown_fields }
@@ -55,7 +62,7 @@ fn own_flaw(shape: Shape) -> Flaw? {
     :number(Range { min: some(min), max: some(max) }) if min > max => :allows_nothing
     :text(length) | :list(_, length)
       if length is Range { min: some(min), max: some(max) } and min > max => :allows_nothing
-    :one_of([]) => :allows_nothing
+    :one_of([]) | :either([]) => :allows_nothing
     else => none
   }
 }

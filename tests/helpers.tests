@@ -19,6 +19,9 @@ pub fn record(fields: [Field], unknown_fields: UnknownFields = :reject) -> Shape
   :record(RecordShape { fields, unknown_fields })
 }
 
+pub fn either(shapes: [Shape]) -> Shape { :either(shapes) }
+
+pub fn tag(name: Str, word: Str) -> Field { required(name, one_of([word])) }
 pub fn required(name: Str, shape: Shape) -> Field { Field { name, shape } }
 pub fn optional(name: Str, shape: Shape) -> Field { Field { name, shape, presence: :optional } }
 

@@ -1,0 +1,77 @@
+// Decides which alternative a value belongs to, or was most likely meant for.
+
+import ./form { Choice, Form, FormId, Forms, Layout }
+import ./limits { own_errors }
+import ./value { Value }
+
+// How well a value fits a form, from best to worst.
+pub type Fit = exact | faulty | other_kind
+
+pub data Score {
+  fit: Fit = :exact,
+
+  // How many of the record's own tags are right. Nested ones don't count here, since they could
+  // outvote the tag that the sender put on the record itself.
+  tags: Int = 0,
+
+  // How many field names and listed values the form knows, at any depth.
+  recognized: Int = 0,
+
+  errors: Int = 0,
+}
+
+// Signs of what the sender meant come before the number of errors. Otherwise a small alternative
+// that has nothing to do with the record would beat the right one with a few mistakes in it.
+fn Score.is_closer_than(self, other: Score) -> Bool {
+  if @fit != other.fit { return Int(@fit) < Int(other.fit) }
+
+  (@tags, @recognized, other.errors) > (other.tags, other.recognized, @errors)
+}
+
+fn Score.add_part(edit self, part: Score) {
+  if part.fit != :exact { @fit = :faulty }
+  @recognized += part.recognized
+  @errors += part.errors
+}
+
+pub data Closest { id: FormId, score: Score }
+
+// Finds the alternative that's closest to the value. In a tie, the earlier one wins.
+pub fn closest(forms: Forms, choice: Choice, value: Value) -> Closest {
+  var best = Closest { id: choice[0], score: score_form(forms, choice[0], value) }
+  for at in 1..choice.size {
+    score = score_form(forms, choice[at], value)
+    if score.is_closer_than(best.score) { best = Closest { id: choice[at], score } }
+  }
+
+  best
+}
+
+fn score_form(forms: Forms, id: FormId, value: Value) -> Score {
+  form = forms.form(id)
+  if not form.takes(value.kind()) { return Score { fit: :other_kind, errors: 1 } }
+
+  errors = own_errors(form, value).size
+  var score = Score { fit: if errors == 0 { :exact } else { :faulty }, errors }
+  match (form, value) {
+    (:one_of(_), _) if errors == 0 => score.recognized = 1
+    (:list(choice, _), :list(items)) => for item in items {
+      score.add_part(closest(forms, choice, item).score)
+    }
+    (:record(layout), :record(members)) => for name, member in members {
+      slot = layout.slots.get(name) else continue
+      part = closest(forms, slot.choice, member).score
+      score.add_part(part)
+      score.recognized += 1
+      if part.fit == :exact and is_tag(forms, slot.choice) { score.tags += 1 }
+    }
+    else => {}
+  }
+
+  score
+}
+
+// A tag is a field that allows just one value, such as `method: "card"`.
+fn is_tag(forms: Forms, choice: Choice) -> Bool {
+  choice is [id] and forms.form(id) is :one_of([_])
+}

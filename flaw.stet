@@ -8,6 +8,10 @@ pub type Flaw =
   | limit_not_finite
   // A record has two fields with this name.
   | repeated_field
+  // There's no definition with this name.
+  | undefined_name(Text)
+  // This definition stands for itself, with no list or record in between.
+  | circular_name(Text)
 
 pub Flaw is Shown {
   fn text(self) -> Text {
@@ -15,12 +19,14 @@ pub Flaw is Shown {
       :allows_nothing => "allows no value at all"
       :limit_not_finite => "has a limit that isn't a finite number"
       :repeated_field => "is declared twice"
+      :undefined_name(name) => "refers to {name}, which isn't defined"
+      :circular_name(name) => "refers back to {name}, with no list or record in between"
     }
   }
 }
 
-// A flaw, and where in the schema it is, as in `root.items[].quantity`. In a place, `|0` means
-// the first alternative.
+// A flaw, and where in the schema it is, as in `root.items[].quantity`. A place starts with
+// `root` or a definition's name, and `|0` means the first alternative.
 pub data SchemaError { place: Text, flaw: Flaw }
 
 pub SchemaError is Shown {

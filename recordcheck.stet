@@ -14,9 +14,10 @@ pub type Schema { forms: Forms, root: Choice }
 
 pub type Outcome = cleaned(Value) | rejected(List<RecordError>)
 
-// Compiles a schema for records of the shape `root`.
-export fn Schema.compile(root: Shape) -> Schema fails SchemaError {
-  (forms, choice) = translate(root)
+// Compiles a schema for records of the shape `root`. `Shape.named` refers to the `definitions`.
+export fn Schema.compile(root: Shape, definitions: Map<Text, Shape> = Map()) -> Schema
+    fails SchemaError {
+  (forms, choice) = translate(root, definitions)
   Schema { forms, root: choice }
 }
 

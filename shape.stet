@@ -20,6 +20,8 @@ pub type Shape =
   | record(RecordShape)
   // Any of these alternatives.
   | either(List<Shape>)
+  // The shape that's defined under this name. That's how a shape can contain itself.
+  | named(Text)
 
 // Both ends are included, and either can be left open.
 pub data Range<T> { min: T? = none, max: T? = none }

@@ -1,22 +1,71 @@
 // Turns shapes into forms, and refuses those that make no sense.
 
 import ./flaw { Flaw, SchemaError }
-import ./form { Choice, Form, Forms, Layout, Slot }
+import ./form { Choice, Form, FormId, Forms, Layout, Slot }
 import ./shape { Range, RecordShape, Shape }
 
-// Returns all of the forms, and the root's alternatives.
-pub fn translate(root: Shape) -> (Forms, Choice) {
-  var translator = Translator {}
-  choice = translator.add(root, "root")
-  (translator.forms, choice)
+// Returns all of the forms, and the root's alternatives. Definitions that nothing uses are checked
+// too.
+pub fn translate(root: Shape, definitions: Map<Text, Shape>) -> (Forms, Choice) {
+  var translator = Translator { definitions }
+  choice = translator.choice(root, "root")
+  for name, _ in definitions { _ = translator.named_choice(name, name) }
+
+  // Translating one shape may add more to the end of the queue.
+  var forms = Forms {}
+  while forms.all.size < translator.queue.size {
+    next = translator.queue[forms.all.size]
+    forms.all.push(translator.form(next.shape, next.place))
+  }
+
+  (forms, choice)
 }
 
-type Translator { forms: Forms = Forms {} }
+type Translator {
+  definitions: Map<Text, Shape>,
 
-fn Translator.add(edit self, shape: Shape, place: Str) -> Choice {
+  // A shape's position here is its form's id. It has that id before it's translated, so it can
+  // contain itself.
+  queue: List<Queued> = [],
+
+  // Each name's alternatives, or none while they're being collected.
+  choices: Map<Text, Choice?> = Map(),
+}
+
+type Queued { shape: Shape, place: Text }
+
+// Collects a shape's alternatives, and queues those that are new.
+fn Translator.choice(edit self, shape: Shape, place: Str) -> Choice {
   if own_flaw(shape) is some(flaw) { fail SchemaError { place, flaw } }
 
-  form: Form = match shape {
+  match shape {
+    :named(name) => @named_choice(name, place)
+    :either(shapes) => {
+      var ids = Set<FormId>()
+      for index, alternative in shapes { ids.extend(@choice(alternative, "{place}|{index}")) }
+      ids.keys()
+    }
+    else => {
+      @queue.push(Queued { shape, place })
+      [@queue.size - 1]
+    }
+  }
+}
+
+fn Translator.named_choice(edit self, name: Str, place: Str) -> Choice {
+  if @choices.get(name) is some(known) {
+    return known else fail SchemaError { place, flaw: :circular_name(name) }
+  }
+
+  shape = @definitions.get(name) else fail SchemaError { place, flaw: :undefined_name(name) }
+  @choices[name] = none
+  choice = @choice(shape, name)
+  @choices[name] = choice
+  choice
+}
+
+fn Translator.form(edit self, shape: Shape, place: Str) -> Form {
+  match shape {
     :anything => :anything
     :null => :null
     :bool => :bool
@@ -24,19 +73,10 @@ fn Translator.add(edit self, shape: Shape, place: Str) -> Choice {
     :number(range) => :number(range)
     :text(length) => :text(length)
     :one_of(allowed) => :one_of(allowed)
-    :list(item, length) => :list(@add(item, "{place}[]"), length)
+    :list(item, length) => :list(@choice(item, "{place}[]"), length)
     :record(record) => :record(@layout(record, place))
-    :either(shapes) => return @alternatives(shapes, place)
+    :either(_) | :named(_) => panic("only a shape's alternatives are queued")
   }
-
-  @forms.all.push(form)
-  [@forms.all.size - 1]
-}
-
-fn Translator.alternatives(edit self, shapes: [Shape], place: Str) -> Choice {
-  var choice = Choice()
-  for index, shape in shapes { choice.append(@add(shape, "{place}|{index}")) }
-  choice
 }
 
 fn Translator.layout(edit self, record: RecordShape, place: Str) -> Layout {
@@ -47,7 +87,7 @@ fn Translator.layout(edit self, record: RecordShape, place: Str) -> Layout {
       fail SchemaError { place: field_place, flaw: :repeated_field }
     }
 
-    slots[field.name] = Slot { choice: @add(field.shape, field_place), presence: field.presence }
+    slots[field.name] = Slot { choice: @choice(field.shape, field_place), presence: field.presence }
   }
 
   Layout { slots, unknown_fields: record.unknown_fields }

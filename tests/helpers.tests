@@ -21,6 +21,8 @@ pub fn record(fields: [Field], unknown_fields: UnknownFields = :reject) -> Shape
 
 pub fn either(shapes: [Shape]) -> Shape { :either(shapes) }
 
+pub fn define(name: Str, shape: Shape) -> Map<Text, Shape> { Map.of_pairs([(Text(name), shape)]) }
+
 pub fn tag(name: Str, word: Str) -> Field { required(name, one_of([word])) }
 pub fn required(name: Str, shape: Shape) -> Field { Field { name, shape } }
 pub fn optional(name: Str, shape: Shape) -> Field { Field { name, shape, presence: :optional } }
@@ -48,15 +50,15 @@ fn value_of(node: json.Node) -> Value {
 }
 
 // Returns the text of each error in a record that's given as JSON.
-pub fn errors(shape: Shape, source: Str) -> List<Text> {
-  match Schema.compile(shape).check(parse(source)) {
+pub fn errors(shape: Shape, source: Str, definitions: Map<Text, Shape> = Map()) -> List<Text> {
+  match Schema.compile(shape, definitions).check(parse(source)) {
     :cleaned(_) => []
     :rejected(found) => found.map(error => "{error}")
   }
 }
 
 // Returns why a schema is refused, or none if it isn't.
-pub fn refusal(shape: Shape) -> Text? {
-  _ = Schema.compile(shape) catch SchemaError(e) { return "{e}" }
+pub fn refusal(shape: Shape, definitions: Map<Text, Shape> = Map()) -> Text? {
+  _ = Schema.compile(shape, definitions) catch SchemaError(e) { return "{e}" }
   none
 }

@@ -1,0 +1,41 @@
+import ./helpers {
+  define, either, errors, integer, list, optional, record, refusal, required, text,
+}
+import ../shape { Shape }
+
+test "a list can hold records of its own shape" {
+  part = define("Part", record([required("sku", text()), optional("parts", list(:named("Part")))]))
+  expect errors(:named("Part"), `{"sku": "a", "parts": [{"sku": "b", "parts": []}]}`, part) == []
+  expect errors(:named("Part"), `{"sku": "a", "parts": [{"sku": "b", "parts": [{}]}]}`, part)
+    == ["parts[0].parts[0].sku: is required"]
+}
+
+test "definitions can refer to each other, in any order" {
+  var definitions = define("Folder", record([required("entries", list(:named("Entry")))]))
+  definitions["Entry"] = either([text(), :named("Folder")])
+  expect errors(:named("Entry"), `{"entries": ["a", {"entries": [1]}]}`, definitions)
+    == ["entries[1].entries[0]: must be text or a record, not a number"]
+}
+
+test "a name has to be defined, even where nothing uses it" {
+  expect refusal(list(:named("Part"))) == "root[] refers to Part, which isn't defined"
+  expect refusal(text(), define("Spare", :named("Part")))
+    == "Spare refers to Part, which isn't defined"
+}
+
+test "a name can't stand for itself" {
+  expect refusal(text(), define("A", :named("A")))
+    == "A refers back to A, with no list or record in between"
+  expect refusal(text(), define("A", either([integer(), :named("A")])))
+    == "A|1 refers back to A, with no list or record in between"
+}
+
+test "an alternative that's reached in many ways is only tried once" {
+  var definitions = define("0", integer(max: 1))
+  for level in 1..=80 {
+    below = Shape.named("{level - 1}")
+    definitions["{level}"] = either([below, below])
+  }
+
+  expect errors(:named("80"), `2`, definitions) == ["must be at most 1"]
+}

@@ -4,7 +4,7 @@ import ./form { Choice, Forms }
 import ./limits { own_errors }
 import ./path { Step }
 import ./problem { RecordError }
-import ./score { closest }
+import ./score { Memo, closest }
 import ./value { Kind, Value }
 
 // Adds the errors in `value`, which is at `path` in the record. A list's or a record's own errors
@@ -13,10 +13,11 @@ pub fn explain(
   forms: Forms,
   choice: Choice,
   value: Value,
+  edit memo: Memo,
   edit path: List<Step>,
   edit errors: List<RecordError>,
 ) {
-  best = closest(forms, choice, value)
+  best = closest(forms, choice, value, edit memo)
   if best.score.fit == :exact { return }
   if best.score.fit == :other_kind {
     // No alternative is closer than another, so the sender is told of them all.
@@ -33,13 +34,14 @@ pub fn explain(
   match (form, value) {
     (:list(item_choice, _), :list(items)) => for index, item in items {
       path.push(:index(index))
-      explain(forms, item_choice, item, edit path, edit errors)
+      explain(forms, item_choice, item, edit memo.parts[index], edit path, edit errors)
       _ = path.pop()
     }
-    (:record(layout), :record(members)) => for name, member in members {
+    (:record(layout), :record(members)) => for at in 0..members.size {
+      name = members.key_at(at)
       slot = layout.slots.get(name) else continue
       path.push(:field(name))
-      explain(forms, slot.choice, member, edit path, edit errors)
+      explain(forms, slot.choice, members.value_at(at), edit memo.parts[at], edit path, edit errors)
       _ = path.pop()
     }
     else => {}

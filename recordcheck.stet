@@ -5,6 +5,7 @@ import ./flaw { SchemaError }
 import ./form { Choice, Forms }
 import ./path { Step }
 import ./problem { RecordError }
+import ./score { Memo }
 import ./shape { Shape }
 import ./translate { translate }
 import ./value { Value }
@@ -23,7 +24,7 @@ export fn Schema.compile(root: Shape, definitions: Map<Text, Shape> = Map()) -> 
 
 // Returns the record cleaned up, or else all of its errors.
 export fn Schema.check(self, record: Value) -> Outcome {
-  var path = List<Step>(), errors = List<RecordError>()
-  explain(@forms, @root, record, edit path, edit errors)
+  var memo = Memo.of(record), path = List<Step>(), errors = List<RecordError>()
+  explain(@forms, @root, record, edit memo, edit path, edit errors)
   if errors.is_empty() { :cleaned(record) } else { :rejected(errors) }
 }

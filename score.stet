@@ -34,20 +34,46 @@ fn Score.add_part(edit self, part: Score) {
   @errors += part.errors
 }
 
+// The scores that one value has had so far. Several alternatives may lead to the same part of a
+// record, so without this, each level of nesting could double the work.
+pub data Memo {
+  scores: Map<FormId, Score> = Map(),
+
+  // A memo for each of the value's items or members, in the same order.
+  parts: List<Memo> = [],
+}
+
+pub fn Memo.of(value: Value) -> Memo {
+  match value {
+    :list(items) => Memo { parts: items.map(item => Memo.of(item)) }
+    :record(members) => Memo { parts: members.map((_, member) => Memo.of(member)) }
+    else => Memo {}
+  }
+}
+
 pub data Closest { id: FormId, score: Score }
 
 // Finds the alternative that's closest to the value. In a tie, the earlier one wins.
-pub fn closest(forms: Forms, choice: Choice, value: Value) -> Closest {
-  var best = Closest { id: choice[0], score: score_form(forms, choice[0], value) }
+pub fn closest(forms: Forms, choice: Choice, value: Value, edit memo: Memo) -> Closest {
+  var best = Closest { id: choice[0], score: cached_score(forms, choice[0], value, edit memo) }
   for at in 1..choice.size {
-    score = score_form(forms, choice[at], value)
+    score = cached_score(forms, choice[at], value, edit memo)
     if score.is_closer_than(best.score) { best = Closest { id: choice[at], score } }
   }
 
   best
 }
 
-fn score_form(forms: Forms, id: FormId, value: Value) -> Score {
+fn cached_score(forms: Forms, id: FormId, value: Value, edit memo: Memo) -> Score {
+  if memo.scores.get(id) is some(score) { return score }
+  score = score_form(forms, id, value, edit memo.parts)
+
+  // A value with no parts is quicker to score again than to remember.
+  if not memo.parts.is_empty() { memo.scores[id] = score }
+  score
+}
+
+fn score_form(forms: Forms, id: FormId, value: Value, edit parts: List<Memo>) -> Score {
   form = forms.form(id)
   if not form.takes(value.kind()) { return Score { fit: :other_kind, errors: 1 } }
 
@@ -55,12 +81,12 @@ fn score_form(forms: Forms, id: FormId, value: Value) -> Score {
   var score = Score { fit: if errors == 0 { :exact } else { :faulty }, errors }
   match (form, value) {
     (:one_of(_), _) if errors == 0 => score.recognized = 1
-    (:list(choice, _), :list(items)) => for item in items {
-      score.add_part(closest(forms, choice, item).score)
+    (:list(choice, _), :list(items)) => for at, item in items {
+      score.add_part(closest(forms, choice, item, edit parts[at]).score)
     }
-    (:record(layout), :record(members)) => for name, member in members {
-      slot = layout.slots.get(name) else continue
-      part = closest(forms, slot.choice, member).score
+    (:record(layout), :record(members)) => for at in 0..members.size {
+      slot = layout.slots.get(members.key_at(at)) else continue
+      part = closest(forms, slot.choice, members.value_at(at), edit parts[at]).score
       score.add_part(part)
       score.recognized += 1
       if part.fit == :exact and is_tag(forms, slot.choice) { score.tags += 1 }

@@ -39,3 +39,18 @@ test "an alternative that's reached in many ways is only tried once" {
 
   expect errors(:named("80"), `2`, definitions) == ["must be at most 1"]
 }
+
+test "alternatives that share a recursive field don't multiply the work" {
+  inner = required("of", :named("Rule"))
+  rule = define("Rule", either([
+    integer(),
+    record([inner, optional("a", text())]),
+    record([inner, optional("b", text())]),
+  ]))
+
+  // Trying each alternative afresh would take 2^90 steps.
+  (opening, closing) = (`{"of": `.repeat(90), "}".repeat(90))
+  expect errors(:named("Rule"), "{opening}1{closing}", rule) == []
+  expect errors(:named("Rule"), "{opening}1.5{closing}", rule)
+    == ["{"of.".repeat(89)}of: must be an integer"]
+}

@@ -7,9 +7,15 @@ import ./problem { RecordError }
 import ./score { Memo, closest }
 import ./value { Kind, Value }
 
-// Adds the errors in `value`, which is at `path` in the record. A list's or a record's own errors
-// come before those of its parts.
-pub fn explain(
+// Returns the errors in a value. A list's or a record's own errors come before those of its parts.
+pub fn errors_in(forms: Forms, choice: Choice, value: Value, edit memo: Memo) -> List<RecordError> {
+  var path = List<Step>(), errors = List<RecordError>()
+  explain(forms, choice, value, edit memo, edit path, edit errors)
+  errors
+}
+
+// Adds the errors in `value`, which is at `path` in the record.
+fn explain(
   forms: Forms,
   choice: Choice,
   value: Value,
@@ -18,7 +24,7 @@ pub fn explain(
   edit errors: List<RecordError>,
 ) {
   best = closest(forms, choice, value, edit memo)
-  if best.score.fit == :exact { return }
+  if best.score.fit.passes() { return }
   if best.score.fit == :other_kind {
     // No alternative is closer than another, so the sender is told of them all.
     expected = Kind.all.filter(kind => choice.any(id => forms.form(id).takes(kind)))

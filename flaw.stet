@@ -1,5 +1,7 @@
 // What can be wrong with a schema.
 
+import ./problem { RecordError }
+
 // Why a schema was refused.
 pub type Flaw =
   // A range, a list of allowed values or a list of alternatives is empty.
@@ -12,6 +14,8 @@ pub type Flaw =
   | undefined_name(Text)
   // This definition stands for itself, with no list or record in between.
   | circular_name(Text)
+  // The field's default would be rejected if it were sent. The paths start from the default.
+  | bad_default(List<RecordError>)
 
 pub Flaw is Shown {
   fn text(self) -> Text {
@@ -21,6 +25,8 @@ pub Flaw is Shown {
       :repeated_field => "is declared twice"
       :undefined_name(name) => "refers to {name}, which isn't defined"
       :circular_name(name) => "refers back to {name}, with no list or record in between"
+      :bad_default(errors) =>
+        "has a default that breaks its own limits: {errors.map(error => "{error}").join("; ")}"
     }
   }
 }

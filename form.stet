@@ -29,7 +29,8 @@ pub type Form =
 // A compiled record shape, with a slot for each field's name.
 pub data Layout { slots: Map<Text, Slot>, unknown_fields: UnknownFields }
 
-pub data Slot { choice: Choice, presence: Presence }
+// `place` says where the field is in the schema, for a SchemaError.
+pub data Slot { choice: Choice, presence: Presence, place: Text }
 
 pub fn Form.takes(self, kind: Kind) -> Bool {
   match self {

@@ -1,9 +1,10 @@
 // Checks nested records against a compiled schema.
 
-import ./explain { explain }
+import ./defaults { check_defaults_fit }
+import ./explain { errors_in }
+import ./fill { fill }
 import ./flaw { SchemaError }
 import ./form { Choice, Forms }
-import ./path { Step }
 import ./problem { RecordError }
 import ./score { Memo }
 import ./shape { Shape }
@@ -19,12 +20,15 @@ pub type Outcome = cleaned(Value) | rejected(List<RecordError>)
 export fn Schema.compile(root: Shape, definitions: Map<Text, Shape> = Map()) -> Schema
     fails SchemaError {
   (forms, choice) = translate(root, definitions)
+  check_defaults_fit(forms)
   Schema { forms, root: choice }
 }
 
 // Returns the record cleaned up, or else all of its errors.
 export fn Schema.check(self, record: Value) -> Outcome {
-  var memo = Memo.of(record), path = List<Step>(), errors = List<RecordError>()
-  explain(@forms, @root, record, edit memo, edit path, edit errors)
-  if errors.is_empty() { :cleaned(record) } else { :rejected(errors) }
+  var memo = Memo.of(record)
+  errors = errors_in(@forms, @root, record, edit memo)
+  if not errors.is_empty() { return :rejected(errors) }
+
+  :cleaned(fill(@forms, @root, record, edit memo))
 }

@@ -4,8 +4,11 @@ import ./form { Choice, Form, FormId, Forms, Layout }
 import ./limits { own_errors }
 import ./value { Value }
 
-// How well a value fits a form, from best to worst.
-pub type Fit = exact | faulty | other_kind
+// How well a value fits a form, from best to worst. An exact fit needs no cleaning. It has to
+// rank first, or a cleaned record could be taken for another alternative and be cleaned again.
+pub type Fit = exact | after_cleaning | faulty | other_kind
+
+pub fn Fit.passes(self) -> Bool { self is :exact | :after_cleaning }
 
 pub data Score {
   fit: Fit = :exact,
@@ -29,7 +32,8 @@ fn Score.is_closer_than(self, other: Score) -> Bool {
 }
 
 fn Score.add_part(edit self, part: Score) {
-  if part.fit != :exact { @fit = :faulty }
+  if not part.fit.passes() { @fit = :faulty }
+  if part.fit == :after_cleaning and @fit == :exact { @fit = :after_cleaning }
   @recognized += part.recognized
   @errors += part.errors
 }
@@ -78,7 +82,15 @@ fn score_form(forms: Forms, id: FormId, value: Value, edit parts: List<Memo>) ->
   if not form.takes(value.kind()) { return Score { fit: :other_kind, errors: 1 } }
 
   errors = own_errors(form, value).size
-  var score = Score { fit: if errors == 0 { :exact } else { :faulty }, errors }
+  fit: Fit = if errors > 0 {
+    :faulty
+  } else if needs_own_cleaning(form, value) {
+    :after_cleaning
+  } else {
+    :exact
+  }
+
+  var score = Score { fit, errors }
   match (form, value) {
     (:one_of(_), _) if errors == 0 => score.recognized = 1
     (:list(choice, _), :list(items)) => for at, item in items {
@@ -95,6 +107,14 @@ fn score_form(forms: Forms, id: FormId, value: Value, edit parts: List<Memo>) ->
   }
 
   score
+}
+
+// Says whether a record has a default to fill in or a field to drop, leaving aside its parts.
+fn needs_own_cleaning(form: Form, value: Value) -> Bool {
+  (:record(layout), :record(members)) = (form, value) else return false
+
+  layout.slots.any((name, slot) => slot.presence is :default(_) and not members.has(name))
+    or (layout.unknown_fields == :drop and members.any((name, _) => not layout.slots.has(name)))
 }
 
 // A tag is a field that allows just one value, such as `method: "card"`.

@@ -31,7 +31,11 @@ pub data RecordShape { fields: List<Field>, unknown_fields: UnknownFields = :rej
 pub data Field { name: Text, shape: Shape, presence: Presence = :required }
 
 // What happens if a field is left out. A field that's null hasn't been left out.
-pub type Presence = required | optional
+pub type Presence =
+  | required
+  | optional
+  // The field gets this value, cleaned up as if it had been sent.
+  | default(Value)
 
 // What happens to a field that the schema doesn't name.
-pub type UnknownFields = reject | keep
+pub type UnknownFields = reject | drop | keep

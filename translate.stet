@@ -87,7 +87,11 @@ fn Translator.layout(edit self, record: RecordShape, place: Str) -> Layout {
       fail SchemaError { place: field_place, flaw: :repeated_field }
     }
 
-    slots[field.name] = Slot { choice: @choice(field.shape, field_place), presence: field.presence }
+    slots[field.name] = Slot {
+      choice: @choice(field.shape, field_place),
+      presence: field.presence,
+      place: field_place,
+    }
   }
 
   Layout { slots, unknown_fields: record.unknown_fields }

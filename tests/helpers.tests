@@ -27,6 +27,10 @@ pub fn tag(name: Str, word: Str) -> Field { required(name, one_of([word])) }
 pub fn required(name: Str, shape: Shape) -> Field { Field { name, shape } }
 pub fn optional(name: Str, shape: Shape) -> Field { Field { name, shape, presence: :optional } }
 
+pub fn defaulted(name: Str, shape: Shape, default: Str) -> Field {
+  Field { name, shape, presence: :default(parse(default)) }
+}
+
 pub fn parse(source: Str) -> Value {
   document = json.parse(source) catch e { panic("a test's JSON is wrong: {e}") }
   value_of(document.root())
@@ -55,6 +59,14 @@ pub fn errors(shape: Shape, source: Str, definitions: Map<Text, Shape> = Map()) 
     :cleaned(_) => []
     :rejected(found) => found.map(error => "{error}")
   }
+}
+
+// Cleans a record that's given as JSON, and expects the result to pass again unchanged.
+pub fn cleaned(shape: Shape, source: Str, definitions: Map<Text, Shape> = Map()) -> Value {
+  schema = Schema.compile(shape, definitions)
+  :cleaned(value) = schema.check(parse(source)) else panic("the record was rejected")
+  expect schema.check(value) == :cleaned(value)
+  value
 }
 
 // Returns why a schema is refused, or none if it isn't.

@@ -16,6 +16,8 @@ pub type Flaw =
   | circular_name(Text)
   // The field's default would be rejected if it were sent. The paths start from the default.
   | bad_default(List<RecordError>)
+  // Filling in the field's default would call for that same default again, inside itself.
+  | endless_default
 
 pub Flaw is Shown {
   fn text(self) -> Text {
@@ -25,6 +27,7 @@ pub Flaw is Shown {
       :repeated_field => "is declared twice"
       :undefined_name(name) => "refers to {name}, which isn't defined"
       :circular_name(name) => "refers back to {name}, with no list or record in between"
+      :endless_default => "has a default that would be filled in inside itself without end"
       :bad_default(errors) =>
         "has a default that breaks its own limits: {errors.map(error => "{error}").join("; ")}"
     }

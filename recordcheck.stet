@@ -1,6 +1,6 @@
 // Checks nested records against a compiled schema.
 
-import ./defaults { check_defaults_fit }
+import ./defaults { check_defaults_end, check_defaults_fit }
 import ./explain { errors_in }
 import ./fill { fill }
 import ./flaw { SchemaError }
@@ -21,6 +21,7 @@ export fn Schema.compile(root: Shape, definitions: Map<Text, Shape> = Map()) -> 
     fails SchemaError {
   (forms, choice) = translate(root, definitions)
   check_defaults_fit(forms)
+  check_defaults_end(forms)
   Schema { forms, root: choice }
 }
 

@@ -68,3 +68,28 @@ test "a bad default is refused even where nothing uses it" {
   expect refusal(text(), spare)
     == "Spare|1[].n has a default that breaks its own limits: must be at least 1"
 }
+
+test "a default that would never finish is refused" {
+  why = "has a default that would be filled in inside itself without end"
+  (shape, default) = each(
+    (Shape.named("Node"), `{}`),
+    (list(:named("Node")), `[{}]`),
+    (either([:null, :named("Node")]), `{"next": {}}`),
+  )
+
+  expect refusal(text(), define("Node", record([defaulted("next", shape, default)])))
+    == "Node.next {why}"
+
+  var pair = define("A", record([defaulted("b", :named("B"), `{}`)]))
+  pair["B"] = record([defaulted("a", :named("A"), `{}`)])
+  expect refusal(text(), pair) == "A.b {why}"
+}
+
+test "a recursive default that does finish is allowed" {
+  node =
+    define("Node", record([defaulted("next", either([:null, :named("Node")]), `{"next": null}`)]))
+  expect cleaned(:named("Node"), `{}`, node) == parse(`{"next": {"next": null}}`)
+
+  twice = record([defaulted("both", list(item()), `[{}, {}]`)])
+  expect cleaned(twice, `{}`) == parse(`{"both": [{"quantity": 1}, {"quantity": 1}]}`)
+}

@@ -9,12 +9,12 @@ import ./value { Value }
 pub fn check_defaults_fit(forms: Forms) {
   for form in forms.all {
     :record(layout) = form else continue
-    for _, slot in layout.slots {
+    for name, slot in layout.slots {
       :default(default) = slot.presence else continue
       var memo = Memo.of(default)
       errors = errors_in(forms, slot.choice, default, edit memo)
       if not errors.is_empty() {
-        fail SchemaError { place: slot.place, flaw: :bad_default(errors) }
+        fail SchemaError { place: layout.place_of(name), flaw: :bad_default(errors) }
       }
     }
   }
@@ -41,7 +41,7 @@ fn Search.follow_defaults(edit self, forms: Forms, id: FormId, sent: Map<Text, V
     key = (id, Text(name))
     if sent.has(name) or @progress.get(key) == :finished { continue }
     if @progress.has(key) {
-      fail SchemaError { place: slot.place, flaw: :endless_default }
+      fail SchemaError { place: layout.place_of(name), flaw: :endless_default }
     }
 
     @progress[key] = :started

@@ -5,7 +5,7 @@ import ./limits { own_errors }
 import ./path { Step }
 import ./problem { RecordError }
 import ./score { Memo, closest }
-import ./value { Kind, Value }
+import ./value { Value }
 
 // Returns the errors in a value. A list's or a record's own errors come before those of its parts.
 pub fn errors_in(forms: Forms, choice: Choice, value: Value, edit memo: Memo) -> List<RecordError> {
@@ -27,8 +27,7 @@ fn explain(
   if best.score.fit.passes() { return }
   if best.score.fit == :other_kind {
     // No alternative is closer than another, so the sender is told of them all.
-    expected = Kind.all.filter(kind => choice.any(id => forms.form(id).takes(kind)))
-    errors.push(RecordError { path, problem: :wrong_kind(expected, value.kind()) })
+    errors.push(RecordError { path, problem: :wrong_kind(forms.kinds(choice), value.kind()) })
     return
   }
 

@@ -1,6 +1,7 @@
 // What can be wrong with a schema.
 
 import ./problem { RecordError }
+import ./shape { Comparison }
 
 // Why a schema was refused.
 pub type Flaw =
@@ -18,6 +19,12 @@ pub type Flaw =
   | bad_default(List<RecordError>)
   // Filling in the field's default would call for that same default again, inside itself.
   | endless_default
+  // A comparison names a field that its record doesn't have.
+  | undeclared_field(Text)
+  // Apart from null, the two fields have to take only numbers, or only text.
+  | incomparable(Comparison)
+  // Both fields have defaults, and those break the comparison.
+  | conflicting_defaults(Comparison)
 
 pub Flaw is Shown {
   fn text(self) -> Text {
@@ -30,6 +37,11 @@ pub Flaw is Shown {
       :endless_default => "has a default that would be filled in inside itself without end"
       :bad_default(errors) =>
         "has a default that breaks its own limits: {errors.map(error => "{error}").join("; ")}"
+      :undeclared_field(name) => "compares {name}, which isn't one of its fields"
+      :incomparable(rule) =>
+        "compares {rule.left} and {rule.right}, which aren't both numbers or both text"
+      :conflicting_defaults(rule) =>
+        "has defaults that break a rule: {rule.left} {rule.relation.words} {rule.right}"
     }
   }
 }

@@ -1,6 +1,6 @@
 // A schema after it's compiled.
 
-import ./shape { Presence, Range, UnknownFields }
+import ./shape { Comparison, Presence, Range, UnknownFields }
 import ./value { Kind, Value }
 
 // All of a schema's forms, which refer to each other by their positions here.
@@ -26,11 +26,23 @@ pub type Form =
   | list(item: Choice, length: Range<Size>)
   | record(Layout)
 
-// A compiled record shape, with a slot for each field's name.
-pub data Layout { slots: Map<Text, Slot>, unknown_fields: UnknownFields }
+// A compiled record shape, with a slot for each field's name. `place` says where it is in the
+// schema, for a SchemaError.
+pub data Layout {
+  slots: Map<Text, Slot>,
+  unknown_fields: UnknownFields,
+  comparisons: List<Comparison>,
+  place: Text,
+}
 
-// `place` says where the field is in the schema, for a SchemaError.
-pub data Slot { choice: Choice, presence: Presence, place: Text }
+pub data Slot { choice: Choice, presence: Presence }
+
+pub fn Layout.place_of(self, name: Str) -> Text { "{@place}.{name}" }
+
+// Lists the kinds of value that any of the alternatives takes.
+pub fn Forms.kinds(self, choice: Choice) -> List<Kind> {
+  Kind.all.filter(kind => choice.any(id => @form(id).takes(kind)))
+}
 
 pub fn Form.takes(self, kind: Kind) -> Bool {
   match self {

@@ -1,7 +1,8 @@
 // Tests a value against the limits of one form, without descending into the value's parts.
 
+import ./comparisons { comparison_error }
 import ./form { Form, Layout }
-import ./problem { Problem, RecordError }
+import ./problem { Problem, RecordError, field_error }
 import ./shape { Range }
 import ./value { Value, compare, is_same }
 
@@ -27,11 +28,11 @@ fn field_errors(layout: Layout, members: Map<Text, Value>) -> List<RecordError> 
     }
   }
 
-  errors
-}
+  for comparison in layout.comparisons {
+    if comparison_error(comparison, layout, members) is some(error) { errors.push(error) }
+  }
 
-fn field_error(name: Str, take problem: Problem) -> RecordError {
-  RecordError { path: [:field(name)], problem }
+  errors
 }
 
 fn broken_limit(form: Form, value: Value) -> Problem? {

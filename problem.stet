@@ -2,6 +2,7 @@
 
 import json
 import ./path { Step, path_text }
+import ./shape { Relation }
 import ./value { Kind, Value }
 
 // A problem, and its location in the record as that was sent. The whole record's path is empty.
@@ -11,6 +12,10 @@ pub RecordError is Shown {
   fn text(self) -> Text {
     if @path.is_empty() { "{@problem}" } else { "{path_text(@path)}: {@problem}" }
   }
+}
+
+pub fn field_error(name: Str, take problem: Problem) -> RecordError {
+  RecordError { path: [:field(name)], problem }
 }
 
 // What's wrong with a value. Its text never quotes that value, so it doesn't leak into logs.
@@ -25,6 +30,8 @@ pub type Problem =
   | too_short(min: Size)
   | too_long(max: Size)
   | not_listed(allowed: List<Value>)
+  // The field isn't in this relation to the field `other`, of the same record.
+  | comparison(relation: Relation, other: Text)
 
 pub Problem is Shown {
   fn text(self) -> Text {
@@ -39,6 +46,7 @@ pub Problem is Shown {
       :too_large(max) => "must be at most {literal(max)}"
       :too_short(min) => "must have a length of at least {min}"
       :too_long(max) => "must have a length of at most {max}"
+      :comparison(relation, other) => "{relation.words} {other}"
       :not_listed(allowed) => "must be {allowed.map(literal).join(" or ")}"
     }
   }

@@ -1,5 +1,6 @@
 // Checks nested records against a compiled schema.
 
+import ./comparisons { check_comparisons }
 import ./defaults { check_defaults_end, check_defaults_fit }
 import ./explain { errors_in }
 import ./fill { fill }
@@ -20,6 +21,9 @@ pub type Outcome = cleaned(Value) | rejected(List<RecordError>)
 export fn Schema.compile(root: Shape, definitions: Map<Text, Shape> = Map()) -> Schema
     fails SchemaError {
   (forms, choice) = translate(root, definitions)
+
+  // Each of these relies on the ones before it.
+  check_comparisons(forms)
   check_defaults_fit(forms)
   check_defaults_end(forms)
   Schema { forms, root: choice }

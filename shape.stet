@@ -26,7 +26,11 @@ pub type Shape =
 // Both ends are included, and either can be left open.
 pub data Range<T> { min: T? = none, max: T? = none }
 
-pub data RecordShape { fields: List<Field>, unknown_fields: UnknownFields = :reject }
+pub data RecordShape {
+  fields: List<Field>,
+  unknown_fields: UnknownFields = :reject,
+  comparisons: List<Comparison> = [],
+}
 
 pub data Field { name: Text, shape: Shape, presence: Presence = :required }
 
@@ -39,3 +43,16 @@ pub type Presence =
 
 // What happens to a field that the schema doesn't name.
 pub type UnknownFields = reject | drop | keep
+
+// A rule between two fields of a record, which are both numbers or both text. Texts are ordered by
+// their UTF-8 bytes. It doesn't apply if a field is null, or is left out and has no default.
+pub data Comparison { left: Text, relation: Relation, right: Text }
+
+pub table Relation | words: Str {
+  less             | "must be less than"
+  at_most          | "must be at most"
+  equal            | "must equal"
+  not_equal        | "must differ from"
+  at_least         | "must be at least"
+  greater          | "must be greater than"
+}

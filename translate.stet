@@ -80,21 +80,24 @@ fn Translator.form(edit self, shape: Shape, place: Str) -> Form {
 }
 
 fn Translator.layout(edit self, record: RecordShape, place: Str) -> Layout {
-  var slots = Map<Text, Slot>()
+  var layout = Layout {
+    slots: Map(),
+    unknown_fields: record.unknown_fields,
+    comparisons: record.comparisons,
+    place,
+  }
+
   for field in record.fields {
-    field_place = "{place}.{field.name}"
-    if slots.has(field.name) {
+    field_place = layout.place_of(field.name)
+    if layout.slots.has(field.name) {
       fail SchemaError { place: field_place, flaw: :repeated_field }
     }
 
-    slots[field.name] = Slot {
-      choice: @choice(field.shape, field_place),
-      presence: field.presence,
-      place: field_place,
-    }
+    choice = @choice(field.shape, field_place)
+    layout.slots[field.name] = Slot { choice, presence: field.presence }
   }
 
-  Layout { slots, unknown_fields: record.unknown_fields }
+  layout
 }
 
 fn own_flaw(shape: Shape) -> Flaw? {

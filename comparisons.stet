@@ -1,0 +1,83 @@
+// Comparisons between two fields of one record.
+
+import ./flaw { Flaw, SchemaError }
+import ./form { Forms, Layout, Slot }
+import ./problem { RecordError, field_error }
+import ./shape { Comparison, Relation }
+import ./value { Kind, Order, Value, compare }
+
+table allows(relation: Relation, order: Order) -> Bool {
+  :less or :at_most or :not_equal     | :less    => true
+  :at_most or :equal or :at_least     | :same    => true
+  :greater or :at_least or :not_equal | :greater => true
+  _                                   | _        => false
+}
+
+// Returns the relation that says the same with its two sides swapped.
+table mirrored(relation: Relation) -> Relation {
+  :less      => :greater
+  :at_most   => :at_least
+  :equal     => :equal
+  :not_equal => :not_equal
+  :at_least  => :at_most
+  :greater   => :less
+}
+
+// A field that's left out counts as its default, so the verdict is the same after cleaning.
+fn is_broken(comparison: Comparison, layout: Layout, members: Map<Text, Value>) -> Bool {
+  left = sent_or_default(members, layout, comparison.left) else return false
+  right = sent_or_default(members, layout, comparison.right) else return false
+  compare(left, right) is some(order) and not allows(comparison.relation, order)
+}
+
+fn sent_or_default(members: Map<Text, Value>, layout: Layout, name: Str) -> read Value? {
+  if members.get(name) is some(member) { return member }
+  slot = try layout.slots.get(name)
+  if slot.presence is :default(default) { default } else { none }
+}
+
+// The error goes on a field that was sent, since the sender can't see a default.
+pub fn comparison_error(
+  comparison: Comparison,
+  layout: Layout,
+  members: Map<Text, Value>,
+) -> RecordError? {
+  if not is_broken(comparison, layout, members) { return none }
+
+  Comparison { left, relation, right } = comparison
+  if members.has(left) { return field_error(left, :comparison(relation, right)) }
+  if members.has(right) {
+    return field_error(right, :comparison(mirrored(relation), left))
+  }
+
+  panic("a schema is refused if two of its defaults break a comparison")
+}
+
+// Refuses a comparison that could be skipped by mistake, or that the defaults alone would break.
+pub fn check_comparisons(forms: Forms) {
+  for form in forms.all {
+    :record(layout) = form else continue
+    for comparison in layout.comparisons {
+      if comparison_flaw(forms, layout, comparison) is some(flaw) {
+        fail SchemaError { place: layout.place, flaw }
+      }
+    }
+  }
+}
+
+fn comparison_flaw(forms: Forms, layout: Layout, comparison: Comparison) -> Flaw? {
+  left = layout.slots.get(comparison.left) else return :undeclared_field(comparison.left)
+  right = layout.slots.get(comparison.right) else return :undeclared_field(comparison.right)
+  kinds = kinds_besides_null(forms, left)
+  if kinds is not [:number] | [:text] or kinds != kinds_besides_null(forms, right) {
+    return :incomparable(comparison)
+  }
+
+  if is_broken(comparison, layout, Map()) { return :conflicting_defaults(comparison) }
+
+  none
+}
+
+fn kinds_besides_null(forms: Forms, slot: Slot) -> List<Kind> {
+  forms.kinds(slot.choice).filter(kind => kind != :null)
+}

@@ -1,0 +1,72 @@
+//! The part of an import service that checks partners' orders.
+pub mod shorthand;
+
+use shorthand::*;
+use std::collections::BTreeMap;
+use stet_recordcheck::{
+    stet, Comparison, RecordShape, Relation, Schema, SchemaError, Shape, UnknownFields, Value,
+};
+
+/// Compiles the schema for an order. Do this once, and share it between threads.
+pub fn order_schema() -> Result<Schema, stet::Error<SchemaError>> {
+    // An item may be a kit that's made of other items.
+    let item = record_shape(vec![
+        required("sku", text_shape(1, 20)),
+        defaulted("quantity", integer_shape(1, 999), Value::Int(1)),
+        defaulted("parts", list_shape(Shape::Named("Item".into()), 0), Value::List(vec![])),
+    ]);
+
+    let payment = Shape::Either(vec![
+        record_shape(vec![
+            tag("method", "invoice"),
+            defaulted("days", integer_shape(0, 90), Value::Int(30)),
+        ]),
+        record_shape(vec![
+            tag("method", "card"),
+            required("token", text_shape(8, 64)),
+            required("holder", text_shape(1, 80)),
+        ]),
+    ]);
+
+    let order = Shape::Record(RecordShape {
+        fields: vec![
+            required("ordered_on", text_shape(10, 10)),
+            required("deliver_by", text_shape(10, 10)),
+            required("items", list_shape(Shape::Named("Item".into()), 1)),
+            required("payment", payment),
+        ],
+        unknown_fields: UnknownFields::Drop,
+        comparisons: vec![Comparison {
+            left: "deliver_by".into(),
+            relation: Relation::AtLeast,
+            right: "ordered_on".into(),
+        }],
+    });
+
+    Schema::compile(&order, &BTreeMap::from([("Item".into(), item)]))
+}
+
+/// An order that only needs cleaning up.
+pub fn good_order() -> Value {
+    record([
+        ("ordered_on", text("2027-01-06")),
+        ("deliver_by", text("2027-01-20")),
+        ("items", Value::List(vec![record([("sku", text("kettle"))])])),
+        ("payment", record([("method", text("invoice"))])),
+        ("partner_note", text("this field is dropped")),
+    ])
+}
+
+/// An order that's wrong in several small ways.
+pub fn bad_order() -> Value {
+    let lid = record([("sku", text("lid")), ("quantity", Value::Int(0))]);
+    record([
+        ("ordered_on", text("2027-01-06")),
+        ("deliver_by", text("2026-01-20")),
+        (
+            "items",
+            Value::List(vec![record([("sku", text("kettle")), ("parts", Value::List(vec![lid]))])]),
+        ),
+        ("payment", record([("method", text("card"))])),
+    ])
+}

@@ -1,0 +1,72 @@
+use importer::{bad_order, good_order, order_schema, shorthand::*};
+use std::{collections::BTreeMap, thread};
+use stet_recordcheck::{stet, Flaw, Outcome, Problem, RecordError, Schema, Step, Value};
+
+#[test]
+fn a_good_order_is_cleaned_and_then_passes_unchanged() {
+    let item = record([
+        ("sku", text("kettle")),
+        ("quantity", Value::Int(1)),
+        ("parts", Value::List(vec![])),
+    ]);
+    let cleaned = record([
+        ("ordered_on", text("2027-01-06")),
+        ("deliver_by", text("2027-01-20")),
+        ("items", Value::List(vec![item])),
+        ("payment", record([("method", text("invoice")), ("days", Value::Int(30))])),
+    ]);
+
+    let schema = order_schema().unwrap();
+    assert_eq!(schema.check(&good_order()).unwrap(), Outcome::Cleaned(cleaned.clone()));
+    assert_eq!(schema.check(&cleaned).unwrap(), Outcome::Cleaned(cleaned));
+}
+
+#[test]
+fn errors_arrive_as_data_and_print_as_sentences() {
+    let Outcome::Rejected(errors) = order_schema().unwrap().check(&bad_order()).unwrap() else {
+        panic!("a bad order passed");
+    };
+
+    let lines: Vec<String> = errors.iter().map(RecordError::to_string).collect();
+    assert_eq!(
+        lines,
+        [
+            "deliver_by: must be at least ordered_on",
+            "items[0].parts[0].quantity: must be at least 1",
+            "payment.token: is required",
+            "payment.holder: is required",
+        ]
+    );
+
+    let path = vec![Step::Field("payment".into()), Step::Field("token".into())];
+    assert_eq!(errors[2], RecordError { path, problem: Problem::Missing });
+}
+
+#[test]
+fn a_bad_default_is_refused() {
+    let shape = record_shape(vec![defaulted("quantity", integer_shape(1, 999), Value::Int(0))]);
+    let Err(stet::Error::Failed(error)) = Schema::compile(&shape, &BTreeMap::new()) else {
+        panic!("a bad default was accepted");
+    };
+
+    assert!(matches!(error.flaw, Flaw::BadDefault(_)));
+    assert_eq!(
+        error.to_string(),
+        "root.quantity has a default that breaks its own limits: must be at least 1"
+    );
+}
+
+#[test]
+fn threads_share_one_schema() {
+    let schema = order_schema().unwrap();
+    let cases = [good_order(), bad_order()].map(|order| (schema.check(&order).unwrap(), order));
+    thread::scope(|scope| {
+        for _ in 0..4 {
+            scope.spawn(|| {
+                for (expected, order) in cases.iter().cycle().take(500) {
+                    assert_eq!(&schema.check(order).unwrap(), expected);
+                }
+            });
+        }
+    });
+}

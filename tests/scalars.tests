@@ -1,4 +1,4 @@
-import ./helpers { errors, integer, number, one_of, refusal, text }
+import ./helpers { errors, integer, number, one_of, parse, refusal, text }
 import ../recordcheck { Schema }
 import ../value { Value }
 
@@ -23,7 +23,7 @@ test "a range includes both of its ends" {
 test "a number has to be finite" {
   float = each(0.0 / 0.0, F64.infinity(), -F64.infinity())
   expect Schema.compile(number()).check(:float(float)) is :rejected([error])
-    and error.problem is :not_finite
+    and "{error}" == "must be a finite number"
 }
 
 test "a text's length is in characters, not bytes" {
@@ -47,4 +47,9 @@ test "a schema that allows nothing is refused" {
 test "a limit has to be finite" {
   shape = each(number(min: 0.0 / 0.0), number(max: F64.infinity()))
   expect refusal(shape) == "root has a limit that isn't a finite number"
+}
+
+test "allowed values are written as JSON" {
+  allowed = [`null`, `true`, `[1.5, {"a": "b"}]`].map(parse)
+  expect errors(:one_of(allowed), `false`) == [`must be null or true or [1.5, {"a": "b"}]`]
 }

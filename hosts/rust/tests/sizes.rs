@@ -1,0 +1,79 @@
+//! Large and deep records, through the built library. `--nocapture` shows the times.
+use importer::{good_order, order_schema, shorthand::*};
+use std::{collections::BTreeMap, time::Instant};
+use stet_recordcheck::{stet, Outcome, Schema, Shape, Step, Value};
+
+fn order_of(items: Vec<Value>) -> Value {
+    let Value::Record(mut order) = good_order() else { unreachable!() };
+    order.insert("items".into(), Value::List(items));
+    Value::Record(order)
+}
+
+fn timed_check(label: &str, schema: &Schema, record: &Value) -> Outcome {
+    let start = Instant::now();
+    let outcome = schema.check(record).unwrap();
+    println!("{label}: {:?}", start.elapsed());
+    outcome
+}
+
+#[test]
+fn an_order_may_have_very_many_items_or_errors() {
+    const ITEMS: usize = 200_000;
+    let schema = order_schema().unwrap();
+    let good = order_of(vec![record([("sku", text("cup"))]); ITEMS]);
+    let Outcome::Cleaned(cleaned) = timed_check("cleaning", &schema, &good) else { panic!() };
+    assert!(timed_check("checking again", &schema, &cleaned) == Outcome::Cleaned(cleaned));
+
+    let bad = order_of(vec![record([("sku", text(""))]); ITEMS]);
+    let Outcome::Rejected(errors) = timed_check("rejecting", &schema, &bad) else { panic!() };
+    assert_eq!(errors.len(), ITEMS);
+    assert_eq!(
+        errors[ITEMS - 1].to_string(),
+        "items[199999].sku: must have a length of at least 1"
+    );
+}
+
+/// Both of a rule's record alternatives lead to the same nested rule.
+fn rule_schema() -> Schema {
+    let named = Shape::Named("Rule".into());
+    let alternative = |name| {
+        record_shape(vec![required("of", named.clone()), defaulted(name, Shape::Null, Value::Null)])
+    };
+
+    let rule = Shape::Either(vec![Shape::Bool, alternative("a"), alternative("b")]);
+    Schema::compile(&named, &BTreeMap::from([("Rule".into(), rule)])).unwrap()
+}
+
+/// The crate allows 256 levels unless it's told otherwise, and counts two for each record or list.
+const DEEPEST: usize = 127;
+
+fn nested(levels: usize, innermost: Value) -> Value {
+    (0..levels).fold(innermost, |inner, _| record([("of", inner)]))
+}
+
+#[test]
+fn a_record_may_be_as_deep_as_the_crate_allows() {
+    let schema = rule_schema();
+    let Outcome::Cleaned(cleaned) =
+        timed_check("deep", &schema, &nested(DEEPEST, Value::Bool(true)))
+    else {
+        panic!()
+    };
+    assert!(schema.check(&cleaned).unwrap() == Outcome::Cleaned(cleaned));
+
+    let Outcome::Rejected(errors) = schema.check(&nested(DEEPEST, Value::Null)).unwrap() else {
+        panic!()
+    };
+    assert_eq!(errors.len(), 1);
+    assert_eq!(errors[0].path, vec![Step::Field("of".into()); DEEPEST]);
+}
+
+#[test]
+fn a_deeper_record_is_an_error_that_leaves_the_schema_usable() {
+    let schema = rule_schema();
+    let deep = nested(DEEPEST + 1, Value::Bool(true));
+    assert_eq!(schema.check(&deep).unwrap_err().kind, stet::ErrorKind::TooDeep);
+
+    let outcome = stet::Limits::new().depth(300).run(|| schema.check(&deep));
+    assert!(matches!(outcome, Ok(Outcome::Cleaned(_))));
+}

@@ -3,6 +3,7 @@
 import ./flaw { Flaw, SchemaError }
 import ./form { Forms, Layout, Slot }
 import ./problem { RecordError, field_error }
+import ./rules { holds }
 import ./shape { Comparison, Relation }
 import ./value { Kind, Order, Value, compare }
 
@@ -42,6 +43,8 @@ pub fn comparison_error(
   layout: Layout,
   members: Map<Text, Value>,
 ) -> RecordError? {
+  claim (result is none) == holds(comparison, layout, members)
+
   if not is_broken(comparison, layout, members) { return none }
 
   Comparison { left, relation, right } = comparison

@@ -3,11 +3,14 @@
 import ./comparisons { comparison_error }
 import ./form { Form, Layout }
 import ./problem { Problem, RecordError, field_error }
+import ./rules { keeps_layout, keeps_limits }
 import ./shape { Range }
 import ./value { Value, compare, is_same }
 
 // Returns the errors in a value whose kind the form takes. Their paths start from that value.
 pub fn own_errors(form: Form, value: Value) -> List<RecordError> {
+  claim keeps_limits(form, value) == (form.takes(value.kind()) and result.is_empty())
+
   if form is :record(layout) and value is :record(members) { return field_errors(layout, members) }
   problem = broken_limit(form, value) else return []
 
@@ -15,6 +18,8 @@ pub fn own_errors(form: Form, value: Value) -> List<RecordError> {
 }
 
 fn field_errors(layout: Layout, members: Map<Text, Value>) -> List<RecordError> {
+  claim result.is_empty() == keeps_layout(layout, members)
+
   var errors = List<RecordError>()
   for name, slot in layout.slots {
     if slot.presence is :required and not members.has(name) {

@@ -1,0 +1,108 @@
+// What it means for a value to follow a schema. The claims are stated in these terms, and none of
+// this is ever run.
+
+import ./form { Choice, Form, FormId, Forms, Layout }
+import ./shape { Comparison, Range, Relation }
+import ./value { Order, Value, compare, is_same }
+
+// The value follows the schema, though it may need cleaning.
+pub spec fn is_valid(forms: Forms, choice: Choice, value: Value) -> Bool {
+  any id in choice { is_valid_as(forms, id, value) }
+}
+
+pub spec fn is_valid_as(forms: Forms, id: FormId, value: Value) -> Bool {
+  form = forms.all.get(id) else return false
+  keeps_limits(form, value) and match (form, value) {
+    (:list(choice, _), :list(items)) => every item in items { is_valid(forms, choice, item) }
+    (:record(layout), :record(members)) => every name, member in members {
+      if layout.slots.get(name) is some(slot) { is_valid(forms, slot.choice, member) }
+    }
+    else => true
+  }
+}
+
+// The value follows the schema, and has no default left to fill in and no field left to drop.
+pub spec fn is_clean(forms: Forms, choice: Choice, value: Value) -> Bool {
+  any id in choice { is_clean_as(forms, id, value) }
+}
+
+pub spec fn is_clean_as(forms: Forms, id: FormId, value: Value) -> Bool {
+  form = forms.all.get(id) else return false
+  keeps_limits(form, value) and match (form, value) {
+    (:list(choice, _), :list(items)) => every item in items { is_clean(forms, choice, item) }
+    (:record(layout), :record(members)) => is_complete(layout, members)
+      and every name, member in members {
+        if layout.slots.get(name) is some(slot) { is_clean(forms, slot.choice, member) }
+      }
+    else => true
+  }
+}
+
+pub spec fn is_complete(layout: Layout, members: Map<Text, Value>) -> Bool {
+  (every name, slot in layout.slots {
+    if slot.presence is :default(_) { members.has(name) }
+  }) and (layout.unknown_fields != :drop or has_only_known_fields(layout, members))
+}
+
+// The value keeps the form's own limits, leaving aside the shapes of its parts.
+pub spec fn keeps_limits(form: Form, value: Value) -> Bool {
+  match (form, value) {
+    (:anything, _) | (:null, :null) | (:bool, :bool(_)) => true
+    (:integer(range), :int(number)) => (if range.min is some(min) { min <= number })
+      and (if range.max is some(max) { number <= max })
+    (:number(range), :int(_)) => is_between(range, value)
+    (:number(range), :float(number)) => number.is_finite() and is_between(range, value)
+    (:text(length), :text(text)) => has_length(length, text.char_count())
+    (:one_of(allowed), _) => any each in allowed { is_same(each, value) }
+    (:list(_, length), :list(items)) => has_length(length, items.size)
+    (:record(layout), :record(members)) => keeps_layout(layout, members)
+    else => false
+  }
+}
+
+spec fn is_between(range: Range<F64>, number: Value) -> Bool {
+  (if range.min is some(min) { compare(number, :float(min)) != :less })
+    and (if range.max is some(max) { compare(number, :float(max)) != :greater })
+}
+
+spec fn has_length(range: Range<Size>, length: Int) -> Bool {
+  (if range.min is some(min) { min <= length }) and (if range.max is some(max) { length <= max })
+}
+
+pub spec fn keeps_layout(layout: Layout, members: Map<Text, Value>) -> Bool {
+  (every name, slot in layout.slots {
+    if slot.presence is :required { members.has(name) }
+  })
+    and (layout.unknown_fields != :reject or has_only_known_fields(layout, members))
+    and every comparison in layout.comparisons { holds(comparison, layout, members) }
+}
+
+spec fn has_only_known_fields(layout: Layout, members: Map<Text, Value>) -> Bool {
+  every name, _ in members { layout.slots.has(name) }
+}
+
+pub spec fn holds(comparison: Comparison, layout: Layout, members: Map<Text, Value>) -> Bool {
+  left = field_value(layout, members, comparison.left) else return true
+  right = field_value(layout, members, comparison.right) else return true
+  if compare(left, right) is some(order) { is_in_relation(comparison.relation, order) }
+}
+
+pub spec fn field_value(layout: Layout, members: Map<Text, Value>, name: Str) -> Value? {
+  if members.get(name) is some(member) { return member }
+  if layout.slots.get(name) is some(slot) and slot.presence is :default(default) {
+    default
+  } else {
+    none
+  }
+}
+
+spec fn is_in_relation(relation: Relation, order: Order) -> Bool {
+  match relation {
+    :less => order == :less
+    :at_most => order != :greater
+    :equal => order == :same
+    :not_equal => order != :same
+    :at_least => order != :less
+    :greater => order == :greater
+  }
+}

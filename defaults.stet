@@ -52,6 +52,9 @@ fn Search.follow_defaults(edit self, forms: Forms, id: FormId, sent: Map<Text, V
 }
 
 fn Search.follow_value(edit self, forms: Forms, choice: Choice, value: Value, edit memo: Memo) {
+  proved require memo.describes(forms, value)
+  claim memo.describes(forms, value)
+
   id = closest(forms, choice, value, edit memo).id
   match (forms.form(id), value) {
     (:list(item_choice, _), :list(items)) => for at, item in items {

@@ -9,6 +9,9 @@ import ./value { Value }
 
 // Returns the errors in a value. A list's or a record's own errors come before those of its parts.
 pub fn errors_in(forms: Forms, choice: Choice, value: Value, edit memo: Memo) -> List<RecordError> {
+  proved require memo.describes(forms, value)
+  claim memo.describes(forms, value)
+
   var path = List<Step>(), errors = List<RecordError>()
   explain(forms, choice, value, edit memo, edit path, edit errors)
   errors
@@ -23,6 +26,9 @@ fn explain(
   edit path: List<Step>,
   edit errors: List<RecordError>,
 ) {
+  proved require memo.describes(forms, value)
+  claim memo.describes(forms, value)
+
   best = closest(forms, choice, value, edit memo)
   if best.score.fit.passes() { return }
   if best.score.fit == :other_kind {

@@ -1,11 +1,14 @@
 // Cleans up a value that has no errors.
 
 import ./form { Choice, Forms, Layout }
-import ./score { Memo, closest }
+import ./score { Memo, closest, describe_items, describe_members }
 import ./value { Value }
 
 // Returns the value with its defaults filled in, and without the fields that the schema drops.
 pub fn fill(forms: Forms, choice: Choice, value: Value, edit memo: Memo) -> Value {
+  proved require memo.describes(forms, value)
+  claim memo.describes(forms, value)
+
   best = closest(forms, choice, value, edit memo)
   if best.score.fit == :exact { return value }
 
@@ -19,6 +22,9 @@ pub fn fill(forms: Forms, choice: Choice, value: Value, edit memo: Memo) -> Valu
 }
 
 fn fill_items(forms: Forms, choice: Choice, items: [Value], edit parts: List<Memo>) -> List<Value> {
+  proved require describe_items(parts, forms, items)
+  claim describe_items(parts, forms, items)
+
   var filled = List<Value>()
   for at, item in items { filled.push(fill(forms, choice, item, edit parts[at])) }
   filled
@@ -30,6 +36,9 @@ fn fill_members(
   members: Map<Text, Value>,
   edit parts: List<Memo>,
 ) -> Map<Text, Value> {
+  proved require describe_members(parts, forms, members)
+  claim describe_members(parts, forms, members)
+
   var filled = Map<Text, Value>()
   for at in 0..members.size {
     name = members.key_at(at)

@@ -2,6 +2,7 @@
 
 import ./form { Choice, Form, FormId, Forms, Layout }
 import ./limits { own_errors }
+import ./rules { is_clean, is_clean_as, is_complete, is_valid, is_valid_as }
 import ./value { Value }
 
 // How well a value fits a form, from best to worst. An exact fit needs no cleaning. It has to
@@ -47,7 +48,39 @@ pub data Memo {
   parts: List<Memo> = [],
 }
 
+// Every score in the memo is right about the value, and so on down through its parts.
+pub spec fn Memo.describes(self, forms: Forms, value: Value) -> Bool {
+  (every id, score in @scores { is_right(score, forms, id, value) })
+    and describe_parts(@parts, forms, value)
+}
+
+spec fn describe_parts(parts: [Memo], forms: Forms, value: Value) -> Bool {
+  match value {
+    :list(items) => describe_items(parts, forms, items)
+    :record(members) => describe_members(parts, forms, members)
+    else => true
+  }
+}
+
+pub spec fn describe_items(parts: [Memo], forms: Forms, items: [Value]) -> Bool {
+  parts.size == items.size and every at, part in parts { part.describes(forms, items[at]) }
+}
+
+pub spec fn describe_members(parts: [Memo], forms: Forms, members: Map<Text, Value>) -> Bool {
+  parts.size == members.size
+    and every at, part in parts { part.describes(forms, members.value_at(at)) }
+}
+
+pub spec fn is_right(score: Score, forms: Forms, id: FormId, value: Value) -> Bool {
+  score.fit.passes() == is_valid_as(forms, id, value)
+    and (score.fit == :exact) == is_clean_as(forms, id, value)
+    and forms.all.get(id) is some(form)
+    and (score.fit != :other_kind) == form.takes(value.kind())
+}
+
 pub fn Memo.of(value: Value) -> Memo {
+  claim every forms: Forms { result.describes(forms, value) }
+
   match value {
     :list(items) => Memo { parts: items.map(item => Memo.of(item)) }
     :record(members) => Memo { parts: members.map((_, member) => Memo.of(member)) }
@@ -59,8 +92,21 @@ pub data Closest { id: FormId, score: Score }
 
 // Finds the alternative that's closest to the value. In a tie, the earlier one wins.
 pub fn closest(forms: Forms, choice: Choice, value: Value, edit memo: Memo) -> Closest {
+  proved require memo.describes(forms, value)
+  claim memo.describes(forms, value)
+  claim choice.has(result.id) and is_right(result.score, forms, result.id, value)
+  claim result.score.fit.passes() == is_valid(forms, choice, value)
+  claim (result.score.fit == :exact) == is_clean(forms, choice, value)
+
   var best = Closest { id: choice[0], score: cached_score(forms, choice[0], value, edit memo) }
   for at in 1..choice.size {
+    invariant memo.describes(forms, value)
+    invariant choice.has(best.id) and is_right(best.score, forms, best.id, value)
+    invariant best.score.fit.passes()
+      or every i in 0..at { not is_valid_as(forms, choice[i], value) }
+    invariant best.score.fit == :exact
+      or every i in 0..at { not is_clean_as(forms, choice[i], value) }
+
     score = cached_score(forms, choice[at], value, edit memo)
     if score.is_closer_than(best.score) { best = Closest { id: choice[at], score } }
   }
@@ -69,6 +115,9 @@ pub fn closest(forms: Forms, choice: Choice, value: Value, edit memo: Memo) -> C
 }
 
 fn cached_score(forms: Forms, id: FormId, value: Value, edit memo: Memo) -> Score {
+  proved require memo.describes(forms, value)
+  claim memo.describes(forms, value) and is_right(result, forms, id, value)
+
   if memo.scores.get(id) is some(score) { return score }
   score = score_form(forms, id, value, edit memo.parts)
 
@@ -78,6 +127,9 @@ fn cached_score(forms: Forms, id: FormId, value: Value, edit memo: Memo) -> Scor
 }
 
 fn score_form(forms: Forms, id: FormId, value: Value, edit parts: List<Memo>) -> Score {
+  proved require describe_parts(parts, forms, value)
+  claim describe_parts(parts, forms, value) and is_right(result, forms, id, value)
+
   form = forms.form(id)
   if not form.takes(value.kind()) { return Score { fit: :other_kind, errors: 1 } }
 
@@ -94,9 +146,30 @@ fn score_form(forms: Forms, id: FormId, value: Value, edit parts: List<Memo>) ->
   match (form, value) {
     (:one_of(_), _) if errors == 0 => score.recognized = 1
     (:list(choice, _), :list(items)) => for at, item in items {
+      invariant describe_parts(parts, forms, value) and score.fit != :other_kind
+      invariant score.fit.passes()
+        == (fit.passes() and every i in 0..at { is_valid(forms, choice, items[i]) })
+      invariant (score.fit == :exact)
+        == (fit == :exact and every i in 0..at { is_clean(forms, choice, items[i]) })
+
       score.add_part(closest(forms, choice, item, edit parts[at]).score)
     }
     (:record(layout), :record(members)) => for at in 0..members.size {
+      invariant describe_parts(parts, forms, value) and score.fit != :other_kind
+      invariant score.fit.passes()
+        == (fit.passes() and every i in 0..at {
+          if layout.slots.get(members.key_at(i)) is some(slot) {
+            is_valid(forms, slot.choice, members.value_at(i))
+          }
+        })
+
+      invariant (score.fit == :exact)
+        == (fit == :exact and every i in 0..at {
+          if layout.slots.get(members.key_at(i)) is some(slot) {
+            is_clean(forms, slot.choice, members.value_at(i))
+          }
+        })
+
       slot = layout.slots.get(members.key_at(at)) else continue
       part = closest(forms, slot.choice, members.value_at(at), edit parts[at]).score
       score.add_part(part)

@@ -2,8 +2,9 @@
 
 import ./form { Choice, Forms }
 import ./limits { own_errors }
-import ./path { Step }
+import ./path { Step, part_at }
 import ./problem { RecordError }
+import ./rules { is_valid }
 import ./score { Memo, closest }
 import ./value { Value }
 
@@ -11,13 +12,15 @@ import ./value { Value }
 pub fn errors_in(forms: Forms, choice: Choice, value: Value, edit memo: Memo) -> List<RecordError> {
   proved require memo.describes(forms, value)
   claim memo.describes(forms, value)
+  claim result.is_empty() == is_valid(forms, choice, value)
+  claim every error in result { error.points_into(value) }
 
   var path = List<Step>(), errors = List<RecordError>()
-  explain(forms, choice, value, edit memo, edit path, edit errors)
+  explain(forms, choice, value, edit memo, edit path, edit errors, proof_only(value))
   errors
 }
 
-// Adds the errors in `value`, which is at `path` in the record.
+// Adds the errors in `value`, which is at `path` in `whole`.
 fn explain(
   forms: Forms,
   choice: Choice,
@@ -25,9 +28,18 @@ fn explain(
   edit memo: Memo,
   edit path: List<Step>,
   edit errors: List<RecordError>,
+  whole: ProofOnly<Value>,
 ) {
   proved require memo.describes(forms, value)
-  claim memo.describes(forms, value)
+  proved require identical(part_at(whole, path), some(value))
+  proved require every error in errors { error.points_into(whole) }
+  claim memo.describes(forms, value) and path == old path
+  claim every error in errors { error.points_into(whole) }
+  claim if is_valid(forms, choice, value) {
+    errors.size == old errors.size
+  } else {
+    errors.size > old errors.size
+  }
 
   best = closest(forms, choice, value, edit memo)
   if best.score.fit.passes() { return }
@@ -38,21 +50,43 @@ fn explain(
   }
 
   form = forms.form(best.id)
-  for error in own_errors(form, value) {
+  for at, error in own_errors(form, value) {
+    invariant errors.size == old errors.size + at
+
     errors.push(RecordError { path: path + error.path, problem: error.problem })
   }
 
+  spec size_before_parts = errors.size
   match (form, value) {
     (:list(item_choice, _), :list(items)) => for index, item in items {
+      invariant errors.size >= size_before_parts
+      invariant errors.size > size_before_parts
+        or every i in 0..index { is_valid(forms, item_choice, items[i]) }
+
       path.push(:index(index))
-      explain(forms, item_choice, item, edit memo.parts[index], edit path, edit errors)
+      explain(forms, item_choice, item, edit memo.parts[index], edit path, edit errors, whole)
       _ = path.pop()
     }
     (:record(layout), :record(members)) => for at in 0..members.size {
+      invariant errors.size >= size_before_parts
+      invariant errors.size > size_before_parts or every i in 0..at {
+        if layout.slots.get(members.key_at(i)) is some(slot) {
+          is_valid(forms, slot.choice, members.value_at(i))
+        }
+      }
+
       name = members.key_at(at)
       slot = layout.slots.get(name) else continue
       path.push(:field(name))
-      explain(forms, slot.choice, members.value_at(at), edit memo.parts[at], edit path, edit errors)
+      explain(
+        forms,
+        slot.choice,
+        members.value_at(at),
+        edit memo.parts[at],
+        edit path,
+        edit errors,
+        whole,
+      )
       _ = path.pop()
     }
     else => {}

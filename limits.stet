@@ -7,9 +7,20 @@ import ./rules { keeps_layout, keeps_limits }
 import ./shape { Range }
 import ./value { Value, compare, is_same }
 
+// The error is about the value as a whole, or about one of its own fields.
+pub spec fn is_own_error(error: RecordError, value: Value) -> Bool {
+  if error.path.is_empty() { return error.problem is not :missing }
+  value is :record(members) and is_about_a_field(error, members)
+}
+
+spec fn is_about_a_field(error: RecordError, members: Map<Text, Value>) -> Bool {
+  error.path is [:field(name)] and members.has(name) == (error.problem is not :missing)
+}
+
 // Returns the errors in a value whose kind the form takes. Their paths start from that value.
 pub fn own_errors(form: Form, value: Value) -> List<RecordError> {
   claim keeps_limits(form, value) == (form.takes(value.kind()) and result.is_empty())
+  claim every error in result { is_own_error(error, value) }
 
   if form is :record(layout) and value is :record(members) { return field_errors(layout, members) }
   problem = broken_limit(form, value) else return []
@@ -19,6 +30,7 @@ pub fn own_errors(form: Form, value: Value) -> List<RecordError> {
 
 fn field_errors(layout: Layout, members: Map<Text, Value>) -> List<RecordError> {
   claim result.is_empty() == keeps_layout(layout, members)
+  claim every error in result { is_about_a_field(error, members) }
 
   var errors = List<RecordError>()
   for name, slot in layout.slots {

@@ -1,6 +1,7 @@
 // Locations inside a record.
 
 import json
+import ./value { Value }
 
 // One move down from a record or a list. Indexes count from 0.
 pub type Step = field(Text) | index(Size)
@@ -22,4 +23,14 @@ pub fn path_text(path: [Step]) -> Text {
 
 fn is_word(name: Str) -> Bool {
   not name.is_empty() and name.bytes.all(byte => byte.is_letter() or byte.is_digit() or byte == '_')
+}
+
+// The part of a value that a path leads to, if there is one.
+pub spec fn part_at(whole: Value, path: [Step]) -> Value? {
+  last = path.last() else return whole
+  match (part_at(whole, path[..path.size - 1]), last) {
+    (some(:list(items)), :index(index)) => items.get(index)
+    (some(:record(members)), :field(name)) => members.get(name)
+    else => none
+  }
 }

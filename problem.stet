@@ -1,7 +1,7 @@
 // What can be wrong with a record.
 
 import json
-import ./path { Step, path_text }
+import ./path { Step, part_at, path_text }
 import ./shape { Relation }
 import ./value { Kind, Value }
 
@@ -12,6 +12,16 @@ pub RecordError is Shown {
   fn text(self) -> Text {
     if @path.is_empty() { "{@problem}" } else { "{path_text(@path)}: {@problem}" }
   }
+}
+
+// A :missing error leads to a record that exists, and names a field that isn't in it. Any other
+// leads to a value that exists.
+pub spec fn RecordError.points_into(self, whole: Value) -> Bool {
+  if @problem is not :missing { return part_at(whole, @path) is not none }
+
+  @path.last() is some(:field(name))
+    and part_at(whole, @path[..@path.size - 1]) is some(:record(members))
+    and not members.has(name)
 }
 
 pub fn field_error(name: Str, take problem: Problem) -> RecordError {

@@ -7,6 +7,7 @@ import ./fill { fill }
 import ./flaw { SchemaError }
 import ./form { Choice, Forms }
 import ./problem { RecordError }
+import ./rules { is_valid }
 import ./score { Memo }
 import ./shape { Shape }
 import ./translate { translate }
@@ -31,6 +32,14 @@ export fn Schema.compile(root: Shape, definitions: Map<Text, Shape> = Map()) -> 
 
 // Returns the record cleaned up, or else all of its errors.
 export fn Schema.check(self, record: Value) -> Outcome {
+  // A record is rejected exactly if it breaks the schema.
+  claim (result is :rejected(_)) == not is_valid(@forms, @root, record)
+
+  // Every error points to a real field, or to the place where a missing one belongs.
+  claim if result is :rejected(errors) {
+    not errors.is_empty() and every error in errors { error.points_into(record) }
+  }
+
   var memo = Memo.of(record)
   errors = errors_in(@forms, @root, record, edit memo)
   if not errors.is_empty() { return :rejected(errors) }

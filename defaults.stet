@@ -3,10 +3,13 @@
 import ./explain { errors_in }
 import ./flaw { SchemaError }
 import ./form { Choice, FormId, Forms }
+import ./rules { has_valid_defaults }
 import ./score { Memo, closest }
 import ./value { Value }
 
 pub fn check_defaults_fit(forms: Forms) {
+  claim succeeds == has_valid_defaults(forms)
+
   for form in forms.all {
     :record(layout) = form else continue
     for name, slot in layout.slots {

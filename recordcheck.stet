@@ -7,7 +7,7 @@ import ./fill { fill }
 import ./flaw { SchemaError }
 import ./form { Choice, Forms }
 import ./problem { RecordError }
-import ./rules { is_valid }
+import ./rules { has_valid_defaults, is_valid }
 import ./score { Memo }
 import ./shape { Shape }
 import ./translate { translate }
@@ -15,6 +15,8 @@ import ./value { Value }
 
 // A compiled schema. It never changes, so threads can share one.
 pub type Schema { forms: Forms, root: Choice }
+  // A schema is refused if one of its defaults breaks that field's own limits.
+  claim has_valid_defaults(@forms)
 
 pub type Outcome = cleaned(Value) | rejected(List<RecordError>)
 

@@ -44,6 +44,19 @@ pub spec fn is_complete(layout: Layout, members: Map<Text, Value>) -> Bool {
   }) and (layout.unknown_fields != :drop or has_only_known_fields(layout, members))
 }
 
+// No default breaks its own field's limits.
+pub spec fn has_valid_defaults(forms: Forms) -> Bool {
+  every form in forms.all {
+    if form is :record(layout) { has_valid_own_defaults(forms, layout) }
+  }
+}
+
+pub spec fn has_valid_own_defaults(forms: Forms, layout: Layout) -> Bool {
+  every _, slot in layout.slots {
+    if slot.presence is :default(default) { is_valid(forms, slot.choice, default) }
+  }
+}
+
 // The value keeps the form's own limits, leaving aside the shapes of its parts.
 pub spec fn keeps_limits(form: Form, value: Value) -> Bool {
   match (form, value) {

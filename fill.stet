@@ -1,29 +1,44 @@
 // Cleans up a value that has no errors.
 
 import ./form { Choice, Forms, Layout }
+import ./rules {
+  has_clean_members, has_valid_members, has_faithful_items, has_faithful_members,
+  has_valid_defaults, has_valid_own_defaults, is_clean, is_clean_as, is_complete, is_dropped,
+  is_faithful, is_valid, keeps_layout, holds, field_value,
+}
 import ./score { Memo, closest, describe_items, describe_members }
 import ./value { Value }
 
 // Returns the value with its defaults filled in, and without the fields that the schema drops.
 pub fn fill(forms: Forms, choice: Choice, value: Value, edit memo: Memo) -> Value {
+  proved require has_valid_defaults(forms) and is_valid(forms, choice, value)
   proved require memo.describes(forms, value)
   claim memo.describes(forms, value)
+  claim is_clean(forms, choice, result)
+  claim is_faithful(forms, choice, value, result)
+  claim if is_clean(forms, choice, value) { identical(result, value) }
 
   best = closest(forms, choice, value, edit memo)
   if best.score.fit == :exact { return value }
 
-  match (forms.form(best.id), value) {
+  filled: Value = match (forms.form(best.id), value) {
     (:list(item_choice, _), :list(items)) =>
       :list(fill_items(forms, item_choice, items, edit memo.parts))
     (:record(layout), :record(members)) =>
       :record(fill_members(forms, layout, members, edit memo.parts))
     else => panic("only a list or a record can need cleaning")
   }
+
+  prove is_clean_as(forms, best.id, filled)
+  filled
 }
 
 fn fill_items(forms: Forms, choice: Choice, items: [Value], edit parts: List<Memo>) -> List<Value> {
+  proved require has_valid_defaults(forms) and every item in items { is_valid(forms, choice, item) }
   proved require describe_items(parts, forms, items)
   claim describe_items(parts, forms, items)
+  claim every item in result { is_clean(forms, choice, item) }
+  claim has_faithful_items(forms, choice, items, result)
 
   var filled = List<Value>()
   for at, item in items { filled.push(fill(forms, choice, item, edit parts[at])) }
@@ -36,11 +51,26 @@ fn fill_members(
   members: Map<Text, Value>,
   edit parts: List<Memo>,
 ) -> Map<Text, Value> {
+  proved require has_valid_defaults(forms) and has_valid_own_defaults(forms, layout)
+  proved require keeps_layout(layout, members) and has_valid_members(forms, layout, members)
   proved require describe_members(parts, forms, members)
   claim describe_members(parts, forms, members)
+  claim has_clean_members(forms, layout, result)
+  claim is_complete(layout, result)
+  claim has_faithful_members(forms, layout, members, result)
+  claim every name, _ in members { result.has(name) or is_dropped(layout, name) }
+  claim keeps_layout(layout, result)
 
   var filled = Map<Text, Value>()
   for at in 0..members.size {
+    invariant describe_members(parts, forms, members)
+    invariant has_clean_members(forms, layout, filled)
+    invariant has_faithful_members(forms, layout, members, filled)
+    invariant every name, _ in filled { layout.slots.has(name) or layout.unknown_fields == :keep }
+    invariant every i in 0..at {
+      filled.has(members.key_at(i)) or is_dropped(layout, members.key_at(i))
+    }
+
     name = members.key_at(at)
     if layout.slots.get(name) is some(slot) {
       filled[name] = fill(forms, slot.choice, members.value_at(at), edit parts[at])
@@ -50,6 +80,14 @@ fn fill_members(
   }
 
   for name, slot in layout.slots {
+    invariant has_clean_members(forms, layout, filled)
+    invariant has_faithful_members(forms, layout, members, filled)
+    invariant every each, _ in filled { layout.slots.has(each) or layout.unknown_fields == :keep }
+    invariant every each, _ in members { filled.has(each) or is_dropped(layout, each) }
+    invariant every each, other in layout.slots {
+      if other.presence is :default(_) { filled.has(each) or _rest.has(each) }
+    }
+
     if slot.presence is :default(default) and not members.has(name) {
       // A default is cleaned just as if it had been sent, so it gets its own fields' defaults.
       var memo = Memo.of(default)

@@ -7,7 +7,7 @@ import ./fill { fill }
 import ./flaw { SchemaError }
 import ./form { Choice, Forms }
 import ./problem { RecordError }
-import ./rules { has_valid_defaults, is_valid }
+import ./rules { clean_is_valid, has_valid_defaults, is_clean, is_faithful, is_valid }
 import ./score { Memo }
 import ./shape { Shape }
 import ./translate { translate }
@@ -42,9 +42,27 @@ export fn Schema.check(self, record: Value) -> Outcome {
     not errors.is_empty() and every error in errors { error.points_into(record) }
   }
 
+  // A cleaned record follows the schema, has all of its defaults, and keeps what was sent.
+  claim if result is :cleaned(cleaned) {
+    is_clean(@forms, @root, cleaned) and is_faithful(@forms, @root, record, cleaned)
+  }
+
+  // A record that needs no cleaning comes back as it is.
+  claim if is_clean(@forms, @root, record) {
+    result is :cleaned(cleaned) and identical(cleaned, record)
+  }
+
+  proof clean_is_valid(@forms, @root, record)
   var memo = Memo.of(record)
   errors = errors_in(@forms, @root, record, edit memo)
   if not errors.is_empty() { return :rejected(errors) }
 
   :cleaned(fill(@forms, @root, record, edit memo))
+}
+
+// A cleaned record passes again unchanged.
+pub proof fn passes_again_unchanged(schema: Schema, record: Value) {
+  claim if schema.check(record) returns :cleaned(once) and schema.check(once) returns again {
+    again is :cleaned(twice) and identical(twice, once)
+  }
 }

@@ -14,10 +14,14 @@ pub spec fn is_valid_as(forms: Forms, id: FormId, value: Value) -> Bool {
   form = forms.all.get(id) else return false
   keeps_limits(form, value) and match (form, value) {
     (:list(choice, _), :list(items)) => every item in items { is_valid(forms, choice, item) }
-    (:record(layout), :record(members)) => every name, member in members {
-      if layout.slots.get(name) is some(slot) { is_valid(forms, slot.choice, member) }
-    }
+    (:record(layout), :record(members)) => has_valid_members(forms, layout, members)
     else => true
+  }
+}
+
+pub spec fn has_valid_members(forms: Forms, layout: Layout, members: Map<Text, Value>) -> Bool {
+  every name, member in members {
+    if layout.slots.get(name) is some(slot) { is_valid(forms, slot.choice, member) }
   }
 }
 
@@ -30,11 +34,37 @@ pub spec fn is_clean_as(forms: Forms, id: FormId, value: Value) -> Bool {
   form = forms.all.get(id) else return false
   keeps_limits(form, value) and match (form, value) {
     (:list(choice, _), :list(items)) => every item in items { is_clean(forms, choice, item) }
-    (:record(layout), :record(members)) => is_complete(layout, members)
-      and every name, member in members {
-        if layout.slots.get(name) is some(slot) { is_clean(forms, slot.choice, member) }
-      }
+    (:record(layout), :record(members)) =>
+      is_complete(layout, members) and has_clean_members(forms, layout, members)
     else => true
+  }
+}
+
+pub proof fn clean_is_valid(forms: Forms, choice: Choice, value: Value) {
+  claim if is_clean(forms, choice, value) { is_valid(forms, choice, value) }
+
+  match value {
+    :list(items) => prove every item in items {
+      every inner: Choice {
+        if is_clean(forms, inner, item) { is_valid(forms, inner, item) }
+      }
+    } by {
+      clean_is_valid(forms, inner, item)
+    }
+    :record(members) => prove every _, member in members {
+      every inner: Choice {
+        if is_clean(forms, inner, member) { is_valid(forms, inner, member) }
+      }
+    } by {
+      clean_is_valid(forms, inner, member)
+    }
+    else => {}
+  }
+}
+
+pub spec fn has_clean_members(forms: Forms, layout: Layout, members: Map<Text, Value>) -> Bool {
+  every name, member in members {
+    if layout.slots.get(name) is some(slot) { is_clean(forms, slot.choice, member) }
   }
 }
 
@@ -42,6 +72,51 @@ pub spec fn is_complete(layout: Layout, members: Map<Text, Value>) -> Bool {
   (every name, slot in layout.slots {
     if slot.presence is :default(_) { members.has(name) }
   }) and (layout.unknown_fields != :drop or has_only_known_fields(layout, members))
+}
+
+// `cleaned` is `sent` with nothing added but defaults, nothing missing but unknown fields that the
+// schema drops, and nothing altered.
+pub spec fn is_faithful(forms: Forms, choice: Choice, sent: Value, cleaned: Value) -> Bool {
+  identical(sent, cleaned) or any id in choice {
+    is_valid_as(forms, id, sent) and match (forms.all.get(id), sent, cleaned) {
+      (some(:list(item_choice, _)), :list(before), :list(after)) =>
+        has_faithful_items(forms, item_choice, before, after)
+      (some(:record(layout)), :record(before), :record(after)) => has_faithful_members(
+        forms, layout, before, after,
+      ) and every name, _ in before { after.has(name) or is_dropped(layout, name) }
+      else => false
+    }
+  }
+}
+
+pub spec fn has_faithful_items(
+  forms: Forms,
+  choice: Choice,
+  sent: [Value],
+  cleaned: [Value],
+) -> Bool {
+  sent.size == cleaned.size
+    and every at, item in cleaned { is_faithful(forms, choice, sent[at], item) }
+}
+
+pub spec fn has_faithful_members(
+  forms: Forms,
+  layout: Layout,
+  sent: Map<Text, Value>,
+  cleaned: Map<Text, Value>,
+) -> Bool {
+  every name, member in cleaned {
+    field_value(layout, sent, name) is some(source)
+      and if layout.slots.get(name) is some(slot) {
+        is_faithful(forms, slot.choice, source, member)
+      } else {
+        identical(source, member)
+      }
+  }
+}
+
+pub spec fn is_dropped(layout: Layout, name: Str) -> Bool {
+  layout.unknown_fields == :drop and not layout.slots.has(name)
 }
 
 // No default breaks its own field's limits.

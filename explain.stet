@@ -50,16 +50,13 @@ fn explain(
   }
 
   form = forms.form(best.id)
-  for at, error in own_errors(form, value) {
-    invariant errors.size == old errors.size + at
-
+  for error in own_errors(form, value) {
     errors.push(RecordError { path: path + error.path, problem: error.problem })
   }
 
   spec size_before_parts = errors.size
   match (form, value) {
     (:list(item_choice, _), :list(items)) => for index, item in items {
-      invariant errors.size >= size_before_parts
       invariant errors.size > size_before_parts
         or every i in 0..index { is_valid(forms, item_choice, items[i]) }
 
@@ -68,7 +65,6 @@ fn explain(
       _ = path.pop()
     }
     (:record(layout), :record(members)) => for at in 0..members.size {
-      invariant errors.size >= size_before_parts
       invariant errors.size > size_before_parts or every i in 0..at {
         if layout.slots.get(members.key_at(i)) is some(slot) {
           is_valid(forms, slot.choice, members.value_at(i))

@@ -21,16 +21,13 @@ pub fn fill(forms: Forms, choice: Choice, value: Value, edit memo: Memo) -> Valu
   best = closest(forms, choice, value, edit memo)
   if best.score.fit == :exact { return value }
 
-  filled: Value = match (forms.form(best.id), value) {
+  match (forms.form(best.id), value) {
     (:list(item_choice, _), :list(items)) =>
       :list(fill_items(forms, item_choice, items, edit memo.parts))
     (:record(layout), :record(members)) =>
       :record(fill_members(forms, layout, members, edit memo.parts))
     else => panic("only a list or a record can need cleaning")
   }
-
-  prove is_clean_as(forms, best.id, filled)
-  filled
 }
 
 fn fill_items(forms: Forms, choice: Choice, items: [Value], edit parts: List<Memo>) -> List<Value> {

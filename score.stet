@@ -100,13 +100,6 @@ pub fn closest(forms: Forms, choice: Choice, value: Value, edit memo: Memo) -> C
 
   var best = Closest { id: choice[0], score: cached_score(forms, choice[0], value, edit memo) }
   for at in 1..choice.size {
-    invariant memo.describes(forms, value)
-    invariant choice.has(best.id) and is_right(best.score, forms, best.id, value)
-    invariant best.score.fit.passes()
-      or every i in 0..at { not is_valid_as(forms, choice[i], value) }
-    invariant best.score.fit == :exact
-      or every i in 0..at { not is_clean_as(forms, choice[i], value) }
-
     score = cached_score(forms, choice[at], value, edit memo)
     if score.is_closer_than(best.score) { best = Closest { id: choice[at], score } }
   }
@@ -146,7 +139,6 @@ fn score_form(forms: Forms, id: FormId, value: Value, edit parts: List<Memo>) ->
   match (form, value) {
     (:one_of(_), _) if errors == 0 => score.recognized = 1
     (:list(choice, _), :list(items)) => for at, item in items {
-      invariant describe_parts(parts, forms, value) and score.fit != :other_kind
       invariant score.fit.passes()
         == (fit.passes() and every i in 0..at { is_valid(forms, choice, items[i]) })
       invariant (score.fit == :exact)

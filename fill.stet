@@ -2,9 +2,9 @@
 
 import ./form { Choice, Forms, Layout }
 import ./rules {
-  has_clean_members, has_valid_members, has_faithful_items, has_faithful_members,
-  has_valid_defaults, has_valid_own_defaults, is_clean, is_clean_as, is_complete, is_dropped,
-  is_faithful, is_valid, keeps_layout, holds, field_value,
+  has_clean_members, has_faithful_items, has_faithful_members, has_valid_defaults,
+  has_valid_members, has_valid_own_defaults, is_clean, is_complete, is_dropped, is_faithful,
+  is_valid, keeps_layout,
 }
 import ./score { Memo, closest, describe_items, describe_members }
 import ./value { Value }

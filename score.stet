@@ -1,8 +1,8 @@
 // Decides which alternative a value belongs to, or was most likely meant for.
 
-import ./form { Choice, Form, FormId, Forms, Layout }
+import ./form { Choice, Form, FormId, Forms }
 import ./limits { own_errors }
-import ./rules { is_clean, is_clean_as, is_complete, is_valid, is_valid_as }
+import ./rules { is_clean, is_clean_as, is_valid, is_valid_as }
 import ./value { Value }
 
 // How well a value fits a form, from best to worst. An exact fit needs no cleaning. It has to

@@ -13,3 +13,16 @@
 5. Cleaning never changes a value that the partner sent.
 6. When no alternative fits, the errors come from the one that the sender most likely meant.
 7. No record can hang the import service, however its alternatives nest.
+
+## Other rules that a user would notice
+- A null is a value, and not a missing field. It doesn't get the default, and needs a `Null` alternative.
+- 3.0 isn't an integer. But 1 and 1.0 are equal in a comparison or a list of allowed values.
+- A text's length is in Unicode code points. Texts are ordered by their bytes, which suits ISO dates.
+- A default is cleaned as if it had been sent, so `{}` gets its own fields' defaults.
+- A comparison uses the default of a field that's left out. It's skipped if a field is null, is absent with no default, or is of the wrong kind, which is an error anyway.
+- A broken comparison is reported on its left field, or on the right one if only that was sent.
+- A record's or a list's own errors come before those of its parts. A missing record is one error.
+- If no alternative takes a value's kind, there's one error, which names all the kinds that would do.
+- An alternative that takes a record as it is, such as `Anything`, keeps the others from filling in their defaults.
+- An error's text never quotes a value that was sent. It does name an unknown field.
+- A schema is also refused for an empty range or list of choices, a limit that isn't finite, a repeated field, an undefined name, a name that stands for itself, a default that would be filled in without end, a comparison whose fields aren't both numbers or both text, or two defaults that break a comparison. Only the first flaw is reported, and unused definitions count.

@@ -70,3 +70,8 @@ pub fn bad_order() -> Value {
         ("payment", record([("method", text("card"))])),
     ])
 }
+
+/// Runs the README's example as a test.
+#[cfg(doctest)]
+#[doc = include_str!("../../../README.md")]
+struct Readme;

@@ -77,3 +77,17 @@ fn a_deeper_record_is_an_error_that_leaves_the_schema_usable() {
     let outcome = stet::Limits::new().depth(300).run(|| schema.check(&deep));
     assert!(matches!(outcome, Ok(Outcome::Cleaned(_))));
 }
+
+#[test]
+fn defaults_that_make_a_record_too_deep_are_an_error_too() {
+    let named = Shape::Named("Node".into());
+    let node = record_shape(vec![
+        required("of", Shape::Either(vec![Shape::Null, named.clone()])),
+        defaulted("notes", Shape::Anything, record([("a", Value::Null)])),
+    ]);
+
+    let schema = Schema::compile(&named, &BTreeMap::from([("Node".into(), node)])).unwrap();
+    assert!(matches!(schema.check(&nested(DEEPEST - 1, Value::Null)), Ok(Outcome::Cleaned(_))));
+    let error = schema.check(&nested(DEEPEST, Value::Null)).unwrap_err();
+    assert_eq!(error.kind, stet::ErrorKind::AnswerLost);
+}

@@ -1,5 +1,6 @@
 import ./helpers {
-  either, errors, integer, list, one_of, optional, record, refusal, required, tag, text,
+  either, errors, in_both_orders, integer, list, one_of, optional, record, refusal, required, tag,
+  text,
 }
 import ../shape { Shape }
 
@@ -17,11 +18,6 @@ fn transfer() -> Shape {
 }
 
 fn cash() -> Shape { record([tag("method", "cash")]) }
-
-// The order of the alternatives only matters in a tie, so the tests try both.
-fn in_both_orders(shapes: [Shape]) -> Shape {
-  either(if each(true, false) { shapes } else { shapes.reversed() })
-}
 
 fn payment() -> Shape { in_both_orders([cash(), transfer(), card()]) }
 

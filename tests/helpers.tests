@@ -21,6 +21,11 @@ pub fn record(fields: [Field], unknown_fields: UnknownFields = :reject) -> Shape
 
 pub fn either(shapes: [Shape]) -> Shape { :either(shapes) }
 
+// The order of the alternatives only matters in a tie, so the tests try both.
+pub fn in_both_orders(shapes: [Shape]) -> Shape {
+  either(if each(true, false) { shapes } else { shapes.reversed() })
+}
+
 pub fn define(name: Str, shape: Shape) -> Map<Text, Shape> { Map.of_pairs([(Text(name), shape)]) }
 
 pub fn tag(name: Str, word: Str) -> Field { required(name, one_of([word])) }

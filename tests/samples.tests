@@ -8,7 +8,7 @@ import ../value { Value }
 
 const names: List<Text> = ["a", "b", "c"]
 
-fn pick<T: Copy>(edit rng: Rng, options: [T]) -> T { options[rng.below(options.size)] }
+pub fn pick<T: Copy>(edit rng: Rng, options: [T]) -> T { options[rng.below(options.size)] }
 
 // The shape may refer to the definition "Node".
 pub fn random_shape(edit rng: Rng, depth: Int) -> Shape {

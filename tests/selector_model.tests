@@ -1,0 +1,150 @@
+// Compares the errors from random alternatives with a slow model of selectors, which reads shapes
+// as they're written.
+
+import random { Rng }
+import ./helpers { define, either, text }
+import ./samples { pick, random_layout, random_value }
+import ../flaw { SchemaError }
+import ../problem { RecordError }
+import ../recordcheck { Schema }
+import ../shape { Field, Presence, Shape }
+import ../value { Value }
+
+// The fields that may turn out to be selectors.
+const candidates: List<Text> = ["s", "t", "u"]
+
+// The alternatives for one place, none of which is a name or an `either`.
+type Place { alternatives: List<Shape> }
+
+fn Place.records(self) -> List<Shape> { @alternatives.filter(shape => shape is :record(_)) }
+
+fn Place.selectors(self) -> List<Text> {
+  records = @records()
+  candidates.filter(
+    name => records.size >= 2 and records.all(record => {
+      values = listed_for(record, name) else return false
+      values.all(value => records.count(other => lists(other, name, value)) == 1)
+    })
+  )
+}
+
+// The errors in a record that no alternative fits.
+fn Place.expected_errors(self, sent: Map<Text, Value>) -> List<RecordError> {
+  selectors = @selectors()
+  selecting = sent.filter((name, _) => selectors.has(name))
+  most = @alternatives.map(shape => listed_count(shape, selecting)).max()
+  errors_without_selectors(
+    @alternatives.filter(shape => listed_count(shape, selecting) == most),
+    sent,
+  )
+}
+
+// A second copy of a record lists all of its values again, so there's no selector. It comes last,
+// so it's never the closest.
+fn errors_without_selectors(shapes: [Shape], sent: Map<Text, Value>) -> List<RecordError> {
+  root = if shapes is [only] { only } else { either(shapes + shapes) }
+  outcome = Schema.compile(root, define("Node", :anything)).check(:record(sent))
+  :rejected(errors) = outcome else panic("an alternative fits")
+  errors
+}
+
+fn listed_count(alternative: Shape, members: Map<Text, Value>) -> Int {
+  members.count((name, value) => lists(alternative, name, value))
+}
+
+fn lists(alternative: Shape, name: Str, value: Value) -> Bool {
+  listed_for(alternative, name) is some(values) and values.map(as_float).has(as_float(value))
+}
+
+fn listed_for(alternative: Shape, name: Str) -> List<Value>? {
+  :record(record) = alternative else return none
+  listed((try record.fields.first_where(field => field.name == name)).shape)
+}
+
+fn listed(shape: Shape) -> List<Value>? {
+  match shape {
+    :one_of(values) => values
+    :either([first, second]) => (try listed(first)) + (try listed(second))
+    else => none
+  }
+}
+
+fn as_float(value: Value) -> Value {
+  if value is :int(n) { :float(F64(n)) } else { value }
+}
+
+// Each alternative mostly lists values of its own, so that selectors are common.
+fn random_listed(edit rng: Rng, alternative: Int) -> Value {
+  owner = if rng.below(12) == 0 { rng.below(3) } else { alternative }
+  pick(edit rng, [Value.text("p{owner}"), :text("q{owner}"), :int(owner), :float(F64(owner))])
+}
+
+fn random_candidate(edit rng: Rng, name: Str, alternative: Int) -> Field {
+  first = random_listed(edit rng, alternative)
+  second = random_listed(edit rng, alternative)
+  shape: Shape = match rng.below(16) {
+    0 => either([:one_of([first]), pick(edit rng, [Shape.null, text()])])
+    1..=3 => either([:one_of([first]), :one_of([second])])
+    4..=9 => :one_of([first, second])
+    else => :one_of([first])
+  }
+
+  Field { name, shape, presence: pick(edit rng, [Presence.required, :optional, :default(first)]) }
+}
+
+fn random_place(edit rng: Rng) -> Place {
+  var alternatives = List<Shape>()
+  for at in 0..1 + rng.below(4) {
+    var layout = random_layout(edit rng, 0)
+    for name in candidates {
+      if rng.below(10) > 0 { layout.fields.push(random_candidate(edit rng, name, at)) }
+    }
+
+    alternatives.push(:record(layout))
+  }
+
+  if rng.below(2) == 0 {
+    other = pick(edit rng, [Shape.null, text(), :one_of([:record(Map())])])
+    alternatives.insert(rng.below(alternatives.size + 1), other)
+  }
+
+  Place { alternatives }
+}
+
+// Compiles the alternatives in their order, with some behind a name and some in a nested `either`.
+fn Place.compile(self, edit rng: Rng) -> Schema {
+  split = rng.below(@alternatives.size)
+  var definitions = define("Node", :anything)
+  definitions["Rest"] = either(@alternatives[split..])
+  rest =
+    pick(edit rng, [definitions["Rest"], :named("Rest"), either([:named("Rest"), :named("Rest")])])
+  Schema.compile(either(@alternatives[..split] + [rest]), definitions)
+}
+
+// Makes a record for one alternative, and gives it some values that others list, or that none does.
+fn Place.random_members(self, edit rng: Rng) -> Map<Text, Value> {
+  shape = pick(edit rng, @records())
+  :record(members) = random_value(edit rng, shape, :anything, slip_odds: 6) else return Map()
+  var sent = members
+  for name in candidates {
+    owner = rng.below(6)
+    if rng.below(2) == 0 { sent[name] = random_listed(edit rng, owner) }
+  }
+
+  sent
+}
+
+test "random alternatives give the errors that their selectors call for" (seed: u64) {
+  var rng = random.new(seed)
+  for _ in 0..4 {
+    place = random_place(edit rng)
+
+    // model.tests covers schemas that are refused, and records that pass.
+    schema = place.compile(edit rng) catch SchemaError(_) { continue }
+    for _ in 0..5 {
+      sent = place.random_members(edit rng)
+      :rejected(errors) = schema.check(:record(sent)) else continue
+      expect errors == place.expected_errors(sent)
+    }
+  }
+}

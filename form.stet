@@ -12,7 +12,12 @@ pub fn Forms.form(self, id: FormId) -> read Form { @all[id] }
 
 // The alternatives for one place in a record. A shape that isn't an `either` has just one, and an
 // `either` inside another is merged into it, so that all of the alternatives compete directly.
-pub type Choice = List<FormId>
+pub data Choice {
+  ids: List<FormId>,
+
+  // The names of the fields that tell its record alternatives apart. See selectors.stet.
+  selectors: Set<Text> = Set(),
+}
 
 // A compiled shape that has no alternatives at its top.
 pub type Form =
@@ -41,7 +46,7 @@ pub fn Layout.place_of(self, name: Str) -> Text { "{@place}.{name}" }
 
 // Lists the kinds of value that any of the alternatives takes.
 pub fn Forms.kinds(self, choice: Choice) -> List<Kind> {
-  Kind.all.filter(kind => choice.any(id => @form(id).takes(kind)))
+  Kind.all.filter(kind => choice.ids.any(id => @form(id).takes(kind)))
 }
 
 pub fn Form.takes(self, kind: Kind) -> Bool {

@@ -7,7 +7,7 @@ import ./value { Order, Value, compare, is_same }
 
 // The value follows the schema, though it may need cleaning.
 pub spec fn is_valid(forms: Forms, choice: Choice, value: Value) -> Bool {
-  any id in choice { is_valid_as(forms, id, value) }
+  any id in choice.ids { is_valid_as(forms, id, value) }
 }
 
 pub spec fn is_valid_as(forms: Forms, id: FormId, value: Value) -> Bool {
@@ -27,7 +27,7 @@ pub spec fn has_valid_members(forms: Forms, layout: Layout, members: Map<Text, V
 
 // The value follows the schema, and has no default left to fill in and no field left to drop.
 pub spec fn is_clean(forms: Forms, choice: Choice, value: Value) -> Bool {
-  any id in choice { is_clean_as(forms, id, value) }
+  any id in choice.ids { is_clean_as(forms, id, value) }
 }
 
 pub spec fn is_clean_as(forms: Forms, id: FormId, value: Value) -> Bool {
@@ -77,7 +77,7 @@ pub spec fn is_complete(layout: Layout, members: Map<Text, Value>) -> Bool {
 // `cleaned` is `sent` with nothing added but defaults, nothing missing but unknown fields that the
 // schema drops, and nothing altered.
 pub spec fn is_faithful(forms: Forms, choice: Choice, sent: Value, cleaned: Value) -> Bool {
-  identical(sent, cleaned) or any id in choice {
+  identical(sent, cleaned) or any id in choice.ids {
     is_valid_as(forms, id, sent) and match (forms.all.get(id), sent, cleaned) {
       (some(:list(item_choice, _)), :list(before), :list(after)) =>
         has_faithful_items(forms, item_choice, before, after)

@@ -3,6 +3,7 @@
 import ./form { Choice, Form, FormId, Forms }
 import ./limits { own_errors }
 import ./rules { is_clean, is_clean_as, is_valid, is_valid_as }
+import ./selectors { selected }
 import ./value { Value }
 
 // How well a value fits a form, from best to worst. An exact fit needs no cleaning. It has to
@@ -90,18 +91,35 @@ pub fn Memo.of(value: Value) -> Memo {
 
 pub data Closest { id: FormId, score: Score }
 
-// Finds the alternative that's closest to the value. In a tie, the earlier one wins.
+// Finds the alternative that's closest to the value.
 pub fn closest(forms: Forms, choice: Choice, value: Value, edit memo: Memo) -> Closest {
   proved require memo.describes(forms, value)
   claim memo.describes(forms, value)
-  claim choice.has(result.id) and is_right(result.score, forms, result.id, value)
+  claim choice.ids.has(result.id) and is_right(result.score, forms, result.id, value)
   claim result.score.fit.passes() == is_valid(forms, choice, value)
   claim (result.score.fit == :exact) == is_clean(forms, choice, value)
 
-  var best = Closest { id: choice[0], score: cached_score(forms, choice[0], value, edit memo) }
-  for at in 1..choice.size {
-    score = cached_score(forms, choice[at], value, edit memo)
-    if score.is_closer_than(best.score) { best = Closest { id: choice[at], score } }
+  // Selectors only count when nothing fits. They aren't part of a score, since a form's score is
+  // remembered for every choice that it's in, and each of those has its own selectors.
+  best = best_scoring(forms, choice.ids, value, edit memo)
+  if best.score.fit.passes() or choice.selectors.is_empty() { return best }
+
+  ids = selected(forms, choice, value)
+  if ids.is_empty() { best } else { best_scoring(forms, ids, value, edit memo) }
+}
+
+// In a tie, the earlier alternative wins.
+fn best_scoring(forms: Forms, ids: [FormId], value: Value, edit memo: Memo) -> Closest {
+  proved require memo.describes(forms, value)
+  claim memo.describes(forms, value)
+  claim ids.has(result.id) and is_right(result.score, forms, result.id, value)
+  claim result.score.fit.passes() == any id in ids { is_valid_as(forms, id, value) }
+  claim (result.score.fit == :exact) == any id in ids { is_clean_as(forms, id, value) }
+
+  var best = Closest { id: ids[0], score: cached_score(forms, ids[0], value, edit memo) }
+  for at in 1..ids.size {
+    score = cached_score(forms, ids[at], value, edit memo)
+    if score.is_closer_than(best.score) { best = Closest { id: ids[at], score } }
   }
 
   best
@@ -184,5 +202,5 @@ fn needs_own_cleaning(form: Form, value: Value) -> Bool {
 
 // A tag is a field that allows just one value, such as `method: "card"`.
 fn is_tag(forms: Forms, choice: Choice) -> Bool {
-  choice is [id] and forms.form(id) is :one_of([_])
+  choice.ids is [id] and forms.form(id) is :one_of([_])
 }

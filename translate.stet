@@ -2,13 +2,14 @@
 
 import ./flaw { Flaw, SchemaError }
 import ./form { Choice, Form, FormId, Forms, Layout, Slot }
+import ./selectors { add_selectors }
 import ./shape { Range, RecordShape, Shape }
 
 // Returns all of the forms, and the root's alternatives. Definitions that nothing uses are checked
 // too.
 pub fn translate(root: Shape, definitions: Map<Text, Shape>) -> (Forms, Choice) {
   var translator = Translator { definitions }
-  choice = translator.choice(root, "root")
+  var choice = translator.choice(root, "root")
   for name, _ in definitions { _ = translator.named_choice(name, name) }
 
   // Translating one shape may add more to the end of the queue.
@@ -18,6 +19,7 @@ pub fn translate(root: Shape, definitions: Map<Text, Shape>) -> (Forms, Choice) 
     forms.all.push(translator.form(next.shape, next.place))
   }
 
+  add_selectors(edit forms, edit choice)
   (forms, choice)
 }
 
@@ -42,12 +44,12 @@ fn Translator.choice(edit self, shape: Shape, place: Str) -> Choice {
     :named(name) => @named_choice(name, place)
     :either(shapes) => {
       var ids = Set<FormId>()
-      for index, alternative in shapes { ids.extend(@choice(alternative, "{place}|{index}")) }
-      ids.keys()
+      for index, alternative in shapes { ids.extend(@choice(alternative, "{place}|{index}").ids) }
+      Choice { ids: ids.keys() }
     }
     else => {
       @queue.push(Queued { shape, place })
-      [@queue.size - 1]
+      Choice { ids: [@queue.size - 1] }
     }
   }
 }

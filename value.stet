@@ -65,3 +65,31 @@ fn Order.reversed(self) -> Order { order_of(self == :greater, self == :less) }
 pub fn is_same(left: Value, right: Value) -> Bool {
   if compare(left, right) is some(order) { order == :same } else { left == right }
 }
+
+// Leaves out each value that's the same as an earlier one.
+pub fn distinct(values: [Value]) -> List<Value> {
+  // A schema may list very many values, so only those with the same digest are compared.
+  var kept = List<Value>(), positions = Map<Text, List<Size>>()
+  for value in values {
+    edit alike = positions.get_or_insert(digest(value), [])
+    if alike.any(at => is_same(kept[at], value)) { continue }
+    alike.push(kept.size)
+    kept.push(value)
+  }
+
+  kept
+}
+
+// Values that are the same have the same digest, and others seldom do.
+fn digest(value: Value) -> Text {
+  match value {
+    :null => "null"
+    :bool(truth) => "{truth}"
+    :int(number) => "{number}"
+    :float(number) if number.to_int() is some(whole) and F64(whole) == number => "{whole}"
+    :float(number) => "{number}"
+    :text(text) => text
+    :list(items) => items.map(digest).join(",")
+    :record(members) => members.map((name, member) => "{name}:{digest(member)}").sorted().join(",")
+  }
+}

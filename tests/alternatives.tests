@@ -77,6 +77,13 @@ test "nested tags don't outvote the record's own" {
   expect errors(in_both_orders([single, batch]), sent) == ["all: isn't a known field"]
 }
 
+test "a tag that isn't a selector still decides, even against nested tags" {
+  single = record([tag("type", "single")])
+  untagged = record([required("all", list(cash()))])
+  sent = `{"type": "single", "all": [{"method": "cash"}, {"method": "cash"}]}`
+  expect errors(in_both_orders([single, untagged]), sent) == ["all: isn't a known field"]
+}
+
 test "with nothing else to go by, the fewest errors win, and then the first alternative" {
   small = record([required("x", integer())])
   large = record([required("x", integer()), required("y", integer())])

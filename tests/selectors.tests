@@ -31,3 +31,17 @@ test "a selector is found through a name, and beside alternatives that aren't re
   expect errors(payments, "[null, {short_visa}]", define("Payment", card_or_sepa()))
     == ["[1].number: must have a length of at least 16"]
 }
+
+test "a field may be a selector in one place and not in another" {
+  visa = record([required("method", one_of(["visa", "amex"])), required("number", text())])
+  sepa = record([tag("method", "sepa"), tag("currency", "EUR")])
+  definitions = Map.of_pairs([(Text("Visa"), visa), (Text("Sepa"), sepa)])
+  closed = either([:named("Visa"), :named("Sepa")])
+  open = either([closed, record([required("method", text())])])
+  sent = `{"method": "visa", "currency": "EUR"}`
+  expect errors(
+    record([required("a", closed), required("b", open)]),
+    "\{\"a\": {sent}, \"b\": {sent}}",
+    definitions,
+  ) == ["a.number: is required", "a.currency: isn't a known field", `b.method: must be "sepa"`]
+}

@@ -1,0 +1,85 @@
+// A selector is a field by which a sender names one of a place's record alternatives. There have to
+// be two or more of those. All of them declare it, each allows only listed values for it, and no
+// value is listed by two of them.
+
+import ./form { Choice, FormId, Forms }
+import ./value { Value, distinct, is_same }
+
+// Gives every choice its selectors. This has to wait until all of the forms are translated, since a
+// choice may refer to later ones.
+pub fn add_selectors(edit forms: Forms, edit root: Choice) {
+  translated = copy forms
+  root.selectors = find_selectors(translated, root)
+  for edit form in forms.all {
+    match edit form {
+      :list(item, _) => item.selectors = find_selectors(translated, item)
+      :record(layout) => for _, edit slot in layout.slots {
+        slot.choice.selectors = find_selectors(translated, slot.choice)
+      }
+      else => {}
+    }
+  }
+}
+
+fn find_selectors(forms: Forms, choice: Choice) -> Set<Text> {
+  records = choice.ids.filter(id => forms.form(id) is :record(_))
+  if records is [first, _, ..] and forms.form(first) is :record(layout) {
+    Set.of(layout.slots.keys().filter(name => is_selector(forms, records, name)))
+  } else {
+    Set()
+  }
+}
+
+fn is_selector(forms: Forms, records: [FormId], name: Str) -> Bool {
+  var values = List<Value>()
+  for id in records {
+    values.append(distinct(listed_values(forms, id, name) else return false))
+  }
+
+  distinct(values).size == values.size
+}
+
+// Returns none unless the alternative has this field, and allows only listed values for it.
+fn listed_values(forms: Forms, alternative: FormId, name: Str) -> List<Value>? {
+  :record(layout) = forms.form(alternative) else return none
+  slot = try layout.slots.get(name)
+  var values = List<Value>()
+  for id in slot.choice.ids {
+    :one_of(allowed) = forms.form(id) else return none
+    values.extend(allowed)
+  }
+
+  values
+}
+
+// Returns the alternatives that list the most of the selector values that were sent. There are none
+// if no such value is listed.
+pub fn selected(forms: Forms, choice: Choice, value: Value) -> List<FormId> {
+  claim every id in result {
+    choice.ids.has(id) and forms.all.get(id) is some(:record(_)) and value is :record(_)
+  }
+
+  :record(members) = value else return []
+  var leaders = List<FormId>(), most = 0
+  for id in choice.ids {
+    :record(layout) = forms.form(id) else continue
+    count = choice.selectors.count(
+      name => members.get(name) is some(member) and lists(forms, layout.slots[name].choice, member)
+    )
+
+    if count > most {
+      leaders.clear()
+      most = count
+    }
+
+    if count == most and count > 0 { leaders.push(id) }
+  }
+
+  leaders
+}
+
+fn lists(forms: Forms, field: Choice, value: Value) -> Bool {
+  field.ids.any(
+    id => forms.form(id) is :one_of(allowed) and allowed.any(each => is_same(each, value))
+  )
+}

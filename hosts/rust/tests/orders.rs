@@ -43,6 +43,19 @@ fn errors_arrive_as_data_and_print_as_sentences() {
 }
 
 #[test]
+fn an_unknown_payment_method_is_told_every_method() {
+    let Value::Record(mut order) = good_order() else { unreachable!() };
+    order.insert("payment".into(), record([("method", text("paypal"))]));
+
+    let path = vec![Step::Field("payment".into()), Step::Field("method".into())];
+    let problem = Problem::NotListed { allowed: vec![text("invoice"), text("card")] };
+    assert_eq!(
+        order_schema().unwrap().check(&Value::Record(order)).unwrap(),
+        Outcome::Rejected(vec![RecordError { path, problem }])
+    );
+}
+
+#[test]
 fn a_bad_default_is_refused() {
     let shape = record_shape(vec![defaulted("quantity", integer_shape(1, 999), Value::Int(0))]);
     let Err(stet::Error::Failed(error)) = Schema::compile(&shape, &BTreeMap::new()) else {

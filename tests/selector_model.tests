@@ -33,10 +33,27 @@ fn Place.expected_errors(self, sent: Map<Text, Value>) -> List<RecordError> {
   selectors = @selectors()
   selecting = sent.filter((name, _) => selectors.has(name))
   most = @alternatives.map(shape => listed_count(shape, selecting)).max()
-  errors_without_selectors(
-    @alternatives.filter(shape => listed_count(shape, selecting) == most),
-    sent,
-  )
+  leaders = @alternatives.filter(shape => listed_count(shape, selecting) == most)
+  var errors = errors_without_selectors(leaders, sent)
+  for edit error in errors {
+    if most == 0
+        and error.problem is :not_listed(_)
+        and error.path is [:field(name)]
+        and selectors.has(name) {
+      error.problem = :not_listed(@all_listed(name))
+    }
+  }
+
+  errors
+}
+
+fn Place.all_listed(self, name: Str) -> List<Value> {
+  var all = List<Value>()
+  for value in @alternatives.flat_map(shape => listed_for(shape, name) else []) {
+    if not all.map(as_float).has(as_float(value)) { all.push(value) }
+  }
+
+  all
 }
 
 // A second copy of a record lists all of its values again, so there's no selector. It comes last,

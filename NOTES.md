@@ -5,6 +5,8 @@
 - **Which fields can be compared?** Taken as two fields of the same record. A comparison can't reach into a nested record.
 - **What if several alternatives fit?** One that takes the record just as it is always wins, even over an earlier one that would fill in a default. Otherwise a cleaned record could change when it's checked again.
 - **Is a field that takes listed values or `Null` a selector?** Taken as no, since only `OneOf` lists values. It is one if null is in the `OneOf`, and so is an `Either` of several `OneOf`s.
+- **What's the wrong kind for a selector whose alternatives list different kinds,** such as "card" and 1? Taken as a kind that the closest alternative doesn't list. So 2 may be told that it must be text.
+- **Should an `Either` of several `OneOf`s give all of their values in its error?** Taken as no, except where the rule for selectors calls for it. Elsewhere the error gives just the closest `OneOf`'s values, which can read as if there were no others.
 
 ## Rules that must always hold
 1. A cleaned record passes again unchanged.
@@ -25,6 +27,7 @@
 - A broken comparison is reported on its left field, or on the right one if only that was sent.
 - A record's or a list's own errors come before those of its parts. A missing record is one error.
 - If no alternative takes a value's kind, there's one error, which names all the kinds that would do.
+- An error that gives all of a selector's values gives each once, even if an alternative lists it twice.
 - An alternative that takes a record as it is, such as `Anything`, keeps the others from filling in their defaults.
 - An error's text never quotes a value that was sent. It does name an unknown field.
 - A schema is also refused for an empty range or list of choices, a limit that isn't finite, a repeated field, an undefined name, a name that stands for itself, a default that would be filled in without end, a comparison whose fields aren't both numbers or both text, or two defaults that break a comparison. Only the first flaw is reported, and unused definitions count.

@@ -6,6 +6,7 @@ import ./path { Step, part_at }
 import ./problem { RecordError }
 import ./rules { is_valid }
 import ./score { Memo, closest }
+import ./selectors { selected, selector_values }
 import ./value { Value }
 
 // Returns the errors in a value. A list's or a record's own errors come before those of its parts.
@@ -54,6 +55,7 @@ fn explain(
     errors.push(RecordError { path: path + error.path, problem: error.problem })
   }
 
+  is_guess = selected(forms, choice, value).is_empty()
   spec size_before_parts = errors.size
   match (form, value) {
     (:list(item_choice, _), :list(items)) => for index, item in items {
@@ -73,16 +75,18 @@ fn explain(
 
       name = members.key_at(at)
       slot = layout.slots.get(name) else continue
+      member = members.value_at(at)
       path.push(:field(name))
-      explain(
-        forms,
-        slot.choice,
-        members.value_at(at),
-        edit memo.parts[at],
-        edit path,
-        edit errors,
-        whole,
-      )
+      if is_guess and choice.selectors.has(name) and forms.kinds(slot.choice).has(member.kind()) {
+        // The sender hasn't named any alternative, and so is told how to name each of them.
+        errors.push(RecordError {
+          path,
+          problem: :not_listed(selector_values(forms, choice, name)),
+        })
+      } else {
+        explain(forms, slot.choice, member, edit memo.parts[at], edit path, edit errors, whole)
+      }
+
       _ = path.pop()
     }
     else => {}

@@ -39,6 +39,11 @@ fn is_selector(forms: Forms, records: [FormId], name: Str) -> Bool {
   distinct(values).size == values.size
 }
 
+// Returns the values that any alternative lists for a selector, in the schema's order.
+pub fn selector_values(forms: Forms, choice: Choice, name: Str) -> List<Value> {
+  distinct(choice.ids.flat_map(id => listed_values(forms, id, name) else []))
+}
+
 // Returns none unless the alternative has this field, and allows only listed values for it.
 fn listed_values(forms: Forms, alternative: FormId, name: Str) -> List<Value>? {
   :record(layout) = forms.form(alternative) else return none

@@ -39,10 +39,15 @@ test "a tag decides, even against the other fields" {
 }
 
 test "the field names decide if the tag is misspelled or left out" {
-  expect errors(payment(), `{"method": "crad", "number": "1"}`) == [
+  (shape, methods) = each(
+    (either([cash(), transfer(), card()]), `"cash" or "transfer" or "card"`),
+    (either([card(), transfer(), cash()]), `"card" or "transfer" or "cash"`),
+  )
+
+  expect errors(shape, `{"method": "crad", "number": "1"}`) == [
     "expiry: is required",
     "holder: is required",
-    `method: must be "card"`,
+    "method: must be {methods}",
     "number: must have a length of at least 16",
   ]
 

@@ -78,3 +78,23 @@ test "once one selector names an alternative, the others are told only its value
 
   expect errors(transfer, `{"method": "sepa", "currency": "GBP"}`) == [`currency: must be "EUR"`]
 }
+
+test "a selector's default names no alternative" {
+  shape = either([
+    record([defaulted("method", one_of(["ach"]), `"ach"`), tag("currency", "USD")]),
+    record([tag("method", "sepa"), tag("currency", "EUR"), required("iban", text())]),
+  ])
+
+  expect errors(shape, `{"currency": "GBP", "iban": "x"}`)
+    == ["method: is required", `currency: must be "USD" or "EUR"`]
+}
+
+test "the closest alternative says whether a selector is of the wrong kind" {
+  shape = either([
+    record([tag("method", "card")]),
+    record([required("method", :one_of([:int(1), :float(1.0)])), required("code", text())]),
+  ])
+
+  expect errors(shape, `{"method": 2}`) == ["method: must be text, not a number"]
+  expect errors(shape, `{"method": 2, "code": "x"}`) == [`method: must be "card" or 1`]
+}

@@ -1,7 +1,7 @@
 //! Large and deep records, through the built library. `--nocapture` shows the times.
 use importer::{good_order, order_schema, shorthand::*};
 use std::{collections::BTreeMap, time::Instant};
-use stet_recordcheck::{stet, Outcome, Schema, Shape, Step, Value};
+use stet_recordcheck::{stet, Outcome, Problem, Schema, Shape, Step, Value};
 
 fn order_of(items: Vec<Value>) -> Value {
     let Value::Record(mut order) = good_order() else { unreachable!() };
@@ -31,6 +31,31 @@ fn an_order_may_have_very_many_items_or_errors() {
         errors[ITEMS - 1].to_string(),
         "items[199999].sku: must have a length of at least 1"
     );
+}
+
+/// A list of records whose `code` is a selector. The codes count up from "0".
+fn coded_schema(alternatives: usize, codes_each: usize) -> Schema {
+    let alternative = |at| {
+        let codes = (0..codes_each).map(|code| text(&format!("{}", at * codes_each + code)));
+        record_shape(vec![required("code", Shape::OneOf(codes.collect()))])
+    };
+
+    let item = Shape::Either((0..alternatives).map(alternative).collect());
+    Schema::compile(&list_shape(item, 0), &BTreeMap::new()).unwrap()
+}
+
+#[test]
+fn selectors_cope_with_very_many_records_values_or_alternatives() {
+    for (records, alternatives, codes_each) in [(200_000, 3, 1), (1, 2, 100_000), (1, 50_000, 1)] {
+        let schema = coded_schema(alternatives, codes_each);
+        let sent = Value::List(vec![record([("code", text("unknown"))]); records]);
+        let Outcome::Rejected(errors) = timed_check("selecting", &schema, &sent) else { panic!() };
+
+        let allowed = (0..alternatives * codes_each).map(|code| text(&code.to_string())).collect();
+        let expected = Problem::NotListed { allowed };
+        assert_eq!(errors.len(), records);
+        assert!(errors.iter().all(|error| error.problem == expected));
+    }
 }
 
 /// Both of a rule's record alternatives lead to the same nested rule.

@@ -8,26 +8,33 @@ import ./value { Value, distinct, is_same }
 // Gives every choice its selectors. This has to wait until all of the forms are translated, since a
 // choice may refer to later ones.
 pub fn add_selectors(edit forms: Forms, edit root: Choice) {
-  translated = copy forms
-  root.selectors = find_selectors(translated, root)
+  var finder = Finder { forms }
+  root.selectors = finder.selectors(root)
   for edit form in forms.all {
     match edit form {
-      :list(item, _) => item.selectors = find_selectors(translated, item)
+      :list(item, _) => item.selectors = finder.selectors(item)
       :record(layout) => for _, edit slot in layout.slots {
-        slot.choice.selectors = find_selectors(translated, slot.choice)
+        slot.choice.selectors = finder.selectors(slot.choice)
       }
       else => {}
     }
   }
 }
 
-fn find_selectors(forms: Forms, choice: Choice) -> Set<Text> {
-  records = choice.ids.filter(id => forms.form(id) is :record(_))
-  if records is [first, _, ..] and forms.form(first) is :record(layout) {
-    Set.of(layout.slots.keys().filter(name => is_selector(forms, records, name)))
-  } else {
-    Set()
-  }
+// Many fields may use one named choice, so each list of alternatives is only searched once.
+type Finder { forms: Forms, found: Map<List<FormId>, Set<Text>> = Map() }
+
+fn Finder.selectors(edit self, choice: Choice) -> Set<Text> {
+  records = choice.ids.filter(id => @forms.form(id) is :record(_))
+  if records.size < 2 { return Set() }
+  if not @found.has(records) { @found[records] = find_selectors(@forms, records) }
+
+  @found[records]
+}
+
+fn find_selectors(forms: Forms, records: [FormId]) -> Set<Text> {
+  :record(first) = forms.form(records[0]) else panic("only records have selectors")
+  Set.of(first.slots.keys().filter(name => is_selector(forms, records, name)))
 }
 
 fn is_selector(forms: Forms, records: [FormId], name: Str) -> Bool {

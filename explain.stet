@@ -55,7 +55,7 @@ fn explain(
     errors.push(RecordError { path: path + error.path, problem: error.problem })
   }
 
-  is_guess = selected(forms, choice, value).is_empty()
+  is_unselected = selected(forms, choice, value).is_empty()
   spec size_before_parts = errors.size
   match (form, value) {
     (:list(item_choice, _), :list(items)) => for index, item in items {
@@ -77,7 +77,9 @@ fn explain(
       slot = layout.slots.get(name) else continue
       member = members.value_at(at)
       path.push(:field(name))
-      if is_guess and choice.selectors.has(name) and forms.kinds(slot.choice).has(member.kind()) {
+      if is_unselected
+          and choice.selectors.has(name)
+          and forms.kinds(slot.choice).has(member.kind()) {
         // The sender hasn't named any alternative, and so is told how to name each of them.
         errors.push(RecordError {
           path,

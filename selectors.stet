@@ -9,13 +9,11 @@ import ./value { Value, distinct, is_same }
 // choice may refer to later ones.
 pub fn add_selectors(edit forms: Forms, edit root: Choice) {
   var finder = Finder { forms }
-  root.selectors = finder.selectors(root)
+  finder.add_to(edit root)
   for edit form in forms.all {
     match edit form {
-      :list(item, _) => item.selectors = finder.selectors(item)
-      :record(layout) => for _, edit slot in layout.slots {
-        slot.choice.selectors = finder.selectors(slot.choice)
-      }
+      :list(item, _) => finder.add_to(edit item)
+      :record(layout) => for _, edit slot in layout.slots { finder.add_to(edit slot.choice) }
       else => {}
     }
   }
@@ -24,12 +22,12 @@ pub fn add_selectors(edit forms: Forms, edit root: Choice) {
 // Many fields may use one named choice, so each list of alternatives is only searched once.
 type Finder { forms: Forms, found: Map<List<FormId>, Set<Text>> = Map() }
 
-fn Finder.selectors(edit self, choice: Choice) -> Set<Text> {
+fn Finder.add_to(edit self, edit choice: Choice) {
   records = choice.ids.filter(id => @forms.form(id) is :record(_))
-  if records.size < 2 { return Set() }
-  if not @found.has(records) { @found[records] = find_selectors(@forms, records) }
+  if records.size < 2 { return }
 
-  @found[records]
+  if not @found.has(records) { @found[records] = find_selectors(@forms, records) }
+  choice.selectors = @found[records]
 }
 
 fn find_selectors(forms: Forms, records: [FormId]) -> Set<Text> {

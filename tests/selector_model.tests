@@ -10,7 +10,7 @@ import ../recordcheck { Schema }
 import ../shape { Field, Presence, Shape }
 import ../value { Value }
 
-// The fields that may turn out to be selectors.
+// These fields are drawn so that they're often selectors.
 const candidates: List<Text> = ["s", "t", "u"]
 
 // The alternatives for one place, none of which is a name or an `either`.
@@ -20,12 +20,12 @@ fn Place.records(self) -> List<Shape> { @alternatives.filter(shape => shape is :
 
 fn Place.selectors(self) -> List<Text> {
   records = @records()
-  candidates.filter(
-    name => records.size >= 2 and records.all(record => {
-      values = listed_for(record, name) else return false
-      values.all(value => records.count(other => lists(other, name, value)) == 1)
-    })
-  )
+  [:record(first), _, ..] = records else return []
+  names = first.fields.map(field => field.name)
+  names.filter(name => records.all(record => {
+    values = listed_for(record, name) else return false
+    values.all(value => records.count(other => lists(other, name, value)) == 1)
+  }))
 }
 
 // The errors in a record that no alternative fits.

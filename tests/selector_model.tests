@@ -6,7 +6,7 @@ import ./helpers { define, either, text }
 import ./samples { pick, random_layout, random_value }
 import ../flaw { SchemaError }
 import ../problem { RecordError }
-import ../recordcheck { Schema }
+import ../recordcheck { Outcome, Schema }
 import ../shape { Field, Presence, Shape }
 import ../value { Value }
 
@@ -34,7 +34,8 @@ fn Place.expected_errors(self, sent: Map<Text, Value>) -> List<RecordError> {
   selecting = sent.filter((name, _) => selectors.has(name))
   most = @alternatives.map(shape => listed_count(shape, selecting)).max()
   leaders = @alternatives.filter(shape => listed_count(shape, selecting) == most)
-  var errors = errors_without_selectors(leaders, sent)
+  :rejected(found) = check_without_selectors(leaders, sent) else panic("an alternative fits")
+  var errors = found
   for edit error in errors {
     if most == 0
         and error.problem is :not_listed(_)
@@ -58,11 +59,9 @@ fn Place.all_listed(self, name: Str) -> List<Value> {
 
 // A second copy of a record lists all of its values again, so there's no selector. It comes last,
 // so it's never the closest.
-fn errors_without_selectors(shapes: [Shape], sent: Map<Text, Value>) -> List<RecordError> {
+fn check_without_selectors(shapes: [Shape], sent: Map<Text, Value>) -> Outcome {
   root = if shapes is [only] { only } else { either(shapes + shapes) }
-  outcome = Schema.compile(root, define("Node", :anything)).check(:record(sent))
-  :rejected(errors) = outcome else panic("an alternative fits")
-  errors
+  Schema.compile(root, define("Node", :anything)).check(:record(sent))
 }
 
 fn listed_count(alternative: Shape, members: Map<Text, Value>) -> Int {
@@ -151,17 +150,20 @@ fn Place.random_members(self, edit rng: Rng) -> Map<Text, Value> {
   sent
 }
 
-test "random alternatives give the errors that their selectors call for" (seed: u64) {
+test "selectors give the model's errors, and have no effect on cleaning" (seed: u64) {
   var rng = random.new(seed)
   for _ in 0..4 {
     place = random_place(edit rng)
 
-    // model.tests covers schemas that are refused, and records that pass.
+    // model.tests covers schemas that are refused.
     schema = place.compile(edit rng) catch SchemaError(_) { continue }
     for _ in 0..5 {
       sent = place.random_members(edit rng)
-      :rejected(errors) = schema.check(:record(sent)) else continue
-      expect errors == place.expected_errors(sent)
+      outcome = schema.check(:record(sent))
+      match outcome {
+        :rejected(errors) => expect errors == place.expected_errors(sent)
+        :cleaned(_) => expect outcome == check_without_selectors(place.alternatives, sent)
+      }
     }
   }
 }

@@ -20,7 +20,7 @@
 
 ## Other rules that a user would notice
 - A null is a value, and not a missing field. It doesn't get the default, and needs a `Null` alternative.
-- 3.0 isn't an integer. But 1 and 1.0 are equal in a comparison or a list of allowed values.
+- 3.0 isn't an integer. But 1 and 1.0 are equal in a comparison or a list of allowed values, even inside a listed list or record.
 - A text's length is in Unicode code points. Texts are ordered by their bytes, which suits ISO dates.
 - A default is cleaned as if it had been sent, so `{}` gets its own fields' defaults.
 - A comparison uses the default of a field that's left out. It's skipped if a field is null, is absent with no default, or is of the wrong kind, which is an error anyway.

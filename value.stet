@@ -61,9 +61,17 @@ fn order_of(is_less: Bool, is_greater: Bool) -> Order {
 
 fn Order.reversed(self) -> Order { order_of(self == :greater, self == :less) }
 
-// Like `==`, except that 1 is the same as 1.0, since many senders can't tell those apart.
+// Like `==`, except that 1 is the same as 1.0 at any depth, since many senders can't tell those
+// apart.
 pub fn is_same(left: Value, right: Value) -> Bool {
-  if compare(left, right) is some(order) { order == :same } else { left == right }
+  match (left, right) {
+    (:null, :null) => true
+    (:bool(a), :bool(b)) => a == b
+    (:list(a), :list(b)) => a.size == b.size and every at, item in a { is_same(item, b[at]) }
+    (:record(a), :record(b)) => a.size == b.size
+      and a.all((name, member) => b.get(name) is some(other) and is_same(member, other))
+    else => compare(left, right) == :same
+  }
 }
 
 // Leaves out each value that's the same as an earlier one.

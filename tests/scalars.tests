@@ -1,5 +1,6 @@
 import ./helpers { errors, integer, number, one_of, parse, refusal, text }
 import ../recordcheck { Schema }
+import ../shape { Shape }
 import ../value { Value }
 
 test "a value of the wrong kind isn't converted" {
@@ -36,6 +37,22 @@ test "only the listed values are allowed" {
   expect errors(one_of(["EUR", "USD"]), `"USD"`) == []
   expect errors(one_of(["EUR", "USD"]), `"usd"`) == [`must be "EUR" or "USD"`]
   expect errors(:one_of([Value.float(0.5), :float(1.0)]), `1`) == []
+}
+
+test "1 and 1.0 are one value inside a listed list or record too" {
+  sizes = Shape.one_of([`[1.0, 2.5]`, `{"w": 1, "h": [2.0]}`].map(parse))
+  expect errors(sizes, each(`[1, 2.5]`, `{"h": [2], "w": 1.0}`)) == []
+  expect errors(
+    sizes,
+    each(
+      `[2.5, 1]`,
+      `[1]`,
+      `[1, 2.5, 3]`,
+      `{"w": 1}`,
+      `{"w": 1, "x": [2]}`,
+      `{"w": 1, "h": [2], "x": 3}`,
+    ),
+  ) == [`must be [1, 2.5] or {"w": 1, "h": [2]}`]
 }
 
 test "a schema that allows nothing is refused" {

@@ -25,10 +25,19 @@ table mirrored(relation: Relation) -> Relation {
 }
 
 // A field that's left out counts as its default, so the verdict is the same after cleaning.
-fn is_broken(comparison: Comparison, layout: Layout, members: Map<Text, Value>) -> Bool {
+fn is_broken(
+  forms: Forms,
+  comparison: Comparison,
+  layout: Layout,
+  members: Map<Text, Value>,
+) -> Bool {
   left = sent_or_default(members, layout, comparison.left) else return false
   right = sent_or_default(members, layout, comparison.right) else return false
-  compare(left, right) is some(order) and not allows(comparison.relation, order)
+  order = compare(left, right) else return false
+  if allows(comparison.relation, order) { return false }
+
+  // A value of the wrong kind gets its own error. Its order would mislead, as "9" comes after "10".
+  layout.slots.get(comparison.left) is some(slot) and forms.takes(slot.choice, left.kind())
 }
 
 fn sent_or_default(members: Map<Text, Value>, layout: Layout, name: Str) -> read Value? {
@@ -39,13 +48,14 @@ fn sent_or_default(members: Map<Text, Value>, layout: Layout, name: Str) -> read
 
 // The error goes on a field that was sent, since the sender can't see a default.
 pub fn comparison_error(
+  forms: Forms,
   comparison: Comparison,
   layout: Layout,
   members: Map<Text, Value>,
 ) -> RecordError? {
-  claim (result is none) == holds(comparison, layout, members)
+  claim (result is none) == holds(forms, comparison, layout, members)
 
-  if not is_broken(comparison, layout, members) { return none }
+  if not is_broken(forms, comparison, layout, members) { return none }
 
   Comparison { left, relation, right } = comparison
   if members.has(left) { return field_error(left, :comparison(relation, right)) }
@@ -76,7 +86,7 @@ fn comparison_flaw(forms: Forms, layout: Layout, comparison: Comparison) -> Flaw
     return :incomparable(comparison)
   }
 
-  if is_broken(comparison, layout, Map()) { return :conflicting_defaults(comparison) }
+  if is_broken(forms, comparison, layout, Map()) { return :conflicting_defaults(comparison) }
 
   none
 }

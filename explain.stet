@@ -51,7 +51,7 @@ fn explain(
   }
 
   form = forms.form(best.id)
-  for error in own_errors(form, value) {
+  for error in own_errors(forms, form, value) {
     errors.push(RecordError { path: path + error.path, problem: error.problem })
   }
 
@@ -77,9 +77,7 @@ fn explain(
       slot = layout.slots.get(name) else continue
       member = members.value_at(at)
       path.push(:field(name))
-      if is_unselected
-          and choice.selectors.has(name)
-          and forms.kinds(slot.choice).has(member.kind()) {
+      if is_unselected and choice.selectors.has(name) and forms.takes(slot.choice, member.kind()) {
         // The sender hasn't named any alternative, and so is told how to name each of them.
         errors.push(RecordError {
           path,

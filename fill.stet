@@ -49,14 +49,14 @@ fn fill_members(
   edit parts: List<Memo>,
 ) -> Map<Text, Value> {
   proved require has_valid_defaults(forms) and has_valid_own_defaults(forms, layout)
-  proved require keeps_layout(layout, members) and has_valid_members(forms, layout, members)
+  proved require keeps_layout(forms, layout, members) and has_valid_members(forms, layout, members)
   proved require describe_members(parts, forms, members)
   claim describe_members(parts, forms, members)
   claim has_clean_members(forms, layout, result)
   claim is_complete(layout, result)
   claim has_faithful_members(forms, layout, members, result)
   claim every name, _ in members { result.has(name) or is_dropped(layout, name) }
-  claim keeps_layout(layout, result)
+  claim keeps_layout(forms, layout, result)
 
   var filled = Map<Text, Value>()
   for at in 0..members.size {

@@ -46,7 +46,11 @@ pub fn Layout.place_of(self, name: Str) -> Text { "{@place}.{name}" }
 
 // Lists the kinds of value that any of the alternatives takes.
 pub fn Forms.kinds(self, choice: Choice) -> List<Kind> {
-  Kind.all.filter(kind => choice.ids.any(id => @form(id).takes(kind)))
+  Kind.all.filter(kind => @takes(choice, kind))
+}
+
+pub fn Forms.takes(self, choice: Choice, kind: Kind) -> Bool {
+  choice.ids.any(id => @form(id).takes(kind))
 }
 
 pub fn Form.takes(self, kind: Kind) -> Bool {

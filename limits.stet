@@ -1,7 +1,7 @@
 // Tests a value against the limits of one form, without descending into the value's parts.
 
 import ./comparisons { comparison_error }
-import ./form { Form, Layout }
+import ./form { Form, Forms, Layout }
 import ./problem { Problem, RecordError, field_error }
 import ./rules { keeps_layout, keeps_limits }
 import ./shape { Range }
@@ -18,18 +18,21 @@ spec fn is_about_a_field(error: RecordError, members: Map<Text, Value>) -> Bool 
 }
 
 // Returns the errors in a value whose kind the form takes. Their paths start from that value.
-pub fn own_errors(form: Form, value: Value) -> List<RecordError> {
-  claim keeps_limits(form, value) == (form.takes(value.kind()) and result.is_empty())
+pub fn own_errors(forms: Forms, form: Form, value: Value) -> List<RecordError> {
+  claim keeps_limits(forms, form, value) == (form.takes(value.kind()) and result.is_empty())
   claim every error in result { is_own_error(error, value) }
 
-  if form is :record(layout) and value is :record(members) { return field_errors(layout, members) }
+  if form is :record(layout) and value is :record(members) {
+    return field_errors(forms, layout, members)
+  }
+
   problem = broken_limit(form, value) else return []
 
   [RecordError { path: [], problem }]
 }
 
-fn field_errors(layout: Layout, members: Map<Text, Value>) -> List<RecordError> {
-  claim result.is_empty() == keeps_layout(layout, members)
+fn field_errors(forms: Forms, layout: Layout, members: Map<Text, Value>) -> List<RecordError> {
+  claim result.is_empty() == keeps_layout(forms, layout, members)
   claim every error in result { is_about_a_field(error, members) }
 
   var errors = List<RecordError>()
@@ -46,7 +49,7 @@ fn field_errors(layout: Layout, members: Map<Text, Value>) -> List<RecordError> 
   }
 
   for comparison in layout.comparisons {
-    if comparison_error(comparison, layout, members) is some(error) { errors.push(error) }
+    if comparison_error(forms, comparison, layout, members) is some(error) { errors.push(error) }
   }
 
   errors

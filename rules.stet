@@ -3,7 +3,7 @@
 
 import ./form { Choice, Form, FormId, Forms, Layout }
 import ./shape { Comparison, Range, Relation }
-import ./value { Order, Value, compare, is_same }
+import ./value { Kind, Order, Value, compare, is_same }
 
 // The value follows the schema, though it may need cleaning.
 pub spec fn is_valid(forms: Forms, choice: Choice, value: Value) -> Bool {
@@ -12,7 +12,7 @@ pub spec fn is_valid(forms: Forms, choice: Choice, value: Value) -> Bool {
 
 pub spec fn is_valid_as(forms: Forms, id: FormId, value: Value) -> Bool {
   form = forms.all.get(id) else return false
-  keeps_limits(form, value) and match (form, value) {
+  keeps_limits(forms, form, value) and match (form, value) {
     (:list(choice, _), :list(items)) => every item in items { is_valid(forms, choice, item) }
     (:record(layout), :record(members)) => has_valid_members(forms, layout, members)
     else => true
@@ -32,7 +32,7 @@ pub spec fn is_clean(forms: Forms, choice: Choice, value: Value) -> Bool {
 
 pub spec fn is_clean_as(forms: Forms, id: FormId, value: Value) -> Bool {
   form = forms.all.get(id) else return false
-  keeps_limits(form, value) and match (form, value) {
+  keeps_limits(forms, form, value) and match (form, value) {
     (:list(choice, _), :list(items)) => every item in items { is_clean(forms, choice, item) }
     (:record(layout), :record(members)) =>
       is_complete(layout, members) and has_clean_members(forms, layout, members)
@@ -133,7 +133,7 @@ pub spec fn has_valid_own_defaults(forms: Forms, layout: Layout) -> Bool {
 }
 
 // The value keeps the form's own limits, leaving aside the shapes of its parts.
-pub spec fn keeps_limits(form: Form, value: Value) -> Bool {
+pub spec fn keeps_limits(forms: Forms, form: Form, value: Value) -> Bool {
   match (form, value) {
     (:anything, _) | (:null, :null) | (:bool, :bool(_)) => true
     (:integer(range), :int(number)) => (if range.min is some(min) { min <= number })
@@ -143,7 +143,7 @@ pub spec fn keeps_limits(form: Form, value: Value) -> Bool {
     (:text(length), :text(text)) => has_length(length, text.char_count())
     (:one_of(allowed), _) => any each in allowed { is_same(each, value) }
     (:list(_, length), :list(items)) => has_length(length, items.size)
-    (:record(layout), :record(members)) => keeps_layout(layout, members)
+    (:record(layout), :record(members)) => keeps_layout(forms, layout, members)
     else => false
   }
 }
@@ -157,22 +157,35 @@ spec fn has_length(range: Range<Size>, length: Int) -> Bool {
   (if range.min is some(min) { min <= length }) and (if range.max is some(max) { length <= max })
 }
 
-pub spec fn keeps_layout(layout: Layout, members: Map<Text, Value>) -> Bool {
+pub spec fn keeps_layout(forms: Forms, layout: Layout, members: Map<Text, Value>) -> Bool {
   (every name, slot in layout.slots {
     if slot.presence is :required { members.has(name) }
   })
     and (layout.unknown_fields != :reject or has_only_known_fields(layout, members))
-    and every comparison in layout.comparisons { holds(comparison, layout, members) }
+    and every comparison in layout.comparisons { holds(forms, comparison, layout, members) }
 }
 
 spec fn has_only_known_fields(layout: Layout, members: Map<Text, Value>) -> Bool {
   every name, _ in members { layout.slots.has(name) }
 }
 
-pub spec fn holds(comparison: Comparison, layout: Layout, members: Map<Text, Value>) -> Bool {
+// A comparison only applies to values of its fields' kind. Any others break the schema anyway.
+pub spec fn holds(
+  forms: Forms,
+  comparison: Comparison,
+  layout: Layout,
+  members: Map<Text, Value>,
+) -> Bool {
   left = field_value(layout, members, comparison.left) else return true
   right = field_value(layout, members, comparison.right) else return true
-  if compare(left, right) is some(order) { is_in_relation(comparison.relation, order) }
+  slot = layout.slots.get(comparison.left) else return true
+  if takes_kind(forms, slot.choice, left.kind()) and compare(left, right) is some(order) {
+    is_in_relation(comparison.relation, order)
+  }
+}
+
+pub spec fn takes_kind(forms: Forms, choice: Choice, kind: Kind) -> Bool {
+  any id in choice.ids { forms.all.get(id) is some(form) and form.takes(kind) }
 }
 
 pub spec fn field_value(layout: Layout, members: Map<Text, Value>, name: Str) -> Value? {

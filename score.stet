@@ -144,7 +144,7 @@ fn score_form(forms: Forms, id: FormId, value: Value, edit parts: List<Memo>) ->
   form = forms.form(id)
   if not form.takes(value.kind()) { return Score { fit: :other_kind, errors: 1 } }
 
-  errors = own_errors(form, value).size
+  errors = own_errors(forms, form, value).size
   fit: Fit = if errors > 0 {
     :faulty
   } else if needs_own_cleaning(form, value) {

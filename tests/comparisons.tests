@@ -47,6 +47,16 @@ test "a field that's absent, null or of the wrong kind isn't compared" {
   expect errors(shape, `{"a": 1, "b": "0"}`) == ["b: must be null or a number, not text"]
 }
 
+test "two fields that are both of the wrong kind aren't compared with each other" {
+  numbers = comparing(:less, [required("a", integer()), required("b", integer())])
+  expect errors(numbers, `{"a": "9", "b": "10"}`)
+    == ["a: must be a number, not text", "b: must be a number, not text"]
+
+  texts = comparing(:less, [required("a", text()), required("b", text())])
+  expect errors(texts, `{"a": 2, "b": 1}`)
+    == ["a: must be text, not a number", "b: must be text, not a number"]
+}
+
 test "a comparison can tell alternatives apart" {
   fields = [required("a", integer()), required("b", integer())]
   rising = comparing(:less, fields + [defaulted("trend", text(), `"up"`)])

@@ -4,6 +4,7 @@
 import random
 import ./helpers { define, either, tag }
 import ./samples { random_layout, random_record, random_shape, random_value }
+import ./value_model { difference, is_equal }
 import ../flaw { SchemaError }
 import ../problem { RecordError }
 import ../recordcheck { Schema }
@@ -18,10 +19,10 @@ fn Model.accepts(self, shape: Shape, value: Value) -> Bool {
     (:anything, _) | (:null, :null) | (:bool, :bool(_)) => true
     (:named(_), _) => @accepts(@node, value)
     (:either(shapes), _) => shapes.any(alternative => @accepts(alternative, value))
-    (:one_of(allowed), _) => allowed.has(value)
+    (:one_of(allowed), _) => allowed.any(each => is_equal(each, value))
     (:integer(range), :int(n)) => (range.min else n) <= n <= (range.max else n)
     (:number(range), _) =>
-      as_float(value) is some(x) and (range.min else x) <= x <= (range.max else x)
+      as_float(value) is some(x) and x.is_finite() and (range.min else x) <= x <= (range.max else x)
     (:text(length), :text(text)) => has_length(length, text.char_count())
     (:list(item, length), :list(items)) =>
       has_length(length, items.size) and items.all(each => @accepts(item, each))
@@ -97,15 +98,16 @@ fn as_float(value: Value) -> F64? {
 }
 
 fn holds(comparison: Comparison, members: Map<Text, Value>) -> Bool {
-  left = as_float(members.get(comparison.left) else return true) else return true
-  right = as_float(members.get(comparison.right) else return true) else return true
+  left = members.get(comparison.left) else return true
+  right = members.get(comparison.right) else return true
+  sign = difference(left, right) else return true
   match comparison.relation {
-    :less => left < right
-    :at_most => left <= right
-    :equal => left == right
-    :not_equal => left != right
-    :at_least => left >= right
-    :greater => left > right
+    :less => sign < 0
+    :at_most => sign <= 0
+    :equal => sign == 0
+    :not_equal => sign != 0
+    :at_least => sign >= 0
+    :greater => sign > 0
   }
 }
 
@@ -159,6 +161,9 @@ test "a record with the right tag is treated as if its alternative were the only
     shapes = ["p", "q", "r"].map(word => {
       var layout = random_layout(edit rng, 0)
       layout.fields.retain(field => field.shape is not :one_of(_))
+      layout.comparisons = layout.comparisons.filter(
+        rule => is_declared(layout, rule.left) and is_declared(layout, rule.right)
+      )
       layout.fields.push(tag("type", word))
       Shape.record(layout)
     })

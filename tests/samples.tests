@@ -12,26 +12,61 @@ pub fn pick<T: Copy>(edit rng: Rng, options: [T]) -> T { options[rng.below(optio
 
 // The shape may refer to the definition "Node".
 pub fn random_shape(edit rng: Rng, depth: Int) -> Shape {
-  match rng.below(if depth == 0 { 8 } else { 18 }) {
+  match rng.below(if depth == 0 { 9 } else { 22 }) {
     0 => pick(edit rng, [Shape.anything, :null, :bool])
-    1 | 2 => integer(rng.below(2), 1 + rng.below(2))
-    3 => number(0.5, 2.0)
-    4 => text(rng.below(2), 1)
+    1..=3 => random_number_shape(edit rng)
+    4 => random_text_shape(edit rng)
     5 | 6 => one_of([pick(edit rng, names)])
-    7 => :named("Node")
-    8 | 9 => list(random_shape(edit rng, depth - 1), rng.below(2), 2)
-    10..=13 => either([random_record(edit rng, depth - 1), random_shape(edit rng, depth - 1)])
+    7 => :one_of(List.filled_by(1 + rng.below(3), _ => random_listed_value(edit rng)))
+    8 => :named("Node")
+    9..=11 => list(random_shape(edit rng, depth - 1), rng.below(2), 2)
+    12..=15 => either([random_record(edit rng, depth - 1), random_shape(edit rng, depth - 1)])
+    16 | 17 => either(List.filled_by(1 + rng.below(3), _ => random_shape(edit rng, depth - 1)))
     else => :record(random_layout(edit rng, depth - 1))
   }
+}
+
+fn random_number_shape(edit rng: Rng) -> Shape {
+  match rng.below(8) {
+    0..=3 => integer(rng.below(2), 1 + rng.below(2))
+    4 | 5 => number(0.5, 2.0)
+    6 => pick(edit rng, [integer(min: 1), integer(max: 1), number(min: 1.0), number(max: 1.0)])
+    else => :one_of([:int(1), :float(2.0)])
+  }
+}
+
+fn random_text_shape(edit rng: Rng) -> Shape {
+  pick(edit rng, [text(0, 1), text(1, 1), text(min: 1), one_of(["a", "b"])])
+}
+
+fn random_listed_value(edit rng: Rng) -> Value {
+  one = pick(edit rng, [Value.int(1), :float(1.0)])
+  members = Map.of_pairs([(Text(pick(edit rng, names)), one)])
+  pick(edit rng, [one, :null, :text("a"), :list([one]), :record(members), :record(Map())])
+}
+
+// A shape that takes just numbers, or just text, and maybe null too.
+fn random_comparable(edit rng: Rng, is_text: Bool) -> Shape {
+  shape = if is_text { random_text_shape(edit rng) } else { random_number_shape(edit rng) }
+  pick(edit rng, [shape, shape, either([:null, shape]), either([shape, :one_of([:null])])])
 }
 
 pub fn random_record(edit rng: Rng, depth: Int) -> Shape { :record(random_layout(edit rng, depth)) }
 
 pub fn random_layout(edit rng: Rng, depth: Int) -> RecordShape {
-  var fields = List<Field>()
+  is_comparing = rng.below(3) == 0
+  is_text = rng.below(2) == 0
+  var fields = List<Field>(), compared = List<Text>()
   for name in names {
     if rng.below(3) == 0 { continue }
-    shape = random_shape(edit rng, depth)
+    is_compared = is_comparing and rng.below(6) > 0
+    if is_compared { compared.push(name) }
+    shape = if is_compared {
+      random_comparable(edit rng, is_text)
+    } else {
+      random_shape(edit rng, depth)
+    }
+
     presence: Presence = match rng.below(3) {
       0 => :required
       1 => :optional
@@ -43,11 +78,11 @@ pub fn random_layout(edit rng: Rng, depth: Int) -> RecordShape {
     fields.push(Field { name, shape, presence })
   }
 
-  comparisons: List<Comparison> = if fields.filter(field => field.shape is :integer(_) | :number(_))
-      is [left, right, ..] {
-    [Comparison { left: left.name, relation: pick(edit rng, Relation.all), right: right.name }]
-  } else {
-    []
+  rng.shuffle(edit compared)
+  var comparisons = List<Comparison>()
+  for at in 1..compared.size {
+    relation = pick(edit rng, Relation.all)
+    comparisons.push(Comparison { left: compared[at - 1], relation, right: compared[at] })
   }
 
   RecordShape { fields, unknown_fields: pick(edit rng, UnknownFields.all), comparisons }
@@ -62,10 +97,11 @@ pub fn random_value(edit rng: Rng, shape: Shape, node: Shape, slip_odds: Int) ->
     :anything => stray_value(edit rng)
     :null => :null
     :bool => :bool(true)
-    :integer(range) => :int(pick(edit rng, [range.min else 0, range.max else 0]))
-    :number(_) => pick(edit rng, [Value.float(0.5), :int(1), :float(1.0), :int(2)])
-    :text(_) => :text(pick(edit rng, names))
-    :one_of(allowed) => pick(edit rng, allowed)
+    :integer(range) => :int(pick(edit rng, [range.min else 0, range.max else 2]))
+    :number(range) =>
+      respelled(edit rng, :float(pick(edit rng, [range.min else 0.5, 1.0, range.max else 2.0])))
+    :text(_) => :text(pick(edit rng, ["a", "b", "é"]))
+    :one_of(allowed) => respelled(edit rng, pick(edit rng, allowed))
     :named(_) => random_value(edit rng, node, :record(RecordShape { fields: [] }), slip_odds)
     :either(shapes) => {
       alternative = pick(edit rng, shapes)
@@ -78,7 +114,7 @@ pub fn random_value(edit rng: Rng, shape: Shape, node: Shape, slip_odds: Int) ->
     :record(record) => {
       var members = Map<Text, Value>()
       if rng.below(slip_odds) < 2 { members["x"] = stray_value(edit rng) }
-      for field in record.fields {
+      for field in if rng.below(2) == 0 { record.fields } else { record.fields.reversed() } {
         odds_of_leaving_out = if field.presence is :required { slip_odds } else { 2 }
         if rng.below(odds_of_leaving_out) == 0 { continue }
         members[field.name] = random_value(edit rng, field.shape, node, slip_odds)
@@ -89,13 +125,27 @@ pub fn random_value(edit rng: Rng, shape: Shape, node: Shape, slip_odds: Int) ->
   }
 }
 
+// Writes some of a value's whole numbers the other way, as 1.0 for 1.
+fn respelled(edit rng: Rng, value: Value) -> Value {
+  match value {
+    :int(n) if rng.below(2) == 0 => :float(F64(n))
+    :float(x) if x == x.floor() and x.to_int() is some(n) and rng.below(2) == 0 => :int(n)
+    :list(items) => :list(items.map(item => respelled(edit rng, item)))
+    :record(members) => :record(
+      Map.of_pairs(members.map((name, member) => (Text(name), respelled(edit rng, member))))
+    )
+    else => value
+  }
+}
+
 fn stray_value(edit rng: Rng) -> Value {
-  match rng.below(6) {
+  match rng.below(7) {
     0 => :null
     1 => :int(rng.below(5) - 1)
-    2 => :float(pick(edit rng, [0.25, 1.0, 2.5]))
+    2 => :float(pick(edit rng, [0.25, 1.0, 2.5, F64.infinity()]))
     3 => :text("a".repeat(rng.below(3)))
     4 => :list(List.filled(rng.below(4), Value.int(1)))
+    5 => random_listed_value(edit rng)
     else => :record(Map())
   }
 }

@@ -4,6 +4,7 @@
 import random { Rng }
 import ./helpers { define, either, text }
 import ./samples { pick, random_layout, random_value }
+import ./value_model { is_equal, without_repeats }
 import ../flaw { SchemaError }
 import ../problem { RecordError }
 import ../recordcheck { Outcome, Schema }
@@ -49,12 +50,7 @@ fn Place.expected_errors(self, sent: Map<Text, Value>) -> List<RecordError> {
 }
 
 fn Place.all_listed(self, name: Str) -> List<Value> {
-  var all = List<Value>()
-  for value in @alternatives.flat_map(shape => listed_for(shape, name) else []) {
-    if not all.map(as_float).has(as_float(value)) { all.push(value) }
-  }
-
-  all
+  without_repeats(@alternatives.flat_map(shape => listed_for(shape, name) else []))
 }
 
 // A second copy of a record lists all of its values again, so there's no selector. It comes last,
@@ -69,7 +65,7 @@ fn listed_count(alternative: Shape, members: Map<Text, Value>) -> Int {
 }
 
 fn lists(alternative: Shape, name: Str, value: Value) -> Bool {
-  listed_for(alternative, name) is some(values) and values.map(as_float).has(as_float(value))
+  listed_for(alternative, name) is some(values) and values.any(each => is_equal(each, value))
 }
 
 fn listed_for(alternative: Shape, name: Str) -> List<Value>? {
@@ -83,10 +79,6 @@ fn listed(shape: Shape) -> List<Value>? {
     :either([first, second]) => (try listed(first)) + (try listed(second))
     else => none
   }
-}
-
-fn as_float(value: Value) -> Value {
-  if value is :int(n) { :float(F64(n)) } else { value }
 }
 
 // Each alternative mostly lists values of its own, so that selectors are common.

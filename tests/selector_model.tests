@@ -3,6 +3,7 @@
 
 import random { Rng }
 import ./helpers { define, either, text }
+import ./outcome_model { Judge }
 import ./samples { pick, random_layout, random_value }
 import ./value_model { is_equal, without_repeats }
 import ../flaw { SchemaError }
@@ -144,6 +145,7 @@ fn Place.random_members(self, edit rng: Rng) -> Map<Text, Value> {
 
 test "selectors give the model's errors, and have no effect on cleaning" (seed: u64) {
   var rng = random.new(seed)
+  judge = Judge { definitions: define("Node", :anything) }
   for _ in 0..4 {
     place = random_place(edit rng)
 
@@ -152,6 +154,7 @@ test "selectors give the model's errors, and have no effect on cleaning" (seed: 
     for _ in 0..5 {
       sent = place.random_members(edit rng)
       outcome = schema.check(:record(sent))
+      expect outcome == judge.outcome(either(place.alternatives), :record(sent))
       match outcome {
         :rejected(errors) => expect errors == place.expected_errors(sent)
         :cleaned(_) => expect outcome == check_without_selectors(place.alternatives, sent)

@@ -3,6 +3,7 @@
 
 import random
 import ./helpers { define, either, tag }
+import ./refusal_model { flaws }
 import ./samples { random_layout, random_record, random_shape, random_value }
 import ./value_model { difference, is_equal }
 import ../flaw { SchemaError }
@@ -134,6 +135,7 @@ test "random schemas and records get the model's verdicts" (seed: u64) {
     schema = Schema.compile(root, define("Node", model.node)) catch SchemaError(e) {
       expect e.flaw is :endless_default | :conflicting_defaults(_)
         or (e.flaw is :bad_default(_) and has_bad_default)
+      expect flaws(root, define("Node", model.node)).has(e)
       continue
     }
 

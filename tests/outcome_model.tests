@@ -294,7 +294,7 @@ fn error_on(name: Str, problem: Problem) -> RecordError {
 fn expect_models_outcomes(edit rng: random.Rng, root: Shape, node: Shape) {
   judge = Judge { definitions: define("Node", node) }
 
-  // model.tests covers schemas that are refused.
+  // refusal_model.tests covers schemas that are refused.
   schema = Schema.compile(root, judge.definitions) catch SchemaError(_) { return }
   for _ in 0..8 {
     slip_odds = 4 << rng.below(3)

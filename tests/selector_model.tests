@@ -149,7 +149,7 @@ test "selectors give the model's errors, and have no effect on cleaning" (seed: 
   for _ in 0..4 {
     place = random_place(edit rng)
 
-    // model.tests covers schemas that are refused.
+    // refusal_model.tests covers schemas that are refused.
     schema = place.compile(edit rng) catch SchemaError(_) { continue }
     for _ in 0..5 {
       sent = place.random_members(edit rng)

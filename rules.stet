@@ -3,7 +3,8 @@
 
 import ./form { Choice, Form, FormId, Forms, Layout }
 import ./shape { Comparison, Range, Relation }
-import ./value { Kind, Order, Value, compare, is_same }
+import ./value { Kind, Order, Value }
+import ./value_rules { are_same, order_between }
 
 // The value follows the schema, though it may need cleaning.
 pub spec fn is_valid(forms: Forms, choice: Choice, value: Value) -> Bool {
@@ -141,7 +142,7 @@ pub spec fn keeps_limits(forms: Forms, form: Form, value: Value) -> Bool {
     (:number(range), :int(_)) => is_between(range, value)
     (:number(range), :float(number)) => number.is_finite() and is_between(range, value)
     (:text(length), :text(text)) => has_length(length, text.char_count())
-    (:one_of(allowed), _) => any each in allowed { is_same(each, value) }
+    (:one_of(allowed), _) => any each in allowed { are_same(each, value) }
     (:list(_, length), :list(items)) => has_length(length, items.size)
     (:record(layout), :record(members)) => keeps_layout(forms, layout, members)
     else => false
@@ -149,8 +150,8 @@ pub spec fn keeps_limits(forms: Forms, form: Form, value: Value) -> Bool {
 }
 
 spec fn is_between(range: Range<F64>, number: Value) -> Bool {
-  (if range.min is some(min) { compare(number, :float(min)) != :less })
-    and (if range.max is some(max) { compare(number, :float(max)) != :greater })
+  (if range.min is some(min) { order_between(number, :float(min)) != :less })
+    and (if range.max is some(max) { order_between(number, :float(max)) != :greater })
 }
 
 spec fn has_length(range: Range<Size>, length: Int) -> Bool {
@@ -179,7 +180,7 @@ pub spec fn holds(
   left = field_value(layout, members, comparison.left) else return true
   right = field_value(layout, members, comparison.right) else return true
   slot = layout.slots.get(comparison.left) else return true
-  if takes_kind(forms, slot.choice, left.kind()) and compare(left, right) is some(order) {
+  if takes_kind(forms, slot.choice, left.kind()) and order_between(left, right) is some(order) {
     is_in_relation(comparison.relation, order)
   }
 }

@@ -1,5 +1,7 @@
 // The data that partners send, once the caller has parsed it.
 
+import ./value_rules { are_same, order_between }
+
 // A record, or any part of one.
 pub type Value =
   | null
@@ -36,6 +38,8 @@ pub type Order = less | same | greater
 // Orders two numbers by their exact values, or two texts by their bytes. Any other pair has no
 // order, and nor does a NaN.
 pub fn compare(left: Value, right: Value) -> Order? {
+  claim result == order_between(left, right)
+
   match (left, right) {
     (:int(a), :int(b)) => order_of(a < b, a > b)
     (:text(a), :text(b)) => order_of(a < b, a > b)
@@ -48,6 +52,8 @@ pub fn compare(left: Value, right: Value) -> Order? {
 
 // Converting the integer to a float would round it above 2^53, so the float is split instead.
 fn compare_mixed(integer: Int, float: F64) -> Order? {
+  claim result == order_between(:int(integer), :float(float))
+
   if float.is_nan() { return none }
   whole = float.to_int() else return order_of(float > 0.0, float < 0.0)
   if integer != whole { return order_of(integer < whole, integer > whole) }
@@ -64,6 +70,9 @@ fn Order.reversed(self) -> Order { order_of(self == :greater, self == :less) }
 // Like `==`, except that 1 is the same as 1.0 at any depth, since many senders can't tell those
 // apart.
 pub fn is_same(left: Value, right: Value) -> Bool {
+  claim result == are_same(left, right)
+  claim if result { left.kind() == right.kind() }
+
   match (left, right) {
     (:null, :null) => true
     (:bool(a), :bool(b)) => a == b

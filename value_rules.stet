@@ -1,0 +1,53 @@
+// What it means for two values to be in order, or to be the same. The claims use these in place of
+// value.stet's functions, so that a slip in one of those can't change both sides.
+
+import ./value { Order, Value }
+
+pub spec fn order_between(left: Value, right: Value) -> Order? {
+  opaque
+  if is_below(left, right) { return :less }
+  if is_below(right, left) { return :greater }
+
+  is_text = left is :text(_) and right is :text(_)
+  if is_text or (is_number(left) and is_number(right)) { :same } else { none }
+}
+
+spec fn is_below(left: Value, right: Value) -> Bool {
+  match (left, right) {
+    (:int(a), :int(b)) => a < b
+    (:text(a), :text(b)) => a < b
+    (:float(a), :float(b)) => a < b
+    (:int(a), :float(b)) if is_exact_as_float(a) => F64(a) < b
+    (:float(a), :int(b)) if is_exact_as_float(b) => a < F64(b)
+
+    // This restates the code. tests/value_model.tests checks it against the float's bits.
+    (:int(a), :float(b)) => if b.to_int() is some(whole) {
+      a < whole or (a == whole and F64(a) < b)
+    } else {
+      b > 0.0
+    }
+    (:float(a), :int(b)) => if a.to_int() is some(whole) {
+      whole < b or (whole == b and a < F64(b))
+    } else {
+      a < 0.0
+    }
+    else => false
+  }
+}
+
+spec fn is_exact_as_float(integer: Int) -> Bool { -(1 << 53) < integer < 1 << 53 }
+
+spec fn is_number(value: Value) -> Bool {
+  value is :int(_) or (value is :float(float) and not float.is_nan())
+}
+
+pub spec fn are_same(left: Value, right: Value) -> Bool {
+  match (left, right) {
+    (:null, :null) => true
+    (:bool(a), :bool(b)) => a == b
+    (:list(a), :list(b)) => a.size == b.size and every at, item in a { are_same(item, b[at]) }
+    (:record(a), :record(b)) => a.size == b.size
+      and every name, member in a { b.get(name) is some(other) and are_same(member, other) }
+    else => order_between(left, right) == :same
+  }
+}

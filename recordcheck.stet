@@ -6,6 +6,7 @@ import ./explain { errors_in }
 import ./fill { fill }
 import ./flaw { SchemaError }
 import ./form { Choice, Forms }
+import ./form_rules { is_linked, is_linked_choice }
 import ./problem { RecordError }
 import ./rules { clean_is_valid, has_valid_defaults, is_clean, is_faithful, is_valid }
 import ./score { Memo }
@@ -17,6 +18,7 @@ import ./value { Value }
 pub type Schema { forms: Forms, root: Choice }
   // A schema is refused if one of its defaults breaks that field's own limits.
   claim has_valid_defaults(@forms)
+  claim is_linked(@forms) and is_linked_choice(@forms, @root)
 
 pub type Outcome = cleaned(Value) | rejected(List<RecordError>)
 

@@ -2,27 +2,69 @@
 // be two or more of those. All of them declare it, each allows only listed values for it, and no
 // value is listed by two of them.
 
-import ./form { Choice, FormId, Forms }
+import ./form { Choice, Form, FormId, Forms }
+import ./form_rules {
+  all_list, are_alike, are_ids, is_alike, is_linked, is_linked_choice, is_linked_form, is_listing,
+}
 import ./value { Value, distinct, is_same }
 
 // Gives every choice its selectors. This has to wait until all of the forms are translated, since a
 // choice may refer to later ones.
 pub fn add_selectors(edit forms: Forms, edit root: Choice) {
+  proved require is_linked(forms) and is_linked_choice(forms, root)
+  claim is_linked(forms) and is_linked_choice(forms, root)
+  claim are_alike(forms, old forms) and root.ids == old root.ids
+
   var finder = Finder { forms }
   finder.add_to(edit root)
-  for edit form in forms.all {
-    match edit form {
-      :list(item, _) => finder.add_to(edit item)
-      :record(layout) => for _, edit slot in layout.slots { finder.add_to(edit slot.choice) }
-      else => {}
+  for at, edit form in forms.all {
+    invariant identical(finder.forms, old forms) and forms.all.size == (old forms).all.size
+    invariant every id in 0..at {
+      is_alike(forms.all[id], (old forms).all[id]) and is_linked_form(old forms, forms.all[id])
     }
+
+    invariant every id in at..forms.all.size { identical(forms.all[id], (old forms).all[id]) }
+
+    finder.add_within(edit form)
   }
+
+  prove are_alike(forms, old forms)
+  prove every choice: Choice {
+    if is_linked_choice(old forms, choice) { is_linked_choice(forms, choice) }
+  } by {
+    stays_linked(old forms, forms, choice)
+  }
+}
+
+proof fn stays_linked(before: Forms, after: Forms, choice: Choice) {
+  require are_alike(after, before), is_linked_choice(before, choice)
+  claim is_linked_choice(after, choice)
 }
 
 // Many fields may use one named choice, so each list of alternatives is only searched once.
 type Finder { forms: Forms, found: Map<List<FormId>, Set<Text>> = Map() }
+  claim is_linked(@forms)
+  claim every records, names in @found {
+    every name in names { all_list(@forms, records, name) }
+  }
+
+fn Finder.add_within(edit self, edit form: Form) {
+  proved require is_linked_form(@forms, form)
+  claim identical(@forms, old @forms) and is_linked_form(@forms, form) and is_alike(form, old form)
+
+  match edit form {
+    :list(item, _) => @add_to(edit item)
+    :record(layout) => for _, edit slot in layout.slots { @add_to(edit slot.choice) }
+    else => {}
+  }
+}
 
 fn Finder.add_to(edit self, edit choice: Choice) {
+  proved require is_linked_choice(@forms, choice)
+  claim identical(@forms, old @forms)
+    and is_linked_choice(@forms, choice)
+    and choice.ids == old choice.ids
+
   records = choice.ids.filter(id => @forms.form(id) is :record(_))
   if records.size < 2 { return }
 
@@ -31,11 +73,17 @@ fn Finder.add_to(edit self, edit choice: Choice) {
 }
 
 fn find_selectors(forms: Forms, records: [FormId]) -> Set<Text> {
+  proved require is_linked(forms) and are_ids(records, forms.all.size)
+  proved require forms.all[records[0]] is :record(_)
+  claim every name in result { all_list(forms, records, name) }
+
   :record(first) = forms.form(records[0]) else panic("only records have selectors")
   Set.of(first.slots.keys().filter(name => is_selector(forms, records, name)))
 }
 
 fn is_selector(forms: Forms, records: [FormId], name: Str) -> Bool {
+  claim if result { all_list(forms, records, name) }
+
   var values = List<Value>()
   for id in records {
     values.append(distinct(listed_values(forms, id, name) else return false))
@@ -51,6 +99,8 @@ pub fn selector_values(forms: Forms, choice: Choice, name: Str) -> List<Value> {
 
 // Returns none unless the alternative has this field, and allows only listed values for it.
 fn listed_values(forms: Forms, alternative: FormId, name: Str) -> List<Value>? {
+  claim if result is not none { all_list(forms, [alternative], name) }
+
   :record(layout) = forms.form(alternative) else return none
   slot = try layout.slots.get(name)
   var values = List<Value>()

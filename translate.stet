@@ -2,12 +2,15 @@
 
 import ./flaw { Flaw, SchemaError }
 import ./form { Choice, Form, FormId, Forms, Layout, Slot }
+import ./form_rules { are_ids, is_linked, is_linked_choice }
 import ./selectors { add_selectors }
 import ./shape { Range, RecordShape, Shape }
 
 // Returns all of the forms, and the root's alternatives. Definitions that nothing uses are checked
 // too.
 pub fn translate(root: Shape, definitions: Map<Text, Shape>) -> (Forms, Choice) {
+  claim if succeeds { is_linked(result.0) and is_linked_choice(result.0, result.1) }
+
   var translator = Translator { definitions }
   var choice = translator.choice(root, "root")
   for name, _ in definitions { _ = translator.named_choice(name, name) }
@@ -15,6 +18,9 @@ pub fn translate(root: Shape, definitions: Map<Text, Shape>) -> (Forms, Choice) 
   // Translating one shape may add more to the end of the queue.
   var forms = Forms {}
   while forms.all.size < translator.queue.size {
+    invariant forms.all.size <= translator.queue.size and is_fresh(choice, translator.queue.size)
+    invariant every form in forms.all { is_fresh_form(form, translator.queue.size) }
+
     next = translator.queue[forms.all.size]
     forms.all.push(translator.form(next.shape, next.place))
   }
@@ -33,18 +39,42 @@ type Translator {
   // Each name's alternatives, or none while they're being collected.
   choices: Map<Text, Choice?> = Map(),
 }
+  claim every _, known in @choices {
+    if known is some(choice) { is_fresh(choice, @queue.size) }
+  }
 
 type Queued { shape: Shape, place: Text }
+  claim @shape is not :either(_) | :named(_)
+
+spec fn is_fresh(choice: Choice, count: Int) -> Bool {
+  are_ids(choice.ids, count) and choice.selectors.is_empty()
+}
+
+spec fn is_fresh_form(form: Form, count: Int) -> Bool {
+  match form {
+    :list(item, _) => is_fresh(item, count)
+    :record(layout) => every _, slot in layout.slots { is_fresh(slot.choice, count) }
+    else => true
+  }
+}
 
 // Collects a shape's alternatives, and queues those that are new.
 fn Translator.choice(edit self, shape: Shape, place: Str) -> Choice {
+  claim @queue.size >= old @queue.size
+  claim if succeeds { is_fresh(result, @queue.size) }
+
   if own_flaw(shape) is some(flaw) { fail SchemaError { place, flaw } }
 
   match shape {
     :named(name) => @named_choice(name, place)
     :either(shapes) => {
       var ids = Set<FormId>()
-      for index, alternative in shapes { ids.extend(@choice(alternative, "{place}|{index}").ids) }
+      for index, alternative in shapes {
+        invariant index == 0 or not ids.is_empty()
+
+        ids.extend(@choice(alternative, "{place}|{index}").ids)
+      }
+
       Choice { ids: ids.keys() }
     }
     else => {
@@ -55,6 +85,9 @@ fn Translator.choice(edit self, shape: Shape, place: Str) -> Choice {
 }
 
 fn Translator.named_choice(edit self, name: Str, place: Str) -> Choice {
+  claim @queue.size >= old @queue.size
+  claim if succeeds { is_fresh(result, @queue.size) }
+
   if @choices.get(name) is some(known) {
     return known else fail SchemaError { place, flaw: :circular_name(name) }
   }
@@ -67,6 +100,10 @@ fn Translator.named_choice(edit self, name: Str, place: Str) -> Choice {
 }
 
 fn Translator.form(edit self, shape: Shape, place: Str) -> Form {
+  proved require shape is not :either(_) | :named(_)
+  claim @queue.size >= old @queue.size
+  claim if succeeds { is_fresh_form(result, @queue.size) }
+
   match shape {
     :anything => :anything
     :null => :null
@@ -82,6 +119,9 @@ fn Translator.form(edit self, shape: Shape, place: Str) -> Form {
 }
 
 fn Translator.layout(edit self, record: RecordShape, place: Str) -> Layout {
+  claim @queue.size >= old @queue.size
+  claim if succeeds { is_fresh_form(:record(result), @queue.size) }
+
   var layout = Layout {
     slots: Map(),
     unknown_fields: record.unknown_fields,

@@ -1,0 +1,61 @@
+// What the code takes for granted about a compiled schema. Compiling is proved to bring it about.
+
+import ./form { Choice, Form, FormId, Forms }
+
+// Every choice in the forms leads to other forms, and its selectors are in them.
+pub spec fn is_linked(forms: Forms) -> Bool {
+  every form in forms.all { is_linked_form(forms, form) }
+}
+
+pub spec fn is_linked_form(forms: Forms, form: Form) -> Bool {
+  match form {
+    :list(item, _) => is_linked_choice(forms, item)
+    :record(layout) => every _, slot in layout.slots { is_linked_choice(forms, slot.choice) }
+    else => true
+  }
+}
+
+pub spec fn is_linked_choice(forms: Forms, choice: Choice) -> Bool {
+  are_ids(choice.ids, forms.all.size)
+    and every name in choice.selectors { all_list(forms, choice.ids, name) }
+}
+
+// There's at least one id, and each is that of one of the first `count` forms.
+pub spec fn are_ids(ids: [FormId], count: Int) -> Bool {
+  not ids.is_empty() and every id in ids { id < count }
+}
+
+// Each of these alternatives that's a record has this field, and allows only listed values for it.
+pub spec fn all_list(forms: Forms, ids: [FormId], name: Str) -> Bool {
+  every id in ids {
+    if forms.all.get(id) is some(:record(layout)) {
+      layout.slots.get(name) is some(slot) and is_listing(forms, slot.choice.ids)
+    }
+  }
+}
+
+pub spec fn is_listing(forms: Forms, ids: [FormId]) -> Bool {
+  every id in ids { forms.all.get(id) is some(:one_of(_)) }
+}
+
+// The forms differ in nothing but their selectors.
+pub spec fn are_alike(forms: Forms, others: Forms) -> Bool {
+  forms.all.size == others.all.size
+    and every id, form in forms.all { is_alike(form, others.all[id]) }
+}
+
+pub spec fn is_alike(form: Form, other: Form) -> Bool {
+  match (form, other) {
+    (:list(item, length), :list(other_item, other_length)) =>
+      item.ids == other_item.ids and length == other_length
+    (:record(layout), :record(other_layout)) => layout.unknown_fields == other_layout.unknown_fields
+      and identical(layout.comparisons, other_layout.comparisons)
+      and (every name, _ in other_layout.slots { layout.slots.has(name) })
+      and every name, slot in layout.slots {
+        other_layout.slots.get(name) is some(other_slot)
+          and slot.choice.ids == other_slot.choice.ids
+          and identical(slot.presence, other_slot.presence)
+      }
+    else => identical(form, other)
+  }
+}

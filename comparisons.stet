@@ -2,6 +2,7 @@
 
 import ./flaw { Flaw, SchemaError }
 import ./form { Forms, Layout, Slot }
+import ./form_rules { is_linked, is_linked_choice, is_linked_form, is_usable }
 import ./problem { RecordError, field_error }
 import ./rules { holds }
 import ./shape { Comparison, Relation }
@@ -31,6 +32,8 @@ fn is_broken(
   layout: Layout,
   members: Map<Text, Value>,
 ) -> Bool {
+  proved require is_linked_form(forms, :record(layout))
+
   left = sent_or_default(members, layout, comparison.left) else return false
   right = sent_or_default(members, layout, comparison.right) else return false
   order = compare(left, right) else return false
@@ -53,6 +56,7 @@ pub fn comparison_error(
   layout: Layout,
   members: Map<Text, Value>,
 ) -> RecordError? {
+  proved require is_linked_form(forms, :record(layout)) and holds(forms, comparison, layout, Map())
   claim (result is none) == holds(forms, comparison, layout, members)
 
   if not is_broken(forms, comparison, layout, members) { return none }
@@ -63,11 +67,14 @@ pub fn comparison_error(
     return field_error(right, :comparison(mirrored(relation), left))
   }
 
-  panic("a schema is refused if two of its defaults break a comparison")
+  never  // A schema is refused if two of its defaults break a comparison.
 }
 
 // Refuses a comparison that could be skipped by mistake, or that the defaults alone would break.
 pub fn check_comparisons(forms: Forms) {
+  proved require is_linked(forms)
+  claim if succeeds { is_usable(forms) }
+
   for form in forms.all {
     :record(layout) = form else continue
     for comparison in layout.comparisons {
@@ -79,6 +86,8 @@ pub fn check_comparisons(forms: Forms) {
 }
 
 fn comparison_flaw(forms: Forms, layout: Layout, comparison: Comparison) -> Flaw? {
+  proved require is_linked_form(forms, :record(layout))
+
   left = layout.slots.get(comparison.left) else return :undeclared_field(comparison.left)
   right = layout.slots.get(comparison.right) else return :undeclared_field(comparison.right)
   kinds = kinds_besides_null(forms, left)
@@ -92,5 +101,7 @@ fn comparison_flaw(forms: Forms, layout: Layout, comparison: Comparison) -> Flaw
 }
 
 fn kinds_besides_null(forms: Forms, slot: Slot) -> List<Kind> {
+  proved require is_linked_choice(forms, slot.choice)
+
   forms.kinds(slot.choice).filter(kind => kind != :null)
 }

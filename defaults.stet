@@ -3,11 +3,13 @@
 import ./explain { errors_in }
 import ./flaw { SchemaError }
 import ./form { Choice, FormId, Forms }
+import ./form_rules { is_linked_choice, is_usable }
 import ./rules { has_valid_defaults }
 import ./score { Memo, closest }
 import ./value { Value }
 
 pub fn check_defaults_fit(forms: Forms) {
+  proved require is_usable(forms)
   claim succeeds == has_valid_defaults(forms)
 
   for form in forms.all {
@@ -27,6 +29,8 @@ pub fn check_defaults_fit(forms: Forms) {
 // whose shape is its own record's. The search goes where `fill` would go, but builds nothing, and
 // follows each default once.
 pub fn check_defaults_end(forms: Forms) {
+  proved require is_usable(forms)
+
   var search = Search {}
   for id, _ in forms.all { search.follow_defaults(forms, id, sent: Map()) }
 }
@@ -38,6 +42,8 @@ type Search { progress: Map<(FormId, Text), Progress> = Map() }
 
 // Follows the defaults that a record of this form would get, if it had only the fields in `sent`.
 fn Search.follow_defaults(edit self, forms: Forms, id: FormId, sent: Map<Text, Value>) {
+  proved require is_usable(forms) and id < forms.all.size
+
   :record(layout) = forms.form(id) else return
   for name, slot in layout.slots {
     :default(default) = slot.presence else continue
@@ -55,6 +61,7 @@ fn Search.follow_defaults(edit self, forms: Forms, id: FormId, sent: Map<Text, V
 }
 
 fn Search.follow_value(edit self, forms: Forms, choice: Choice, value: Value, edit memo: Memo) {
+  proved require is_usable(forms) and is_linked_choice(forms, choice)
   proved require memo.describes(forms, value)
   claim memo.describes(forms, value)
 

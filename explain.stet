@@ -1,6 +1,7 @@
 // Lists a value's errors, each with its location.
 
 import ./form { Choice, Forms }
+import ./form_rules { is_linked_choice, is_usable }
 import ./limits { own_errors }
 import ./path { Step, part_at }
 import ./problem { RecordError }
@@ -11,8 +12,10 @@ import ./value { Value }
 
 // Returns the errors in a value. A list's or a record's own errors come before those of its parts.
 pub fn errors_in(forms: Forms, choice: Choice, value: Value, edit memo: Memo) -> List<RecordError> {
+  proved require is_usable(forms) and is_linked_choice(forms, choice)
   proved require memo.describes(forms, value)
   claim memo.describes(forms, value)
+  claim terminates
   claim result.is_empty() == is_valid(forms, choice, value)
   claim every error in result { error.points_into(value) }
 
@@ -31,6 +34,7 @@ fn explain(
   edit errors: List<RecordError>,
   whole: ProofOnly<Value>,
 ) {
+  proved require is_usable(forms) and is_linked_choice(forms, choice)
   proved require memo.describes(forms, value)
   proved require identical(part_at(whole, path), some(value))
   proved require every error in errors { error.points_into(whole) }

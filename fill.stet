@@ -1,6 +1,7 @@
 // Cleans up a value that has no errors.
 
 import ./form { Choice, Forms, Layout }
+import ./form_rules { is_linked_choice, is_linked_form, is_usable }
 import ./rules {
   has_clean_members, has_faithful_items, has_faithful_members, has_valid_defaults,
   has_valid_members, has_valid_own_defaults, is_clean, is_complete, is_dropped, is_faithful,
@@ -11,6 +12,7 @@ import ./value { Value }
 
 // Returns the value with its defaults filled in, and without the fields that the schema drops.
 pub fn fill(forms: Forms, choice: Choice, value: Value, edit memo: Memo) -> Value {
+  proved require is_usable(forms) and is_linked_choice(forms, choice)
   proved require has_valid_defaults(forms) and is_valid(forms, choice, value)
   proved require memo.describes(forms, value)
   claim memo.describes(forms, value)
@@ -26,11 +28,12 @@ pub fn fill(forms: Forms, choice: Choice, value: Value, edit memo: Memo) -> Valu
       :list(fill_items(forms, item_choice, items, edit memo.parts))
     (:record(layout), :record(members)) =>
       :record(fill_members(forms, layout, members, edit memo.parts))
-    else => panic("only a list or a record can need cleaning")
+    else => never  // Only a list or a record can need cleaning.
   }
 }
 
 fn fill_items(forms: Forms, choice: Choice, items: [Value], edit parts: List<Memo>) -> List<Value> {
+  proved require is_usable(forms) and is_linked_choice(forms, choice)
   proved require has_valid_defaults(forms) and every item in items { is_valid(forms, choice, item) }
   proved require describe_items(parts, forms, items)
   claim describe_items(parts, forms, items)
@@ -48,6 +51,7 @@ fn fill_members(
   members: Map<Text, Value>,
   edit parts: List<Memo>,
 ) -> Map<Text, Value> {
+  proved require is_usable(forms) and is_linked_form(forms, :record(layout))
   proved require has_valid_defaults(forms) and has_valid_own_defaults(forms, layout)
   proved require keeps_layout(forms, layout, members) and has_valid_members(forms, layout, members)
   proved require describe_members(parts, forms, members)

@@ -1,5 +1,6 @@
 // A schema after it's compiled.
 
+import ./form_rules { are_ids }
 import ./shape { Comparison, Presence, Range, UnknownFields }
 import ./value { Kind, Value }
 
@@ -8,7 +9,11 @@ pub data Forms { all: List<Form> = [] }
 
 pub type FormId = Size
 
-pub fn Forms.form(self, id: FormId) -> read Form { @all[id] }
+pub fn Forms.form(self, id: FormId) -> read Form {
+  proved require id < @all.size
+
+  @all[id]
+}
 
 // The alternatives for one place in a record. A shape that isn't an `either` has just one, and an
 // `either` inside another is merged into it, so that all of the alternatives compete directly.
@@ -46,10 +51,14 @@ pub fn Layout.place_of(self, name: Str) -> Text { "{@place}.{name}" }
 
 // Lists the kinds of value that any of the alternatives takes.
 pub fn Forms.kinds(self, choice: Choice) -> List<Kind> {
+  proved require are_ids(choice.ids, @all.size)
+
   Kind.all.filter(kind => @takes(choice, kind))
 }
 
 pub fn Forms.takes(self, choice: Choice, kind: Kind) -> Bool {
+  proved require are_ids(choice.ids, @all.size)
+
   choice.ids.any(id => @form(id).takes(kind))
 }
 

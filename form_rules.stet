@@ -1,6 +1,19 @@
 // What the code takes for granted about a compiled schema. Compiling is proved to bring it about.
 
-import ./form { Choice, Form, FormId, Forms }
+import ./form { Choice, Form, FormId, Forms, Layout }
+import ./rules { holds }
+
+// Values can be checked against these forms.
+pub spec fn is_usable(forms: Forms) -> Bool {
+  is_linked(forms) and every form in forms.all {
+    if form is :record(layout) { defaults_agree(forms, layout) }
+  }
+}
+
+// The defaults don't break a comparison by themselves.
+pub spec fn defaults_agree(forms: Forms, layout: Layout) -> Bool {
+  every comparison in layout.comparisons { holds(forms, comparison, layout, Map()) }
+}
 
 // Every choice in the forms leads to other forms, and its selectors are in them.
 pub spec fn is_linked(forms: Forms) -> Bool {

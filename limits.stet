@@ -2,6 +2,7 @@
 
 import ./comparisons { comparison_error }
 import ./form { Form, Forms, Layout }
+import ./form_rules { defaults_agree, is_linked_form }
 import ./problem { Problem, RecordError, field_error }
 import ./rules { keeps_layout, keeps_limits }
 import ./shape { Range }
@@ -19,6 +20,8 @@ spec fn is_about_a_field(error: RecordError, members: Map<Text, Value>) -> Bool 
 
 // Returns the errors in a value whose kind the form takes. Their paths start from that value.
 pub fn own_errors(forms: Forms, form: Form, value: Value) -> List<RecordError> {
+  proved require is_linked_form(forms, form)
+    and if form is :record(layout) { defaults_agree(forms, layout) }
   claim keeps_limits(forms, form, value) == (form.takes(value.kind()) and result.is_empty())
   claim every error in result { is_own_error(error, value) }
 
@@ -32,6 +35,7 @@ pub fn own_errors(forms: Forms, form: Form, value: Value) -> List<RecordError> {
 }
 
 fn field_errors(forms: Forms, layout: Layout, members: Map<Text, Value>) -> List<RecordError> {
+  proved require is_linked_form(forms, :record(layout)) and defaults_agree(forms, layout)
   claim result.is_empty() == keeps_layout(forms, layout, members)
   claim every error in result { is_about_a_field(error, members) }
 

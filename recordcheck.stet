@@ -1,12 +1,15 @@
 // Checks nested records against a compiled schema.
 
+// In every module, each index is proved to be in range and each `never` to be out of reach.
+must only panic explicitly
+
 import ./comparisons { check_comparisons }
 import ./defaults { check_defaults_end, check_defaults_fit }
 import ./explain { errors_in }
 import ./fill { fill }
 import ./flaw { SchemaError }
 import ./form { Choice, Forms }
-import ./form_rules { is_linked, is_linked_choice }
+import ./form_rules { is_linked_choice, is_usable }
 import ./problem { RecordError }
 import ./rules { clean_is_valid, has_valid_defaults, is_clean, is_faithful, is_valid }
 import ./score { Memo }
@@ -18,7 +21,7 @@ import ./value { Value }
 pub type Schema { forms: Forms, root: Choice }
   // A schema is refused if one of its defaults breaks that field's own limits.
   claim has_valid_defaults(@forms)
-  claim is_linked(@forms) and is_linked_choice(@forms, @root)
+  claim is_usable(@forms) and is_linked_choice(@forms, @root)
 
 pub type Outcome = cleaned(Value) | rejected(List<RecordError>)
 

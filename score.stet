@@ -1,6 +1,7 @@
 // Decides which alternative a value belongs to, or was most likely meant for.
 
 import ./form { Choice, Form, FormId, Forms }
+import ./form_rules { are_ids, is_linked_choice, is_usable }
 import ./limits { own_errors }
 import ./rules { is_clean, is_clean_as, is_valid, is_valid_as }
 import ./selectors { selected }
@@ -36,8 +37,12 @@ fn Score.is_closer_than(self, other: Score) -> Bool {
 fn Score.add_part(edit self, part: Score) {
   if not part.fit.passes() { @fit = :faulty }
   if part.fit == :after_cleaning and @fit == :exact { @fit = :after_cleaning }
-  @recognized += part.recognized
-  @errors += part.errors
+  @recognized = add_counts(@recognized, part.recognized)
+  @errors = add_counts(@errors, part.errors)
+}
+
+fn add_counts(count: Int, more: Int) -> Int {
+  count.checked_add(more) else panic("no record that fits in memory has 2^63 fields or errors")
 }
 
 // The scores that one value has had so far. Several alternatives may lead to the same part of a
@@ -93,6 +98,7 @@ pub data Closest { id: FormId, score: Score }
 
 // Finds the alternative that's closest to the value.
 pub fn closest(forms: Forms, choice: Choice, value: Value, edit memo: Memo) -> Closest {
+  proved require is_usable(forms) and is_linked_choice(forms, choice)
   proved require memo.describes(forms, value)
   claim memo.describes(forms, value)
   claim choice.ids.has(result.id) and is_right(result.score, forms, result.id, value)
@@ -110,6 +116,7 @@ pub fn closest(forms: Forms, choice: Choice, value: Value, edit memo: Memo) -> C
 
 // In a tie, the earlier alternative wins.
 fn best_scoring(forms: Forms, ids: [FormId], value: Value, edit memo: Memo) -> Closest {
+  proved require is_usable(forms) and are_ids(ids, forms.all.size)
   proved require memo.describes(forms, value)
   claim memo.describes(forms, value)
   claim ids.has(result.id) and is_right(result.score, forms, result.id, value)
@@ -126,6 +133,7 @@ fn best_scoring(forms: Forms, ids: [FormId], value: Value, edit memo: Memo) -> C
 }
 
 fn cached_score(forms: Forms, id: FormId, value: Value, edit memo: Memo) -> Score {
+  proved require is_usable(forms) and id < forms.all.size
   proved require memo.describes(forms, value)
   claim memo.describes(forms, value) and is_right(result, forms, id, value)
 
@@ -138,6 +146,7 @@ fn cached_score(forms: Forms, id: FormId, value: Value, edit memo: Memo) -> Scor
 }
 
 fn score_form(forms: Forms, id: FormId, value: Value, edit parts: List<Memo>) -> Score {
+  proved require is_usable(forms) and id < forms.all.size
   proved require describe_parts(parts, forms, value)
   claim describe_parts(parts, forms, value) and is_right(result, forms, id, value)
 
@@ -202,5 +211,7 @@ fn needs_own_cleaning(form: Form, value: Value) -> Bool {
 
 // A tag is a field that allows just one value, such as `method: "card"`.
 fn is_tag(forms: Forms, choice: Choice) -> Bool {
+  proved require is_linked_choice(forms, choice)
+
   choice.ids is [id] and forms.form(id) is :one_of([_])
 }

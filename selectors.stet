@@ -70,6 +70,13 @@ fn Finder.add_to(edit self, edit choice: Choice) {
 
   if not @found.has(records) { @found[records] = find_selectors(@forms, records) }
   choice.selectors = @found[records]
+
+  // Only the records matter to a selector.
+  prove every id in choice.ids {
+    if @forms.all[id] is :record(_) { records.has(id) }
+  }
+
+  prove every name in choice.selectors { all_list(@forms, records, name) }
 }
 
 fn find_selectors(forms: Forms, records: [FormId]) -> Set<Text> {
@@ -77,11 +84,12 @@ fn find_selectors(forms: Forms, records: [FormId]) -> Set<Text> {
   proved require forms.all[records[0]] is :record(_)
   claim every name in result { all_list(forms, records, name) }
 
-  :record(first) = forms.form(records[0]) else panic("only records have selectors")
+  :record(first) = forms.form(records[0]) else never
   Set.of(first.slots.keys().filter(name => is_selector(forms, records, name)))
 }
 
 fn is_selector(forms: Forms, records: [FormId], name: Str) -> Bool {
+  proved require is_linked(forms) and are_ids(records, forms.all.size)
   claim if result { all_list(forms, records, name) }
 
   var values = List<Value>()
@@ -94,11 +102,14 @@ fn is_selector(forms: Forms, records: [FormId], name: Str) -> Bool {
 
 // Returns the values that any alternative lists for a selector, in the schema's order.
 pub fn selector_values(forms: Forms, choice: Choice, name: Str) -> List<Value> {
+  proved require is_linked(forms) and is_linked_choice(forms, choice)
+
   distinct(choice.ids.flat_map(id => listed_values(forms, id, name) else []))
 }
 
 // Returns none unless the alternative has this field, and allows only listed values for it.
 fn listed_values(forms: Forms, alternative: FormId, name: Str) -> List<Value>? {
+  proved require is_linked(forms) and alternative < forms.all.size
   claim if result is not none { all_list(forms, [alternative], name) }
 
   :record(layout) = forms.form(alternative) else return none
@@ -115,6 +126,7 @@ fn listed_values(forms: Forms, alternative: FormId, name: Str) -> List<Value>? {
 // Returns the alternatives that list the most of the selector values that were sent. There are none
 // if no such value is listed.
 pub fn selected(forms: Forms, choice: Choice, value: Value) -> List<FormId> {
+  proved require is_linked(forms) and is_linked_choice(forms, choice)
   claim every id in result {
     choice.ids.has(id) and forms.all.get(id) is some(:record(_)) and value is :record(_)
   }
@@ -139,6 +151,8 @@ pub fn selected(forms: Forms, choice: Choice, value: Value) -> List<FormId> {
 }
 
 fn lists(forms: Forms, field: Choice, value: Value) -> Bool {
+  proved require is_linked_choice(forms, field)
+
   field.ids.any(
     id => forms.form(id) is :one_of(allowed) and allowed.any(each => is_same(each, value))
   )

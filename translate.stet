@@ -114,7 +114,7 @@ fn Translator.form(edit self, shape: Shape, place: Str) -> Form {
     :one_of(allowed) => :one_of(allowed)
     :list(item, length) => :list(@choice(item, "{place}[]"), length)
     :record(record) => :record(@layout(record, place))
-    :either(_) | :named(_) => panic("only a shape's alternatives are queued")
+    :either(_) | :named(_) => never
   }
 }
 

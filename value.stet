@@ -88,6 +88,10 @@ pub fn distinct(values: [Value]) -> List<Value> {
   // A schema may list very many values, so only those with the same digest are compared.
   var kept = List<Value>(), positions = Map<Text, List<Size>>()
   for value in values {
+    invariant every _, alike in positions {
+      every at in alike { at < kept.size }
+    }
+
     edit alike = positions.get_or_insert(digest(value), [])
     if alike.any(at => is_same(kept[at], value)) { continue }
     alike.push(kept.size)

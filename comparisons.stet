@@ -40,7 +40,8 @@ fn is_broken(
   if allows(comparison.relation, order) { return false }
 
   // A value of the wrong kind gets its own error. Its order would mislead, as "9" comes after "10".
-  layout.slots.get(comparison.left) is some(slot) and forms.takes(slot.choice, left.kind())
+  slot = layout.slots.get(comparison.left) else return true
+  forms.takes(slot.choice, left.kind())
 }
 
 fn sent_or_default(members: Map<Text, Value>, layout: Layout, name: Str) -> read Value? {

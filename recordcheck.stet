@@ -14,6 +14,7 @@ import ./problem { RecordError }
 import ./rules { clean_is_valid, has_valid_defaults, is_clean, is_faithful, is_valid }
 import ./score { Memo }
 import ./shape { Shape }
+import ./shape_rules { follows }
 import ./translate { translate }
 import ./value { Value }
 
@@ -28,6 +29,13 @@ pub type Outcome = cleaned(Value) | rejected(List<RecordError>)
 // Compiles a schema for records of the shape `root`. `Shape.named` refers to the `definitions`.
 export fn Schema.compile(root: Shape, definitions: Map<Text, Shape> = Map()) -> Schema
     fails SchemaError {
+  // The compiled schema means what was written.
+  claim if succeeds {
+    every record: Value {
+      is_valid(result.forms, result.root, record) == follows(definitions, root, record)
+    }
+  }
+
   (forms, choice) = translate(root, definitions)
 
   // Each of these relies on the ones before it.
@@ -69,5 +77,20 @@ export fn Schema.check(self, record: Value) -> Outcome {
 pub proof fn passes_again_unchanged(schema: Schema, record: Value) {
   claim if schema.check(record) returns :cleaned(once) and schema.check(once) returns again {
     again is :cleaned(twice) and identical(twice, once)
+  }
+}
+
+// A record is rejected exactly if it breaks the schema as that was written, and a cleaned one
+// follows it.
+pub proof fn verdicts_follow_the_shapes(root: Shape, definitions: Map<Text, Shape>, record: Value) {
+  claim if Schema.compile(root, definitions) returns schema
+      and schema.check(record) returns outcome {
+    (outcome is :cleaned(_)) == follows(definitions, root, record)
+      and if outcome is :cleaned(cleaned) { follows(definitions, root, cleaned) }
+  }
+
+  if Schema.compile(root, definitions) returns schema
+      and schema.check(record) returns :cleaned(cleaned) {
+    clean_is_valid(schema.forms, schema.root, cleaned)
   }
 }

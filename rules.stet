@@ -149,12 +149,12 @@ pub spec fn keeps_limits(forms: Forms, form: Form, value: Value) -> Bool {
   }
 }
 
-spec fn is_between(range: Range<F64>, number: Value) -> Bool {
+pub spec fn is_between(range: Range<F64>, number: Value) -> Bool {
   (if range.min is some(min) { order_between(number, :float(min)) != :less })
     and (if range.max is some(max) { order_between(number, :float(max)) != :greater })
 }
 
-spec fn has_length(range: Range<Size>, length: Int) -> Bool {
+pub spec fn has_length(range: Range<Size>, length: Int) -> Bool {
   (if range.min is some(min) { min <= length }) and (if range.max is some(max) { length <= max })
 }
 
@@ -179,14 +179,24 @@ pub spec fn holds(
 ) -> Bool {
   left = field_value(layout, members, comparison.left) else return true
   right = field_value(layout, members, comparison.right) else return true
-  slot = layout.slots.get(comparison.left) else return true
-  if takes_kind(forms, slot.choice, left.kind()) and order_between(left, right) is some(order) {
-    is_in_relation(comparison.relation, order)
+  if layout.slots.get(comparison.left) is some(slot)
+      and not takes_kind(forms, slot.choice, left.kind()) {
+    return true
   }
+
+  if order_between(left, right) is some(order) { is_in_relation(comparison.relation, order) }
 }
 
 pub spec fn takes_kind(forms: Forms, choice: Choice, kind: Kind) -> Bool {
   any id in choice.ids { forms.all.get(id) is some(form) and form.takes(kind) }
+}
+
+pub proof fn valid_is_taken(forms: Forms, choice: Choice, value: Value) {
+  claim if is_valid(forms, choice, value) { takes_kind(forms, choice, value.kind()) }
+
+  prove every other: Value {
+    if are_same(other, value) { other.kind() == value.kind() }
+  }
 }
 
 pub spec fn field_value(layout: Layout, members: Map<Text, Value>, name: Str) -> Value? {
@@ -198,7 +208,7 @@ pub spec fn field_value(layout: Layout, members: Map<Text, Value>, name: Str) ->
   }
 }
 
-spec fn is_in_relation(relation: Relation, order: Order) -> Bool {
+pub spec fn is_in_relation(relation: Relation, order: Order) -> Bool {
   match relation {
     :less => order == :less
     :at_most => order != :greater

@@ -1,31 +1,67 @@
 // Turns shapes into forms, and refuses those that make no sense.
 
+part proofs/translate, proofs/meaning
+
 import ./flaw { Flaw, SchemaError }
 import ./form { Choice, Form, FormId, Forms, Layout, Slot }
-import ./form_rules { are_ids, is_linked, is_linked_choice }
+import ./form_rules { are_alike, are_ids, is_linked, is_linked_choice }
+import ./rules {
+  field_value, has_valid_defaults, has_valid_members, has_valid_own_defaults, holds, is_valid,
+  is_valid_as, keeps_layout, takes_kind, valid_is_taken,
+}
 import ./selectors { add_selectors }
-import ./shape { Range, RecordShape, Shape }
+import ./shape { Field, Range, RecordShape, Shape }
+import ./shape_rules {
+  Definitions, Steps, candidates, flattened, follows, follows_alternative, has_its_fields,
+  is_alternative, keeps, leads_to, sent_or_default,
+}
+import ./value { Value }
 
 // Returns all of the forms, and the root's alternatives. Definitions that nothing uses are checked
 // too.
 pub fn translate(root: Shape, definitions: Map<Text, Shape>) -> (Forms, Choice) {
   claim if succeeds { is_linked(result.0) and is_linked_choice(result.0, result.1) }
+  claim if succeeds and has_valid_defaults(result.0) {
+    every value: Value {
+      is_valid(result.0, result.1, value) == follows(definitions, root, value)
+    }
+  }
 
   var translator = Translator { definitions }
   var choice = translator.choice(root, "root")
-  for name, _ in definitions { _ = translator.named_choice(name, name) }
+  for name, _ in definitions {
+    invariant identical(translator.definitions, definitions)
+    invariant stands_for(definitions, translator.queue, choice.ids, root)
+
+    _ = translator.named_choice(name, name)
+  }
 
   // Translating one shape may add more to the end of the queue.
   var forms = Forms {}
   while forms.all.size < translator.queue.size {
     invariant forms.all.size <= translator.queue.size and is_fresh(choice, translator.queue.size)
     invariant every form in forms.all { is_fresh_form(form, translator.queue.size) }
+    invariant identical(translator.definitions, definitions)
+    invariant stands_for(definitions, translator.queue, choice.ids, root)
+    invariant every id, form in forms.all {
+      is_form_of(definitions, translator.queue, form, translator.queue[id].shape)
+    }
 
     next = translator.queue[forms.all.size]
     forms.all.push(translator.form(next.shape, next.place))
   }
 
+  spec without_selectors = forms
   add_selectors(edit forms, edit choice)
+  proof selectors_change_nothing(definitions, translator.queue, without_selectors, forms)
+  prove every value: Value {
+    if has_valid_defaults(forms) {
+      is_valid(forms, choice, value) == follows(definitions, root, value)
+    }
+  } by {
+    choice_means_shape(definitions, translator.queue, forms, choice, root, value)
+  }
+
   (forms, choice)
 }
 
@@ -39,12 +75,18 @@ type Translator {
   // Each name's alternatives, or none while they're being collected.
   choices: Map<Text, Choice?> = Map(),
 }
-  claim every _, known in @choices {
-    if known is some(choice) { is_fresh(choice, @queue.size) }
+  claim every name, known in @choices {
+    if known is some(choice) {
+      is_fresh(choice, @queue.size) and stands_for(@definitions, @queue, choice.ids, :named(name))
+    }
   }
 
 type Queued { shape: Shape, place: Text }
   claim @shape is not :either(_) | :named(_)
+
+spec fn Translator.extends(self, earlier: Translator) -> Bool {
+  identical(@definitions, earlier.definitions) and earlier.queue.is_prefix_of(@queue)
+}
 
 spec fn is_fresh(choice: Choice, count: Int) -> Bool {
   are_ids(choice.ids, count) and choice.selectors.is_empty()
@@ -60,8 +102,9 @@ spec fn is_fresh_form(form: Form, count: Int) -> Bool {
 
 // Collects a shape's alternatives, and queues those that are new.
 fn Translator.choice(edit self, shape: Shape, place: Str) -> Choice {
-  claim @queue.size >= old @queue.size
+  claim @extends(old self)
   claim if succeeds { is_fresh(result, @queue.size) }
+  claim if succeeds { stands_for(@definitions, @queue, result.ids, shape) }
 
   if own_flaw(shape) is some(flaw) { fail SchemaError { place, flaw } }
 
@@ -71,22 +114,38 @@ fn Translator.choice(edit self, shape: Shape, place: Str) -> Choice {
       var ids = Set<FormId>()
       for index, alternative in shapes {
         invariant index == 0 or not ids.is_empty()
+        invariant @extends(old self)
+        invariant stand_for_all(@definitions, @queue, ids, shapes[..index])
 
-        ids.extend(@choice(alternative, "{place}|{index}").ids)
+        spec before = (@queue, ids)
+        inner = @choice(alternative, "{place}|{index}")
+        ids.extend(inner.ids)
+        proof stand_for_one_more(
+          @definitions,
+          before.0,
+          @queue,
+          before.1,
+          inner.ids,
+          ids,
+          shapes[..index + 1],
+        )
       }
 
+      proof stands_for_either(@definitions, @queue, ids, shapes)
       Choice { ids: ids.keys() }
     }
     else => {
       @queue.push(Queued { shape, place })
+      proof stands_for_itself(@definitions, @queue, @queue.size - 1)
       Choice { ids: [@queue.size - 1] }
     }
   }
 }
 
 fn Translator.named_choice(edit self, name: Str, place: Str) -> Choice {
-  claim @queue.size >= old @queue.size
+  claim @extends(old self)
   claim if succeeds { is_fresh(result, @queue.size) }
+  claim if succeeds { stands_for(@definitions, @queue, result.ids, :named(name)) }
 
   if @choices.get(name) is some(known) {
     return known else fail SchemaError { place, flaw: :circular_name(name) }
@@ -95,14 +154,16 @@ fn Translator.named_choice(edit self, name: Str, place: Str) -> Choice {
   shape = @definitions.get(name) else fail SchemaError { place, flaw: :undefined_name(name) }
   @choices[name] = none
   choice = @choice(shape, name)
+  proof stands_for_name(@definitions, @queue, choice.ids, name, @definitions[name])
   @choices[name] = choice
   choice
 }
 
 fn Translator.form(edit self, shape: Shape, place: Str) -> Form {
   proved require shape is not :either(_) | :named(_)
-  claim @queue.size >= old @queue.size
+  claim @extends(old self)
   claim if succeeds { is_fresh_form(result, @queue.size) }
+  claim if succeeds { is_form_of(@definitions, @queue, result, shape) }
 
   match shape {
     :anything => :anything
@@ -119,8 +180,11 @@ fn Translator.form(edit self, shape: Shape, place: Str) -> Form {
 }
 
 fn Translator.layout(edit self, record: RecordShape, place: Str) -> Layout {
-  claim @queue.size >= old @queue.size
+  claim @extends(old self)
   claim if succeeds { is_fresh_form(:record(result), @queue.size) }
+  claim if succeeds {
+    is_form_of(@definitions, @queue, :record(result), :record(record))
+  }
 
   var layout = Layout {
     slots: Map(),
@@ -129,7 +193,10 @@ fn Translator.layout(edit self, record: RecordShape, place: Str) -> Layout {
     place,
   }
 
-  for field in record.fields {
+  for at, field in record.fields {
+    invariant @extends(old self)
+    invariant are_slots_of(@definitions, @queue, layout.slots, record.fields[..at])
+
     field_place = layout.place_of(field.name)
     if layout.slots.has(field.name) {
       fail SchemaError { place: field_place, flaw: :repeated_field }

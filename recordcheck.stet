@@ -14,13 +14,12 @@ import ./problem { RecordError }
 import ./rules { clean_is_valid, has_valid_defaults, is_clean, is_faithful, is_valid }
 import ./score { Memo }
 import ./shape { Shape }
-import ./shape_rules { follows }
+import ./shape_rules { follows, has_only_good_defaults }
 import ./translate { translate }
 import ./value { Value }
 
 // A compiled schema. It never changes, so threads can share one.
 pub type Schema { forms: Forms, root: Choice }
-  // A schema is refused if one of its defaults breaks that field's own limits.
   claim has_valid_defaults(@forms)
   claim is_usable(@forms) and is_linked_choice(@forms, @root)
 
@@ -29,6 +28,9 @@ pub type Outcome = cleaned(Value) | rejected(List<RecordError>)
 // Compiles a schema for records of the shape `root`. `Shape.named` refers to the `definitions`.
 export fn Schema.compile(root: Shape, definitions: Map<Text, Shape> = Map()) -> Schema
     fails SchemaError {
+  // A schema is refused if one of its defaults breaks that field's own limits.
+  claim if succeeds { has_only_good_defaults(definitions, root) }
+
   // The compiled schema means what was written.
   claim if succeeds {
     every record: Value {

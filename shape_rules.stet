@@ -93,3 +93,22 @@ pub spec fn sent_or_default(record: RecordShape, members: Map<Text, Value>, name
   at = try record.fields.find_where(field => field.name == name)
   if record.fields[at].presence is :default(default) { default } else { none }
 }
+
+// Every default that's written in the shape follows its own field's shape.
+pub spec fn has_good_defaults(definitions: Definitions, shape: Shape) -> Bool {
+  match shape {
+    :either(shapes) => every each in shapes { has_good_defaults(definitions, each) }
+    :list(item, _) => has_good_defaults(definitions, item)
+    :record(record) => every field in record.fields {
+      has_good_defaults(definitions, field.shape)
+        and if field.presence is :default(default) { follows(definitions, field.shape, default) }
+    }
+    else => true
+  }
+}
+
+// That goes for the definitions too, whether or not anything uses them.
+pub spec fn has_only_good_defaults(definitions: Definitions, root: Shape) -> Bool {
+  has_good_defaults(definitions, root)
+    and every _, defined in definitions { has_good_defaults(definitions, defined) }
+}

@@ -12,8 +12,8 @@ import ./rules {
 import ./selectors { add_selectors }
 import ./shape { Field, Range, RecordShape, Shape }
 import ./shape_rules {
-  Definitions, Steps, candidates, flattened, follows, follows_alternative, has_its_fields,
-  is_alternative, keeps, leads_to, sent_or_default,
+  Definitions, Steps, has_good_defaults, has_only_good_defaults, candidates, flattened, follows,
+  follows_alternative, has_its_fields, is_alternative, keeps, leads_to, sent_or_default,
 }
 import ./value { Value }
 
@@ -21,6 +21,7 @@ import ./value { Value }
 // too.
 pub fn translate(root: Shape, definitions: Map<Text, Shape>) -> (Forms, Choice) {
   claim if succeeds { is_linked(result.0) and is_linked_choice(result.0, result.1) }
+  claim if succeeds and has_valid_defaults(result.0) { has_only_good_defaults(definitions, root) }
   claim if succeeds and has_valid_defaults(result.0) {
     every value: Value {
       is_valid(result.0, result.1, value) == follows(definitions, root, value)
@@ -32,6 +33,7 @@ pub fn translate(root: Shape, definitions: Map<Text, Shape>) -> (Forms, Choice) 
   for name, _ in definitions {
     invariant identical(translator.definitions, definitions)
     invariant stands_for(definitions, translator.queue, choice.ids, root)
+    invariant every each, _ in definitions { _rest.has(each) or translator.has_collected(each) }
 
     _ = translator.named_choice(name, name)
   }
@@ -43,6 +45,7 @@ pub fn translate(root: Shape, definitions: Map<Text, Shape>) -> (Forms, Choice) 
     invariant every form in forms.all { is_fresh_form(form, translator.queue.size) }
     invariant identical(translator.definitions, definitions)
     invariant stands_for(definitions, translator.queue, choice.ids, root)
+    invariant every name, _ in definitions { translator.has_collected(name) }
     invariant every id, form in forms.all {
       is_form_of(definitions, translator.queue, form, translator.queue[id].shape)
     }
@@ -54,6 +57,7 @@ pub fn translate(root: Shape, definitions: Map<Text, Shape>) -> (Forms, Choice) 
   spec without_selectors = forms
   add_selectors(edit forms, edit choice)
   proof selectors_change_nothing(definitions, translator.queue, without_selectors, forms)
+  proof all_defaults_are_good(translator, forms, choice, root)
   prove every value: Value {
     if has_valid_defaults(forms) {
       is_valid(forms, choice, value) == follows(definitions, root, value)
@@ -85,7 +89,11 @@ type Queued { shape: Shape, place: Text }
   claim @shape is not :either(_) | :named(_)
 
 spec fn Translator.extends(self, earlier: Translator) -> Bool {
-  identical(@definitions, earlier.definitions) and earlier.queue.is_prefix_of(@queue)
+  identical(@definitions, earlier.definitions)
+    and earlier.queue.is_prefix_of(@queue)
+    and every name, _ in earlier.choices {
+      if earlier.has_collected(name) { @has_collected(name) }
+    }
 }
 
 spec fn is_fresh(choice: Choice, count: Int) -> Bool {
@@ -145,7 +153,9 @@ fn Translator.choice(edit self, shape: Shape, place: Str) -> Choice {
 fn Translator.named_choice(edit self, name: Str, place: Str) -> Choice {
   claim @extends(old self)
   claim if succeeds { is_fresh(result, @queue.size) }
-  claim if succeeds { stands_for(@definitions, @queue, result.ids, :named(name)) }
+  claim if succeeds {
+    stands_for(@definitions, @queue, result.ids, :named(name)) and @has_collected(name)
+  }
 
   if @choices.get(name) is some(known) {
     return known else fail SchemaError { place, flaw: :circular_name(name) }

@@ -166,3 +166,96 @@ proof fn layout_means_record(
     holds(forms, comparison, layout, members) == keeps(comparison, record, members)
   }
 }
+
+// Each of the shape's alternatives gets a form.
+spec fn is_queued(definitions: Definitions, queue: [Queued], shape: Shape) -> Bool {
+  every alternative: Shape {
+    if is_alternative(definitions, shape, alternative) {
+      any queued in queue { identical(queued.shape, alternative) }
+    }
+  }
+}
+
+proof fn defaults_are_good(definitions: Definitions, queue: [Queued], forms: Forms, shape: Shape) {
+  require are_forms_of(definitions, queue, forms),
+    has_valid_defaults(forms),
+    is_queued(definitions, queue, shape)
+  claim has_good_defaults(definitions, shape)
+
+  if shape is :named(_) { return }
+  if shape is :either(shapes) {
+    prove every each in shapes { has_good_defaults(definitions, each) } by {
+      prove every alternative: Shape {
+        if is_alternative(definitions, each, alternative) {
+          is_alternative(definitions, shape, alternative)
+        }
+      } by {
+        either_alternative(definitions, shapes, alternative)
+      }
+
+      defaults_are_good(definitions, queue, forms, each)
+    }
+
+    return
+  }
+
+  plain_alternative(definitions, shape, shape)
+  id = queue.find_where(queued => identical(queued.shape, shape)) else never
+  match (forms.all[id], shape) {
+    (:list(choice, _), :list(item, _)) => {
+      stood_for_is_queued(definitions, queue, choice.ids, item)
+      defaults_are_good(definitions, queue, forms, item)
+    }
+    (:record(layout), :record(record)) => prove every field in record.fields {
+      has_good_defaults(definitions, field.shape)
+        and if field.presence is :default(default) { follows(definitions, field.shape, default) }
+    } by {
+      choice = layout.slots[field.name].choice
+      stood_for_is_queued(definitions, queue, choice.ids, field.shape)
+      defaults_are_good(definitions, queue, forms, field.shape)
+      if field.presence is :default(default) {
+        choice_means_shape(definitions, queue, forms, choice, field.shape, default)
+      }
+    }
+    else => {}
+  }
+}
+
+proof fn stood_for_is_queued(
+  definitions: Definitions,
+  queue: [Queued],
+  ids: [FormId],
+  shape: Shape,
+) {
+  require stands_for(definitions, queue, ids, shape)
+  claim is_queued(definitions, queue, shape)
+}
+
+spec fn Translator.has_collected(self, name: Str) -> Bool { @choices.get(name) is some(some(_)) }
+
+proof fn all_defaults_are_good(translator: Translator, forms: Forms, choice: Choice, root: Shape) {
+  spec definitions = translator.definitions
+
+  require are_forms_of(definitions, translator.queue, forms),
+    stands_for(definitions, translator.queue, choice.ids, root)
+  require every name, _ in definitions { translator.has_collected(name) }
+
+  claim if has_valid_defaults(forms) { has_only_good_defaults(definitions, root) }
+
+  if not has_valid_defaults(forms) { return }
+  stood_for_is_queued(definitions, translator.queue, choice.ids, root)
+  defaults_are_good(definitions, translator.queue, forms, root)
+  prove every name, defined in definitions { has_good_defaults(definitions, defined) } by {
+    collected = translator.choices[name] else never
+    stood_for_is_queued(definitions, translator.queue, collected.ids, :named(name))
+    prove every alternative: Shape {
+      if is_alternative(definitions, defined, alternative) {
+        is_alternative(definitions, :named(name), alternative)
+      }
+    } by {
+      named_alternative(definitions, name, defined, alternative)
+    }
+
+    defaults_are_good(definitions, translator.queue, forms, defined)
+  }
+}

@@ -1,5 +1,6 @@
 // Comparisons between two fields of one record.
 
+import ./error_rules { is_true_of_name }
 import ./flaw { Flaw, SchemaError }
 import ./form { Forms, Layout, Slot }
 import ./form_rules { is_linked, is_linked_choice, is_linked_form, is_usable }
@@ -59,6 +60,9 @@ pub fn comparison_error(
 ) -> RecordError? {
   proved require is_linked_form(forms, :record(layout)) and holds(forms, comparison, layout, Map())
   claim (result is none) == holds(forms, comparison, layout, members)
+  claim if result is some(error) and layout.comparisons.has(comparison) {
+    error.path is [:field(name)] and is_true_of_name(error.problem, forms, layout, members, name)
+  }
 
   if not is_broken(forms, comparison, layout, members) { return none }
 

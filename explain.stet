@@ -1,14 +1,18 @@
 // Lists a value's errors, each with its location.
 
-import ./form { Choice, Forms }
-import ./form_rules { is_linked_choice, is_usable }
-import ./limits { own_errors }
+part proofs/explain
+
+import ./error_rules { inner_choice, is_choice_at, is_form_at, is_listed_at, is_true }
+import ./form { Choice, FormId, Forms }
+import ./form_rules { is_linked, is_linked_choice, is_usable }
+import ./limits { is_true_by_itself, own_errors }
 import ./path { Step, part_at }
 import ./problem { RecordError }
-import ./rules { is_valid }
+import ./rules { is_valid, takes_kind }
 import ./score { Memo, closest }
-import ./selectors { selected, selector_values }
-import ./value { Value }
+import ./selectors { lists_for, offers, selected, selector_values }
+import ./value { Kind, Value }
+import ./value_rules { are_same }
 
 // Returns the errors in a value. A list's or a record's own errors come before those of its parts.
 pub fn errors_in(forms: Forms, choice: Choice, value: Value, edit memo: Memo) -> List<RecordError> {
@@ -18,13 +22,23 @@ pub fn errors_in(forms: Forms, choice: Choice, value: Value, edit memo: Memo) ->
   claim terminates
   claim result.is_empty() == is_valid(forms, choice, value)
   claim every error in result { error.points_into(value) }
+  claim every error in result { is_true(error, forms, choice, value) }
 
   var path = List<Step>(), errors = List<RecordError>()
-  explain(forms, choice, value, edit memo, edit path, edit errors, proof_only(value))
+  explain(
+    forms,
+    choice,
+    value,
+    edit memo,
+    edit path,
+    edit errors,
+    proof_only(value),
+    proof_only(choice),
+  )
   errors
 }
 
-// Adds the errors in `value`, which is at `path` in `whole`.
+// Adds the errors in `value`, which is at `path` in `whole`. `root` is the choice for `whole`.
 fn explain(
   forms: Forms,
   choice: Choice,
@@ -33,13 +47,17 @@ fn explain(
   edit path: List<Step>,
   edit errors: List<RecordError>,
   whole: ProofOnly<Value>,
+  root: ProofOnly<Choice>,
 ) {
   proved require is_usable(forms) and is_linked_choice(forms, choice)
   proved require memo.describes(forms, value)
   proved require identical(part_at(whole, path), some(value))
+    and is_choice_at(forms, root, path, choice)
   proved require every error in errors { error.points_into(whole) }
+  proved require every error in errors { is_true(error, forms, root, whole) }
   claim memo.describes(forms, value) and path == old path
   claim every error in errors { error.points_into(whole) }
+  claim every error in errors { is_true(error, forms, root, whole) }
   claim if is_valid(forms, choice, value) {
     errors.size == old errors.size
   } else {
@@ -51,12 +69,25 @@ fn explain(
   if best.score.fit == :other_kind {
     // No alternative is closer than another, so the sender is told of them all.
     errors.push(RecordError { path, problem: :wrong_kind(forms.kinds(choice), value.kind()) })
+    proof wrong_kind_is_true(forms, root, whole, choice, value, errors[errors.size - 1])
     return
   }
 
+  proof forms_are_at(forms, root, path, choice)
   form = forms.form(best.id)
   for error in own_errors(forms, form, value) {
     errors.push(RecordError { path: path + error.path, problem: error.problem })
+    proof own_error_is_true(
+      forms,
+      root,
+      whole,
+      path,
+      choice,
+      best.id,
+      value,
+      error,
+      errors[errors.size - 1],
+    )
   }
 
   is_unselected = selected(forms, choice, value).is_empty()
@@ -67,7 +98,8 @@ fn explain(
         or every i in 0..index { is_valid(forms, item_choice, items[i]) }
 
       path.push(:index(index))
-      explain(forms, item_choice, item, edit memo.parts[index], edit path, edit errors, whole)
+      proof inner_choice_is_at(forms, root, path, best.id, item_choice)
+      explain(forms, item_choice, item, edit memo.parts[index], edit path, edit errors, whole, root)
       _ = path.pop()
     }
     (:record(layout), :record(members)) => for at in 0..members.size {
@@ -87,8 +119,30 @@ fn explain(
           path,
           problem: :not_listed(selector_values(forms, choice, name)),
         })
+
+        proof unlisted_selector_is_true(
+          forms,
+          root,
+          whole,
+          old path,
+          choice,
+          best.id,
+          name,
+          member,
+          errors[errors.size - 1],
+        )
       } else {
-        explain(forms, slot.choice, member, edit memo.parts[at], edit path, edit errors, whole)
+        proof inner_choice_is_at(forms, root, path, best.id, slot.choice)
+        explain(
+          forms,
+          slot.choice,
+          member,
+          edit memo.parts[at],
+          edit path,
+          edit errors,
+          whole,
+          root,
+        )
       }
 
       _ = path.pop()

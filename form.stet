@@ -1,6 +1,7 @@
 // A schema after it's compiled.
 
 import ./form_rules { are_ids }
+import ./rules { takes_kind }
 import ./shape { Comparison, Presence, Range, UnknownFields }
 import ./value { Kind, Value }
 
@@ -52,6 +53,7 @@ pub fn Layout.place_of(self, name: Str) -> Text { "{@place}.{name}" }
 // Lists the kinds of value that any of the alternatives takes.
 pub fn Forms.kinds(self, choice: Choice) -> List<Kind> {
   proved require are_ids(choice.ids, @all.size)
+  claim every kind: Kind { result.has(kind) == takes_kind(self, choice, kind) }
 
   Kind.all.filter(kind => @takes(choice, kind))
 }

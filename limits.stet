@@ -1,6 +1,7 @@
 // Tests a value against the limits of one form, without descending into the value's parts.
 
 import ./comparisons { comparison_error }
+import ./error_rules { is_true_of_name, is_true_of_value }
 import ./form { Form, Forms, Layout }
 import ./form_rules { defaults_agree, is_linked_form }
 import ./problem { Problem, RecordError, field_error }
@@ -18,12 +19,26 @@ spec fn is_about_a_field(error: RecordError, members: Map<Text, Value>) -> Bool 
   error.path is [:field(name)] and members.has(name) == (error.problem is not :missing)
 }
 
+// The error is true of the value as a whole, or of one of its own fields.
+pub spec fn is_true_by_itself(error: RecordError, forms: Forms, form: Form, value: Value) -> Bool {
+  opaque
+  match (error.path, form, value) {
+    ([], _, _) => is_true_of_value(error.problem, form, value)
+    ([:field(name)], :record(layout), :record(members)) =>
+      is_true_of_name(error.problem, forms, layout, members, name)
+    else => false
+  }
+}
+
 // Returns the errors in a value whose kind the form takes. Their paths start from that value.
 pub fn own_errors(forms: Forms, form: Form, value: Value) -> List<RecordError> {
   proved require is_linked_form(forms, form)
     and if form is :record(layout) { defaults_agree(forms, layout) }
   claim keeps_limits(forms, form, value) == (form.takes(value.kind()) and result.is_empty())
   claim every error in result { is_own_error(error, value) }
+  claim if form.takes(value.kind()) {
+    every error in result { is_true_by_itself(error, forms, form, value) }
+  }
 
   if form is :record(layout) and value is :record(members) {
     return field_errors(forms, layout, members)
@@ -38,6 +53,9 @@ fn field_errors(forms: Forms, layout: Layout, members: Map<Text, Value>) -> List
   proved require is_linked_form(forms, :record(layout)) and defaults_agree(forms, layout)
   claim result.is_empty() == keeps_layout(forms, layout, members)
   claim every error in result { is_about_a_field(error, members) }
+  claim every error in result {
+    is_true_by_itself(error, forms, :record(layout), :record(members))
+  }
 
   var errors = List<RecordError>()
   for name, slot in layout.slots {

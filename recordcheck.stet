@@ -5,6 +5,7 @@ must only panic explicitly
 
 import ./comparisons { check_comparisons }
 import ./defaults { check_defaults_end, check_defaults_fit }
+import ./error_rules { is_true }
 import ./explain { errors_in }
 import ./fill { fill }
 import ./flaw { SchemaError }
@@ -55,6 +56,11 @@ export fn Schema.check(self, record: Value) -> Outcome {
   // Every error points to a real field, or to the place where a missing one belongs.
   claim if result is :rejected(errors) {
     not errors.is_empty() and every error in errors { error.points_into(record) }
+  }
+
+  // What an error says is true of that place.
+  claim if result is :rejected(errors) {
+    every error in errors { is_true(error, @forms, @root, record) }
   }
 
   // A cleaned record follows the schema, has all of its defaults, and keeps what was sent.

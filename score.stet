@@ -3,7 +3,7 @@
 import ./form { Choice, Form, FormId, Forms }
 import ./form_rules { are_ids, is_linked_choice, is_usable }
 import ./limits { own_errors }
-import ./rules { is_clean, is_clean_as, is_valid, is_valid_as }
+import ./rules { is_clean, is_clean_as, is_valid, is_valid_as, takes_kind }
 import ./selectors { selected }
 import ./value { Value }
 
@@ -104,6 +104,7 @@ pub fn closest(forms: Forms, choice: Choice, value: Value, edit memo: Memo) -> C
   claim choice.ids.has(result.id) and is_right(result.score, forms, result.id, value)
   claim result.score.fit.passes() == is_valid(forms, choice, value)
   claim (result.score.fit == :exact) == is_clean(forms, choice, value)
+  claim (result.score.fit != :other_kind) == takes_kind(forms, choice, value.kind())
 
   // Selectors only count when nothing fits. They aren't part of a score, since a form's score is
   // remembered for every choice that it's in, and each of those has its own selectors.
@@ -122,6 +123,7 @@ fn best_scoring(forms: Forms, ids: [FormId], value: Value, edit memo: Memo) -> C
   claim ids.has(result.id) and is_right(result.score, forms, result.id, value)
   claim result.score.fit.passes() == any id in ids { is_valid_as(forms, id, value) }
   claim (result.score.fit == :exact) == any id in ids { is_clean_as(forms, id, value) }
+  claim (result.score.fit != :other_kind) == any id in ids { forms.all[id].takes(value.kind()) }
 
   var best = Closest { id: ids[0], score: cached_score(forms, ids[0], value, edit memo) }
   for at in 1..ids.size {

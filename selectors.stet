@@ -2,11 +2,13 @@
 // be two or more of those. All of them declare it, each allows only listed values for it, and no
 // value is listed by two of them.
 
+import ./error_rules { form_lists }
 import ./form { Choice, Form, FormId, Forms }
 import ./form_rules {
   all_list, are_alike, are_ids, is_alike, is_linked, is_linked_choice, is_linked_form, is_listing,
 }
 import ./value { Value, distinct, is_same }
+import ./value_rules { are_same }
 
 // Gives every choice its selectors. This has to wait until all of the forms are translated, since a
 // choice may refer to later ones.
@@ -100,9 +102,39 @@ fn is_selector(forms: Forms, records: [FormId], name: Str) -> Bool {
   distinct(values).size == values.size
 }
 
+// The alternative is a record that has this very value in a list for this field.
+pub spec fn offers(forms: Forms, alternative: FormId, name: Str, value: Value) -> Bool {
+  forms.all.get(alternative) is some(:record(layout))
+    and layout.slots.get(name) is some(slot)
+    and any id in slot.choice.ids { forms.all.get(id) is some(form) and form_lists(form, value) }
+}
+
+// The alternative is a record that lists the same value as this one for this field.
+pub spec fn lists_for(forms: Forms, alternative: FormId, name: Str, value: Value) -> Bool {
+  forms.all.get(alternative) is some(:record(layout))
+    and layout.slots.get(name) is some(slot)
+    and any id in slot.choice.ids {
+      forms.all.get(id) is some(:one_of(allowed)) and any each in allowed { are_same(each, value) }
+    }
+}
+
+pub spec fn lists_none(
+  forms: Forms,
+  alternative: FormId,
+  names: Set<Text>,
+  members: Map<Text, Value>,
+) -> Bool {
+  every name in names {
+    if members.get(name) is some(member) { not lists_for(forms, alternative, name, member) }
+  }
+}
+
 // Returns the values that any alternative lists for a selector, in the schema's order.
 pub fn selector_values(forms: Forms, choice: Choice, name: Str) -> List<Value> {
   proved require is_linked(forms) and is_linked_choice(forms, choice)
+  claim every each in result {
+    any id in choice.ids { offers(forms, id, name, each) }
+  }
 
   distinct(choice.ids.flat_map(id => listed_values(forms, id, name) else []))
 }
@@ -111,6 +143,9 @@ pub fn selector_values(forms: Forms, choice: Choice, name: Str) -> List<Value> {
 fn listed_values(forms: Forms, alternative: FormId, name: Str) -> List<Value>? {
   proved require is_linked(forms) and alternative < forms.all.size
   claim if result is not none { all_list(forms, [alternative], name) }
+  claim if result is some(values) {
+    every each in values { offers(forms, alternative, name, each) }
+  }
 
   :record(layout) = forms.form(alternative) else return none
   slot = try layout.slots.get(name)
@@ -131,14 +166,23 @@ pub fn selected(forms: Forms, choice: Choice, value: Value) -> List<FormId> {
     choice.ids.has(id) and forms.all.get(id) is some(:record(_)) and value is :record(_)
   }
 
+  claim if result.is_empty() and value is :record(members) {
+    every id in choice.ids { lists_none(forms, id, choice.selectors, members) }
+  }
+
   :record(members) = value else return []
   var leaders = List<FormId>(), most = 0
-  for id in choice.ids {
+  for at, id in choice.ids {
+    invariant most >= 0 and leaders.is_empty() == (most == 0)
+    invariant most > 0
+      or every i in 0..at { lists_none(forms, choice.ids[i], choice.selectors, members) }
+
     :record(layout) = forms.form(id) else continue
     count = choice.selectors.count(
       name => members.get(name) is some(member) and lists(forms, layout.slots[name].choice, member)
     )
 
+    prove count > 0 or lists_none(forms, id, choice.selectors, members)
     if count > most {
       leaders.clear()
       most = count

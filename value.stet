@@ -85,6 +85,10 @@ pub fn is_same(left: Value, right: Value) -> Bool {
 
 // Leaves out each value that's the same as an earlier one.
 pub fn distinct(values: [Value]) -> List<Value> {
+  claim every each in result {
+    any value in values { identical(value, each) }
+  }
+
   // A schema may list very many values, so only those with the same digest are compared.
   var kept = List<Value>(), positions = Map<Text, List<Size>>()
   for value in values {

@@ -1,0 +1,106 @@
+// Why each sort of error that `explain` adds is true.
+
+part of explain
+
+proof fn forms_are_at(forms: Forms, root: Choice, path: [Step], choice: Choice) {
+  require is_choice_at(forms, root, path, choice)
+  claim every id in choice.ids { is_form_at(forms, root, path, id) }
+}
+
+proof fn inner_choice_is_at(forms: Forms, root: Choice, path: [Step], id: FormId, inner: Choice) {
+  require not path.is_empty(),
+    id < forms.all.size,
+    is_form_at(forms, root, path[..path.size - 1], id)
+  require identical(inner_choice(forms.all[id], path[path.size - 1]), some(inner))
+  claim is_choice_at(forms, root, path, inner)
+}
+
+// `value` is at `path`, and doesn't follow `choice`, which the schema has for that place.
+spec fn is_at_fault(
+  forms: Forms,
+  root: Choice,
+  whole: Value,
+  path: [Step],
+  choice: Choice,
+  value: Value,
+) -> Bool {
+  is_choice_at(forms, root, path, choice)
+    and identical(part_at(whole, path), some(value))
+    and not is_valid(forms, choice, value)
+}
+
+proof fn wrong_kind_is_true(
+  forms: Forms,
+  root: Choice,
+  whole: Value,
+  choice: Choice,
+  value: Value,
+  error: RecordError,
+) {
+  require is_at_fault(forms, root, whole, error.path, choice, value),
+    not takes_kind(forms, choice, value.kind())
+  require error.problem is :wrong_kind(expected, found)
+    and found == value.kind()
+    and every kind: Kind { expected.has(kind) == takes_kind(forms, choice, kind) }
+  claim is_true(error, forms, root, whole)
+}
+
+proof fn own_error_is_true(
+  forms: Forms,
+  root: Choice,
+  whole: Value,
+  path: [Step],
+  choice: Choice,
+  id: FormId,
+  value: Value,
+  own: RecordError,
+  error: RecordError,
+) {
+  require is_at_fault(forms, root, whole, path, choice, value),
+    choice.ids.has(id),
+    id < forms.all.size
+  require is_true_by_itself(own, forms, forms.all[id], value)
+  require error.path == path + own.path, identical(error.problem, own.problem)
+  claim is_true(error, forms, root, whole)
+
+  forms_are_at(forms, root, path, choice)
+  if own.path.is_empty() {
+    prove identical(error.path, path)
+  } else {
+    prove identical(error.path[..error.path.size - 1], path)
+  }
+}
+
+proof fn unlisted_selector_is_true(
+  forms: Forms,
+  root: Choice,
+  whole: Value,
+  path: [Step],
+  choice: Choice,
+  id: FormId,
+  name: Text,
+  member: Value,
+  error: RecordError,
+) {
+  require is_linked(forms), is_linked_choice(forms, choice), choice.selectors.has(name)
+  require is_choice_at(forms, root, path, choice),
+    choice.ids.has(id),
+    forms.all.get(id) is some(:record(_))
+  require error.path == path + [Step.field(name)],
+    identical(part_at(whole, error.path), some(member))
+  require not any other in choice.ids { lists_for(forms, other, name, member) }
+  require error.problem is :not_listed(allowed) and every each in allowed {
+    any other in choice.ids { offers(forms, other, name, each) }
+  }
+
+  claim is_true(error, forms, root, whole)
+
+  :record(layout) = forms.all[id] else never
+  :not_listed(values) = error.problem else never
+  forms_are_at(forms, root, path, choice)
+  prove identical(error.path[..error.path.size - 1], path)
+  inner_choice_is_at(forms, root, error.path, id, layout.slots[name].choice)
+  prove not is_valid(forms, layout.slots[name].choice, member)
+  prove every each in values { not are_same(each, member) }
+  prove every each in values { is_listed_at(forms, root, error.path, each) }
+}

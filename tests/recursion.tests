@@ -1,5 +1,6 @@
 import ./helpers {
-  define, either, errors, integer, list, optional, record, refusal, required, text,
+  cleaned, defaulted, define, either, errors, integer, list, optional, parse, record, refusal,
+  required, tag, text,
 }
 import ../shape { Shape }
 
@@ -53,4 +54,37 @@ test "alternatives that share a recursive field don't multiply the work" {
   expect errors(:named("Rule"), "{opening}1{closing}", rule) == []
   expect errors(:named("Rule"), "{opening}1.5{closing}", rule)
     == ["{"of.".repeat(89)}of: must be an integer"]
+}
+
+test "nor do alternatives that are lists" {
+  rows =
+    define("Rows", either([integer(), list(:named("Rows"), max: 1), list(:named("Rows"), min: 1)]))
+  (opening, closing) = ("[".repeat(90), "]".repeat(90))
+  expect errors(:named("Rows"), "{opening}1{closing}", rows) == []
+  expect errors(:named("Rows"), "{opening}1.5{closing}", rows)
+    == ["{"[0]".repeat(90)}: must be an integer"]
+}
+
+test "nor do selectors, or a default at every level" {
+  inner = optional("of", :named("Rule"))
+  rule = define("Rule", either([
+    record([tag("op", "not"), inner, defaulted("n", integer(), `0`)]),
+    record([tag("op", "all"), inner]),
+  ]))
+
+  (opening, closing) = (`{"op": "not", "of": `.repeat(90), "}".repeat(90))
+  expect errors(:named("Rule"), opening + `{"op": "nor"}` + closing, rule)
+    == ["of.".repeat(90) + `op: must be "not" or "all"`]
+  expect cleaned(:named("Rule"), opening + `{"op": "all"}` + closing, rule)
+    == parse(opening + `{"op": "all"}` + `, "n": 0}`.repeat(90))
+}
+
+test "defaults that share a definition are only searched once" {
+  var definitions = define("0", record([]))
+  for level in 1..=80 {
+    below = Shape.named("{level - 1}")
+    definitions["{level}"] = record([defaulted("a", below, `{}`), defaulted("b", below, `{}`)])
+  }
+
+  expect refusal(text(), definitions) is none
 }

@@ -5,7 +5,7 @@ import ./path { Step, part_at }
 import ./problem { Problem, RecordError }
 import ./rules { field_value, holds, is_in_relation, is_valid, takes_kind }
 import ./shape { Comparison, Range, Relation }
-import ./value { Kind, Order, Value }
+import ./value { Kind, Value }
 import ./value_rules { are_same, order_between }
 
 // The schema has a rule for the error's place, and the record breaks it in the way that's said.

@@ -12,7 +12,6 @@ import ./rules { is_valid, takes_kind }
 import ./score { Memo, closest }
 import ./selectors { lists_for, offers, selected, selector_values }
 import ./value { Kind, Value }
-import ./value_rules { are_same }
 
 // Returns the errors in a value. A list's or a record's own errors come before those of its parts.
 pub fn errors_in(forms: Forms, choice: Choice, value: Value, edit memo: Memo) -> List<RecordError> {

@@ -193,10 +193,6 @@ pub spec fn takes_kind(forms: Forms, choice: Choice, kind: Kind) -> Bool {
 
 pub proof fn valid_is_taken(forms: Forms, choice: Choice, value: Value) {
   claim if is_valid(forms, choice, value) { takes_kind(forms, choice, value.kind()) }
-
-  prove every other: Value {
-    if are_same(other, value) { other.kind() == value.kind() }
-  }
 }
 
 pub spec fn field_value(layout: Layout, members: Map<Text, Value>, name: Str) -> Value? {

@@ -5,7 +5,7 @@
 import ./error_rules { form_lists }
 import ./form { Choice, Form, FormId, Forms }
 import ./form_rules {
-  all_list, are_alike, are_ids, is_alike, is_linked, is_linked_choice, is_linked_form, is_listing,
+  all_list, are_alike, are_ids, is_alike, is_linked, is_linked_choice, is_linked_form,
 }
 import ./value { Value, distinct, is_same }
 import ./value_rules { are_same }
@@ -20,17 +20,13 @@ pub fn add_selectors(edit forms: Forms, edit root: Choice) {
   var finder = Finder { forms }
   finder.add_to(edit root)
   for at, edit form in forms.all {
-    invariant identical(finder.forms, old forms) and forms.all.size == (old forms).all.size
     invariant every id in 0..at {
       is_alike(forms.all[id], (old forms).all[id]) and is_linked_form(old forms, forms.all[id])
     }
 
-    invariant every id in at..forms.all.size { identical(forms.all[id], (old forms).all[id]) }
-
     finder.add_within(edit form)
   }
 
-  prove are_alike(forms, old forms)
   prove every choice: Choice {
     if is_linked_choice(old forms, choice) { is_linked_choice(forms, choice) }
   } by {

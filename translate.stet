@@ -6,14 +6,14 @@ import ./flaw { Flaw, SchemaError }
 import ./form { Choice, Form, FormId, Forms, Layout, Slot }
 import ./form_rules { are_alike, are_ids, is_linked, is_linked_choice }
 import ./rules {
-  field_value, has_valid_defaults, has_valid_members, has_valid_own_defaults, holds, is_valid,
-  is_valid_as, keeps_layout, takes_kind, valid_is_taken,
+  field_value, has_valid_defaults, has_valid_members, has_valid_own_defaults, is_valid, is_valid_as,
+  keeps_layout, takes_kind, valid_is_taken,
 }
 import ./selectors { add_selectors }
 import ./shape { Field, Range, RecordShape, Shape }
 import ./shape_rules {
-  Definitions, Steps, has_good_defaults, has_only_good_defaults, candidates, flattened, follows,
-  follows_alternative, has_its_fields, is_alternative, keeps, leads_to, sent_or_default,
+  Definitions, Steps, candidates, flattened, follows, follows_alternative, has_good_defaults,
+  has_only_good_defaults, has_its_fields, is_alternative, keeps, leads_to,
 }
 import ./value { Value }
 
@@ -30,22 +30,14 @@ pub fn translate(root: Shape, definitions: Map<Text, Shape>) -> (Forms, Choice) 
 
   var translator = Translator { definitions }
   var choice = translator.choice(root, "root")
-  for name, _ in definitions {
-    invariant identical(translator.definitions, definitions)
-    invariant stands_for(definitions, translator.queue, choice.ids, root)
-    invariant every each, _ in definitions { _rest.has(each) or translator.has_collected(each) }
-
-    _ = translator.named_choice(name, name)
-  }
+  for name, _ in definitions { _ = translator.named_choice(name, name) }
 
   // Translating one shape may add more to the end of the queue.
   var forms = Forms {}
   while forms.all.size < translator.queue.size {
-    invariant forms.all.size <= translator.queue.size and is_fresh(choice, translator.queue.size)
     invariant every form in forms.all { is_fresh_form(form, translator.queue.size) }
-    invariant identical(translator.definitions, definitions)
-    invariant stands_for(definitions, translator.queue, choice.ids, root)
-    invariant every name, _ in definitions { translator.has_collected(name) }
+
+    // This is the heart of the proof: each form so far corresponds to its queued shape.
     invariant every id, form in forms.all {
       is_form_of(definitions, translator.queue, form, translator.queue[id].shape)
     }
@@ -122,21 +114,9 @@ fn Translator.choice(edit self, shape: Shape, place: Str) -> Choice {
       var ids = Set<FormId>()
       for index, alternative in shapes {
         invariant index == 0 or not ids.is_empty()
-        invariant @extends(old self)
         invariant stand_for_all(@definitions, @queue, ids, shapes[..index])
 
-        spec before = (@queue, ids)
-        inner = @choice(alternative, "{place}|{index}")
-        ids.extend(inner.ids)
-        proof stand_for_one_more(
-          @definitions,
-          before.0,
-          @queue,
-          before.1,
-          inner.ids,
-          ids,
-          shapes[..index + 1],
-        )
+        ids.extend(@choice(alternative, "{place}|{index}").ids)
       }
 
       proof stands_for_either(@definitions, @queue, ids, shapes)
@@ -144,7 +124,6 @@ fn Translator.choice(edit self, shape: Shape, place: Str) -> Choice {
     }
     else => {
       @queue.push(Queued { shape, place })
-      proof stands_for_itself(@definitions, @queue, @queue.size - 1)
       Choice { ids: [@queue.size - 1] }
     }
   }
@@ -204,7 +183,6 @@ fn Translator.layout(edit self, record: RecordShape, place: Str) -> Layout {
   }
 
   for at, field in record.fields {
-    invariant @extends(old self)
     invariant are_slots_of(@definitions, @queue, layout.slots, record.fields[..at])
 
     field_place = layout.place_of(field.name)

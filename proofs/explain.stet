@@ -62,13 +62,6 @@ proof fn own_error_is_true(
   require is_true_by_itself(own, forms, forms.all[id], value)
   require error.path == path + own.path, identical(error.problem, own.problem)
   claim is_true(error, forms, root, whole)
-
-  forms_are_at(forms, root, path, choice)
-  if own.path.is_empty() {
-    prove identical(error.path, path)
-  } else {
-    prove identical(error.path[..error.path.size - 1], path)
-  }
 }
 
 proof fn unlisted_selector_is_true(
@@ -95,12 +88,7 @@ proof fn unlisted_selector_is_true(
 
   claim is_true(error, forms, root, whole)
 
-  :record(layout) = forms.all[id] else never
   :not_listed(values) = error.problem else never
   forms_are_at(forms, root, path, choice)
-  prove identical(error.path[..error.path.size - 1], path)
-  inner_choice_is_at(forms, root, error.path, id, layout.slots[name].choice)
-  prove not is_valid(forms, layout.slots[name].choice, member)
-  prove every each in values { not are_same(each, member) }
   prove every each in values { is_listed_at(forms, root, error.path, each) }
 }

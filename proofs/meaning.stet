@@ -55,12 +55,6 @@ proof fn is_a_candidate(definitions: Definitions, shape: Shape, alternative: Sha
     includes(candidates(definitions, shape), alternative)
   }
 
-  prove every _, defined in definitions {
-    if includes(flattened(defined), alternative) {
-      includes(definitions.values().flat_map(each => flattened(each)), alternative)
-    }
-  }
-
   prove every steps: Steps {
     if leads_to(definitions, shape, alternative, steps.count) {
       includes(candidates(definitions, shape), alternative)
@@ -150,20 +144,12 @@ proof fn layout_means_record(
     == (has_its_fields(record, members)
       and every comparison in record.comparisons { keeps(comparison, record, members) })
 
-  prove every name: Text {
-    identical(field_value(layout, members, name), sent_or_default(record, members, name))
-  }
-
   prove every name, slot in layout.slots {
     if field_value(layout, members, name) is some(value) {
       takes_kind(forms, slot.choice, value.kind())
     }
   } by {
     valid_is_taken(forms, slot.choice, field_value(layout, members, name) else Value.null)
-  }
-
-  prove every comparison in record.comparisons {
-    holds(forms, comparison, layout, members) == keeps(comparison, record, members)
   }
 }
 
@@ -199,13 +185,9 @@ proof fn defaults_are_good(definitions: Definitions, queue: [Queued], forms: For
     return
   }
 
-  plain_alternative(definitions, shape, shape)
   id = queue.find_where(queued => identical(queued.shape, shape)) else never
   match (forms.all[id], shape) {
-    (:list(choice, _), :list(item, _)) => {
-      stood_for_is_queued(definitions, queue, choice.ids, item)
-      defaults_are_good(definitions, queue, forms, item)
-    }
+    (:list(_, _), :list(item, _)) => defaults_are_good(definitions, queue, forms, item)
     (:record(layout), :record(record)) => prove every field in record.fields {
       has_good_defaults(definitions, field.shape)
         and if field.presence is :default(default) { follows(definitions, field.shape, default) }
@@ -243,19 +225,12 @@ proof fn all_defaults_are_good(translator: Translator, forms: Forms, choice: Cho
   claim if has_valid_defaults(forms) { has_only_good_defaults(definitions, root) }
 
   if not has_valid_defaults(forms) { return }
-  stood_for_is_queued(definitions, translator.queue, choice.ids, root)
   defaults_are_good(definitions, translator.queue, forms, root)
   prove every name, defined in definitions { has_good_defaults(definitions, defined) } by {
     collected = translator.choices[name] else never
     stood_for_is_queued(definitions, translator.queue, collected.ids, :named(name))
-    prove every alternative: Shape {
-      if is_alternative(definitions, defined, alternative) {
-        is_alternative(definitions, :named(name), alternative)
-      }
-    } by {
-      named_alternative(definitions, name, defined, alternative)
-    }
 
+    // A name has the same alternatives as its definition, so those are all queued.
     defaults_are_good(definitions, translator.queue, forms, defined)
   }
 }

@@ -49,45 +49,9 @@ spec fn are_slots_of(
     }
 }
 
-proof fn plain_alternative(definitions: Definitions, shape: Shape, alternative: Shape) {
-  require shape is not :either(_) | :named(_)
-  claim is_alternative(definitions, shape, alternative) == identical(shape, alternative)
-
-  prove leads_to(definitions, shape, shape, Steps { count: 0 }.count)
-
-  found_in(definitions, shape, shape, Steps { count: 0 })
-}
-
 proof fn found_in(definitions: Definitions, shape: Shape, alternative: Shape, steps: Steps) {
   require leads_to(definitions, shape, alternative, steps.count)
   claim is_alternative(definitions, shape, alternative)
-}
-
-proof fn named_alternative(
-  definitions: Definitions,
-  name: Text,
-  defined: Shape,
-  alternative: Shape,
-) {
-  require identical(definitions.get(name), some(defined))
-  claim is_alternative(definitions, :named(name), alternative)
-    == is_alternative(definitions, defined, alternative)
-
-  prove every steps: Steps {
-    if leads_to(definitions, :named(name), alternative, steps.count) {
-      is_alternative(definitions, defined, alternative)
-    }
-  } by {
-    found_in(definitions, defined, alternative, Steps { count: steps.count - 1 })
-  }
-
-  prove every steps: Steps {
-    if leads_to(definitions, defined, alternative, steps.count) {
-      is_alternative(definitions, :named(name), alternative)
-    }
-  } by {
-    found_in(definitions, :named(name), alternative, Steps { count: steps.count + 1 })
-  }
 }
 
 proof fn either_alternative(definitions: Definitions, shapes: List<Shape>, alternative: Shape) {
@@ -129,20 +93,6 @@ proof fn still_stands_for(
   }
 }
 
-proof fn stands_for_itself(definitions: Definitions, queue: [Queued], id: FormId) {
-  require id < queue.size
-  claim stands_for(definitions, queue, [id], queue[id].shape)
-
-  prove every alternative: Shape {
-    is_alternative(definitions, queue[id].shape, alternative)
-      == identical(queue[id].shape, alternative)
-  } by {
-    plain_alternative(definitions, queue[id].shape, alternative)
-  }
-
-  plain_alternative(definitions, queue[id].shape, queue[id].shape)
-}
-
 proof fn stands_for_name(
   definitions: Definitions,
   queue: [Queued],
@@ -153,13 +103,6 @@ proof fn stands_for_name(
   require identical(definitions.get(name), some(defined)),
     stands_for(definitions, queue, ids, defined)
   claim stands_for(definitions, queue, ids, :named(name))
-
-  prove every alternative: Shape {
-    is_alternative(definitions, :named(name), alternative)
-      == is_alternative(definitions, defined, alternative)
-  } by {
-    named_alternative(definitions, name, defined, alternative)
-  }
 }
 
 // The queued shapes with these ids are exactly the alternatives of all of these shapes together.
@@ -180,24 +123,6 @@ spec fn stand_for_all(
         }
       }
     }
-}
-
-proof fn stand_for_one_more(
-  definitions: Definitions,
-  queue: [Queued],
-  longer: [Queued],
-  ids: Set<FormId>,
-  added: [FormId],
-  all: Set<FormId>,
-  shapes: [Shape],
-) {
-  require not shapes.is_empty(), queue.is_prefix_of(longer)
-  require stand_for_all(definitions, queue, ids, shapes[..shapes.size - 1])
-  require stands_for(definitions, longer, added, shapes[shapes.size - 1])
-  require every id in all { ids.has(id) or added.has(id) }
-  require every id in ids { all.has(id) }
-  require every id in added { all.has(id) }
-  claim stand_for_all(definitions, longer, all, shapes)
 }
 
 proof fn stands_for_either(

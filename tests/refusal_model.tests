@@ -164,7 +164,14 @@ fn looping_record(edit rng: Rng) -> Shape {
   record(
     ["a", "b"][..1 + rng.below(2)].map(name => {
       target = Shape.named(pick(edit rng, ["Node", "Other"]))
-      default = pick(edit rng, [`null`, `{}`, `{"a": null}`, `{"a": null, "b": null}`, `{"a": {}}`])
+      default = pick(edit rng, [
+        `null`,
+        `{}`,
+        `{"a": null}`,
+        `{"a": null, "b": null}`,
+        `{"a": {}}`,
+        `{"a": null, "x": 1}`,
+      ])
       if rng.below(3) == 0 {
         defaulted(name, either([:null, list(either([:null, target]))]), "[null, {default}]")
       } else {

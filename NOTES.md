@@ -1,6 +1,7 @@
 # Notes
 
 ## Open questions about the spec
+- **Should the size of an outcome be limited?** Taken as no, since the spec gives no limit, but rule 7 depends on the schema here. Each `NotListed` error has its own copy of the allowed values, so many bad items against a long list take their product in memory. And defaults that each hold two more, through many definitions, make `{}` grow exponentially.
 - **Does "cleaned up" include converting values,** such as the text "3" to the number 3? Taken as no, since a guess would hide a partner's mistake. Cleaning fills in defaults, and drops unknown fields where the schema asks for that.
 - **Which fields can be compared?** Taken as two fields of the same record. A comparison can't reach into a nested record.
 - **What if several alternatives fit?** One that takes the record just as it is always wins, even over an earlier one that would fill in a default. Otherwise a cleaned record could change when it's checked again.
@@ -17,6 +18,7 @@
 6. When no alternative fits, the errors come from the one that the sender most likely meant. A rejected record whose selectors name just one alternative gets exactly the errors that it would get if that were the only one.
 7. No record can hang the import service, however its alternatives nest.
 8. Selectors only affect errors. They never decide whether a schema compiles, whether a record passes, or how it's cleaned.
+9. What an error says is true of the place that it points to.
 
 ## Other rules that a user would notice
 - A null is a value, and not a missing field. It doesn't get the default, and needs a `Null` alternative.

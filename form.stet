@@ -1,7 +1,7 @@
 // A schema after it's compiled.
 
 import ./form_rules { are_ids }
-import ./rules { takes_kind }
+import ./rules { is_for_kind, takes_kind }
 import ./shape { Comparison, Presence, Range, UnknownFields }
 import ./value { Kind, Value }
 
@@ -65,6 +65,8 @@ pub fn Forms.takes(self, choice: Choice, kind: Kind) -> Bool {
 }
 
 pub fn Form.takes(self, kind: Kind) -> Bool {
+  claim result == is_for_kind(self, kind)
+
   match self {
     :anything => true
     :null => kind == :null

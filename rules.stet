@@ -4,7 +4,7 @@
 import ./form { Choice, Form, FormId, Forms, Layout }
 import ./shape { Comparison, Range, Relation }
 import ./value { Kind, Order, Value }
-import ./value_rules { are_same, order_between }
+import ./value_rules { are_same, is_of_kind, order_between }
 
 // The value follows the schema, though it may need cleaning.
 pub spec fn is_valid(forms: Forms, choice: Choice, value: Value) -> Bool {
@@ -188,7 +188,17 @@ pub spec fn holds(
 }
 
 pub spec fn takes_kind(forms: Forms, choice: Choice, kind: Kind) -> Bool {
-  any id in choice.ids { forms.all.get(id) is some(form) and form.takes(kind) }
+  any id in choice.ids { forms.all.get(id) is some(form) and is_for_kind(form, kind) }
+}
+
+// The form is meant for values of this kind, though it may have limits that they break.
+pub spec fn is_for_kind(form: Form, kind: Kind) -> Bool {
+  match (form, kind) {
+    (:anything, _) | (:null, :null) | (:bool, :bool) | (:integer(_) | :number(_), :number) => true
+    (:text(_), :text) | (:list(_, _), :list) | (:record(_), :record) => true
+    (:one_of(allowed), _) => any each in allowed { is_of_kind(each, kind) }
+    else => false
+  }
 }
 
 pub proof fn valid_is_taken(forms: Forms, choice: Choice, value: Value) {

@@ -1,6 +1,6 @@
 // The data that partners send, once the caller has parsed it.
 
-import ./value_rules { are_same, order_between }
+import ./value_rules { are_same, is_of_kind, order_between }
 
 // A record, or any part of one.
 pub type Value =
@@ -23,6 +23,8 @@ pub table Kind | noun: Str {
 }
 
 pub fn Value.kind(self) -> Kind {
+  claim is_of_kind(self, result)
+
   match self {
     :null => :null
     :bool(_) => :bool

@@ -1,7 +1,18 @@
-// What it means for two values to be in order, or to be the same. The claims use these in place of
-// value.stet's functions, so that a slip in one of those can't change both sides.
+// What it means for a value to be of a kind, and for two to be in order, or to be the same.
+// value.stet's functions are proved to match these, so that a slip in one can't change both sides.
 
-import ./value { Order, Value }
+import ./value { Kind, Order, Value }
+
+pub spec fn is_of_kind(value: Value, kind: Kind) -> Bool {
+  match kind {
+    :null => value is :null
+    :bool => value is :bool(_)
+    :number => value is :int(_) | :float(_)
+    :text => value is :text(_)
+    :list => value is :list(_)
+    :record => value is :record(_)
+  }
+}
 
 pub spec fn order_between(left: Value, right: Value) -> Order? {
   opaque

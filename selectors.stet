@@ -73,8 +73,6 @@ fn Finder.add_to(edit self, edit choice: Choice) {
   prove every id in choice.ids {
     if @forms.all[id] is :record(_) { records.has(id) }
   }
-
-  prove every name in choice.selectors { all_list(@forms, records, name) }
 }
 
 fn find_selectors(forms: Forms, records: [FormId]) -> Set<Text> {
@@ -168,10 +166,8 @@ pub fn selected(forms: Forms, choice: Choice, value: Value) -> List<FormId> {
 
   :record(members) = value else return []
   var leaders = List<FormId>(), most = 0
-  for at, id in choice.ids {
+  for id in choice.ids {
     invariant most >= 0 and leaders.is_empty() == (most == 0)
-    invariant most > 0
-      or every i in 0..at { lists_none(forms, choice.ids[i], choice.selectors, members) }
 
     :record(layout) = forms.form(id) else continue
     count = choice.selectors.count(

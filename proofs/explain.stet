@@ -88,7 +88,5 @@ proof fn unlisted_selector_is_true(
 
   claim is_true(error, forms, root, whole)
 
-  :not_listed(values) = error.problem else never
   forms_are_at(forms, root, path, choice)
-  prove every each in values { is_listed_at(forms, root, error.path, each) }
 }

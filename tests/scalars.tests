@@ -21,6 +21,14 @@ test "a range includes both of its ends" {
   expect errors(number(0.5, 2.0), each(`3`, `2.01`)) == ["must be at most 2"]
 }
 
+test "a large limit is given with all of its digits" {
+  limit = F64(1 << 60)
+  expect errors(number(max: limit), `1152921504606846977`)
+    == ["must be at most 1152921504606846976"]
+  expect errors(:one_of([Value.float(limit)]), `1152921504606847000`)
+    == ["must be 1152921504606846976"]
+}
+
 test "a number has to be finite" {
   float = each(0.0 / 0.0, F64.infinity(), -F64.infinity())
   expect Schema.compile(number()).check(:float(float)) is :rejected([error])

@@ -3,7 +3,7 @@
 import json
 import ./path { Step, part_at, path_text }
 import ./shape { Relation }
-import ./value { Kind, Value }
+import ./value { Kind, Value, float_text }
 
 // A problem, and its location in the record as that was sent. The whole record's path is empty.
 pub data RecordError { path: List<Step>, problem: Problem }
@@ -68,7 +68,7 @@ fn literal(value: Value) -> Text {
     :null => "null"
     :bool(truth) => "{truth}"
     :int(number) => "{number}"
-    :float(number) => "{number}"
+    :float(number) => float_text(number)
     :text(text) => json.quote(text)
     :list(items) => "[{items.map(literal).join(", ")}]"
     :record(members) =>

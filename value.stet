@@ -113,10 +113,15 @@ fn digest(value: Value) -> Text {
     :null => "null"
     :bool(truth) => "{truth}"
     :int(number) => "{number}"
-    :float(number) if number.to_int() is some(whole) and F64(whole) == number => "{whole}"
-    :float(number) => "{number}"
+    :float(number) => float_text(number)
     :text(text) => text
     :list(items) => items.map(digest).join(",")
     :record(members) => members.map((name, member) => "{name}:{digest(member)}").sorted().join(",")
   }
+}
+
+// Writes a whole float as the integer that it's the same as. `"{number}"` would round the last
+// digits of a large one, and so give another integer.
+pub fn float_text(number: F64) -> Text {
+  if number.to_int() is some(whole) and F64(whole) == number { "{whole}" } else { "{number}" }
 }

@@ -48,6 +48,15 @@ test "an odd name can't pass for another location" {
   ]
 }
 
+test "nor can it start a new line, or turn the rest of the error around" {
+  expect errors(record([]), `{"a\u2028b": 1, "a\u0085b": 2, "a\u202eb": 3, "größe": 4}`) == [
+    `["a\u2028b"]: isn't a known field`,
+    `["a\u0085b"]: isn't a known field`,
+    `["a\u202eb"]: isn't a known field`,
+    `["größe"]: isn't a known field`,
+  ]
+}
+
 test "a flaw is reported with its place in the schema" {
   twice = record([required("a", text()), optional("a", text())])
   expect refusal(record([required("rows", list(twice))])) == "root.rows[].a is declared twice"

@@ -1,15 +1,20 @@
 // Partners do what an error's text says, so these read the text back as a partner would.
 
-import ./helpers { errors, number, parse }
+import json
+import ./helpers { errors, number, parse, record }
 import ./value_model { is_equal }
 import ../recordcheck { Schema }
 import ../shape { Shape }
 import ../value { Value }
 
+fn only_error(shape: Shape, sent: Value) -> Text {
+  :rejected([error]) = Schema.compile(shape).check(sent) else panic("there isn't just one error")
+  "{error}"
+}
+
 // Expects one error, which is these words and then `meant` in JSON.
 fn expect_told(shape: Shape, sent: Value, words: Str, meant: Value) {
-  :rejected([error]) = Schema.compile(shape).check(sent) else panic("there isn't just one error")
-  text = "{error}"
+  text = only_error(shape, sent)
   given = text.strip_prefix(words) else panic("the error is: {text}")
   expect is_equal(parse(given), meant)
   expect errors(shape, given) == []
@@ -40,6 +45,33 @@ test "so is each number around a power of two" {
       limit = F64.from_bits(2.0.powi(power).bits() +% u64.wrap(step))
       expect_exact_limits(limit)
       expect_exact_limits(-limit)
+    }
+  }
+}
+
+// Reads a field's name, which is bare or else JSON in brackets.
+fn name_in(text: Str) -> Text? {
+  if text.bytes.any(byte => byte is '.' | '[' | ']' | ':' | ' ') {
+    json.unquote(try (try text.strip_prefix("[")).strip_suffix("]"))
+  } else {
+    text
+  }
+}
+
+fn expect_safely_named(name: Str) {
+  text = only_error(record([]), :record(Map.of_pairs([(Text(name), Value.null)])))
+  expect not text.char_list().any(char => char.is_unsafe_to_print())
+  expect text.strip_suffix(": isn't a known field") is some(place) and name_in(place) == name
+}
+
+test "an unknown field's error is safe to print, and gives just that name" (name: Text) {
+  expect_safely_named(name)
+}
+
+test "that goes for each character that's unsafe to print" {
+  for code in 0..=0x10_ffff {
+    if Char.of(u32(code)) is some(char) and char.is_unsafe_to_print() {
+      expect_safely_named("a\\{char}0")
     }
   }
 }

@@ -31,5 +31,5 @@
 - If no alternative takes a value's kind, there's one error, which names all the kinds that would do.
 - An error that gives all of a selector's values gives each once, even if an alternative lists it twice.
 - An alternative that takes a record as it is, such as `Anything`, keeps the others from filling in their defaults.
-- An error's text never quotes a value that was sent. It does name an unknown field.
+- An error's text never quotes a value that was sent. It does name an unknown field, with JSON escapes for control characters, line breaks and marks that change the text's direction.
 - A schema is also refused for an empty range or list of choices, a limit that isn't finite, a repeated field, an undefined name, a name that stands for itself, a default that would be filled in without end, a comparison whose fields aren't both numbers or both text, or two defaults that break a comparison. Only the first flaw is reported, and unused definitions count.

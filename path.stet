@@ -13,7 +13,7 @@ pub fn path_text(path: [Step]) -> Text {
   for step in path {
     match step {
       :index(index) => text.add("[{index}]")
-      :field(name) if not is_word(name) => text.add("[{json.quote(name)}]")
+      :field(name) if not is_word(name) => text.add("[{quoted(name)}]")
       :field(name) => text.add(if text.is_empty() { name } else { ".{name}" })
     }
   }
@@ -23,6 +23,22 @@ pub fn path_text(path: [Step]) -> Text {
 
 fn is_word(name: Str) -> Bool {
   not name.is_empty() and name.bytes.all(byte => byte.is_letter() or byte.is_digit() or byte == '_')
+}
+
+// JSON allows some characters that start a line or turn text around, so those are escaped too.
+fn quoted(name: Str) -> Text {
+  var text = ""
+  for char in json.quote(name).chars {
+    if char.is_unsafe_to_print() {
+      var units = List<u16>()
+      units.extend_utf16("{char}")
+      for unit in units { text.add("\\u{Int(unit).hex(4)}") }
+    } else {
+      text.push_char(char)
+    }
+  }
+
+  text
 }
 
 // The part of a value that a path leads to, if there is one.

@@ -57,6 +57,16 @@ test "two fields that are both of the wrong kind aren't compared with each other
     == ["a: must be text, not a number", "b: must be text, not a number"]
 }
 
+test "the other field's name can't pass for a number, or for a nested field" {
+  (name, written) = each(("5", `["5"]`), ("c.d", `["c.d"]`))
+  shape = Shape.record(RecordShape {
+    fields: [required("a", integer()), required(name, integer())],
+    comparisons: [Comparison { left: "a", relation: :less, right: name }],
+  })
+
+  expect errors(shape, "\{\"a\": 3, \"{name}\": 1}") == ["a: must be less than {written}"]
+}
+
 test "a comparison can tell alternatives apart" {
   fields = [required("a", integer()), required("b", integer())]
   rising = comparing(:less, fields + [defaulted("trend", text(), `"up"`)])

@@ -1,10 +1,10 @@
 // Partners do what an error's text says, so these read the text back as a partner would.
 
 import json
-import ./helpers { errors, number, parse, record }
+import ./helpers { defaulted, errors, number, parse, record }
 import ./value_model { is_equal }
 import ../recordcheck { Schema }
-import ../shape { Shape }
+import ../shape { Comparison, RecordShape, Shape }
 import ../value { Value }
 
 fn only_error(shape: Shape, sent: Value) -> Text {
@@ -73,5 +73,27 @@ test "that goes for each character that's unsafe to print" {
     if Char.of(u32(code)) is some(char) and char.is_unsafe_to_print() {
       expect_safely_named("a\\{char}0")
     }
+  }
+}
+
+fn expect_named_as_the_other_field(name: Str) {
+  left = "{name}_"
+  shape = Shape.record(RecordShape {
+    fields: [defaulted(left, number(), `0`), defaulted(name, number(), `1`)],
+    comparisons: [Comparison { left, relation: :less, right: name }],
+  })
+
+  text = only_error(shape, :record(Map.of_pairs([(left, Value.int(2))])))
+  expect text.cut_text(": must be less than ").1 is some(other)
+    and name_in(other) == name
+    and other.to_float() is none
+}
+
+test "a broken comparison gives just the other field's name, and never a number" (
+  name: Text,
+  whole: u16,
+) {
+  for odd in [name, "{whole}", "{whole}e1", "-{whole}", "{name}.{name}"] {
+    expect_named_as_the_other_field(odd)
   }
 }

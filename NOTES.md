@@ -26,7 +26,7 @@
 - A text's length is in Unicode code points. Texts are ordered by their bytes, which suits ISO dates.
 - A default is cleaned as if it had been sent, so `{}` gets its own fields' defaults.
 - A comparison uses the default of a field that's left out. It's skipped if a field is null, is absent with no default, or is of the wrong kind, which is an error anyway.
-- A broken comparison is reported on its left field, or on the right one if only that was sent.
+- A broken comparison is reported on its left field, or on the right one if only that was sent. Its text gives the other field as `["5"]` if that name starts with a digit or isn't a plain word.
 - A record's or a list's own errors come before those of its parts. A missing record is one error.
 - If no alternative takes a value's kind, there's one error, which names all the kinds that would do.
 - An error that gives all of a selector's values gives each once, even if an alternative lists it twice.

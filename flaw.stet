@@ -1,5 +1,6 @@
 // What can be wrong with a schema.
 
+import ./path { name_text }
 import ./problem { RecordError }
 import ./shape { Comparison }
 
@@ -40,8 +41,8 @@ pub Flaw is Shown {
       :undeclared_field(name) => "compares {name}, which isn't one of its fields"
       :incomparable(rule) =>
         "compares {rule.left} and {rule.right}, which aren't both numbers or both text"
-      :conflicting_defaults(rule) =>
-        "has defaults that break a rule: {rule.left} {rule.relation.words} {rule.right}"
+      :conflicting_defaults(rule) => "has defaults that break a rule: "
+        + "{name_text(rule.left)} {rule.relation.words} {name_text(rule.right)}"
     }
   }
 }

@@ -21,6 +21,11 @@ pub fn path_text(path: [Step]) -> Text {
   text
 }
 
+// Writes a field's name inside a sentence, where one such as `5` would read as a number.
+pub fn name_text(name: Str) -> Text {
+  if is_word(name) and not name[0].is_digit() { name } else { "[{quoted(name)}]" }
+}
+
 fn is_word(name: Str) -> Bool {
   not name.is_empty() and name.bytes.all(byte => byte.is_letter() or byte.is_digit() or byte == '_')
 }

@@ -1,7 +1,7 @@
 // What can be wrong with a record.
 
 import json
-import ./path { Step, part_at, path_text }
+import ./path { Step, name_text, part_at, path_text }
 import ./shape { Relation }
 import ./value { Kind, Value, float_text }
 
@@ -56,7 +56,7 @@ pub Problem is Shown {
       :too_large(max) => "must be at most {literal(max)}"
       :too_short(min) => "must have a length of at least {min}"
       :too_long(max) => "must have a length of at most {max}"
-      :comparison(relation, other) => "{relation.words} {other}"
+      :comparison(relation, other) => "{relation.words} {name_text(other)}"
       :not_listed(allowed) => "must be {allowed.map(literal).join(" or ")}"
     }
   }

@@ -67,6 +67,15 @@ test "the other field's name can't pass for a number, or for a nested field" {
   expect errors(shape, "\{\"a\": 3, \"{name}\": 1}") == ["a: must be less than {written}"]
 }
 
+test "a refusal quotes such a name too" {
+  shape = Shape.record(RecordShape {
+    fields: [defaulted("a", integer(), `3`), defaulted("5", integer(), `1`)],
+    comparisons: [Comparison { left: "a", relation: :less, right: "5" }],
+  })
+
+  expect refusal(shape) == `root has defaults that break a rule: a must be less than ["5"]`
+}
+
 test "a comparison can tell alternatives apart" {
   fields = [required("a", integer()), required("b", integer())]
   rising = comparing(:less, fields + [defaulted("trend", text(), `"up"`)])

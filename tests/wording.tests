@@ -77,7 +77,7 @@ test "that goes for each character that's unsafe to print" {
 }
 
 fn expect_named_as_the_other_field(name: Str) {
-  left = "{name}_"
+  left: Text = if name == "a" { "b" } else { "a" }
   shape = Shape.record(RecordShape {
     fields: [defaulted(left, number(), `0`), defaulted(name, number(), `1`)],
     comparisons: [Comparison { left, relation: :less, right: name }],

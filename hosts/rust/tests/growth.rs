@@ -24,23 +24,67 @@ fn expect_steady_growth(label: &str, schema_of_size: impl Fn(usize) -> Schema, s
     assert!(is_steady, "{label}: the time grows faster than the schema");
 }
 
-fn rule() -> Shape {
-    Shape::Named("Rule".into())
+fn named(name: &str) -> Shape {
+    Shape::Named(name.into())
 }
 
-/// Every alternative has an `op` of its own, and a list of `args`.
-fn rule_schema(alternatives: usize, argument: &Shape) -> Schema {
-    let alternative = |at| {
-        let args = defaulted("args", list_shape(argument.clone(), 0), Value::List(vec![]));
-        record_shape(vec![tag("op", &format!("op{at}")), args])
-    };
+/// Every alternative has an `op` of its own, and a list of `args`, whose shape may depend on the
+/// alternative's position. The other definitions are as large as there are alternatives.
+fn rule_schema(size: usize, argument: impl Fn(usize) -> Shape) -> Schema {
+    let words = || (0..size).map(|at| format!("op{at}"));
+    let rules = words().enumerate().map(|(at, op)| {
+        let args = defaulted("args", list_shape(argument(at), 0), Value::List(vec![]));
+        record_shape(vec![tag("op", &op), args])
+    });
 
-    let rules = Shape::Either((0..alternatives).map(alternative).collect());
-    Schema::compile(&rule(), &BTreeMap::from([("Rule".into(), rules)])).unwrap()
+    let ranges = (1..=size).map(|at| integer_shape(at as i64, at as i64));
+    let fields = words().map(|name| required(&name, Shape::Null));
+    let definitions = BTreeMap::from([
+        ("Rule".into(), Shape::Either(rules.collect())),
+        ("Ranges".into(), Shape::Either(ranges.collect())),
+        ("Code".into(), Shape::OneOf(words().map(|word| text(&word)).collect())),
+        ("Wide".into(), record_shape(fields.collect())),
+    ]);
+
+    Schema::compile(&named("Rule"), &definitions).unwrap()
+}
+
+fn rule_of(args: Vec<Value>) -> Value {
+    record([("op", text("op0")), ("args", Value::List(args))])
 }
 
 #[test]
 fn alternatives_that_contain_each_other_do_not_square_the_time() {
-    let sent = record([("op", text("op0")), ("args", Value::List(vec![record([]); 200]))]);
-    expect_steady_growth("empty rules", |size| rule_schema(size, &rule()), &sent);
+    let sent = rule_of(vec![record([]); 200]);
+    expect_steady_growth("empty rules", |size| rule_schema(size, |_| named("Rule")), &sent);
+}
+
+#[test]
+fn nor_does_any_definition_that_they_share_with_any_sort_of_value() {
+    let values = [
+        Value::Null,
+        Value::Int(-1),
+        text("unknown"),
+        Value::List(vec![]),
+        record([]),
+        record([("op", text("op1"))]),
+        record([("op", text("unknown"))]),
+        record([("args", Value::List(vec![record([])]))]),
+    ];
+
+    for name in ["Rule", "Ranges", "Code", "Wide"] {
+        let uses: [(&str, &dyn Fn(usize) -> Shape); 3] = [
+            ("alone", &|_| named(name)),
+            ("or null", &|_| Shape::Either(vec![Shape::Null, named(name)])),
+            ("or a list", &|at| Shape::Either(vec![named(name), list_shape(Shape::Bool, at)])),
+        ];
+
+        for (how, argument) in uses {
+            for value in &values {
+                let label = format!("{name} {how}, {value:?}");
+                let sent = rule_of(vec![value.clone(); 50]);
+                expect_steady_growth(&label, |size| rule_schema(size, argument), &sent);
+            }
+        }
+    }
 }

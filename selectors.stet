@@ -3,79 +3,12 @@
 // value is listed by two of them.
 
 import ./error_rules { form_lists }
-import ./form { Choice, Form, FormId, Forms }
-import ./form_rules {
-  all_list, are_alike, are_ids, is_alike, is_linked, is_linked_choice, is_linked_form,
-}
+import ./form { Choice, FormId, Forms }
+import ./form_rules { all_list, are_ids, is_linked, is_linked_choice }
 import ./value { Value, distinct, is_same }
 import ./value_rules { are_same }
 
-// Gives every choice its selectors. This has to wait until all of the forms are translated, since a
-// choice may refer to later ones.
-pub fn add_selectors(edit forms: Forms, edit root: Choice) {
-  proved require is_linked(forms) and is_linked_choice(forms, root)
-  claim is_linked(forms) and is_linked_choice(forms, root)
-  claim are_alike(forms, old forms) and root.ids == old root.ids
-
-  var finder = Finder { forms }
-  finder.add_to(edit root)
-  for at, edit form in forms.all {
-    invariant every id in 0..at {
-      is_alike(forms.all[id], (old forms).all[id]) and is_linked_form(old forms, forms.all[id])
-    }
-
-    finder.add_within(edit form)
-  }
-
-  prove every choice: Choice {
-    if is_linked_choice(old forms, choice) { is_linked_choice(forms, choice) }
-  } by {
-    stays_linked(old forms, forms, choice)
-  }
-}
-
-proof fn stays_linked(before: Forms, after: Forms, choice: Choice) {
-  require are_alike(after, before), is_linked_choice(before, choice)
-  claim is_linked_choice(after, choice)
-}
-
-// Many fields may use one named choice, so each list of alternatives is only searched once.
-type Finder { forms: Forms, found: Map<List<FormId>, Set<Text>> = Map() }
-  claim is_linked(@forms)
-  claim every records, names in @found {
-    every name in names { all_list(@forms, records, name) }
-  }
-
-fn Finder.add_within(edit self, edit form: Form) {
-  proved require is_linked_form(@forms, form)
-  claim identical(@forms, old @forms) and is_linked_form(@forms, form) and is_alike(form, old form)
-
-  match edit form {
-    :list(item, _) => @add_to(edit item)
-    :record(layout) => for _, edit slot in layout.slots { @add_to(edit slot.choice) }
-    else => {}
-  }
-}
-
-fn Finder.add_to(edit self, edit choice: Choice) {
-  proved require is_linked_choice(@forms, choice)
-  claim identical(@forms, old @forms)
-    and is_linked_choice(@forms, choice)
-    and choice.ids == old choice.ids
-
-  records = choice.ids.filter(id => @forms.form(id) is :record(_))
-  if records.size < 2 { return }
-
-  if not @found.has(records) { @found[records] = find_selectors(@forms, records) }
-  choice.selectors = @found[records]
-
-  // Only the records matter to a selector.
-  prove every id in choice.ids {
-    if @forms.all[id] is :record(_) { records.has(id) }
-  }
-}
-
-fn find_selectors(forms: Forms, records: [FormId]) -> Set<Text> {
+pub fn find_selectors(forms: Forms, records: [FormId]) -> Set<Text> {
   proved require is_linked(forms) and are_ids(records, forms.all.size)
   proved require forms.all[records[0]] is :record(_)
   claim every name in result { all_list(forms, records, name) }

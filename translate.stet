@@ -2,6 +2,7 @@
 
 part proofs/translate, proofs/meaning
 
+import ./annotate { annotate }
 import ./flaw { Flaw, SchemaError }
 import ./form { Choice, Form, FormId, Forms, Layout, Slot }
 import ./form_rules { are_alike, are_ids, is_linked, is_linked_choice }
@@ -9,7 +10,6 @@ import ./rules {
   field_value, has_valid_defaults, has_valid_members, has_valid_own_defaults, is_valid, is_valid_as,
   keeps_layout, takes_kind, valid_is_taken,
 }
-import ./selectors { add_selectors }
 import ./shape { Field, Range, RecordShape, Shape }
 import ./shape_rules {
   Definitions, Steps, candidates, flattened, follows, follows_alternative, has_good_defaults,
@@ -46,9 +46,9 @@ pub fn translate(root: Shape, definitions: Map<Text, Shape>) -> (Forms, Choice) 
     forms.all.push(translator.form(next.shape, next.place))
   }
 
-  spec without_selectors = forms
-  add_selectors(edit forms, edit choice)
-  proof selectors_change_nothing(definitions, translator.queue, without_selectors, forms)
+  spec bare = forms
+  annotate(edit forms, edit choice)
+  proof annotations_change_nothing(definitions, translator.queue, bare, forms)
   proof all_defaults_are_good(translator, forms, choice, root)
   prove every value: Value {
     if has_valid_defaults(forms) {

@@ -7,7 +7,7 @@ spec fn are_forms_of(definitions: Definitions, queue: [Queued], forms: Forms) ->
     and every id, form in forms.all { is_form_of(definitions, queue, form, queue[id].shape) }
 }
 
-proof fn selectors_change_nothing(
+proof fn annotations_change_nothing(
   definitions: Definitions,
   queue: [Queued],
   before: Forms,

@@ -16,7 +16,7 @@
 4. A record that breaks the schema never gets through, and one that follows it is never rejected. A rejection has at least one error.
 5. Cleaning never changes a value that the partner sent.
 6. When no alternative fits, the errors come from the one that the sender most likely meant. A rejected record whose selectors name just one alternative gets exactly the errors that it would get if that were the only one.
-7. No record can hang the import service, however its alternatives nest.
+7. No record can hang the import service, however its alternatives nest. Each part of a record is ranked once among alternatives that several fields share by name.
 8. Selectors only affect errors. They never decide whether a schema compiles, whether a record passes, or how it's cleaned.
 9. What an error says is true of the place that it points to.
 

@@ -2,40 +2,53 @@
 // may refer to later ones.
 
 import ./form { Choice, Form, FormId, Forms }
-import ./form_rules { all_list, are_alike, is_alike, is_linked, is_linked_choice, is_linked_form }
+import ./form_rules {
+  all_list, are_alike, are_pools, is_alike, is_linked, is_linked_choice, is_linked_form,
+}
+import ./pools { PoolsByIds, find_pools }
 import ./selectors { find_selectors }
 
-// Gives every choice its selectors.
+// Gives every choice its selectors and pools.
 pub fn annotate(edit forms: Forms, edit root: Choice) {
   proved require is_linked(forms) and is_linked_choice(forms, root)
   claim is_linked(forms) and is_linked_choice(forms, root)
   claim are_alike(forms, old forms) and root.ids == old root.ids
 
-  var finder = Finder { forms }
+  pools = find_pools(edit forms, root)
+  prove every choice: Choice {
+    if is_linked_choice(old forms, choice) { is_linked_choice(forms, choice) }
+  } by {
+    stays_linked(old forms, forms, choice)
+  }
+
+  spec pooled = forms
+  var finder = Finder { forms, pools }
   finder.add_to(edit root)
   for at, edit form in forms.all {
     invariant every id in 0..at {
-      is_alike(forms.all[id], (old forms).all[id]) and is_linked_form(old forms, forms.all[id])
+      is_alike(forms.all[id], pooled.all[id]) and is_linked_form(pooled, forms.all[id])
     }
 
     finder.add_within(edit form)
   }
 
   prove every choice: Choice {
-    if is_linked_choice(old forms, choice) { is_linked_choice(forms, choice) }
+    if is_linked_choice(pooled, choice) { is_linked_choice(forms, choice) }
   } by {
-    stays_linked(old forms, forms, choice)
+    stays_linked(pooled, forms, choice)
   }
 }
 
 proof fn stays_linked(before: Forms, after: Forms, choice: Choice) {
-  require are_alike(after, before), is_linked_choice(before, choice)
+  require are_alike(after, before), before.pools.is_prefix_of(after.pools)
+  require is_linked_choice(before, choice)
   claim is_linked_choice(after, choice)
 }
 
 // Many fields may use one named choice, so each list of alternatives is only searched once.
-type Finder { forms: Forms, found: Map<List<FormId>, Set<Text>> = Map() }
+type Finder { forms: Forms, pools: PoolsByIds, found: Map<List<FormId>, Set<Text>> = Map() }
   claim is_linked(@forms)
+  claim every ids, pools in @pools { are_pools(@forms, ids, pools) }
   claim every records, names in @found {
     every name in names { all_list(@forms, records, name) }
   }
@@ -57,11 +70,17 @@ fn Finder.add_to(edit self, edit choice: Choice) {
     and is_linked_choice(@forms, choice)
     and choice.ids == old choice.ids
 
+  if @pools.get(choice.ids) is some(pools) { choice.pools = pools }
+
   records = choice.ids.filter(id => @forms.form(id) is :record(_))
   if records.size < 2 { return }
 
-  if not @found.has(records) { @found[records] = find_selectors(@forms, records) }
-  choice.selectors = @found[records]
+  if @found.get(records) is some(names) {
+    choice.selectors = names
+  } else {
+    choice.selectors = find_selectors(@forms, records)
+    @found[records] = choice.selectors
+  }
 
   // Only the records matter to a selector.
   prove every id in choice.ids {

@@ -5,10 +5,11 @@ import ./rules { is_for_kind, takes_kind }
 import ./shape { Comparison, Presence, Range, UnknownFields }
 import ./value { Kind, Value }
 
-// All of a schema's forms, which refer to each other by their positions here.
-pub data Forms { all: List<Form> = [] }
+// All of a schema's forms and pools, which are referred to by their positions here.
+pub data Forms { all: List<Form> = [], pools: List<List<FormId>> = [] }
 
 pub type FormId = Size
+pub type PoolId = Size
 
 pub fn Forms.form(self, id: FormId) -> read Form {
   proved require id < @all.size
@@ -23,6 +24,9 @@ pub data Choice {
 
   // The names of the fields that tell its record alternatives apart. See selectors.stet.
   selectors: Set<Text> = Set(),
+
+  // The alternatives that compete for each kind of value, if any are shared. See pools.stet.
+  pools: Map<Kind, PoolId> = Map(),
 }
 
 // A compiled shape that has no alternatives at its top.

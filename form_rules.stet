@@ -1,7 +1,8 @@
 // What the code takes for granted about a compiled schema. Compiling is proved to bring it about.
 
-import ./form { Choice, Form, FormId, Forms, Layout }
-import ./rules { holds }
+import ./form { Choice, Form, FormId, Forms, Layout, PoolId }
+import ./rules { holds, is_for_kind }
+import ./value { Kind }
 
 // Values can be checked against these forms.
 pub spec fn is_usable(forms: Forms) -> Bool {
@@ -15,7 +16,7 @@ pub spec fn defaults_agree(forms: Forms, layout: Layout) -> Bool {
   every comparison in layout.comparisons { holds(forms, comparison, layout, Map()) }
 }
 
-// Every choice in the forms leads to other forms, and its selectors are in them.
+// Every choice in the forms leads to other forms, and its selectors and pools are in them.
 pub spec fn is_linked(forms: Forms) -> Bool {
   every form in forms.all { is_linked_form(forms, form) }
 }
@@ -30,7 +31,22 @@ pub spec fn is_linked_form(forms: Forms, form: Form) -> Bool {
 
 pub spec fn is_linked_choice(forms: Forms, choice: Choice) -> Bool {
   are_ids(choice.ids, forms.all.size)
-    and every name in choice.selectors { all_list(forms, choice.ids, name) }
+    and (every name in choice.selectors { all_list(forms, choice.ids, name) })
+    and are_pools(forms, choice.ids, choice.pools)
+}
+
+pub spec fn are_pools(forms: Forms, ids: [FormId], pools: Map<Kind, PoolId>) -> Bool {
+  every kind, id in pools {
+    forms.pools.get(id) is some(pool) and is_pool(forms.all, ids, kind, pool)
+  }
+}
+
+// The pool is some of these alternatives, and leaves out none that takes this kind of value.
+pub spec fn is_pool(forms: [Form], ids: [FormId], kind: Kind, pool: [FormId]) -> Bool {
+  opaque
+  not pool.is_empty() and (every id in pool { ids.has(id) }) and every id in ids {
+    if forms.get(id) is some(form) and is_for_kind(form, kind) { pool.has(id) }
+  }
 }
 
 // There's at least one id, and each is that of one of the first `count` forms.
@@ -51,7 +67,7 @@ pub spec fn is_listing(forms: Forms, ids: [FormId]) -> Bool {
   every id in ids { forms.all.get(id) is some(:one_of(_)) }
 }
 
-// The forms differ in nothing but their selectors.
+// The forms differ in nothing but their selectors and pools.
 pub spec fn are_alike(forms: Forms, others: Forms) -> Bool {
   forms.all.size == others.all.size
     and every id, form in forms.all { is_alike(form, others.all[id]) }

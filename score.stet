@@ -1,7 +1,7 @@
 // Decides which alternative a value belongs to, or was most likely meant for.
 
-import ./form { Choice, Form, FormId, Forms }
-import ./form_rules { are_ids, is_linked_choice, is_usable }
+import ./form { Choice, Form, FormId, Forms, PoolId }
+import ./form_rules { are_ids, is_linked_choice, is_pool, is_usable }
 import ./limits { own_errors }
 import ./rules { is_clean, is_clean_as, is_valid, is_valid_as, takes_kind }
 import ./selectors { selected }
@@ -50,6 +50,10 @@ fn add_counts(count: Int, more: Int) -> Int {
 pub data Memo {
   scores: Map<FormId, Score> = Map(),
 
+  // The closest in each pool. Without this, each of n alternatives that contain the same n would
+  // rank them all again.
+  winners: Map<PoolId, Closest> = Map(),
+
   // A memo for each of the value's items or members, in the same order.
   parts: List<Memo> = [],
 }
@@ -57,6 +61,9 @@ pub data Memo {
 // Every score in the memo is right about the value, and so on down through its parts.
 pub spec fn Memo.describes(self, forms: Forms, value: Value) -> Bool {
   (every id, score in @scores { is_right(score, forms, id, value) })
+    and (every id, winner in @winners {
+      forms.pools.get(id) is some(pool) and fits_best(winner, forms, pool, value)
+    })
     and describe_parts(@parts, forms, value)
 }
 
@@ -84,6 +91,16 @@ pub spec fn is_right(score: Score, forms: Forms, id: FormId, value: Value) -> Bo
     and (score.fit != :other_kind) == form.takes(value.kind())
 }
 
+// It's one of these alternatives, and no other fits the value better.
+spec fn fits_best(best: Closest, forms: Forms, ids: [FormId], value: Value) -> Bool {
+  ids.has(best.id)
+    and is_right(best.score, forms, best.id, value)
+    and best.score.fit.passes() == (any id in ids { is_valid_as(forms, id, value) })
+    and (best.score.fit == :exact) == (any id in ids { is_clean_as(forms, id, value) })
+    and (best.score.fit != :other_kind)
+      == any id in ids { forms.all.get(id) is some(form) and form.takes(value.kind()) }
+}
+
 pub fn Memo.of(value: Value) -> Memo {
   claim every forms: Forms { result.describes(forms, value) }
 
@@ -106,9 +123,30 @@ pub fn closest(forms: Forms, choice: Choice, value: Value, edit memo: Memo) -> C
   claim (result.score.fit == :exact) == is_clean(forms, choice, value)
   claim (result.score.fit != :other_kind) == takes_kind(forms, choice, value.kind())
 
+  pool = choice.pools.get(value.kind())
+    else return closest_among(forms, choice, choice.ids, value, edit memo)
+  if memo.winners.get(pool) is some(winner) { return winner }
+
+  // Choices with the same pool for records have the same selectors, so this holds for them all.
+  winner = closest_among(forms, choice, forms.pools[pool], value, edit memo)
+  memo.winners[pool] = winner
+  winner
+}
+
+fn closest_among(
+  forms: Forms,
+  choice: Choice,
+  pool: [FormId],
+  value: Value,
+  edit memo: Memo,
+) -> Closest {
+  proved require is_usable(forms) and is_linked_choice(forms, choice)
+  proved require is_pool(forms.all, choice.ids, value.kind(), pool) and memo.describes(forms, value)
+  claim memo.describes(forms, value) and fits_best(result, forms, pool, value)
+
   // Selectors only count when nothing fits. They aren't part of a score, since a form's score is
   // remembered for every choice that it's in, and each of those has its own selectors.
-  best = best_scoring(forms, choice.ids, value, edit memo)
+  best = best_scoring(forms, pool, value, edit memo)
   if best.score.fit.passes() or choice.selectors.is_empty() { return best }
 
   ids = selected(forms, choice, value)
@@ -119,11 +157,7 @@ pub fn closest(forms: Forms, choice: Choice, value: Value, edit memo: Memo) -> C
 fn best_scoring(forms: Forms, ids: [FormId], value: Value, edit memo: Memo) -> Closest {
   proved require is_usable(forms) and are_ids(ids, forms.all.size)
   proved require memo.describes(forms, value)
-  claim memo.describes(forms, value)
-  claim ids.has(result.id) and is_right(result.score, forms, result.id, value)
-  claim result.score.fit.passes() == any id in ids { is_valid_as(forms, id, value) }
-  claim (result.score.fit == :exact) == any id in ids { is_clean_as(forms, id, value) }
-  claim (result.score.fit != :other_kind) == any id in ids { forms.all[id].takes(value.kind()) }
+  claim memo.describes(forms, value) and fits_best(result, forms, ids, value)
 
   var best = Closest { id: ids[0], score: cached_score(forms, ids[0], value, edit memo) }
   for at in 1..ids.size {

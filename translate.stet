@@ -89,7 +89,7 @@ spec fn Translator.extends(self, earlier: Translator) -> Bool {
 }
 
 spec fn is_fresh(choice: Choice, count: Int) -> Bool {
-  are_ids(choice.ids, count) and choice.selectors.is_empty()
+  are_ids(choice.ids, count) and choice.selectors.is_empty() and choice.pools.is_empty()
 }
 
 spec fn is_fresh_form(form: Form, count: Int) -> Bool {

@@ -2,7 +2,7 @@
 // as they're written.
 
 import random { Rng }
-import ./helpers { define, either, text }
+import ./helpers { define, either, optional, record, required, text }
 import ./outcome_model { Judge }
 import ./samples { pick, random_layout, random_value }
 import ./value_model { is_equal, without_repeats }
@@ -160,5 +160,30 @@ test "selectors give the model's errors, and have no effect on cleaning" (seed: 
         :cleaned(_) => expect outcome == check_without_selectors(place.alternatives, sent)
       }
     }
+  }
+}
+
+test "fields that share alternatives, each with others of its own, get the model's outcome" (
+  seed: u64,
+) {
+  var rng = random.new(seed)
+  place = random_place(edit rng)
+  var definitions = define("Node", :anything)
+  definitions["Shared"] = either(place.alternatives)
+
+  // An added record changes which fields are selectors. The other additions don't.
+  root = either(List.filled_by(3, at => {
+    added = pick(edit rng, [Shape.null, :one_of([:record(Map())]), pick(edit rng, place.records())])
+    var shapes: List<Shape> = [:named("Shared"), added]
+    rng.shuffle(edit shapes)
+    record([required("of", either(shapes)), optional("{at}", :null)])
+  }))
+
+  // refusal_model.tests covers schemas that are refused.
+  schema = Schema.compile(root, definitions) catch SchemaError(_) { return }
+  for at in 0..3 {
+    inner = pick(edit rng, [Value.record(place.random_members(edit rng)), :record(Map()), :null])
+    sent = Value.record(Map.of_pairs([(Text("of"), inner), ("{at}", Value.null)]))
+    expect schema.check(sent) == Judge { definitions }.outcome(root, sent)
   }
 }

@@ -76,15 +76,18 @@ pub spec fn is_complete(layout: Layout, members: Map<Text, Value>) -> Bool {
 }
 
 // `cleaned` is `sent` with nothing added but defaults, nothing missing but unknown fields that the
-// schema drops, and nothing altered.
+// schema drops, and nothing altered. Unless it needed no cleaning, one alternative that takes it
+// has done all of its own cleaning, and not just enough for the result to fit another.
 pub spec fn is_faithful(forms: Forms, choice: Choice, sent: Value, cleaned: Value) -> Bool {
-  identical(sent, cleaned) or any id in choice.ids {
+  (identical(sent, cleaned) and is_clean(forms, choice, sent)) or any id in choice.ids {
     is_valid_as(forms, id, sent) and match (forms.all.get(id), sent, cleaned) {
       (some(:list(item_choice, _)), :list(before), :list(after)) =>
         has_faithful_items(forms, item_choice, before, after)
       (some(:record(layout)), :record(before), :record(after)) => has_faithful_members(
         forms, layout, before, after,
-      ) and every name, _ in before { after.has(name) or is_dropped(layout, name) }
+      )
+        and is_complete(layout, after)
+        and every name, _ in before { after.has(name) or is_dropped(layout, name) }
       else => false
     }
   }

@@ -1,13 +1,15 @@
 # Notes
 
 ## Open questions about the spec
-- **Should the size of an outcome be limited?** Taken as no, since the spec gives no limit, but rule 7 depends on the schema here. Each `NotListed` error has its own copy of the allowed values, so many bad items against a long list take their product in memory. And defaults that each hold two more, through many definitions, make `{}` grow exponentially.
+- **Should the size of an outcome be limited?** Taken as no, since the spec gives no limit, so rule 7 holds only if the caller sets a memory limit. Each error has its own path, so under any recursive schema 400 KB of JSON can take 3 GB. Each `NotListed` error has its own allowed values, so 100,000 bad items against 250 codes take 4.7 GB. And defaults that each hold two more, through 20 definitions, make `{}` take 1.3 GB. The alternatives are to stop after some number of errors, or to build the crate with a default limit on memory.
 - **Does "cleaned up" include converting values,** such as the text "3" to the number 3? Taken as no, since a guess would hide a partner's mistake. Cleaning fills in defaults, and drops unknown fields where the schema asks for that.
 - **Which fields can be compared?** Taken as two fields of the same record. A comparison can't reach into a nested record.
 - **What if several alternatives fit?** One that takes the record just as it is always wins, even over an earlier one that would fill in a default. Otherwise a cleaned record could change when it's checked again.
 - **Is a field that takes listed values or `Null` a selector?** Taken as no, since only `OneOf` lists values. It is one if null is in the `OneOf`, and so is an `Either` of several `OneOf`s.
 - **What's the wrong kind for a selector whose alternatives list different kinds,** such as "card" and 1? Taken as a kind that the closest alternative doesn't list. So 2 may be told that it must be text.
 - **Should an `Either` of several `OneOf`s give all of their values in its error?** Taken as no, except where the rule for selectors calls for it. Elsewhere the error gives just the closest `OneOf`'s values, which can read as if there were no others.
+- **Should the nearer limit break a tie between alternatives?** Taken as no, since the order in README.md gives a tie to the first. So under "1 to 2, or 80 to 90", 79 is told that it must be at most 2. Under "the word none, or text of length 10", a date that lacks a digit is told that it must be "none".
+- **Should a schema be refused if a part of it can never be met?** Taken as only for the flaws that are listed below. So a `OneOf` may list NaN, which matches nothing, and a field may have to be less than itself.
 
 ## Rules that must always hold
 1. A cleaned record passes again unchanged.
@@ -16,7 +18,7 @@
 4. A record that breaks the schema never gets through, and one that follows it is never rejected. A rejection has at least one error.
 5. Cleaning never changes a value that the partner sent.
 6. When no alternative fits, the errors come from the one that the sender most likely meant. A rejected record whose selectors name just one alternative gets exactly the errors that it would get if that were the only one.
-7. No record can hang the import service, however its alternatives nest. Each part of a record is ranked once among alternatives that several fields share by name.
+7. No record can hang the import service, however its alternatives nest.
 8. Selectors only affect errors. They never decide whether a schema compiles, whether a record passes, or how it's cleaned.
 9. What an error says is true of the place that it points to.
 

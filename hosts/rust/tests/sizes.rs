@@ -116,3 +116,30 @@ fn defaults_that_make_a_record_too_deep_are_an_error_too() {
     let error = schema.check(&nested(DEEPEST, Value::Null)).unwrap_err();
     assert_eq!(error.kind, stet::ErrorKind::AnswerLost);
 }
+
+#[test]
+fn a_shape_may_have_63_records_written_inside_each_other() {
+    let compile = |levels| {
+        let wrap = |inner, _| record_shape(vec![required("of", inner)]);
+        Schema::compile(&(0..levels).fold(Shape::Null, wrap), &BTreeMap::new())
+    };
+
+    assert!(compile(63).is_ok());
+    assert!(
+        matches!(compile(64), Err(stet::Error::Call(error)) if error.kind == stet::ErrorKind::TooDeep)
+    );
+}
+
+#[test]
+fn a_memory_limit_stops_a_small_record_with_a_huge_outcome() {
+    let schema = order_schema().unwrap();
+    let limited = |order| stet::Limits::new().memory(64 << 20).run(|| schema.check(order));
+
+    // Each of these errors has a path of its own, with 122 steps.
+    let kit = |parts, _| vec![record([("sku", text("kit")), ("parts", Value::List(parts))])];
+    let costly = order_of((0..60).fold(vec![Value::Int(0); 50_000], kit));
+    assert_eq!(limited(&costly).unwrap_err().kind, stet::ErrorKind::TooLarge);
+
+    let shallow = order_of(vec![Value::Int(0); 50_000]);
+    assert!(matches!(limited(&shallow), Ok(Outcome::Rejected(errors)) if errors.len() == 50_000));
+}

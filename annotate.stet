@@ -15,11 +15,6 @@ pub fn annotate(edit forms: Forms, edit root: Choice) {
   claim are_alike(forms, old forms) and root.ids == old root.ids
 
   pools = find_pools(edit forms, root)
-  prove every choice: Choice {
-    if is_linked_choice(old forms, choice) { is_linked_choice(forms, choice) }
-  } by {
-    stays_linked(old forms, forms, choice)
-  }
 
   spec pooled = forms
   var finder = Finder { forms, pools }

@@ -53,6 +53,9 @@ export fn Schema.check(self, record: Value) -> Outcome {
   // A record is rejected exactly if it breaks the schema.
   claim (result is :rejected(_)) == not is_valid(@forms, @root, record)
 
+  // No record can make a rejection long.
+  claim if result is :rejected(errors) { errors.size <= 100 }
+
   // Every error points to a real field, or to the place where a missing one belongs.
   claim if result is :rejected(errors) {
     not errors.is_empty() and every error in errors { error.points_into(record) }

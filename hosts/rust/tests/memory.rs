@@ -1,7 +1,10 @@
 //! A record with very many errors mustn't exhaust the service's memory.
 use importer::shorthand::*;
 use std::collections::BTreeMap;
-use stet_recordcheck::{stet, Outcome, Problem, RecordError, Schema, Shape, Step, Value};
+use stet_recordcheck::{
+    stet, Comparison, Outcome, Problem, RecordError, RecordShape, Relation, Schema, Shape, Step,
+    UnknownFields, Value,
+};
 
 fn check_within(bytes: u64, schema: &Schema, sent: &Value) -> Result<Outcome, stet::CallError> {
     stet::Limits::new().memory(bytes).run(|| schema.check(sent))
@@ -42,4 +45,60 @@ fn so_does_a_long_list_of_wrong_codes() {
         let problem = Problem::NotListed { allowed: codes.clone() };
         assert_eq!(error, RecordError { path: vec![Step::Index(at)], problem });
     }
+}
+
+/// Finds the memory that a check needs, to within a tenth.
+fn memory_needed(shape: Shape, part: &Value) -> u64 {
+    // `id` is missing, so the record is rejected even if its part passes.
+    let whole = record_shape(vec![required("id", Shape::Null), required("part", shape)]);
+    let schema = Schema::compile(&whole, &BTreeMap::new()).unwrap();
+    let sent = record([("part", part.clone())]);
+    let mut bytes = 500_000;
+    while let Err(error) = check_within(bytes, &schema, &sent) {
+        assert_eq!(error.kind, stet::ErrorKind::TooLarge);
+        bytes += bytes / 10;
+    }
+
+    bytes
+}
+
+#[test]
+fn very_many_errors_of_any_sort_need_little_more_memory_than_one() {
+    const COUNT: usize = 20_000;
+    let in_list = |strict, lenient, item| {
+        (list_shape(strict, 0), list_shape(lenient, 0), Value::List(vec![item; COUNT]))
+    };
+
+    let strict = || {
+        let fields = ["a", "b"].map(|name| required(name, integer_shape(0, 9))).into();
+        let rule = Comparison { left: "a".into(), relation: Relation::Less, right: "b".into() };
+        Shape::Record(RecordShape { comparisons: vec![rule], ..RecordShape::with_defaults(fields) })
+    };
+
+    let lenient = || {
+        let empty = RecordShape::with_defaults(vec![]);
+        Shape::Record(RecordShape { unknown_fields: UnknownFields::Keep, ..empty })
+    };
+
+    let zero = || Value::Int(0);
+    let wide = Value::Record((0..COUNT).map(|at| (at.to_string(), Value::Null)).collect());
+    let cases = [
+        ("kind", in_list(Shape::Null, Shape::Anything, zero())),
+        ("range", in_list(integer_shape(1, 9), Shape::Anything, zero())),
+        ("length", in_list(text_shape(1, 9), Shape::Anything, text(""))),
+        ("unlisted", in_list(Shape::OneOf(vec![text("a")]), Shape::Anything, text("z"))),
+        ("missing", in_list(strict(), lenient(), record([]))),
+        ("comparison", in_list(strict(), lenient(), record([("a", zero()), ("b", zero())]))),
+        ("unknown fields of one record", (strict(), lenient(), wide)),
+    ];
+
+    let mut costly = vec![];
+    for (sort, (strict, lenient, sent)) in cases {
+        let [many, one] = [strict, lenient].map(|shape| memory_needed(shape, &sent));
+        if many > one + one / 4 {
+            costly.push(format!("{sort}: {many} bytes, against {one}"));
+        }
+    }
+
+    assert!(costly.is_empty(), "{costly:#?}");
 }

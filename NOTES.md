@@ -1,7 +1,6 @@
 # Notes
 
 ## Open questions about the spec
-- **Should the size of an outcome be limited?** Taken as no, since the spec gives no limit, so rule 7 holds only if the caller sets a memory limit. Each error has its own path, so under any recursive schema 400 KB of JSON can take 3 GB. Each `NotListed` error has its own allowed values, so 100,000 bad items against 250 codes take 4.7 GB. And defaults that each hold two more, through 20 definitions, make `{}` take 1.3 GB. The alternatives are to stop after some number of errors, or to build the crate with a default limit on memory.
 - **Does "cleaned up" include converting values,** such as the text "3" to the number 3? Taken as no, since a guess would hide a partner's mistake. Cleaning fills in defaults, and drops unknown fields where the schema asks for that.
 - **Which fields can be compared?** Taken as two fields of the same record. A comparison can't reach into a nested record.
 - **What if several alternatives fit?** One that takes the record just as it is always wins, even over an earlier one that would fill in a default. Otherwise a cleaned record could change when it's checked again.
@@ -21,6 +20,8 @@
 7. No record can hang the import service, however its alternatives nest.
 8. Selectors only affect errors. They never decide whether a schema compiles, whether a record passes, or how it's cleaned.
 9. What an error says is true of the place that it points to.
+10. A rejection lists no more errors than the limit. They're the first of those that any higher limit would give, and none is left out while there's room for it. Those that are left out don't pile up in memory.
+11. The count of all errors is exact. It, the verdict, the cleaned record and the closest alternative are the same under every limit.
 
 ## Other rules that a user would notice
 - A null is a value, and not a missing field. It doesn't get the default, and needs a `Null` alternative.

@@ -17,7 +17,7 @@ pub fn check_defaults_fit(forms: Forms) {
     for name, slot in layout.slots {
       :default(default) = slot.presence else continue
       var memo = Memo.of(default)
-      errors = errors_in(forms, slot.choice, default, edit memo)
+      errors = errors_in(forms, slot.choice, default, Int.max_value(), edit memo)
       if not errors.is_empty() {
         fail SchemaError { place: layout.place_of(name), flaw: :bad_default(errors) }
       }

@@ -7,19 +7,27 @@ import ./form { Choice, FormId, Forms }
 import ./form_rules { is_linked, is_linked_choice, is_usable }
 import ./limits { is_true_by_itself, own_errors }
 import ./path { Step, part_at }
-import ./problem { RecordError }
+import ./problem { ErrorLimit, RecordError }
 import ./rules { is_valid, takes_kind }
 import ./score { Memo, closest }
 import ./selectors { lists_for, offers, selected, selector_values }
 import ./value { Kind, Value }
 
-// Returns the errors in a value. A list's or a record's own errors come before those of its parts.
-pub fn errors_in(forms: Forms, choice: Choice, value: Value, edit memo: Memo) -> List<RecordError> {
+// Returns the first errors in a value, up to the limit. A list's or a record's own errors come
+// before those of its parts.
+pub fn errors_in(
+  forms: Forms,
+  choice: Choice,
+  value: Value,
+  limit: ErrorLimit,
+  edit memo: Memo,
+) -> List<RecordError> {
   proved require is_usable(forms) and is_linked_choice(forms, choice)
   proved require memo.describes(forms, value)
   claim memo.describes(forms, value)
   claim terminates
   claim result.is_empty() == is_valid(forms, choice, value)
+  claim result.size <= limit
   claim every error in result { error.points_into(value) }
   claim every error in result { is_true(error, forms, choice, value) }
 
@@ -28,6 +36,7 @@ pub fn errors_in(forms: Forms, choice: Choice, value: Value, edit memo: Memo) ->
     forms,
     choice,
     value,
+    limit,
     edit memo,
     edit path,
     edit errors,
@@ -37,11 +46,12 @@ pub fn errors_in(forms: Forms, choice: Choice, value: Value, edit memo: Memo) ->
   errors
 }
 
-// Adds the errors in `value`, which is at `path` in `whole`. `root` is the choice for `whole`.
+// Adds the errors in `value` while there's room. It's at `path` in `whole`, whose choice is `root`.
 fn explain(
   forms: Forms,
   choice: Choice,
   value: Value,
+  limit: ErrorLimit,
   edit memo: Memo,
   edit path: List<Step>,
   edit errors: List<RecordError>,
@@ -54,7 +64,9 @@ fn explain(
     and is_choice_at(forms, root, path, choice)
   proved require every error in errors { error.points_into(whole) }
   proved require every error in errors { is_true(error, forms, root, whole) }
+  proved require errors.size < limit
   claim memo.describes(forms, value) and path == old path
+  claim errors.size <= limit
   claim every error in errors { error.points_into(whole) }
   claim every error in errors { is_true(error, forms, root, whole) }
   claim if is_valid(forms, choice, value) {
@@ -74,7 +86,7 @@ fn explain(
 
   proof forms_are_at(forms, root, path, choice)
   form = forms.form(best.id)
-  for error in own_errors(forms, form, value) {
+  for error in own_errors(forms, form, value, limit - errors.size).first {
     errors.push(RecordError { path: path + error.path, problem: error.problem })
     proof own_error_is_true(
       forms,
@@ -96,9 +108,20 @@ fn explain(
       invariant errors.size > size_before_parts
         or every i in 0..index { is_valid(forms, item_choice, items[i]) }
 
+      if errors.size == limit { return }
       path.push(:index(index))
       proof inner_choice_is_at(forms, root, path, best.id, item_choice)
-      explain(forms, item_choice, item, edit memo.parts[index], edit path, edit errors, whole, root)
+      explain(
+        forms,
+        item_choice,
+        item,
+        limit,
+        edit memo.parts[index],
+        edit path,
+        edit errors,
+        whole,
+        root,
+      )
       _ = path.pop()
     }
     (:record(layout), :record(members)) => for at in 0..members.size {
@@ -108,6 +131,7 @@ fn explain(
         }
       }
 
+      if errors.size == limit { return }
       name = members.key_at(at)
       slot = layout.slots.get(name) else continue
       member = members.value_at(at)
@@ -136,6 +160,7 @@ fn explain(
           forms,
           slot.choice,
           member,
+          limit,
           edit memo.parts[at],
           edit path,
           edit errors,

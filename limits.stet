@@ -30,48 +30,79 @@ pub spec fn is_true_by_itself(error: RecordError, forms: Forms, form: Form, valu
   }
 }
 
-// Returns the errors in a value whose kind the form takes. Their paths start from that value.
-pub fn own_errors(forms: Forms, form: Form, value: Value) -> List<RecordError> {
+// A count of errors, of which only the first `limit` are kept.
+pub type Tally {
+  pub readonly limit: Int,
+  pub readonly first: List<RecordError> = [],
+  pub readonly total: Int = 0,
+}
+  claim @first.size == min(@total, @limit)
+
+fn Tally.add(edit self, take error: RecordError) {
+  claim @total == old @total + 1 and @limit == old @limit
+
+  if @first.size < @limit { @first.push(error) }
+  @total += 1
+}
+
+// Finds the errors in a value whose kind the form takes. Their paths start from that value.
+pub fn own_errors(forms: Forms, form: Form, value: Value, limit: Int) -> Tally {
   proved require is_linked_form(forms, form)
     and if form is :record(layout) { defaults_agree(forms, layout) }
-  claim keeps_limits(forms, form, value) == (form.takes(value.kind()) and result.is_empty())
-  claim every error in result { is_own_error(error, value) }
+  proved require limit >= 0
+  claim result.limit == limit
+  claim keeps_limits(forms, form, value) == (form.takes(value.kind()) and result.total == 0)
+  claim every error in result.first { is_own_error(error, value) }
   claim if form.takes(value.kind()) {
-    every error in result { is_true_by_itself(error, forms, form, value) }
+    every error in result.first { is_true_by_itself(error, forms, form, value) }
   }
 
   if form is :record(layout) and value is :record(members) {
-    return field_errors(forms, layout, members)
+    return field_errors(forms, layout, members, limit)
   }
 
-  problem = broken_limit(form, value) else return []
-
-  [RecordError { path: [], problem }]
+  var errors = Tally { limit }
+  if broken_limit(form, value) is some(problem) { errors.add(RecordError { path: [], problem }) }
+  errors
 }
 
-fn field_errors(forms: Forms, layout: Layout, members: Map<Text, Value>) -> List<RecordError> {
+fn field_errors(forms: Forms, layout: Layout, members: Map<Text, Value>, limit: Int) -> Tally {
   proved require is_linked_form(forms, :record(layout)) and defaults_agree(forms, layout)
-  claim result.is_empty() == keeps_layout(forms, layout, members)
-  claim every error in result { is_about_a_field(error, members) }
-  claim every error in result {
+  proved require limit >= 0
+  claim result.limit == limit
+  claim (result.total == 0) == keeps_layout(forms, layout, members)
+  claim every error in result.first { is_about_a_field(error, members) }
+  claim every error in result.first {
     is_true_by_itself(error, forms, :record(layout), :record(members))
   }
 
-  var errors = List<RecordError>()
+  var errors = Tally { limit }
   for name, slot in layout.slots {
+    invariant every error in errors.first {
+      is_true_by_itself(error, forms, :record(layout), :record(members))
+    }
+
     if slot.presence is :required and not members.has(name) {
-      errors.push(field_error(name, :missing))
+      errors.add(field_error(name, :missing))
     }
   }
 
   if layout.unknown_fields == :reject {
     for name, _ in members {
-      if not layout.slots.has(name) { errors.push(field_error(name, :unknown_field)) }
+      invariant every error in errors.first {
+        is_true_by_itself(error, forms, :record(layout), :record(members))
+      }
+
+      if not layout.slots.has(name) { errors.add(field_error(name, :unknown_field)) }
     }
   }
 
   for comparison in layout.comparisons {
-    if comparison_error(forms, comparison, layout, members) is some(error) { errors.push(error) }
+    invariant every error in errors.first {
+      is_true_by_itself(error, forms, :record(layout), :record(members))
+    }
+
+    if comparison_error(forms, comparison, layout, members) is some(error) { errors.add(error) }
   }
 
   errors

@@ -14,6 +14,9 @@ pub RecordError is Shown {
   }
 }
 
+// The most errors that a rejection may list.
+pub type ErrorLimit = Int where it >= 1
+
 // A :missing error leads to a record that exists, and names a field that isn't in it. Any other
 // leads to a value that exists.
 pub spec fn RecordError.points_into(self, whole: Value) -> Bool {

@@ -11,9 +11,9 @@ import ./fill { fill }
 import ./flaw { SchemaError }
 import ./form { Choice, Forms }
 import ./form_rules { is_linked_choice, is_usable }
-import ./problem { RecordError }
+import ./problem { ErrorLimit, RecordError }
 import ./rules { clean_is_valid, has_valid_defaults, is_clean, is_faithful, is_valid }
-import ./score { Memo }
+import ./score { Memo, closest }
 import ./shape { Shape }
 import ./shape_rules { follows, has_only_good_defaults }
 import ./translate { translate }
@@ -24,7 +24,12 @@ pub type Schema { forms: Forms, root: Choice }
   claim has_valid_defaults(@forms)
   claim is_usable(@forms) and is_linked_choice(@forms, @root)
 
-pub type Outcome = cleaned(Value) | rejected(List<RecordError>)
+pub type Outcome =
+  | cleaned(Value)
+  // The record's first errors, and how many it has in all, including those that are left out.
+  | rejected(errors: List<RecordError>, total: Int)
+
+const default_limit: ErrorLimit = 100
 
 // Compiles a schema for records of the shape `root`. `Shape.named` refers to the `definitions`.
 export fn Schema.compile(root: Shape, definitions: Map<Text, Shape> = Map()) -> Schema
@@ -48,21 +53,32 @@ export fn Schema.compile(root: Shape, definitions: Map<Text, Shape> = Map()) -> 
   Schema { forms, root: choice }
 }
 
-// Returns the record cleaned up, or else all of its errors.
+// Returns the record cleaned up, or else its first 100 errors and a count of them all.
 export fn Schema.check(self, record: Value) -> Outcome {
-  // A record is rejected exactly if it breaks the schema.
-  claim (result is :rejected(_)) == not is_valid(@forms, @root, record)
-
   // No record can make a rejection long.
-  claim if result is :rejected(errors) { errors.size <= 100 }
+  claim if result is :rejected(errors, _) { errors.size <= 100 }
+
+  // All that's claimed of `check_with_limit` holds here too.
+  claim identical(result, @check_with_limit(record, default_limit))
+
+  @check_with_limit(record, default_limit)
+}
+
+// Like `check`, but lists up to `limit` errors.
+export fn Schema.check_with_limit(self, record: Value, limit: ErrorLimit) -> Outcome {
+  // A record is rejected exactly if it breaks the schema.
+  claim (result is :rejected(_, _)) == not is_valid(@forms, @root, record)
+
+  // A rejection keeps to the limit.
+  claim if result is :rejected(errors, _) { errors.size <= limit }
 
   // Every error points to a real field, or to the place where a missing one belongs.
-  claim if result is :rejected(errors) {
+  claim if result is :rejected(errors, _) {
     not errors.is_empty() and every error in errors { error.points_into(record) }
   }
 
   // What an error says is true of that place.
-  claim if result is :rejected(errors) {
+  claim if result is :rejected(errors, _) {
     every error in errors { is_true(error, @forms, @root, record) }
   }
 
@@ -78,10 +94,21 @@ export fn Schema.check(self, record: Value) -> Outcome {
 
   proof clean_is_valid(@forms, @root, record)
   var memo = Memo.of(record)
-  errors = errors_in(@forms, @root, record, edit memo)
-  if not errors.is_empty() { return :rejected(errors) }
+  score = closest(@forms, @root, record, edit memo).score
+  if score.fit.passes() { return :cleaned(fill(@forms, @root, record, edit memo)) }
 
-  :cleaned(fill(@forms, @root, record, edit memo))
+  :rejected(errors_in(@forms, @root, record, limit, edit memo), score.errors)
+}
+
+// The verdict, the cleaned record and the count of errors are the same under every limit.
+pub proof fn limit_only_affects_the_list(schema: Schema, record: Value, limit: ErrorLimit) {
+  claim if schema.check(record) returns usual
+      and schema.check_with_limit(record, limit) returns other {
+    match (usual, other) {
+      (:rejected(_, total), :rejected(_, other_total)) => total == other_total
+      else => identical(usual, other)
+    }
+  }
 }
 
 // A cleaned record passes again unchanged.

@@ -23,6 +23,7 @@ pub data Score {
   // How many field names and listed values the form knows, at any depth.
   recognized: Int = 0,
 
+  // How many errors there are at any depth, whether or not a rejection has room for them.
   errors: Int = 0,
 }
 
@@ -189,7 +190,7 @@ fn score_form(forms: Forms, id: FormId, value: Value, edit parts: List<Memo>) ->
   form = forms.form(id)
   if not form.takes(value.kind()) { return Score { fit: :other_kind, errors: 1 } }
 
-  errors = own_errors(forms, form, value).size
+  errors = own_errors(forms, form, value, limit: 0).total
   fit: Fit = if errors > 0 {
     :faulty
   } else if needs_own_cleaning(form, value) {

@@ -62,7 +62,7 @@ fn value_of(node: json.Node) -> Value {
 pub fn errors(shape: Shape, source: Str, definitions: Map<Text, Shape> = Map()) -> List<Text> {
   match Schema.compile(shape, definitions).check(parse(source)) {
     :cleaned(_) => []
-    :rejected(found) => found.map(error => "{error}")
+    :rejected(found, _) => found.map(error => "{error}")
   }
 }
 

@@ -147,7 +147,7 @@ test "random schemas and records get the model's verdicts" (seed: u64) {
           expect model.cleans_to(root, sent, cleaned)
           expect schema.check(cleaned) == :cleaned(cleaned)
         }
-        :rejected(errors) => {
+        :rejected(errors, _) => {
           expect not model.accepts(root, sent)
           expect not errors.is_empty() and errors.all(error => is_located(error, sent))
         }

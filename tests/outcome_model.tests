@@ -39,9 +39,9 @@ fn Verdict.add_part(edit self, step: Step, part: Verdict) {
   @recognized += part.recognized
 }
 
-pub fn Judge.outcome(self, shape: Shape, value: Value) -> Outcome {
+fn Judge.outcome(self, shape: Shape, value: Value, limit: Size) -> Outcome {
   errors = @errors(shape, value)
-  if not errors.is_empty() { return :rejected(errors) }
+  if not errors.is_empty() { return :rejected(errors.first_items(limit), errors.size) }
 
   :cleaned(@cleaned(shape, value, max_defaults: 1000) else panic("a default has no end"))
 }
@@ -291,6 +291,14 @@ fn error_on(name: Str, problem: Problem) -> RecordError {
   RecordError { path: [:field(name)], problem }
 }
 
+// Tries the usual limit, and each other that could make a difference.
+pub fn Judge.expect_outcomes(self, schema: Schema, root: Shape, sent: Value) {
+  expect schema.check(sent) == @outcome(root, sent, limit: 100)
+  for limit in 1..=@errors(root, sent).size + 1 {
+    expect schema.check_with_limit(sent, limit) == @outcome(root, sent, limit)
+  }
+}
+
 fn expect_models_outcomes(edit rng: random.Rng, root: Shape, node: Shape) {
   judge = Judge { definitions: define("Node", node) }
 
@@ -299,7 +307,7 @@ fn expect_models_outcomes(edit rng: random.Rng, root: Shape, node: Shape) {
   for _ in 0..8 {
     slip_odds = 4 << rng.below(3)
     sent = random_value(edit rng, root, node, slip_odds)
-    expect schema.check(sent) == judge.outcome(root, sent)
+    judge.expect_outcomes(schema, root, sent)
   }
 }
 

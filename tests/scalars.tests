@@ -31,7 +31,7 @@ test "a large limit is given with all of its digits" {
 
 test "a number has to be finite" {
   float = each(0.0 / 0.0, F64.infinity(), -F64.infinity())
-  expect Schema.compile(number()).check(:float(float)) is :rejected([error])
+  expect Schema.compile(number()).check(:float(float)) is :rejected([error], 1)
     and "{error}" == "must be a finite number"
 }
 

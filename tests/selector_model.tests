@@ -36,7 +36,7 @@ fn Place.expected_errors(self, sent: Map<Text, Value>) -> List<RecordError> {
   selecting = sent.filter((name, _) => selectors.has(name))
   most = @alternatives.map(shape => listed_count(shape, selecting)).max()
   leaders = @alternatives.filter(shape => listed_count(shape, selecting) == most)
-  :rejected(found) = check_without_selectors(leaders, sent) else panic("an alternative fits")
+  :rejected(found, _) = check_without_selectors(leaders, sent) else panic("an alternative fits")
   var errors = found
   for edit error in errors {
     if most == 0
@@ -153,10 +153,10 @@ test "selectors give the model's errors, and have no effect on cleaning" (seed: 
     schema = place.compile(edit rng) catch SchemaError(_) { continue }
     for _ in 0..5 {
       sent = place.random_members(edit rng)
+      judge.expect_outcomes(schema, either(place.alternatives), :record(sent))
       outcome = schema.check(:record(sent))
-      expect outcome == judge.outcome(either(place.alternatives), :record(sent))
       match outcome {
-        :rejected(errors) => expect errors == place.expected_errors(sent)
+        :rejected(errors, _) => expect errors == place.expected_errors(sent)
         :cleaned(_) => expect outcome == check_without_selectors(place.alternatives, sent)
       }
     }
@@ -184,6 +184,6 @@ test "fields that share alternatives, each with others of its own, get the model
   for at in 0..3 {
     inner = pick(edit rng, [Value.record(place.random_members(edit rng)), :record(Map()), :null])
     sent = Value.record(Map.of_pairs([(Text("of"), inner), ("{at}", Value.null)]))
-    expect schema.check(sent) == Judge { definitions }.outcome(root, sent)
+    Judge { definitions }.expect_outcomes(schema, root, sent)
   }
 }

@@ -8,7 +8,7 @@ import ../shape { Comparison, RecordShape, Shape }
 import ../value { Value }
 
 fn only_error(shape: Shape, sent: Value) -> Text {
-  :rejected([error]) = Schema.compile(shape).check(sent) else panic("there isn't just one error")
+  :rejected([error], 1) = Schema.compile(shape).check(sent) else panic("there isn't just one error")
   "{error}"
 }
 

@@ -7,7 +7,7 @@ fn main() -> Result<(), Box<dyn std::error::Error>> {
     for order in [good_order(), bad_order()] {
         match schema.check(&order)? {
             Outcome::Cleaned(order) => println!("Ready to store:\n  {order:?}"),
-            Outcome::Rejected(errors) => {
+            Outcome::Rejected { errors, .. } => {
                 println!("Sent back to the partner:");
                 for error in errors {
                     println!("  {error}");

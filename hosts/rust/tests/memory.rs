@@ -22,9 +22,9 @@ fn a_deep_order_with_very_many_errors_fits_in_256_mb() {
     let kit = |parts| record([("sku", text("k")), ("parts", Value::List(parts))]);
     let sent = (0..60).fold(kit(vec![Value::Int(0); 200_000]), |inner, _| kit(vec![inner]));
     let outcome = check_within(256_000_000, &schema, &sent).unwrap();
-    let Outcome::Rejected(errors) = outcome else { panic!() };
+    let Outcome::Rejected { errors, total } = outcome else { panic!() };
 
-    assert_eq!(errors.len(), 100);
+    assert_eq!((errors.len(), total), (100, 200_000));
     for (at, error) in errors.iter().enumerate() {
         let path = format!("{}parts[{at}]", "parts[0].".repeat(60));
         assert_eq!(error.to_string(), format!("{path}: must be a record, not a number"));
@@ -38,9 +38,9 @@ fn so_does_a_long_list_of_wrong_codes() {
     let schema = Schema::compile(&shape, &BTreeMap::new()).unwrap();
     let sent = Value::List(vec![text("zz"); 100_000]);
     let outcome = check_within(256_000_000, &schema, &sent).unwrap();
-    let Outcome::Rejected(errors) = outcome else { panic!() };
+    let Outcome::Rejected { errors, total } = outcome else { panic!() };
 
-    assert_eq!(errors.len(), 100);
+    assert_eq!((errors.len(), total), (100, 100_000));
     for (at, error) in errors.into_iter().enumerate() {
         let problem = Problem::NotListed { allowed: codes.clone() };
         assert_eq!(error, RecordError { path: vec![Step::Index(at)], problem });

@@ -23,7 +23,8 @@ fn a_good_order_is_cleaned_and_then_passes_unchanged() {
 
 #[test]
 fn errors_arrive_as_data_and_print_as_sentences() {
-    let Outcome::Rejected(errors) = order_schema().unwrap().check(&bad_order()).unwrap() else {
+    let Outcome::Rejected { errors, .. } = order_schema().unwrap().check(&bad_order()).unwrap()
+    else {
         panic!("a bad order passed");
     };
 
@@ -51,8 +52,24 @@ fn an_unknown_payment_method_is_told_every_method() {
     let problem = Problem::NotListed { allowed: vec![text("invoice"), text("card")] };
     assert_eq!(
         order_schema().unwrap().check(&Value::Record(order)).unwrap(),
-        Outcome::Rejected(vec![RecordError { path, problem }])
+        Outcome::Rejected { errors: vec![RecordError { path, problem }], total: 1 }
     );
+}
+
+#[test]
+fn a_limit_below_1_is_refused_and_leaves_the_schema_usable() {
+    let schema = order_schema().unwrap();
+    for order in [good_order(), bad_order()] {
+        for limit in [0, -1] {
+            let error = schema.check_with_limit(&order, limit).unwrap_err();
+            assert_eq!(error.kind, stet::ErrorKind::InvalidArgument);
+        }
+
+        assert_eq!(
+            schema.check_with_limit(&order, i64::MAX).unwrap(),
+            schema.check(&order).unwrap()
+        );
+    }
 }
 
 #[test]

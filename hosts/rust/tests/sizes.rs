@@ -9,9 +9,10 @@ fn order_of(items: Vec<Value>) -> Value {
     Value::Record(order)
 }
 
+/// Checks a record, and asks for all of its errors.
 fn timed_check(label: &str, schema: &Schema, record: &Value) -> Outcome {
     let start = Instant::now();
-    let outcome = schema.check(record).unwrap();
+    let outcome = schema.check_with_limit(record, i64::MAX).unwrap();
     println!("{label}: {:?}", start.elapsed());
     outcome
 }
@@ -25,7 +26,9 @@ fn an_order_may_have_very_many_items_or_errors() {
     assert!(timed_check("checking again", &schema, &cleaned) == Outcome::Cleaned(cleaned));
 
     let bad = order_of(vec![record([("sku", text(""))]); ITEMS]);
-    let Outcome::Rejected(errors) = timed_check("rejecting", &schema, &bad) else { panic!() };
+    let Outcome::Rejected { errors, .. } = timed_check("rejecting", &schema, &bad) else {
+        panic!()
+    };
     assert_eq!(errors.len(), ITEMS);
     assert_eq!(
         errors[ITEMS - 1].to_string(),
@@ -49,7 +52,9 @@ fn selectors_cope_with_very_many_records_values_or_alternatives() {
     for (records, alternatives, codes_each) in [(200_000, 3, 1), (1, 2, 100_000), (1, 50_000, 1)] {
         let schema = coded_schema(alternatives, codes_each);
         let sent = Value::List(vec![record([("code", text("unknown"))]); records]);
-        let Outcome::Rejected(errors) = timed_check("selecting", &schema, &sent) else { panic!() };
+        let Outcome::Rejected { errors, .. } = timed_check("selecting", &schema, &sent) else {
+            panic!()
+        };
 
         let allowed = (0..alternatives * codes_each).map(|code| text(&code.to_string())).collect();
         let expected = Problem::NotListed { allowed };
@@ -86,7 +91,8 @@ fn a_record_may_be_as_deep_as_the_crate_allows() {
     };
     assert!(schema.check(&cleaned).unwrap() == Outcome::Cleaned(cleaned));
 
-    let Outcome::Rejected(errors) = schema.check(&nested(DEEPEST, Value::Null)).unwrap() else {
+    let Outcome::Rejected { errors, .. } = schema.check(&nested(DEEPEST, Value::Null)).unwrap()
+    else {
         panic!()
     };
     assert_eq!(errors.len(), 1);
@@ -133,7 +139,9 @@ fn a_shape_may_have_63_records_written_inside_each_other() {
 #[test]
 fn a_memory_limit_stops_a_small_record_with_a_huge_outcome() {
     let schema = order_schema().unwrap();
-    let limited = |order| stet::Limits::new().memory(64 << 20).run(|| schema.check(order));
+    let limited = |order| {
+        stet::Limits::new().memory(64 << 20).run(|| schema.check_with_limit(order, i64::MAX))
+    };
 
     // Each of these errors has a path of its own, with 122 steps.
     let kit = |parts, _| vec![record([("sku", text("kit")), ("parts", Value::List(parts))])];
@@ -141,5 +149,7 @@ fn a_memory_limit_stops_a_small_record_with_a_huge_outcome() {
     assert_eq!(limited(&costly).unwrap_err().kind, stet::ErrorKind::TooLarge);
 
     let shallow = order_of(vec![Value::Int(0); 50_000]);
-    assert!(matches!(limited(&shallow), Ok(Outcome::Rejected(errors)) if errors.len() == 50_000));
+    assert!(
+        matches!(limited(&shallow), Ok(Outcome::Rejected { errors, .. }) if errors.len() == 50_000)
+    );
 }

@@ -4,7 +4,8 @@ pub mod shorthand;
 use shorthand::*;
 use std::collections::BTreeMap;
 use stet_recordcheck::{
-    stet, Comparison, RecordShape, Relation, Schema, SchemaError, Shape, UnknownFields, Value,
+    stet, Comparison, Outcome, RecordShape, Relation, Schema, SchemaError, Shape, UnknownFields,
+    Value,
 };
 
 /// Compiles the schema for an order. Do this once, and share it between threads.
@@ -69,6 +70,23 @@ pub fn bad_order() -> Value {
         ),
         ("payment", record([("method", text("card"))])),
     ])
+}
+
+/// Says what becomes of an order, and how many of its errors were left out, if any were.
+pub fn report(outcome: &Outcome) -> Vec<String> {
+    match outcome {
+        Outcome::Cleaned(order) => vec!["Ready to store:".into(), format!("  {order:?}")],
+        Outcome::Rejected { errors, total } => {
+            let mut lines = vec!["Sent back to the partner:".into()];
+            lines.extend(errors.iter().map(|error| format!("  {error}")));
+            let left_out = total - errors.len() as i64;
+            if left_out > 0 {
+                lines.push(format!("  and {left_out} more"));
+            }
+
+            lines
+        }
+    }
 }
 
 /// Runs the README's example as a test.

@@ -1,4 +1,4 @@
-use importer::{bad_order, good_order, order_schema, shorthand::*};
+use importer::{bad_order, good_order, order_schema, report, shorthand::*};
 use std::{collections::BTreeMap, thread};
 use stet_recordcheck::{stet, Flaw, Outcome, Problem, RecordError, Schema, Step, Value};
 
@@ -70,6 +70,18 @@ fn a_limit_below_1_is_refused_and_leaves_the_schema_usable() {
             schema.check(&order).unwrap()
         );
     }
+}
+
+#[test]
+fn the_demo_says_how_many_errors_were_left_out_if_any_were() {
+    let schema = order_schema().unwrap();
+    let lines = |limit| report(&schema.check_with_limit(&bad_order(), limit).unwrap());
+    assert_eq!(
+        lines(1),
+        ["Sent back to the partner:", "  deliver_by: must be at least ordered_on", "  and 3 more"]
+    );
+    assert_eq!(lines(3).last().unwrap(), "  and 1 more");
+    assert_eq!(lines(4).last().unwrap(), "  payment.holder: is required");
 }
 
 #[test]

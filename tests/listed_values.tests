@@ -1,0 +1,45 @@
+import ./helpers {
+  defaulted, define, either, errors, integer, one_of, parse, record, refusal, required, tag,
+}
+import ../shape { Shape }
+
+fn listing(sources: [Str]) -> Shape { :one_of(sources.map(parse)) }
+
+test "an unlisted value is told the values of all of its own alternatives" {
+  shape =
+    record([required("country", either([:named("Europe"), :null, one_of(["US", "FR", "CA"])]))])
+  europe = define("Europe", one_of(["DE", "FR"]))
+  expect errors(shape, `{"country": "XX"}`, europe)
+    == [`country: must be "DE" or "FR" or "US" or "CA"`]
+  expect errors(shape, `{"country": 5}`, europe) == ["country: must be null or text, not a number"]
+}
+
+test "they may be of any kind, and each is given once" {
+  shape = either([one_of(["none"]), listing(["0", "1"]), listing(["1.0", "2"])])
+  expect errors(shape, `3`) == [`must be "none" or 0 or 1 or 2`]
+  expect errors(one_of(["a", "b", "a"]), `"c"`) == [`must be "a" or "b"`]
+}
+
+test "a list for the same field in another record doesn't count" {
+  shape = either([
+    record([tag("method", "ach"), tag("currency", "USD")]),
+    record([
+      tag("method", "sepa"),
+      required("currency", either([one_of(["EUR"]), one_of(["CHF"])])),
+    ]),
+  ])
+
+  expect errors(shape, `{"method": "sepa", "currency": "GBP"}`)
+    == [`currency: must be "EUR" or "CHF"`]
+}
+
+test "the lists are only given if one of them is the closest alternative" {
+  expect errors(either([integer(1, 2), listing(["7"]), listing(["8"])]), `5`)
+    == ["must be at most 2"]
+  expect errors(either([listing(["7"]), integer(1, 2), listing(["8"])]), `5`) == ["must be 7 or 8"]
+}
+
+test "a bad default is told them all too" {
+  expect refusal(record([defaulted("a", either([one_of(["x"]), one_of(["y"])]), `"z"`)]))
+    == `root.a has a default that breaks its own limits: must be "x" or "y"`
+}

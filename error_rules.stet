@@ -6,7 +6,7 @@ import ./problem { Problem, RecordError }
 import ./rules { field_value, holds, is_in_relation, is_valid, takes_kind }
 import ./shape { Comparison, Range, Relation }
 import ./value { Kind, Value }
-import ./value_rules { are_same, order_between }
+import ./value_rules { are_same, has_same, order_between }
 
 // The schema has a rule for the error's place, and the record breaks it in the way that's said.
 pub spec fn is_true(error: RecordError, forms: Forms, root: Choice, whole: Value) -> Bool {
@@ -28,7 +28,7 @@ pub spec fn is_true(error: RecordError, forms: Forms, root: Choice, whole: Value
         :wrong_kind(expected, found) => found == value.kind()
           and not expected.has(found)
           and every kind: Kind { expected.has(kind) == takes_kind(forms, choice, kind) }
-        :not_listed(allowed) => every each in allowed {
+        :not_listed(allowed) => has_all_listed(allowed, forms, choice) and every each in allowed {
           not are_same(each, value) and is_listed_at(forms, root, error.path, each)
         }
         else => any id in choice.ids {
@@ -131,6 +131,15 @@ pub spec fn inner_choice(form: Form, step: Step) -> Choice? {
 pub spec fn is_listed_at(forms: Forms, root: Choice, path: [Step], value: Value) -> Bool {
   any id, form in forms.all {
     is_form_at(forms, root, path, id) and form_lists(form, value)
+  }
+}
+
+// No value that one of these alternatives lists is left out of `given`.
+pub spec fn has_all_listed(given: [Value], forms: Forms, choice: Choice) -> Bool {
+  every id in choice.ids {
+    if forms.all.get(id) is some(:one_of(listed)) {
+      every each in listed { has_same(given, each) }
+    }
   }
 }
 

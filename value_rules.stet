@@ -62,3 +62,7 @@ pub spec fn are_same(left: Value, right: Value) -> Bool {
     else => order_between(left, right) == :same
   }
 }
+
+pub spec fn has_same(values: [Value], value: Value) -> Bool {
+  any each in values { identical(each, value) or are_same(each, value) }
+}

@@ -3,7 +3,7 @@
 
 import random
 import ./helpers { define, either }
-import ./samples { random_record, random_shape, random_value }
+import ./samples { random_listing, random_record, random_shape, random_value }
 import ./value_model { difference, is_equal, without_repeats }
 import ../flaw { SchemaError }
 import ../path { Step }
@@ -114,6 +114,11 @@ fn Judge.closest(self, shape: Shape, value: Value) -> Verdict {
   var best = verdicts.sorted_by(verdict => verdict.rank()).first() else return Verdict {
     shape,
     errors: [RecordError { path: [], problem: :wrong_kind(@kinds(shape), kind_of(value)) }],
+  }
+
+  if best.shape is :one_of(_) and not best.errors.is_empty() {
+    listed = alternatives.flat_map(each => if each is :one_of(allowed) { allowed } else { [] })
+    best.errors[0].problem = :not_listed(without_repeats(listed))
   }
 
   if verdicts.any(verdict => verdict.selected > 0) { return best }
@@ -325,6 +330,25 @@ test "rival records are ranked as the model ranks them" (seed: u64) {
   for _ in 0..4 {
     node = either([random_record(edit rng, 0), random_record(edit rng, 0)])
     root = either(List.filled_by(2 + rng.below(3), at => random_record(edit rng, at % 2)))
+    expect_models_outcomes(edit rng, root, node)
+  }
+}
+
+// Mostly lists of values, with other shapes, a name and more alternatives among them.
+fn random_rival_lists(edit rng: random.Rng, depth: Int) -> Shape {
+  either(List.filled_by(1 + rng.below(3), _ => match rng.below(6) {
+    0 => random_shape(edit rng, 1)
+    1 => Shape.named("Node")
+    2 if depth > 0 => random_rival_lists(edit rng, depth - 1)
+    else => random_listing(edit rng)
+  }))
+}
+
+test "rival lists of values give the model's allowed values" (seed: u64) {
+  var rng = random.new(seed)
+  for _ in 0..4 {
+    node = either([random_listing(edit rng), random_listing(edit rng)])
+    root = random_rival_lists(edit rng, 2)
     expect_models_outcomes(edit rng, root, node)
   }
 }

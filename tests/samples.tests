@@ -17,7 +17,7 @@ pub fn random_shape(edit rng: Rng, depth: Int) -> Shape {
     1..=3 => random_number_shape(edit rng)
     4 => random_text_shape(edit rng)
     5 | 6 => one_of([pick(edit rng, names)])
-    7 => :one_of(List.filled_by(1 + rng.below(3), _ => random_listed_value(edit rng)))
+    7 => random_listing(edit rng)
     8 => :named("Node")
     9..=11 => list(random_shape(edit rng, depth - 1), rng.below(2), 2)
     12..=15 => either([random_record(edit rng, depth - 1), random_shape(edit rng, depth - 1)])
@@ -37,6 +37,10 @@ fn random_number_shape(edit rng: Rng) -> Shape {
 
 fn random_text_shape(edit rng: Rng) -> Shape {
   pick(edit rng, [text(0, 1), text(1, 1), text(min: 1), one_of(["a", "b"])])
+}
+
+pub fn random_listing(edit rng: Rng) -> Shape {
+  :one_of(List.filled_by(1 + rng.below(3), _ => random_listed_value(edit rng)))
 }
 
 fn random_listed_value(edit rng: Rng) -> Value {

@@ -6,7 +6,6 @@
 - **What if several alternatives fit?** One that takes the record just as it is always wins, even over an earlier one that would fill in a default. Otherwise a cleaned record could change when it's checked again.
 - **Is a field that takes listed values or `Null` a selector?** Taken as no, since only `OneOf` lists values. It is one if null is in the `OneOf`, and so is an `Either` of several `OneOf`s.
 - **What's the wrong kind for a selector whose alternatives list different kinds,** such as "card" and 1? Taken as a kind that the closest alternative doesn't list. So 2 may be told that it must be text.
-- **Should an `Either` of several `OneOf`s give all of their values in its error?** Taken as no, except where the rule for selectors calls for it. Elsewhere the error gives just the closest `OneOf`'s values, which can read as if there were no others.
 - **Should the nearer limit break a tie between alternatives?** Taken as no, since the order in README.md gives a tie to the first. So under "1 to 2, or 80 to 90", 79 is told that it must be at most 2. Under "the word none, or text of length 10", a date that lacks a digit is told that it must be "none".
 - **Should a schema be refused if a part of it can never be met?** Taken as only for the flaws that are listed below. So a `OneOf` may list NaN, which matches nothing, and a field may have to be less than itself.
 
@@ -19,7 +18,7 @@
 6. When no alternative fits, the errors come from the one that the sender most likely meant. A rejected record whose selectors name just one alternative gets exactly the errors that it would get if that were the only one.
 7. No record can hang the import service, however its alternatives nest.
 8. Selectors only affect errors. They never decide whether a schema compiles, whether a record passes, or how it's cleaned.
-9. What an error says is true of the place that it points to.
+9. What an error says is true of the place that it points to. If it gives allowed values, it leaves out none that the place's own alternatives list.
 10. A rejection lists no more errors than the limit. They're the first of those that any higher limit would give, and none is left out while there's room for it. Those that are left out don't pile up in memory.
 11. The count of all errors is exact. It, the verdict, the cleaned record and the closest alternative are the same under every limit.
 
@@ -32,7 +31,6 @@
 - A broken comparison is reported on its left field, or on the right one if only that was sent. Its text gives the other field as `["5"]` if that name starts with a digit or isn't a plain word.
 - A record's or a list's own errors come before those of its parts. A missing record is one error.
 - If no alternative takes a value's kind, there's one error, which names all the kinds that would do.
-- An error that gives all of a selector's values gives each once, even if an alternative lists it twice.
 - An alternative that takes a record as it is, such as `Anything`, keeps the others from filling in their defaults.
 - An error's text never quotes a value that was sent. It does name an unknown field, with JSON escapes for control characters, line breaks and marks that change the text's direction.
 - A schema is also refused for an empty range or list of choices, a limit that isn't finite, a repeated field, an undefined name, a name that stands for itself, a default that would be filled in without end, a comparison whose fields aren't both numbers or both text, or two defaults that break a comparison. Only the first flaw is reported, and unused definitions count.

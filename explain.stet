@@ -2,7 +2,9 @@
 
 part proofs/explain
 
-import ./error_rules { inner_choice, is_choice_at, is_form_at, is_listed_at, is_true }
+import ./error_rules {
+  form_lists, has_all_listed, inner_choice, is_choice_at, is_form_at, is_listed_at, is_true,
+}
 import ./form { Choice, FormId, Forms }
 import ./form_rules { is_linked, is_linked_choice, is_usable }
 import ./limits { is_true_by_itself, own_errors }
@@ -12,6 +14,7 @@ import ./rules { is_valid, takes_kind }
 import ./score { Memo, closest }
 import ./selectors { lists_for, offers, selected, selector_values }
 import ./value { Kind, Value }
+import ./value_rules { has_same }
 
 // Returns the first errors in a value, up to the limit. A list's or a record's own errors come
 // before those of its parts.
@@ -86,6 +89,13 @@ fn explain(
 
   proof forms_are_at(forms, root, path, choice)
   form = forms.form(best.id)
+  if form is :one_of(_) {
+    // The closest list's values alone would read as if there were no others.
+    errors.push(RecordError { path, problem: :not_listed(forms.allowed_values(choice)) })
+    proof unlisted_value_is_true(forms, root, whole, choice, value, errors[errors.size - 1])
+    return
+  }
+
   for error in own_errors(forms, form, value, limit - errors.size).first {
     errors.push(RecordError { path: path + error.path, problem: error.problem })
     proof own_error_is_true(

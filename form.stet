@@ -1,9 +1,10 @@
 // A schema after it's compiled.
 
+import ./error_rules { form_lists, has_all_listed }
 import ./form_rules { are_ids }
 import ./rules { is_for_kind, takes_kind }
 import ./shape { Comparison, Presence, Range, UnknownFields }
-import ./value { Kind, Value }
+import ./value { Kind, Value, distinct }
 
 // All of a schema's forms and pools, which are referred to by their positions here.
 pub data Forms { all: List<Form> = [], pools: List<List<FormId>> = [] }
@@ -60,6 +61,30 @@ pub fn Forms.kinds(self, choice: Choice) -> List<Kind> {
   claim every kind: Kind { result.has(kind) == takes_kind(self, choice, kind) }
 
   Kind.all.filter(kind => @takes(choice, kind))
+}
+
+// Lists the values that any of the alternatives lists, each once, in the schema's order.
+pub fn Forms.allowed_values(self, choice: Choice) -> List<Value> {
+  proved require are_ids(choice.ids, @all.size)
+  claim has_all_listed(result, self, choice)
+  claim every each in result {
+    any id in choice.ids { form_lists(@all[id], each) }
+  }
+
+  var values = List<Value>()
+  for at, id in choice.ids {
+    invariant every earlier in choice.ids[..at] {
+      every each: Value {
+        if form_lists(@all[earlier], each) {
+          any value in values { identical(value, each) }
+        }
+      }
+    }
+
+    if @form(id) is :one_of(allowed) { values.extend(allowed) }
+  }
+
+  distinct(values)
 }
 
 pub fn Forms.takes(self, choice: Choice, kind: Kind) -> Bool {

@@ -6,7 +6,7 @@ import ./error_rules { form_lists }
 import ./form { Choice, FormId, Forms }
 import ./form_rules { all_list, are_ids, is_linked, is_linked_choice }
 import ./value { Value, distinct, is_same }
-import ./value_rules { are_same }
+import ./value_rules { are_same, has_same }
 
 pub fn find_selectors(forms: Forms, records: [FormId]) -> Set<Text> {
   proved require is_linked(forms) and are_ids(records, forms.all.size)
@@ -58,12 +58,31 @@ pub spec fn lists_none(
 
 // Returns the values that any alternative lists for a selector, in the schema's order.
 pub fn selector_values(forms: Forms, choice: Choice, name: Str) -> List<Value> {
-  proved require is_linked(forms) and is_linked_choice(forms, choice)
+  proved require is_linked(forms) and is_linked_choice(forms, choice) and choice.selectors.has(name)
   claim every each in result {
     any id in choice.ids { offers(forms, id, name, each) }
   }
 
-  distinct(choice.ids.flat_map(id => listed_values(forms, id, name) else []))
+  claim every id in choice.ids {
+    every each: Value {
+      if offers(forms, id, name, each) { has_same(result, each) }
+    }
+  }
+
+  var values = List<Value>()
+  for at, id in choice.ids {
+    invariant every earlier in choice.ids[..at] {
+      every each: Value {
+        if offers(forms, earlier, name, each) {
+          any value in values { identical(value, each) }
+        }
+      }
+    }
+
+    values.append(listed_values(forms, id, name) else [])
+  }
+
+  distinct(values)
 }
 
 // Returns none unless the alternative has this field, and allows only listed values for it.
@@ -72,6 +91,12 @@ fn listed_values(forms: Forms, alternative: FormId, name: Str) -> List<Value>? {
   claim if result is not none { all_list(forms, [alternative], name) }
   claim if result is some(values) {
     every each in values { offers(forms, alternative, name, each) }
+  }
+
+  claim every each: Value {
+    if all_list(forms, [alternative], name) and offers(forms, alternative, name, each) {
+      result is some(values) and any value in values { identical(value, each) }
+    }
   }
 
   :record(layout) = forms.form(alternative) else return none

@@ -1,6 +1,6 @@
 // The data that partners send, once the caller has parsed it.
 
-import ./value_rules { are_same, is_of_kind, order_between }
+import ./value_rules { are_same, has_same, is_of_kind, order_between }
 
 // A record, or any part of one.
 pub type Value =
@@ -90,6 +90,8 @@ pub fn distinct(values: [Value]) -> List<Value> {
   claim every each in result {
     any value in values { identical(value, each) }
   }
+
+  claim every value in values { has_same(result, value) }
 
   // A schema may list very many values, so only those with the same digest are compared.
   var kept = List<Value>(), positions = Map<Text, List<Size>>()

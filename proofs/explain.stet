@@ -45,6 +45,27 @@ proof fn wrong_kind_is_true(
   claim is_true(error, forms, root, whole)
 }
 
+proof fn unlisted_value_is_true(
+  forms: Forms,
+  root: Choice,
+  whole: Value,
+  choice: Choice,
+  value: Value,
+  error: RecordError,
+) {
+  require is_at_fault(forms, root, whole, error.path, choice, value),
+    is_linked_choice(forms, choice)
+  require error.problem is :not_listed(allowed)
+    and has_all_listed(allowed, forms, choice)
+    and every each in allowed {
+      any id in choice.ids { form_lists(forms.all[id], each) }
+    }
+
+  claim is_true(error, forms, root, whole)
+
+  forms_are_at(forms, root, error.path, choice)
+}
+
 proof fn own_error_is_true(
   forms: Forms,
   root: Choice,
@@ -59,7 +80,7 @@ proof fn own_error_is_true(
   require is_at_fault(forms, root, whole, path, choice, value),
     choice.ids.has(id),
     id < forms.all.size
-  require is_true_by_itself(own, forms, forms.all[id], value)
+  require forms.all[id] is not :one_of(_), is_true_by_itself(own, forms, forms.all[id], value)
   require error.path == path + own.path, identical(error.problem, own.problem)
   claim is_true(error, forms, root, whole)
 }
@@ -82,9 +103,13 @@ proof fn unlisted_selector_is_true(
   require error.path == path + [Step.field(name)],
     identical(part_at(whole, error.path), some(member))
   require not any other in choice.ids { lists_for(forms, other, name, member) }
-  require error.problem is :not_listed(allowed) and every each in allowed {
-    any other in choice.ids { offers(forms, other, name, each) }
-  }
+  require error.problem is :not_listed(allowed)
+    and (every each: Value {
+      if offers(forms, id, name, each) { has_same(allowed, each) }
+    })
+    and every each in allowed {
+      any other in choice.ids { offers(forms, other, name, each) }
+    }
 
   claim is_true(error, forms, root, whole)
 

@@ -1,6 +1,6 @@
 import ./helpers {
-  cleaned, defaulted, either, errors, integer, list, number, optional, parse, refusal, required,
-  text,
+  cleaned, defaulted, define, either, errors, integer, list, number, optional, parse, refusal,
+  required, text,
 }
 import ../shape { Comparison, Field, RecordShape, Relation, Shape }
 
@@ -100,4 +100,12 @@ test "a comparison has to be between two fields of one kind" {
 test "two defaults can't break a comparison" {
   shape = comparing(:less, [defaulted("a", integer(), `1`), defaulted("b", integer(), `1`)])
   expect refusal(shape) == "root has defaults that break a rule: a must be less than b"
+}
+
+test "a field can't be compared with itself, whatever the relation or the field" {
+  field = each(required("a", integer()), defaulted("a", integer(), `1`), optional("a", :bool))
+  rule = Comparison { left: "a", relation: each(Relation.all), right: "a" }
+  shape = Shape.record(RecordShape { fields: [field], comparisons: [rule] })
+  expect refusal(shape) == "root compares a with itself"
+  expect refusal(:null, define("Unused", list(shape))) == "Unused[] compares a with itself"
 }

@@ -1,7 +1,9 @@
 import ./helpers {
   defaulted, define, either, errors, integer, one_of, parse, record, refusal, required, tag,
 }
+import ../recordcheck { Schema }
 import ../shape { Shape }
+import ../value { Value }
 
 fn listing(sources: [Str]) -> Shape { :one_of(sources.map(parse)) }
 
@@ -42,4 +44,19 @@ test "the lists are only given if one of them is the closest alternative" {
 test "a bad default is told them all too" {
   expect refusal(record([defaulted("a", either([one_of(["x"]), one_of(["y"])]), `"z"`)]))
     == `root.a has a default that breaks its own limits: must be "x" or "y"`
+}
+
+test "an allowed value can't be NaN, or hold one" {
+  nan = Value.float(0.0 / 0.0)
+  inside = Value.record(Map.of_pairs([(Text("n"), Value.list([:int(1), nan]))]))
+  shape = each(Shape.one_of([nan]), :one_of([:text("a"), :list([nan])]), :one_of([inside, :null]))
+  why = "has an allowed value that is or holds NaN, which nothing can match"
+  expect refusal(shape) == "root {why}"
+  expect refusal(record([required("a", either([:null, shape]))])) == "root.a|1 {why}"
+  expect refusal(:null, define("Unused", shape)) == "Unused {why}"
+}
+
+test "an infinity may be listed" {
+  infinity = Value.float(each(F64.infinity(), -F64.infinity()))
+  expect Schema.compile(:one_of([infinity])).check(infinity) == :cleaned(infinity)
 }

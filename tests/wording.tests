@@ -1,10 +1,11 @@
 // Partners do what an error's text says, so these read the text back as a partner would.
 
 import json
-import ./helpers { defaulted, errors, number, parse, record }
+import ./helpers { defaulted, errors, number, parse, record, required }
 import ./value_model { is_equal }
+import ../flaw { SchemaError }
 import ../recordcheck { Schema }
-import ../shape { Comparison, RecordShape, Shape }
+import ../shape { Comparison, RecordShape, Relation, Shape }
 import ../value { Value }
 
 fn only_error(shape: Shape, sent: Value) -> Text {
@@ -96,4 +97,41 @@ test "a broken comparison gives just the other field's name, and never a number"
   for odd in [name, "{whole}", "{whole}e1", "-{whole}", "{name}.{name}"] {
     expect_named_as_the_other_field(odd)
   }
+}
+
+test "a partner who sends any value that a schema lists gets through" (
+  others: List<Value>,
+  float: F64,
+  wrappers: List<Bool>,
+) {
+  // Odd floats are seldom drawn deep inside a value, so one is put there.
+  var nested = Value.float(float)
+  for is_list in wrappers {
+    nested = if is_list {
+      :list([:null, nested])
+    } else {
+      :record(Map.of_pairs([(Text("n"), nested)]))
+    }
+  }
+
+  // refusal_model.tests covers schemas that are refused.
+  allowed = others + [nested]
+  schema = Schema.compile(:one_of(allowed)) catch SchemaError(_) { return }
+  for value in allowed { expect schema.check(value) is :cleaned(_) }
+}
+
+test "a partner can both meet and break any comparison of unlimited fields" {
+  rule = Comparison { left: each("a", "b"), relation: each(Relation.all), right: each("a", "b") }
+  fields = [required("a", number()), required("b", number())]
+
+  // refusal_model.tests covers schemas that are refused.
+  schema = Schema.compile(:record(RecordShape {
+    fields,
+    comparisons: [rule],
+  })) catch SchemaError(_) {
+    return
+  }
+
+  sent = [`{"a": 0, "b": 1}`, `{"a": 1, "b": 1}`, `{"a": 2, "b": 1}`]
+  expect 0 < sent.count(source => schema.check(parse(source)) is :cleaned(_)) < sent.size
 }

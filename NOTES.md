@@ -7,7 +7,6 @@
 - **Is a field that takes listed values or `Null` a selector?** Taken as no, since only `OneOf` lists values. It is one if null is in the `OneOf`, and so is an `Either` of several `OneOf`s.
 - **What's the wrong kind for a selector whose alternatives list different kinds,** such as "card" and 1? Taken as a kind that the closest alternative doesn't list. So 2 may be told that it must be text.
 - **Should the nearer limit break a tie between alternatives?** Taken as no, since the order in README.md gives a tie to the first. So under "1 to 2, or 80 to 90", 79 is told that it must be at most 2. Under "the word none, or text of length 10", a date that lacks a digit is told that it must be "none".
-- **Should a schema be refused if a part of it can never be met?** Taken as only for the flaws that are listed below. So a `OneOf` may list NaN, which matches nothing, and a field may have to be less than itself.
 
 ## Rules that must always hold
 1. A cleaned record passes again unchanged.
@@ -33,4 +32,4 @@
 - If no alternative takes a value's kind, there's one error, which names all the kinds that would do.
 - An alternative that takes a record as it is, such as `Anything`, keeps the others from filling in their defaults.
 - An error's text never quotes a value that was sent. It does name an unknown field, with JSON escapes for control characters, line breaks and marks that change the text's direction.
-- A schema is also refused for an empty range or list of choices, a limit that isn't finite, a repeated field, an undefined name, a name that stands for itself, a default that would be filled in without end, a comparison whose fields aren't both numbers or both text, or two defaults that break a comparison. Only the first flaw is reported, and unused definitions count.
+- A schema is also refused for an empty range or list of choices, a limit that isn't finite, an allowed value that is or holds NaN, a repeated field, an undefined name, a name that stands for itself, a default that would be filled in without end, a comparison of a field with itself, a comparison whose fields aren't both numbers or both text, or two defaults that break a comparison. Only the first flaw is reported, and unused definitions count. An infinity may be listed, and there's no further search for parts of a schema that can't be met.

@@ -95,6 +95,8 @@ fn comparison_flaw(forms: Forms, layout: Layout, comparison: Comparison) -> Flaw
 
   left = layout.slots.get(comparison.left) else return :undeclared_field(comparison.left)
   right = layout.slots.get(comparison.right) else return :undeclared_field(comparison.right)
+  if comparison.left == comparison.right { return :self_comparison(comparison) }
+
   kinds = kinds_besides_null(forms, left)
   if kinds is not [:number] | [:text] or kinds != kinds_besides_null(forms, right) {
     return :incomparable(comparison)

@@ -26,6 +26,10 @@ pub type Flaw =
   | incomparable(Comparison)
   // Both fields have defaults, and those break the comparison.
   | conflicting_defaults(Comparison)
+  // An allowed value is NaN, or holds NaN at some depth.
+  | lists_nan
+  // A field is compared with itself, which either always fails or checks nothing.
+  | self_comparison(Comparison)
 
 pub Flaw is Shown {
   fn text(self) -> Text {
@@ -43,6 +47,8 @@ pub Flaw is Shown {
         "compares {rule.left} and {rule.right}, which aren't both numbers or both text"
       :conflicting_defaults(rule) => "has defaults that break a rule: "
         + "{name_text(rule.left)} {rule.relation.words} {name_text(rule.right)}"
+      :lists_nan => "has an allowed value that is or holds NaN, which nothing can match"
+      :self_comparison(rule) => "compares {name_text(rule.left)} with itself"
     }
   }
 }

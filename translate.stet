@@ -207,6 +207,7 @@ fn own_flaw(shape: Shape) -> Flaw? {
     :text(length) | :list(_, length)
       if length is Range { min: some(min), max: some(max) } and min > max => :allows_nothing
     :one_of([]) | :either([]) => :allows_nothing
+    :one_of(allowed) if allowed.any(value => value.has_nan()) => :lists_nan
     else => none
   }
 }

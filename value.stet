@@ -35,6 +35,16 @@ pub fn Value.kind(self) -> Kind {
   }
 }
 
+// Says whether the value is NaN, or holds one at any depth.
+pub fn Value.has_nan(self) -> Bool {
+  match self {
+    :float(number) => number.is_nan()
+    :list(items) => items.any(item => item.has_nan())
+    :record(members) => members.any((_, member) => member.has_nan())
+    else => false
+  }
+}
+
 pub type Order = less | same | greater
 
 // Orders two numbers by their exact values, or two texts by their bytes. Any other pair has no

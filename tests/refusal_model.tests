@@ -5,6 +5,7 @@ import random { Rng }
 import ./helpers { defaulted, define, either, integer, list, number, record, text }
 import ./outcome_model { Judge, field_named }
 import ./samples { pick, random_record, random_shape }
+import ./value_model { is_equal }
 import ../flaw { Flaw, SchemaError }
 import ../recordcheck { Schema }
 import ../shape { Comparison, Range, RecordShape, Relation, Shape }
@@ -51,6 +52,7 @@ fn shape_flaws(part: Part, definitions: Map<Text, Shape>) -> List<SchemaError> {
       :allows_nothing,
     ]
     :one_of([]) | :either([]) => [:allows_nothing]
+    :one_of(allowed) if allowed.any(value => not is_equal(value, value)) => [:lists_nan]
     :named(name) if not definitions.has(name) => [:undefined_name(name)]
     :named(name) if leads_to(definitions[name], name, definitions, steps: definitions.size) => [
       :circular_name(name),
@@ -95,6 +97,8 @@ fn record_flaws(judge: Judge, part: Part) -> List<SchemaError> {
 fn comparison_flaw(judge: Judge, layout: RecordShape, rule: Comparison) -> Flaw? {
   left = field_named(layout, rule.left) else return :undeclared_field(rule.left)
   right = field_named(layout, rule.right) else return :undeclared_field(rule.right)
+  if left.name == right.name { return :self_comparison(rule) }
+
   is_comparable = [integer(), text()].any(
     kind => [left, right].all(
       field => judge.kinds(either([field.shape, :null])) == judge.kinds(either([kind, :null]))
@@ -152,6 +156,9 @@ fn doubtful_shape(edit rng: Rng) -> Shape {
     text(low, high),
     list(:null, low, high),
     :one_of([]),
+    :one_of([:float(0.0 / 0.0)]),
+    :one_of([:text("a"), :list([:float(0.0 / 0.0)])]),
+    :one_of([:float(F64.infinity())]),
     either([]),
     :named("Node"),
     :named("Other"),
@@ -217,7 +224,7 @@ test "the random schemas have every sort of flaw, and many have none" {
   var rng = random.new(1)
   refusals = List.filled_by(600, _ => checked_refusal(edit rng))
   sorts = refusals.filter_map(flaw => flaw.map(sort_of))
-  expect Set.of(sorts).size == 10
+  expect Set.of(sorts).size == 12
   expect sorts.size < 500
 }
 
@@ -232,4 +239,6 @@ table sort_of(flaw: Flaw) -> Int {
   :undeclared_field(_)     => 7
   :incomparable(_)         => 8
   :conflicting_defaults(_) => 9
+  :lists_nan               => 10
+  :self_comparison(_)      => 11
 }

@@ -1,12 +1,7 @@
 # Notes
 
 ## Open questions about the spec
-- **Does "cleaned up" include converting values,** such as the text "3" to the number 3? Taken as no, since a guess would hide a partner's mistake. Cleaning fills in defaults, and drops unknown fields where the schema asks for that.
-- **Which fields can be compared?** Taken as two fields of the same record. A comparison can't reach into a nested record.
-- **What if several alternatives fit?** One that takes the record just as it is always wins, even over an earlier one that would fill in a default. Otherwise a cleaned record could change when it's checked again.
-- **Is a field that takes listed values or `Null` a selector?** Taken as no, since only `OneOf` lists values. It is one if null is in the `OneOf`, and so is an `Either` of several `OneOf`s.
-- **What's the wrong kind for a selector whose alternatives list different kinds,** such as "card" and 1? Taken as a kind that the closest alternative doesn't list. So 2 may be told that it must be text.
-- **Should the nearer limit break a tie between alternatives?** Taken as no, since the order in README.md gives a tie to the first. So under "1 to 2, or 80 to 90", 79 is told that it must be at most 2. Under "the word none, or text of length 10", a date that lacks a digit is told that it must be "none".
+None.
 
 ## Rules that must always hold
 1. A cleaned record passes again unchanged.
@@ -22,14 +17,19 @@
 11. The count of all errors is exact. It, the verdict, the cleaned record and the closest alternative are the same under every limit.
 
 ## Other rules that a user would notice
+- Cleaning never converts a value, such as the text "3" to the number 3. It fills in defaults, and drops unknown fields where the schema asks for that.
 - A null is a value, and not a missing field. It doesn't get the default, and needs a `Null` alternative.
 - 3.0 isn't an integer. But 1 and 1.0 are equal in a comparison or a list of allowed values, even inside a listed list or record.
 - A text's length is in Unicode code points. Texts are ordered by their bytes, which suits ISO dates.
 - A default is cleaned as if it had been sent, so `{}` gets its own fields' defaults.
+- A comparison is between two fields of the same record, and can't reach into a nested one.
 - A comparison uses the default of a field that's left out. It's skipped if a field is null, is absent with no default, or is of the wrong kind, which is an error anyway.
 - A broken comparison is reported on its left field, or on the right one if only that was sent. Its text gives the other field as `["5"]` if that name starts with a digit or isn't a plain word.
 - A record's or a list's own errors come before those of its parts. A missing record is one error.
 - If no alternative takes a value's kind, there's one error, which names all the kinds that would do.
-- An alternative that takes a record as it is, such as `Anything`, keeps the others from filling in their defaults.
+- An alternative that takes a record as it is, such as `Anything`, keeps the others from filling in their defaults, even those that come before it.
+- A tie goes to the first alternative, and not to the nearer limit. So under "1 to 2, or 80 to 90", 79 is told that it must be at most 2.
+- A field that takes listed values or `Null` isn't a selector. It can be one if null is in the `OneOf`, and so can an `Either` of several `OneOf`s.
+- A selector's value is of the wrong kind if the closest alternative lists none of that kind. So where the alternatives list "card" and 1, 2 may be told that it must be text.
 - An error's text never quotes a value that was sent. It does name an unknown field, with JSON escapes for control characters, line breaks and marks that change the text's direction.
 - A schema is also refused for an empty range or list of choices, a limit that isn't finite, an allowed value that is or holds NaN, a repeated field, an undefined name, a name that stands for itself, a default that would be filled in without end, a comparison of a field with itself, a comparison whose fields aren't both numbers or both text, or two defaults that break a comparison. Only the first flaw is reported, and unused definitions count. An infinity may be listed, and there's no further search for parts of a schema that can't be met.

@@ -78,10 +78,6 @@ fn field_errors(forms: Forms, layout: Layout, members: Map<Text, Value>, limit: 
 
   var errors = Tally { limit }
   for name, slot in layout.slots {
-    invariant every error in errors.first {
-      is_true_by_itself(error, forms, :record(layout), :record(members))
-    }
-
     if slot.presence is :required and not members.has(name) {
       errors.add(field_error(name, :missing))
     }
@@ -89,10 +85,6 @@ fn field_errors(forms: Forms, layout: Layout, members: Map<Text, Value>, limit: 
 
   if layout.unknown_fields == :reject {
     for name, _ in members {
-      invariant every error in errors.first {
-        is_true_by_itself(error, forms, :record(layout), :record(members))
-      }
-
       if not layout.slots.has(name) { errors.add(field_error(name, :unknown_field)) }
     }
   }

@@ -92,7 +92,6 @@ export fn Schema.check_with_limit(self, record: Value, limit: ErrorLimit) -> Out
     result is :cleaned(cleaned) and identical(cleaned, record)
   }
 
-  proof clean_is_valid(@forms, @root, record)
   var memo = Memo.of(record)
   score = closest(@forms, @root, record, edit memo).score
   if score.fit.passes() { return :cleaned(fill(@forms, @root, record, edit memo)) }

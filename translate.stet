@@ -114,6 +114,8 @@ fn Translator.choice(edit self, shape: Shape, place: Str) -> Choice {
       var ids = Set<FormId>()
       for index, alternative in shapes {
         invariant index == 0 or not ids.is_empty()
+
+        // The ids so far are those of the alternatives so far.
         invariant stand_for_all(@definitions, @queue, ids, shapes[..index])
 
         ids.extend(@choice(alternative, "{place}|{index}").ids)

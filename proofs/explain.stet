@@ -62,8 +62,6 @@ proof fn unlisted_value_is_true(
     }
 
   claim is_true(error, forms, root, whole)
-
-  forms_are_at(forms, root, error.path, choice)
 }
 
 proof fn own_error_is_true(

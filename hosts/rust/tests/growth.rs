@@ -13,7 +13,7 @@ fn expect_steady_growth(label: &str, schema_of_size: impl Fn(usize) -> Schema, s
     let is_steady = (0..3).any(|_| {
         let [small, large] = schemas.each_ref().map(|schema| {
             let start = Instant::now();
-            schema.check(sent).unwrap();
+            schema.check_with_limit(sent, i64::MAX).unwrap();
             start.elapsed()
         });
 

@@ -100,12 +100,17 @@ export fn Schema.check_with_limit(self, record: Value, limit: ErrorLimit) -> Out
 }
 
 // The verdict, the cleaned record and the count of errors are the same under every limit.
-pub proof fn limit_only_affects_the_list(schema: Schema, record: Value, limit: ErrorLimit) {
-  claim if schema.check(record) returns usual
-      and schema.check_with_limit(record, limit) returns other {
-    match (usual, other) {
+pub proof fn limit_only_affects_the_list(
+  schema: Schema,
+  record: Value,
+  limit: ErrorLimit,
+  other_limit: ErrorLimit,
+) {
+  claim if schema.check_with_limit(record, limit) returns outcome
+      and schema.check_with_limit(record, other_limit) returns other {
+    match (outcome, other) {
       (:rejected(_, total), :rejected(_, other_total)) => total == other_total
-      else => identical(usual, other)
+      else => identical(outcome, other)
     }
   }
 }

@@ -1,25 +1,28 @@
 # Notes
 
 ## Open questions about the spec
-None.
+- Decimal text that isn't whole "may have 15 digits at most". Does a zero before the point, or at the end, count? For now every digit that's written does, so "0.12345678901234" is read as a number and "0.123456789012345" isn't.
+- Alternatives may list selector values that differ only in case, such as "card" and "CARD". Should the one that lists the text as it was sent come first? For now it only does if it passes without repairs. Otherwise each is judged with its own repairs, so with Listed allowed, "card" names them both.
 
 ## Rules that must always hold
-1. A cleaned record passes again unchanged.
-2. Every error points to a real field, or to the place where a missing one belongs.
-3. A schema is refused if one of its defaults breaks that field's own limits.
-4. A record that breaks the schema never gets through, and one that follows it is never rejected. A rejection has at least one error.
-5. Cleaning never changes a value that the partner sent.
-6. When no alternative fits, the errors come from the one that the sender most likely meant. A rejected record whose selectors name just one alternative gets exactly the errors that it would get if that were the only one.
+1. A cleaned record passes again unchanged. So does a repaired one, even with no repairs allowed.
+2. Every error points to a real field, or to the place where a missing one belongs, in the record as it was sent.
+3. A schema is refused if one of its defaults breaks that field's own limits. Defaults are never repaired.
+4. A record that still breaks the schema after the allowed repairs never gets through, and one that follows it is never rejected. A rejection has at least one error.
+5. No value that the partner sent is changed, except by an allowed repair at its place. A value that one of its place's own alternatives accepts as sent is never repaired.
+6. When no alternative fits, the errors come from the one that the sender most likely meant. A rejected record whose selectors name just one alternative gets exactly the errors that it would get if that were the only one. Selectors go by the repaired values.
 7. No record can hang the import service, however its alternatives nest.
 8. Selectors only affect errors. They never decide whether a schema compiles, whether a record passes, or how it's cleaned.
-9. What an error says is true of the place that it points to. If it gives allowed values, it leaves out none that the place's own alternatives list.
+9. What an error says is true of the place that it points to, as its value was read. If it gives allowed values, it leaves out none that the place's own alternatives list.
 10. A rejection lists no more errors than the limit. They're the first of those that any higher limit would give, and none is left out while there's room for it. Those that are left out don't pile up in memory.
 11. The count of all errors is exact. It, the verdict, the cleaned record and the closest alternative are the same under every limit.
+12. A record that passes without repairs is cleaned the same way, with no repairs, whichever are allowed.
+13. Every repair is counted, and listed while there's room. Rules 10 and 11 hold for a cleaned record's repairs as they do for a rejection's errors.
 
 ## Other rules that a user would notice
-- Cleaning never converts a value, such as the text "3" to the number 3. It fills in defaults, and drops unknown fields where the schema asks for that.
-- A null is a value, and not a missing field. It doesn't get the default, and needs a `Null` alternative.
-- 3.0 isn't an integer. But 1 and 1.0 are equal in a comparison or a list of allowed values, even inside a listed list or record.
+- Unless a repair is allowed, cleaning never converts a value, such as the text "3" to the number 3. It fills in defaults, and drops unknown fields where the schema asks for that.
+- A null is a value, and not a missing field. Unless Blank is allowed, it doesn't get the default, and needs a `Null` alternative.
+- 3.0 isn't an integer, though Number can make it one. But 1 and 1.0 are equal in a comparison or a list of allowed values, even inside a listed list or record.
 - A text's length is in Unicode code points. Texts are ordered by their bytes, which suits ISO dates.
 - A default is cleaned as if it had been sent, so `{}` gets its own fields' defaults.
 - A comparison is between two fields of the same record, and can't reach into a nested one.
@@ -31,5 +34,10 @@ None.
 - A tie goes to the first alternative, and not to the nearer limit. So under "1 to 2, or 80 to 90", 79 is told that it must be at most 2.
 - A field that takes listed values or `Null` isn't a selector. It can be one if null is in the `OneOf`, and so can an `Either` of several `OneOf`s.
 - A selector's value is of the wrong kind if the closest alternative lists none of that kind. So where the alternatives list "card" and 1, 2 may be told that it must be text.
+- Listed ignores spaces around the sent text, and not around a listed one. A text that's listed twice counts as one, and a text that matches two isn't repaired, even if it has the case of one of them.
+- Nothing is repaired inside a listed list or record, or inside an unknown field that's kept.
+- A value that's judged as a number, though no repair is accepted, is that number in a comparison too.
+- A blank tag or selector counts as left out, so it doesn't name an alternative, even if its default would.
+- The number of repairs only breaks a tie between alternatives that pass. Between two that fail, the first still wins.
 - An error's text never quotes a value that was sent. It does name an unknown field, with JSON escapes for control characters, line breaks and marks that change the text's direction.
 - A schema is also refused for an empty range or list of choices, a limit that isn't finite, an allowed value that is or holds NaN, a repeated field, an undefined name, a name that stands for itself, a default that would be filled in without end, a comparison of a field with itself, a comparison whose fields aren't both numbers or both text, or two defaults that break a comparison. Only the first flaw is reported, and unused definitions count. An infinity may be listed, and there's no further search for parts of a schema that can't be met.

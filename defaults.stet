@@ -17,7 +17,7 @@ pub fn check_defaults_fit(forms: Forms) {
     for name, slot in layout.slots {
       :default(default) = slot.presence else continue
       var memo = Memo.of(default)
-      errors = errors_in(forms, slot.choice, default, Int.max_value(), edit memo)
+      errors = errors_in(forms, [], slot.choice, default, Int.max_value(), edit memo)
       if not errors.is_empty() {
         fail SchemaError { place: layout.place_of(name), flaw: :bad_default(errors) }
       }
@@ -65,7 +65,7 @@ fn Search.follow_value(edit self, forms: Forms, choice: Choice, value: Value, ed
   proved require memo.describes(forms, value)
   claim memo.describes(forms, value)
 
-  id = closest(forms, choice, value, edit memo).id
+  id = closest(forms, [], choice, value, edit memo).id
   match (forms.form(id), value) {
     (:list(item_choice, _), :list(items)) => for at, item in items {
       @follow_value(forms, item_choice, item, edit memo.parts[at])

@@ -10,8 +10,10 @@ import ./form_rules { is_linked, is_linked_choice, is_usable }
 import ./limits { is_true_by_itself, own_errors }
 import ./path { Step, part_at }
 import ./problem { ErrorLimit, RecordError }
+import ./reading { read_value }
+import ./repair { RepairSort }
 import ./rules { is_valid, takes_kind }
-import ./score { Memo, closest }
+import ./score { Memo }
 import ./selectors { lists_for, offers, selected, selector_values }
 import ./value { Kind, Value }
 import ./value_rules { has_same }
@@ -20,6 +22,7 @@ import ./value_rules { has_same }
 // before those of its parts.
 pub fn errors_in(
   forms: Forms,
+  allowed: [RepairSort],
   choice: Choice,
   value: Value,
   limit: ErrorLimit,
@@ -37,6 +40,7 @@ pub fn errors_in(
   var path = List<Step>(), errors = List<RecordError>()
   explain(
     forms,
+    allowed,
     choice,
     value,
     limit,
@@ -52,6 +56,7 @@ pub fn errors_in(
 // Adds the errors in `value` while there's room. It's at `path` in `whole`, whose choice is `root`.
 fn explain(
   forms: Forms,
+  allowed: [RepairSort],
   choice: Choice,
   value: Value,
   limit: ErrorLimit,
@@ -78,7 +83,7 @@ fn explain(
     errors.size > old errors.size
   }
 
-  best = closest(forms, choice, value, edit memo)
+  best = read_value(forms, allowed, choice, value, edit memo).best
   if best.score.fit.passes() { return }
   if best.score.fit == :other_kind {
     // No alternative is closer than another, so the sender is told of them all.
@@ -123,6 +128,7 @@ fn explain(
       proof inner_choice_is_at(forms, root, path, best.id, item_choice)
       explain(
         forms,
+        allowed,
         item_choice,
         item,
         limit,
@@ -168,6 +174,7 @@ fn explain(
         proof inner_choice_is_at(forms, root, path, best.id, slot.choice)
         explain(
           forms,
+          allowed,
           slot.choice,
           member,
           limit,

@@ -2,16 +2,25 @@
 
 import ./form { Choice, Forms, Layout }
 import ./form_rules { is_linked_choice, is_linked_form, is_usable }
+import ./reading { Reading, read_value }
+import ./repair { RepairSort }
 import ./rules {
   has_clean_members, has_faithful_items, has_faithful_members, has_valid_defaults,
   has_valid_members, has_valid_own_defaults, is_clean, is_complete, is_dropped, is_faithful,
   is_valid, keeps_layout,
 }
-import ./score { Memo, closest, describe_items, describe_members }
+import ./score { Memo, describe_items, describe_members }
 import ./value { Value }
 
-// Returns the value with its defaults filled in, and without the fields that the schema drops.
-pub fn fill(forms: Forms, choice: Choice, value: Value, edit memo: Memo) -> Value {
+// Returns the value with its repairs made and its defaults filled in, and without the fields that
+// the schema drops.
+pub fn fill(
+  forms: Forms,
+  allowed: [RepairSort],
+  choice: Choice,
+  value: Value,
+  edit memo: Memo,
+) -> Value {
   proved require is_usable(forms) and is_linked_choice(forms, choice)
   proved require has_valid_defaults(forms) and is_valid(forms, choice, value)
   proved require memo.describes(forms, value)
@@ -20,19 +29,26 @@ pub fn fill(forms: Forms, choice: Choice, value: Value, edit memo: Memo) -> Valu
   claim is_faithful(forms, choice, value, result)
   claim if is_clean(forms, choice, value) { identical(result, value) }
 
-  best = closest(forms, choice, value, edit memo)
+  Reading { best, substitute, .. } = read_value(forms, allowed, choice, value, edit memo)
+  if substitute is some(repaired) { return repaired }
   if best.score.fit == :exact { return value }
 
   match (forms.form(best.id), value) {
     (:list(item_choice, _), :list(items)) =>
-      :list(fill_items(forms, item_choice, items, edit memo.parts))
+      :list(fill_items(forms, allowed, item_choice, items, edit memo.parts))
     (:record(layout), :record(members)) =>
-      :record(fill_members(forms, layout, members, edit memo.parts))
+      :record(fill_members(forms, allowed, layout, members, edit memo.parts))
     else => never  // Only a list or a record can need cleaning.
   }
 }
 
-fn fill_items(forms: Forms, choice: Choice, items: [Value], edit parts: List<Memo>) -> List<Value> {
+fn fill_items(
+  forms: Forms,
+  allowed: [RepairSort],
+  choice: Choice,
+  items: [Value],
+  edit parts: List<Memo>,
+) -> List<Value> {
   proved require is_usable(forms) and is_linked_choice(forms, choice)
   proved require has_valid_defaults(forms) and every item in items { is_valid(forms, choice, item) }
   proved require describe_items(parts, forms, items)
@@ -41,12 +57,16 @@ fn fill_items(forms: Forms, choice: Choice, items: [Value], edit parts: List<Mem
   claim has_faithful_items(forms, choice, items, result)
 
   var filled = List<Value>()
-  for at, item in items { filled.push(fill(forms, choice, item, edit parts[at])) }
+  for at, item in items {
+    filled.push(fill(forms, allowed, choice, item, edit parts[at]))
+  }
+
   filled
 }
 
 fn fill_members(
   forms: Forms,
+  allowed: [RepairSort],
   layout: Layout,
   members: Map<Text, Value>,
   edit parts: List<Memo>,
@@ -74,7 +94,7 @@ fn fill_members(
 
     name = members.key_at(at)
     if layout.slots.get(name) is some(slot) {
-      filled[name] = fill(forms, slot.choice, members.value_at(at), edit parts[at])
+      filled[name] = fill(forms, allowed, slot.choice, members.value_at(at), edit parts[at])
     } else if layout.unknown_fields == :keep {
       filled[name] = members.value_at(at)
     }
@@ -91,8 +111,9 @@ fn fill_members(
 
     if slot.presence is :default(default) and not members.has(name) {
       // A default is cleaned just as if it had been sent, so it gets its own fields' defaults.
+      // It's never repaired.
       var memo = Memo.of(default)
-      filled[name] = fill(forms, slot.choice, default, edit memo)
+      filled[name] = fill(forms, [], slot.choice, default, edit memo)
     }
   }
 

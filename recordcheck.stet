@@ -12,8 +12,10 @@ import ./flaw { SchemaError }
 import ./form { Choice, Forms }
 import ./form_rules { is_linked_choice, is_usable }
 import ./problem { ErrorLimit, RecordError }
+import ./reading { read_value }
+import ./repair { RepairSort }
 import ./rules { clean_is_valid, has_valid_defaults, is_clean, is_faithful, is_valid }
-import ./score { Memo, closest }
+import ./score { Memo }
 import ./shape { Shape }
 import ./shape_rules { follows, has_only_good_defaults }
 import ./translate { translate }
@@ -27,6 +29,12 @@ pub type Schema { forms: Forms, root: Choice }
 pub type Outcome =
   | cleaned(Value)
   // The record's first errors, and how many it has in all, including those that are left out.
+  | rejected(errors: List<RecordError>, total: Int)
+
+// The outcome of a check that may repair the record.
+pub type RepairOutcome =
+  | cleaned(Value)
+  // The first errors that repairs don't remove, and how many there are in all.
   | rejected(errors: List<RecordError>, total: Int)
 
 const default_limit: ErrorLimit = 100
@@ -92,11 +100,34 @@ export fn Schema.check_with_limit(self, record: Value, limit: ErrorLimit) -> Out
     result is :cleaned(cleaned) and identical(cleaned, record)
   }
 
-  var memo = Memo.of(record)
-  score = closest(@forms, @root, record, edit memo).score
-  if score.fit.passes() { return :cleaned(fill(@forms, @root, record, edit memo)) }
+  match take @check_with_repairs_and_limit(record, [], limit) {
+    :cleaned(cleaned) => :cleaned(cleaned)
+    :rejected(errors, total) => :rejected(errors, total)
+  }
+}
 
-  :rejected(errors_in(@forms, @root, record, limit, edit memo), score.errors)
+// Like `check`, but makes the `allowed` sorts of repair.
+export fn Schema.check_with_repairs(self, record: Value, allowed: [RepairSort]) -> RepairOutcome {
+  // All that's claimed of `check_with_repairs_and_limit` holds here too.
+  claim identical(result, @check_with_repairs_and_limit(record, allowed, default_limit))
+
+  @check_with_repairs_and_limit(record, allowed, default_limit)
+}
+
+// Like `check_with_repairs`, but lists up to `limit` errors.
+export fn Schema.check_with_repairs_and_limit(
+  self,
+  record: Value,
+  allowed: [RepairSort],
+  limit: ErrorLimit,
+) -> RepairOutcome {
+  var memo = Memo.of(record)
+  score = read_value(@forms, allowed, @root, record, edit memo).best.score
+  if score.fit.passes() {
+    return :cleaned(fill(@forms, allowed, @root, record, edit memo))
+  }
+
+  :rejected(errors_in(@forms, allowed, @root, record, limit, edit memo), score.errors)
 }
 
 // The verdict, the cleaned record and the count of errors are the same under every limit.

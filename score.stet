@@ -3,15 +3,17 @@
 import ./form { Choice, Form, FormId, Forms, PoolId }
 import ./form_rules { are_ids, is_linked_choice, is_pool, is_usable }
 import ./limits { own_errors }
+import ./reading { read_value }
+import ./repair { RepairSort }
 import ./rules { is_clean, is_clean_as, is_valid, is_valid_as, takes_kind }
 import ./selectors { selected }
 import ./value { Value }
 
 // How well a value fits a form, from best to worst. An exact fit needs no cleaning. It has to
 // rank first, or a cleaned record could be taken for another alternative and be cleaned again.
-pub type Fit = exact | after_cleaning | faulty | other_kind
+pub type Fit = exact | after_cleaning | after_repairs | faulty | other_kind
 
-pub fn Fit.passes(self) -> Bool { self is :exact | :after_cleaning }
+pub fn Fit.passes(self) -> Bool { self is :exact | :after_cleaning | :after_repairs }
 
 pub data Score {
   fit: Fit = :exact,
@@ -36,8 +38,8 @@ fn Score.is_closer_than(self, other: Score) -> Bool {
 }
 
 fn Score.add_part(edit self, part: Score) {
-  if not part.fit.passes() { @fit = :faulty }
-  if part.fit == :after_cleaning and @fit == :exact { @fit = :after_cleaning }
+  fit: Fit = if part.fit.passes() { part.fit } else { :faulty }
+  if Int(fit) > Int(@fit) { @fit = fit }
   @recognized = add_counts(@recognized, part.recognized)
   @errors = add_counts(@errors, part.errors)
 }
@@ -114,8 +116,14 @@ pub fn Memo.of(value: Value) -> Memo {
 
 pub data Closest { id: FormId, score: Score }
 
-// Finds the alternative that's closest to the value.
-pub fn closest(forms: Forms, choice: Choice, value: Value, edit memo: Memo) -> Closest {
+// Finds the alternative that's closest to the value. Only the value's parts may be repaired here.
+pub fn closest(
+  forms: Forms,
+  allowed: [RepairSort],
+  choice: Choice,
+  value: Value,
+  edit memo: Memo,
+) -> Closest {
   proved require is_usable(forms) and is_linked_choice(forms, choice)
   proved require memo.describes(forms, value)
   claim memo.describes(forms, value)
@@ -125,17 +133,18 @@ pub fn closest(forms: Forms, choice: Choice, value: Value, edit memo: Memo) -> C
   claim (result.score.fit != :other_kind) == takes_kind(forms, choice, value.kind())
 
   pool = choice.pools.get(value.kind())
-    else return closest_among(forms, choice, choice.ids, value, edit memo)
+    else return closest_among(forms, allowed, choice, choice.ids, value, edit memo)
   if memo.winners.get(pool) is some(winner) { return winner }
 
   // Choices with the same pool for records have the same selectors, so this holds for them all.
-  winner = closest_among(forms, choice, forms.pools[pool], value, edit memo)
+  winner = closest_among(forms, allowed, choice, forms.pools[pool], value, edit memo)
   memo.winners[pool] = winner
   winner
 }
 
 fn closest_among(
   forms: Forms,
+  allowed: [RepairSort],
   choice: Choice,
   pool: [FormId],
   value: Value,
@@ -147,42 +156,60 @@ fn closest_among(
 
   // Selectors only count when nothing fits. They aren't part of a score, since a form's score is
   // remembered for every choice that it's in, and each of those has its own selectors.
-  best = best_scoring(forms, pool, value, edit memo)
+  best = best_scoring(forms, allowed, pool, value, edit memo)
   if best.score.fit.passes() or choice.selectors.is_empty() { return best }
 
   ids = selected(forms, choice, value)
-  if ids.is_empty() { best } else { best_scoring(forms, ids, value, edit memo) }
+  if ids.is_empty() { best } else { best_scoring(forms, allowed, ids, value, edit memo) }
 }
 
 // In a tie, the earlier alternative wins.
-fn best_scoring(forms: Forms, ids: [FormId], value: Value, edit memo: Memo) -> Closest {
+fn best_scoring(
+  forms: Forms,
+  allowed: [RepairSort],
+  ids: [FormId],
+  value: Value,
+  edit memo: Memo,
+) -> Closest {
   proved require is_usable(forms) and are_ids(ids, forms.all.size)
   proved require memo.describes(forms, value)
   claim memo.describes(forms, value) and fits_best(result, forms, ids, value)
 
-  var best = Closest { id: ids[0], score: cached_score(forms, ids[0], value, edit memo) }
+  var best = Closest { id: ids[0], score: cached_score(forms, allowed, ids[0], value, edit memo) }
   for at in 1..ids.size {
-    score = cached_score(forms, ids[at], value, edit memo)
+    score = cached_score(forms, allowed, ids[at], value, edit memo)
     if score.is_closer_than(best.score) { best = Closest { id: ids[at], score } }
   }
 
   best
 }
 
-fn cached_score(forms: Forms, id: FormId, value: Value, edit memo: Memo) -> Score {
+fn cached_score(
+  forms: Forms,
+  allowed: [RepairSort],
+  id: FormId,
+  value: Value,
+  edit memo: Memo,
+) -> Score {
   proved require is_usable(forms) and id < forms.all.size
   proved require memo.describes(forms, value)
   claim memo.describes(forms, value) and is_right(result, forms, id, value)
 
   if memo.scores.get(id) is some(score) { return score }
-  score = score_form(forms, id, value, edit memo.parts)
+  score = score_form(forms, allowed, id, value, edit memo.parts)
 
   // A value with no parts is quicker to score again than to remember.
   if not memo.parts.is_empty() { memo.scores[id] = score }
   score
 }
 
-fn score_form(forms: Forms, id: FormId, value: Value, edit parts: List<Memo>) -> Score {
+fn score_form(
+  forms: Forms,
+  allowed: [RepairSort],
+  id: FormId,
+  value: Value,
+  edit parts: List<Memo>,
+) -> Score {
   proved require is_usable(forms) and id < forms.all.size
   proved require describe_parts(parts, forms, value)
   claim describe_parts(parts, forms, value) and is_right(result, forms, id, value)
@@ -208,7 +235,7 @@ fn score_form(forms: Forms, id: FormId, value: Value, edit parts: List<Memo>) ->
       invariant (score.fit == :exact)
         == (fit == :exact and every i in 0..at { is_clean(forms, choice, items[i]) })
 
-      score.add_part(closest(forms, choice, item, edit parts[at]).score)
+      score.add_part(read_value(forms, allowed, choice, item, edit parts[at]).best.score)
     }
     (:record(layout), :record(members)) => for at in 0..members.size {
       invariant describe_parts(parts, forms, value) and score.fit != :other_kind
@@ -227,10 +254,11 @@ fn score_form(forms: Forms, id: FormId, value: Value, edit parts: List<Memo>) ->
         })
 
       slot = layout.slots.get(members.key_at(at)) else continue
-      part = closest(forms, slot.choice, members.value_at(at), edit parts[at]).score
+      part =
+        read_value(forms, allowed, slot.choice, members.value_at(at), edit parts[at]).best.score
       score.add_part(part)
       score.recognized += 1
-      if part.fit == :exact and is_tag(forms, slot.choice) { score.tags += 1 }
+      if part.fit.passes() and is_tag(forms, slot.choice) { score.tags += 1 }
     }
     else => {}
   }

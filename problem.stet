@@ -14,7 +14,7 @@ pub RecordError is Shown {
   }
 }
 
-// The most errors that a rejection may list.
+// The most errors that a rejection may list, and the most repairs that a cleaned record may.
 pub type ErrorLimit = Int where it >= 1
 
 // A :missing error leads to a record that exists, and names a field that isn't in it. Any other

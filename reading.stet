@@ -37,7 +37,7 @@ pub fn read_value(
 }
 
 fn repaired(sort: RepairSort, best: Closest, take substitute: Value?) -> Reading {
-  score = Score { fit: :after_repairs, recognized: best.score.recognized }
+  score = Score { fit: :after_repairs, recognized: best.score.recognized, repairs: 1 }
   Reading { best: Closest { id: best.id, score }, repair: sort, substitute }
 }
 

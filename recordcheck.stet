@@ -13,7 +13,8 @@ import ./form { Choice, Forms }
 import ./form_rules { is_linked_choice, is_usable }
 import ./problem { ErrorLimit, RecordError }
 import ./reading { read_value }
-import ./repair { RepairSort }
+import ./repair { Repair, RepairSort }
+import ./report { repairs_in }
 import ./rules { clean_is_valid, has_valid_defaults, is_clean, is_faithful, is_valid }
 import ./score { Memo }
 import ./shape { Shape }
@@ -33,7 +34,8 @@ pub type Outcome =
 
 // The outcome of a check that may repair the record.
 pub type RepairOutcome =
-  | cleaned(Value)
+  // The record, its first repairs, and how many it has in all, including those that are left out.
+  | cleaned(record: Value, repairs: List<Repair>, total: Int)
   // The first errors that repairs don't remove, and how many there are in all.
   | rejected(errors: List<RecordError>, total: Int)
 
@@ -101,12 +103,12 @@ export fn Schema.check_with_limit(self, record: Value, limit: ErrorLimit) -> Out
   }
 
   match take @check_with_repairs_and_limit(record, [], limit) {
-    :cleaned(cleaned) => :cleaned(cleaned)
+    :cleaned(cleaned, _, _) => :cleaned(cleaned)
     :rejected(errors, total) => :rejected(errors, total)
   }
 }
 
-// Like `check`, but makes the `allowed` sorts of repair.
+// Like `check`, but makes the `allowed` sorts of repair, and lists the first 100 that it made.
 export fn Schema.check_with_repairs(self, record: Value, allowed: [RepairSort]) -> RepairOutcome {
   // All that's claimed of `check_with_repairs_and_limit` holds here too.
   claim identical(result, @check_with_repairs_and_limit(record, allowed, default_limit))
@@ -114,7 +116,7 @@ export fn Schema.check_with_repairs(self, record: Value, allowed: [RepairSort]) 
   @check_with_repairs_and_limit(record, allowed, default_limit)
 }
 
-// Like `check_with_repairs`, but lists up to `limit` errors.
+// Like `check_with_repairs`, but lists up to `limit` errors or repairs.
 export fn Schema.check_with_repairs_and_limit(
   self,
   record: Value,
@@ -123,11 +125,12 @@ export fn Schema.check_with_repairs_and_limit(
 ) -> RepairOutcome {
   var memo = Memo.of(record)
   score = read_value(@forms, allowed, @root, record, edit memo).best.score
-  if score.fit.passes() {
-    return :cleaned(fill(@forms, allowed, @root, record, edit memo))
+  if not score.fit.passes() {
+    return :rejected(errors_in(@forms, allowed, @root, record, limit, edit memo), score.errors)
   }
 
-  :rejected(errors_in(@forms, allowed, @root, record, limit, edit memo), score.errors)
+  repairs = repairs_in(@forms, allowed, @root, record, limit, edit memo)
+  :cleaned(fill(@forms, allowed, @root, record, edit memo), repairs, score.repairs)
 }
 
 // The verdict, the cleaned record and the count of errors are the same under every limit.

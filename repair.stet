@@ -1,6 +1,19 @@
-// The repairs that a caller may allow.
+// The repairs that a caller may allow, and how one is reported.
+
+import ./path { Step, path_text }
 
 // A sort of repair. Each ignores ASCII case, and spaces, tabs, CRs and LFs around the sent text.
-pub type RepairSort =
+pub table RepairSort | words: Str {
   // "true" or "false" becomes true or false.
-  | truth
+  truth              | "was read as true or false"
+}
+
+// A repair that was made, and its location in the record as that was sent. Its text never quotes
+// the value, so that doesn't leak into logs.
+pub data Repair { path: List<Step>, sort: RepairSort }
+
+pub Repair is Shown {
+  fn text(self) -> Text {
+    if @path.is_empty() { @sort.words } else { "{path_text(@path)}: {@sort.words}" }
+  }
+}

@@ -27,6 +27,9 @@ pub data Score {
 
   // How many errors there are at any depth, whether or not a rejection has room for them.
   errors: Int = 0,
+
+  // How many values are repaired, at any depth.
+  repairs: Int = 0,
 }
 
 // Signs of what the sender meant come before the number of errors. Otherwise a small alternative
@@ -34,7 +37,12 @@ pub data Score {
 fn Score.is_closer_than(self, other: Score) -> Bool {
   if @fit != other.fit { return Int(@fit) < Int(other.fit) }
 
-  (@tags, @recognized, other.errors) > (other.tags, other.recognized, @errors)
+  (@tags, @recognized, other.slips()) > (other.tags, other.recognized, @slips())
+}
+
+// Repairs only count against an alternative that passes, since a rejection makes none.
+fn Score.slips(self) -> Int {
+  if @fit.passes() { @repairs } else { @errors }
 }
 
 fn Score.add_part(edit self, part: Score) {
@@ -42,6 +50,7 @@ fn Score.add_part(edit self, part: Score) {
   if Int(fit) > Int(@fit) { @fit = fit }
   @recognized = add_counts(@recognized, part.recognized)
   @errors = add_counts(@errors, part.errors)
+  @repairs = add_counts(@repairs, part.repairs)
 }
 
 fn add_counts(count: Int, more: Int) -> Int {

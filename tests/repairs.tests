@@ -1,28 +1,9 @@
-import ./helpers { defaulted, in_both_orders, list, parse, record, required, text }
-import ../recordcheck { Schema }
-import ../repair { RepairSort }
-import ../shape { Shape }
-import ../value { Value }
-
-// Repairs a record that's given as JSON, and expects the result to pass again unchanged.
-fn repaired(shape: Shape, source: Str, allowed: [RepairSort] = RepairSort.all) -> Value {
-  schema = Schema.compile(shape)
-  :cleaned(value) =
-    schema.check_with_repairs(parse(source), allowed) else panic("the record was rejected")
-  expect schema.check(value) == :cleaned(value)
-  value
-}
-
-// Returns the text of each error that the repairs don't remove.
-fn errors_left(shape: Shape, source: Str, allowed: [RepairSort] = RepairSort.all) -> List<Text> {
-  :rejected(errors, total) =
-    Schema.compile(shape).check_with_repairs(parse(source), allowed) else panic("the record passed")
-  expect total == errors.size
-  errors.map(error => "{error}")
-}
+import ./helpers { defaulted, either, in_both_orders, list, parse, record, required, text }
+import ./repair_helpers { errors_left, repaired }
 
 test "true and false are read in any case, and with spaces, tabs, CRs and LFs around them" {
-  expect repaired(list(:bool), `["TRUE", " \t\r\nfalse\n ", true]`) == parse(`[true, false, true]`)
+  expect repaired(list(:bool), `["TRUE", " \t\r\nfalse\n ", true]`).0
+    == parse(`[true, false, true]`)
   expect errors_left(:bool, each(`"\ftrue"`, `"\u00a0true"`, `"tr ue"`, `"yes"`, `"1"`))
     == ["must be true or false, not text"]
 }
@@ -37,9 +18,33 @@ test "a rejection gives only the errors that repairs don't remove" {
 }
 
 test "an alternative that needs no repair wins, even if it needs cleaning" {
-  expect repaired(in_both_orders([:bool, text()]), `"true"`) == parse(`"true"`)
+  expect repaired(in_both_orders([:bool, text()]), `"true"`) == (parse(`"true"`), [])
 
   as_text = record([required("a", text()), defaulted("b", :null, `null`)])
   expect repaired(in_both_orders([record([required("a", :bool)]), as_text]), `{"a": "true"}`)
-    == parse(`{"a": "true", "b": null}`)
+    == (parse(`{"a": "true", "b": null}`), [])
+}
+
+test "repairs come in the order that the values were sent, with paths as in errors" {
+  expect repaired(:bool, `"true"`).1 == ["was read as true or false"]
+
+  shape = record(
+    [required("a.b", :bool), required("c", list(:bool)), defaulted("d", :null, `null`)],
+    :drop,
+  )
+  expect repaired(shape, `{"c": [true, "true"], "x": "true", "a.b": "true"}`).1
+    == ["c[1]: was read as true or false", `["a.b"]: was read as true or false`]
+}
+
+test "fewer repairs break a tie, but only between alternatives that pass" {
+  both = record([required("a", :bool), required("b", :bool)])
+  one = record([required("a", :bool), required("b", text())])
+  expect repaired(in_both_orders([both, one]), `{"a": "true", "b": "true"}`)
+    == (parse(`{"a": true, "b": "true"}`), ["a: was read as true or false"])
+
+  shape = either([
+    record([required("a", :bool), required("b", :null)]),
+    record([required("a", text()), required("c", :null)]),
+  ])
+  expect errors_left(shape, `{"a": "true"}`) == ["b: is required"]
 }

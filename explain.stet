@@ -10,7 +10,7 @@ import ./form_rules { is_linked, is_linked_choice, is_usable }
 import ./limits { is_true_by_itself, own_errors }
 import ./path { Step, part_at }
 import ./problem { ErrorLimit, RecordError }
-import ./reading { read_value }
+import ./reading { Reading, read_value }
 import ./repair { RepairSort }
 import ./rules { is_valid, takes_kind }
 import ./score { Memo }
@@ -83,7 +83,7 @@ fn explain(
     errors.size > old errors.size
   }
 
-  best = read_value(forms, allowed, choice, value, edit memo).best
+  Reading { best, substitute, .. } = read_value(forms, allowed, choice, value, edit memo)
   if best.score.fit.passes() { return }
   if best.score.fit == :other_kind {
     // No alternative is closer than another, so the sender is told of them all.
@@ -101,7 +101,7 @@ fn explain(
     return
   }
 
-  for error in own_errors(forms, form, value, limit - errors.size).first {
+  for error in own_errors(forms, form, substitute else value, limit - errors.size).first {
     errors.push(RecordError { path: path + error.path, problem: error.problem })
     proof own_error_is_true(
       forms,

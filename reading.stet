@@ -3,7 +3,7 @@
 import ./form { Choice, Forms }
 import ./repair { RepairSort }
 import ./score { Closest, Memo, Score, closest }
-import ./slips { as_truth }
+import ./slips { as_number, as_truth }
 import ./value { Value }
 
 pub data Reading {
@@ -13,7 +13,8 @@ pub data Reading {
   // The repair of the value itself. A list or a record only has those of its parts.
   repair: RepairSort? = none,
 
-  // What the value is read as, if that isn't what was sent.
+  // What the value is read as, if that isn't what was sent. With no repair, it's a number that
+  // breaks the place's limits.
   substitute: Value? = none,
 }
 
@@ -27,13 +28,19 @@ pub fn read_value(
   best = closest(forms, allowed, choice, value, edit memo)
   if best.score.fit.passes() or allowed.is_empty() { return Reading { best } }
 
-  if allowed.has(:truth)
-      and attempt(forms, choice, value) is some(truth)
-      and truth.best.score.fit.passes() {
-    return repaired(:truth, truth.best, truth.value)
+  var unrepaired = Reading { best }
+  for sort in RepairSort.all {
+    if not allowed.has(sort) { continue }
+    tried = attempt(forms, choice, sort, value) else continue
+    if tried.best.score.fit.passes() { return repaired(sort, tried.best, tried.value) }
+
+    // "150" is told that it's too large, and not that it has to be a number.
+    if sort == :number and tried.best.score.fit == :faulty {
+      unrepaired = Reading { best: tried.best, substitute: tried.value }
+    }
   }
 
-  Reading { best }
+  unrepaired
 }
 
 fn repaired(sort: RepairSort, best: Closest, take substitute: Value?) -> Reading {
@@ -44,8 +51,12 @@ fn repaired(sort: RepairSort, best: Closest, take substitute: Value?) -> Reading
 // What a repair makes of a value, and the alternative that's closest to that.
 data Attempt { value: Value, best: Closest }
 
-fn attempt(forms: Forms, choice: Choice, sent: Value) -> Attempt? {
-  value = try as_truth(sent)
+fn attempt(forms: Forms, choice: Choice, sort: RepairSort, sent: Value) -> Attempt? {
+  value = try match sort {
+    :number => as_number(sent)
+    :truth => as_truth(sent)
+  }
+
   var memo = Memo.of(value)
   Attempt { best: closest(forms, [], choice, value, edit memo), value }
 }

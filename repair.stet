@@ -4,6 +4,8 @@ import ./path { Step, path_text }
 
 // A sort of repair. Each ignores ASCII case, and spaces, tabs, CRs and LFs around the sent text.
 pub table RepairSort | words: Str {
+  // A whole float below 2^53 in size becomes an integer, and decimal text becomes a number.
+  number             | "was read as a number"
   // "true" or "false" becomes true or false.
   truth              | "was read as true or false"
 }

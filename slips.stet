@@ -5,6 +5,40 @@ import ./value { Value }
 // `trim` would also remove form feeds.
 const padding = ascii_set(" \t\r\n")
 
+// From 2^53 on, a float may be another integer that was rounded.
+const exact_below = 9_007_199_254_740_992.0
+
+// A float can tell apart any two decimals of this many digits.
+const max_digits = 15
+
+pub fn as_number(value: Value) -> Value? {
+  match value {
+    :float(float) if float.abs() < exact_below and float == float.floor() =>
+      :int(try float.to_int())
+    :text(text) => decimal_value(text.trim_chars(padding))
+    else => none
+  }
+}
+
+// Reads an optional minus, digits with no needless leading zero, and perhaps a point and more
+// digits.
+fn decimal_value(text: Str) -> Value? {
+  (whole, after_point) = text.cut('.')
+  digits = whole.trim_prefix("-")
+  fraction = after_point else "0"
+  if not are_digits(digits) or not are_digits(fraction) { return none }
+  if digits.size > 1 and digits[0] == '0' { return none }
+
+  if fraction.bytes.all(digit => digit == '0') { return :int(try whole.to_int()) }
+  if digits.size + fraction.size > max_digits { return none }
+
+  :float(try text.to_float())
+}
+
+fn are_digits(text: Str) -> Bool {
+  not text.is_empty() and text.bytes.all(byte => byte.is_digit())
+}
+
 pub fn as_truth(value: Value) -> Value? {
   :text(text) = value else return none
   if spells(text, "true") { return :bool(true) }

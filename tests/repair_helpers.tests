@@ -32,3 +32,8 @@ pub fn errors_left(
   expect total == errors.size
   errors.map(error => "{error}")
 }
+
+// Gives the same text for each of a list's first items.
+pub fn for_items(count: Size, words: Str) -> List<Text> {
+  List.filled_by(count, at => "[{at}]: {words}")
+}

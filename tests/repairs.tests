@@ -1,5 +1,10 @@
-import ./helpers { defaulted, either, in_both_orders, list, parse, record, required, text }
-import ./repair_helpers { errors_left, repaired }
+import ./helpers {
+  defaulted, either, in_both_orders, integer, list, parse, record, refusal, required, text,
+}
+import ./repair_helpers { errors_left, for_items, repaired }
+import ../recordcheck { Schema }
+import ../repair { RepairSort }
+import ../value { Value }
 
 test "true and false are read in any case, and with spaces, tabs, CRs and LFs around them" {
   expect repaired(list(:bool), `["TRUE", " \t\r\nfalse\n ", true]`).0
@@ -47,4 +52,49 @@ test "fewer repairs break a tie, but only between alternatives that pass" {
     record([required("a", text()), required("c", :null)]),
   ])
   expect errors_left(shape, `{"a": "true"}`) == ["b: is required"]
+}
+
+test "a record that several alternatives could repair goes to the closest" {
+  sent = `{"a": "1", "b": "2"}`
+  numbers = record([required("a", integer()), required("b", integer())])
+  mixed = record([required("a", integer()), required("b", text())])
+  expect repaired(either([numbers, mixed]), sent)
+    == (parse(`{"a": 1, "b": "2"}`), ["a: was read as a number"])
+
+  expect repaired(either([record([required("a", integer())], :drop), numbers]), sent)
+    == (parse(`{"a": 1, "b": 2}`), ["a: was read as a number", "b: was read as a number"])
+
+  texts = record([required("a", text()), required("b", text()), defaulted("c", integer(), `0`)])
+  expect repaired(either([numbers, texts]), sent) == (parse(`{"a": "1", "b": "2", "c": 0}`), [])
+}
+
+test "text isn't trimmed, and a number doesn't become text" {
+  expect repaired(either([integer(), text()]), `"3"`) == (parse(`"3"`), [])
+  expect errors_left(text(2, 2), `"DE "`) == ["must have a length of at most 2"]
+  expect errors_left(text(), `3`) == ["must be text, not a number"]
+}
+
+test "a default is never repaired" {
+  expect refusal(record([defaulted("n", integer(), `"3"`)]))
+    == "root.n has a default that breaks its own limits: must be a number, not text"
+}
+
+test "nor is a kept field, or a part of a listed value" {
+  expect repaired(record([required("a", integer())], :keep), `{"a": "1", "b": "1"}`).0
+    == parse(`{"a": 1, "b": "1"}`)
+  expect errors_left(:one_of([parse(`[1]`)]), `["1"]`) == ["must be [1]"]
+}
+
+test "the limit applies to repairs, and they're all counted and made" {
+  schema = Schema.compile(list(integer()))
+  sent = Value.list(List.filled(101, Value.text("1")))
+  (outcome, listed) = each(
+    (schema.check_with_repairs(sent, RepairSort.all), 100),
+    (schema.check_with_repairs_and_limit(sent, RepairSort.all, 2), 2),
+    (schema.check_with_repairs_and_limit(sent, RepairSort.all, Int.max_value()), 101),
+  )
+
+  :cleaned(value, repairs, total) = outcome else panic("the record was rejected")
+  expect value == :list(List.filled(101, Value.int(1))) and total == 101
+  expect repairs.map(repair => "{repair}") == for_items(listed, "was read as a number")
 }

@@ -5,6 +5,7 @@ import ./flaw { Flaw, SchemaError }
 import ./form { Forms, Layout, Slot }
 import ./form_rules { is_linked, is_linked_choice, is_linked_form, is_usable }
 import ./problem { RecordError, field_error }
+import ./reading { Changes }
 import ./rules { holds }
 import ./shape { Comparison, Relation }
 import ./value { Kind, Order, Value, compare }
@@ -32,11 +33,12 @@ fn is_broken(
   comparison: Comparison,
   layout: Layout,
   members: Map<Text, Value>,
+  changes: Changes,
 ) -> Bool {
   proved require is_linked_form(forms, :record(layout))
 
-  left = sent_or_default(members, layout, comparison.left) else return false
-  right = sent_or_default(members, layout, comparison.right) else return false
+  left = sent_or_default(members, changes, layout, comparison.left) else return false
+  right = sent_or_default(members, changes, layout, comparison.right) else return false
   order = compare(left, right) else return false
   if allows(comparison.relation, order) { return false }
 
@@ -45,8 +47,18 @@ fn is_broken(
   forms.takes(slot.choice, left.kind())
 }
 
-fn sent_or_default(members: Map<Text, Value>, layout: Layout, name: Str) -> read Value? {
-  if members.get(name) is some(member) { return member }
+// A field that was sent counts as what it's read as.
+fn sent(members: Map<Text, Value>, changes: Changes, name: Str) -> read Value? {
+  if changes.get(name) is some(changed) { changed } else { members.get(name) }
+}
+
+fn sent_or_default(
+  members: Map<Text, Value>,
+  changes: Changes,
+  layout: Layout,
+  name: Str,
+) -> read Value? {
+  if sent(members, changes, name) is some(member) { return member }
   slot = try layout.slots.get(name)
   if slot.presence is :default(default) { default } else { none }
 }
@@ -57,6 +69,7 @@ pub fn comparison_error(
   comparison: Comparison,
   layout: Layout,
   members: Map<Text, Value>,
+  changes: Changes,
 ) -> RecordError? {
   proved require is_linked_form(forms, :record(layout)) and holds(forms, comparison, layout, Map())
   claim (result is none) == holds(forms, comparison, layout, members)
@@ -64,7 +77,7 @@ pub fn comparison_error(
     error.path is [:field(name)] and is_true_of_name(error.problem, forms, layout, members, name)
   }
 
-  if not is_broken(forms, comparison, layout, members) { return none }
+  if not is_broken(forms, comparison, layout, members, changes) { return none }
 
   Comparison { left, relation, right } = comparison
   if members.has(left) { return field_error(left, :comparison(relation, right)) }
@@ -102,7 +115,9 @@ fn comparison_flaw(forms: Forms, layout: Layout, comparison: Comparison) -> Flaw
     return :incomparable(comparison)
   }
 
-  if is_broken(forms, comparison, layout, Map()) { return :conflicting_defaults(comparison) }
+  if is_broken(forms, comparison, layout, Map(), Changes()) {
+    return :conflicting_defaults(comparison)
+  }
 
   none
 }

@@ -10,7 +10,7 @@ import ./form_rules { is_linked, is_linked_choice, is_usable }
 import ./limits { is_true_by_itself, own_errors }
 import ./path { Step, part_at }
 import ./problem { ErrorLimit, RecordError }
-import ./reading { Reading, read_value }
+import ./reading { Reading, changes_to_compare, read_value }
 import ./repair { RepairSort }
 import ./rules { is_valid, takes_kind }
 import ./score { Memo }
@@ -101,7 +101,8 @@ fn explain(
     return
   }
 
-  for error in own_errors(forms, form, substitute else value, limit - errors.size).first {
+  changes = changes_to_compare(forms, allowed, form, value, edit memo.parts)
+  for error in own_errors(forms, form, substitute else value, changes, limit - errors.size).first {
     errors.push(RecordError { path: path + error.path, problem: error.problem })
     proof own_error_is_true(
       forms,

@@ -5,6 +5,7 @@ import ./error_rules { is_true_of_name, is_true_of_value }
 import ./form { Form, Forms, Layout }
 import ./form_rules { defaults_agree, is_linked_form }
 import ./problem { Problem, RecordError, field_error }
+import ./reading { Changes }
 import ./rules { keeps_layout, keeps_limits }
 import ./shape { Range }
 import ./value { Value, compare, is_same }
@@ -46,7 +47,7 @@ fn Tally.add(edit self, take error: RecordError) {
 }
 
 // Finds the errors in a value whose kind the form takes. Their paths start from that value.
-pub fn own_errors(forms: Forms, form: Form, value: Value, limit: Int) -> Tally {
+pub fn own_errors(forms: Forms, form: Form, value: Value, changes: Changes, limit: Int) -> Tally {
   proved require is_linked_form(forms, form)
     and if form is :record(layout) { defaults_agree(forms, layout) }
   proved require limit >= 0
@@ -58,7 +59,7 @@ pub fn own_errors(forms: Forms, form: Form, value: Value, limit: Int) -> Tally {
   }
 
   if form is :record(layout) and value is :record(members) {
-    return field_errors(forms, layout, members, limit)
+    return field_errors(forms, layout, members, changes, limit)
   }
 
   var errors = Tally { limit }
@@ -66,7 +67,13 @@ pub fn own_errors(forms: Forms, form: Form, value: Value, limit: Int) -> Tally {
   errors
 }
 
-fn field_errors(forms: Forms, layout: Layout, members: Map<Text, Value>, limit: Int) -> Tally {
+fn field_errors(
+  forms: Forms,
+  layout: Layout,
+  members: Map<Text, Value>,
+  changes: Changes,
+  limit: Int,
+) -> Tally {
   proved require is_linked_form(forms, :record(layout)) and defaults_agree(forms, layout)
   proved require limit >= 0
   claim result.limit == limit
@@ -94,7 +101,9 @@ fn field_errors(forms: Forms, layout: Layout, members: Map<Text, Value>, limit: 
       is_true_by_itself(error, forms, :record(layout), :record(members))
     }
 
-    if comparison_error(forms, comparison, layout, members) is some(error) { errors.add(error) }
+    if comparison_error(forms, comparison, layout, members, changes) is some(error) {
+      errors.add(error)
+    }
   }
 
   errors

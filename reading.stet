@@ -1,6 +1,6 @@
 // Decides how a value is read at its place: as it was sent, or after a repair.
 
-import ./form { Choice, Forms }
+import ./form { Choice, Form, Forms }
 import ./repair { RepairSort }
 import ./score { Closest, Memo, Score, closest }
 import ./slips { as_number, as_truth }
@@ -59,4 +59,30 @@ fn attempt(forms: Forms, choice: Choice, sort: RepairSort, sent: Value) -> Attem
 
   var memo = Memo.of(value)
   Attempt { best: closest(forms, [], choice, value, edit memo), value }
+}
+
+// What each of a record's fields is read as, if that isn't what was sent.
+pub type Changes = Map<Text, Value?>
+
+// Finds the changes that a record's comparisons have to go by. The record isn't copied with them
+// made, since that would copy its parts again at each level, for each alternative.
+pub fn changes_to_compare(
+  forms: Forms,
+  allowed: [RepairSort],
+  form: Form,
+  value: Value,
+  edit parts: List<Memo>,
+) -> Changes {
+  var changes = Changes()
+  (:record(layout), :record(members)) = (form, value) else return changes
+  if allowed.is_empty() or layout.comparisons.is_empty() { return changes }
+
+  for at in 0..members.size {
+    name = members.key_at(at)
+    slot = layout.slots.get(name) else continue
+    reading = read_value(forms, allowed, slot.choice, members.value_at(at), edit parts[at])
+    if reading.substitute is not none { changes[name] = reading.substitute }
+  }
+
+  changes
 }

@@ -3,7 +3,7 @@
 import ./form { Choice, Form, FormId, Forms, PoolId }
 import ./form_rules { are_ids, is_linked_choice, is_pool, is_usable }
 import ./limits { own_errors }
-import ./reading { read_value }
+import ./reading { changes_to_compare, read_value }
 import ./repair { RepairSort }
 import ./rules { is_clean, is_clean_as, is_valid, is_valid_as, takes_kind }
 import ./selectors { selected }
@@ -226,7 +226,8 @@ fn score_form(
   form = forms.form(id)
   if not form.takes(value.kind()) { return Score { fit: :other_kind, errors: 1 } }
 
-  errors = own_errors(forms, form, value, limit: 0).total
+  changes = changes_to_compare(forms, allowed, form, value, edit parts)
+  errors = own_errors(forms, form, value, changes, limit: 0).total
   fit: Fit = if errors > 0 {
     :faulty
   } else if needs_own_cleaning(form, value) {

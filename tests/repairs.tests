@@ -4,6 +4,7 @@ import ./helpers {
 import ./repair_helpers { errors_left, for_items, repaired }
 import ../recordcheck { Schema }
 import ../repair { RepairSort }
+import ../shape { Comparison, RecordShape, Shape }
 import ../value { Value }
 
 test "true and false are read in any case, and with spaces, tabs, CRs and LFs around them" {
@@ -97,4 +98,23 @@ test "the limit applies to repairs, and they're all counted and made" {
   :cleaned(value, repairs, total) = outcome else panic("the record was rejected")
   expect value == :list(List.filled(101, Value.int(1))) and total == 101
   expect repairs.map(repair => "{repair}") == for_items(listed, "was read as a number")
+}
+
+fn span() -> Shape {
+  :record(RecordShape {
+    fields: [defaulted("min", integer(), `1`), required("max", integer())],
+    comparisons: [Comparison { left: "min", relation: :at_most, right: "max" }],
+  })
+}
+
+test "a comparison goes by the repaired values" {
+  expect repaired(span(), `{"min": "9", "max": "10"}`)
+    == (parse(`{"min": 9, "max": 10}`), ["min: was read as a number", "max: was read as a number"])
+  expect errors_left(span(), `{"min": "10", "max": "9"}`) == ["min: must be at most max"]
+  expect errors_left(span(), `{"max": "0"}`) == ["max: must be at least min"]
+}
+
+test "it also goes by a value that's only judged as a number" {
+  expect errors_left(span(), `{"min": "2.5", "max": 2}`)
+    == ["min: must be at most max", "min: must be an integer"]
 }

@@ -5,7 +5,7 @@ part proofs/explain
 import ./error_rules {
   form_lists, has_all_listed, inner_choice, is_choice_at, is_form_at, is_listed_at, is_true,
 }
-import ./form { Choice, FormId, Forms }
+import ./form { Choice, FormId, Forms, Slot }
 import ./form_rules { is_linked, is_linked_choice, is_usable }
 import ./limits { is_true_by_itself, own_errors }
 import ./path { Step, part_at }
@@ -117,7 +117,7 @@ fn explain(
     )
   }
 
-  is_unselected = selected(forms, choice, value).is_empty()
+  is_unselected = selected(forms, allowed, choice, value).is_empty()
   spec size_before_parts = errors.size
   match (form, value) {
     (:list(item_choice, _), :list(items)) => for index, item in items {
@@ -153,7 +153,9 @@ fn explain(
       slot = layout.slots.get(name) else continue
       member = members.value_at(at)
       path.push(:field(name))
-      if is_unselected and choice.selectors.has(name) and forms.takes(slot.choice, member.kind()) {
+      if is_unselected
+          and choice.selectors.has(name)
+          and is_unlisted(forms, allowed, slot, member, edit memo.parts[at]) {
         // The sender hasn't named any alternative, and so is told how to name each of them.
         errors.push(RecordError {
           path,
@@ -191,4 +193,15 @@ fn explain(
     }
     else => {}
   }
+}
+
+// Says whether a selector's value fails for not being listed, and not for its kind.
+fn is_unlisted(
+  forms: Forms,
+  allowed: [RepairSort],
+  slot: Slot,
+  value: Value,
+  edit memo: Memo,
+) -> Bool {
+  read_value(forms, allowed, slot.choice, value, edit memo).best.score.fit == :faulty
 }

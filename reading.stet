@@ -3,7 +3,7 @@
 import ./form { Choice, Form, Forms }
 import ./repair { RepairSort }
 import ./score { Closest, Memo, Score, closest }
-import ./slips { as_number, as_truth }
+import ./slips { as_listed, as_number, as_truth }
 import ./value { Value }
 
 pub data Reading {
@@ -43,6 +43,13 @@ pub fn read_value(
   unrepaired
 }
 
+// Says whether the place accepts what one of the allowed repairs makes of a value.
+pub fn can_repair(forms: Forms, allowed: [RepairSort], choice: Choice, value: Value) -> Bool {
+  allowed.any(
+    sort => attempt(forms, choice, sort, value) is some(tried) and tried.best.score.fit.passes()
+  )
+}
+
 fn repaired(sort: RepairSort, best: Closest, take substitute: Value?) -> Reading {
   score = Score { fit: :after_repairs, recognized: best.score.recognized, repairs: 1 }
   Reading { best: Closest { id: best.id, score }, repair: sort, substitute }
@@ -53,6 +60,7 @@ data Attempt { value: Value, best: Closest }
 
 fn attempt(forms: Forms, choice: Choice, sort: RepairSort, sent: Value) -> Attempt? {
   value = try match sort {
+    :listed => as_listed(forms, choice.ids, sent)
     :number => as_number(sent)
     :truth => as_truth(sent)
   }

@@ -2,8 +2,11 @@
 
 import ./path { Step, path_text }
 
-// A sort of repair. Each ignores ASCII case, and spaces, tabs, CRs and LFs around the sent text.
+// The sorts of repair, in the order that they're tried. Each ignores ASCII case, and spaces, tabs,
+// CRs and LFs around the sent text.
 pub table RepairSort | words: Str {
+  // Text that matches just one of the place's listed texts becomes that text.
+  listed             | "was read as a listed value"
   // A whole float below 2^53 in size becomes an integer, and decimal text becomes a number.
   number             | "was read as a number"
   // "true" or "false" becomes true or false.

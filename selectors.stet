@@ -5,6 +5,8 @@
 import ./error_rules { form_lists }
 import ./form { Choice, FormId, Forms }
 import ./form_rules { all_list, are_ids, is_linked, is_linked_choice }
+import ./reading { can_repair }
+import ./repair { RepairSort }
 import ./value { Value, distinct, is_same }
 import ./value_rules { are_same, has_same }
 
@@ -110,9 +112,9 @@ fn listed_values(forms: Forms, alternative: FormId, name: Str) -> List<Value>? {
   values
 }
 
-// Returns the alternatives that list the most of the selector values that were sent. There are none
-// if no such value is listed.
-pub fn selected(forms: Forms, choice: Choice, value: Value) -> List<FormId> {
+// Returns the alternatives that list the most of the selector values that were sent, each after its
+// own repairs. There are none if no such value is listed.
+pub fn selected(forms: Forms, allowed: [RepairSort], choice: Choice, value: Value) -> List<FormId> {
   proved require is_linked(forms) and is_linked_choice(forms, choice)
   claim every id in result {
     choice.ids.has(id) and forms.all.get(id) is some(:record(_)) and value is :record(_)
@@ -129,7 +131,8 @@ pub fn selected(forms: Forms, choice: Choice, value: Value) -> List<FormId> {
 
     :record(layout) = forms.form(id) else continue
     count = choice.selectors.count(
-      name => members.get(name) is some(member) and lists(forms, layout.slots[name].choice, member)
+      name => members.get(name) is some(member)
+        and lists(forms, allowed, layout.slots[name].choice, member)
     )
 
     prove count > 0 or lists_none(forms, id, choice.selectors, members)
@@ -144,10 +147,12 @@ pub fn selected(forms: Forms, choice: Choice, value: Value) -> List<FormId> {
   leaders
 }
 
-fn lists(forms: Forms, field: Choice, value: Value) -> Bool {
+fn lists(forms: Forms, allowed: [RepairSort], field: Choice, value: Value) -> Bool {
   proved require is_linked_choice(forms, field)
 
-  field.ids.any(
-    id => forms.form(id) is :one_of(allowed) and allowed.any(each => is_same(each, value))
+  is_listed = field.ids.any(
+    id => forms.form(id) is :one_of(listed) and listed.any(each => is_same(each, value))
   )
+
+  is_listed or can_repair(forms, allowed, field, value)
 }

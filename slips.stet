@@ -1,5 +1,6 @@
-// What a sender meant by a value that's written the wrong way, whatever its place.
+// What a sender meant by a value that's written the wrong way.
 
+import ./form { FormId, Forms }
 import ./value { Value }
 
 // `trim` would also remove form feeds.
@@ -10,6 +11,24 @@ const exact_below = 9_007_199_254_740_992.0
 
 // A float can tell apart any two decimals of this many digits.
 const max_digits = 15
+
+// Returns none unless just one text matches, however many of the alternatives list it.
+pub fn as_listed(forms: Forms, ids: [FormId], value: Value) -> Value? {
+  :text(text) = value else return none
+  sent = text.trim_chars(padding)
+  var found: Str? = none
+  for id in ids {
+    :one_of(allowed) = forms.form(id) else continue
+    for each in allowed {
+      :text(listed) = each else continue
+      if not sent.equals_no_case_ascii(listed) { continue }
+      if found is some(earlier) and earlier != listed { return none }
+      found = listed
+    }
+  }
+
+  :text(try found)
+}
 
 pub fn as_number(value: Value) -> Value? {
   match value {
@@ -41,10 +60,9 @@ fn are_digits(text: Str) -> Bool {
 
 pub fn as_truth(value: Value) -> Value? {
   :text(text) = value else return none
-  if spells(text, "true") { return :bool(true) }
-  if spells(text, "false") { return :bool(false) }
+  sent = text.trim_chars(padding)
+  if sent.equals_no_case_ascii("true") { return :bool(true) }
+  if sent.equals_no_case_ascii("false") { return :bool(false) }
 
   none
 }
-
-fn spells(sent: Str, word: Str) -> Bool { sent.trim_chars(padding).equals_no_case_ascii(word) }

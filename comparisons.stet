@@ -80,8 +80,11 @@ pub fn comparison_error(
   if not is_broken(forms, comparison, layout, members, changes) { return none }
 
   Comparison { left, relation, right } = comparison
-  if members.has(left) { return field_error(left, :comparison(relation, right)) }
-  if members.has(right) {
+  if sent(members, changes, left) is not none {
+    return field_error(left, :comparison(relation, right))
+  }
+
+  if sent(members, changes, right) is not none {
     return field_error(right, :comparison(mirrored(relation), left))
   }
 

@@ -10,7 +10,7 @@ import ./form_rules { is_linked, is_linked_choice, is_usable }
 import ./limits { is_true_by_itself, own_errors }
 import ./path { Step, part_at }
 import ./problem { ErrorLimit, RecordError }
-import ./reading { Reading, changes_to_compare, read_value }
+import ./reading { Reading, changes_to_compare, is_left_out, read_value }
 import ./repair { RepairSort }
 import ./rules { is_valid, takes_kind }
 import ./score { Memo }
@@ -152,6 +152,8 @@ fn explain(
       name = members.key_at(at)
       slot = layout.slots.get(name) else continue
       member = members.value_at(at)
+      if is_left_out(forms, allowed, slot, member, edit memo.parts[at]) { continue }
+
       path.push(:field(name))
       if is_unselected
           and choice.selectors.has(name)

@@ -2,7 +2,7 @@
 
 import ./form { Choice, Forms, Layout }
 import ./form_rules { is_linked_choice, is_linked_form, is_usable }
-import ./reading { Reading, read_value }
+import ./reading { Reading, is_left_out, read_value }
 import ./repair { RepairSort }
 import ./rules {
   has_clean_members, has_faithful_items, has_faithful_members, has_valid_defaults,
@@ -93,10 +93,12 @@ fn fill_members(
     }
 
     name = members.key_at(at)
+    member = members.value_at(at)
     if layout.slots.get(name) is some(slot) {
-      filled[name] = fill(forms, allowed, slot.choice, members.value_at(at), edit parts[at])
+      if is_left_out(forms, allowed, slot, member, edit parts[at]) { continue }
+      filled[name] = fill(forms, allowed, slot.choice, member, edit parts[at])
     } else if layout.unknown_fields == :keep {
-      filled[name] = members.value_at(at)
+      filled[name] = member
     }
   }
 
@@ -109,7 +111,7 @@ fn fill_members(
       if other.presence is :default(_) { filled.has(each) or _rest.has(each) }
     }
 
-    if slot.presence is :default(default) and not members.has(name) {
+    if slot.presence is :default(default) and not filled.has(name) {
       // A default is cleaned just as if it had been sent, so it gets its own fields' defaults.
       // It's never repaired.
       var memo = Memo.of(default)

@@ -1,9 +1,9 @@
 // Decides how a value is read at its place: as it was sent, or after a repair.
 
-import ./form { Choice, Form, Forms }
+import ./form { Choice, Form, Forms, Slot }
 import ./repair { RepairSort }
 import ./score { Closest, Memo, Score, closest }
-import ./slips { as_listed, as_number, as_truth }
+import ./slips { as_listed, as_number, as_truth, is_blank }
 import ./value { Value }
 
 pub data Reading {
@@ -43,6 +43,20 @@ pub fn read_value(
   unrepaired
 }
 
+// Says whether a field counts as left out. Blank is the last repair, so any other comes first.
+pub fn is_left_out(
+  forms: Forms,
+  allowed: [RepairSort],
+  slot: Slot,
+  value: Value,
+  edit memo: Memo,
+) -> Bool {
+  allowed.has(:blank)
+    and slot.presence is not :required
+    and is_blank(value)
+    and not read_value(forms, allowed, slot.choice, value, edit memo).best.score.fit.passes()
+}
+
 // Says whether the place accepts what one of the allowed repairs makes of a value.
 pub fn can_repair(forms: Forms, allowed: [RepairSort], choice: Choice, value: Value) -> Bool {
   allowed.any(
@@ -63,13 +77,15 @@ fn attempt(forms: Forms, choice: Choice, sort: RepairSort, sent: Value) -> Attem
     :listed => as_listed(forms, choice.ids, sent)
     :number => as_number(sent)
     :truth => as_truth(sent)
+    :blank => none  // It gives no value. See `is_left_out`.
   }
 
   var memo = Memo.of(value)
   Attempt { best: closest(forms, [], choice, value, edit memo), value }
 }
 
-// What each of a record's fields is read as, if that isn't what was sent.
+// What each of a record's fields is read as, if that isn't what was sent. It's none for one that
+// counts as left out.
 pub type Changes = Map<Text, Value?>
 
 // Finds the changes that a record's comparisons have to go by. The record isn't copied with them
@@ -88,8 +104,13 @@ pub fn changes_to_compare(
   for at in 0..members.size {
     name = members.key_at(at)
     slot = layout.slots.get(name) else continue
-    reading = read_value(forms, allowed, slot.choice, members.value_at(at), edit parts[at])
-    if reading.substitute is not none { changes[name] = reading.substitute }
+    member = members.value_at(at)
+    if is_left_out(forms, allowed, slot, member, edit parts[at]) {
+      changes[name] = none
+    } else if read_value(forms, allowed, slot.choice, member, edit parts[at]).substitute
+        is some(substitute) {
+      changes[name] = substitute
+    }
   }
 
   changes

@@ -11,6 +11,8 @@ pub table RepairSort | words: Str {
   number             | "was read as a number"
   // "true" or "false" becomes true or false.
   truth              | "was read as true or false"
+  // Null or empty text, in a field that's optional or has a default, counts as left out.
+  blank              | "was taken as left out"
 }
 
 // A repair that was made, and its location in the record as that was sent. Its text never quotes

@@ -3,7 +3,7 @@
 import ./form { Choice, Forms }
 import ./path { Step }
 import ./problem { ErrorLimit }
-import ./reading { Reading, read_value }
+import ./reading { Reading, is_left_out, read_value }
 import ./repair { Repair, RepairSort }
 import ./score { Memo }
 import ./value { Value }
@@ -61,16 +61,21 @@ fn report(
       slot = layout.slots.get(members.key_at(at)) else continue
       member = members.value_at(at)
       path.push(:field(members.key_at(at)))
-      report(
-        forms,
-        allowed,
-        slot.choice,
-        member,
-        limit,
-        edit memo.parts[at],
-        edit path,
-        edit repairs,
-      )
+      if is_left_out(forms, allowed, slot, member, edit memo.parts[at]) {
+        repairs.push(Repair { path, sort: :blank })
+      } else {
+        report(
+          forms,
+          allowed,
+          slot.choice,
+          member,
+          limit,
+          edit memo.parts[at],
+          edit path,
+          edit repairs,
+        )
+      }
+
       _ = path.pop()
     }
     else => never  // Only a list or a record has parts to repair.

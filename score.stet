@@ -3,7 +3,7 @@
 import ./form { Choice, Form, FormId, Forms, PoolId }
 import ./form_rules { are_ids, is_linked_choice, is_pool, is_usable }
 import ./limits { own_errors }
-import ./reading { changes_to_compare, read_value }
+import ./reading { changes_to_compare, is_left_out, read_value }
 import ./repair { RepairSort }
 import ./rules { is_clean, is_clean_as, is_valid, is_valid_as, takes_kind }
 import ./selectors { selected }
@@ -264,10 +264,15 @@ fn score_form(
         })
 
       slot = layout.slots.get(members.key_at(at)) else continue
-      part =
-        read_value(forms, allowed, slot.choice, members.value_at(at), edit parts[at]).best.score
-      score.add_part(part)
+      member = members.value_at(at)
       score.recognized += 1
+      if is_left_out(forms, allowed, slot, member, edit parts[at]) {
+        score.add_part(Score { fit: :after_repairs, repairs: 1 })
+        continue
+      }
+
+      part = read_value(forms, allowed, slot.choice, member, edit parts[at]).best.score
+      score.add_part(part)
       if part.fit.passes() and is_tag(forms, slot.choice) { score.tags += 1 }
     }
     else => {}

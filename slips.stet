@@ -66,3 +66,7 @@ pub fn as_truth(value: Value) -> Value? {
 
   none
 }
+
+pub fn is_blank(value: Value) -> Bool {
+  value is :null or (value is :text(text) and text.trim_chars(padding).is_empty())
+}

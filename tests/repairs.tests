@@ -1,5 +1,6 @@
 import ./helpers {
-  defaulted, either, in_both_orders, integer, list, parse, record, refusal, required, text,
+  defaulted, either, errors, in_both_orders, integer, list, number, one_of, optional, parse, record,
+  refusal, required, text,
 }
 import ./repair_helpers { errors_left, for_items, repaired }
 import ../recordcheck { Schema }
@@ -100,7 +101,7 @@ test "the limit applies to repairs, and they're all counted and made" {
   expect repairs.map(repair => "{repair}") == for_items(listed, "was read as a number")
 }
 
-fn span() -> Shape {
+pub fn span() -> Shape {
   :record(RecordShape {
     fields: [defaulted("min", integer(), `1`), required("max", integer())],
     comparisons: [Comparison { left: "min", relation: :at_most, right: "max" }],
@@ -117,4 +118,47 @@ test "a comparison goes by the repaired values" {
 test "it also goes by a value that's only judged as a number" {
   expect errors_left(span(), `{"min": "2.5", "max": 2}`)
     == ["min: must be at most max", "min: must be an integer"]
+}
+
+fn order() -> Shape {
+  record([
+    required("country", one_of(["DE", "FR"])),
+    optional("gift", :bool),
+    required("price", number(min: 0.0)),
+    defaulted("quantity", integer(1, 99), `1`),
+  ])
+}
+
+test "an order gets just the repairs that are allowed" {
+  sent = `{"country": " de", "gift": "TRUE", "price": "19.90", "quantity": "3"}`
+  expect repaired(order(), sent)
+    == (
+      parse(`{"country": "DE", "gift": true, "price": 19.9, "quantity": 3}`),
+      [
+        "country: was read as a listed value",
+        "gift: was read as true or false",
+        "price: was read as a number",
+        "quantity: was read as a number",
+      ],
+    )
+
+  words: List<Text> = [`country: must be "DE" or "FR"`, "gift: must be true or false, not text"]
+  numbers: List<Text> = [
+    "price: must be a number, not text",
+    "quantity: must be a number, not text",
+  ]
+  expect errors_left(order(), sent, [:number]) == words
+  expect errors_left(order(), sent, []) == words + numbers
+  expect errors(order(), sent) == words + numbers
+}
+
+test "an order's blanks are left out, unless they're required" {
+  expect repaired(order(), `{"country": "FR", "gift": null, "price": 5, "quantity": " "}`)
+    == (
+      parse(`{"country": "FR", "price": 5, "quantity": 1}`),
+      ["gift: was taken as left out", "quantity: was taken as left out"],
+    )
+
+  expect errors_left(order(), `{"country": "fr", "price": "", "quantity": "150"}`)
+    == ["price: must be a number, not text", "quantity: must be at most 99"]
 }

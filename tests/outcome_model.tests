@@ -4,20 +4,23 @@
 import random
 import ./helpers { define, either }
 import ./samples { random_listing, random_record, random_shape, random_value }
+import ./slip_model { number_in, plain_text }
 import ./value_model { difference, is_equal, without_repeats }
 import ../flaw { SchemaError }
 import ../path { Step }
 import ../problem { Problem, RecordError }
-import ../recordcheck { Outcome, Schema }
+import ../recordcheck { Outcome, RepairOutcome, Schema }
+import ../repair { Repair, RepairSort }
 import ../shape { Comparison, Field, Range, RecordShape, Relation, Shape }
 import ../value { Kind, Value }
 
-pub data Judge { definitions: Map<Text, Shape> }
+pub data Judge { definitions: Map<Text, Shape>, allowed: List<RepairSort> = [] }
 
 // What one alternative makes of a value.
 data Verdict {
   shape: Shape,
   errors: List<RecordError> = [],
+  repairs: List<Repair> = [],
   needs_cleaning: Bool = false,
   selected: Int = 0,
   tags: Int = 0,
@@ -26,13 +29,19 @@ data Verdict {
 
 // README.md's list, in its order. The least is the closest.
 fn Verdict.rank(self) -> List<Int> {
-  fit = if not @errors.is_empty() { 2 } else if @needs_cleaning { 1 } else { 0 }
-  [fit, if fit == 2 { -@selected } else { 0 }, -@tags, -@recognized, @errors.size]
+  if not @errors.is_empty() { return [3, -@selected, -@tags, -@recognized, @errors.size] }
+
+  fit = if not @repairs.is_empty() { 2 } else if @needs_cleaning { 1 } else { 0 }
+  [fit, -@tags, -@recognized, @repairs.size]
 }
 
 fn Verdict.add_part(edit self, step: Step, part: Verdict) {
   for error in part.errors {
     @errors.push(RecordError { ..error, path: [step] + error.path })
+  }
+
+  for repair in part.repairs {
+    @repairs.push(Repair { ..repair, path: [step] + repair.path })
   }
 
   @needs_cleaning = @needs_cleaning or part.needs_cleaning
@@ -44,6 +53,65 @@ fn Judge.outcome(self, shape: Shape, value: Value, limit: Size) -> Outcome {
   if not errors.is_empty() { return :rejected(errors.first_items(limit), errors.size) }
 
   :cleaned(@cleaned(shape, value, max_defaults: 1000) else panic("a default has no end"))
+}
+
+fn Judge.repair_outcome(self, shape: Shape, value: Value, limit: Size) -> RepairOutcome {
+  repairs = @closest(shape, value).repairs
+  match @outcome(shape, value, limit) {
+    :cleaned(cleaned) => :cleaned(cleaned, repairs.first_items(limit), repairs.size)
+    :rejected(errors, total) => :rejected(errors, total)
+  }
+}
+
+fn Judge.strict(self) -> Judge { Judge { ..self, allowed: [] } }
+
+fn Judge.accepts_as_sent(self, shape: Shape, value: Value) -> Bool {
+  @strict().errors(shape, value).is_empty()
+}
+
+// Returns what a value is judged as, and the repair that makes it so, if there is one.
+fn Judge.read(self, shape: Shape, value: Value) -> (Value, RepairSort?) {
+  if @allowed.is_empty() or value is :list(_) | :record(_) or @accepts_as_sent(shape, value) {
+    return (value, none)
+  }
+
+  text = plain_text(value)
+  matches = without_repeats(@all_listed(shape))
+    .filter(each => each is :text(listed) and listed.lower_ascii() == text)
+  if @allowed.has(:listed) and matches is [only] { return (only, :listed) }
+
+  if @allowed.has(:number) and number_in(value) is some(number) {
+    if @accepts_as_sent(shape, number) { return (number, :number) }
+    if @kinds(shape).has(:number) { return (number, none) }
+  }
+
+  for truth in [true, false] {
+    if @allowed.has(:truth) and text == "{truth}" and @accepts_as_sent(shape, :bool(truth)) {
+      return (:bool(truth), :truth)
+    }
+  }
+
+  (value, none)
+}
+
+// Returns a record's members as one alternative reads them, without those that are taken as blank.
+fn Judge.read_members(self, record: RecordShape, members: Map<Text, Value>) -> Map<Text, Value> {
+  var kept = Map<Text, Value>()
+  for name, member in members {
+    field = field_named(record, name) else Field { name, shape: :anything }
+    value = @read(field.shape, member).0
+    is_blank =
+      (value is :null or plain_text(value) == "") and not @accepts_as_sent(field.shape, value)
+    if not (@allowed.has(:blank) and is_blank and field.presence is not :required) {
+      kept[name] = value
+    }
+  }
+
+  kept
+}
+
+fn Judge.all_listed(self, shape: Shape) -> List<Value> {
+  @alternatives(shape).flat_map(each => if each is :one_of(allowed) { allowed } else { [] })
 }
 
 pub fn Judge.errors(self, shape: Shape, value: Value) -> List<RecordError> {
@@ -61,18 +129,19 @@ pub fn Judge.cleaned(self, shape: Shape, value: Value, max_defaults: Int) -> Val
       Value.list(cleaned)
     }
     (:record(record), :record(members)) => {
-      var cleaned = members.filter((_, _) => record.unknown_fields == :keep)
+      kept = @read_members(record, members)
+      var cleaned = kept.filter((_, _) => record.unknown_fields == :keep)
       for field in record.fields {
-        if members.get(field.name) is some(member) {
+        if kept.get(field.name) is some(member) {
           cleaned[field.name] = try @cleaned(field.shape, member, max_defaults)
         } else if field.presence is :default(default) {
-          cleaned[field.name] = try @cleaned(field.shape, default, max_defaults - 1)
+          cleaned[field.name] = try @strict().cleaned(field.shape, default, max_defaults - 1)
         }
       }
 
       Value.record(cleaned)
     }
-    else => value
+    else => @read(shape, value).0
   }
 }
 
@@ -97,7 +166,8 @@ pub fn Judge.kinds(self, shape: Shape) -> List<Kind> {
   Kind.all.filter(kind => @alternatives(shape).any(each => takes(each, kind)))
 }
 
-fn Judge.closest(self, shape: Shape, value: Value) -> Verdict {
+fn Judge.closest(self, shape: Shape, sent: Value) -> Verdict {
+  (value, repair) = @read(shape, sent)
   alternatives = @alternatives(shape)
   records = alternatives.filter(each => each is :record(_))
   selecting: Map<Text, Value> = if value is :record(members) {
@@ -108,7 +178,11 @@ fn Judge.closest(self, shape: Shape, value: Value) -> Verdict {
 
   verdicts = alternatives.filter(each => takes(each, kind_of(value))).map(each => Verdict {
     ..@verdict(each, value),
-    selected: selecting.count((name, member) => @lists(each, name, member)),
+    selected: if each is :record(record) {
+      @read_members(record, selecting).count((name, member) => @lists(each, name, member))
+    } else {
+      0
+    },
   })
 
   var best = verdicts.sorted_by(verdict => verdict.rank()).first() else return Verdict {
@@ -116,9 +190,9 @@ fn Judge.closest(self, shape: Shape, value: Value) -> Verdict {
     errors: [RecordError { path: [], problem: :wrong_kind(@kinds(shape), kind_of(value)) }],
   }
 
+  if repair is some(sort) { best.repairs.push(Repair { path: [], sort }) }
   if best.shape is :one_of(_) and not best.errors.is_empty() {
-    listed = alternatives.flat_map(each => if each is :one_of(allowed) { allowed } else { [] })
-    best.errors[0].problem = :not_listed(without_repeats(listed))
+    best.errors[0].problem = :not_listed(without_repeats(@all_listed(shape)))
   }
 
   if verdicts.any(verdict => verdict.selected > 0) { return best }
@@ -168,7 +242,8 @@ fn Judge.verdict(self, shape: Shape, value: Value) -> Verdict {
       verdict.add_part(:index(at), @closest(item, each))
     }
     (:record(record), :record(members)) => {
-      verdict.errors = @field_errors(record, members)
+      kept = @read_members(record, members)
+      verdict.errors = @field_errors(record, kept)
       verdict.needs_cleaning =
         record.fields.any(field => field.presence is :default(_) and not members.has(field.name))
       for name, member in members {
@@ -177,9 +252,14 @@ fn Judge.verdict(self, shape: Shape, value: Value) -> Verdict {
           continue
         }
 
+        verdict.recognized += 1
+        if not kept.has(name) {
+          verdict.repairs.push(Repair { path: [:field(name)], sort: :blank })
+          continue
+        }
+
         part = @closest(field.shape, member)
         verdict.add_part(:field(name), part)
-        verdict.recognized += 1
         if part.errors.is_empty() and @alternatives(field.shape) is [:one_of([_])] {
           verdict.tags += 1
         }
@@ -304,6 +384,18 @@ pub fn Judge.expect_outcomes(self, schema: Schema, root: Shape, sent: Value) {
   }
 }
 
+// Does the same for a check with this judge's repairs.
+pub fn Judge.expect_repair_outcomes(self, schema: Schema, root: Shape, sent: Value) {
+  expect schema.check_with_repairs(sent, @allowed) == @repair_outcome(root, sent, limit: 100)
+
+  verdict = @closest(root, sent)
+  listed = if verdict.errors.is_empty() { verdict.repairs.size } else { verdict.errors.size }
+  for limit in 1..=listed + 1 {
+    expect schema.check_with_repairs_and_limit(sent, @allowed, limit)
+      == @repair_outcome(root, sent, limit)
+  }
+}
+
 fn expect_models_outcomes(edit rng: random.Rng, root: Shape, node: Shape) {
   judge = Judge { definitions: define("Node", node) }
 
@@ -335,7 +427,7 @@ test "rival records are ranked as the model ranks them" (seed: u64) {
 }
 
 // Mostly lists of values, with other shapes, a name and more alternatives among them.
-fn random_rival_lists(edit rng: random.Rng, depth: Int) -> Shape {
+pub fn random_rival_lists(edit rng: random.Rng, depth: Int) -> Shape {
   either(List.filled_by(1 + rng.below(3), _ => match rng.below(6) {
     0 => random_shape(edit rng, 1)
     1 => Shape.named("Node")

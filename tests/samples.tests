@@ -142,6 +142,24 @@ fn respelled(edit rng: Rng, value: Value) -> Value {
   }
 }
 
+// Writes about one part in `odds` as a spreadsheet might.
+pub fn exported(edit rng: Rng, value: Value, odds: Int) -> Value {
+  if rng.below(odds * 4) == 0 { return pick(edit rng, [Value.null, :text(""), :text(" ")]) }
+
+  is_slip = rng.below(odds) == 0
+  match value {
+    :bool(truth) if is_slip => :text(pick(edit rng, ["{truth}", "TRUE", " False"]))
+    :int(n) if is_slip => pick(edit rng, [Value.text("{n}"), :text(" {n}.0"), :float(F64(n))])
+    :float(x) if is_slip => :text("{x}")
+    :text(text) if is_slip => :text(pick(edit rng, [text.upper_ascii(), "{text} "]))
+    :list(items) => :list(items.map(item => exported(edit rng, item, odds)))
+    :record(members) => :record(
+      Map.of_pairs(members.map((name, member) => (Text(name), exported(edit rng, member, odds))))
+    )
+    else => value
+  }
+}
+
 fn stray_value(edit rng: Rng) -> Value {
   match rng.below(7) {
     0 => :null

@@ -16,7 +16,7 @@ import ../value { Value }
 const candidates: List<Text> = ["s", "t", "u"]
 
 // The alternatives for one place, none of which is a name or an `either`.
-type Place { alternatives: List<Shape> }
+pub data Place { alternatives: List<Shape> }
 
 fn Place.records(self) -> List<Shape> { @alternatives.filter(shape => shape is :record(_)) }
 
@@ -101,7 +101,7 @@ fn random_candidate(edit rng: Rng, name: Str, alternative: Int) -> Field {
   Field { name, shape, presence: pick(edit rng, [Presence.required, :optional, :default(first)]) }
 }
 
-fn random_place(edit rng: Rng) -> Place {
+pub fn random_place(edit rng: Rng) -> Place {
   var alternatives = List<Shape>()
   for at in 0..1 + rng.below(4) {
     var layout = random_layout(edit rng, 0)
@@ -131,7 +131,7 @@ fn Place.compile(self, edit rng: Rng) -> Schema {
 }
 
 // Makes a record for one alternative, and gives it some values that others list, or that none does.
-fn Place.random_members(self, edit rng: Rng) -> Map<Text, Value> {
+pub fn Place.random_members(self, edit rng: Rng) -> Map<Text, Value> {
   shape = pick(edit rng, @records())
   :record(members) = random_value(edit rng, shape, :anything, slip_odds: 6) else return Map()
   var sent = members

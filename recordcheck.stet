@@ -39,6 +39,9 @@ pub type RepairOutcome =
   // The first errors that repairs don't remove, and how many there are in all.
   | rejected(errors: List<RecordError>, total: Int)
 
+// Every sort of repair, for a caller who allows them all.
+export const all_repairs: List<RepairSort> = RepairSort.all
+
 const default_limit: ErrorLimit = 100
 
 // Compiles a schema for records of the shape `root`. `Shape.named` refers to the `definitions`.

@@ -2,10 +2,10 @@
 pub mod shorthand;
 
 use shorthand::*;
-use std::collections::BTreeMap;
+use std::{collections::BTreeMap, fmt::Display};
 use stet_recordcheck::{
-    stet, Comparison, Outcome, RecordShape, Relation, Schema, SchemaError, Shape, UnknownFields,
-    Value,
+    stet, Comparison, Outcome, RecordShape, Relation, RepairOutcome, Schema, SchemaError, Shape,
+    UnknownFields, Value,
 };
 
 /// Compiles the schema for an order. Do this once, and share it between threads.
@@ -72,21 +72,51 @@ pub fn bad_order() -> Value {
     ])
 }
 
+/// An order from a spreadsheet, whose slips can all be repaired.
+pub fn exported_order() -> Value {
+    let kettle = record([("sku", text("kettle")), ("quantity", text("3"))]);
+    record([
+        ("ordered_on", text("2027-01-06")),
+        ("deliver_by", text("2027-01-20")),
+        ("items", Value::List(vec![kettle])),
+        ("payment", record([("method", text(" Invoice")), ("days", text(""))])),
+    ])
+}
+
 /// Says what becomes of an order, and how many of its errors were left out, if any were.
 pub fn report(outcome: &Outcome) -> Vec<String> {
     match outcome {
-        Outcome::Cleaned(order) => vec!["Ready to store:".into(), format!("  {order:?}")],
-        Outcome::Rejected { errors, total } => {
-            let mut lines = vec!["Sent back to the partner:".into()];
-            lines.extend(errors.iter().map(|error| format!("  {error}")));
-            let left_out = total - errors.len() as i64;
-            if left_out > 0 {
-                lines.push(format!("  and {left_out} more"));
-            }
-
-            lines
-        }
+        Outcome::Cleaned(order) => ready(order),
+        Outcome::Rejected { errors, total } => listing(SENT_BACK, errors, *total),
     }
+}
+
+/// Like `report`, but also says what was repaired, if anything was.
+pub fn repair_report(outcome: &RepairOutcome) -> Vec<String> {
+    match outcome {
+        RepairOutcome::Cleaned { record, total: 0, .. } => ready(record),
+        RepairOutcome::Cleaned { record, repairs, total } => {
+            [ready(record), listing("Repaired:", repairs, *total)].concat()
+        }
+        RepairOutcome::Rejected { errors, total } => listing(SENT_BACK, errors, *total),
+    }
+}
+
+const SENT_BACK: &str = "Sent back to the partner:";
+
+fn ready(order: &Value) -> Vec<String> {
+    vec!["Ready to store:".into(), format!("  {order:?}")]
+}
+
+fn listing(heading: &str, listed: &[impl Display], total: i64) -> Vec<String> {
+    let mut lines = vec![heading.into()];
+    lines.extend(listed.iter().map(|each| format!("  {each}")));
+    let left_out = total - listed.len() as i64;
+    if left_out > 0 {
+        lines.push(format!("  and {left_out} more"));
+    }
+
+    lines
 }
 
 /// Runs the README's example as a test.

@@ -1,5 +1,6 @@
-//! Checks two sample orders, and prints what comes back.
-use importer::{bad_order, good_order, order_schema, report};
+//! Checks three sample orders, and prints what comes back.
+use importer::{bad_order, exported_order, good_order, order_schema, repair_report, report};
+use stet_recordcheck::ALL_REPAIRS;
 
 fn main() -> Result<(), Box<dyn std::error::Error>> {
     let schema = order_schema()?;
@@ -13,5 +14,7 @@ fn main() -> Result<(), Box<dyn std::error::Error>> {
         println!("{}", report(&outcome).join("\n"));
     }
 
+    let outcome = schema.check_with_repairs(&exported_order(), &ALL_REPAIRS)?;
+    println!("{}", repair_report(&outcome).join("\n"));
     Ok(())
 }

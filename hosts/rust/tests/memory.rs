@@ -1,9 +1,9 @@
-//! A record with very many errors mustn't exhaust the service's memory.
+//! A record with very many errors or repairs mustn't exhaust the service's memory.
 use importer::shorthand::*;
 use std::collections::BTreeMap;
 use stet_recordcheck::{
-    stet, Comparison, Outcome, Problem, RecordError, RecordShape, Relation, Schema, Shape, Step,
-    UnknownFields, Value,
+    stet, Comparison, Outcome, Problem, RecordError, RecordShape, Relation, RepairOutcome, Schema,
+    Shape, Step, UnknownFields, Value, ALL_REPAIRS,
 };
 
 fn check_within(bytes: u64, schema: &Schema, sent: &Value) -> Result<Outcome, stet::CallError> {
@@ -53,8 +53,12 @@ fn memory_needed(shape: Shape, part: &Value) -> u64 {
     let whole = record_shape(vec![required("id", Shape::Null), required("part", shape)]);
     let schema = Schema::compile(&whole, &BTreeMap::new()).unwrap();
     let sent = record([("part", part.clone())]);
+    least_memory(|| schema.check(&sent))
+}
+
+fn least_memory<T>(check: impl Fn() -> Result<T, stet::CallError>) -> u64 {
     let mut bytes = 500_000;
-    while let Err(error) = check_within(bytes, &schema, &sent) {
+    while let Err(error) = stet::Limits::new().memory(bytes).run(&check) {
         assert_eq!(error.kind, stet::ErrorKind::TooLarge);
         bytes += bytes / 10;
     }
@@ -101,4 +105,33 @@ fn very_many_errors_of_any_sort_need_little_more_memory_than_one() {
     }
 
     assert!(costly.is_empty(), "{costly:#?}");
+}
+
+#[test]
+fn very_many_deep_repairs_of_any_sort_need_little_more_memory_than_one() {
+    const COUNT: usize = 20_000;
+    let named = Shape::Named("Node".into());
+    let cases = [
+        (Shape::OneOf(vec![text("a")]), text("a"), text("A")),
+        (integer_shape(0, 9), Value::Int(1), text("1")),
+        (Shape::Bool, Value::Bool(true), text("true")),
+        (Shape::Bool, Value::Bool(true), text("")),
+    ];
+
+    for (shape, right, slip) in cases {
+        let leaf = record_shape(vec![defaulted("n", shape, right.clone())]);
+        let node = Shape::Either(vec![leaf, list_shape(named.clone(), 0)]);
+        let schema = Schema::compile(&named, &BTreeMap::from([("Node".into(), node)])).unwrap();
+        let [many, one] = [COUNT, 1].map(|slips| {
+            let leaf = |at| record([("n", if at < slips { &slip } else { &right }.clone())]);
+            let leaves = Value::List((0..COUNT).map(leaf).collect());
+            let sent = (0..100).fold(leaves, |inner, _| Value::List(vec![inner]));
+            let check = || schema.check_with_repairs(&sent, &ALL_REPAIRS);
+            let RepairOutcome::Cleaned { total, .. } = check().unwrap() else { panic!() };
+            assert_eq!(total, slips as i64);
+            least_memory(check)
+        });
+
+        assert!(many <= one + one / 4, "{slip:?}: {many} bytes, against {one}");
+    }
 }

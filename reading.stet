@@ -1,10 +1,10 @@
 // Decides how a value is read at its place: as it was sent, or after a repair.
 
-import ./form { Choice, Form, Forms, Slot }
+import ./form { Choice, Form, FormId, Forms, PoolId, Slot }
 import ./repair { RepairSort }
-import ./score { Closest, Memo, Score, closest }
+import ./score { Closest, Memo, Score, closest, closest_scalar }
 import ./slips { as_listed, as_number, as_truth, is_blank }
-import ./value { Value }
+import ./value { Kind, Value }
 
 pub data Reading {
   // The alternative that's closest to the value as it's read.
@@ -26,12 +26,14 @@ pub fn read_value(
   edit memo: Memo,
 ) -> Reading {
   best = closest(forms, allowed, choice, value, edit memo)
-  if best.score.fit.passes() or allowed.is_empty() { return Reading { best } }
+  if best.score.fit.passes() or allowed.is_empty() or value is not :text(_) | :float(_) {
+    return Reading { best }
+  }
 
   var unrepaired = Reading { best }
   for sort in RepairSort.all {
     if not allowed.has(sort) { continue }
-    tried = attempt(forms, choice, sort, value) else continue
+    tried = cached_attempt(forms, choice, sort, value, edit memo) else continue
     if tried.best.score.fit.passes() { return repaired(sort, tried.best, tried.value) }
 
     // "150" is told that it's too large, and not that it has to be a number.
@@ -60,7 +62,7 @@ pub fn is_left_out(
 // Says whether the place accepts what one of the allowed repairs makes of a value.
 pub fn can_repair(forms: Forms, allowed: [RepairSort], choice: Choice, value: Value) -> Bool {
   allowed.any(
-    sort => attempt(forms, choice, sort, value) is some(tried) and tried.best.score.fit.passes()
+    sort => attempt(forms, choice.ids, sort, value) is some(tried) and tried.best.score.fit.passes()
   )
 }
 
@@ -70,18 +72,46 @@ fn repaired(sort: RepairSort, best: Closest, take substitute: Value?) -> Reading
 }
 
 // What a repair makes of a value, and the alternative that's closest to that.
-data Attempt { value: Value, best: Closest }
+pub data Attempt { value: Value, best: Closest }
 
-fn attempt(forms: Forms, choice: Choice, sort: RepairSort, sent: Value) -> Attempt? {
+// What each repair has made of one value in each pool, if anything.
+pub type Attempts = Map<(RepairSort, PoolId), Attempt?>
+
+// Only the alternatives for this kind have a say in the repair. Blank gives no value.
+table kind_given(sort: RepairSort) -> Kind? {
+  :listed => :text
+  :number => :number
+  :truth  => :bool
+  :blank  => none
+}
+
+// Many fields may share the same alternatives, and a repair is only tried on those once.
+fn cached_attempt(
+  forms: Forms,
+  choice: Choice,
+  sort: RepairSort,
+  sent: Value,
+  edit memo: Memo,
+) -> Attempt? {
+  pool = choice.pools.get(try kind_given(sort)) else return attempt(forms, choice.ids, sort, sent)
+  if memo.attempts is some(known) and known.value.get((sort, pool)) is some(tried) { return tried }
+
+  tried = attempt(forms, forms.pools[pool], sort, sent)
+  var known = memo.attempts.take() else Box.of(Attempts())
+  known.value[(sort, pool)] = tried
+  memo.attempts = known
+  tried
+}
+
+fn attempt(forms: Forms, ids: [FormId], sort: RepairSort, sent: Value) -> Attempt? {
   value = try match sort {
-    :listed => as_listed(forms, choice.ids, sent)
+    :listed => as_listed(forms, ids, sent)
     :number => as_number(sent)
     :truth => as_truth(sent)
-    :blank => none  // It gives no value. See `is_left_out`.
+    :blank => none
   }
 
-  var memo = Memo.of(value)
-  Attempt { best: closest(forms, [], choice, value, edit memo), value }
+  Attempt { best: closest_scalar(forms, ids, value), value }
 }
 
 // What each of a record's fields is read as, if that isn't what was sent. It's none for one that

@@ -3,7 +3,7 @@
 import ./form { Choice, Form, FormId, Forms, PoolId }
 import ./form_rules { are_ids, is_linked_choice, is_pool, is_usable }
 import ./limits { own_errors }
-import ./reading { changes_to_compare, is_left_out, read_value }
+import ./reading { Attempts, Changes, changes_to_compare, is_left_out, read_value }
 import ./repair { RepairSort }
 import ./rules { is_clean, is_clean_as, is_valid, is_valid_as, takes_kind }
 import ./selectors { selected }
@@ -65,6 +65,9 @@ pub data Memo {
   // The closest in each pool. Without this, each of n alternatives that contain the same n would
   // rank them all again.
   winners: Map<PoolId, Closest> = Map(),
+
+  // The repairs that were tried. They're boxed, since most values need none.
+  attempts: Box<Attempts>? = none,
 
   // A memo for each of the value's items or members, in the same order.
   parts: List<Memo> = [],
@@ -193,6 +196,17 @@ fn best_scoring(
   best
 }
 
+// Like `best_scoring`, for a value that has no parts and so needs no memo.
+pub fn closest_scalar(forms: Forms, ids: [FormId], value: Value) -> Closest {
+  var best = Closest { id: ids[0], score: own_score(forms, forms.form(ids[0]), value, Changes()) }
+  for at in 1..ids.size {
+    score = own_score(forms, forms.form(ids[at]), value, Changes())
+    if score.is_closer_than(best.score) { best = Closest { id: ids[at], score } }
+  }
+
+  best
+}
+
 fn cached_score(
   forms: Forms,
   allowed: [RepairSort],
@@ -224,21 +238,10 @@ fn score_form(
   claim describe_parts(parts, forms, value) and is_right(result, forms, id, value)
 
   form = forms.form(id)
-  if not form.takes(value.kind()) { return Score { fit: :other_kind, errors: 1 } }
-
   changes = changes_to_compare(forms, allowed, form, value, edit parts)
-  errors = own_errors(forms, form, value, changes, limit: 0).total
-  fit: Fit = if errors > 0 {
-    :faulty
-  } else if needs_own_cleaning(form, value) {
-    :after_cleaning
-  } else {
-    :exact
-  }
-
-  var score = Score { fit, errors }
+  var score = own_score(forms, form, value, changes)
+  spec fit = score.fit
   match (form, value) {
-    (:one_of(_), _) if errors == 0 => score.recognized = 1
     (:list(choice, _), :list(items)) => for at, item in items {
       invariant score.fit.passes()
         == (fit.passes() and every i in 0..at { is_valid(forms, choice, items[i]) })
@@ -279,6 +282,17 @@ fn score_form(
   }
 
   score
+}
+
+// Scores a value by the form's own limits, leaving aside its parts.
+fn own_score(forms: Forms, form: Form, value: Value, changes: Changes) -> Score {
+  if not form.takes(value.kind()) { return Score { fit: :other_kind, errors: 1 } }
+
+  errors = own_errors(forms, form, value, changes, limit: 0).total
+  if errors > 0 { return Score { fit: :faulty, errors } }
+  if form is :one_of(_) { return Score { recognized: 1 } }
+
+  Score { fit: if needs_own_cleaning(form, value) { :after_cleaning } else { :exact } }
 }
 
 // Says whether a record has a default to fill in or a field to drop, leaving aside its parts.

@@ -1,7 +1,7 @@
 //! A check's time may grow in step with the schema, but no faster. `--nocapture` shows the times.
 use importer::shorthand::*;
 use std::{collections::BTreeMap, time::Instant};
-use stet_recordcheck::{Schema, Shape, Value};
+use stet_recordcheck::{Comparison, RecordShape, Relation, Schema, Shape, Value, ALL_REPAIRS};
 
 const SMALL: usize = 20;
 const GROWTH: usize = 16;
@@ -10,10 +10,19 @@ const GROWTH: usize = 16;
 /// is midway, which leaves room for a busy machine.
 fn expect_steady_growth(label: &str, schema_of_size: impl Fn(usize) -> Schema, sent: &Value) {
     let schemas = [SMALL, SMALL * GROWTH].map(schema_of_size);
+    expect_steady_times(label, &schemas, |schema| {
+        schema.check_with_limit(sent, i64::MAX).unwrap();
+    });
+    expect_steady_times(&format!("{label}, with repairs"), &schemas, |schema| {
+        schema.check_with_repairs_and_limit(sent, &ALL_REPAIRS, i64::MAX).unwrap();
+    });
+}
+
+fn expect_steady_times(label: &str, schemas: &[Schema; 2], check: impl Fn(&Schema)) {
     let is_steady = (0..3).any(|_| {
         let [small, large] = schemas.each_ref().map(|schema| {
             let start = Instant::now();
-            schema.check_with_limit(sent, i64::MAX).unwrap();
+            check(schema);
             start.elapsed()
         });
 
@@ -65,9 +74,14 @@ fn nor_does_any_definition_that_they_share_with_any_sort_of_value() {
         Value::Null,
         Value::Int(-1),
         text("unknown"),
+        text("OP1"),
+        text("1"),
+        text("-1"),
+        text("true"),
         Value::List(vec![]),
         record([]),
         record([("op", text("op1"))]),
+        record([("op", text("OP1"))]),
         record([("op", text("unknown"))]),
         record([("args", Value::List(vec![record([])]))]),
     ];
@@ -87,4 +101,22 @@ fn nor_does_any_definition_that_they_share_with_any_sort_of_value() {
             }
         }
     }
+}
+
+#[test]
+fn nor_do_comparisons_or_blanks_in_fields_that_share_a_definition() {
+    let schema_of_size = |size| {
+        let alternative = |_| {
+            let fields = ["a", "b"].map(|name| defaulted(name, named("Ranges"), Value::Int(1)));
+            let rule =
+                Comparison { left: "a".into(), relation: Relation::AtMost, right: "b".into() };
+            let comparisons = vec![rule];
+            Shape::Record(RecordShape { comparisons, ..RecordShape::with_defaults(fields.into()) })
+        };
+
+        rule_schema(size, alternative)
+    };
+
+    let sent = rule_of(vec![record([("a", text("")), ("b", text("2"))]); 50]);
+    expect_steady_growth("comparisons", schema_of_size, &sent);
 }

@@ -5,7 +5,7 @@ import ./flaw { Flaw, SchemaError }
 import ./form { Forms, Layout, Slot }
 import ./form_rules { is_linked, is_linked_choice, is_linked_form, is_usable }
 import ./problem { RecordError, field_error }
-import ./reading { Changes }
+import ./reading { Changes, no_changes }
 import ./rules { holds }
 import ./shape { Comparison, Relation }
 import ./value { Kind, Order, Value, compare }
@@ -118,7 +118,7 @@ fn comparison_flaw(forms: Forms, layout: Layout, comparison: Comparison) -> Flaw
     return :incomparable(comparison)
   }
 
-  if is_broken(forms, comparison, layout, Map(), Changes()) {
+  if is_broken(forms, comparison, layout, Map(), no_changes) {
     return :conflicting_defaults(comparison)
   }
 

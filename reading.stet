@@ -18,7 +18,8 @@ pub data Reading {
   substitute: Value? = none,
 }
 
-pub fn read_value(
+// This is inlined, as is `is_left_out`, so that a check with no repairs doesn't pay for them.
+pub inline fn read_value(
   forms: Forms,
   allowed: [RepairSort],
   choice: Choice,
@@ -30,7 +31,18 @@ pub fn read_value(
     return Reading { best }
   }
 
-  var unrepaired = Reading { best }
+  try_repairs(forms, allowed, choice, value, edit memo) else Reading { best }
+}
+
+// Returns none if the value is judged as it was sent.
+fn try_repairs(
+  forms: Forms,
+  allowed: [RepairSort],
+  choice: Choice,
+  value: Value,
+  edit memo: Memo,
+) -> Reading? {
+  var unrepaired: Reading? = none
   for sort in RepairSort.all {
     if not allowed.has(sort) { continue }
     tried = cached_attempt(forms, choice, sort, value, edit memo) else continue
@@ -46,7 +58,7 @@ pub fn read_value(
 }
 
 // Says whether a field counts as left out. Blank is the last repair, so any other comes first.
-pub fn is_left_out(
+pub inline fn is_left_out(
   forms: Forms,
   allowed: [RepairSort],
   slot: Slot,
@@ -117,6 +129,8 @@ fn attempt(forms: Forms, ids: [FormId], sort: RepairSort, sent: Value) -> Attemp
 // What each of a record's fields is read as, if that isn't what was sent. It's none for one that
 // counts as left out.
 pub type Changes = Map<Text, Value?>
+
+pub const no_changes: Changes = Map()
 
 // Finds the changes that a record's comparisons have to go by. The record isn't copied with them
 // made, since that would copy its parts again at each level, for each alternative.

@@ -3,7 +3,7 @@
 import ./form { Choice, Form, FormId, Forms, PoolId }
 import ./form_rules { are_ids, is_linked_choice, is_pool, is_usable }
 import ./limits { own_errors }
-import ./reading { Attempts, Changes, changes_to_compare, is_left_out, read_value }
+import ./reading { Attempts, Changes, changes_to_compare, is_left_out, no_changes, read_value }
 import ./repair { RepairSort }
 import ./rules { is_clean, is_clean_as, is_valid, is_valid_as, takes_kind }
 import ./selectors { selected }
@@ -198,9 +198,9 @@ fn best_scoring(
 
 // Like `best_scoring`, for a value that has no parts and so needs no memo.
 pub fn closest_scalar(forms: Forms, ids: [FormId], value: Value) -> Closest {
-  var best = Closest { id: ids[0], score: own_score(forms, forms.form(ids[0]), value, Changes()) }
+  var best = Closest { id: ids[0], score: own_score(forms, forms.form(ids[0]), value, no_changes) }
   for at in 1..ids.size {
-    score = own_score(forms, forms.form(ids[at]), value, Changes())
+    score = own_score(forms, forms.form(ids[at]), value, no_changes)
     if score.is_closer_than(best.score) { best = Closest { id: ids[at], score } }
   }
 
@@ -238,8 +238,12 @@ fn score_form(
   claim describe_parts(parts, forms, value) and is_right(result, forms, id, value)
 
   form = forms.form(id)
-  changes = changes_to_compare(forms, allowed, form, value, edit parts)
-  var score = own_score(forms, form, value, changes)
+  var score = if allowed.is_empty() {
+    own_score(forms, form, value, no_changes)
+  } else {
+    own_score(forms, form, value, changes_to_compare(forms, allowed, form, value, edit parts))
+  }
+
   spec fit = score.fit
   match (form, value) {
     (:list(choice, _), :list(items)) => for at, item in items {
@@ -285,7 +289,7 @@ fn score_form(
 }
 
 // Scores a value by the form's own limits, leaving aside its parts.
-fn own_score(forms: Forms, form: Form, value: Value, changes: Changes) -> Score {
+inline fn own_score(forms: Forms, form: Form, value: Value, changes: Changes) -> Score {
   if not form.takes(value.kind()) { return Score { fit: :other_kind, errors: 1 } }
 
   errors = own_errors(forms, form, value, changes, limit: 0).total

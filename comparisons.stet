@@ -5,7 +5,9 @@ import ./flaw { Flaw, SchemaError }
 import ./form { Forms, Layout, Slot }
 import ./form_rules { is_linked, is_linked_choice, is_linked_form, is_usable }
 import ./problem { RecordError, field_error }
-import ./reading { Changes, no_changes }
+import ./reading { Changes, are_changes, no_changes }
+import ./repair { RepairSort }
+import ./repair_rules { holds_as_read }
 import ./rules { holds }
 import ./shape { Comparison, Relation }
 import ./value { Kind, Order, Value, compare }
@@ -70,11 +72,15 @@ pub fn comparison_error(
   layout: Layout,
   members: Map<Text, Value>,
   changes: Changes,
+  allowed: ProofOnly<List<RepairSort>>,
 ) -> RecordError? {
   proved require is_linked_form(forms, :record(layout)) and holds(forms, comparison, layout, Map())
-  claim (result is none) == holds(forms, comparison, layout, members)
-  claim if result is some(error) and layout.comparisons.has(comparison) {
-    error.path is [:field(name)] and is_true_of_name(error.problem, forms, layout, members, name)
+  proved require layout.comparisons.has(comparison)
+    and are_changes(changes, forms, allowed, layout, members)
+  claim (result is none) == holds_as_read(forms, allowed, comparison, layout, members)
+  claim if result is some(error) {
+    error.path is [:field(name)]
+      and is_true_of_name(error.problem, forms, allowed, layout, members, name)
   }
 
   if not is_broken(forms, comparison, layout, members, changes) { return none }

@@ -4,6 +4,7 @@ import ./explain { errors_in }
 import ./flaw { SchemaError }
 import ./form { Choice, FormId, Forms }
 import ./form_rules { is_linked_choice, is_usable }
+import ./repair_rules { passing_is_valid_without_repairs }
 import ./rules { has_valid_defaults }
 import ./score { Memo, closest }
 import ./value { Value }
@@ -18,6 +19,7 @@ pub fn check_defaults_fit(forms: Forms) {
       :default(default) = slot.presence else continue
       var memo = Memo.of(default)
       errors = errors_in(forms, [], slot.choice, default, Int.max_value(), edit memo)
+      proof passing_is_valid_without_repairs(forms, [], slot.choice, default)
       if not errors.is_empty() {
         fail SchemaError { place: layout.place_of(name), flaw: :bad_default(errors) }
       }
@@ -62,8 +64,8 @@ fn Search.follow_defaults(edit self, forms: Forms, id: FormId, sent: Map<Text, V
 
 fn Search.follow_value(edit self, forms: Forms, choice: Choice, value: Value, edit memo: Memo) {
   proved require is_usable(forms) and is_linked_choice(forms, choice)
-  proved require memo.describes(forms, value)
-  claim memo.describes(forms, value)
+  proved require memo.describes(forms, [], value)
+  claim memo.describes(forms, [], value)
 
   id = closest(forms, [], choice, value, edit memo).id
   match (forms.form(id), value) {

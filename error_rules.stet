@@ -3,13 +3,22 @@
 import ./form { Choice, Form, FormId, Forms, Layout }
 import ./path { Step, part_at }
 import ./problem { Problem, RecordError }
-import ./rules { field_value, holds, is_in_relation, is_valid, takes_kind }
+import ./repair { RepairSort }
+import ./repair_rules { as_read, field_as_read, holds_as_read, member_as_read }
+import ./rules { is_in_relation, is_valid, takes_kind }
 import ./shape { Comparison, Range, Relation }
 import ./value { Kind, Value }
 import ./value_rules { are_same, has_same, order_between }
 
 // The schema has a rule for the error's place, and the record breaks it in the way that's said.
-pub spec fn is_true(error: RecordError, forms: Forms, root: Choice, whole: Value) -> Bool {
+// Each value counts as what it's read as, which with no repairs allowed is what was sent.
+pub spec fn is_true(
+  error: RecordError,
+  forms: Forms,
+  allowed: [RepairSort],
+  root: Choice,
+  whole: Value,
+) -> Bool {
   opaque
   if is_about_a_name(error.problem) {
     some(:field(name)) = error.path.last() else return false
@@ -17,24 +26,33 @@ pub spec fn is_true(error: RecordError, forms: Forms, root: Choice, whole: Value
     return part_at(whole, parent) is some(:record(members)) and any id, form in forms.all {
       is_form_at(forms, root, parent, id)
         and form is :record(layout)
-        and is_true_of_name(error.problem, forms, layout, members, name)
+        and is_true_of_name(error.problem, forms, allowed, layout, members, name)
     }
   }
 
-  part_at(whole, error.path) is some(value) and any choice: Choice {
+  part_at(whole, error.path) is some(sent) and any choice: Choice {
     is_choice_at(forms, root, error.path, choice)
-      and not is_valid(forms, choice, value)
-      and match error.problem {
-        :wrong_kind(expected, found) => found == value.kind()
-          and not expected.has(found)
-          and every kind: Kind { expected.has(kind) == takes_kind(forms, choice, kind) }
-        :not_listed(allowed) => has_all_listed(allowed, forms, choice) and every each in allowed {
-          not are_same(each, value) and is_listed_at(forms, root, error.path, each)
-        }
-        else => any id in choice.ids {
-          forms.all.get(id) is some(form) and is_true_of_value(error.problem, form, value)
-        }
-      }
+      and is_true_at(error, forms, root, choice, as_read(forms, allowed, choice, sent))
+  }
+}
+
+spec fn is_true_at(
+  error: RecordError,
+  forms: Forms,
+  root: Choice,
+  choice: Choice,
+  value: Value,
+) -> Bool {
+  not is_valid(forms, choice, value) and match error.problem {
+    :wrong_kind(expected, found) => found == value.kind()
+      and not expected.has(found)
+      and every kind: Kind { expected.has(kind) == takes_kind(forms, choice, kind) }
+    :not_listed(allowed) => has_all_listed(allowed, forms, choice) and every each in allowed {
+      not are_same(each, value) and is_listed_at(forms, root, error.path, each)
+    }
+    else => any id in choice.ids {
+      forms.all.get(id) is some(form) and is_true_of_value(error.problem, form, value)
+    }
   }
 }
 
@@ -71,6 +89,7 @@ spec fn is_true_of_length(problem: Problem, range: Range<Size>, length: Int) -> 
 pub spec fn is_true_of_name(
   problem: Problem,
   forms: Forms,
+  allowed: [RepairSort],
   layout: Layout,
   members: Map<Text, Value>,
   name: Str,
@@ -80,12 +99,14 @@ pub spec fn is_true_of_name(
       not members.has(name) and layout.slots.get(name) is some(slot) and slot.presence is :required
     :unknown_field =>
       members.has(name) and not layout.slots.has(name) and layout.unknown_fields == :reject
-    :comparison(relation, other) => members.get(name) is some(member)
-      and field_value(layout, members, other) is some(other_value)
+    :comparison(relation, other) => member_as_read(forms, allowed, layout, members, name)
+        is some(member)
+      and field_as_read(forms, allowed, layout, members, other) is some(other_value)
       and order_between(member, other_value) is some(order)
       and not is_in_relation(relation, order)
       and any rule in layout.comparisons {
-        says(rule, name, relation, other) and not holds(forms, rule, layout, members)
+        says(rule, name, relation, other)
+          and not holds_as_read(forms, allowed, rule, layout, members)
       }
     else => false
   }

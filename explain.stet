@@ -12,9 +12,10 @@ import ./path { Step, part_at }
 import ./problem { ErrorLimit, RecordError }
 import ./reading { Reading, changes_to_compare, is_left_out, read_value }
 import ./repair { RepairSort }
+import ./repair_rules { as_read, counts_as_left_out, passes }
 import ./rules { is_valid, takes_kind }
 import ./score { Memo }
-import ./selectors { lists_for, offers, selected, selector_values }
+import ./selectors { is_unlisted_by, lists_for, offers, selected, selector_values }
 import ./value { Kind, Value }
 import ./value_rules { has_same }
 
@@ -29,13 +30,13 @@ pub fn errors_in(
   edit memo: Memo,
 ) -> List<RecordError> {
   proved require is_usable(forms) and is_linked_choice(forms, choice)
-  proved require memo.describes(forms, value)
-  claim memo.describes(forms, value)
+  proved require memo.describes(forms, allowed, value)
+  claim memo.describes(forms, allowed, value)
   claim terminates
-  claim result.is_empty() == is_valid(forms, choice, value)
+  claim result.is_empty() == passes(forms, allowed, choice, value)
   claim result.size <= limit
   claim every error in result { error.points_into(value) }
-  claim every error in result { is_true(error, forms, choice, value) }
+  claim every error in result { is_true(error, forms, allowed, choice, value) }
 
   var path = List<Step>(), errors = List<RecordError>()
   explain(
@@ -67,17 +68,17 @@ fn explain(
   root: ProofOnly<Choice>,
 ) {
   proved require is_usable(forms) and is_linked_choice(forms, choice)
-  proved require memo.describes(forms, value)
+  proved require memo.describes(forms, allowed, value)
   proved require identical(part_at(whole, path), some(value))
     and is_choice_at(forms, root, path, choice)
   proved require every error in errors { error.points_into(whole) }
-  proved require every error in errors { is_true(error, forms, root, whole) }
+  proved require every error in errors { is_true(error, forms, allowed, root, whole) }
   proved require errors.size < limit
-  claim memo.describes(forms, value) and path == old path
+  claim memo.describes(forms, allowed, value) and path == old path
   claim errors.size <= limit
   claim every error in errors { error.points_into(whole) }
-  claim every error in errors { is_true(error, forms, root, whole) }
-  claim if is_valid(forms, choice, value) {
+  claim every error in errors { is_true(error, forms, allowed, root, whole) }
+  claim if passes(forms, allowed, choice, value) {
     errors.size == old errors.size
   } else {
     errors.size > old errors.size
@@ -85,10 +86,12 @@ fn explain(
 
   Reading { best, substitute, .. } = read_value(forms, allowed, choice, value, edit memo)
   if best.score.fit.passes() { return }
+
+  judged = substitute else value
   if best.score.fit == :other_kind {
     // No alternative is closer than another, so the sender is told of them all.
     errors.push(RecordError { path, problem: :wrong_kind(forms.kinds(choice), value.kind()) })
-    proof wrong_kind_is_true(forms, root, whole, choice, value, errors[errors.size - 1])
+    proof wrong_kind_is_true(forms, allowed, root, whole, choice, judged, errors[errors.size - 1])
     return
   }
 
@@ -97,21 +100,37 @@ fn explain(
   if form is :one_of(_) {
     // The closest list's values alone would read as if there were no others.
     errors.push(RecordError { path, problem: :not_listed(forms.allowed_values(choice)) })
-    proof unlisted_value_is_true(forms, root, whole, choice, value, errors[errors.size - 1])
+    proof unlisted_value_is_true(
+      forms,
+      allowed,
+      root,
+      whole,
+      choice,
+      judged,
+      errors[errors.size - 1],
+    )
     return
   }
 
   changes = changes_to_compare(forms, allowed, form, value, edit memo.parts)
-  for error in own_errors(forms, form, substitute else value, changes, limit - errors.size).first {
+  for error in own_errors(
+    forms,
+    form,
+    judged,
+    changes,
+    limit - errors.size,
+    proof_only(allowed),
+  ).first {
     errors.push(RecordError { path: path + error.path, problem: error.problem })
     proof own_error_is_true(
       forms,
+      allowed,
       root,
       whole,
       path,
       choice,
       best.id,
-      value,
+      judged,
       error,
       errors[errors.size - 1],
     )
@@ -122,7 +141,7 @@ fn explain(
   match (form, value) {
     (:list(item_choice, _), :list(items)) => for index, item in items {
       invariant errors.size > size_before_parts
-        or every i in 0..index { is_valid(forms, item_choice, items[i]) }
+        or every i in 0..index { passes(forms, allowed, item_choice, items[i]) }
 
       if errors.size == limit { return }
       path.push(:index(index))
@@ -144,7 +163,8 @@ fn explain(
     (:record(layout), :record(members)) => for at in 0..members.size {
       invariant errors.size > size_before_parts or every i in 0..at {
         if layout.slots.get(members.key_at(i)) is some(slot) {
-          is_valid(forms, slot.choice, members.value_at(i))
+          counts_as_left_out(forms, allowed, slot, members.value_at(i))
+            or passes(forms, allowed, slot.choice, members.value_at(i))
         }
       }
 
@@ -166,6 +186,7 @@ fn explain(
 
         proof unlisted_selector_is_true(
           forms,
+          allowed,
           root,
           whole,
           old path,
@@ -205,5 +226,10 @@ fn is_unlisted(
   value: Value,
   edit memo: Memo,
 ) -> Bool {
+  proved require is_usable(forms) and is_linked_choice(forms, slot.choice)
+  proved require memo.describes(forms, allowed, value)
+  claim memo.describes(forms, allowed, value)
+  claim if result { not passes(forms, allowed, slot.choice, value) }
+
   read_value(forms, allowed, slot.choice, value, edit memo).best.score.fit == :faulty
 }

@@ -4,10 +4,13 @@ import ./form { Choice, Forms, Layout }
 import ./form_rules { is_linked_choice, is_linked_form, is_usable }
 import ./reading { Reading, is_left_out, read_value }
 import ./repair { RepairSort }
+import ./repair_rules {
+  as_read, field_as_read, has_passing_members, keeps_layout_as_read, passes,
+  passing_is_valid_without_repairs,
+}
 import ./rules {
   has_clean_members, has_faithful_items, has_faithful_members, has_valid_defaults,
-  has_valid_members, has_valid_own_defaults, is_clean, is_complete, is_dropped, is_faithful,
-  is_valid, keeps_layout,
+  has_valid_own_defaults, is_clean, is_complete, is_faithful, keeps_layout, may_be_removed,
 }
 import ./score { Memo, describe_items, describe_members }
 import ./value { Value }
@@ -22,11 +25,17 @@ pub fn fill(
   edit memo: Memo,
 ) -> Value {
   proved require is_usable(forms) and is_linked_choice(forms, choice)
-  proved require has_valid_defaults(forms) and is_valid(forms, choice, value)
-  proved require memo.describes(forms, value)
-  claim memo.describes(forms, value)
+  proved require has_valid_defaults(forms) and passes(forms, allowed, choice, value)
+  proved require memo.describes(forms, allowed, value)
+  claim memo.describes(forms, allowed, value)
   claim is_clean(forms, choice, result)
-  claim is_faithful(forms, choice, value, result)
+  claim is_faithful(forms, allowed, choice, value, result)
+  claim if result is :list(_) | :record(_) {
+    value.kind() == result.kind()
+  } else {
+    identical(result, as_read(forms, allowed, choice, value))
+  }
+
   claim if is_clean(forms, choice, value) { identical(result, value) }
 
   Reading { best, substitute, .. } = read_value(forms, allowed, choice, value, edit memo)
@@ -50,11 +59,12 @@ fn fill_items(
   edit parts: List<Memo>,
 ) -> List<Value> {
   proved require is_usable(forms) and is_linked_choice(forms, choice)
-  proved require has_valid_defaults(forms) and every item in items { is_valid(forms, choice, item) }
-  proved require describe_items(parts, forms, items)
-  claim describe_items(parts, forms, items)
+  proved require has_valid_defaults(forms)
+    and every item in items { passes(forms, allowed, choice, item) }
+  proved require describe_items(parts, forms, allowed, items)
+  claim describe_items(parts, forms, allowed, items)
   claim every item in result { is_clean(forms, choice, item) }
-  claim has_faithful_items(forms, choice, items, result)
+  claim has_faithful_items(forms, allowed, choice, items, result)
 
   var filled = List<Value>()
   for at, item in items {
@@ -73,23 +83,28 @@ fn fill_members(
 ) -> Map<Text, Value> {
   proved require is_usable(forms) and is_linked_form(forms, :record(layout))
   proved require has_valid_defaults(forms) and has_valid_own_defaults(forms, layout)
-  proved require keeps_layout(forms, layout, members) and has_valid_members(forms, layout, members)
-  proved require describe_members(parts, forms, members)
-  claim describe_members(parts, forms, members)
+  proved require keeps_layout_as_read(forms, allowed, layout, members)
+    and has_passing_members(forms, allowed, layout, members)
+  proved require describe_members(parts, forms, allowed, members)
+  claim describe_members(parts, forms, allowed, members)
   claim has_clean_members(forms, layout, result)
   claim is_complete(layout, result)
-  claim has_faithful_members(forms, layout, members, result)
-  claim every name, _ in members { result.has(name) or is_dropped(layout, name) }
+  claim has_faithful_members(forms, allowed, layout, members, result)
+  claim every name, member in members {
+    result.has(name) or may_be_removed(forms, allowed, layout, name, member)
+  }
+
   claim keeps_layout(forms, layout, result)
 
   var filled = Map<Text, Value>()
   for at in 0..members.size {
-    invariant describe_members(parts, forms, members)
+    invariant describe_members(parts, forms, allowed, members)
     invariant has_clean_members(forms, layout, filled)
-    invariant has_faithful_members(forms, layout, members, filled)
+    invariant has_faithful_members(forms, allowed, layout, members, filled)
     invariant every name, _ in filled { layout.slots.has(name) or layout.unknown_fields == :keep }
     invariant every i in 0..at {
-      filled.has(members.key_at(i)) or is_dropped(layout, members.key_at(i))
+      filled.has(members.key_at(i))
+        or may_be_removed(forms, allowed, layout, members.key_at(i), members.value_at(i))
     }
 
     name = members.key_at(at)
@@ -104,9 +119,12 @@ fn fill_members(
 
   for name, slot in layout.slots {
     invariant has_clean_members(forms, layout, filled)
-    invariant has_faithful_members(forms, layout, members, filled)
+    invariant has_faithful_members(forms, allowed, layout, members, filled)
     invariant every each, _ in filled { layout.slots.has(each) or layout.unknown_fields == :keep }
-    invariant every each, _ in members { filled.has(each) or is_dropped(layout, each) }
+    invariant every each, member in members {
+      filled.has(each) or may_be_removed(forms, allowed, layout, each, member)
+    }
+
     invariant every each, other in layout.slots {
       if other.presence is :default(_) { filled.has(each) or _rest.has(each) }
     }
@@ -115,6 +133,7 @@ fn fill_members(
       // A default is cleaned just as if it had been sent, so it gets its own fields' defaults.
       // It's never repaired.
       var memo = Memo.of(default)
+      proof passing_is_valid_without_repairs(forms, [], slot.choice, default)
       filled[name] = fill(forms, [], slot.choice, default, edit memo)
     }
   }

@@ -5,8 +5,9 @@ import ./error_rules { is_true_of_name, is_true_of_value }
 import ./form { Form, Forms, Layout }
 import ./form_rules { defaults_agree, is_linked_form }
 import ./problem { Problem, RecordError, field_error }
-import ./reading { Changes }
-import ./rules { keeps_layout, keeps_limits }
+import ./reading { Changes, are_changes, are_changes_in }
+import ./repair { RepairSort }
+import ./repair_rules { keeps_layout_as_read, keeps_limits_as_read }
 import ./shape { Range }
 import ./value { Value, compare, is_same }
 
@@ -21,12 +22,18 @@ spec fn is_about_a_field(error: RecordError, members: Map<Text, Value>) -> Bool 
 }
 
 // The error is true of the value as a whole, or of one of its own fields.
-pub spec fn is_true_by_itself(error: RecordError, forms: Forms, form: Form, value: Value) -> Bool {
+pub spec fn is_true_by_itself(
+  error: RecordError,
+  forms: Forms,
+  allowed: [RepairSort],
+  form: Form,
+  value: Value,
+) -> Bool {
   opaque
   match (error.path, form, value) {
     ([], _, _) => is_true_of_value(error.problem, form, value)
     ([:field(name)], :record(layout), :record(members)) =>
-      is_true_of_name(error.problem, forms, layout, members, name)
+      is_true_of_name(error.problem, forms, allowed, layout, members, name)
     else => false
   }
 }
@@ -47,19 +54,27 @@ fn Tally.add(edit self, take error: RecordError) {
 }
 
 // Finds the errors in a value whose kind the form takes. Their paths start from that value.
-pub fn own_errors(forms: Forms, form: Form, value: Value, changes: Changes, limit: Int) -> Tally {
+pub fn own_errors(
+  forms: Forms,
+  form: Form,
+  value: Value,
+  changes: Changes,
+  limit: Int,
+  allowed: ProofOnly<List<RepairSort>>,
+) -> Tally {
   proved require is_linked_form(forms, form)
     and if form is :record(layout) { defaults_agree(forms, layout) }
-  proved require limit >= 0
+  proved require limit >= 0 and are_changes_in(changes, forms, allowed, form, value)
   claim result.limit == limit
-  claim keeps_limits(forms, form, value) == (form.takes(value.kind()) and result.total == 0)
+  claim keeps_limits_as_read(forms, allowed, form, value)
+    == (form.takes(value.kind()) and result.total == 0)
   claim every error in result.first { is_own_error(error, value) }
   claim if form.takes(value.kind()) {
-    every error in result.first { is_true_by_itself(error, forms, form, value) }
+    every error in result.first { is_true_by_itself(error, forms, allowed, form, value) }
   }
 
   if form is :record(layout) and value is :record(members) {
-    return field_errors(forms, layout, members, changes, limit)
+    return field_errors(forms, layout, members, changes, limit, allowed)
   }
 
   var errors = Tally { limit }
@@ -73,14 +88,15 @@ fn field_errors(
   members: Map<Text, Value>,
   changes: Changes,
   limit: Int,
+  allowed: ProofOnly<List<RepairSort>>,
 ) -> Tally {
   proved require is_linked_form(forms, :record(layout)) and defaults_agree(forms, layout)
-  proved require limit >= 0
+  proved require limit >= 0 and are_changes(changes, forms, allowed, layout, members)
   claim result.limit == limit
-  claim (result.total == 0) == keeps_layout(forms, layout, members)
+  claim (result.total == 0) == keeps_layout_as_read(forms, allowed, layout, members)
   claim every error in result.first { is_about_a_field(error, members) }
   claim every error in result.first {
-    is_true_by_itself(error, forms, :record(layout), :record(members))
+    is_true_by_itself(error, forms, allowed, :record(layout), :record(members))
   }
 
   var errors = Tally { limit }
@@ -98,10 +114,10 @@ fn field_errors(
 
   for comparison in layout.comparisons {
     invariant every error in errors.first {
-      is_true_by_itself(error, forms, :record(layout), :record(members))
+      is_true_by_itself(error, forms, allowed, :record(layout), :record(members))
     }
 
-    if comparison_error(forms, comparison, layout, members, changes) is some(error) {
+    if comparison_error(forms, comparison, layout, members, changes, allowed) is some(error) {
       errors.add(error)
     }
   }

@@ -1,10 +1,19 @@
 // Decides how a value is read at its place: as it was sent, or after a repair.
 
-import ./form { Choice, Form, FormId, Forms, PoolId, Slot }
-import ./repair { RepairSort }
-import ./score { Closest, Memo, Score, closest, closest_scalar }
+import ./form { Choice, Form, FormId, Forms, Layout, PoolId, Slot }
+import ./form_rules { are_ids, is_linked_choice, is_linked_form, is_pool, is_usable }
+import ./repair { RepairSort, kind_given }
+import ./repair_rules {
+  as_read, counts_as_left_out, is_accepted, is_only_match, member_as_read, passes, repair_for,
+  result_of,
+}
+import ./rules { is_clean, is_valid, is_valid_as, takes_kind }
+import ./score {
+  Closest, Memo, Score, closest, closest_scalar, describe_parts, fits_best, is_right,
+}
 import ./slips { as_listed, as_number, as_truth, is_blank }
-import ./value { Kind, Value }
+import ./value { Value }
+import ./value_rules { value_count }
 
 pub data Reading {
   // The alternative that's closest to the value as it's read.
@@ -18,6 +27,35 @@ pub data Reading {
   substitute: Value? = none,
 }
 
+spec fn Reading.is_right(
+  self,
+  forms: Forms,
+  allowed: [RepairSort],
+  choice: Choice,
+  sent: Value,
+) -> Bool {
+  Closest { id, score } = @best
+  value = @substitute else sent
+  @repair == repair_for(forms, allowed, choice, sent)
+    and identical(value, as_read(forms, allowed, choice, sent))
+    and choice.ids.has(id)
+    and score.counts_repairs()
+    and score.fit.passes() == passes(forms, allowed, choice, sent)
+    and score.fit.passes_as_sent() == is_valid(forms, choice, sent)
+    and (score.fit == :exact) == is_clean(forms, choice, sent)
+    and (score.fit != :other_kind) == takes_kind(forms, choice, value.kind())
+    and if @substitute is none {
+      @repair is none and is_right(score, forms, allowed, id, sent)
+    } else {
+      sent is :text(_) | :float(_)
+        and value is not :list(_) | :record(_)
+        and forms.all.get(id) is some(form)
+        and form.takes(value.kind())
+        and score.fit == (if @repair is none { :faulty } else { :after_repairs })
+        and score.fit.passes() == is_valid(forms, choice, value)
+    }
+}
+
 // This is inlined, as is `is_left_out`, so that a check with no repairs doesn't pay for them.
 pub inline fn read_value(
   forms: Forms,
@@ -26,6 +64,12 @@ pub inline fn read_value(
   value: Value,
   edit memo: Memo,
 ) -> Reading {
+  decreases (value_count(value), 6)
+  proved require is_usable(forms) and is_linked_choice(forms, choice)
+  proved require memo.describes(forms, allowed, value)
+  claim memo.describes(forms, allowed, value)
+  claim result.is_right(forms, allowed, choice, value)
+
   best = closest(forms, allowed, choice, value, edit memo)
   if best.score.fit.passes() or allowed.is_empty() or value is not :text(_) | :float(_) {
     return Reading { best }
@@ -42,10 +86,39 @@ fn try_repairs(
   value: Value,
   edit memo: Memo,
 ) -> Reading? {
+  proved require is_usable(forms) and is_linked_choice(forms, choice)
+  proved require value is :text(_) | :float(_) and not is_valid(forms, choice, value)
+  proved require memo.describes(forms, allowed, value)
+  claim memo.describes(forms, allowed, value)
+  claim if result is some(reading) {
+    reading.is_right(forms, allowed, choice, value)
+  } else {
+    repair_for(forms, allowed, choice, value) is none
+      and identical(as_read(forms, allowed, choice, value), value)
+  }
+
   var unrepaired: Reading? = none
-  for sort in RepairSort.all {
+  for at, sort in RepairSort.all {
+    invariant memo.describes(forms, allowed, value)
+    invariant every earlier: RepairSort {
+      if Int(earlier) < at and allowed.has(earlier) {
+        not is_accepted(forms, choice, earlier, value)
+      }
+    }
+
+    invariant if unrepaired is some(reading) {
+      at > Int(RepairSort.number)
+        and if repair_for(forms, allowed, choice, value) is none {
+          reading.is_right(forms, allowed, choice, value)
+        }
+    } else {
+      if at > Int(RepairSort.number) and repair_for(forms, allowed, choice, value) is none {
+        identical(as_read(forms, allowed, choice, value), value)
+      }
+    }
+
     if not allowed.has(sort) { continue }
-    tried = cached_attempt(forms, choice, sort, value, edit memo) else continue
+    tried = cached_attempt(forms, choice, sort, value, edit memo.attempts) else continue
     if tried.best.score.fit.passes() { return repaired(sort, tried.best, tried.value) }
 
     // "150" is told that it's too large, and not that it has to be a number.
@@ -65,6 +138,12 @@ pub inline fn is_left_out(
   value: Value,
   edit memo: Memo,
 ) -> Bool {
+  decreases (value_count(value), 7)
+  proved require is_usable(forms) and is_linked_choice(forms, slot.choice)
+  proved require memo.describes(forms, allowed, value)
+  claim memo.describes(forms, allowed, value)
+  claim result == counts_as_left_out(forms, allowed, slot, value)
+
   allowed.has(:blank)
     and slot.presence is not :required
     and is_blank(value)
@@ -73,6 +152,9 @@ pub inline fn is_left_out(
 
 // Says whether the place accepts what one of the allowed repairs makes of a value.
 pub fn can_repair(forms: Forms, allowed: [RepairSort], choice: Choice, value: Value) -> Bool {
+  proved require is_usable(forms) and is_linked_choice(forms, choice)
+  claim result == any sort in allowed { is_accepted(forms, choice, sort, value) }
+
   allowed.any(
     sort => attempt(forms, choice.ids, sort, value) is some(tried) and tried.best.score.fit.passes()
   )
@@ -89,12 +171,44 @@ pub data Attempt { value: Value, best: Closest }
 // What each repair has made of one value in each pool, if anything.
 pub type Attempts = Map<(RepairSort, PoolId), Attempt?>
 
-// Only the alternatives for this kind have a say in the repair. Blank gives no value.
-table kind_given(sort: RepairSort) -> Kind? {
-  :listed => :text
-  :number => :number
-  :truth  => :bool
-  :blank  => none
+pub spec fn are_attempts(attempts: Attempts, forms: Forms, sent: Value) -> Bool {
+  every key, tried in attempts {
+    forms.pools.get(key.1) is some(pool) and is_attempt(tried, forms, pool, key.0, sent)
+  }
+}
+
+spec fn is_attempt(
+  tried: Attempt?,
+  forms: Forms,
+  ids: [FormId],
+  sort: RepairSort,
+  sent: Value,
+) -> Bool {
+  made = tried else return result_of(forms, ids, sort, sent) is none
+  identical(result_of(forms, ids, sort, sent), some(made.value))
+    and fits_best(made.best, forms, [], ids, made.value)
+}
+
+// The alternatives that a pool leaves out make no difference to a repair.
+proof fn pool_has_the_same_attempt(
+  tried: Attempt?,
+  forms: Forms,
+  ids: [FormId],
+  pool: [FormId],
+  sort: RepairSort,
+  sent: Value,
+) {
+  require kind_given(sort) is some(kind) and is_pool(forms.all, ids, kind, pool)
+  require is_attempt(tried, forms, pool, sort, sent)
+  claim is_attempt(tried, forms, ids, sort, sent)
+
+  prove if sort == :listed {
+    every value: Value {
+      is_only_match(forms, pool, sent, value) == is_only_match(forms, ids, sent, value)
+    }
+  }
+
+  prove identical(result_of(forms, pool, sort, sent), result_of(forms, ids, sort, sent))
 }
 
 // Many fields may share the same alternatives, and a repair is only tried on those once.
@@ -103,19 +217,29 @@ fn cached_attempt(
   choice: Choice,
   sort: RepairSort,
   sent: Value,
-  edit memo: Memo,
+  edit attempts: Box<Attempts>?,
 ) -> Attempt? {
-  pool = choice.pools.get(try kind_given(sort)) else return attempt(forms, choice.ids, sort, sent)
-  if memo.attempts is some(known) and known.value.get((sort, pool)) is some(tried) { return tried }
+  proved require is_usable(forms) and is_linked_choice(forms, choice)
+  proved require if attempts is some(known) { are_attempts(known.value, forms, sent) }
+  claim if attempts is some(known) { are_attempts(known.value, forms, sent) }
+  claim is_attempt(result, forms, choice.ids, sort, sent)
 
-  tried = attempt(forms, forms.pools[pool], sort, sent)
-  var known = memo.attempts.take() else Box.of(Attempts())
-  known.value[(sort, pool)] = tried
-  memo.attempts = known
+  pool = choice.pools.get(try kind_given(sort)) else return attempt(forms, choice.ids, sort, sent)
+  var known = attempts.take() else Box.of(Attempts())
+  if not known.value.has((sort, pool)) {
+    known.value[(sort, pool)] = attempt(forms, forms.pools[pool], sort, sent)
+  }
+
+  tried = copy known.value[(sort, pool)]
+  attempts = known
+  proof pool_has_the_same_attempt(tried, forms, choice.ids, forms.pools[pool], sort, sent)
   tried
 }
 
 fn attempt(forms: Forms, ids: [FormId], sort: RepairSort, sent: Value) -> Attempt? {
+  proved require is_usable(forms) and are_ids(ids, forms.all.size)
+  claim is_attempt(result, forms, ids, sort, sent)
+
   value = try match sort {
     :listed => as_listed(forms, ids, sent)
     :number => as_number(sent)
@@ -132,6 +256,47 @@ pub type Changes = Map<Text, Value?>
 
 pub const no_changes: Changes = Map()
 
+pub spec fn are_changes(
+  changes: Changes,
+  forms: Forms,
+  allowed: [RepairSort],
+  layout: Layout,
+  members: Map<Text, Value>,
+) -> Bool {
+  every comparison in layout.comparisons {
+    is_change(changes, forms, allowed, layout, members, comparison.left)
+      and is_change(changes, forms, allowed, layout, members, comparison.right)
+  }
+}
+
+spec fn is_change(
+  changes: Changes,
+  forms: Forms,
+  allowed: [RepairSort],
+  layout: Layout,
+  members: Map<Text, Value>,
+  name: Str,
+) -> Bool {
+  expected = member_as_read(forms, allowed, layout, members, name)
+  if changes.get(name) is some(changed) {
+    identical(changed, expected)
+  } else {
+    identical(members.get(name), expected)
+  }
+}
+
+pub spec fn are_changes_in(
+  changes: Changes,
+  forms: Forms,
+  allowed: [RepairSort],
+  form: Form,
+  value: Value,
+) -> Bool {
+  if (form, value) is (:record(layout), :record(members)) {
+    are_changes(changes, forms, allowed, layout, members)
+  }
+}
+
 // Finds the changes that a record's comparisons have to go by. The record isn't copied with them
 // made, since that would copy its parts again at each level, for each alternative.
 pub fn changes_to_compare(
@@ -141,11 +306,23 @@ pub fn changes_to_compare(
   value: Value,
   edit parts: List<Memo>,
 ) -> Changes {
+  decreases (value_count(value), 0)
+  proved require is_usable(forms) and is_linked_form(forms, form)
+  proved require describe_parts(parts, forms, allowed, value)
+  claim describe_parts(parts, forms, allowed, value)
+  claim are_changes_in(result, forms, allowed, form, value)
+
   var changes = Changes()
   (:record(layout), :record(members)) = (form, value) else return changes
   if allowed.is_empty() or layout.comparisons.is_empty() { return changes }
 
   for at in 0..members.size {
+    invariant describe_parts(parts, forms, allowed, value)
+    invariant every name, _ in changes { members.position(name) is some(i) and i < at }
+    invariant every i in 0..at {
+      is_change(changes, forms, allowed, layout, members, members.key_at(i))
+    }
+
     name = members.key_at(at)
     slot = layout.slots.get(name) else continue
     member = members.value_at(at)

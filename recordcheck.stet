@@ -11,9 +11,11 @@ import ./fill { fill }
 import ./flaw { SchemaError }
 import ./form { Choice, Forms }
 import ./form_rules { is_linked_choice, is_usable }
+import ./path { part_at }
 import ./problem { ErrorLimit, RecordError }
 import ./reading { read_value }
 import ./repair { Repair, RepairSort }
+import ./repair_rules { passes, passing_is_valid_without_repairs }
 import ./report { repairs_in }
 import ./rules { clean_is_valid, has_valid_defaults, is_clean, is_faithful, is_valid }
 import ./score { Memo }
@@ -92,12 +94,12 @@ export fn Schema.check_with_limit(self, record: Value, limit: ErrorLimit) -> Out
 
   // What an error says is true of that place.
   claim if result is :rejected(errors, _) {
-    every error in errors { is_true(error, @forms, @root, record) }
+    every error in errors { is_true(error, @forms, [], @root, record) }
   }
 
   // A cleaned record follows the schema, has all of its defaults, and keeps what was sent.
   claim if result is :cleaned(cleaned) {
-    is_clean(@forms, @root, cleaned) and is_faithful(@forms, @root, record, cleaned)
+    is_clean(@forms, @root, cleaned) and is_faithful(@forms, [], @root, record, cleaned)
   }
 
   // A record that needs no cleaning comes back as it is.
@@ -105,6 +107,7 @@ export fn Schema.check_with_limit(self, record: Value, limit: ErrorLimit) -> Out
     result is :cleaned(cleaned) and identical(cleaned, record)
   }
 
+  proof passing_is_valid_without_repairs(@forms, [], @root, record)
   match take @check_with_repairs_and_limit(record, [], limit) {
     :cleaned(cleaned, _, _) => :cleaned(cleaned)
     :rejected(errors, total) => :rejected(errors, total)
@@ -126,14 +129,50 @@ export fn Schema.check_with_repairs_and_limit(
   allowed: [RepairSort],
   limit: ErrorLimit,
 ) -> RepairOutcome {
+  // A record is rejected exactly if it still breaks the schema after the allowed repairs.
+  claim (result is :rejected(_, _)) == not passes(@forms, allowed, @root, record)
+
+  // Every error points into the record as it was sent, and is true of that place as it was read.
+  claim if result is :rejected(errors, _) {
+    1 <= errors.size <= limit and every error in errors {
+      error.points_into(record) and is_true(error, @forms, allowed, @root, record)
+    }
+  }
+
+  // A cleaned record follows the schema without repairs, and no value that was sent is changed
+  // except by an allowed repair at its place.
+  claim if result is :cleaned(cleaned, _, _) {
+    is_clean(@forms, @root, cleaned) and is_faithful(@forms, allowed, @root, record, cleaned)
+  }
+
+  // A record that passes without repairs gets none, whichever are allowed.
+  claim if is_valid(@forms, @root, record) { result is :cleaned(_, [], 0) }
+
+  // Any other can't get through without a repair that's listed and counted.
+  claim if result is :cleaned(_, repairs, total) and not is_valid(@forms, @root, record) {
+    1 <= repairs.size <= limit and total >= 1
+  }
+
+  // Each repair is of an allowed sort, and points to a value that was sent.
+  claim if result is :cleaned(_, repairs, _) {
+    every repair in repairs {
+      allowed.has(repair.sort) and part_at(record, repair.path) is not none
+    }
+  }
+
+  // A record that needs no cleaning comes back as it is.
+  claim if is_clean(@forms, @root, record) {
+    result is :cleaned(cleaned, _, _) and identical(cleaned, record)
+  }
+
   var memo = Memo.of(record)
   score = read_value(@forms, allowed, @root, record, edit memo).best.score
   if not score.fit.passes() {
     return :rejected(errors_in(@forms, allowed, @root, record, limit, edit memo), score.errors)
   }
 
-  repairs = repairs_in(@forms, allowed, @root, record, limit, edit memo)
-  :cleaned(fill(@forms, allowed, @root, record, edit memo), repairs, score.repairs)
+  cleaned = fill(@forms, allowed, @root, record, edit memo)
+  :cleaned(cleaned, repairs_in(@forms, allowed, @root, record, limit, edit memo), score.repairs)
 }
 
 // The verdict, the cleaned record and the count of errors are the same under every limit.
@@ -156,6 +195,47 @@ pub proof fn limit_only_affects_the_list(
 pub proof fn passes_again_unchanged(schema: Schema, record: Value) {
   claim if schema.check(record) returns :cleaned(once) and schema.check(once) returns again {
     again is :cleaned(twice) and identical(twice, once)
+  }
+}
+
+// A repaired record passes again unchanged, whichever repairs are then allowed, and even with none.
+pub proof fn repaired_passes_again_unchanged(
+  schema: Schema,
+  record: Value,
+  allowed: List<RepairSort>,
+  then_allowed: List<RepairSort>,
+  limit: ErrorLimit,
+) {
+  claim if schema.check_with_repairs_and_limit(record, allowed, limit) returns :cleaned(
+    once, _, _,
+  ) {
+    (if schema.check(once) returns again { again is :cleaned(twice) and identical(twice, once) })
+      and if schema.check_with_repairs(once, then_allowed) returns again {
+        again is :cleaned(twice, [], 0) and identical(twice, once)
+      }
+  }
+
+  if schema.check_with_repairs_and_limit(record, allowed, limit) returns :cleaned(once, _, _) {
+    clean_is_valid(schema.forms, schema.root, once)
+  }
+}
+
+// With repairs too, the verdict, the cleaned record and the count are the same under every limit.
+pub proof fn limit_only_affects_the_repairs_listed(
+  schema: Schema,
+  record: Value,
+  allowed: List<RepairSort>,
+  limit: ErrorLimit,
+  other_limit: ErrorLimit,
+) {
+  claim if schema.check_with_repairs_and_limit(record, allowed, limit) returns outcome
+      and schema.check_with_repairs_and_limit(record, allowed, other_limit) returns other {
+    match (outcome, other) {
+      (:rejected(_, total), :rejected(_, other_total)) => total == other_total
+      (:cleaned(cleaned, _, total), :cleaned(other_cleaned, _, other_total)) =>
+        identical(cleaned, other_cleaned) and total == other_total
+      else => false
+    }
   }
 }
 

@@ -1,6 +1,7 @@
 // The repairs that a caller may allow, and how one is reported.
 
 import ./path { Step, path_text }
+import ./value { Kind }
 
 // The sorts of repair, in the order that they're tried. Each ignores ASCII case, and spaces, tabs,
 // CRs and LFs around the sent text.
@@ -13,6 +14,14 @@ pub table RepairSort | words: Str {
   truth              | "was read as true or false"
   // Null or empty text, in a field that's optional or has a default, counts as left out.
   blank              | "was taken as left out"
+}
+
+// The kind of value that a repair gives. Only the alternatives for that kind have a say in it.
+pub table kind_given(sort: RepairSort) -> Kind? {
+  :listed => :text
+  :number => :number
+  :truth  => :bool
+  :blank  => none
 }
 
 // A repair that was made, and its location in the record as that was sent. Its text never quotes

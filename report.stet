@@ -1,10 +1,13 @@
 // Lists the repairs that `fill` makes, each with its location.
 
 import ./form { Choice, Forms }
-import ./path { Step }
+import ./form_rules { is_linked_choice, is_usable }
+import ./path { Step, part_at }
 import ./problem { ErrorLimit }
 import ./reading { Reading, is_left_out, read_value }
 import ./repair { Repair, RepairSort }
+import ./repair_rules { passes, valid_members_are_read_as_sent }
+import ./rules { is_valid }
 import ./score { Memo }
 import ./value { Value }
 
@@ -17,12 +20,30 @@ pub fn repairs_in(
   limit: ErrorLimit,
   edit memo: Memo,
 ) -> List<Repair> {
+  proved require is_usable(forms) and is_linked_choice(forms, choice)
+  proved require memo.describes(forms, allowed, value) and passes(forms, allowed, choice, value)
+  claim memo.describes(forms, allowed, value)
+  claim result.size <= limit and result.is_empty() == is_valid(forms, choice, value)
+  claim every repair in result {
+    allowed.has(repair.sort) and part_at(value, repair.path) is not none
+  }
+
   var path = List<Step>(), repairs = List<Repair>()
-  report(forms, allowed, choice, value, limit, edit memo, edit path, edit repairs)
+  report(
+    forms,
+    allowed,
+    choice,
+    value,
+    limit,
+    edit memo,
+    edit path,
+    edit repairs,
+    proof_only(value),
+  )
   repairs
 }
 
-// Adds the repairs in `value`, which is at `path`, while there's room.
+// Adds the repairs in `value`, which is at `path` in `whole`, while there's room.
 fn report(
   forms: Forms,
   allowed: [RepairSort],
@@ -32,7 +53,26 @@ fn report(
   edit memo: Memo,
   edit path: List<Step>,
   edit repairs: List<Repair>,
+  whole: ProofOnly<Value>,
 ) {
+  proved require is_usable(forms) and is_linked_choice(forms, choice)
+  proved require memo.describes(forms, allowed, value) and passes(forms, allowed, choice, value)
+  proved require identical(part_at(whole, path), some(value)) and repairs.size < limit
+  proved require every repair in repairs {
+    allowed.has(repair.sort) and part_at(whole, repair.path) is not none
+  }
+
+  claim memo.describes(forms, allowed, value) and path == old path and repairs.size <= limit
+  claim every repair in repairs {
+    allowed.has(repair.sort) and part_at(whole, repair.path) is not none
+  }
+
+  claim if is_valid(forms, choice, value) {
+    repairs.size == old repairs.size
+  } else {
+    repairs.size > old repairs.size
+  }
+
   Reading { best, repair, .. } = read_value(forms, allowed, choice, value, edit memo)
   if best.score.fit != :after_repairs { return }
   if repair is some(sort) {
@@ -40,8 +80,12 @@ fn report(
     return
   }
 
+  proof valid_members_are_read_as_sent(forms, allowed, forms.all[best.id], value)
   match (forms.form(best.id), value) {
     (:list(item_choice, _), :list(items)) => for index, item in items {
+      invariant repairs.size > old repairs.size
+        or every i in 0..index { is_valid(forms, item_choice, items[i]) }
+
       if repairs.size == limit { return }
       path.push(:index(index))
       report(
@@ -53,10 +97,17 @@ fn report(
         edit memo.parts[index],
         edit path,
         edit repairs,
+        whole,
       )
       _ = path.pop()
     }
     (:record(layout), :record(members)) => for at in 0..members.size {
+      invariant repairs.size > old repairs.size or every i in 0..at {
+        if layout.slots.get(members.key_at(i)) is some(slot) {
+          is_valid(forms, slot.choice, members.value_at(i))
+        }
+      }
+
       if repairs.size == limit { return }
       slot = layout.slots.get(members.key_at(at)) else continue
       member = members.value_at(at)
@@ -73,6 +124,7 @@ fn report(
           edit memo.parts[at],
           edit path,
           edit repairs,
+          whole,
         )
       }
 

@@ -2,6 +2,8 @@
 // this is ever run.
 
 import ./form { Choice, Form, FormId, Forms, Layout }
+import ./repair { RepairSort }
+import ./repair_rules { as_read, counts_as_left_out, passes_as, repair_for }
 import ./shape { Comparison, Range, Relation }
 import ./value { Kind, Order, Value }
 import ./value_rules { are_same, is_of_kind, order_between }
@@ -76,51 +78,79 @@ pub spec fn is_complete(layout: Layout, members: Map<Text, Value>) -> Bool {
 }
 
 // `cleaned` is `sent` with nothing added but defaults, nothing missing but unknown fields that the
-// schema drops, and nothing altered. Unless it needed no cleaning, one alternative that takes it
-// has done all of its own cleaning, and not just enough for the result to fit another.
-pub spec fn is_faithful(forms: Forms, choice: Choice, sent: Value, cleaned: Value) -> Bool {
-  (identical(sent, cleaned) and is_clean(forms, choice, sent)) or any id in choice.ids {
-    is_valid_as(forms, id, sent) and match (forms.all.get(id), sent, cleaned) {
-      (some(:list(item_choice, _)), :list(before), :list(after)) =>
-        has_faithful_items(forms, item_choice, before, after)
-      (some(:record(layout)), :record(before), :record(after)) => has_faithful_members(
-        forms, layout, before, after,
-      )
-        and is_complete(layout, after)
-        and every name, _ in before { after.has(name) or is_dropped(layout, name) }
-      else => false
-    }
+// schema drops and blanks that count as left out, and nothing altered but by its place's repair.
+// Unless it needed no cleaning, one alternative that takes it has done all of its own cleaning, and
+// not just enough for the result to fit another. That one needs no repairs, if any needs none.
+pub spec fn is_faithful(
+  forms: Forms,
+  allowed: [RepairSort],
+  choice: Choice,
+  sent: Value,
+  cleaned: Value,
+) -> Bool {
+  if identical(sent, cleaned) and is_clean(forms, choice, sent) { return true }
+  if repair_for(forms, allowed, choice, sent) is not none {
+    return identical(cleaned, as_read(forms, allowed, choice, sent))
+  }
+
+  any id in choice.ids {
+    passes_as(forms, allowed, id, sent)
+      and (is_valid_as(forms, id, sent) or not is_valid(forms, choice, sent))
+      and match (forms.all.get(id), sent, cleaned) {
+        (some(:list(item_choice, _)), :list(before), :list(after)) =>
+          has_faithful_items(forms, allowed, item_choice, before, after)
+        (some(:record(layout)), :record(before), :record(after)) => has_faithful_members(
+          forms, allowed, layout, before, after,
+        )
+          and is_complete(layout, after)
+          and every name, member in before {
+            after.has(name) or may_be_removed(forms, allowed, layout, name, member)
+          }
+        else => false
+      }
   }
 }
 
 pub spec fn has_faithful_items(
   forms: Forms,
+  allowed: [RepairSort],
   choice: Choice,
   sent: [Value],
   cleaned: [Value],
 ) -> Bool {
   sent.size == cleaned.size
-    and every at, item in cleaned { is_faithful(forms, choice, sent[at], item) }
+    and every at, item in cleaned { is_faithful(forms, allowed, choice, sent[at], item) }
 }
 
 pub spec fn has_faithful_members(
   forms: Forms,
+  allowed: [RepairSort],
   layout: Layout,
   sent: Map<Text, Value>,
   cleaned: Map<Text, Value>,
 ) -> Bool {
   every name, member in cleaned {
-    field_value(layout, sent, name) is some(source)
-      and if layout.slots.get(name) is some(slot) {
-        is_faithful(forms, slot.choice, source, member)
+    if layout.slots.get(name) is some(slot) {
+      if sent.get(name) is some(source) and not counts_as_left_out(forms, allowed, slot, source) {
+        is_faithful(forms, allowed, slot.choice, source, member)
       } else {
-        identical(source, member)
+        slot.presence is :default(default) and is_faithful(forms, [], slot.choice, default, member)
       }
+    } else {
+      identical(sent.get(name), some(member))
+    }
   }
 }
 
-pub spec fn is_dropped(layout: Layout, name: Str) -> Bool {
-  layout.unknown_fields == :drop and not layout.slots.has(name)
+pub spec fn may_be_removed(
+  forms: Forms,
+  allowed: [RepairSort],
+  layout: Layout,
+  name: Str,
+  member: Value,
+) -> Bool {
+  slot = layout.slots.get(name) else return layout.unknown_fields == :drop
+  counts_as_left_out(forms, allowed, slot, member)
 }
 
 // No default breaks its own field's limits.
@@ -162,26 +192,41 @@ pub spec fn has_length(range: Range<Size>, length: Int) -> Bool {
 }
 
 pub spec fn keeps_layout(forms: Forms, layout: Layout, members: Map<Text, Value>) -> Bool {
+  has_right_names(layout, members)
+    and every comparison in layout.comparisons { holds(forms, comparison, layout, members) }
+}
+
+pub spec fn has_right_names(layout: Layout, members: Map<Text, Value>) -> Bool {
   (every name, slot in layout.slots {
     if slot.presence is :required { members.has(name) }
-  })
-    and (layout.unknown_fields != :reject or has_only_known_fields(layout, members))
-    and every comparison in layout.comparisons { holds(forms, comparison, layout, members) }
+  }) and (layout.unknown_fields != :reject or has_only_known_fields(layout, members))
 }
 
 spec fn has_only_known_fields(layout: Layout, members: Map<Text, Value>) -> Bool {
   every name, _ in members { layout.slots.has(name) }
 }
 
-// A comparison only applies to values of its fields' kind. Any others break the schema anyway.
 pub spec fn holds(
   forms: Forms,
   comparison: Comparison,
   layout: Layout,
   members: Map<Text, Value>,
 ) -> Bool {
-  left = field_value(layout, members, comparison.left) else return true
-  right = field_value(layout, members, comparison.right) else return true
+  left = field_value(layout, members, comparison.left)
+  right = field_value(layout, members, comparison.right)
+  holds_between(forms, comparison, layout, left, right)
+}
+
+// A comparison only applies to values of its fields' kind. Any others break the schema anyway.
+pub spec fn holds_between(
+  forms: Forms,
+  comparison: Comparison,
+  layout: Layout,
+  left_field: Value?,
+  right_field: Value?,
+) -> Bool {
+  left = left_field else return true
+  right = right_field else return true
   if layout.slots.get(comparison.left) is some(slot)
       and not takes_kind(forms, slot.choice, left.kind()) {
     return true
@@ -209,7 +254,10 @@ pub proof fn valid_is_taken(forms: Forms, choice: Choice, value: Value) {
 }
 
 pub spec fn field_value(layout: Layout, members: Map<Text, Value>, name: Str) -> Value? {
-  if members.get(name) is some(member) { return member }
+  if members.get(name) is some(member) { member } else { default_of(layout, name) }
+}
+
+pub spec fn default_of(layout: Layout, name: Str) -> Value? {
   if layout.slots.get(name) is some(slot) and slot.presence is :default(default) {
     default
   } else {

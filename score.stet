@@ -1,19 +1,30 @@
 // Decides which alternative a value belongs to, or was most likely meant for.
 
 import ./form { Choice, Form, FormId, Forms, PoolId }
-import ./form_rules { are_ids, is_linked_choice, is_pool, is_usable }
+import ./form_rules {
+  are_ids, defaults_agree, is_linked_choice, is_linked_form, is_pool, is_usable,
+}
 import ./limits { own_errors }
-import ./reading { Attempts, Changes, changes_to_compare, is_left_out, no_changes, read_value }
+import ./reading {
+  Attempts, Changes, are_attempts, are_changes_in, changes_to_compare, is_left_out, no_changes,
+  read_value,
+}
 import ./repair { RepairSort }
-import ./rules { is_clean, is_clean_as, is_valid, is_valid_as, takes_kind }
+import ./repair_rules {
+  counts_as_left_out, keeps_limits_as_read, passes, passes_as, valid_members_are_read_as_sent,
+}
+import ./rules { is_clean, is_clean_as, is_complete, is_valid, is_valid_as, takes_kind }
 import ./selectors { selected }
 import ./value { Value }
+import ./value_rules { value_count }
 
 // How well a value fits a form, from best to worst. An exact fit needs no cleaning. It has to
 // rank first, or a cleaned record could be taken for another alternative and be cleaned again.
 pub type Fit = exact | after_cleaning | after_repairs | faulty | other_kind
 
 pub fn Fit.passes(self) -> Bool { self is :exact | :after_cleaning | :after_repairs }
+
+pub spec fn Fit.passes_as_sent(self) -> Bool { self is :exact | :after_cleaning }
 
 pub data Score {
   fit: Fit = :exact,
@@ -74,50 +85,87 @@ pub data Memo {
 }
 
 // Every score in the memo is right about the value, and so on down through its parts.
-pub spec fn Memo.describes(self, forms: Forms, value: Value) -> Bool {
-  (every id, score in @scores { is_right(score, forms, id, value) })
+pub spec fn Memo.describes(self, forms: Forms, allowed: [RepairSort], value: Value) -> Bool {
+  (every id, score in @scores { is_right(score, forms, allowed, id, value) })
     and (every id, winner in @winners {
-      forms.pools.get(id) is some(pool) and fits_best(winner, forms, pool, value)
+      forms.pools.get(id) is some(pool) and fits_best(winner, forms, allowed, pool, value)
     })
-    and describe_parts(@parts, forms, value)
+    and (if @attempts is some(known) { are_attempts(known.value, forms, value) })
+    and describe_parts(@parts, forms, allowed, value)
 }
 
-spec fn describe_parts(parts: [Memo], forms: Forms, value: Value) -> Bool {
+pub spec fn describe_parts(
+  parts: [Memo],
+  forms: Forms,
+  allowed: [RepairSort],
+  value: Value,
+) -> Bool {
   match value {
-    :list(items) => describe_items(parts, forms, items)
-    :record(members) => describe_members(parts, forms, members)
+    :list(items) => describe_items(parts, forms, allowed, items)
+    :record(members) => describe_members(parts, forms, allowed, members)
     else => true
   }
 }
 
-pub spec fn describe_items(parts: [Memo], forms: Forms, items: [Value]) -> Bool {
-  parts.size == items.size and every at, part in parts { part.describes(forms, items[at]) }
+pub spec fn describe_items(
+  parts: [Memo],
+  forms: Forms,
+  allowed: [RepairSort],
+  items: [Value],
+) -> Bool {
+  parts.size == items.size and every at, part in parts { part.describes(forms, allowed, items[at]) }
 }
 
-pub spec fn describe_members(parts: [Memo], forms: Forms, members: Map<Text, Value>) -> Bool {
+pub spec fn describe_members(
+  parts: [Memo],
+  forms: Forms,
+  allowed: [RepairSort],
+  members: Map<Text, Value>,
+) -> Bool {
   parts.size == members.size
-    and every at, part in parts { part.describes(forms, members.value_at(at)) }
+    and every at, part in parts { part.describes(forms, allowed, members.value_at(at)) }
 }
 
-pub spec fn is_right(score: Score, forms: Forms, id: FormId, value: Value) -> Bool {
-  score.fit.passes() == is_valid_as(forms, id, value)
+pub spec fn is_right(
+  score: Score,
+  forms: Forms,
+  allowed: [RepairSort],
+  id: FormId,
+  value: Value,
+) -> Bool {
+  score.fit.passes() == passes_as(forms, allowed, id, value)
+    and score.fit.passes_as_sent() == is_valid_as(forms, id, value)
+    and score.counts_repairs()
     and (score.fit == :exact) == is_clean_as(forms, id, value)
     and forms.all.get(id) is some(form)
     and (score.fit != :other_kind) == form.takes(value.kind())
 }
 
+pub spec fn Score.counts_repairs(self) -> Bool {
+  @repairs >= 0 and if @fit.passes() { (@repairs > 0) == (@fit == :after_repairs) }
+}
+
 // It's one of these alternatives, and no other fits the value better.
-spec fn fits_best(best: Closest, forms: Forms, ids: [FormId], value: Value) -> Bool {
+pub spec fn fits_best(
+  best: Closest,
+  forms: Forms,
+  allowed: [RepairSort],
+  ids: [FormId],
+  value: Value,
+) -> Bool {
   ids.has(best.id)
-    and is_right(best.score, forms, best.id, value)
-    and best.score.fit.passes() == (any id in ids { is_valid_as(forms, id, value) })
+    and is_right(best.score, forms, allowed, best.id, value)
+    and best.score.fit.passes() == (any id in ids { passes_as(forms, allowed, id, value) })
+    and best.score.fit.passes_as_sent() == (any id in ids { is_valid_as(forms, id, value) })
     and (best.score.fit == :exact) == (any id in ids { is_clean_as(forms, id, value) })
     and (best.score.fit != :other_kind)
       == any id in ids { forms.all.get(id) is some(form) and form.takes(value.kind()) }
 }
 
 pub fn Memo.of(value: Value) -> Memo {
-  claim every forms: Forms { result.describes(forms, value) }
+  claim every forms: Forms {
+    every allowed: List<RepairSort> { result.describes(forms, allowed, value) }
+  }
 
   match value {
     :list(items) => Memo { parts: items.map(item => Memo.of(item)) }
@@ -136,11 +184,13 @@ pub fn closest(
   value: Value,
   edit memo: Memo,
 ) -> Closest {
+  decreases (value_count(value), 5)
   proved require is_usable(forms) and is_linked_choice(forms, choice)
-  proved require memo.describes(forms, value)
-  claim memo.describes(forms, value)
-  claim choice.ids.has(result.id) and is_right(result.score, forms, result.id, value)
-  claim result.score.fit.passes() == is_valid(forms, choice, value)
+  proved require memo.describes(forms, allowed, value)
+  claim memo.describes(forms, allowed, value)
+  claim choice.ids.has(result.id) and is_right(result.score, forms, allowed, result.id, value)
+  claim result.score.fit.passes() == any id in choice.ids { passes_as(forms, allowed, id, value) }
+  claim result.score.fit.passes_as_sent() == is_valid(forms, choice, value)
   claim (result.score.fit == :exact) == is_clean(forms, choice, value)
   claim (result.score.fit != :other_kind) == takes_kind(forms, choice, value.kind())
 
@@ -162,9 +212,11 @@ fn closest_among(
   value: Value,
   edit memo: Memo,
 ) -> Closest {
+  decreases (value_count(value), 4)
   proved require is_usable(forms) and is_linked_choice(forms, choice)
-  proved require is_pool(forms.all, choice.ids, value.kind(), pool) and memo.describes(forms, value)
-  claim memo.describes(forms, value) and fits_best(result, forms, pool, value)
+  proved require is_pool(forms.all, choice.ids, value.kind(), pool)
+    and memo.describes(forms, allowed, value)
+  claim memo.describes(forms, allowed, value) and fits_best(result, forms, allowed, pool, value)
 
   // Selectors only count when nothing fits. They aren't part of a score, since a form's score is
   // remembered for every choice that it's in, and each of those has its own selectors.
@@ -183,9 +235,10 @@ fn best_scoring(
   value: Value,
   edit memo: Memo,
 ) -> Closest {
+  decreases (value_count(value), 3)
   proved require is_usable(forms) and are_ids(ids, forms.all.size)
-  proved require memo.describes(forms, value)
-  claim memo.describes(forms, value) and fits_best(result, forms, ids, value)
+  proved require memo.describes(forms, allowed, value)
+  claim memo.describes(forms, allowed, value) and fits_best(result, forms, allowed, ids, value)
 
   var best = Closest { id: ids[0], score: cached_score(forms, allowed, ids[0], value, edit memo) }
   for at in 1..ids.size {
@@ -198,9 +251,17 @@ fn best_scoring(
 
 // Like `best_scoring`, for a value that has no parts and so needs no memo.
 pub fn closest_scalar(forms: Forms, ids: [FormId], value: Value) -> Closest {
-  var best = Closest { id: ids[0], score: own_score(forms, forms.form(ids[0]), value, no_changes) }
+  proved require is_usable(forms) and are_ids(ids, forms.all.size)
+  proved require value is not :list(_) | :record(_)
+  claim fits_best(result, forms, [], ids, value)
+
+  var best = Closest {
+    id: ids[0],
+    score: own_score(forms, forms.form(ids[0]), value, no_changes, proof_only([])),
+  }
+
   for at in 1..ids.size {
-    score = own_score(forms, forms.form(ids[at]), value, no_changes)
+    score = own_score(forms, forms.form(ids[at]), value, no_changes, proof_only([]))
     if score.is_closer_than(best.score) { best = Closest { id: ids[at], score } }
   }
 
@@ -214,9 +275,10 @@ fn cached_score(
   value: Value,
   edit memo: Memo,
 ) -> Score {
+  decreases (value_count(value), 2)
   proved require is_usable(forms) and id < forms.all.size
-  proved require memo.describes(forms, value)
-  claim memo.describes(forms, value) and is_right(result, forms, id, value)
+  proved require memo.describes(forms, allowed, value)
+  claim memo.describes(forms, allowed, value) and is_right(result, forms, allowed, id, value)
 
   if memo.scores.get(id) is some(score) { return score }
   score = score_form(forms, allowed, id, value, edit memo.parts)
@@ -233,21 +295,26 @@ fn score_form(
   value: Value,
   edit parts: List<Memo>,
 ) -> Score {
+  decreases (value_count(value), 1)
   proved require is_usable(forms) and id < forms.all.size
-  proved require describe_parts(parts, forms, value)
-  claim describe_parts(parts, forms, value) and is_right(result, forms, id, value)
+  proved require describe_parts(parts, forms, allowed, value)
+  claim describe_parts(parts, forms, allowed, value) and is_right(result, forms, allowed, id, value)
 
   form = forms.form(id)
   var score = if allowed.is_empty() {
-    own_score(forms, form, value, no_changes)
+    own_score(forms, form, value, no_changes, proof_only(allowed))
   } else {
-    own_score(forms, form, value, changes_to_compare(forms, allowed, form, value, edit parts))
+    changes = changes_to_compare(forms, allowed, form, value, edit parts)
+    own_score(forms, form, value, changes, proof_only(allowed))
   }
 
   spec fit = score.fit
   match (form, value) {
     (:list(choice, _), :list(items)) => for at, item in items {
+      invariant score.counts_repairs()
       invariant score.fit.passes()
+        == (fit.passes() and every i in 0..at { passes(forms, allowed, choice, items[i]) })
+      invariant score.fit.passes_as_sent()
         == (fit.passes() and every i in 0..at { is_valid(forms, choice, items[i]) })
       invariant (score.fit == :exact)
         == (fit == :exact and every i in 0..at { is_clean(forms, choice, items[i]) })
@@ -255,8 +322,17 @@ fn score_form(
       score.add_part(read_value(forms, allowed, choice, item, edit parts[at]).best.score)
     }
     (:record(layout), :record(members)) => for at in 0..members.size {
-      invariant describe_parts(parts, forms, value) and score.fit != :other_kind
+      invariant describe_parts(parts, forms, allowed, value) and score.fit != :other_kind
+      invariant score.counts_repairs()
       invariant score.fit.passes()
+        == (fit.passes() and every i in 0..at {
+          if layout.slots.get(members.key_at(i)) is some(slot) {
+            counts_as_left_out(forms, allowed, slot, members.value_at(i))
+              or passes(forms, allowed, slot.choice, members.value_at(i))
+          }
+        })
+
+      invariant score.fit.passes_as_sent()
         == (fit.passes() and every i in 0..at {
           if layout.slots.get(members.key_at(i)) is some(slot) {
             is_valid(forms, slot.choice, members.value_at(i))
@@ -285,14 +361,32 @@ fn score_form(
     else => {}
   }
 
+  proof valid_members_are_read_as_sent(forms, allowed, form, value)
   score
 }
 
 // Scores a value by the form's own limits, leaving aside its parts.
-inline fn own_score(forms: Forms, form: Form, value: Value, changes: Changes) -> Score {
+inline fn own_score(
+  forms: Forms,
+  form: Form,
+  value: Value,
+  changes: Changes,
+  allowed: ProofOnly<List<RepairSort>>,
+) -> Score {
+  proved require is_linked_form(forms, form)
+    and if form is :record(layout) { defaults_agree(forms, layout) }
+  proved require are_changes_in(changes, forms, allowed, form, value)
+  claim result.fit != :after_repairs and result.repairs == 0
+  claim (result.fit != :other_kind) == form.takes(value.kind())
+  claim result.fit.passes() == keeps_limits_as_read(forms, allowed, form, value)
+  claim (result.fit == :after_cleaning)
+    == (result.fit.passes()
+      and (form, value) is (:record(layout), :record(members))
+      and not is_complete(layout, members))
+
   if not form.takes(value.kind()) { return Score { fit: :other_kind, errors: 1 } }
 
-  errors = own_errors(forms, form, value, changes, limit: 0).total
+  errors = own_errors(forms, form, value, changes, limit: 0, allowed: allowed).total
   if errors > 0 { return Score { fit: :faulty, errors } }
   if form is :one_of(_) { return Score { recognized: 1 } }
 

@@ -4,9 +4,10 @@
 
 import ./error_rules { form_lists }
 import ./form { Choice, FormId, Forms }
-import ./form_rules { all_list, are_ids, is_linked, is_linked_choice }
+import ./form_rules { all_list, are_ids, is_linked, is_linked_choice, is_usable }
 import ./reading { can_repair }
 import ./repair { RepairSort }
+import ./slips { as_number }
 import ./value { Value, distinct, is_same }
 import ./value_rules { are_same, has_same }
 
@@ -42,20 +43,41 @@ pub spec fn offers(forms: Forms, alternative: FormId, name: Str, value: Value) -
 pub spec fn lists_for(forms: Forms, alternative: FormId, name: Str, value: Value) -> Bool {
   forms.all.get(alternative) is some(:record(layout))
     and layout.slots.get(name) is some(slot)
-    and any id in slot.choice.ids {
-      forms.all.get(id) is some(:one_of(allowed)) and any each in allowed { are_same(each, value) }
-    }
+    and has_listed(forms, slot.choice, value)
+}
+
+spec fn has_listed(forms: Forms, field: Choice, value: Value) -> Bool {
+  any id in field.ids {
+    forms.all.get(id) is some(:one_of(allowed)) and any each in allowed { are_same(each, value) }
+  }
 }
 
 pub spec fn lists_none(
   forms: Forms,
+  allowed: [RepairSort],
   alternative: FormId,
   names: Set<Text>,
   members: Map<Text, Value>,
 ) -> Bool {
   every name in names {
-    if members.get(name) is some(member) { not lists_for(forms, alternative, name, member) }
+    if members.get(name) is some(member) {
+      is_unlisted_by(forms, allowed, alternative, name, member)
+    }
   }
+}
+
+// The alternative lists neither the value nor a number that it may be read as.
+pub spec fn is_unlisted_by(
+  forms: Forms,
+  allowed: [RepairSort],
+  alternative: FormId,
+  name: Str,
+  value: Value,
+) -> Bool {
+  not lists_for(forms, alternative, name, value)
+    and if allowed.has(:number) and as_number(value) is some(number) {
+      not lists_for(forms, alternative, name, number)
+    }
 }
 
 // Returns the values that any alternative lists for a selector, in the schema's order.
@@ -115,13 +137,13 @@ fn listed_values(forms: Forms, alternative: FormId, name: Str) -> List<Value>? {
 // Returns the alternatives that list the most of the selector values that were sent, each after its
 // own repairs. There are none if no such value is listed.
 pub fn selected(forms: Forms, allowed: [RepairSort], choice: Choice, value: Value) -> List<FormId> {
-  proved require is_linked(forms) and is_linked_choice(forms, choice)
+  proved require is_usable(forms) and is_linked_choice(forms, choice)
   claim every id in result {
     choice.ids.has(id) and forms.all.get(id) is some(:record(_)) and value is :record(_)
   }
 
   claim if result.is_empty() and value is :record(members) {
-    every id in choice.ids { lists_none(forms, id, choice.selectors, members) }
+    every id in choice.ids { lists_none(forms, allowed, id, choice.selectors, members) }
   }
 
   :record(members) = value else return []
@@ -135,7 +157,7 @@ pub fn selected(forms: Forms, allowed: [RepairSort], choice: Choice, value: Valu
         and lists(forms, allowed, layout.slots[name].choice, member)
     )
 
-    prove count > 0 or lists_none(forms, id, choice.selectors, members)
+    prove count > 0 or lists_none(forms, allowed, id, choice.selectors, members)
     if count > most {
       leaders.clear()
       most = count
@@ -148,7 +170,11 @@ pub fn selected(forms: Forms, allowed: [RepairSort], choice: Choice, value: Valu
 }
 
 fn lists(forms: Forms, allowed: [RepairSort], field: Choice, value: Value) -> Bool {
-  proved require is_linked_choice(forms, field)
+  proved require is_usable(forms) and is_linked_choice(forms, field)
+  claim if not result { not has_listed(forms, field, value) }
+  claim if not result and allowed.has(:number) and as_number(value) is some(number) {
+    not has_listed(forms, field, number)
+  }
 
   is_listed = field.ids.any(
     id => forms.form(id) is :one_of(listed) and listed.any(each => is_same(each, value))

@@ -1,10 +1,22 @@
 // What a sender meant by a value that's written the wrong way.
 
 import ./form { FormId, Forms }
+import ./form_rules { are_ids }
+import ./repair_rules { is_a_match, listed_by, only_match }
 import ./value { Value }
 
 // `trim` would also remove form feeds.
 const padding = ascii_set(" \t\r\n")
+
+spec fn are_all_found(listed: [Value], sent: Value, found: Str?) -> Bool {
+  every each in listed {
+    if matches(sent, each) { each is :text(text) and found == text }
+  }
+}
+
+pub spec fn matches(sent: Value, listed: Value) -> Bool {
+  (sent, listed) is (:text(a), :text(b)) and a.trim_chars(padding).equals_no_case_ascii(b)
+}
 
 // From 2^53 on, a float may be another integer that was rounded.
 const exact_below = 9_007_199_254_740_992.0
@@ -14,12 +26,25 @@ const max_digits = 15
 
 // Returns none unless just one text matches, however many of the alternatives list it.
 pub fn as_listed(forms: Forms, ids: [FormId], value: Value) -> Value? {
+  proved require are_ids(ids, forms.all.size)
+  claim identical(result, only_match(forms, ids, value))
+
   :text(text) = value else return none
   sent = text.trim_chars(padding)
   var found: Str? = none
-  for id in ids {
+  for at, id in ids {
+    invariant if found is some(first) { is_a_match(forms, ids, value, :text(first)) }
+    invariant every earlier in ids[..at] { are_all_found(listed_by(forms, earlier), value, found) }
+
     :one_of(allowed) = forms.form(id) else continue
-    for each in allowed {
+    for index, each in allowed {
+      invariant if found is some(first) { is_a_match(forms, ids, value, :text(first)) }
+      invariant every earlier in ids[..at] {
+        are_all_found(listed_by(forms, earlier), value, found)
+      }
+
+      invariant are_all_found(allowed[..index], value, found)
+
       :text(listed) = each else continue
       if not sent.equals_no_case_ascii(listed) { continue }
       if found is some(earlier) and earlier != listed { return none }
@@ -31,6 +56,11 @@ pub fn as_listed(forms: Forms, ids: [FormId], value: Value) -> Value? {
 }
 
 pub fn as_number(value: Value) -> Value? {
+  claim never panics
+  claim if result is some(number) {
+    value is :text(_) | :float(_) and number is :int(_) | :float(_)
+  }
+
   match value {
     :float(float) if float.abs() < exact_below and float == float.floor() =>
       :int(try float.to_int())

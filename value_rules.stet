@@ -66,3 +66,32 @@ pub spec fn are_same(left: Value, right: Value) -> Bool {
 pub spec fn has_same(values: [Value], value: Value) -> Bool {
   any each in values { identical(each, value) or are_same(each, value) }
 }
+
+// How many values this one is made of, counting itself. A search of its parts ends since each has
+// fewer.
+pub spec fn value_count(value: Value) -> Int {
+  claim result >= 1
+  claim if value is :list(items) {
+    every item in items { value_count(item) < result }
+  }
+
+  claim if value is :record(members) {
+    every _, member in members { value_count(member) < result }
+  }
+
+  match value {
+    :list(items) => 1 + items.sum(item => value_count(item))
+    :record(members) => 1 + count_in_first(members, members.size)
+    else => 1
+  }
+}
+
+spec fn count_in_first(members: Map<Text, Value>, count: Int) -> Int {
+  claim result >= 0
+  claim if count <= members.size {
+    every at in 0..count { value_count(members.value_at(at)) <= result }
+  }
+
+  if count <= 0 or count > members.size { return 0 }
+  count_in_first(members, count - 1) + value_count(members.value_at(count - 1))
+}

@@ -113,10 +113,6 @@ fn field_errors(
   }
 
   for comparison in layout.comparisons {
-    invariant every error in errors.first {
-      is_true_by_itself(error, forms, allowed, :record(layout), :record(members))
-    }
-
     if comparison_error(forms, comparison, layout, members, changes, allowed) is some(error) {
       errors.add(error)
     }

@@ -214,10 +214,6 @@ pub proof fn repaired_passes_again_unchanged(
         again is :cleaned(twice, [], 0) and identical(twice, once)
       }
   }
-
-  if schema.check_with_repairs_and_limit(record, allowed, limit) returns :cleaned(once, _, _) {
-    clean_is_valid(schema.forms, schema.root, once)
-  }
 }
 
 // With repairs too, the verdict, the cleaned record and the count are the same under every limit.

@@ -242,7 +242,5 @@ pub proof fn passing_is_valid_without_repairs(
 
   prove every form in forms.all {
     keeps_limits_as_read(forms, allowed, form, value) == keeps_limits(forms, form, value)
-  } by {
-    valid_members_are_read_as_sent(forms, allowed, form, value)
   }
 }

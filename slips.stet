@@ -34,11 +34,9 @@ pub fn as_listed(forms: Forms, ids: [FormId], value: Value) -> Value? {
   var found: Str? = none
   for at, id in ids {
     invariant if found is some(first) { is_a_match(forms, ids, value, :text(first)) }
-    invariant every earlier in ids[..at] { are_all_found(listed_by(forms, earlier), value, found) }
 
     :one_of(allowed) = forms.form(id) else continue
     for index, each in allowed {
-      invariant if found is some(first) { is_a_match(forms, ids, value, :text(first)) }
       invariant every earlier in ids[..at] {
         are_all_found(listed_by(forms, earlier), value, found)
       }

@@ -2,7 +2,9 @@ import ./helpers {
   cleaned, defaulted, define, either, errors, integer, list, optional, parse, record, refusal,
   required, tag, text,
 }
-import ../shape { Shape }
+import ../recordcheck { Schema }
+import ../repair { RepairSort }
+import ../shape { Comparison, RecordShape, Shape }
 
 test "a list can hold records of its own shape" {
   part = define("Part", record([required("sku", text()), optional("parts", list(:named("Part")))]))
@@ -77,6 +79,19 @@ test "nor do selectors, or a default at every level" {
     == ["of.".repeat(90) + `op: must be "not" or "all"`]
   expect cleaned(:named("Rule"), opening + `{"op": "all"}` + closing, rule)
     == parse(opening + `{"op": "all"}` + `, "n": 0}`.repeat(90))
+}
+
+test "nor do repairs at every level, or comparisons of them" {
+  alternative = Shape.record(RecordShape {
+    fields: [optional("of", :named("Rule")), required("a", integer()), required("b", integer())],
+    comparisons: [Comparison { left: "a", relation: :less, right: "b" }],
+  })
+
+  schema = Schema.compile(:named("Rule"), define("Rule", either([alternative, alternative])))
+  (opening, closing) = (`{"a": "9", "b": "10", "of": `.repeat(90), "}".repeat(90))
+  expect schema.check_with_repairs(parse("{opening}null{closing}"), RepairSort.all)
+    is :cleaned(_, _, 181)
+  expect schema.check_with_repairs(parse("{opening}1{closing}"), RepairSort.all) is :rejected(_, 1)
 }
 
 test "defaults that share a definition are only searched once" {

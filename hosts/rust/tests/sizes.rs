@@ -1,7 +1,9 @@
 //! Large and deep records, through the built library. `--nocapture` shows the times.
 use importer::{good_order, order_schema, shorthand::*};
 use std::{collections::BTreeMap, time::Instant};
-use stet_recordcheck::{stet, Outcome, Problem, Schema, Shape, Step, Value};
+use stet_recordcheck::{
+    stet, Outcome, Problem, RepairOutcome, Schema, Shape, Step, Value, ALL_REPAIRS,
+};
 
 fn order_of(items: Vec<Value>) -> Value {
     let Value::Record(mut order) = good_order() else { unreachable!() };
@@ -97,6 +99,15 @@ fn a_record_may_be_as_deep_as_the_crate_allows() {
     };
     assert_eq!(errors.len(), 1);
     assert_eq!(errors[0].path, vec![Step::Field("of".into()); DEEPEST]);
+}
+
+#[test]
+fn so_may_a_repair() {
+    let schema = rule_schema();
+    let outcome = schema.check_with_repairs(&nested(DEEPEST, text("TRUE")), &ALL_REPAIRS).unwrap();
+    let RepairOutcome::Cleaned { record, repairs, total: 1 } = outcome else { panic!() };
+    assert_eq!(repairs[0].path, vec![Step::Field("of".into()); DEEPEST]);
+    assert!(schema.check(&nested(DEEPEST, Value::Bool(true))).unwrap() == Outcome::Cleaned(record));
 }
 
 #[test]

@@ -78,6 +78,10 @@ pub inline fn read_value(
   try_repairs(forms, allowed, choice, value, edit memo) else Reading { best }
 }
 
+// A value that only one field asks about seldom has its repairs tried more often. To remember
+// them sooner would cost memory for every value that's repaired.
+const usual_tries = 8
+
 // Returns none if the value is judged as it was sent.
 fn try_repairs(
   forms: Forms,
@@ -96,6 +100,9 @@ fn try_repairs(
     repair_for(forms, allowed, choice, value) is none
       and identical(as_read(forms, allowed, choice, value), value)
   }
+
+  is_contested = memo.tries >= usual_tries
+  if not is_contested { memo.tries += 1 }
 
   var unrepaired: Reading? = none
   for at, sort in RepairSort.all {
@@ -118,7 +125,13 @@ fn try_repairs(
     }
 
     if not allowed.has(sort) { continue }
-    tried = cached_attempt(forms, choice, sort, value, edit memo.attempts) else continue
+    outcome = if is_contested {
+      cached_attempt(forms, choice, sort, value, edit memo.attempts)
+    } else {
+      attempt(forms, choice.ids, sort, value)
+    }
+
+    tried = outcome else continue
     if tried.best.score.fit.passes() { return repaired(sort, tried.best, tried.value) }
 
     // "150" is told that it's too large, and not that it has to be a number.
@@ -211,7 +224,7 @@ proof fn pool_has_the_same_attempt(
   prove identical(result_of(forms, pool, sort, sent), result_of(forms, ids, sort, sent))
 }
 
-// Many fields may share the same alternatives, and a repair is only tried on those once.
+// Many fields may share the same alternatives, and this only tries a repair on those once.
 fn cached_attempt(
   forms: Forms,
   choice: Choice,

@@ -77,7 +77,8 @@ pub data Memo {
   // rank them all again.
   winners: Map<PoolId, Closest> = Map(),
 
-  // The repairs that were tried. They're boxed, since most values need none.
+  // How often repairs were tried, and what they gave. That's boxed, since few values need it.
+  tries: Int = 0,
   attempts: Box<Attempts>? = none,
 
   // A memo for each of the value's items or members, in the same order.

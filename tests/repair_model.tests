@@ -99,7 +99,10 @@ test "fields that share alternatives, each with others of its own, get the model
 ) {
   var rng = random.new(seed)
   node = either([random_lookalikes(edit rng), random_lookalikes(edit rng)])
-  root = either(List.filled_by(3, _ => {
+
+  // A repair is only remembered once many fields have asked for it.
+  count = pick(edit rng, [3, 3, 3, 12])
+  root = either(List.filled_by(count, _ => {
     shape = either(
       [:named("Node"), random_lookalikes(edit rng), random_rival_lists(edit rng, 0)][..1
         + rng.below(3)]

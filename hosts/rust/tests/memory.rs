@@ -119,9 +119,12 @@ fn very_many_deep_repairs_of_any_sort_need_little_more_memory_than_one() {
     ];
 
     for (shape, right, slip) in cases {
-        let leaf = record_shape(vec![defaulted("n", shape, right.clone())]);
-        let node = Shape::Either(vec![leaf, list_shape(named.clone(), 0)]);
-        let schema = Schema::compile(&named, &BTreeMap::from([("Node".into(), node)])).unwrap();
+        // The field's shape is shared, so the check may want to remember what it finds there.
+        let shared = Shape::Named("Shared".into());
+        let leaf = record_shape(vec![defaulted("n", shared.clone(), right.clone())]);
+        let node = Shape::Either(vec![leaf, list_shape(named.clone(), 0), shared]);
+        let definitions = BTreeMap::from([("Node".into(), node), ("Shared".into(), shape)]);
+        let schema = Schema::compile(&named, &definitions).unwrap();
         let [many, one] = [COUNT, 1].map(|slips| {
             let leaf = |at| record([("n", if at < slips { &slip } else { &right }.clone())]);
             let leaves = Value::List((0..COUNT).map(leaf).collect());

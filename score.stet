@@ -15,7 +15,7 @@ import ./repair_rules {
 }
 import ./rules { is_clean, is_clean_as, is_complete, is_valid, is_valid_as, takes_kind }
 import ./selectors { selected }
-import ./value { Value }
+import ./value { Value, is_same }
 import ./value_rules { value_count }
 
 // How well a value fits a form, from best to worst. An exact fit needs no cleaning. It has to
@@ -387,9 +387,14 @@ inline fn own_score(
 
   if not form.takes(value.kind()) { return Score { fit: :other_kind, errors: 1 } }
 
+  // Its error would hold a copy of the list, and each value that Listed repairs fails here first.
+  if form is :one_of(listed) {
+    is_listed = listed.any(each => is_same(each, value))
+    return if is_listed { Score { recognized: 1 } } else { Score { fit: :faulty, errors: 1 } }
+  }
+
   errors = own_errors(forms, form, value, changes, limit: 0, allowed: allowed).total
   if errors > 0 { return Score { fit: :faulty, errors } }
-  if form is :one_of(_) { return Score { recognized: 1 } }
 
   Score { fit: if needs_own_cleaning(form, value) { :after_cleaning } else { :exact } }
 }

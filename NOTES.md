@@ -37,7 +37,6 @@
 - Listed ignores spaces around the sent text, and not around a listed one. A text that's listed twice counts as one, and a text that matches two isn't repaired, even if it has the case of one of them.
 - Nothing is repaired inside a listed list or record, or inside an unknown field that's kept.
 - A value that's judged as a number, though no repair is accepted, is that number in a comparison too.
-- A blank tag or selector counts as left out, so it doesn't name an alternative, even if its default would.
-- The number of repairs only breaks a tie between alternatives that pass. Between two that fail, the first still wins.
+- A tag or a selector that's taken as left out doesn't name an alternative, even if its default would.
 - An error's text never quotes a value that was sent. It does name an unknown field, with JSON escapes for control characters, line breaks and marks that change the text's direction.
 - A schema is also refused for an empty range or list of choices, a limit that isn't finite, an allowed value that is or holds NaN, a repeated field, an undefined name, a name that stands for itself, a default that would be filled in without end, a comparison of a field with itself, a comparison whose fields aren't both numbers or both text, or two defaults that break a comparison. Only the first flaw is reported, and unused definitions count. An infinity may be listed, and there's no further search for parts of a schema that can't be met.

@@ -65,7 +65,8 @@ fn Score.add_part(edit self, part: Score) {
 }
 
 fn add_counts(count: Int, more: Int) -> Int {
-  count.checked_add(more) else panic("no record that fits in memory has 2^63 fields or errors")
+  count.checked_add(more)
+    else panic("no record that fits in memory has 2^63 fields, errors or repairs")
 }
 
 // The scores that one value has had so far. Several alternatives may lead to the same part of a

@@ -1,8 +1,8 @@
 # Notes
 
 ## Open questions about the spec
-- Decimal text that isn't whole "may have 15 digits at most". Does a zero before the point, or at the end, count? For now every digit that's written does, so "0.12345678901234" is read as a number and "0.123456789012345" isn't.
-- Alternatives may list selector values that differ only in case, such as "card" and "CARD". Should the one that lists the text as it was sent come first? For now it only does if it passes without repairs. Otherwise each is judged with its own repairs, so with Listed allowed, "card" names them both.
+- Does a record "have" a need's first field if that's left out and has a default? For now it does, as in a comparison. Otherwise the cleaned record would have the first field without the second, and fail when it's checked again. So if `discount` is 0 by default and needs an optional `currency`, every record has to send `currency`. Should such a schema be refused instead?
+- With Blank allowed, is a blank still a value for a need? For now one that's taken as left out isn't, on either side, for the same reason. So `{"currency": "", "discount": 5}` gets `currency: is required with discount`, and a blank `discount` needs nothing.
 
 ## Rules that must always hold
 1. A cleaned record passes again unchanged. So does a repaired one, even with no repairs allowed.
@@ -18,6 +18,7 @@
 11. The count of all errors is exact. It, the verdict, the cleaned record and the closest alternative are the same under every limit.
 12. A record that passes without repairs is cleaned the same way, with no repairs, whichever are allowed.
 13. Every repair is counted, and listed while there's room. Rules 10 and 11 hold for a cleaned record's repairs as they do for a rejection's errors.
+14. An alternative never accepts a record that breaks one of its needs, with or without repairs. So where it cleans a record to one with a need's first field, that has the second too.
 
 ## Other rules that a user would notice
 - Unless a repair is allowed, cleaning never converts a value, such as the text "3" to the number 3. It fills in defaults, and drops unknown fields where the schema asks for that.
@@ -28,15 +29,18 @@
 - A comparison is between two fields of the same record, and can't reach into a nested one.
 - A comparison uses the default of a field that's left out. It's skipped if a field is null, is absent with no default, or is of the wrong kind, which is an error anyway.
 - A broken comparison is reported on its left field, or on the right one if only that was sent. Its text gives the other field as `["5"]` if that name starts with a digit or isn't a plain word.
-- A record's or a list's own errors come before those of its parts. A missing record is one error.
+- A need that's written twice gives its error twice.
+- A record's or a list's own errors come before those of its parts. A record's are for missing fields, unknown fields, comparisons and then needs, each in the order that they were written or sent. A missing record is one error.
 - If no alternative takes a value's kind, there's one error, which names all the kinds that would do.
 - An alternative that takes a record as it is, such as `Anything`, keeps the others from filling in their defaults, even those that come before it.
 - A tie goes to the first alternative, and not to the nearer limit. So under "1 to 2, or 80 to 90", 79 is told that it must be at most 2.
 - A field that takes listed values or `Null` isn't a selector. It can be one if null is in the `OneOf`, and so can an `Either` of several `OneOf`s.
 - A selector's value is of the wrong kind if the closest alternative lists none of that kind. So where the alternatives list "card" and 1, 2 may be told that it must be text.
 - Listed ignores spaces around the sent text, and not around a listed one. A text that's listed twice counts as one, and a text that matches two isn't repaired, even if it has the case of one of them.
+- Where alternatives list texts for one field that differ only in case, each is judged with its own repairs. So with Listed allowed, "card" names both the one that lists "card" and the one that lists "CARD", unless the record passes without repairs.
+- Every digit that's written counts toward the 15 that decimal text may have, so "0.12345678901234" is read as a number and "0.123456789012345" isn't.
 - Nothing is repaired inside a listed list or record, or inside an unknown field that's kept.
 - A value that's judged as a number, though no repair is accepted, is that number in a comparison too.
 - A tag or a selector that's taken as left out doesn't name an alternative, even if its default would.
 - An error's text never quotes a value that was sent. It does name an unknown field, with JSON escapes for control characters, line breaks and marks that change the text's direction.
-- A schema is also refused for an empty range or list of choices, a limit that isn't finite, an allowed value that is or holds NaN, a repeated field, an undefined name, a name that stands for itself, a default that would be filled in without end, a comparison of a field with itself, a comparison whose fields aren't both numbers or both text, or two defaults that break a comparison. Only the first flaw is reported, and unused definitions count. An infinity may be listed, and there's no further search for parts of a schema that can't be met.
+- A schema is also refused for an empty range or list of choices, a limit that isn't finite, an allowed value that is or holds NaN, a repeated field, an undefined name, a name that stands for itself, a default that would be filled in without end, a comparison of a field with itself, a comparison whose fields aren't both numbers or both text, two defaults that break a comparison, or a need that names an undeclared field or the same field twice. Only the first flaw is reported, and unused definitions count. An infinity may be listed, and there's no further search for parts of a schema that can't be met.

@@ -54,7 +54,7 @@ fn sent(members: Map<Text, Value>, changes: Changes, name: Str) -> read Value? {
   if changes.get(name) is some(changed) { changed } else { members.get(name) }
 }
 
-fn sent_or_default(
+pub fn sent_or_default(
   members: Map<Text, Value>,
   changes: Changes,
   layout: Layout,

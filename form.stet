@@ -3,7 +3,7 @@
 import ./error_rules { form_lists, has_all_listed }
 import ./form_rules { are_ids }
 import ./rules { is_for_kind, takes_kind }
-import ./shape { Comparison, Presence, Range, UnknownFields }
+import ./shape { Comparison, Need, Presence, Range, UnknownFields }
 import ./value { Kind, Value, distinct }
 
 // All of a schema's forms and pools, which are referred to by their positions here.
@@ -48,6 +48,7 @@ pub data Layout {
   slots: Map<Text, Slot>,
   unknown_fields: UnknownFields,
   comparisons: List<Comparison>,
+  needs: List<Need>,
   place: Text,
 }
 

@@ -4,6 +4,7 @@ import ./comparisons { comparison_error }
 import ./error_rules { is_true_of_name, is_true_of_value }
 import ./form { Form, Forms, Layout }
 import ./form_rules { defaults_agree, is_linked_form }
+import ./needs { need_error }
 import ./problem { Problem, RecordError, field_error }
 import ./reading { Changes, are_changes, are_changes_in }
 import ./repair { RepairSort }
@@ -116,6 +117,10 @@ fn field_errors(
     if comparison_error(forms, comparison, layout, members, changes, allowed) is some(error) {
       errors.add(error)
     }
+  }
+
+  for need in layout.needs {
+    if need_error(need, layout, members, changes) is some(error) { errors.add(error) }
   }
 
   errors

@@ -45,6 +45,8 @@ pub type Problem =
   | not_listed(allowed: List<Value>)
   // The field isn't in this relation to the field `other`, of the same record.
   | comparison(relation: Relation, other: Text)
+  // The field is left out, though the record has the field `other`, which needs it.
+  | required_with(other: Text)
 
 pub Problem is Shown {
   fn text(self) -> Text {
@@ -60,6 +62,7 @@ pub Problem is Shown {
       :too_short(min) => "must have a length of at least {min}"
       :too_long(max) => "must have a length of at most {max}"
       :comparison(relation, other) => "{relation.words} {name_text(other)}"
+      :required_with(other) => "is required with {name_text(other)}"
       :not_listed(allowed) => "must be {allowed.map(literal).join(" or ")}"
     }
   }

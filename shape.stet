@@ -30,6 +30,7 @@ pub data RecordShape {
   fields: List<Field>,
   unknown_fields: UnknownFields = :reject,
   comparisons: List<Comparison> = [],
+  needs: List<Need> = [],
 }
 
 pub data Field { name: Text, shape: Shape, presence: Presence = :required }
@@ -56,3 +57,7 @@ pub table Relation | words: Str {
   at_least         | "must be at least"
   greater          | "must be greater than"
 }
+
+// A record that has `field` must have the field `needs` too, whatever their values. It always has
+// a field that has a default.
+pub data Need { field: Text, needs: Text }

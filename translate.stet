@@ -181,6 +181,7 @@ fn Translator.layout(edit self, record: RecordShape, place: Str) -> Layout {
     slots: Map(),
     unknown_fields: record.unknown_fields,
     comparisons: record.comparisons,
+    needs: record.needs,
     place,
   }
 

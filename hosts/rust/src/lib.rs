@@ -42,6 +42,7 @@ pub fn order_schema() -> Result<Schema, stet::Error<SchemaError>> {
             relation: Relation::AtLeast,
             right: "ordered_on".into(),
         }],
+        needs: vec![],
     });
 
     Schema::compile(&order, &BTreeMap::from([("Item".into(), item)]))

@@ -30,6 +30,10 @@ pub type Flaw =
   | lists_nan
   // A field is compared with itself, which either always fails or checks nothing.
   | self_comparison(Comparison)
+  // A need names this field, which its record doesn't have.
+  | undeclared_in_need(Text)
+  // This field needs itself, which checks nothing.
+  | self_need(Text)
 
 pub Flaw is Shown {
   fn text(self) -> Text {
@@ -49,6 +53,9 @@ pub Flaw is Shown {
         + "{name_text(rule.left)} {rule.relation.words} {name_text(rule.right)}"
       :lists_nan => "has an allowed value that is or holds NaN, which nothing can match"
       :self_comparison(rule) => "compares {name_text(rule.left)} with itself"
+      :undeclared_in_need(name) =>
+        "has a need that names {name_text(name)}, which isn't one of its fields"
+      :self_need(name) => "has a need that names {name_text(name)} twice"
     }
   }
 }

@@ -1,6 +1,7 @@
 // Fields that a record has to have if it has another.
 
 import ./comparisons { sent_or_default }
+import ./flaw { Flaw }
 import ./form { Layout }
 import ./problem { RecordError, field_error }
 import ./reading { Changes }
@@ -23,4 +24,12 @@ pub fn need_error(
   if layout.slots.get(need.needs) is some(slot) and slot.presence is :required { return none }
 
   field_error(need.needs, :required_with(need.field))
+}
+
+pub fn need_flaw(need: Need, layout: Layout) -> Flaw? {
+  if not layout.slots.has(need.field) { return :undeclared_in_need(need.field) }
+  if not layout.slots.has(need.needs) { return :undeclared_in_need(need.needs) }
+  if need.field == need.needs { return :self_need(need.field) }
+
+  none
 }

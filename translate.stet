@@ -6,6 +6,7 @@ import ./annotate { annotate }
 import ./flaw { Flaw, SchemaError }
 import ./form { Choice, Form, FormId, Forms, Layout, Slot }
 import ./form_rules { are_alike, are_ids, is_linked, is_linked_choice }
+import ./needs { need_flaw }
 import ./rules {
   field_value, has_valid_defaults, has_valid_members, has_valid_own_defaults, is_valid, is_valid_as,
   keeps_layout, takes_kind, valid_is_taken,
@@ -195,6 +196,10 @@ fn Translator.layout(edit self, record: RecordShape, place: Str) -> Layout {
 
     choice = @choice(field.shape, field_place)
     layout.slots[field.name] = Slot { choice, presence: field.presence }
+  }
+
+  for need in layout.needs {
+    if need_flaw(need, layout) is some(flaw) { fail SchemaError { place, flaw } }
   }
 
   layout

@@ -1,6 +1,6 @@
 import ./helpers {
-  cleaned, defaulted, either, errors, in_both_orders, integer, list, number, one_of, optional,
-  parse, record, refusal, required, text,
+  cleaned, defaulted, define, either, errors, in_both_orders, integer, list, number, one_of,
+  optional, parse, record, refusal, required, text,
 }
 import ../problem { RecordError }
 import ../recordcheck { Schema }
@@ -124,4 +124,18 @@ test "a default that breaks a need is refused" {
   shape = record([defaulted("inner", a_needs_b(optional("b", integer())), `{"a": 1}`)])
   expect refusal(shape)
     == "root.inner has a default that breaks its own limits: b: is required with a"
+}
+
+test "a need has to name two different fields of its record" {
+  (need, words) = each(
+    (("discount", "curency"), "curency, which isn't one of its fields"),
+    (("rebate", "currency"), "rebate, which isn't one of its fields"),
+    (("tip", "a.b"), `["a.b"], which isn't one of its fields`),
+    (("tip", "tip"), "tip twice"),
+    (("sku", "sku"), "sku twice"),
+  )
+
+  expect refusal(order([need])) == "root has a need that names {words}"
+  expect refusal(:null, define("Unused", list(order([need]))))
+    == "Unused[] has a need that names {words}"
 }

@@ -277,6 +277,13 @@ fn Judge.field_errors(self, record: RecordShape, members: Map<Text, Value>) -> L
   unknown = members.keys()
     .filter(name => record.unknown_fields == :reject and field_named(record, name) is none)
   broken = record.comparisons.filter(rule => @is_broken(rule, record, members))
+  defaulted = record.fields.filter(field => field.presence is :default(_)).map(field => field.name)
+  unmet = record.needs.filter(
+    need => (members.has(need.field) or defaulted.has(need.field))
+      and not members.has(need.needs)
+      and field_named(record, need.needs) is some(second)
+      and second.presence is :optional
+  )
 
   missing.map(field => error_on(field.name, :missing))
     + unknown.map(name => error_on(name, :unknown_field))
@@ -288,6 +295,7 @@ fn Judge.field_errors(self, record: RecordShape, members: Map<Text, Value>) -> L
       )
       error_on(rule.right, :comparison(mirror else panic("each relation has a mirror"), rule.left))
     })
+    + unmet.map(need => error_on(need.needs, :required_with(need.field)))
 }
 
 pub fn Judge.is_broken(

@@ -8,7 +8,7 @@ import ./samples { pick, random_record, random_shape }
 import ./value_model { is_equal }
 import ../flaw { Flaw, SchemaError }
 import ../recordcheck { Schema }
-import ../shape { Comparison, Range, RecordShape, Relation, Shape }
+import ../shape { Comparison, Need, Range, RecordShape, Relation, Shape }
 
 data Part { place: Text, shape: Shape }
 
@@ -57,13 +57,27 @@ fn shape_flaws(part: Part, definitions: Map<Text, Shape>) -> List<SchemaError> {
     :named(name) if leads_to(definitions[name], name, definitions, steps: definitions.size) => [
       :circular_name(name),
     ]
-    :record(layout) => return layout.fields
-      .filter(field => layout.fields.count(other => other.name == field.name) > 1)
-      .map(field => SchemaError { place: "{part.place}.{field.name}", flaw: :repeated_field })
+    :record(layout) => return repeated_fields(part.place, layout) + bad_needs(part.place, layout)
     else => []
   }
 
   found.map(flaw => SchemaError { place: part.place, flaw })
+}
+
+fn repeated_fields(place: Str, layout: RecordShape) -> List<SchemaError> {
+  layout.fields
+    .filter(field => layout.fields.count(other => other.name == field.name) > 1)
+    .map(field => SchemaError { place: "{place}.{field.name}", flaw: :repeated_field })
+}
+
+fn bad_needs(place: Str, layout: RecordShape) -> List<SchemaError> {
+  undeclared = layout.needs
+    .flat_map(need => [need.field, need.needs])
+    .filter(name => field_named(layout, name) is none)
+    .map(name => Flaw.undeclared_in_need(name))
+  twice =
+    layout.needs.filter(need => need.field == need.needs).map(need => Flaw.self_need(need.field))
+  (undeclared + twice).map(flaw => SchemaError { place, flaw })
 }
 
 // Says whether a shape stands for this name, by way of at most `steps` others.
@@ -131,8 +145,13 @@ fn spoiled(edit rng: Rng, shape: Shape, odds: Int) -> Shape {
       var layout = original
       for edit field in layout.fields { field.shape = spoiled(edit rng, field.shape, odds) }
       if rng.below(odds) == 0 { layout.fields.push(defaulted("a", :null, `null`)) }
+
+      names = ["a", "b", "c"]
+      if rng.below(odds) == 0 {
+        layout.needs.push(Need { field: pick(edit rng, names), needs: pick(edit rng, names) })
+      }
+
       if rng.below(odds) < 2 {
-        names = ["a", "b", "c"]
         layout.comparisons.push(Comparison {
           left: pick(edit rng, names),
           relation: pick(edit rng, Relation.all),
@@ -224,7 +243,7 @@ test "the random schemas have every sort of flaw, and many have none" {
   var rng = random.new(1)
   refusals = List.filled_by(600, _ => checked_refusal(edit rng))
   sorts = refusals.filter_map(flaw => flaw.map(sort_of))
-  expect Set.of(sorts).size == 12
+  expect Set.of(sorts).size == 14
   expect sorts.size < 500
 }
 
@@ -241,4 +260,6 @@ table sort_of(flaw: Flaw) -> Int {
   :conflicting_defaults(_) => 9
   :lists_nan               => 10
   :self_comparison(_)      => 11
+  :undeclared_in_need(_)   => 12
+  :self_need(_)            => 13
 }

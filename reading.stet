@@ -310,8 +310,8 @@ pub spec fn are_changes_in(
   }
 }
 
-// Finds the changes that a record's comparisons have to go by. The record isn't copied with them
-// made, since that would copy its parts again at each level, for each alternative.
+// Finds the changes that a record's comparisons and needs have to go by. The record isn't copied
+// with them made, since that would copy its parts again at each level, for each alternative.
 pub fn changes_to_compare(
   forms: Forms,
   allowed: [RepairSort],
@@ -327,7 +327,9 @@ pub fn changes_to_compare(
 
   var changes = Changes()
   (:record(layout), :record(members)) = (form, value) else return changes
-  if allowed.is_empty() or layout.comparisons.is_empty() { return changes }
+  if allowed.is_empty() or (layout.comparisons.is_empty() and layout.needs.is_empty()) {
+    return changes
+  }
 
   for at in 0..members.size {
     invariant describe_parts(parts, forms, allowed, value)

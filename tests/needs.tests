@@ -2,6 +2,7 @@ import ./helpers {
   cleaned, defaulted, define, either, errors, in_both_orders, integer, list, number, one_of,
   optional, parse, record, refusal, required, text,
 }
+import ./repair_helpers { errors_left, repaired }
 import ../problem { RecordError }
 import ../recordcheck { Schema }
 import ../shape { Comparison, Field, Need, RecordShape, Shape }
@@ -138,4 +139,39 @@ test "a need has to name two different fields of its record" {
   expect refusal(order([need])) == "root has a need that names {words}"
   expect refusal(:null, define("Unused", list(order([need]))))
     == "Unused[] has a need that names {words}"
+}
+
+test "needs apply with repairs too" {
+  expect repaired(order(), `{"currency": "eur", "discount": "5", "sku": "k"}`)
+    == (
+      parse(`{"currency": "EUR", "discount": 5, "sku": "k"}`),
+      ["currency: was read as a listed value", "discount: was read as a number"],
+    )
+
+  expect errors_left(order(), `{"discount": "5", "sku": "k"}`)
+    == ["currency: is required with discount"]
+}
+
+test "a second field that's taken as left out breaks the need" {
+  blank = each(`""`, `null`)
+  expect errors_left(order(), "\{\"currency\": {blank}, \"discount\": 5, \"sku\": \"k\"}")
+    == ["currency: is required with discount"]
+}
+
+test "a first field that's taken as left out needs nothing, unless it gets a default" {
+  expect repaired(order(), `{"discount": "", "sku": "k"}`)
+    == (parse(`{"sku": "k"}`), ["discount: was taken as left out"])
+
+  shape = needing([defaulted("a", integer(), `1`), optional("b", integer())], [("a", "b")])
+  expect errors_left(shape, `{"a": ""}`) == ["b: is required with a"]
+}
+
+test "a blank counts for a need if it stays, or gets a default" {
+  expect errors_left(order(), `{"sku": "k", "tip": null}`) == ["currency: is required with tip"]
+  expect repaired(a_needs_b(optional("b", text())), `{"a": "1", "b": ""}`).0
+    == parse(`{"a": 1, "b": ""}`)
+  expect repaired(a_needs_b(defaulted("b", integer(), `7`)), `{"a": 1, "b": ""}`).0
+    == parse(`{"a": 1, "b": 7}`)
+  expect errors_left(a_needs_b(required("b", integer())), `{"a": 1, "b": ""}`)
+    == ["b: must be a number, not text"]
 }

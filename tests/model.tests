@@ -9,7 +9,7 @@ import ./value_model { difference, is_equal }
 import ../flaw { SchemaError }
 import ../problem { RecordError }
 import ../recordcheck { Schema }
-import ../shape { Comparison, Range, RecordShape, Shape }
+import ../shape { Comparison, Need, Range, RecordShape, Shape }
 import ../value { Value }
 
 // `node` is the shape that the samples' one name stands for.
@@ -36,6 +36,7 @@ fn Model.accepts(self, shape: Shape, value: Value) -> Bool {
     )
       and (record.unknown_fields != :reject or members.all((name, _) => is_declared(record, name)))
       and record.comparisons.all(comparison => holds(comparison, completed(record, members)))
+      and record.needs.all(need => is_met(need, completed(record, members)))
     else => false
   }
 }
@@ -112,18 +113,23 @@ fn holds(comparison: Comparison, members: Map<Text, Value>) -> Bool {
   }
 }
 
+fn is_met(need: Need, members: Map<Text, Value>) -> Bool {
+  members.has(need.needs) or not members.has(need.field)
+}
+
 fn is_located(error: RecordError, sent: Value) -> Bool {
+  is_about_a_gap = error.problem is :missing | :required_with(_)
   var here = sent
   for at, step in error.path {
     match (copy here, step) {
       (:list(items), :index(index)) if index < items.size => here = items[index]
       (:record(members), :field(name)) =>
-        here = members.get(name) else return error.problem is :missing and at == error.path.size - 1
+        here = members.get(name) else return is_about_a_gap and at == error.path.size - 1
       else => return false
     }
   }
 
-  error.problem is not :missing
+  not is_about_a_gap
 }
 
 test "random schemas and records get the model's verdicts" (seed: u64) {
@@ -165,6 +171,9 @@ test "a record with the right tag is treated as if its alternative were the only
       layout.fields.retain(field => field.shape is not :one_of(_))
       layout.comparisons = layout.comparisons.filter(
         rule => is_declared(layout, rule.left) and is_declared(layout, rule.right)
+      )
+      layout.needs = layout.needs.filter(
+        need => is_declared(layout, need.field) and is_declared(layout, need.needs)
       )
       layout.fields.push(tag("type", word))
       Shape.record(layout)

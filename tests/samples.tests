@@ -3,7 +3,7 @@
 
 import random { Rng }
 import ./helpers { either, integer, list, number, one_of, text }
-import ../shape { Comparison, Field, Presence, RecordShape, Relation, Shape, UnknownFields }
+import ../shape { Comparison, Field, Need, Presence, RecordShape, Relation, Shape, UnknownFields }
 import ../value { Value }
 
 const names: List<Text> = ["a", "b", "c"]
@@ -89,7 +89,19 @@ pub fn random_layout(edit rng: Rng, depth: Int) -> RecordShape {
     comparisons.push(Comparison { left: compared[at - 1], relation, right: compared[at] })
   }
 
-  RecordShape { fields, unknown_fields: pick(edit rng, UnknownFields.all), comparisons }
+  needs = if rng.below(3) == 0 { random_needs(edit rng, fields) } else { [] }
+  RecordShape { fields, unknown_fields: pick(edit rng, UnknownFields.all), comparisons, needs }
+}
+
+// These may form a chain or a circle, or repeat each other.
+pub fn random_needs(edit rng: Rng, fields: [Field]) -> List<Need> {
+  if fields.size < 2 { return [] }
+
+  List.filled_by(1 + rng.below(3), _ => {
+    var shuffled = fields.map(field => field.name)
+    rng.shuffle(edit shuffled)
+    Need { field: shuffled[0], needs: shuffled[1] }
+  })
 }
 
 // Makes a value for the shape, with a slip in about one part out of `slip_odds`. `node` is the

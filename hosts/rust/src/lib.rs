@@ -4,8 +4,8 @@ pub mod shorthand;
 use shorthand::*;
 use std::{collections::BTreeMap, fmt::Display};
 use stet_recordcheck::{
-    stet, Comparison, Outcome, RecordShape, Relation, RepairOutcome, Schema, SchemaError, Shape,
-    UnknownFields, Value,
+    stet, Comparison, Need, Outcome, RecordShape, Relation, RepairOutcome, Schema, SchemaError,
+    Shape, UnknownFields, Value,
 };
 
 /// Compiles the schema for an order. Do this once, and share it between threads.
@@ -35,6 +35,8 @@ pub fn order_schema() -> Result<Schema, stet::Error<SchemaError>> {
             required("deliver_by", text_shape(10, 10)),
             required("items", list_shape(Shape::Named("Item".into()), 1)),
             required("payment", payment),
+            optional("discount", integer_shape(0, 1_000_000)),
+            optional("currency", Shape::OneOf(vec![text("EUR"), text("USD")])),
         ],
         unknown_fields: UnknownFields::Drop,
         comparisons: vec![Comparison {
@@ -42,7 +44,7 @@ pub fn order_schema() -> Result<Schema, stet::Error<SchemaError>> {
             relation: Relation::AtLeast,
             right: "ordered_on".into(),
         }],
-        needs: vec![],
+        needs: vec![Need { field: "discount".into(), needs: "currency".into() }],
     });
 
     Schema::compile(&order, &BTreeMap::from([("Item".into(), item)]))
@@ -70,6 +72,7 @@ pub fn bad_order() -> Value {
             Value::List(vec![record([("sku", text("kettle")), ("parts", Value::List(vec![lid]))])]),
         ),
         ("payment", record([("method", text("card"))])),
+        ("discount", Value::Int(5)),
     ])
 }
 

@@ -29,6 +29,10 @@ pub fn required(name: &str, shape: Shape) -> Field {
     Field { name: name.into(), shape, presence: Presence::Required }
 }
 
+pub fn optional(name: &str, shape: Shape) -> Field {
+    Field { name: name.into(), shape, presence: Presence::Optional }
+}
+
 pub fn defaulted(name: &str, shape: Shape, default: Value) -> Field {
     Field { name: name.into(), shape, presence: Presence::Default(default) }
 }

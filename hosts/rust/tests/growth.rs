@@ -1,7 +1,9 @@
 //! A check's time may grow in step with the schema, but no faster. `--nocapture` shows the times.
 use importer::shorthand::*;
 use std::{collections::BTreeMap, time::Instant};
-use stet_recordcheck::{Comparison, RecordShape, Relation, Schema, Shape, Value, ALL_REPAIRS};
+use stet_recordcheck::{
+    Comparison, Need, RecordShape, Relation, Schema, Shape, Value, ALL_REPAIRS,
+};
 
 const SMALL: usize = 20;
 const GROWTH: usize = 16;
@@ -119,4 +121,20 @@ fn nor_do_comparisons_or_blanks_in_fields_that_share_a_definition() {
 
     let sent = rule_of(vec![record([("a", text("")), ("b", text("2"))]); 50]);
     expect_steady_growth("comparisons", schema_of_size, &sent);
+}
+
+#[test]
+fn nor_do_needs_among_fields_that_share_a_definition() {
+    let schema_of_size = |size| {
+        let alternative = |_| {
+            let fields = ["a", "b"].map(|name| optional(name, named("Ranges")));
+            let needs = vec![Need { field: "b".into(), needs: "a".into() }];
+            Shape::Record(RecordShape { needs, ..RecordShape::with_defaults(fields.into()) })
+        };
+
+        rule_schema(size, alternative)
+    };
+
+    let sent = rule_of(vec![record([("a", text("")), ("b", text("2"))]); 50]);
+    expect_steady_growth("needs", schema_of_size, &sent);
 }

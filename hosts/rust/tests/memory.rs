@@ -2,8 +2,8 @@
 use importer::shorthand::*;
 use std::collections::BTreeMap;
 use stet_recordcheck::{
-    stet, Comparison, Outcome, Problem, RecordError, RecordShape, Relation, RepairOutcome, Schema,
-    Shape, Step, UnknownFields, Value, ALL_REPAIRS,
+    stet, Comparison, Need, Outcome, Problem, RecordError, RecordShape, Relation, RepairOutcome,
+    Schema, Shape, Step, UnknownFields, Value, ALL_REPAIRS,
 };
 
 fn check_within(bytes: u64, schema: &Schema, sent: &Value) -> Result<Outcome, stet::CallError> {
@@ -79,6 +79,12 @@ fn very_many_errors_of_any_sort_need_little_more_memory_than_one() {
         Shape::Record(RecordShape { comparisons: vec![rule], ..RecordShape::with_defaults(fields) })
     };
 
+    let needy = || {
+        let fields = ["a", "b"].map(|name| optional(name, integer_shape(0, 9))).into();
+        let needs = vec![Need { field: "a".into(), needs: "b".into() }];
+        Shape::Record(RecordShape { needs, ..RecordShape::with_defaults(fields) })
+    };
+
     let lenient = || {
         let empty = RecordShape::with_defaults(vec![]);
         Shape::Record(RecordShape { unknown_fields: UnknownFields::Keep, ..empty })
@@ -93,6 +99,7 @@ fn very_many_errors_of_any_sort_need_little_more_memory_than_one() {
         ("unlisted", in_list(Shape::OneOf(vec![text("a")]), Shape::Anything, text("z"))),
         ("missing", in_list(strict(), lenient(), record([]))),
         ("comparison", in_list(strict(), lenient(), record([("a", zero()), ("b", zero())]))),
+        ("need", in_list(needy(), lenient(), record([("a", zero())]))),
         ("unknown fields of one record", (strict(), lenient(), wide)),
     ];
 

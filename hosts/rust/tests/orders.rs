@@ -33,6 +33,7 @@ fn errors_arrive_as_data_and_print_as_sentences() {
         lines,
         [
             "deliver_by: must be at least ordered_on",
+            "currency: is required with discount",
             "items[0].parts[0].quantity: must be at least 1",
             "payment.token: is required",
             "payment.holder: is required",
@@ -40,7 +41,24 @@ fn errors_arrive_as_data_and_print_as_sentences() {
     );
 
     let path = vec![Step::Field("payment".into()), Step::Field("token".into())];
-    assert_eq!(errors[2], RecordError { path, problem: Problem::Missing });
+    assert_eq!(errors[3], RecordError { path, problem: Problem::Missing });
+}
+
+#[test]
+fn a_discount_needs_its_currency() {
+    let schema = order_schema().unwrap();
+    let Value::Record(mut order) = good_order() else { unreachable!() };
+    order.insert("discount".into(), Value::Int(5));
+
+    let path = vec![Step::Field("currency".into())];
+    let problem = Problem::RequiredWith { other: "discount".into() };
+    assert_eq!(
+        schema.check(&Value::Record(order.clone())).unwrap(),
+        Outcome::Rejected { errors: vec![RecordError { path, problem }], total: 1 }
+    );
+
+    order.insert("currency".into(), text("EUR"));
+    assert!(matches!(schema.check(&Value::Record(order)), Ok(Outcome::Cleaned(_))));
 }
 
 #[test]
@@ -78,10 +96,10 @@ fn the_demo_says_how_many_errors_were_left_out_if_any_were() {
     let lines = |limit| report(&schema.check_with_limit(&bad_order(), limit).unwrap());
     assert_eq!(
         lines(1),
-        ["Sent back to the partner:", "  deliver_by: must be at least ordered_on", "  and 3 more"]
+        ["Sent back to the partner:", "  deliver_by: must be at least ordered_on", "  and 4 more"]
     );
-    assert_eq!(lines(3).last().unwrap(), "  and 1 more");
-    assert_eq!(lines(4).last().unwrap(), "  payment.holder: is required");
+    assert_eq!(lines(4).last().unwrap(), "  and 1 more");
+    assert_eq!(lines(5).last().unwrap(), "  payment.holder: is required");
 }
 
 #[test]

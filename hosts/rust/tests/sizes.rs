@@ -2,7 +2,8 @@
 use importer::{good_order, order_schema, shorthand::*};
 use std::{collections::BTreeMap, time::Instant};
 use stet_recordcheck::{
-    stet, Outcome, Problem, RepairOutcome, Schema, Shape, Step, Value, ALL_REPAIRS,
+    stet, Need, Outcome, Problem, RecordShape, RepairOutcome, Schema, Shape, Step, Value,
+    ALL_REPAIRS,
 };
 
 fn order_of(items: Vec<Value>) -> Value {
@@ -36,6 +37,20 @@ fn an_order_may_have_very_many_items_or_errors() {
         errors[ITEMS - 1].to_string(),
         "items[199999].sku: must have a length of at least 1"
     );
+}
+
+#[test]
+fn a_record_may_have_very_many_needs() {
+    const NEEDS: usize = 100_000;
+    let fields = (0..=NEEDS).map(|at| optional(&format!("f{at}"), Shape::Null)).collect();
+    let needs = (1..=NEEDS).map(|at| Need { field: "f0".into(), needs: format!("f{at}") });
+    let shape = RecordShape { needs: needs.collect(), ..RecordShape::with_defaults(fields) };
+    let schema = Schema::compile(&Shape::Record(shape), &BTreeMap::new()).unwrap();
+
+    let outcome = timed_check("needs", &schema, &record([("f0", Value::Null)]));
+    let Outcome::Rejected { errors, total } = outcome else { panic!() };
+    assert_eq!((errors.len(), total), (NEEDS, NEEDS as i64));
+    assert_eq!(errors[NEEDS - 1].to_string(), "f100000: is required with f0");
 }
 
 /// A list of records whose `code` is a selector. The codes count up from "0".

@@ -57,7 +57,7 @@ spec fn is_true_at(
 }
 
 pub spec fn is_about_a_name(problem: Problem) -> Bool {
-  problem is :missing | :unknown_field | :comparison(_, _)
+  problem is :missing | :unknown_field | :comparison(_, _) | :required_with(_)
 }
 
 pub spec fn is_true_of_value(problem: Problem, form: Form, value: Value) -> Bool {
@@ -108,6 +108,11 @@ pub spec fn is_true_of_name(
         says(rule, name, relation, other)
           and not holds_as_read(forms, allowed, rule, layout, members)
       }
+    :required_with(other) => member_as_read(forms, allowed, layout, members, name) is none
+      and layout.slots.get(name) is some(slot)
+      and slot.presence is :optional
+      and field_as_read(forms, allowed, layout, members, other) is not none
+      and any need in layout.needs { need.field == other and need.needs == name }
     else => false
   }
 }

@@ -24,8 +24,16 @@ pub spec fn is_linked(forms: Forms) -> Bool {
 pub spec fn is_linked_form(forms: Forms, form: Form) -> Bool {
   match form {
     :list(item, _) => is_linked_choice(forms, item)
-    :record(layout) => every _, slot in layout.slots { is_linked_choice(forms, slot.choice) }
+    :record(layout) => has_linked_needs(layout)
+      and every _, slot in layout.slots { is_linked_choice(forms, slot.choice) }
     else => true
+  }
+}
+
+// Each need names two of the record's own fields, so cleaning doesn't drop either as unknown.
+pub spec fn has_linked_needs(layout: Layout) -> Bool {
+  every need in layout.needs {
+    layout.slots.has(need.field) and layout.slots.has(need.needs)
   }
 }
 
@@ -79,6 +87,7 @@ pub spec fn is_alike(form: Form, other: Form) -> Bool {
       item.ids == other_item.ids and length == other_length
     (:record(layout), :record(other_layout)) => layout.unknown_fields == other_layout.unknown_fields
       and identical(layout.comparisons, other_layout.comparisons)
+      and identical(layout.needs, other_layout.needs)
       and (every name, _ in other_layout.slots { layout.slots.has(name) })
       and every name, slot in layout.slots {
         other_layout.slots.get(name) is some(other_slot)

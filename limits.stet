@@ -8,18 +8,20 @@ import ./needs { need_error }
 import ./problem { Problem, RecordError, field_error }
 import ./reading { Changes, are_changes, are_changes_in }
 import ./repair { RepairSort }
-import ./repair_rules { keeps_layout_as_read, keeps_limits_as_read }
+import ./repair_rules { holds_as_read, is_met_as_read, keeps_layout_as_read, keeps_limits_as_read }
+import ./rules { has_right_names }
 import ./shape { Range }
 import ./value { Value, compare, is_same }
 
 // The error is about the value as a whole, or about one of its own fields.
 pub spec fn is_own_error(error: RecordError, value: Value) -> Bool {
-  if error.path.is_empty() { return error.problem is not :missing }
+  if error.path.is_empty() { return error.problem is not :missing | :required_with(_) }
   value is :record(members) and is_about_a_field(error, members)
 }
 
 spec fn is_about_a_field(error: RecordError, members: Map<Text, Value>) -> Bool {
-  error.path is [:field(name)] and members.has(name) == (error.problem is not :missing)
+  error.path is [:field(name)]
+    and (error.problem is :required_with(_) or members.has(name) == (error.problem is not :missing))
 }
 
 // The error is true of the value as a whole, or of one of its own fields.
@@ -119,8 +121,28 @@ fn field_errors(
     }
   }
 
-  for need in layout.needs {
-    if need_error(need, layout, members, changes) is some(error) { errors.add(error) }
+  prove (errors.total == 0)
+    == (has_right_names(layout, members) and every comparison in layout.comparisons {
+      holds_as_read(forms, allowed, comparison, layout, members)
+    })
+
+  spec total_before_needs = errors.total
+  for at, need in layout.needs {
+    invariant errors.limit == limit and errors.total >= total_before_needs
+    invariant if total_before_needs == 0 {
+      (errors.total == 0) == every earlier in layout.needs[..at] {
+        is_met_as_read(forms, allowed, earlier, layout, members)
+      }
+    }
+
+    invariant every error in errors.first { is_about_a_field(error, members) }
+    invariant every error in errors.first {
+      is_true_by_itself(error, forms, allowed, :record(layout), :record(members))
+    }
+
+    if need_error(need, layout, members, changes, proof_only(forms), allowed) is some(error) {
+      errors.add(error)
+    }
   }
 
   errors

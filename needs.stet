@@ -1,10 +1,15 @@
 // Fields that a record has to have if it has another.
 
 import ./comparisons { sent_or_default }
+import ./error_rules { is_true_of_name }
 import ./flaw { Flaw }
-import ./form { Layout }
+import ./form { Forms, Layout }
+import ./form_rules { has_linked_needs }
 import ./problem { RecordError, field_error }
-import ./reading { Changes }
+import ./reading { Changes, are_changes }
+import ./repair { RepairSort }
+import ./repair_rules { is_met_as_read }
+import ./rules { has_right_names }
 import ./shape { Need }
 import ./value { Value }
 
@@ -14,14 +19,28 @@ pub fn need_error(
   layout: Layout,
   members: Map<Text, Value>,
   changes: Changes,
+  forms: ProofOnly<Forms>,
+  allowed: ProofOnly<List<RepairSort>>,
 ) -> RecordError? {
+  proved require has_linked_needs(layout) and layout.needs.has(need)
+  proved require are_changes(changes, forms, allowed, layout, members)
+  claim if has_right_names(layout, members) {
+    (result is none) == is_met_as_read(forms, allowed, need, layout, members)
+  }
+
+  claim if result is some(error) {
+    error.path is [:field(name)]
+      and error.problem is :required_with(_)
+      and is_true_of_name(error.problem, forms, allowed, layout, members, name)
+  }
+
   if sent_or_default(members, changes, layout, need.field) is none
       or sent_or_default(members, changes, layout, need.needs) is not none {
     return none
   }
 
   // A required field that's missing has an error already.
-  if layout.slots.get(need.needs) is some(slot) and slot.presence is :required { return none }
+  if layout.slots[need.needs].presence is :required { return none }
 
   field_error(need.needs, :required_with(need.field))
 }

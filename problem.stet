@@ -17,14 +17,15 @@ pub RecordError is Shown {
 // The most errors that a rejection may list, and the most repairs that a cleaned record may.
 pub type ErrorLimit = Int where it >= 1
 
-// A :missing error leads to a record that exists, and names a field that isn't in it. Any other
-// leads to a value that exists.
+// A :missing error leads to a record that exists, and names a field that isn't in it. So does a
+// :required_with error, unless that field was taken as left out. Any other leads to a value that
+// exists.
 pub spec fn RecordError.points_into(self, whole: Value) -> Bool {
-  if @problem is not :missing { return part_at(whole, @path) is not none }
+  if @problem is not :missing | :required_with(_) { return part_at(whole, @path) is not none }
 
   @path.last() is some(:field(name))
     and part_at(whole, @path[..@path.size - 1]) is some(:record(members))
-    and not members.has(name)
+    and (not members.has(name) or @problem is :required_with(_))
 }
 
 pub fn field_error(name: Str, take problem: Problem) -> RecordError {

@@ -276,10 +276,14 @@ pub spec fn are_changes(
   layout: Layout,
   members: Map<Text, Value>,
 ) -> Bool {
-  every comparison in layout.comparisons {
+  (every comparison in layout.comparisons {
     is_change(changes, forms, allowed, layout, members, comparison.left)
       and is_change(changes, forms, allowed, layout, members, comparison.right)
-  }
+  })
+    and every need in layout.needs {
+      is_change(changes, forms, allowed, layout, members, need.field)
+        and is_change(changes, forms, allowed, layout, members, need.needs)
+    }
 }
 
 spec fn is_change(

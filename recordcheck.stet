@@ -9,7 +9,7 @@ import ./error_rules { is_true }
 import ./explain { errors_in }
 import ./fill { fill }
 import ./flaw { SchemaError }
-import ./form { Choice, Forms }
+import ./form { Choice, FormId, Forms }
 import ./form_rules { is_linked_choice, is_usable }
 import ./path { part_at }
 import ./problem { ErrorLimit, RecordError }
@@ -17,7 +17,7 @@ import ./reading { read_value }
 import ./repair { Repair, RepairSort }
 import ./repair_rules { passes, passing_is_valid_without_repairs }
 import ./report { repairs_in }
-import ./rules { clean_is_valid, has_valid_defaults, is_clean, is_faithful, is_valid }
+import ./rules { clean_is_valid, has_valid_defaults, is_clean, is_clean_as, is_faithful, is_valid }
 import ./score { Memo }
 import ./shape { Shape }
 import ./shape_rules { follows, has_only_good_defaults }
@@ -247,5 +247,19 @@ pub proof fn verdicts_follow_the_shapes(root: Shape, definitions: Map<Text, Shap
   if Schema.compile(root, definitions) returns schema
       and schema.check(record) returns :cleaned(cleaned) {
     clean_is_valid(schema.forms, schema.root, cleaned)
+  }
+}
+
+// A cleaned record is clean at every depth. So whichever alternative cleaned a record in it, that
+// has no field without those that it needs, whatever was filled in, dropped or taken as left out.
+pub proof fn clean_records_have_what_they_need(
+  forms: Forms,
+  id: FormId,
+  members: Map<Text, Value>,
+) {
+  claim if is_clean_as(forms, id, :record(members)) and forms.all.get(id) is some(:record(layout)) {
+    every need in layout.needs {
+      if members.has(need.field) { members.has(need.needs) }
+    }
   }
 }

@@ -6,7 +6,7 @@ import ./repair { RepairSort, kind_given }
 import ./rules {
   default_of, has_right_names, has_valid_members, holds_between, is_valid, keeps_limits, takes_kind,
 }
-import ./shape { Comparison }
+import ./shape { Comparison, Need }
 import ./slips { as_number, as_truth, is_blank, matches }
 import ./value { Value }
 
@@ -176,7 +176,19 @@ pub spec fn holds_as_read(
   holds_between(forms, comparison, layout, left, right)
 }
 
-// Of a form's own limits, only comparisons look at values that may be repaired.
+pub spec fn is_met_as_read(
+  forms: Forms,
+  allowed: [RepairSort],
+  need: Need,
+  layout: Layout,
+  members: Map<Text, Value>,
+) -> Bool {
+  if field_as_read(forms, allowed, layout, members, need.field) is not none {
+    field_as_read(forms, allowed, layout, members, need.needs) is not none
+  }
+}
+
+// Of a form's own limits, only comparisons and needs look at values that may be repaired.
 pub spec fn keeps_limits_as_read(
   forms: Forms,
   allowed: [RepairSort],
@@ -195,9 +207,11 @@ pub spec fn keeps_layout_as_read(
   layout: Layout,
   members: Map<Text, Value>,
 ) -> Bool {
-  has_right_names(layout, members) and every comparison in layout.comparisons {
-    holds_as_read(forms, allowed, comparison, layout, members)
-  }
+  has_right_names(layout, members)
+    and (every comparison in layout.comparisons {
+      holds_as_read(forms, allowed, comparison, layout, members)
+    })
+    and every need in layout.needs { is_met_as_read(forms, allowed, need, layout, members) }
 }
 
 pub proof fn valid_members_are_read_as_sent(

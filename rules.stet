@@ -4,7 +4,7 @@
 import ./form { Choice, Form, FormId, Forms, Layout }
 import ./repair { RepairSort }
 import ./repair_rules { as_read, counts_as_left_out, passes_as, repair_for }
-import ./shape { Comparison, Range, Relation }
+import ./shape { Comparison, Need, Range, Relation }
 import ./value { Kind, Order, Value }
 import ./value_rules { are_same, is_of_kind, order_between }
 
@@ -193,7 +193,14 @@ pub spec fn has_length(range: Range<Size>, length: Int) -> Bool {
 
 pub spec fn keeps_layout(forms: Forms, layout: Layout, members: Map<Text, Value>) -> Bool {
   has_right_names(layout, members)
-    and every comparison in layout.comparisons { holds(forms, comparison, layout, members) }
+    and (every comparison in layout.comparisons { holds(forms, comparison, layout, members) })
+    and every need in layout.needs { is_met(need, layout, members) }
+}
+
+pub spec fn is_met(need: Need, layout: Layout, members: Map<Text, Value>) -> Bool {
+  if field_value(layout, members, need.field) is not none {
+    field_value(layout, members, need.needs) is not none
+  }
 }
 
 pub spec fn has_right_names(layout: Layout, members: Map<Text, Value>) -> Bool {

@@ -2,7 +2,7 @@
 // a compiled one, and compiling is proved to keep the meaning.
 
 import ./rules { has_length, is_between, is_in_relation }
-import ./shape { Comparison, RecordShape, Shape }
+import ./shape { Comparison, Need, RecordShape, Shape }
 import ./value { Value }
 import ./value_rules { are_same, order_between }
 
@@ -62,6 +62,7 @@ pub spec fn follows_alternative(definitions: Definitions, shape: Shape, value: V
       and every item in items { follows(definitions, item_shape, item) }
     (:record(record), :record(members)) => has_its_fields(record, members)
       and (every comparison in record.comparisons { keeps(comparison, record, members) })
+      and (every need in record.needs { meets(need, record, members) })
       and every name, member in members {
         every field in record.fields {
           if field.name == name { follows(definitions, field.shape, member) }
@@ -86,6 +87,12 @@ pub spec fn keeps(comparison: Comparison, record: RecordShape, members: Map<Text
   left = sent_or_default(record, members, comparison.left) else return true
   right = sent_or_default(record, members, comparison.right) else return true
   if order_between(left, right) is some(order) { is_in_relation(comparison.relation, order) }
+}
+
+pub spec fn meets(need: Need, record: RecordShape, members: Map<Text, Value>) -> Bool {
+  if sent_or_default(record, members, need.field) is not none {
+    sent_or_default(record, members, need.needs) is not none
+  }
 }
 
 pub spec fn sent_or_default(record: RecordShape, members: Map<Text, Value>, name: Str) -> Value? {

@@ -5,7 +5,7 @@ part proofs/translate, proofs/meaning
 import ./annotate { annotate }
 import ./flaw { Flaw, SchemaError }
 import ./form { Choice, Form, FormId, Forms, Layout, Slot }
-import ./form_rules { are_alike, are_ids, is_linked, is_linked_choice }
+import ./form_rules { are_alike, are_ids, has_linked_needs, is_linked, is_linked_choice }
 import ./needs { need_flaw }
 import ./rules {
   field_value, has_valid_defaults, has_valid_members, has_valid_own_defaults, is_valid, is_valid_as,
@@ -14,7 +14,7 @@ import ./rules {
 import ./shape { Field, Range, RecordShape, Shape }
 import ./shape_rules {
   Definitions, Steps, candidates, flattened, follows, follows_alternative, has_good_defaults,
-  has_only_good_defaults, has_its_fields, is_alternative, keeps, leads_to,
+  has_only_good_defaults, has_its_fields, is_alternative, keeps, leads_to, meets,
 }
 import ./value { Value }
 
@@ -96,7 +96,8 @@ spec fn is_fresh(choice: Choice, count: Int) -> Bool {
 spec fn is_fresh_form(form: Form, count: Int) -> Bool {
   match form {
     :list(item, _) => is_fresh(item, count)
-    :record(layout) => every _, slot in layout.slots { is_fresh(slot.choice, count) }
+    :record(layout) => has_linked_needs(layout)
+      and every _, slot in layout.slots { is_fresh(slot.choice, count) }
     else => true
   }
 }

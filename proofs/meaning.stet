@@ -142,7 +142,8 @@ proof fn layout_means_record(
   require has_valid_own_defaults(forms, layout), has_valid_members(forms, layout, members)
   claim keeps_layout(forms, layout, members)
     == (has_its_fields(record, members)
-      and every comparison in record.comparisons { keeps(comparison, record, members) })
+      and (every comparison in record.comparisons { keeps(comparison, record, members) })
+      and every need in record.needs { meets(need, record, members) })
 
   prove every name, slot in layout.slots {
     if field_value(layout, members, name) is some(value) {

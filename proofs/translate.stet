@@ -28,6 +28,7 @@ spec fn is_form_of(definitions: Definitions, queue: [Queued], form: Form, shape:
       identical(length, written) and stands_for(definitions, queue, item.ids, item_shape)
     (:record(layout), :record(record)) => layout.unknown_fields == record.unknown_fields
       and identical(layout.comparisons, record.comparisons)
+      and identical(layout.needs, record.needs)
       and are_slots_of(definitions, queue, layout.slots, record.fields)
     else => false
   }

@@ -4,7 +4,8 @@
 import ./form { Choice, Form, FormId, Forms, Layout, Slot }
 import ./repair { RepairSort, kind_given }
 import ./rules {
-  default_of, has_right_names, has_valid_members, holds_between, is_valid, keeps_limits, takes_kind,
+  clean_is_valid, default_of, has_clean_members, is_clean, has_right_names, has_valid_members,
+  holds_between, is_valid, keeps_limits, takes_kind,
 }
 import ./shape { Comparison, Need }
 import ./slips { as_number, as_truth, is_blank, matches }
@@ -222,8 +223,19 @@ pub proof fn valid_members_are_read_as_sent(
 ) {
   claim if form is :record(layout)
       and value is :record(members)
-      and (allowed.is_empty() or has_valid_members(forms, layout, members)) {
+      and (allowed.is_empty()
+        or has_valid_members(forms, layout, members)
+        or has_clean_members(forms, layout, members)) {
     keeps_limits_as_read(forms, allowed, form, value) == keeps_limits(forms, form, value)
+  }
+
+  (:record(layout), :record(members)) = (form, value) else return
+  prove every name, member in members {
+    if layout.slots.get(name) is some(slot) and is_clean(forms, slot.choice, member) {
+      is_valid(forms, slot.choice, member)
+    }
+  } by {
+    if layout.slots.get(name) is some(known) { clean_is_valid(forms, known.choice, member) }
   }
 }
 

@@ -313,7 +313,6 @@ fn score_form(
   spec fit = score.fit
   match (form, value) {
     (:list(choice, _), :list(items)) => for at, item in items {
-      invariant score.counts_repairs()
       invariant score.fit.passes()
         == (fit.passes() and every i in 0..at { passes(forms, allowed, choice, items[i]) })
       invariant score.fit.passes_as_sent()
@@ -325,7 +324,6 @@ fn score_form(
     }
     (:record(layout), :record(members)) => for at in 0..members.size {
       invariant describe_parts(parts, forms, allowed, value) and score.fit != :other_kind
-      invariant score.counts_repairs()
       invariant score.fit.passes()
         == (fit.passes() and every i in 0..at {
           if layout.slots.get(members.key_at(i)) is some(slot) {

@@ -59,3 +59,11 @@ test "a tag and a known listed value count once they're repaired" {
   expect repaired(in_both_orders([other, tagged]), `{"type": "A", "n": "1"}`).0
     == parse(`{"type": "a", "n": 1}`)
 }
+
+test "Listed can change one alternative's text to another's, if they differ only in case" {
+  lower = record([tag("method", "card"), required("token", text())])
+  shape = in_both_orders([lower, record([tag("method", "CARD")])])
+  expect repaired(shape, `{"method": "card"}`)
+    == (parse(`{"method": "CARD"}`), ["method: was read as a listed value"])
+  expect repaired(shape, `{"method": "card", "token": "t"}`).1 == []
+}

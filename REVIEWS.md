@@ -31,3 +31,34 @@ These follow the rules as they're written, so I don't count them as bugs. I saw 
 4. **A default can make a need break.** If `discount` is 0 by default, `{"sku": "k"}` gets `currency: is required with discount`, though the partner sent no discount. That's the first open question in NOTES.md.
 5. **A tie can read as if there were no other choice.** Under either the listed value 0 or an integer from 10 to 20, 21 gets `must be 0`. The rule for ties is settled, but its example is of two ranges.
 6. **Costs that README.md names.** A good record with 200,000 small items, under 50 alternatives, takes 1.4 GB. Against 70,000 codes, 20,000 good values take up to 25 s, and 100 bad ones take 1.3 GB.
+
+## 2027-01-07, a second review, at 5b23b93
+One more bug, also of time. I found no wrong answer, leak or panic. The code hasn't changed since the review above, so its two bugs stand.
+
+### What I tried
+I looked where that review didn't, through the released crate, from a Rust caller that isn't committed.
+- A service that stays up: over half a million checks and compiles, including rejections, refusals and calls that a limit stopped. Its memory stayed under 10 MB.
+- 80,000 short-lived threads, 2,000 at once, 20,000 schemas at once, and schemas that are compiled on one thread and dropped on another.
+- 12,000 memory limits, from four threads on one schema. Each call gave the whole answer or `TooLarge`.
+- Lists up to 200,000 deep with the depth limit raised, on stacks of 64 KB to 512 MB. Each gave an answer or `TooDeep`.
+- 5 million decimal texts against Rust's parser, 500,000 near matches for Listed, and every Unicode character in a field's name.
+- The cost of large defaults, and of compiling a named `Either` that many fields use. The first found the bug.
+- The gaps that README.md and NOTES.md name and that the review above didn't list.
+
+### Bug
+**1. A default that lists many allowed values makes a 1 KB record take minutes.**
+- Schema: a list of {`ship_to`: a list of a `OneOf` of the 8,000 postcodes "10000" to "17999", by default all of them}.
+- Input: `check` of 300 times `{}`.
+- Right answer: the 300 items with their default filled in, in about a second. With text of length 5 in place of the `OneOf`, the same cleaned record takes 0.9 s, so its size isn't the reason. README.md says that time grows with the size of the record times that of the schema, and only warns that large defaults take memory. See rule 7 in NOTES.md too.
+- What it did: it cleaned the record, after **183 s**. With 2,000 postcodes it took 13 s, so the time grows with the square of the schema. With only 250 codes, as for countries, 20,000 items take 13 s, against 1.9 s as text.
+
+### Gaps for the owner to decide
+These follow the rules as they're written, so I don't count them as bugs. I saw each one.
+1. **A card payment can still be told to send an IBAN.** Take either {`method`: "visa" or "amex"; `number`: text of length 16; `expiry`: text; `currency`: "EUR" or "USD"} or {`method`: "sepa"; `iban`; `currency`: "EUR"}. A visa payment in EUR with a short number is told just that. Now add a saved card, {`method`: "visa" or "amex"; `token`; `currency`}. Two alternatives list "visa", so `method` is no longer a selector, and the same payment gets `iban: is required`, two unknown fields and `method: must be "sepa"`. A `method` that may also be `Null` can misdirect a payment in the same way.
+2. **A good record can lose a field, though the first alternative would keep it all.** Take either {`country`, `currency` and `note`: text; `quantity`, by default 1} or {`country`: "DE" or "FR"; `currency`: "EUR" or "USD"; with unknown fields dropped}. `{"country": "DE", "currency": "EUR", "note": "fragile"}` comes back with no `note` or `quantity`, and no error or repair. With "US" it has both.
+3. **Number reads "12.000" as 12.** A German spreadsheet means twelve thousand, and the smaller quantity passes. The repair is listed.
+4. **Comparing by bytes suits dates, but not times.** Where `from` must be at most `to`, "2027-01-07T12:00:00Z" to "2027-01-07T13:00:00+05:00" passes, though it ends four hours before it starts. From the same time to "2027-01-07T12:00:00.5Z" is rejected.
+5. **A memory limit doesn't bound the whole call.** Under a limit of 100 MB, 20,000 empty items that each get a default of 20 nested records were cleaned, and the process grew from 3 MB to 357 MB.
+6. **An invisible character in a name is printed as it is.** If a CSV file's byte order mark ends up in its first name, the partner reads `sku: is required` and `["sku"]: isn't a known field`.
+7. **A named `Either` only "counts once" in a check, and not in compiling.** Let `Code` be an `Either` of 70,000 `OneOf`s with one text each. One record with 2,400 fields that are each `Null` or `Code` takes 44 s and 3.9 GB to compile. If `Code` is a single `OneOf`, it takes 2.4 s and 40 MB. Try this beside a fix for the second bug above, since it needs no record alternatives.
+8. **Costs that README.md names.** A good list of 5 million small integers takes 1.6 GB, or 2.9 GB if their shape is a name that another field uses too. Refusing a default of 4,000 codes that are all in the wrong case takes 2.1 GB, and the refusal's text is 192 MB.

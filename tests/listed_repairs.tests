@@ -1,7 +1,9 @@
 import ./helpers {
-  defaulted, either, in_both_orders, integer, one_of, parse, record, required, tag, text,
+  defaulted, define, either, in_both_orders, integer, list, one_of, optional, parse, record,
+  required, tag, text,
 }
 import ./repair_helpers { errors_left, repaired }
+import ../recordcheck { Schema }
 import ../shape { Shape }
 
 test "text that matches one listed text becomes that text" {
@@ -60,10 +62,97 @@ test "a tag and a known listed value count once they're repaired" {
     == parse(`{"type": "a", "n": 1}`)
 }
 
-test "Listed can change one alternative's text to another's, if they differ only in case" {
+test "Listed doesn't change one alternative's text to another's" {
   lower = record([tag("method", "card"), required("token", text())])
   shape = in_both_orders([lower, record([tag("method", "CARD")])])
-  expect repaired(shape, `{"method": "card"}`)
-    == (parse(`{"method": "CARD"}`), ["method: was read as a listed value"])
+  expect errors_left(shape, `{"method": "card"}`) == ["token: is required"]
   expect repaired(shape, `{"method": "card", "token": "t"}`).1 == []
+}
+
+fn milliwatts() -> Shape { record([required("n", integer(0, 5000)), tag("unit", "mW")]) }
+fn megawatts() -> Shape { record([required("n", integer(0, 10)), tag("unit", "MW")]) }
+
+test "50 megawatts aren't stored as 50 milliwatts" {
+  power = either([milliwatts(), megawatts()])
+  expect errors_left(power, `{"n": 50, "unit": "MW"}`) == ["n: must be at most 10"]
+  expect errors_left(power, each(`{"n": 5, "unit": "mw"}`, `{"n": 5, "unit": " MW"}`))
+    == [`unit: must be "mW" or "MW"`]
+  expect repaired(power, `{"n": "5", "unit": "MW"}`)
+    == (parse(`{"n": 5, "unit": "MW"}`), ["n: was read as a number"])
+}
+
+test "nor are they if the alternatives part further up" {
+  shape = either([milliwatts(), megawatts()].map(power => record([required("power", power)])))
+  expect errors_left(shape, `{"power": {"n": 50, "unit": "MW"}}`) == ["power.n: must be at most 10"]
+}
+
+test "texts that are listed for a field of another name don't count" {
+  shape =
+    record([required("country", one_of(["DE", "FR"])), required("language", one_of(["de", "fr"]))])
+  expect repaired(shape, `{"country": "de", "language": "FR"}`)
+    == (
+      parse(`{"country": "DE", "language": "fr"}`),
+      ["country: was read as a listed value", "language: was read as a listed value"],
+    )
+}
+
+test "those for a field of the same name do, wherever it is" {
+  shape = record([
+    required("country", record([required("code", one_of(["DE", "US"]))])),
+    required("language", record([required("code", one_of(["de", "en"]))])),
+  ])
+  expect errors_left(shape, `{"country": {"code": "de"}, "language": {"code": "EN"}}`)
+    == [`country.code: must be "DE" or "US"`]
+}
+
+test "that goes for an unused definition too" {
+  schema = Schema.compile(milliwatts(), define("Spare", megawatts()))
+  expect schema.check_with_repairs(parse(`{"n": 50, "unit": "MW"}`), [:listed]) is :rejected([e], 1)
+    and "{e}" == `unit: must be "mW"`
+}
+
+test "and even if a selector names one alternative" {
+  small = record([tag("type", "small"), tag("unit", "mW")])
+  sent = `{"type": "small", "unit": "mw"}`
+  expect repaired(small, sent).1 == ["unit: was read as a listed value"]
+  expect errors_left(
+    either([small, record([tag("type", "other"), optional("of", megawatts())])]),
+    sent,
+  ) == [`unit: must be "mW"`]
+}
+
+test "a text that several alternatives list counts as one" {
+  shape =
+    either(["card", "cash"].map(word => record([tag("currency", "EUR"), tag("method", word)])))
+  expect repaired(shape, `{"currency": "eur", "method": "Cash"}`)
+    == (
+      parse(`{"currency": "EUR", "method": "cash"}`),
+      ["currency: was read as a listed value", "method: was read as a listed value"],
+    )
+}
+
+test "a list's items go by their own place, and have no say in a field's" {
+  shape =
+    record([tag("unit", "mW"), required("in", record([required("unit", list(one_of(["MW"])))]))])
+  expect repaired(shape, `{"unit": "mw", "in": {"unit": ["mw"]}}`).0
+    == parse(`{"unit": "mW", "in": {"unit": ["MW"]}}`)
+}
+
+test "a named list only has rivals in the fields whose name gives it some" {
+  definitions = define("Unit", one_of(["mW"]))
+  unit = Shape.named("Unit")
+  fields = [optional("unit", unit), optional("other", unit), optional("of", megawatts())]
+  schema = Schema.compile(either([unit, list(unit), record(fields)]), definitions)
+  expect schema.check_with_repairs(parse(each(`"mw"`, `["mw"]`, `{"other": "mw"}`)), [:listed])
+    is :cleaned(_, _, 1)
+  expect schema.check_with_repairs(parse(`{"unit": "mw"}`), [:listed]) is :rejected(_, 1)
+}
+
+test "a text that Listed can't pick for may still get a later repair" {
+  shape = record([
+    required("on", either([one_of(["true"]), :bool])),
+    optional("in", record([tag("on", "TRUE")])),
+  ])
+  expect repaired(shape, `{"on": "True"}`)
+    == (parse(`{"on": true}`), ["on: was read as true or false"])
 }

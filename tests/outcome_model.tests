@@ -14,7 +14,14 @@ import ../repair { Repair, RepairSort }
 import ../shape { Comparison, Field, Range, RecordShape, Relation, Shape }
 import ../value { Kind, Value }
 
-pub data Judge { definitions: Map<Text, Shape>, allowed: List<RepairSort> = [] }
+pub data Judge {
+  definitions: Map<Text, Shape>,
+  allowed: List<RepairSort> = [],
+
+  // Every field in the schema, and the name of the one that's being judged, for Listed.
+  all_fields: List<Field> = [],
+  field: Text? = none,
+}
 
 // What one alternative makes of a value.
 data Verdict {
@@ -65,6 +72,17 @@ fn Judge.repair_outcome(self, shape: Shape, value: Value, limit: Size) -> Repair
 
 fn Judge.strict(self) -> Judge { Judge { ..self, allowed: [] } }
 
+fn Judge.at(self, field: Text?) -> Judge { Judge { ..self, field } }
+
+fn fields_in(shape: Shape) -> List<Field> {
+  match shape {
+    :either(shapes) => shapes.flat_map(fields_in)
+    :list(item, _) => fields_in(item)
+    :record(record) => record.fields + record.fields.flat_map(field => fields_in(field.shape))
+    else => []
+  }
+}
+
 fn Judge.accepts_as_sent(self, shape: Shape, value: Value) -> Bool {
   @strict().errors(shape, value).is_empty()
 }
@@ -76,9 +94,12 @@ fn Judge.read(self, shape: Shape, value: Value) -> (Value, RepairSort?) {
   }
 
   text = plain_text(value)
-  matches = without_repeats(@all_listed(shape))
+  namesakes = @all_fields.filter(field => field.name == @field).map(field => field.shape)
+  matches = without_repeats(@all_listed(either([shape] + namesakes)))
     .filter(each => each is :text(listed) and listed.lower_ascii() == text)
-  if @allowed.has(:listed) and matches is [only] { return (only, :listed) }
+  if @allowed.has(:listed) and matches is [only] and @all_listed(shape).has(only) {
+    return (only, :listed)
+  }
 
   if @allowed.has(:number) and number_in(value) is some(number) {
     if @accepts_as_sent(shape, number) { return (number, :number) }
@@ -99,7 +120,7 @@ fn Judge.read_members(self, record: RecordShape, members: Map<Text, Value>) -> M
   var kept = Map<Text, Value>()
   for name, member in members {
     field = field_named(record, name) else Field { name, shape: :anything }
-    value = @read(field.shape, member).0
+    value = @at(name).read(field.shape, member).0
     is_blank =
       (value is :null or plain_text(value) == "") and not @accepts_as_sent(field.shape, value)
     if not (@allowed.has(:blank) and is_blank and field.presence is not :required) {
@@ -125,7 +146,10 @@ pub fn Judge.cleaned(self, shape: Shape, value: Value, max_defaults: Int) -> Val
   match (@closest(shape, value).shape, value) {
     (:list(item, _), :list(items)) => {
       var cleaned = List<Value>()
-      for each in items { cleaned.push(try @cleaned(item, each, max_defaults)) }
+      for each in items {
+        cleaned.push(try @at(none).cleaned(item, each, max_defaults))
+      }
+
       Value.list(cleaned)
     }
     (:record(record), :record(members)) => {
@@ -133,7 +157,7 @@ pub fn Judge.cleaned(self, shape: Shape, value: Value, max_defaults: Int) -> Val
       var cleaned = kept.filter((_, _) => record.unknown_fields == :keep)
       for field in record.fields {
         if kept.get(field.name) is some(member) {
-          cleaned[field.name] = try @cleaned(field.shape, member, max_defaults)
+          cleaned[field.name] = try @at(field.name).cleaned(field.shape, member, max_defaults)
         } else if field.presence is :default(default) {
           cleaned[field.name] = try @strict().cleaned(field.shape, default, max_defaults - 1)
         }
@@ -239,7 +263,7 @@ fn Judge.verdict(self, shape: Shape, value: Value) -> Verdict {
   match (shape, value) {
     (:one_of(_), _) => verdict.recognized = 1 - verdict.errors.size
     (:list(item, _), :list(items)) => for at, each in items {
-      verdict.add_part(:index(at), @closest(item, each))
+      verdict.add_part(:index(at), @at(none).closest(item, each))
     }
     (:record(record), :record(members)) => {
       kept = @read_members(record, members)
@@ -258,7 +282,7 @@ fn Judge.verdict(self, shape: Shape, value: Value) -> Verdict {
           continue
         }
 
-        part = @closest(field.shape, member)
+        part = @at(name).closest(field.shape, member)
         verdict.add_part(:field(name), part)
         if part.errors.is_empty() and @alternatives(field.shape) is [:one_of([_])] {
           verdict.tags += 1
@@ -394,13 +418,14 @@ pub fn Judge.expect_outcomes(self, schema: Schema, root: Shape, sent: Value) {
 
 // Does the same for a check with this judge's repairs.
 pub fn Judge.expect_repair_outcomes(self, schema: Schema, root: Shape, sent: Value) {
-  expect schema.check_with_repairs(sent, @allowed) == @repair_outcome(root, sent, limit: 100)
+  judge = Judge { ..self, all_fields: fields_in(either([root] + @definitions.values())) }
+  expect schema.check_with_repairs(sent, @allowed) == judge.repair_outcome(root, sent, limit: 100)
 
-  verdict = @closest(root, sent)
+  verdict = judge.closest(root, sent)
   listed = if verdict.errors.is_empty() { verdict.repairs.size } else { verdict.errors.size }
   for limit in 1..=listed + 1 {
     expect schema.check_with_repairs_and_limit(sent, @allowed, limit)
-      == @repair_outcome(root, sent, limit)
+      == judge.repair_outcome(root, sent, limit)
   }
 }
 

@@ -10,7 +10,7 @@
 3. A schema is refused if one of its defaults breaks that field's own limits. Defaults are never repaired.
 4. A record that still breaks the schema after the allowed repairs never gets through, and one that follows it is never rejected. A rejection has at least one error.
 5. No value that the partner sent is changed, except by an allowed repair at its place. A value that one of its place's own alternatives accepts as sent is never repaired.
-6. When no alternative fits, the errors come from the one that the sender most likely meant. A rejected record whose selectors name just one alternative gets exactly the errors that it would get if that were the only one. Selectors go by the repaired values.
+6. When no alternative fits, the errors come from the one that the sender most likely meant. A rejected record whose selectors name just one alternative gets exactly the errors that it would get if that were the only one. Selectors go by the repaired values. The one exception is rule 15, which goes by the whole schema.
 7. No record can hang the import service, however its alternatives nest.
 8. Selectors only affect errors. They never decide whether a schema compiles, whether a record passes, or how it's cleaned.
 9. What an error says is true of the place that it points to, as its value was read. If it gives allowed values, it leaves out none that the place's own alternatives list.
@@ -19,6 +19,7 @@
 12. A record that passes without repairs is cleaned the same way, with no repairs, whichever are allowed.
 13. Every repair is counted, and listed while there's room. Rules 10 and 11 hold for a cleaned record's repairs as they do for a rejection's errors.
 14. An alternative never accepts a record that breaks one of its needs, with or without repairs. So where it cleans a record to one with a need's first field, that has the second too.
+15. Listed never picks between two texts that are listed for fields of one name, anywhere in the schema.
 
 ## Other rules that a user would notice
 - Unless a repair is allowed, cleaning never converts a value, such as the text "3" to the number 3. It fills in defaults, and drops unknown fields where the schema asks for that.
@@ -37,7 +38,7 @@
 - A field that takes listed values or `Null` isn't a selector. It can be one if null is in the `OneOf`, and so can an `Either` of several `OneOf`s.
 - A selector's value is of the wrong kind if the closest alternative lists none of that kind. So where the alternatives list "card" and 1, 2 may be told that it must be text.
 - Listed ignores spaces around the sent text, and not around a listed one. A text that's listed twice counts as one, and a text that matches two isn't repaired, even if it has the case of one of them.
-- Where alternatives list texts for one field that differ only in case, each is judged with its own repairs. So with Listed allowed, "card" names both the one that lists "card" and the one that lists "CARD", unless the record passes without repairs.
+- A text that Listed doesn't repair, since it matches two, may still get a later repair, such as Truth.
 - Every digit that's written counts toward the 15 that decimal text may have, so "0.12345678901234" is read as a number and "0.123456789012345" isn't.
 - Nothing is repaired inside a listed list or record, or inside an unknown field that's kept.
 - A value that's judged as a number, though no repair is accepted, is that number in a comparison too.

@@ -7,13 +7,15 @@ import ./form_rules {
 }
 import ./pools { PoolsByIds, find_pools }
 import ./selectors { find_selectors }
+import ./spellings { Spellings }
 
-// Gives every choice its selectors and pools.
+// Gives every choice its selectors and pools, and the forms their spellings.
 pub fn annotate(edit forms: Forms, edit root: Choice) {
   proved require is_linked(forms) and is_linked_choice(forms, root)
   claim is_linked(forms) and is_linked_choice(forms, root)
   claim are_alike(forms, old forms) and root.ids == old root.ids
 
+  forms.spellings = Spellings.of(forms.all)
   pools = find_pools(edit forms, root)
 
   spec pooled = forms

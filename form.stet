@@ -4,10 +4,15 @@ import ./error_rules { form_lists, has_all_listed }
 import ./form_rules { are_ids }
 import ./rules { is_for_kind, takes_kind }
 import ./shape { Comparison, Need, Presence, Range, UnknownFields }
+import ./spellings { Spellings, no_spellings }
 import ./value { Kind, Value, distinct }
 
 // All of a schema's forms and pools, which are referred to by their positions here.
-pub data Forms { all: List<Form> = [], pools: List<List<FormId>> = [] }
+pub data Forms {
+  all: List<Form> = [],
+  pools: List<List<FormId>> = [],
+  spellings: Spellings = no_spellings,
+}
 
 pub type FormId = Size
 pub type PoolId = Size
@@ -28,6 +33,9 @@ pub data Choice {
 
   // The alternatives that compete for each kind of value, if any are shared. See pools.stet.
   pools: Map<Kind, PoolId> = Map(),
+
+  // The name of the field that this is for. A list's items and the root have none.
+  field: Text? = none,
 }
 
 // A compiled shape that has no alternatives at its top.

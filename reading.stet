@@ -11,7 +11,7 @@ import ./rules { is_clean, is_valid, is_valid_as, takes_kind }
 import ./score {
   Closest, Memo, Score, closest, closest_scalar, describe_parts, fits_best, is_right,
 }
-import ./slips { as_listed, as_number, as_truth, is_blank }
+import ./slips { as_listed, as_number, as_truth, is_ambiguous, is_blank }
 import ./value { Value }
 import ./value_rules { value_count }
 
@@ -132,7 +132,7 @@ fn try_repairs(
     }
 
     tried = outcome else continue
-    if tried.best.score.fit.passes() { return repaired(sort, tried.best, tried.value) }
+    if tried.is_accepted(forms, choice) { return repaired(sort, tried.best, tried.value) }
 
     // "150" is told that it's too large, and not that it has to be a number.
     if sort == :number and tried.best.score.fit == :faulty {
@@ -169,7 +169,8 @@ pub fn can_repair(forms: Forms, allowed: [RepairSort], choice: Choice, value: Va
   claim result == any sort in allowed { is_accepted(forms, choice, sort, value) }
 
   allowed.any(
-    sort => attempt(forms, choice.ids, sort, value) is some(tried) and tried.best.score.fit.passes()
+    sort => attempt(forms, choice.ids, sort, value) is some(tried)
+      and tried.is_accepted(forms, choice)
   )
 }
 
@@ -180,6 +181,11 @@ fn repaired(sort: RepairSort, best: Closest, take substitute: Value?) -> Reading
 
 // What a repair makes of a value, and the alternative that's closest to that.
 pub data Attempt { value: Value, best: Closest }
+
+// An attempt may be shared by fields of several names, so it doesn't say whether it's ambiguous.
+fn Attempt.is_accepted(self, forms: Forms, choice: Choice) -> Bool {
+  @best.score.fit.passes() and not is_ambiguous(forms, choice, @value)
+}
 
 // What each repair has made of one value in each pool, if anything.
 pub type Attempts = Map<(RepairSort, PoolId), Attempt?>

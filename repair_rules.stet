@@ -8,7 +8,7 @@ import ./rules {
   holds_between, is_valid, keeps_limits, takes_kind,
 }
 import ./shape { Comparison, Need }
-import ./slips { as_number, as_truth, is_blank, matches }
+import ./slips { as_number, as_truth, is_ambiguous, is_blank, matches }
 import ./value { Value }
 
 // The value follows the schema, as it was sent or after the allowed repairs.
@@ -57,7 +57,9 @@ pub spec fn repair_for(
 }
 
 pub spec fn is_accepted(forms: Forms, choice: Choice, sort: RepairSort, sent: Value) -> Bool {
-  result_of(forms, choice.ids, sort, sent) is some(value) and is_valid(forms, choice, value)
+  result_of(forms, choice.ids, sort, sent) is some(value)
+    and is_valid(forms, choice, value)
+    and not is_ambiguous(forms, choice, value)
 }
 
 // What a repair makes of a value among these alternatives, whether or not they accept that.

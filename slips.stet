@@ -1,6 +1,6 @@
 // What a sender meant by a value that's written the wrong way.
 
-import ./form { FormId, Forms }
+import ./form { Choice, FormId, Forms }
 import ./form_rules { are_ids }
 import ./repair_rules { is_a_match, listed_by, only_match }
 import ./value { Value }
@@ -51,6 +51,11 @@ pub fn as_listed(forms: Forms, ids: [FormId], value: Value) -> Value? {
   }
 
   :text(try found)
+}
+
+// Says whether a field's text could as well be another that's listed for a field of the same name.
+pub fn is_ambiguous(forms: Forms, choice: Choice, listed: Value) -> Bool {
+  listed is :text(text) and choice.field is some(name) and forms.spellings.has_rival(name, text)
 }
 
 pub fn as_number(value: Value) -> Value? {

@@ -196,7 +196,10 @@ fn Translator.layout(edit self, record: RecordShape, place: Str) -> Layout {
     }
 
     choice = @choice(field.shape, field_place)
-    layout.slots[field.name] = Slot { choice, presence: field.presence }
+    layout.slots[field.name] = Slot {
+      choice: Choice { ..choice, field: field.name },
+      presence: field.presence,
+    }
   }
 
   for need in layout.needs {

@@ -5,7 +5,7 @@ use std::{
     collections::BTreeMap,
     time::{Duration, Instant},
 };
-use stet_recordcheck::{Outcome, Schema, Shape, Value};
+use stet_recordcheck::{Outcome, Schema, Shape, Value, ALL_REPAIRS};
 
 fn time(work: impl Fn()) -> Duration {
     let start = Instant::now();
@@ -42,4 +42,63 @@ fn a_default_of_all_8000_postcodes_takes_as_long_as_plain_text() {
     let cleaned = Outcome::Cleaned(Value::List(vec![record([("ship_to", all)]); 300]));
     let check = |schema: &Schema| assert!(schema.check(&sent).unwrap() == cleaned);
     expect_about_as_long("postcodes", || check(&plain), || check(&listed));
+}
+
+/// Values of each sort that a schema may list.
+fn long_lists(size: i64) -> [(&'static str, Vec<Value>); 5] {
+    let list_of = |value: fn(i64) -> Value| (0..size).map(value).collect();
+    [
+        ("texts", list_of(|at| text(&format!("C{at:05}")))),
+        ("integers", list_of(Value::Int)),
+        ("fractions", list_of(|at| Value::Float(at as f64 + 0.5))),
+        ("lists", list_of(|at| Value::List(vec![Value::Int(0), Value::Int(at)]))),
+        ("records", list_of(|at| record([("a", text("same")), ("b", Value::Int(at))]))),
+    ]
+}
+
+/// The ways to write a shape that allows just these values.
+fn listings(values: &[Value]) -> [(&'static str, Shape); 2] {
+    let each = values.iter().map(|value| Shape::OneOf(vec![value.clone()]));
+    [("in one list", Shape::OneOf(values.into())), ("as a choice", Shape::Either(each.collect()))]
+}
+
+#[test]
+fn filling_in_any_default_costs_the_same_however_much_its_field_allows() {
+    let with_more = |field| record_shape(vec![field, defaulted("more", Shape::Null, Value::Null)]);
+    let defaults: [(&str, &dyn Fn(Shape, Value) -> (Shape, Value)); 4] = [
+        ("alone", &|code, value| (code, value)),
+        ("in a list", &|code, value| (list_shape(code, 0), Value::List(vec![value; 2]))),
+        ("in a default", &|code, value| (with_more(defaulted("code", code, value)), record([]))),
+        ("in a part that needs cleaning", &|code, value| {
+            let parts = list_shape(with_more(required("code", code)), 0);
+            (parts, Value::List(vec![record([("code", value)])]))
+        }),
+    ];
+
+    for (sort, values) in long_lists(2_000) {
+        let last = values.last().unwrap();
+        for (how, listing) in listings(&values) {
+            for (place, default) in defaults {
+                let [short, long] =
+                    [Shape::OneOf(vec![last.clone()]), listing.clone()].map(|code| {
+                        let (shape, value) = default(code, last.clone());
+                        compile(&record_shape(vec![defaulted("field", shape, value)]))
+                    });
+
+                // Each of these is a call of its own, so it's no use to remember within a call.
+                let fill = |schema: &Schema| {
+                    for _ in 0..200 {
+                        schema.check_with_repairs(&record([]), &ALL_REPAIRS).unwrap();
+                    }
+                };
+
+                assert!(long.check(&record([])).unwrap() == short.check(&record([])).unwrap());
+                expect_about_as_long(
+                    &format!("{sort} {how}, {place}"),
+                    || fill(&short),
+                    || fill(&long),
+                );
+            }
+        }
+    }
 }

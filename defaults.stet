@@ -3,10 +3,11 @@
 import ./explain { errors_in }
 import ./flaw { SchemaError }
 import ./form { Choice, FormId, Forms }
-import ./form_rules { is_linked_choice, is_usable }
+import ./form_rules { is_usable }
+import ./plans { Plan, Plans, are_plans, is_plan }
 import ./repair_rules { passing_is_valid_without_repairs }
 import ./rules { has_valid_defaults }
-import ./score { Memo, closest }
+import ./score { Memo }
 import ./value { Value }
 
 pub fn check_defaults_fit(forms: Forms) {
@@ -30,11 +31,11 @@ pub fn check_defaults_fit(forms: Forms) {
 // Refuses a default that would have to be filled in again inside itself, such as `{}` for a field
 // whose shape is its own record's. The search goes where `fill` would go, but builds nothing, and
 // follows each default once.
-pub fn check_defaults_end(forms: Forms) {
-  proved require is_usable(forms)
+pub fn check_defaults_end(forms: Forms, plans: Plans) {
+  proved require are_plans(plans, forms)
 
   var search = Search {}
-  for id, _ in forms.all { search.follow_defaults(forms, id, sent: Map()) }
+  for id, _ in forms.all { search.follow_defaults(forms, plans, id, sent: Map()) }
 }
 
 type Progress = started | finished
@@ -43,8 +44,14 @@ type Progress = started | finished
 type Search { progress: Map<(FormId, Text), Progress> = Map() }
 
 // Follows the defaults that a record of this form would get, if it had only the fields in `sent`.
-fn Search.follow_defaults(edit self, forms: Forms, id: FormId, sent: Map<Text, Value>) {
-  proved require is_usable(forms) and id < forms.all.size
+fn Search.follow_defaults(
+  edit self,
+  forms: Forms,
+  plans: Plans,
+  id: FormId,
+  sent: Map<Text, Value>,
+) {
+  proved require are_plans(plans, forms) and id < forms.all.size
 
   :record(layout) = forms.form(id) else return
   for name, slot in layout.slots {
@@ -56,27 +63,31 @@ fn Search.follow_defaults(edit self, forms: Forms, id: FormId, sent: Map<Text, V
     }
 
     @progress[key] = :started
-    var memo = Memo.of(default)
-    @follow_value(forms, slot.choice, default, edit memo)
+    @follow_plan(forms, plans, plans[id][name], default, proof_only(slot.choice))
     @progress[key] = :finished
   }
 }
 
-fn Search.follow_value(edit self, forms: Forms, choice: Choice, value: Value, edit memo: Memo) {
-  proved require is_usable(forms) and is_linked_choice(forms, choice)
-  proved require memo.describes(forms, [], value)
-  claim memo.describes(forms, [], value)
+fn Search.follow_plan(
+  edit self,
+  forms: Forms,
+  plans: Plans,
+  plan: Plan,
+  value: Value,
+  choice: ProofOnly<Choice>,
+) {
+  proved require are_plans(plans, forms) and is_plan(plan, forms, choice, value)
 
-  id = closest(forms, [], choice, value, edit memo).id
+  :by_form(id, parts) = plan else return
   match (forms.form(id), value) {
     (:list(item_choice, _), :list(items)) => for at, item in items {
-      @follow_value(forms, item_choice, item, edit memo.parts[at])
+      @follow_plan(forms, plans, parts[at], item, proof_only(item_choice))
     }
     (:record(layout), :record(members)) => {
-      @follow_defaults(forms, id, sent: members)
+      @follow_defaults(forms, plans, id, sent: members)
       for at in 0..members.size {
         slot = layout.slots.get(members.key_at(at)) else continue
-        @follow_value(forms, slot.choice, members.value_at(at), edit memo.parts[at])
+        @follow_plan(forms, plans, parts[at], members.value_at(at), proof_only(slot.choice))
       }
     }
     else => {}

@@ -2,15 +2,13 @@
 
 import ./form { Choice, Forms, Layout }
 import ./form_rules { is_linked_choice, is_linked_form, is_usable }
+import ./plans { FieldPlans, Plan, Plans, are_field_plans, are_plans, is_plan }
 import ./reading { Reading, is_left_out, read_value }
 import ./repair { RepairSort }
-import ./repair_rules {
-  as_read, field_as_read, has_passing_members, keeps_layout_as_read, passes,
-  passing_is_valid_without_repairs,
-}
+import ./repair_rules { as_read, field_as_read, has_passing_members, keeps_layout_as_read, passes }
 import ./rules {
-  has_clean_members, has_faithful_items, has_faithful_members, has_valid_defaults,
-  has_valid_own_defaults, is_clean, is_complete, is_faithful, keeps_layout, may_be_removed,
+  has_clean_members, has_faithful_items, has_faithful_members, is_clean, is_complete, is_faithful,
+  keeps_layout, may_be_removed,
 }
 import ./score { Memo, describe_items, describe_members }
 import ./value { Value }
@@ -19,13 +17,14 @@ import ./value { Value }
 // the schema drops.
 pub fn fill(
   forms: Forms,
+  plans: Plans,
   allowed: [RepairSort],
   choice: Choice,
   value: Value,
   edit memo: Memo,
 ) -> Value {
   proved require is_usable(forms) and is_linked_choice(forms, choice)
-  proved require has_valid_defaults(forms) and passes(forms, allowed, choice, value)
+  proved require are_plans(plans, forms) and passes(forms, allowed, choice, value)
   proved require memo.describes(forms, allowed, value)
   claim memo.describes(forms, allowed, value)
   claim is_clean(forms, choice, result)
@@ -44,22 +43,23 @@ pub fn fill(
 
   match (forms.form(best.id), value) {
     (:list(item_choice, _), :list(items)) =>
-      :list(fill_items(forms, allowed, item_choice, items, edit memo.parts))
+      :list(fill_items(forms, plans, allowed, item_choice, items, edit memo.parts))
     (:record(layout), :record(members)) =>
-      :record(fill_members(forms, allowed, layout, members, edit memo.parts))
+      :record(fill_members(forms, plans, plans[best.id], allowed, layout, members, edit memo.parts))
     else => never  // Only a list or a record can need cleaning.
   }
 }
 
 fn fill_items(
   forms: Forms,
+  plans: Plans,
   allowed: [RepairSort],
   choice: Choice,
   items: [Value],
   edit parts: List<Memo>,
 ) -> List<Value> {
   proved require is_usable(forms) and is_linked_choice(forms, choice)
-  proved require has_valid_defaults(forms)
+  proved require are_plans(plans, forms)
     and every item in items { passes(forms, allowed, choice, item) }
   proved require describe_items(parts, forms, allowed, items)
   claim describe_items(parts, forms, allowed, items)
@@ -68,7 +68,7 @@ fn fill_items(
 
   var filled = List<Value>()
   for at, item in items {
-    filled.push(fill(forms, allowed, choice, item, edit parts[at]))
+    filled.push(fill(forms, plans, allowed, choice, item, edit parts[at]))
   }
 
   filled
@@ -76,13 +76,15 @@ fn fill_items(
 
 fn fill_members(
   forms: Forms,
+  plans: Plans,
+  own_plans: FieldPlans,
   allowed: [RepairSort],
   layout: Layout,
   members: Map<Text, Value>,
   edit parts: List<Memo>,
 ) -> Map<Text, Value> {
   proved require is_usable(forms) and is_linked_form(forms, :record(layout))
-  proved require has_valid_defaults(forms) and has_valid_own_defaults(forms, layout)
+  proved require are_plans(plans, forms) and are_field_plans(own_plans, forms, layout)
   proved require keeps_layout_as_read(forms, allowed, layout, members)
     and has_passing_members(forms, allowed, layout, members)
   proved require describe_members(parts, forms, allowed, members)
@@ -111,32 +113,113 @@ fn fill_members(
     member = members.value_at(at)
     if layout.slots.get(name) is some(slot) {
       if is_left_out(forms, allowed, slot, member, edit parts[at]) { continue }
-      filled[name] = fill(forms, allowed, slot.choice, member, edit parts[at])
+      filled[name] = fill(forms, plans, allowed, slot.choice, member, edit parts[at])
     } else if layout.unknown_fields == :keep {
       filled[name] = member
     }
   }
 
-  for name, slot in layout.slots {
-    invariant has_clean_members(forms, layout, filled)
-    invariant has_faithful_members(forms, allowed, layout, members, filled)
-    invariant every each, _ in filled { layout.slots.has(each) or layout.unknown_fields == :keep }
-    invariant every each, member in members {
-      filled.has(each) or may_be_removed(forms, allowed, layout, each, member)
-    }
+  add_defaults(
+    forms,
+    plans,
+    own_plans,
+    layout,
+    edit filled,
+    proof_only(allowed),
+    proof_only(members),
+  )
+  filled
+}
 
+// Completes a record whose members that were `sent` are cleaned already.
+fn add_defaults(
+  forms: Forms,
+  plans: Plans,
+  own_plans: FieldPlans,
+  layout: Layout,
+  edit filled: Map<Text, Value>,
+  allowed: ProofOnly<List<RepairSort>>,
+  sent: ProofOnly<Map<Text, Value>>,
+) {
+  proved require is_usable(forms) and is_linked_form(forms, :record(layout))
+  proved require are_plans(plans, forms) and are_field_plans(own_plans, forms, layout)
+  proved require keeps_layout_as_read(forms, allowed, layout, sent)
+  proved require has_cleaned_members(forms, allowed, layout, sent, filled)
+  claim has_cleaned_members(forms, allowed, layout, sent, filled)
+  claim is_complete(layout, filled)
+  claim keeps_layout(forms, layout, filled)
+
+  for name, slot in layout.slots {
+    invariant has_cleaned_members(forms, allowed, layout, sent, filled)
     invariant every each, other in layout.slots {
       if other.presence is :default(_) { filled.has(each) or _rest.has(each) }
     }
 
     if slot.presence is :default(default) and not filled.has(name) {
-      // A default is cleaned just as if it had been sent, so it gets its own fields' defaults.
-      // It's never repaired.
-      var memo = Memo.of(default)
-      proof passing_is_valid_without_repairs(forms, [], slot.choice, default)
-      filled[name] = fill(forms, [], slot.choice, default, edit memo)
+      filled[name] = fill_by_plan(forms, plans, own_plans[name], slot.choice, default)
     }
   }
+}
 
-  filled
+// Cleans a default, or a part of one.
+fn fill_by_plan(forms: Forms, plans: Plans, plan: Plan, choice: Choice, value: Value) -> Value {
+  proved require is_usable(forms)
+    and are_plans(plans, forms)
+    and is_plan(plan, forms, choice, value)
+  claim is_clean(forms, choice, result) and is_faithful(forms, [], choice, value, result)
+  claim if result is :list(_) | :record(_) {
+    value.kind() == result.kind()
+  } else {
+    identical(result, value)
+  }
+
+  :by_form(id, parts) = plan else return value
+  match (forms.form(id), value) {
+    (:list(item_choice, _), :list(items)) => :list(
+      List.filled_by(
+        items.size,
+        at => fill_by_plan(forms, plans, parts[at], item_choice, items[at]),
+      )
+    )
+    (:record(layout), :record(members)) => {
+      var filled = Map<Text, Value>()
+      for at in 0..members.size {
+        name = members.key_at(at)
+        member = members.value_at(at)
+        if layout.slots.get(name) is some(slot) {
+          filled[name] = fill_by_plan(forms, plans, parts[at], slot.choice, member)
+        } else if layout.unknown_fields == :keep {
+          filled[name] = member
+        }
+      }
+
+      add_defaults(
+        forms,
+        plans,
+        plans[id],
+        layout,
+        edit filled,
+        proof_only([]),
+        proof_only(members),
+      )
+      :record(filled)
+    }
+    else => never  // Only a list or a record can need cleaning.
+  }
+}
+
+// Each member that's filled in is clean, and each that was sent is there unless it may be removed.
+spec fn has_cleaned_members(
+  forms: Forms,
+  allowed: [RepairSort],
+  layout: Layout,
+  sent: Map<Text, Value>,
+  filled: Map<Text, Value>,
+) -> Bool {
+  has_clean_members(forms, layout, filled)
+    and has_faithful_members(forms, allowed, layout, sent, filled)
+    and (every name, _ in filled { layout.slots.has(name) or layout.unknown_fields == :keep })
+    and every name, member in sent {
+      filled.has(name) or may_be_removed(forms, allowed, layout, name, member)
+    }
 }

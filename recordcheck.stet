@@ -12,6 +12,7 @@ import ./flaw { SchemaError }
 import ./form { Choice, FormId, Forms }
 import ./form_rules { is_linked_choice, is_usable }
 import ./path { part_at }
+import ./plans { Plans, are_plans, plan_defaults }
 import ./problem { ErrorLimit, RecordError }
 import ./reading { read_value }
 import ./repair { Repair, RepairSort }
@@ -25,8 +26,8 @@ import ./translate { translate }
 import ./value { Value }
 
 // A compiled schema. It never changes, so threads can share one.
-pub type Schema { forms: Forms, root: Choice }
-  claim has_valid_defaults(@forms)
+pub type Schema { forms: Forms, root: Choice, plans: Plans }
+  claim has_valid_defaults(@forms) and are_plans(@plans, @forms)
   claim is_usable(@forms) and is_linked_choice(@forms, @root)
 
 pub type Outcome =
@@ -64,8 +65,9 @@ export fn Schema.compile(root: Shape, definitions: Map<Text, Shape> = Map()) -> 
   // Each of these relies on the ones before it.
   check_comparisons(forms)
   check_defaults_fit(forms)
-  check_defaults_end(forms)
-  Schema { forms, root: choice }
+  plans = plan_defaults(forms)
+  check_defaults_end(forms, plans)
+  Schema { forms, root: choice, plans }
 }
 
 // Returns the record cleaned up, or else its first 100 errors and a count of them all.
@@ -171,7 +173,7 @@ export fn Schema.check_with_repairs_and_limit(
     return :rejected(errors_in(@forms, allowed, @root, record, limit, edit memo), score.errors)
   }
 
-  cleaned = fill(@forms, allowed, @root, record, edit memo)
+  cleaned = fill(@forms, @plans, allowed, @root, record, edit memo)
   :cleaned(cleaned, repairs_in(@forms, allowed, @root, record, limit, edit memo), score.repairs)
 }
 

@@ -1,11 +1,13 @@
-//! A long list of allowed values is paid for once, and not again by each default that's filled in.
-//! `--nocapture` shows the times.
+//! A long list of allowed values is paid for once, and not again by each default that's filled in,
+//! or by each alternative's comparison. `--nocapture` shows the times.
 use importer::shorthand::*;
 use std::{
     collections::BTreeMap,
     time::{Duration, Instant},
 };
-use stet_recordcheck::{Outcome, Schema, Shape, Value, ALL_REPAIRS};
+use stet_recordcheck::{
+    Comparison, Outcome, RecordShape, Relation, Schema, Shape, Value, ALL_REPAIRS,
+};
 
 fn time(work: impl Fn()) -> Duration {
     let start = Instant::now();
@@ -101,4 +103,39 @@ fn filling_in_any_default_costs_the_same_however_much_its_field_allows() {
             }
         }
     }
+}
+
+/// A list of trips of 100 types, whose `from` and `to` are both a `Stop`. The first schema has no
+/// comparison, and in the second `from` must be less than `to`.
+fn trip_schemas(stop: &Shape) -> [Schema; 2] {
+    let rule = Comparison { left: "from".into(), relation: Relation::Less, right: "to".into() };
+    [vec![], vec![rule]].map(|comparisons| {
+        let trip = |at| {
+            let [from, to] = ["from", "to"].map(|name| required(name, Shape::Named("Stop".into())));
+            let fields = vec![from, to, tag("type", &format!("t{at}"))];
+            let comparisons = comparisons.clone();
+            Shape::Record(RecordShape { comparisons, ..RecordShape::with_defaults(fields) })
+        };
+
+        let root = list_shape(Shape::Either((0..100).map(trip).collect()), 0);
+        Schema::compile(&root, &BTreeMap::from([("Stop".into(), stop.clone())])).unwrap()
+    })
+}
+
+fn trips(count: usize, from: Value, to: Value) -> Value {
+    Value::List(vec![record([("from", from), ("to", to), ("type", text("t1"))]); count])
+}
+
+#[test]
+fn a_comparison_adds_little_to_rejecting_stops_that_are_sent_as_text() {
+    let [plain, compared] = trip_schemas(&Shape::OneOf((0..40_000).map(Value::Int).collect()));
+    let sent = trips(20_000, text("20"), text("100"));
+    let check = |schema: &Schema| {
+        let Outcome::Rejected { errors, total } = schema.check(&sent).unwrap() else { panic!() };
+        assert_eq!(total, 40_000);
+        assert_eq!(errors[0].to_string(), "[0].from: must be a number, not text");
+        assert_eq!(errors[1].to_string(), "[0].to: must be a number, not text");
+    };
+
+    expect_about_as_long("stops", || check(&plain), || check(&compared));
 }

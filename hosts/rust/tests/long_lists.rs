@@ -139,3 +139,36 @@ fn a_comparison_adds_little_to_rejecting_stops_that_are_sent_as_text() {
 
     expect_about_as_long("stops", || check(&plain), || check(&compared));
 }
+
+#[test]
+fn a_comparison_adds_little_whatever_its_fields_allow_and_whatever_is_sent() {
+    let [(_, texts), (_, integers), ..] = long_lists(10_000);
+    let ranges = Shape::Either((0..10_000).map(|at| integer_shape(at, at)).collect());
+    let nulls_first = Shape::OneOf([vec![Value::Null; 10_000], integers.clone()].concat());
+    let mut stops = vec![("ranges", ranges), ("nulls first", nulls_first)];
+    stops.extend(listings(&integers).into_iter().chain(listings(&texts)));
+
+    // Each of these is out of order, since only that makes a comparison ask about kinds.
+    let pairs = [
+        (text("20"), text("100")),
+        (text(""), text("")),
+        (text("c00002"), text("C00001")),
+        (Value::Int(2), Value::Int(1)),
+        (Value::Float(2.5), Value::Int(-1)),
+    ];
+
+    for (how, stop) in stops {
+        let [plain, compared] = trip_schemas(&stop);
+        for (from, to) in &pairs {
+            let sent = trips(10, from.clone(), to.clone());
+            for allowed in [&[][..], &ALL_REPAIRS] {
+                let check = |schema: &Schema| {
+                    schema.check_with_repairs_and_limit(&sent, allowed, 1).unwrap();
+                };
+
+                let label = format!("{how}, {from:?}, {allowed:?}");
+                expect_about_as_long(&label, || check(&plain), || check(&compared));
+            }
+        }
+    }
+}

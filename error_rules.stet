@@ -70,7 +70,7 @@ pub spec fn is_true_of_value(problem: Problem, form: Form, value: Value) -> Bool
       identical(range.min, some(min)) and order_between(value, :float(min)) == :less
     (:too_large(:float(max)), :number(range), _) =>
       identical(range.max, some(max)) and order_between(value, :float(max)) == :greater
-    (:not_listed(allowed), :one_of(listed), _) => identical(allowed, listed)
+    (:not_listed(allowed), :one_of(listing), _) => identical(allowed, listing.values)
       and every each in allowed { not are_same(each, value) }
     (_, :text(range), :text(text)) => is_true_of_length(problem, range, text.char_count())
     (_, :list(_, range), :list(items)) => is_true_of_length(problem, range, items.size)
@@ -163,12 +163,12 @@ pub spec fn is_listed_at(forms: Forms, root: Choice, path: [Step], value: Value)
 // No value that one of these alternatives lists is left out of `given`.
 pub spec fn has_all_listed(given: [Value], forms: Forms, choice: Choice) -> Bool {
   every id in choice.ids {
-    if forms.all.get(id) is some(:one_of(listed)) {
-      every each in listed { has_same(given, each) }
+    if forms.all.get(id) is some(:one_of(listing)) {
+      every each in listing.values { has_same(given, each) }
     }
   }
 }
 
 pub spec fn form_lists(form: Form, value: Value) -> Bool {
-  form is :one_of(allowed) and any each in allowed { identical(each, value) }
+  form is :one_of(listing) and any each in listing.values { identical(each, value) }
 }

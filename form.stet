@@ -1,7 +1,8 @@
 // A schema after it's compiled.
 
 import ./error_rules { form_lists, has_all_listed }
-import ./form_rules { are_ids }
+import ./form_rules { are_ids, is_linked_choice }
+import ./listing { Listing }
 import ./rules { is_for_kind, takes_kind }
 import ./shape { Comparison, Need, Presence, Range, UnknownFields }
 import ./spellings { Spellings, no_spellings }
@@ -46,7 +47,7 @@ pub type Form =
   | integer(Range<Int>)
   | number(Range<F64>)
   | text(Range<Size>)
-  | one_of(List<Value>)
+  | one_of(Listing)
   | list(item: Choice, length: Range<Size>)
   | record(Layout)
 
@@ -66,7 +67,7 @@ pub fn Layout.place_of(self, name: Str) -> Text { "{@place}.{name}" }
 
 // Lists the kinds of value that any of the alternatives takes.
 pub fn Forms.kinds(self, choice: Choice) -> List<Kind> {
-  proved require are_ids(choice.ids, @all.size)
+  proved require is_linked_choice(self, choice)
   claim every kind: Kind { result.has(kind) == takes_kind(self, choice, kind) }
 
   Kind.all.filter(kind => @takes(choice, kind))
@@ -90,16 +91,20 @@ pub fn Forms.allowed_values(self, choice: Choice) -> List<Value> {
       }
     }
 
-    if @form(id) is :one_of(allowed) { values.extend(allowed) }
+    if @form(id) is :one_of(listing) { values.extend(listing.values) }
   }
 
   distinct(values)
 }
 
 pub fn Forms.takes(self, choice: Choice, kind: Kind) -> Bool {
-  proved require are_ids(choice.ids, @all.size)
+  proved require is_linked_choice(self, choice)
+  claim result == takes_kind(self, choice, kind)
 
-  choice.ids.any(id => @form(id).takes(kind))
+  // Many fields may share very many alternatives. If any of those takes the kind, then so does the
+  // first in its pool.
+  ids = if choice.pools.get(kind) is some(pool) { @pools[pool][..] } else { choice.ids[..] }
+  ids.any(id => @form(id).takes(kind))
 }
 
 pub fn Form.takes(self, kind: Kind) -> Bool {
@@ -111,7 +116,7 @@ pub fn Form.takes(self, kind: Kind) -> Bool {
     :bool => kind == :bool
     :integer(_) | :number(_) => kind == :number
     :text(_) => kind == :text
-    :one_of(allowed) => allowed.any(value => value.kind() == kind)
+    :one_of(listing) => listing.has_kind(kind)
     :list(_, _) => kind == :list
     :record(_) => kind == :record
   }

@@ -154,7 +154,8 @@ fn broken_limit(form: Form, value: Value) -> Problem? {
     (:integer(_), _) => :not_an_integer
     (:number(range), _) => number_problem(range, value)
     (:text(range), :text(text)) => length_problem(range, text.char_count())
-    (:one_of(allowed), _) if not allowed.any(each => is_same(each, value)) => :not_listed(allowed)
+    (:one_of(listing), _) if not listing.values.any(each => is_same(each, value)) =>
+      :not_listed(listing.values)
     (:list(_, range), :list(items)) => length_problem(range, items.size)
     else => none
   }

@@ -111,7 +111,7 @@ pub spec fn is_a_match(forms: Forms, ids: [FormId], sent: Value, value: Value) -
 }
 
 pub spec fn listed_by(forms: Forms, id: FormId) -> [Value] {
-  if forms.all.get(id) is some(:one_of(listed)) { listed } else { [] }
+  if forms.all.get(id) is some(:one_of(listing)) { listing.values } else { [] }
 }
 
 // What a value is judged as at its place.

@@ -175,7 +175,7 @@ pub spec fn keeps_limits(forms: Forms, form: Form, value: Value) -> Bool {
     (:number(range), :int(_)) => is_between(range, value)
     (:number(range), :float(number)) => number.is_finite() and is_between(range, value)
     (:text(length), :text(text)) => has_length(length, text.char_count())
-    (:one_of(allowed), _) => any each in allowed { are_same(each, value) }
+    (:one_of(listing), _) => any each in listing.values { are_same(each, value) }
     (:list(_, length), :list(items)) => has_length(length, items.size)
     (:record(layout), :record(members)) => keeps_layout(forms, layout, members)
     else => false
@@ -251,7 +251,7 @@ pub spec fn is_for_kind(form: Form, kind: Kind) -> Bool {
   match (form, kind) {
     (:anything, _) | (:null, :null) | (:bool, :bool) | (:integer(_) | :number(_), :number) => true
     (:text(_), :text) | (:list(_, _), :list) | (:record(_), :record) => true
-    (:one_of(allowed), _) => any each in allowed { is_of_kind(each, kind) }
+    (:one_of(listing), _) => any each in listing.values { is_of_kind(each, kind) }
     else => false
   }
 }

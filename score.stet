@@ -387,8 +387,8 @@ inline fn own_score(
   if not form.takes(value.kind()) { return Score { fit: :other_kind, errors: 1 } }
 
   // Its error would hold a copy of the list, and each value that Listed repairs fails here first.
-  if form is :one_of(listed) {
-    is_listed = listed.any(each => is_same(each, value))
+  if form is :one_of(listing) {
+    is_listed = listing.values.any(each => is_same(each, value))
     return if is_listed { Score { recognized: 1 } } else { Score { fit: :faulty, errors: 1 } }
   }
 
@@ -410,5 +410,5 @@ fn needs_own_cleaning(form: Form, value: Value) -> Bool {
 fn is_tag(forms: Forms, choice: Choice) -> Bool {
   proved require is_linked_choice(forms, choice)
 
-  choice.ids is [id] and forms.form(id) is :one_of([_])
+  choice.ids is [id] and forms.form(id) is :one_of(listing) and listing.values.size == 1
 }

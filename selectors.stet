@@ -48,7 +48,8 @@ pub spec fn lists_for(forms: Forms, alternative: FormId, name: Str, value: Value
 
 spec fn has_listed(forms: Forms, field: Choice, value: Value) -> Bool {
   any id in field.ids {
-    forms.all.get(id) is some(:one_of(allowed)) and any each in allowed { are_same(each, value) }
+    forms.all.get(id) is some(:one_of(listing))
+      and any each in listing.values { are_same(each, value) }
   }
 }
 
@@ -127,8 +128,8 @@ fn listed_values(forms: Forms, alternative: FormId, name: Str) -> List<Value>? {
   slot = try layout.slots.get(name)
   var values = List<Value>()
   for id in slot.choice.ids {
-    :one_of(allowed) = forms.form(id) else return none
-    values.extend(allowed)
+    :one_of(listing) = forms.form(id) else return none
+    values.extend(listing.values)
   }
 
   values
@@ -177,7 +178,7 @@ fn lists(forms: Forms, allowed: [RepairSort], field: Choice, value: Value) -> Bo
   }
 
   is_listed = field.ids.any(
-    id => forms.form(id) is :one_of(listed) and listed.any(each => is_same(each, value))
+    id => forms.form(id) is :one_of(listing) and listing.values.any(each => is_same(each, value))
   )
 
   is_listed or can_repair(forms, allowed, field, value)

@@ -35,13 +35,13 @@ pub fn as_listed(forms: Forms, ids: [FormId], value: Value) -> Value? {
   for at, id in ids {
     invariant if found is some(first) { is_a_match(forms, ids, value, :text(first)) }
 
-    :one_of(allowed) = forms.form(id) else continue
-    for index, each in allowed {
+    :one_of(listing) = forms.form(id) else continue
+    for index, each in listing.values {
       invariant every earlier in ids[..at] {
         are_all_found(listed_by(forms, earlier), value, found)
       }
 
-      invariant are_all_found(allowed[..index], value, found)
+      invariant are_all_found(listing.values[..index], value, found)
 
       :text(listed) = each else continue
       if not sent.equals_no_case_ascii(listed) { continue }

@@ -60,8 +60,8 @@ fn contested_texts(forms: [Form]) -> Map<FormId, List<Text>> {
 }
 
 fn texts_of(form: Form) -> List<Str> {
-  :one_of(listed) = form else return []
-  listed.filter_map(value => if value is :text(text) { text[..] } else { none })
+  :one_of(listing) = form else return []
+  listing.values.filter_map(value => if value is :text(text) { text[..] } else { none })
 }
 
 // Finds the names of the fields that have each of these forms as an alternative.

@@ -6,6 +6,7 @@ import ./annotate { annotate }
 import ./flaw { Flaw, SchemaError }
 import ./form { Choice, Form, FormId, Forms, Layout, Slot }
 import ./form_rules { are_alike, are_ids, has_linked_needs, is_linked, is_linked_choice }
+import ./listing { Listing }
 import ./needs { need_flaw }
 import ./rules {
   field_value, has_valid_defaults, has_valid_members, has_valid_own_defaults, is_valid, is_valid_as,
@@ -165,7 +166,7 @@ fn Translator.form(edit self, shape: Shape, place: Str) -> Form {
     :integer(range) => :integer(range)
     :number(range) => :number(range)
     :text(length) => :text(length)
-    :one_of(allowed) => :one_of(allowed)
+    :one_of(allowed) => :one_of(Listing.of(allowed))
     :list(item, length) => :list(@choice(item, "{place}[]"), length)
     :record(record) => :record(@layout(record, place))
     :either(_) | :named(_) => never

@@ -23,7 +23,7 @@ spec fn is_form_of(definitions: Definitions, queue: [Queued], form: Form, shape:
     (:integer(range), :integer(written)) => identical(range, written)
     (:number(range), :number(written)) => identical(range, written)
     (:text(length), :text(written)) => identical(length, written)
-    (:one_of(allowed), :one_of(written)) => identical(allowed, written)
+    (:one_of(listing), :one_of(written)) => identical(listing.values, written)
     (:list(item, length), :list(item_shape, written)) =>
       identical(length, written) and stands_for(definitions, queue, item.ids, item_shape)
     (:record(layout), :record(record)) => layout.unknown_fields == record.unknown_fields

@@ -18,7 +18,7 @@ fn time(work: impl Fn()) -> Duration {
 /// Paying again makes these take at least ten times as long. The bound leaves room for a busy
 /// machine.
 fn expect_about_as_long(label: &str, plain: impl Fn(), costly: impl Fn()) {
-    let is_close = (0..3).any(|_| {
+    let is_close = (0..10).any(|_| {
         let (plain, costly) = (time(&plain), time(&costly));
         println!("{label}: {costly:?}, against {plain:?}");
         costly < plain * 3

@@ -1,12 +1,12 @@
 //! A long list of allowed values is paid for once, and not again by each default that's filled in,
-//! or by each alternative's comparison. `--nocapture` shows the times.
+//! by each alternative's comparison, or by each field that names it. `--nocapture` shows the times.
 use importer::shorthand::*;
 use std::{
     collections::BTreeMap,
     time::{Duration, Instant},
 };
 use stet_recordcheck::{
-    Comparison, Outcome, RecordShape, Relation, Schema, Shape, Value, ALL_REPAIRS,
+    stet, Comparison, Outcome, RecordShape, Relation, Schema, Shape, Value, ALL_REPAIRS,
 };
 
 fn time(work: impl Fn()) -> Duration {
@@ -111,7 +111,7 @@ fn trip_schemas(stop: &Shape) -> [Schema; 2] {
     let rule = Comparison { left: "from".into(), relation: Relation::Less, right: "to".into() };
     [vec![], vec![rule]].map(|comparisons| {
         let trip = |at| {
-            let [from, to] = ["from", "to"].map(|name| required(name, Shape::Named("Stop".into())));
+            let [from, to] = ["from", "to"].map(|name| required(name, named("Stop")));
             let fields = vec![from, to, tag("type", &format!("t{at}"))];
             let comparisons = comparisons.clone();
             Shape::Record(RecordShape { comparisons, ..RecordShape::with_defaults(fields) })
@@ -170,5 +170,32 @@ fn a_comparison_adds_little_whatever_its_fields_allow_and_whatever_is_sent() {
                 expect_about_as_long(&label, || check(&plain), || check(&compared));
             }
         }
+    }
+}
+
+fn named(name: &str) -> Shape {
+    Shape::Named(name.into())
+}
+
+#[test]
+fn alternatives_that_share_70_000_codes_compile_quickly_in_any_order() {
+    let [(_, codes), ..] = long_lists(70_000);
+    let definitions = BTreeMap::from([("Code".into(), Shape::OneOf(codes))]);
+    let compile = |without_codes| {
+        let alternative = |at| {
+            let count = if Some(at) == without_codes { 0 } else { 8 };
+            let codes = (0..count).map(|code| optional(&format!("code{code}"), named("Code")));
+            record_shape(codes.chain([tag("type", &format!("t{at}"))]).collect())
+        };
+
+        let root = Shape::Either((0..300).map(alternative).collect());
+        let limits = stet::Limits::new().memory(100_000_000);
+        let schema = limits.run(|| Schema::compile(&root, &definitions)).unwrap();
+        let sent = record([("code0", text("C00042")), ("type", text("t7"))]);
+        assert_eq!(schema.check(&sent).unwrap(), Outcome::Cleaned(sent));
+    };
+
+    for without_codes in [None, Some(150), Some(299)] {
+        expect_about_as_long("codes", || compile(Some(0)), || compile(without_codes));
     }
 }

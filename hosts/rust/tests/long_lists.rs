@@ -6,7 +6,7 @@ use std::{
     time::{Duration, Instant},
 };
 use stet_recordcheck::{
-    stet, Comparison, Outcome, RecordShape, Relation, Schema, Shape, Value, ALL_REPAIRS,
+    stet, Comparison, Field, Outcome, RecordShape, Relation, Schema, Shape, Value, ALL_REPAIRS,
 };
 
 fn time(work: impl Fn()) -> Duration {
@@ -198,4 +198,80 @@ fn alternatives_that_share_70_000_codes_compile_quickly_in_any_order() {
     for without_codes in [None, Some(150), Some(299)] {
         expect_about_as_long("codes", || compile(Some(0)), || compile(without_codes));
     }
+}
+
+/// The ways that many fields may use the lists `Code` and `Other`, which have no value in common.
+/// Each makes one field, given its name and a value that `Code` lists.
+const USES: [(&str, fn(&str, Value) -> Field); 7] = [
+    ("alone", |name, _| required(name, named("Code"))),
+    ("or null", |name, _| required(name, Shape::Either(vec![Shape::Null, named("Code")]))),
+    ("with a default", |name, code| {
+        defaulted(name, Shape::Either(vec![named("Other"), named("Code")]), code)
+    }),
+    ("in rivals", |name, _| rivals(name, [named("Code"), named("Code")])),
+    ("as a selector", |name, _| rivals(name, [named("Code"), Shape::OneOf(vec![text(name)])])),
+    ("as nearly one", |name, code| rivals(name, [named("Code"), Shape::OneOf(vec![code])])),
+    ("beside another list", |name, _| {
+        rivals(name, [named("Other"), Shape::OneOf(vec![text(name)]), named("Code")])
+    }),
+];
+
+/// A field that takes any of these shapes, each in a record alternative of its own.
+fn rivals<const N: usize>(name: &str, shapes: [Shape; N]) -> Field {
+    let alternatives = shapes.map(|shape| record_shape(vec![required(name, shape)]));
+    required(name, Shape::Either(alternatives.into()))
+}
+
+/// Compiling many uses of long lists should cost the uses plus the lists, and not their product.
+fn expect_lists_paid_once(label: &str, lists: [&[Value]; 2], uses: impl Fn(&str, Value) -> Shape) {
+    let compile = |count: usize, size: usize| {
+        let [code, other] = lists.map(|values| &values[..size]);
+        let mut definitions = BTreeMap::from([
+            ("Code".into(), Shape::OneOf(code.into())),
+            ("Other".into(), Shape::OneOf(other.into())),
+        ]);
+
+        for at in 0..count {
+            let listed = code[size - 1 - at % size].clone();
+            definitions.insert(format!("Use{at}"), uses(&format!("f{at}"), listed));
+        }
+
+        Schema::compile(&Shape::Null, &definitions).unwrap();
+    };
+
+    let (count, size) = (400, lists[0].len());
+    let apart = || {
+        compile(count, 1);
+        compile(1, size);
+    };
+
+    expect_about_as_long(label, apart, || compile(count, size));
+}
+
+#[test]
+fn compiling_does_not_pay_for_a_list_again_for_each_field_that_names_it() {
+    for (sort, values) in long_lists(10_000) {
+        let (code, other) = values.split_at(5_000);
+        for (how, field) in USES {
+            let uses = |name: &str, code| record_shape(vec![field(name, code)]);
+            expect_lists_paid_once(&format!("{sort} {how}"), [code, other], uses);
+        }
+    }
+}
+
+#[test]
+fn nor_for_each_comparison_or_each_name_whose_texts_differ_only_in_case() {
+    let lists = ["C", "c"].map(|letter| -> Vec<Value> {
+        (0..5_000).map(|at| text(&format!("{letter}{at}"))).collect()
+    });
+
+    expect_lists_paid_once("cases", [&lists[0], &lists[1]], |name, code| {
+        record_shape(vec![rivals(name, [named("Code"), named("Other"), Shape::OneOf(vec![code])])])
+    });
+
+    expect_lists_paid_once("compared", [&lists[0], &lists[1]], |name, _| {
+        let fields = vec![required(name, named("Code")), required("to", named("Code"))];
+        let rule = Comparison { left: name.into(), relation: Relation::Less, right: "to".into() };
+        Shape::Record(RecordShape { comparisons: vec![rule], ..RecordShape::with_defaults(fields) })
+    });
 }

@@ -11,7 +11,7 @@ import ./repair { RepairSort }
 import ./repair_rules { holds_as_read, is_met_as_read, keeps_layout_as_read, keeps_limits_as_read }
 import ./rules { has_right_names }
 import ./shape { Range }
-import ./value { Value, compare, is_same }
+import ./value { Value, compare }
 
 // The error is about the value as a whole, or about one of its own fields.
 pub spec fn is_own_error(error: RecordError, value: Value) -> Bool {
@@ -154,8 +154,7 @@ fn broken_limit(form: Form, value: Value) -> Problem? {
     (:integer(_), _) => :not_an_integer
     (:number(range), _) => number_problem(range, value)
     (:text(range), :text(text)) => length_problem(range, text.char_count())
-    (:one_of(listing), _) if not listing.values.any(each => is_same(each, value)) =>
-      :not_listed(listing.values)
+    (:one_of(listing), _) if not listing.has(value) => :not_listed(listing.values)
     (:list(_, range), :list(items)) => length_problem(range, items.size)
     else => none
   }

@@ -15,7 +15,7 @@ import ./repair_rules {
 }
 import ./rules { is_clean, is_clean_as, is_complete, is_valid, is_valid_as, takes_kind }
 import ./selectors { selected }
-import ./value { Value, is_same }
+import ./value { Value }
 import ./value_rules { value_count }
 
 // How well a value fits a form, from best to worst. An exact fit needs no cleaning. It has to
@@ -388,8 +388,11 @@ inline fn own_score(
 
   // Its error would hold a copy of the list, and each value that Listed repairs fails here first.
   if form is :one_of(listing) {
-    is_listed = listing.values.any(each => is_same(each, value))
-    return if is_listed { Score { recognized: 1 } } else { Score { fit: :faulty, errors: 1 } }
+    return if listing.has(value) {
+      Score { recognized: 1 }
+    } else {
+      Score { fit: :faulty, errors: 1 }
+    }
   }
 
   errors = own_errors(forms, form, value, changes, limit: 0, allowed: allowed).total

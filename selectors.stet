@@ -8,7 +8,7 @@ import ./form_rules { all_list, are_ids, is_linked, is_linked_choice, is_usable 
 import ./reading { can_repair }
 import ./repair { RepairSort }
 import ./slips { as_number }
-import ./value { Value, distinct, is_same }
+import ./value { Value, distinct }
 import ./value_rules { are_same, has_same }
 
 pub fn find_selectors(forms: Forms, records: [FormId]) -> Set<Text> {
@@ -177,9 +177,7 @@ fn lists(forms: Forms, allowed: [RepairSort], field: Choice, value: Value) -> Bo
     not has_listed(forms, field, number)
   }
 
-  is_listed = field.ids.any(
-    id => forms.form(id) is :one_of(listing) and listing.values.any(each => is_same(each, value))
-  )
+  is_listed = field.ids.any(id => forms.form(id) is :one_of(listing) and listing.has(value))
 
   is_listed or can_repair(forms, allowed, field, value)
 }

@@ -1,5 +1,6 @@
 // The data that partners send, once the caller has parsed it.
 
+import xxh
 import ./value_rules { are_same, has_same, is_of_kind, order_between }
 
 // A record, or any part of one.
@@ -104,7 +105,7 @@ pub fn distinct(values: [Value]) -> List<Value> {
   claim every value in values { has_same(result, value) }
 
   // A schema may list very many values, so only those with the same digest are compared.
-  var kept = List<Value>(), positions = Map<Text, List<Size>>()
+  var kept = List<Value>(), positions = Map<u64, List<Size>>()
   for value in values {
     invariant every _, alike in positions {
       every at in alike { at < kept.size }
@@ -119,21 +120,46 @@ pub fn distinct(values: [Value]) -> List<Value> {
   kept
 }
 
-// Values that are the same have the same digest, and others seldom do.
-fn digest(value: Value) -> Text {
+// Values that are the same have the same digest, and others seldom do. It leaves out the parts of
+// a list or a record that has more than `reach` of them, where `reach` falls by one at each level.
+pub fn digest(value: Value, reach: Int = Int.max_value()) -> u64 {
   match value {
-    :null => "null"
-    :bool(truth) => "{truth}"
-    :int(number) => "{number}"
-    :float(number) => float_text(number)
-    :text(text) => text
-    :list(items) => items.map(digest).join(",")
-    :record(members) => members.map((name, member) => "{name}:{digest(member)}").sorted().join(",")
+    :bool(truth) => if truth { 1 } else { 2 }
+    :int(number) => u64.wrap(number)
+    :float(number) => if whole_of(number) is some(whole) { u64.wrap(whole) } else { number.bits() }
+    :text(text) => xxh.xxh64(text)
+    :list(items) if items.size <= reach => mixed(items.map(item => digest(item, reach - 1)))
+    :record(members) if members.size <= reach =>
+      mixed(members.keys().sorted().map(name => xxh.xxh64(name, digest(members[name], reach - 1))))
+    else => 0
   }
+}
+
+// The least reach with which a digest leaves out no part of the value.
+pub fn reach_of(value: Value) -> Int {
+  reaches: List<Int> = match value {
+    :list(items) => items.map(item => reach_of(item))
+    :record(members) => members.map((_, member) => reach_of(member))
+    else => return 0
+  }
+
+  inner = reaches.max() else return 0
+  max(reaches.size, inner.checked_add(1) else panic("no value that fits in memory is 2^63 deep"))
+}
+
+fn mixed(digests: [u64]) -> u64 {
+  var total: u64 = 0
+  for each in digests { total = xxh.xxh64(each.le_bytes(), total) }
+  total
+}
+
+// Returns the integer that a float is the same as, if there is one.
+fn whole_of(number: F64) -> Int? {
+  if number.to_int() is some(whole) and F64(whole) == number { whole } else { none }
 }
 
 // Writes a whole float as the integer that it's the same as. `"{number}"` would round the last
 // digits of a large one, and so give another integer.
 pub fn float_text(number: F64) -> Text {
-  if number.to_int() is some(whole) and F64(whole) == number { "{whole}" } else { "{number}" }
+  if whole_of(number) is some(whole) { "{whole}" } else { "{number}" }
 }

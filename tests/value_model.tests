@@ -2,6 +2,7 @@
 
 import random { Rng }
 import ./samples { pick }
+import ../listing { Listing }
 import ../value { Value, compare, distinct, is_same }
 
 // Returns a number whose sign is that of `left - right`, or none if the two have no order.
@@ -141,4 +142,23 @@ test "lists and records are the same when the model's are" (seed: u64) {
   values = List.filled_by(24, at => random_small_value(edit rng, 1 + at % 2))
   expect_models_orders(values)
   expect "{distinct(values)}" == "{without_repeats(values)}"
+}
+
+fn expect_models_members(values: [Value]) {
+  for size in 1..values.size {
+    listing = Listing.of(values[..size])
+    for value in values {
+      expect listing.has(value) == values[..size].any(each => is_equal(each, value))
+    }
+  }
+}
+
+test "a list of any length has just the values that the model finds in it" (seed: u64) {
+  var rng = random.new(seed)
+  expect_models_members(List.filled_by(24, at => random_small_value(edit rng, at % 3)))
+
+  var numbers =
+    neighbors(Int.min_value() >> rng.below(64)) + neighbors(Int.max_value() >> rng.below(64))
+  rng.shuffle(edit numbers)
+  expect_models_members(numbers)
 }

@@ -275,3 +275,18 @@ fn nor_for_each_comparison_or_each_name_whose_texts_differ_only_in_case() {
         Shape::Record(RecordShape { comparisons: vec![rule], ..RecordShape::with_defaults(fields) })
     });
 }
+
+#[test]
+fn a_long_list_does_not_read_all_of_a_huge_value_at_each_level() {
+    let [.., (_, lists), _] = long_lists(100);
+    let [short, long] = [&lists[..1], &lists].map(|listed| {
+        let shapes = [Shape::OneOf(listed.into()), Shape::Null, list_shape(named("Node"), 0)];
+        let definitions = BTreeMap::from([("Node".into(), Shape::Either(shapes.into()))]);
+        Schema::compile(&named("Node"), &definitions).unwrap()
+    });
+
+    let wide = Value::List(vec![Value::Null; 20_000]);
+    let sent = (0..120).fold(wide, |inner, _| Value::List(vec![inner]));
+    let check = |schema: &Schema| assert!(matches!(schema.check(&sent), Ok(Outcome::Cleaned(_))));
+    expect_about_as_long("huge value", || check(&short), || check(&long));
+}

@@ -20,7 +20,7 @@
 13. Every repair is counted, and listed while there's room. Rules 10 and 11 hold for a cleaned record's repairs as they do for a rejection's errors.
 14. An alternative never accepts a record that breaks one of its needs, with or without repairs. So where it cleans a record to one with a need's first field, that has the second too.
 15. Listed never picks between two texts that are listed for fields of one name, anywhere in the schema.
-16. A long list of allowed values isn't paid for again by each default that's filled in, or by each alternative's comparison.
+16. A long list of allowed values isn't paid for again by each default that's filled in, by each alternative's comparison, or, in compiling, by each field that names it.
 
 ## Other rules that a user would notice
 - Unless a repair is allowed, cleaning never converts a value, such as the text "3" to the number 3. It fills in defaults, and drops unknown fields where the schema asks for that.

@@ -3,10 +3,10 @@
 
 import ./form { Choice, Form, FormId, Forms }
 import ./form_rules {
-  all_list, are_alike, are_pools, is_alike, is_linked, is_linked_choice, is_linked_form,
+  are_alike, are_ids, are_pools, is_alike, is_linked, is_linked_choice, is_linked_form,
 }
 import ./pools { PoolsByIds, find_pools }
-import ./selectors { find_selectors }
+import ./selectors { SelectorsByIds, are_selectors, find_selectors }
 import ./spellings { Spellings }
 
 // Gives every choice its selectors and pools, and the forms their spellings.
@@ -16,17 +16,19 @@ pub fn annotate(edit forms: Forms, edit root: Choice) {
   claim are_alike(forms, old forms) and root.ids == old root.ids
 
   forms.spellings = Spellings.of(forms.all)
-  pools = find_pools(edit forms, root)
+  choices = all_alternatives(forms, root)
+  pools = find_pools(edit forms, choices)
+  selectors = find_selectors(forms, choices)
 
   spec pooled = forms
-  var finder = Finder { forms, pools }
-  finder.add_to(edit root)
+  findings = Findings { pools, selectors, forms: proof_only(forms) }
+  findings.add_to(edit root)
   for at, edit form in forms.all {
     invariant every id in 0..at {
       is_alike(forms.all[id], pooled.all[id]) and is_linked_form(pooled, forms.all[id])
     }
 
-    finder.add_within(edit form)
+    findings.add_within(edit form)
   }
 
   prove every choice: Choice {
@@ -42,17 +44,31 @@ proof fn stays_linked(before: Forms, after: Forms, choice: Choice) {
   claim is_linked_choice(after, choice)
 }
 
-// Many fields may use one named choice, so each list of alternatives is only searched once.
-type Finder { forms: Forms, pools: PoolsByIds, found: Map<List<FormId>, Set<Text>> = Map() }
-  claim is_linked(@forms)
-  claim every ids, pools in @pools { are_pools(@forms, ids, pools) }
-  claim every records, names in @found {
-    every name in names { all_list(@forms, records, name) }
+// Lists the alternatives of each choice in the schema.
+fn all_alternatives(forms: Forms, root: Choice) -> List<List<FormId>> {
+  proved require is_linked(forms) and is_linked_choice(forms, root)
+  claim every ids in result { are_ids(ids, forms.all.size) }
+
+  var choices: List<List<FormId>> = [root.ids]
+  for form in forms.all {
+    match form {
+      :list(item, _) => choices.push(item.ids)
+      :record(layout) => for _, slot in layout.slots { choices.push(slot.choice.ids) }
+      else => {}
+    }
   }
 
-fn Finder.add_within(edit self, edit form: Form) {
+  choices
+}
+
+// What was found for each list of alternatives.
+type Findings { pools: PoolsByIds, selectors: SelectorsByIds, forms: ProofOnly<Forms> }
+  claim every ids, pools in @pools { are_pools(@forms, ids, pools) }
+  claim are_selectors(@selectors, @forms)
+
+fn Findings.add_within(self, edit form: Form) {
   proved require is_linked_form(@forms, form)
-  claim identical(@forms, old @forms) and is_linked_form(@forms, form) and is_alike(form, old form)
+  claim is_linked_form(@forms, form) and is_alike(form, old form)
 
   match edit form {
     :list(item, _) => @add_to(edit item)
@@ -61,26 +77,10 @@ fn Finder.add_within(edit self, edit form: Form) {
   }
 }
 
-fn Finder.add_to(edit self, edit choice: Choice) {
+fn Findings.add_to(self, edit choice: Choice) {
   proved require is_linked_choice(@forms, choice)
-  claim identical(@forms, old @forms)
-    and is_linked_choice(@forms, choice)
-    and choice.ids == old choice.ids
+  claim is_linked_choice(@forms, choice) and choice.ids == old choice.ids
 
   if @pools.get(choice.ids) is some(pools) { choice.pools = pools }
-
-  records = choice.ids.filter(id => @forms.form(id) is :record(_))
-  if records.size < 2 { return }
-
-  if @found.get(records) is some(names) {
-    choice.selectors = names
-  } else {
-    choice.selectors = find_selectors(@forms, records)
-    @found[records] = choice.selectors
-  }
-
-  // Only the records matter to a selector.
-  prove every id in choice.ids {
-    if @forms.all[id] is :record(_) { records.has(id) }
-  }
+  if @selectors.get(choice.ids) is some(names) { choice.selectors = names }
 }

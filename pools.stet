@@ -2,8 +2,8 @@
 // the same name often have the same pool, even if one of them also allows null. A value is then
 // ranked among those alternatives once, and not once for each choice.
 
-import ./form { Choice, FormId, Forms, PoolId }
-import ./form_rules { are_ids, are_pools, is_linked, is_linked_choice, is_pool }
+import ./form { FormId, Forms, PoolId }
+import ./form_rules { are_ids, are_pools, is_pool }
 import ./value { Kind }
 
 // The pools for each list of alternatives that has any.
@@ -11,12 +11,11 @@ pub type PoolsByIds = Map<List<FormId>, Map<Kind, PoolId>>
 
 // Fills in `forms.pools`. A choice that shares no alternative with another gets none, since it's
 // only asked about a value once.
-pub fn find_pools(edit forms: Forms, root: Choice) -> PoolsByIds {
-  proved require is_linked(forms) and is_linked_choice(forms, root)
+pub fn find_pools(edit forms: Forms, choices: [List<FormId>]) -> PoolsByIds {
+  proved require every ids in choices { are_ids(ids, forms.all.size) }
   claim identical(forms.all, old forms.all) and (old forms.pools).is_prefix_of(forms.pools)
   claim every ids, pools in result { are_pools(forms, ids, pools) }
 
-  choices = all_alternatives(forms, root)
   var uses = Map<FormId, Int>()
   for ids in choices {
     for id in ids { uses.increment(id) }
@@ -50,23 +49,6 @@ pub fn find_pools(edit forms: Forms, root: Choice) -> PoolsByIds {
   }
 
   found
-}
-
-// Lists the alternatives of each choice in the schema.
-fn all_alternatives(forms: Forms, root: Choice) -> List<List<FormId>> {
-  proved require is_linked(forms) and is_linked_choice(forms, root)
-  claim every ids in result { are_ids(ids, forms.all.size) }
-
-  var choices: List<List<FormId>> = [root.ids]
-  for form in forms.all {
-    match form {
-      :list(item, _) => choices.push(item.ids)
-      :record(layout) => for _, slot in layout.slots { choices.push(slot.choice.ids) }
-      else => {}
-    }
-  }
-
-  choices
 }
 
 // If no alternative takes the kind, they all tie, and so the first one stands for them.

@@ -5,31 +5,82 @@
 import ./error_rules { form_lists }
 import ./form { Choice, FormId, Forms }
 import ./form_rules { all_list, are_ids, is_linked, is_linked_choice, is_usable }
+import ./overlaps { Overlaps, OwnedList }
 import ./reading { can_repair }
 import ./repair { RepairSort }
 import ./slips { as_number }
 import ./value { Value, distinct }
 import ./value_rules { are_same, has_same }
 
-pub fn find_selectors(forms: Forms, records: [FormId]) -> Set<Text> {
-  proved require is_linked(forms) and are_ids(records, forms.all.size)
-  proved require forms.all[records[0]] is :record(_)
-  claim every name in result { all_list(forms, records, name) }
+// The selectors for each list of alternatives that has any.
+pub type SelectorsByIds = Map<List<FormId>, Set<Text>>
 
-  :record(first) = forms.form(records[0]) else never
-  Set.of(first.slots.keys().filter(name => is_selector(forms, records, name)))
+pub spec fn are_selectors(selectors: SelectorsByIds, forms: Forms) -> Bool {
+  every ids, names in selectors {
+    every name in names { all_list(forms, ids, name) }
+  }
 }
 
-fn is_selector(forms: Forms, records: [FormId], name: Str) -> Bool {
-  proved require is_linked(forms) and are_ids(records, forms.all.size)
-  claim if result { all_list(forms, records, name) }
+pub fn find_selectors(forms: Forms, choices: [List<FormId>]) -> SelectorsByIds {
+  proved require is_linked(forms) and every ids in choices { are_ids(ids, forms.all.size) }
+  claim are_selectors(result, forms)
 
-  var values = List<Value>()
-  for id in records {
-    values.append(distinct(listed_values(forms, id, name) else return false))
+  // Only the records matter to a selector, and many choices may have the same ones.
+  var by_records = SelectorsByIds(), lists = Set<FormId>()
+  for ids in choices {
+    invariant are_selectors(by_records, forms)
+
+    records = records_among(forms, ids)
+    if records.size < 2 or by_records.has(records) { continue }
+
+    :record(first) = forms.form(records[0]) else never
+    var names = Set<Text>()
+    for name, _ in first.slots {
+      owned = lists_for_field(forms, records, name) else continue
+      for each in owned { lists.add(each.list) }
+      names.add(name)
+    }
+
+    by_records[records] = names
   }
 
-  distinct(values).size == values.size
+  overlaps = Overlaps.among(forms.all, lists)
+  for records, edit names in by_records {
+    names.retain(
+      name => lists_for_field(forms, records, name) is some(owned) and overlaps.are_apart(owned)
+    )
+  }
+
+  var found = SelectorsByIds()
+  for ids in choices {
+    invariant are_selectors(found, forms)
+
+    if by_records.get(records_among(forms, ids)) is some(names) and not names.is_empty() {
+      found[ids] = names
+    }
+  }
+
+  found
+}
+
+fn records_among(forms: Forms, ids: [FormId]) -> List<FormId> {
+  ids.filter(id => forms.all.get(id) is some(:record(_)))
+}
+
+// Returns none unless each of the records has this field, and allows only listed values for it.
+fn lists_for_field(forms: Forms, records: [FormId], name: Str) -> List<OwnedList>? {
+  claim if result is not none { all_list(forms, records, name) }
+
+  var lists = List<OwnedList>()
+  for owner in records {
+    some(:record(layout)) = forms.all.get(owner) else return none
+    for list in (try layout.slots.get(name)).choice.ids {
+      if forms.all.get(list) is not some(:one_of(_)) { return none }
+      lists.push(OwnedList { owner, list })
+    }
+  }
+
+  lists
 }
 
 // The alternative is a record that has this very value in a list for this field.

@@ -187,3 +187,31 @@ test "fields that share alternatives, each with others of its own, get the model
     Judge { definitions }.expect_outcomes(schema, root, sent)
   }
 }
+
+test "alternatives that name the same lists, or lists that overlap, get the model's outcome" (
+  seed: u64,
+) {
+  var rng = random.new(seed)
+  values = List.filled_by(12, at => if at < 10 { Value.int(at) } else { :float(F64(at - 10)) })
+  lists = List.filled_by(
+    8,
+    _ => Shape.one_of(List.filled_by(1 + rng.below(2), _ => pick(edit rng, values))),
+  )
+  definitions = Map.of(List.filled_by(lists.size, at => at), at => ("{at}", lists[at]))
+  root = either(List.filled_by(2 + rng.below(2), at => {
+    fields = candidates.map(
+      name => optional(
+        name,
+        either(List.filled_by(1 + rng.below(2), _ => Shape.named("{rng.below(lists.size)}"))),
+      )
+    )
+    record(fields + [required("{at}", :null)])
+  }))
+
+  schema = Schema.compile(root, definitions)
+  for name in candidates {
+    for value in [Value.int(-1), pick(edit rng, values)] {
+      Judge { definitions }.expect_outcomes(schema, root, :record(Map.of_pairs([(name, value)])))
+    }
+  }
+}

@@ -5,7 +5,7 @@ import ./helpers { defaulted, errors, number, parse, record, required }
 import ./value_model { is_equal }
 import ../flaw { SchemaError }
 import ../recordcheck { Schema }
-import ../shape { Comparison, RecordShape, Relation, Shape }
+import ../shape { Comparison, Range, RecordShape, Relation, Shape }
 import ../value { Value }
 
 fn only_error(shape: Shape, sent: Value) -> Text {
@@ -75,6 +75,16 @@ test "that goes for each character that's unsafe to print" {
       expect_safely_named("a\\{char}0")
     }
   }
+}
+
+test "a character that can't be seen in a name is escaped" {
+  (sent, told) = each(
+    (`{"\ufeffsku": "k"}`, `["\ufeffsku"]: isn't a known field`),
+    (`{"sku\u00a0": "k"}`, `["sku\u00a0"]: isn't a known field`),
+    (`{"größe 1": "k"}`, `["größe 1"]: isn't a known field`),
+  )
+
+  expect errors(record([required("sku", :text(Range {}))]), sent) == ["sku: is required", told]
 }
 
 fn expect_named_as_the_other_field(name: Str) {

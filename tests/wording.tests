@@ -1,11 +1,13 @@
 // Partners do what an error's text says, so these read the text back as a partner would.
 
 import json
-import ./helpers { defaulted, errors, number, parse, record, required }
+import ./helpers { defaulted, errors, number, optional, parse, record, refusal, required }
 import ./value_model { is_equal }
 import ../flaw { SchemaError }
+import ../path { name_text }
+import ../problem { RecordError }
 import ../recordcheck { Schema }
-import ../shape { Comparison, Range, RecordShape, Relation, Shape }
+import ../shape { Comparison, Need, Range, RecordShape, Relation, Shape }
 import ../value { Value }
 
 fn only_error(shape: Shape, sent: Value) -> Text {
@@ -85,6 +87,63 @@ test "a character that can't be seen in a name is escaped" {
   )
 
   expect errors(record([required("sku", :text(Range {}))]), sent) == ["sku: is required", told]
+}
+
+// The ticket's characters, with Unicode's spaces written out.
+fn is_invisible(char: Char) -> Bool {
+  Int(char) is 0xfeff | 0xad | 0x200b..=0x200d | 0x2060..=0x2064 | 9..=13 | 0x85 | 0xa0 | 0x1680
+    | 0x2000..=0x200a | 0x2028 | 0x2029 | 0x202f | 0x205f | 0x3000
+}
+
+// Returns one of each sort of text that gives a name in JSON.
+fn texts_that_give(name: Str) -> List<Text> {
+  fields = [defaulted("a", number(), `2`), optional(name, number())]
+  rule = Comparison { left: "a", relation: :less, right: name }
+  need = Need { field: name, needs: "b" }
+  :cleaned(_, [repair], _) = Schema.compile(record(fields))
+      .check_with_repairs(with_member(name, :text("1")), [:number])
+    else panic("there isn't just one repair")
+  both = Value.record(Map.of_pairs([(Text("a"), Value.int(2)), (name, :int(1))]))
+  [
+    "{repair}",
+    only_error(record([]), with_member(name, :null)),
+    only_error(:record(RecordShape { fields, comparisons: [rule] }), both),
+    only_error(
+      :record(RecordShape { fields: fields + [optional("b", :null)], needs: [need] }),
+      both,
+    ),
+    only_error(:one_of([with_member(name, :null)]), :record(Map())),
+    refusal(:record(RecordShape { fields, needs: [Need { field: name, needs: name }] }))
+      else panic("the schema wasn't refused"),
+  ]
+}
+
+fn with_member(name: Str, member: Value) -> Value { :record(Map.of_pairs([(Text(name), member)])) }
+
+test "each character that can't be seen is escaped, wherever a name is given in JSON" {
+  for code in 0..=0xffff {
+    char = Char.of(u32(code)) else continue
+    if not is_invisible(char) { continue }
+    name = "n{char}"
+    for text in texts_that_give(name) {
+      expect not text.contains("{char}")
+      expect json.unquote(`"` + (text.split('"').get(1) else "") + `"`) == name
+    }
+  }
+}
+
+test "any other that's safe to print is given as it is" {
+  for code in 0..=0x10_ffff {
+    char = Char.of(u32(code)) else continue
+    if is_invisible(char) or char.is_unsafe_to_print() or char is '"' | '\\' { continue }
+    expect name_text("-{char}") == "[\"-{char}\"]"
+  }
+}
+
+test "a path keeps the name as it was sent, and an allowed text isn't a name" {
+  expect Schema.compile(record([])).check(with_member("\u{feff}sku", :null))
+    == :rejected([RecordError { path: [:field("\u{feff}sku")], problem: :unknown_field }], 1)
+  expect only_error(:one_of([:text("a\u{a0}")]), :text("b")) == "must be \"a\u{a0}\""
 }
 
 fn expect_named_as_the_other_field(name: Str) {

@@ -44,5 +44,5 @@
 - Nothing is repaired inside a listed list or record, or inside an unknown field that's kept.
 - A value that's judged as a number, though no repair is accepted, is that number in a comparison too.
 - A tag or a selector that's taken as left out doesn't name an alternative, even if its default would.
-- An error's text never quotes a value that was sent. It does name an unknown field, with JSON escapes for control characters, line breaks and marks that change the text's direction.
+- An error's text never quotes a value that was sent. It does name an unknown field, with JSON escapes for control characters, line breaks and marks that change the text's direction, and for characters that can't be seen: U+FEFF, U+00AD, U+200B to U+200D, U+2060 to U+2064, and every Unicode space but the plain one. Those last are escaped wherever a name is given in JSON, even inside a listed record, but not in a listed text. A `path` keeps the name as it was sent.
 - A schema is also refused for an empty range or list of choices, a limit that isn't finite, an allowed value that is or holds NaN, a repeated field, an undefined name, a name that stands for itself, a default that would be filled in without end, a comparison of a field with itself, a comparison whose fields aren't both numbers or both text, two defaults that break a comparison, or a need that names an undeclared field or the same field twice. Only the first flaw is reported, and unused definitions count. An infinity may be listed, and there's no further search for parts of a schema that can't be met.

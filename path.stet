@@ -30,11 +30,23 @@ fn is_word(name: Str) -> Bool {
   not name.is_empty() and name.bytes.all(byte => byte.is_letter() or byte.is_digit() or byte == '_')
 }
 
-// JSON allows some characters that start a line or turn text around, so those are escaped too.
+// JSON allows some characters that start a line, turn text around or can't be seen, so those are
+// escaped too.
 fn quoted(name: Str) -> Text {
+  quote_escaping(name, char => char.is_unsafe_to_print() or is_invisible(char))
+}
+
+// With one of these in it, a name looks just like another.
+pub fn is_invisible(char: Char) -> Bool {
+  (char.is_space() and char != ' ')
+    or char is '\u{feff}' | '\u{ad}' | '\u{200b}'..='\u{200d}' | '\u{2060}'..='\u{2064}'
+}
+
+// Writes a name in JSON, and escapes these characters besides those that JSON has to.
+pub fn quote_escaping(name: Str, is_escaped: fn(Char) -> Bool) -> Text {
   var text = ""
   for char in json.quote(name).chars {
-    if char.is_unsafe_to_print() {
+    if is_escaped(char) {
       var units = List<u16>()
       units.extend_utf16("{char}")
       for unit in units { text.add("\\u{Int(unit).hex(4)}") }

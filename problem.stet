@@ -1,7 +1,7 @@
 // What can be wrong with a record.
 
 import json
-import ./path { Step, name_text, part_at, path_text }
+import ./path { Step, is_invisible, name_text, part_at, path_text, quote_escaping }
 import ./shape { Relation }
 import ./value { Kind, Value, float_text }
 
@@ -78,7 +78,10 @@ fn literal(value: Value) -> Text {
     :float(number) => float_text(number)
     :text(text) => json.quote(text)
     :list(items) => "[{items.map(literal).join(", ")}]"
-    :record(members) =>
-      "\{{members.map((name, member) => "{json.quote(name)}: {literal(member)}").join(", ")}}"
+    :record(members) => {
+      pairs =
+        members.map((name, member) => "{quote_escaping(name, is_invisible)}: {literal(member)}")
+      "\{{pairs.join(", ")}}"
+    }
   }
 }

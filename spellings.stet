@@ -1,6 +1,7 @@
 // The texts that are listed for all fields of one name, anywhere in the schema. Listed mustn't pick
 // between two of them that differ only in case, such as "mW" and "MW", which are called rivals.
 
+import xxh
 import ./form { Form, FormId }
 
 // Fields of many names may share a long list, so a name doesn't get its own copy of the texts.
@@ -38,26 +39,30 @@ pub fn Spellings.of(forms: [Form]) -> Spellings {
   Spellings { tables: tables.values(), tables_by_name }
 }
 
-// Finds each form's texts that have a rival anywhere at all. Most schemas have none.
+// Finds each form's texts that may have a rival anywhere at all. Most schemas have none.
 fn contested_texts(forms: [Form]) -> Map<FormId, List<Text>> {
-  var first = Map<Text, Str>(), lowers = Set<Text>()
+  var first = Map<u64, Str>(), keys = Set<u64>()
   for form in forms {
-    for text in texts_of(form) {
-      lower = text.lower_ascii()
-      if first.get_or_insert(lower, text) != text { lowers.add(lower) }
+    texts = texts_of(form)
+    first.reserve(texts.size)
+    for text in texts {
+      key = caseless_digest(text)
+      if first.get_or_insert(key, text) != text { keys.add(key) }
     }
   }
 
   var contested = Map<FormId, List<Text>>()
-  if lowers.is_empty() { return contested }
+  if keys.is_empty() { return contested }
   for id, form in forms {
     for text in texts_of(form) {
-      if lowers.has(text.lower_ascii()) { contested.get_or_insert(id, []).push(text) }
+      if keys.has(caseless_digest(text)) { contested.get_or_insert(id, []).push(text) }
     }
   }
 
   contested
 }
+
+fn caseless_digest(text: Str) -> u64 { xxh.xxh64(text.lower_ascii()) }
 
 fn texts_of(form: Form) -> List<Str> {
   :one_of(listing) = form else return []

@@ -64,7 +64,7 @@ pub fn translate(root: Shape, definitions: Map<Text, Shape>) -> (Forms, Choice) 
 }
 
 type Translator {
-  definitions: Map<Text, Shape>,
+  definitions: read Map<Text, Shape>,
 
   // A shape's position here is its form's id. It has that id before it's translated, so it can
   // contain itself.

@@ -70,7 +70,16 @@ pub fn Forms.kinds(self, choice: Choice) -> List<Kind> {
   proved require is_linked_choice(self, choice)
   claim every kind: Kind { result.has(kind) == takes_kind(self, choice, kind) }
 
-  Kind.all.filter(kind => @takes(choice, kind))
+  var kinds = List<Kind>()
+  for at, kind in Kind.all {
+    invariant every each: Kind {
+      kinds.has(each) == (Int(each) < at and takes_kind(self, choice, each))
+    }
+
+    if @takes(choice, kind) { kinds.push(kind) }
+  }
+
+  kinds
 }
 
 // Lists the values that any of the alternatives lists, each once, in the schema's order.

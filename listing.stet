@@ -1,7 +1,7 @@
 // A list of allowed values, after it's compiled. It may be very long and have many users, so what
 // they ask of it is worked out once.
 
-import ./value { Kind, Value, digest, is_same, reach_of }
+import ./value { Kind, Value, digest, is_same, reach_of, same_values_share_a_digest }
 import ./value_rules { are_same, is_of_kind }
 
 pub type Listing { pub readonly values: List<Value>, kinds: List<Kind>, index: Index? }
@@ -54,6 +54,12 @@ pub fn Listing.has(self, value: Value) -> Bool {
   claim result == any each in @values { are_same(each, value) }
 
   index = @index else return @values.any(each => is_same(each, value))
+  prove every each in @values {
+    if are_same(each, value) { digest(each, index.reach) == digest(value, index.reach) }
+  } by {
+    same_values_share_a_digest(each, value, index.reach)
+  }
+
   index.positions.get(digest(value, index.reach)) is some(alike)
     and alike.any(at => is_same(@values[at], value))
 }

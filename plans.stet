@@ -3,6 +3,7 @@
 
 import ./form { Choice, FormId, Forms, Layout }
 import ./form_rules { is_linked_choice, is_linked_form, is_usable }
+import ./repair_rules { passes_as }
 import ./rules { has_valid_defaults, has_valid_own_defaults, is_clean, is_valid, is_valid_as }
 import ./score { Memo, closest }
 import ./value { Value }
@@ -35,12 +36,15 @@ pub spec fn are_field_plans(plans: FieldPlans, forms: Forms, layout: Layout) -> 
 
 pub spec fn is_plan(plan: Plan, forms: Forms, choice: Choice, value: Value) -> Bool {
   :by_form(id, parts) = plan else return is_clean(forms, choice, value)
-  choice.ids.has(id) and is_valid_as(forms, id, value) and match (forms.all.get(id), value) {
-    (some(:list(item_choice, _)), :list(items)) => parts.size == items.size
-      and every at, part in parts { is_plan(part, forms, item_choice, items[at]) }
-    (some(:record(layout)), :record(members)) => are_member_plans(parts, forms, layout, members)
-    else => false
-  }
+  choice.ids.has(id)
+    and is_valid_as(forms, id, value)
+    and passes_as(forms, [], id, value)
+    and match (forms.all.get(id), value) {
+      (some(:list(item_choice, _)), :list(items)) => parts.size == items.size
+        and every at, part in parts { is_plan(part, forms, item_choice, items[at]) }
+      (some(:record(layout)), :record(members)) => are_member_plans(parts, forms, layout, members)
+      else => false
+    }
 }
 
 pub spec fn are_member_plans(
@@ -97,6 +101,13 @@ fn plan_for(forms: Forms, choice: Choice, value: Value, edit memo: Memo) -> Plan
       parts.push(plan_for(forms, item_choice, item, edit memo.parts[at]))
     }
     (:record(layout), :record(members)) => for at in 0..members.size {
+      invariant memo.describes(forms, [], value) and parts.size == at
+      invariant every i, part in parts {
+        if layout.slots.get(members.key_at(i)) is some(slot) {
+          is_plan(part, forms, slot.choice, members.value_at(i))
+        }
+      }
+
       parts.push(
         if layout.slots.get(members.key_at(at)) is some(slot) {
           plan_for(forms, slot.choice, members.value_at(at), edit memo.parts[at])

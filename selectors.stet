@@ -36,6 +36,8 @@ pub fn find_selectors(forms: Forms, choices: [List<FormId>]) -> SelectorsByIds {
     :record(first) = forms.form(records[0]) else never
     var names = Set<Text>()
     for name, _ in first.slots {
+      invariant every each in names { all_list(forms, records, each) }
+
       owned = lists_for_field(forms, records, name) else continue
       for each in owned { lists.add(each.list) }
       names.add(name)
@@ -54,6 +56,10 @@ pub fn find_selectors(forms: Forms, choices: [List<FormId>]) -> SelectorsByIds {
   var found = SelectorsByIds()
   for ids in choices {
     invariant are_selectors(found, forms)
+
+    prove every name: Text {
+      if all_list(forms, records_among(forms, ids), name) { all_list(forms, ids, name) }
+    }
 
     if by_records.get(records_among(forms, ids)) is some(names) and not names.is_empty() {
       found[ids] = names

@@ -1,5 +1,7 @@
 // The data that partners send, once the caller has parsed it.
 
+part proofs/value
+
 import xxh
 import ./value_rules { are_same, has_same, is_of_kind, order_between }
 

@@ -13,9 +13,9 @@ import ./spellings { Spellings }
 pub fn annotate(edit forms: Forms, edit root: Choice) {
   proved require is_linked(forms) and is_linked_choice(forms, root)
   claim is_linked(forms) and is_linked_choice(forms, root)
-  claim are_alike(forms, old forms) and root.ids == old root.ids
+  claim are_alike(forms, old forms) and root.ids == old root.ids and root.field == old root.field
+  claim forms.spellings.describe(forms.all)
 
-  forms.spellings = Spellings.of(forms.all)
   choices = all_alternatives(forms, root)
   pools = find_pools(edit forms, choices)
   selectors = find_selectors(forms, choices)
@@ -31,6 +31,7 @@ pub fn annotate(edit forms: Forms, edit root: Choice) {
     findings.add_within(edit form)
   }
 
+  forms.spellings = Spellings.of(forms.all)
   prove every choice: Choice {
     if is_linked_choice(pooled, choice) { is_linked_choice(forms, choice) }
   } by {
@@ -79,7 +80,9 @@ fn Findings.add_within(self, edit form: Form) {
 
 fn Findings.add_to(self, edit choice: Choice) {
   proved require is_linked_choice(@forms, choice)
-  claim is_linked_choice(@forms, choice) and choice.ids == old choice.ids
+  claim is_linked_choice(@forms, choice)
+    and choice.ids == old choice.ids
+    and choice.field == old choice.field
 
   if @pools.get(choice.ids) is some(pools) { choice.pools = pools }
   if @selectors.get(choice.ids) is some(names) { choice.selectors = names }

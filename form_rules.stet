@@ -16,16 +16,18 @@ pub spec fn defaults_agree(forms: Forms, layout: Layout) -> Bool {
   every comparison in layout.comparisons { holds(forms, comparison, layout, Map()) }
 }
 
-// Every choice in the forms leads to other forms, and its selectors and pools are in them.
+// Every choice in the forms leads to other forms, and its selectors and pools are in them. It
+// has its field's name, if it's for a field.
 pub spec fn is_linked(forms: Forms) -> Bool {
   every form in forms.all { is_linked_form(forms, form) }
 }
 
 pub spec fn is_linked_form(forms: Forms, form: Form) -> Bool {
   match form {
-    :list(item, _) => is_linked_choice(forms, item)
-    :record(layout) => has_linked_needs(layout)
-      and every _, slot in layout.slots { is_linked_choice(forms, slot.choice) }
+    :list(item, _) => is_linked_choice(forms, item) and item.field is none
+    :record(layout) => has_linked_needs(layout) and every name, slot in layout.slots {
+      is_linked_choice(forms, slot.choice) and slot.choice.field == name
+    }
     else => true
   }
 }

@@ -16,12 +16,15 @@ import ./plans { Plans, are_plans, plan_defaults }
 import ./problem { ErrorLimit, RecordError }
 import ./reading { read_value }
 import ./repair { Repair, RepairSort }
-import ./repair_rules { passes, passing_is_valid_without_repairs }
+import ./repair_rules { as_read, is_a_match, passes, passing_is_valid_without_repairs, repair_for }
 import ./report { repairs_in }
 import ./rules { clean_is_valid, has_valid_defaults, is_clean, is_clean_as, is_faithful, is_valid }
 import ./score { Memo }
 import ./shape { Shape }
 import ./shape_rules { follows, has_only_good_defaults }
+import ./slips { matches }
+import ./spelling_rules { are_rivals, is_listed_for, rivals_match_alike }
+import ./spellings { finds_just_the_rivals }
 import ./translate { translate }
 import ./value { Value }
 
@@ -29,6 +32,7 @@ import ./value { Value }
 pub type Schema { forms: Forms, root: Choice, plans: Plans }
   claim has_valid_defaults(@forms) and are_plans(@plans, @forms)
   claim is_usable(@forms) and is_linked_choice(@forms, @root)
+  claim @forms.spellings.describe(@forms.all) and @root.field is none
 
 pub type Outcome =
   | cleaned(Value)
@@ -264,4 +268,46 @@ pub proof fn clean_records_have_what_they_need(
       if members.has(need.field) { members.has(need.needs) }
     }
   }
+}
+
+// Listed never picks between two texts that are listed for fields of one name. Where there's no
+// second one to pick, it repairs a text that the field lists and doesn't accept as it was sent.
+pub proof fn listed_never_picks(
+  schema: Schema,
+  allowed: List<RepairSort>,
+  id: FormId,
+  name: Text,
+  sent: Value,
+  text: Text,
+) {
+  spec forms = schema.forms
+
+  claim if forms.all.get(id) is some(:record(layout)) and layout.slots.get(name) is some(slot) {
+    (repair_for(forms, allowed, slot.choice, sent) == :listed
+        and identical(as_read(forms, allowed, slot.choice, sent), :text(text)))
+      == (allowed.has(:listed)
+        and not is_valid(forms, slot.choice, sent)
+        and is_a_match(forms, slot.choice.ids, sent, :text(text))
+        and every other: Text {
+          if is_listed_for(forms.all, name, other) and matches(sent, :text(other)) { other == text }
+        })
+  }
+
+  some(:record(record)) = forms.all.get(id) else return
+  field = record.slots.get(name) else return
+  prove every other: Text {
+    if is_a_match(forms, field.choice.ids, sent, :text(other)) {
+      is_listed_for(forms.all, name, other)
+    }
+  }
+
+  if not is_a_match(forms, field.choice.ids, sent, :text(text)) { return }
+  finds_just_the_rivals(forms.spellings, forms.all, name, text)
+  prove every other: Text {
+    are_rivals(text, other) == (other != text and matches(sent, :text(other)))
+  } by {
+    rivals_match_alike(sent, text, other)
+  }
+
+  prove is_valid(forms, field.choice, :text(text))
 }

@@ -23,6 +23,10 @@ import ./value { Value }
 // too.
 pub fn translate(root: Shape, definitions: Map<Text, Shape>) -> (Forms, Choice) {
   claim if succeeds { is_linked(result.0) and is_linked_choice(result.0, result.1) }
+  claim if succeeds {
+    result.0.spellings.describe(result.0.all) and result.1.field is none
+  }
+
   claim if succeeds and has_valid_defaults(result.0) { has_only_good_defaults(definitions, root) }
   claim if succeeds and has_valid_defaults(result.0) {
     every value: Value {
@@ -90,15 +94,20 @@ spec fn Translator.extends(self, earlier: Translator) -> Bool {
     }
 }
 
-spec fn is_fresh(choice: Choice, count: Int) -> Bool {
-  are_ids(choice.ids, count) and choice.selectors.is_empty() and choice.pools.is_empty()
+spec fn is_fresh(choice: Choice, count: Int) -> Bool { is_fresh_for(choice, none, count) }
+
+spec fn is_fresh_for(choice: Choice, field: Text?, count: Int) -> Bool {
+  are_ids(choice.ids, count)
+    and choice.selectors.is_empty()
+    and choice.pools.is_empty()
+    and choice.field == field
 }
 
 spec fn is_fresh_form(form: Form, count: Int) -> Bool {
   match form {
     :list(item, _) => is_fresh(item, count)
     :record(layout) => has_linked_needs(layout)
-      and every _, slot in layout.slots { is_fresh(slot.choice, count) }
+      and every name, slot in layout.slots { is_fresh_for(slot.choice, name, count) }
     else => true
   }
 }

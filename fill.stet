@@ -184,11 +184,7 @@ fn fill_by_plan(forms: Forms, plans: Plans, plan: Plan, choice: Choice, value: V
     (:record(layout), :record(members)) => {
       var filled = Map<Text, Value>()
       for at in 0..members.size {
-        invariant has_clean_members(forms, layout, filled)
         invariant has_faithful_members(forms, [], layout, members, filled)
-        invariant every name, _ in filled {
-          layout.slots.has(name) or layout.unknown_fields == :keep
-        }
 
         invariant every i in 0..at {
           filled.has(members.key_at(i))

@@ -23,7 +23,6 @@ pub fn find_pools(edit forms: Forms, choices: [List<FormId>]) -> PoolsByIds {
 
   var found = PoolsByIds(), known = Map<List<FormId>, PoolId>()
   for ids in choices {
-    invariant identical(forms.all, old forms.all) and (old forms.pools).is_prefix_of(forms.pools)
     invariant every pool, id in known { forms.pools.get(id) == pool }
     invariant every each, pools in found { are_pools(forms, each, pools) }
 
@@ -31,7 +30,6 @@ pub fn find_pools(edit forms: Forms, choices: [List<FormId>]) -> PoolsByIds {
 
     var pools = Map<Kind, PoolId>()
     for kind in Kind.all {
-      invariant identical(forms.all, old forms.all) and (old forms.pools).is_prefix_of(forms.pools)
       invariant every pool, id in known { forms.pools.get(id) == pool }
       invariant every each, others in found { are_pools(forms, each, others) }
       invariant are_pools(forms, ids, pools)

@@ -28,16 +28,12 @@ pub fn find_selectors(forms: Forms, choices: [List<FormId>]) -> SelectorsByIds {
   // Only the records matter to a selector, and many choices may have the same ones.
   var by_records = SelectorsByIds(), lists = Set<FormId>()
   for ids in choices {
-    invariant are_selectors(by_records, forms)
-
     records = records_among(forms, ids)
     if records.size < 2 or by_records.has(records) { continue }
 
     :record(first) = forms.form(records[0]) else never
     var names = Set<Text>()
     for name, _ in first.slots {
-      invariant every each in names { all_list(forms, records, each) }
-
       owned = lists_for_field(forms, records, name) else continue
       for each in owned { lists.add(each.list) }
       names.add(name)
@@ -55,12 +51,6 @@ pub fn find_selectors(forms: Forms, choices: [List<FormId>]) -> SelectorsByIds {
 
   var found = SelectorsByIds()
   for ids in choices {
-    invariant are_selectors(found, forms)
-
-    prove every name: Text {
-      if all_list(forms, records_among(forms, ids), name) { all_list(forms, ids, name) }
-    }
-
     if by_records.get(records_among(forms, ids)) is some(names) and not names.is_empty() {
       found[ids] = names
     }

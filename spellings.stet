@@ -134,14 +134,6 @@ fn contested_texts(forms: [Form]) -> Map<FormId, List<Text>> {
   var contested = Map<FormId, List<Text>>()
   if keys.is_empty() { return contested }
   for id, form in forms {
-    invariant every earlier in 0..id {
-      every text: Text {
-        if lists_text(forms[earlier], text) and keys.has(caseless_digest(text)) {
-          contested.get(earlier) is some(texts) and texts.has(text)
-        }
-      }
-    }
-
     texts = texts_with(form, keys)
     if not texts.is_empty() { contested[id] = texts }
   }

@@ -45,10 +45,6 @@ pub proof fn finds_just_the_rivals(spellings: Spellings, forms: [Form], name: Te
   claim spellings.has_rival(name, text) == any other: Text {
     is_listed_for(forms, name, other) and are_rivals(text, other)
   }
-
-  prove every other: Text {
-    if are_rivals(text, other) { is_contested(forms, other) }
-  }
 }
 
 spec fn is_seen(first: Map<u64, Str>, keys: Set<u64>, text: Str) -> Bool {

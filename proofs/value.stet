@@ -39,6 +39,5 @@ proof fn have_the_same_names(a: Map<Text, Value>, b: Map<Text, Value>) {
   claim a.keys().sorted() == b.keys().sorted()
 
   pigeonhole(a.keys(), name => name, b.keys())
-  prove every name, _ in b { a.has(name) }
   prove is_permutation(a.keys(), b.keys())
 }

@@ -36,6 +36,7 @@ pub fn as_listed(forms: Forms, ids: [FormId], value: Value) -> Value? {
     invariant if found is some(first) { is_a_match(forms, ids, value, :text(first)) }
 
     :one_of(listing) = forms.form(id) else continue
+    if not listing.has_kind(:text) { continue }
     for index, each in listing.values {
       invariant every earlier in ids[..at] {
         are_all_found(listed_by(forms, earlier), value, found)

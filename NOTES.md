@@ -1,8 +1,7 @@
 # Notes
 
 ## Open questions about the spec
-- Does a record "have" a need's first field if that's left out and has a default? For now it does, as in a comparison. Otherwise the cleaned record would have the first field without the second, and fail when it's checked again. So if `discount` is 0 by default and needs an optional `currency`, every record has to send `currency`. Should such a schema be refused instead?
-- With Blank allowed, is a blank still a value for a need? For now one that's taken as left out isn't, on either side, for the same reason. So `{"currency": "", "discount": 5}` gets `currency: is required with discount`, and a blank `discount` needs nothing.
+- Do the names inside a listed record count as names of fields? For now they do for printing, so characters that can't be seen are escaped in them. They don't for Listed, which repairs nothing there: listing `{"unit": "MW"}` as a whole doesn't stop a `unit` field's "MW" from becoming "mW".
 
 ## Rules that must always hold
 1. A cleaned record passes again unchanged. So does a repaired one, even with no repairs allowed.
@@ -26,11 +25,12 @@
 - Unless a repair is allowed, cleaning never converts a value, such as the text "3" to the number 3. It fills in defaults, and drops unknown fields where the schema asks for that.
 - A null is a value, and not a missing field. Unless Blank is allowed, it doesn't get the default, and needs a `Null` alternative.
 - 3.0 isn't an integer, though Number can make it one. But 1 and 1.0 are equal in a comparison or a list of allowed values, even inside a listed list or record.
-- A text's length is in Unicode code points. Texts are ordered by their bytes, which suits ISO dates.
+- A text's length is in Unicode code points. Texts are ordered by their bytes, which suits ISO dates, but not times whose zones or fractions differ.
 - A default is cleaned as if it had been sent, so `{}` gets its own fields' defaults.
 - A comparison is between two fields of the same record, and can't reach into a nested one.
 - A comparison uses the default of a field that's left out. It's skipped if a field is null, is absent with no default, or is of the wrong kind, which is an error anyway.
 - A broken comparison is reported on its left field, or on the right one if only that was sent. Its text gives the other field as `["5"]` if that name starts with a digit or isn't a plain word.
+- A need's first field is always there if it has a default, and the schema isn't refused for that. A blank that's taken as left out is absent, on either side of a need.
 - A need that's written twice gives its error twice.
 - A record's or a list's own errors come before those of its parts. A record's are for missing fields, unknown fields, comparisons and then needs, each in the order that they were written or sent. A missing record is one error.
 - If no alternative takes a value's kind, there's one error, which names all the kinds that would do.

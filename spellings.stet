@@ -41,6 +41,7 @@ pub fn Spellings.of(forms: [Form]) -> Spellings {
     tables_by_name: positions_by_name(tables.keys()),
   }
 
+  // A table's texts are kept under each of its names, and so each form's are under each of its own.
   prove every at in 0..tables.size {
     every name in tables.key_at(at) {
       every text: Text {
@@ -61,6 +62,7 @@ pub fn Spellings.of(forms: [Form]) -> Spellings {
   spellings
 }
 
+// Gathers the texts of the forms that are used under just the same names.
 fn tables_by_names(
   contested: Map<FormId, List<Text>>,
   users: Map<FormId, Set<Text>>,
@@ -99,6 +101,7 @@ fn add_texts(edit table: Table, texts: [Text]) {
   for text in texts { table.get_or_insert(text.lower_ascii(), Set()).add(text) }
 }
 
+// Finds the positions of the lists that each name is in.
 fn positions_by_name(lists: [List<Text>]) -> Map<Text, List<Size>> {
   claim every name, positions in result {
     every at in positions { at < lists.size and lists[at].has(name) }
@@ -149,6 +152,7 @@ fn texts_with(form: Form, keys: Set<u64>) -> List<Text> {
   texts_of(form).filter(text => keys.has(caseless_digest(text))).map(text => Text(text))
 }
 
+// Finds the digests that two different texts have. One that's shared by chance does no harm.
 fn contested_digests(forms: [Form]) -> Set<u64> {
   claim every form in forms {
     every text: Text {

@@ -6,7 +6,7 @@ import ./path { Step, part_at }
 import ./problem { ErrorLimit }
 import ./reading { Reading, is_left_out, read_value }
 import ./repair { Repair, RepairSort }
-import ./repair_rules { passes, valid_members_are_read_as_sent }
+import ./repair_rules { passes, passes_as, valid_members_are_read_as_sent }
 import ./rules { is_valid }
 import ./score { Memo }
 import ./value { Value }
@@ -80,6 +80,8 @@ fn report(
     return
   }
 
+  // Without this step, the proof takes a long search to see that each part passes.
+  prove passes_as(forms, allowed, best.id, value)
   proof valid_members_are_read_as_sent(forms, allowed, forms.all[best.id], value)
   match (forms.form(best.id), value) {
     (:list(item_choice, _), :list(items)) => for index, item in items {

@@ -1,7 +1,8 @@
 import ./helpers {
   cleaned, defaulted, define, either, errors, integer, list, one_of, optional, parse, record,
-  refusal, required, text,
+  refusal, required, tag, text,
 }
+import ./repair_helpers { repaired }
 import ../shape { Shape }
 
 fn item() -> Shape {
@@ -42,6 +43,31 @@ test "of two alternatives that fit, the one that knows the sender's fields is us
     defaulted("z", integer(), `2`),
   ])
   expect cleaned(either([lossy, meant]), `{"x": 0}`) == parse(`{"x": 0, "y": 1, "z": 2}`)
+}
+
+test "each item of a default is cleaned by its own alternative, even in place of a blank" {
+  payment = either([
+    record([tag("method", "card"), required("token", text())]),
+    record([tag("method", "invoice"), defaulted("days", integer(), `30`)], :drop),
+  ])
+  default = `[{"method": "card", "token": "t"}, {"method": "invoice", "note": "x"}]`
+  shape = record([defaulted("payments", list(payment), default)])
+  expected =
+    parse(`{"payments": [{"method": "card", "token": "t"}, {"method": "invoice", "days": 30}]}`)
+  expect cleaned(shape, `{}`) == expected
+  expect repaired(shape, `{"payments": " "}`) == (expected, ["payments: was taken as left out"])
+}
+
+test "an unknown field that a default keeps isn't repaired" {
+  options = record([defaulted("gift", :bool, `false`)], :keep)
+  expect repaired(record([defaulted("options", options, `{"wrap": "true"}`)]), `{}`)
+    == (parse(`{"options": {"wrap": "true", "gift": false}}`), [])
+}
+
+test "an alternative that takes a record as it is keeps an earlier one from changing it" {
+  shape = either([record([defaulted("n", integer(), `1`)]), :anything])
+  expect cleaned(shape, `{}`) == parse(`{}`)
+  expect repaired(shape, `{"n": "2"}`) == (parse(`{"n": "2"}`), [])
 }
 
 test "a default that breaks its field's limits is refused" {

@@ -138,6 +138,12 @@ test "a list's items go by their own place, and have no say in a field's" {
     == parse(`{"unit": "mW", "in": {"unit": ["MW"]}}`)
 }
 
+test "a name inside a listed record isn't a field, and has no say in a repair" {
+  shape = record([tag("unit", "mW"), optional("preset", :one_of([parse(`{"unit": "MW"}`)]))])
+  expect repaired(shape, `{"unit": "MW"}`)
+    == (parse(`{"unit": "mW"}`), ["unit: was read as a listed value"])
+}
+
 test "a named list only has rivals in the fields whose name gives it some" {
   definitions = define("Unit", one_of(["mW"]))
   unit = Shape.named("Unit")

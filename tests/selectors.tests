@@ -2,7 +2,9 @@ import ./helpers {
   defaulted, define, either, errors, in_both_orders, integer, list, one_of, record, required, tag,
   text,
 }
+import ./repair_helpers { errors_left }
 import ../shape { Shape }
+import ../value { Value }
 
 fn card_or_sepa() -> Shape {
   in_both_orders([
@@ -97,4 +99,26 @@ test "the closest alternative says whether a selector is of the wrong kind" {
 
   expect errors(shape, `{"method": 2}`) == ["method: must be text, not a number"]
   expect errors(shape, `{"method": 2, "code": "x"}`) == [`method: must be "card" or 1`]
+}
+
+// A box has a size from 1 to 9, and a pallet has one of these.
+fn box_or_pallet(pallet_sizes: [Value]) -> Shape {
+  box_sizes = List.filled_by(9, at => Value.int(at + 1))
+  either([
+    record([required("size", :one_of(box_sizes)), required("box", text())]),
+    record([required("size", :one_of(pallet_sizes)), required("pallet", text())]),
+  ])
+}
+
+test "a selector finds a number in a long list, however that's written" {
+  shape = box_or_pallet([:int(10), :float(1.5)])
+  expected: List<Text> = ["box: is required", "pallet: isn't a known field"]
+  expect errors(shape, each(`{"size": 1, "pallet": "p"}`, `{"size": 9.0, "pallet": "p"}`))
+    == expected
+  expect errors_left(shape, `{"size": "9", "pallet": "p"}`) == expected
+}
+
+test "a field isn't a selector if one alternative lists 9 and another 9.0" {
+  expect errors(box_or_pallet([:int(10), :float(9.0)]), `{"size": 1, "pallet": "p"}`)
+    == ["size: must be 10 or 9"]
 }

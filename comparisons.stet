@@ -1,11 +1,11 @@
 // Comparisons between two fields of one record.
 
+import ./changes { Changes, are_changes, no_changes, sent_member, sent_or_default }
 import ./error_rules { is_true_of_name }
 import ./flaw { Flaw, SchemaError }
 import ./form { Forms, Layout, Slot }
 import ./form_rules { is_linked, is_linked_choice, is_linked_form, is_usable }
 import ./problem { RecordError, field_error }
-import ./reading { Changes, are_changes, no_changes }
 import ./repair { RepairSort }
 import ./repair_rules { holds_as_read }
 import ./rules { holds }
@@ -29,7 +29,6 @@ table mirrored(relation: Relation) -> Relation {
   :greater   => :less
 }
 
-// A field that's left out counts as its default, so the verdict is the same after cleaning.
 fn is_broken(
   forms: Forms,
   comparison: Comparison,
@@ -47,22 +46,6 @@ fn is_broken(
   // A value of the wrong kind gets its own error. Its order would mislead, as "9" comes after "10".
   slot = layout.slots.get(comparison.left) else return true
   forms.takes(slot.choice, left.kind())
-}
-
-// A field that was sent counts as what it's read as.
-fn sent(members: Map<Text, Value>, changes: Changes, name: Str) -> read Value? {
-  if changes.get(name) is some(changed) { changed } else { members.get(name) }
-}
-
-pub fn sent_or_default(
-  members: Map<Text, Value>,
-  changes: Changes,
-  layout: Layout,
-  name: Str,
-) -> read Value? {
-  if sent(members, changes, name) is some(member) { return member }
-  slot = try layout.slots.get(name)
-  if slot.presence is :default(default) { default } else { none }
 }
 
 // The error goes on a field that was sent, since the sender can't see a default.
@@ -86,11 +69,11 @@ pub fn comparison_error(
   if not is_broken(forms, comparison, layout, members, changes) { return none }
 
   Comparison { left, relation, right } = comparison
-  if sent(members, changes, left) is not none {
+  if sent_member(members, changes, left) is not none {
     return field_error(left, :comparison(relation, right))
   }
 
-  if sent(members, changes, right) is not none {
+  if sent_member(members, changes, right) is not none {
     return field_error(right, :comparison(mirrored(relation), left))
   }
 

@@ -2,20 +2,19 @@
 
 part proofs/explain
 
-import ./error_rules {
-  form_lists, has_all_listed, inner_choice, is_choice_at, is_form_at, is_listed_at, is_true,
-}
+import ./changes { changes_in_fields }
+import ./error_rules { form_lists, has_all_listed, inner_choice, is_choice_at, is_form_at, is_true }
 import ./form { Choice, FormId, Forms, Slot }
 import ./form_rules { is_linked, is_linked_choice, is_usable }
 import ./limits { is_true_by_itself, own_errors }
 import ./path { Step, part_at }
 import ./problem { ErrorLimit, RecordError }
-import ./reading { Reading, changes_to_compare, is_left_out, read_value }
+import ./reading { Reading, is_left_out, read_value }
 import ./repair { RepairSort }
 import ./repair_rules { as_read, counts_as_left_out, passes }
 import ./rules { is_valid, takes_kind }
 import ./score { Memo }
-import ./selectors { is_unlisted_by, lists_for, offers, selected, selector_values }
+import ./selectors { is_unlisted_by, offers, selected, selector_values }
 import ./value { Kind, Value }
 import ./value_rules { has_same }
 
@@ -112,7 +111,7 @@ fn explain(
     return
   }
 
-  changes = changes_to_compare(forms, allowed, form, value, edit memo.parts)
+  changes = changes_in_fields(forms, allowed, form, value, edit memo.parts)
   for error in own_errors(
     forms,
     form,

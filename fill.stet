@@ -5,7 +5,7 @@ import ./form_rules { is_linked_choice, is_linked_form, is_usable }
 import ./plans { FieldPlans, Plan, Plans, are_field_plans, are_plans, is_plan }
 import ./reading { Reading, is_left_out, read_value }
 import ./repair { RepairSort }
-import ./repair_rules { as_read, field_as_read, has_passing_members, keeps_layout_as_read, passes }
+import ./repair_rules { as_read, has_passing_members, keeps_layout_as_read, passes }
 import ./rules {
   has_clean_members, has_faithful_items, has_faithful_members, is_clean, is_complete, is_faithful,
   keeps_layout, may_be_removed,

@@ -1,12 +1,12 @@
 // Tests a value against the limits of one form, without descending into the value's parts.
 
+import ./changes { Changes, are_changes, are_changes_in }
 import ./comparisons { comparison_error }
 import ./error_rules { is_true_of_name, is_true_of_value }
 import ./form { Form, Forms, Layout }
 import ./form_rules { defaults_agree, is_linked_form }
 import ./needs { need_error }
 import ./problem { Problem, RecordError, field_error }
-import ./reading { Changes, are_changes, are_changes_in }
 import ./repair { RepairSort }
 import ./repair_rules { holds_as_read, is_met_as_read, keeps_layout_as_read, keeps_limits_as_read }
 import ./rules { has_right_names }

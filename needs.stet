@@ -1,19 +1,17 @@
 // Fields that a record has to have if it has another.
 
-import ./comparisons { sent_or_default }
+import ./changes { Changes, are_changes, sent_or_default }
 import ./error_rules { is_true_of_name }
 import ./flaw { Flaw }
 import ./form { Forms, Layout }
 import ./form_rules { has_linked_needs }
 import ./problem { RecordError, field_error }
-import ./reading { Changes, are_changes }
 import ./repair { RepairSort }
 import ./repair_rules { is_met_as_read }
 import ./rules { has_right_names }
 import ./shape { Need }
 import ./value { Value }
 
-// A field that's left out counts as its default, so the verdict is the same after cleaning.
 pub fn need_error(
   need: Need,
   layout: Layout,

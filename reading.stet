@@ -1,16 +1,13 @@
 // Decides how a value is read at its place: as it was sent, or after a repair.
 
-import ./form { Choice, Form, FormId, Forms, Layout, PoolId, Slot }
-import ./form_rules { are_ids, is_linked_choice, is_linked_form, is_pool, is_usable }
+import ./form { Choice, FormId, Forms, PoolId, Slot }
+import ./form_rules { are_ids, is_linked_choice, is_pool, is_usable }
 import ./repair { RepairSort, kind_given }
 import ./repair_rules {
-  as_read, counts_as_left_out, is_accepted, is_only_match, member_as_read, passes, repair_for,
-  result_of,
+  as_read, counts_as_left_out, is_accepted, is_only_match, passes, repair_for, result_of,
 }
-import ./rules { is_clean, is_valid, is_valid_as, takes_kind }
-import ./score {
-  Closest, Memo, Score, closest, closest_scalar, describe_parts, fits_best, is_right,
-}
+import ./rules { is_clean, is_valid, takes_kind }
+import ./score { Closest, Memo, Score, closest, closest_scalar, fits_best, is_right }
 import ./slips { as_listed, as_number, as_truth, is_ambiguous, is_blank }
 import ./value { Value }
 import ./value_rules { value_count }
@@ -267,97 +264,4 @@ fn attempt(forms: Forms, ids: [FormId], sort: RepairSort, sent: Value) -> Attemp
   }
 
   Attempt { best: closest_scalar(forms, ids, value), value }
-}
-
-// What each of a record's fields is read as, if that isn't what was sent. It's none for one that
-// counts as left out.
-pub type Changes = Map<Text, Value?>
-
-pub const no_changes: Changes = Map()
-
-pub spec fn are_changes(
-  changes: Changes,
-  forms: Forms,
-  allowed: [RepairSort],
-  layout: Layout,
-  members: Map<Text, Value>,
-) -> Bool {
-  (every comparison in layout.comparisons {
-    is_change(changes, forms, allowed, layout, members, comparison.left)
-      and is_change(changes, forms, allowed, layout, members, comparison.right)
-  })
-    and every need in layout.needs {
-      is_change(changes, forms, allowed, layout, members, need.field)
-        and is_change(changes, forms, allowed, layout, members, need.needs)
-    }
-}
-
-spec fn is_change(
-  changes: Changes,
-  forms: Forms,
-  allowed: [RepairSort],
-  layout: Layout,
-  members: Map<Text, Value>,
-  name: Str,
-) -> Bool {
-  expected = member_as_read(forms, allowed, layout, members, name)
-  if changes.get(name) is some(changed) {
-    identical(changed, expected)
-  } else {
-    identical(members.get(name), expected)
-  }
-}
-
-pub spec fn are_changes_in(
-  changes: Changes,
-  forms: Forms,
-  allowed: [RepairSort],
-  form: Form,
-  value: Value,
-) -> Bool {
-  if (form, value) is (:record(layout), :record(members)) {
-    are_changes(changes, forms, allowed, layout, members)
-  }
-}
-
-// Finds the changes that a record's comparisons and needs have to go by. The record isn't copied
-// with them made, since that would copy its parts again at each level, for each alternative.
-pub fn changes_to_compare(
-  forms: Forms,
-  allowed: [RepairSort],
-  form: Form,
-  value: Value,
-  edit parts: List<Memo>,
-) -> Changes {
-  decreases (value_count(value), 0)
-  proved require is_usable(forms) and is_linked_form(forms, form)
-  proved require describe_parts(parts, forms, allowed, value)
-  claim describe_parts(parts, forms, allowed, value)
-  claim are_changes_in(result, forms, allowed, form, value)
-
-  var changes = Changes()
-  (:record(layout), :record(members)) = (form, value) else return changes
-  if allowed.is_empty() or (layout.comparisons.is_empty() and layout.needs.is_empty()) {
-    return changes
-  }
-
-  for at in 0..members.size {
-    invariant describe_parts(parts, forms, allowed, value)
-    invariant every name, _ in changes { members.position(name) is some(i) and i < at }
-    invariant every i in 0..at {
-      is_change(changes, forms, allowed, layout, members, members.key_at(i))
-    }
-
-    name = members.key_at(at)
-    slot = layout.slots.get(name) else continue
-    member = members.value_at(at)
-    if is_left_out(forms, allowed, slot, member, edit parts[at]) {
-      changes[name] = none
-    } else if read_value(forms, allowed, slot.choice, member, edit parts[at]).substitute
-        is some(substitute) {
-      changes[name] = substitute
-    }
-  }
-
-  changes
 }

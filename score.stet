@@ -1,14 +1,12 @@
 // Decides which alternative a value belongs to, or was most likely meant for.
 
+import ./changes { Changes, are_changes_in, changes_in_fields, no_changes }
 import ./form { Choice, Form, FormId, Forms, PoolId }
 import ./form_rules {
   are_ids, defaults_agree, is_linked_choice, is_linked_form, is_pool, is_usable,
 }
 import ./limits { own_errors }
-import ./reading {
-  Attempts, Changes, are_attempts, are_changes_in, changes_to_compare, is_left_out, no_changes,
-  read_value,
-}
+import ./reading { Attempts, are_attempts, is_left_out, read_value }
 import ./repair { RepairSort }
 import ./repair_rules {
   counts_as_left_out, keeps_limits_as_read, passes, passes_as, valid_members_are_read_as_sent,
@@ -303,10 +301,13 @@ fn score_form(
   claim describe_parts(parts, forms, allowed, value) and is_right(result, forms, allowed, id, value)
 
   form = forms.form(id)
+
+  // With no repairs there are no changes. Asking anyway would make and drop a map for each value
+  // and each alternative, which adds up to a tenth to a check.
   var score = if allowed.is_empty() {
     own_score(forms, form, value, no_changes, proof_only(allowed))
   } else {
-    changes = changes_to_compare(forms, allowed, form, value, edit parts)
+    changes = changes_in_fields(forms, allowed, form, value, edit parts)
     own_score(forms, form, value, changes, proof_only(allowed))
   }
 

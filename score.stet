@@ -1,12 +1,13 @@
 // Decides which alternative a value belongs to, or was most likely meant for.
 
+import ./attempts { Attempts }
 import ./changes { Changes, are_changes_in, changes_in_fields, no_changes }
 import ./form { Choice, Form, FormId, Forms, PoolId }
 import ./form_rules {
   are_ids, defaults_agree, is_linked_choice, is_linked_form, is_pool, is_usable,
 }
 import ./limits { own_errors }
-import ./reading { Attempts, are_attempts, is_left_out, read_value }
+import ./reading { is_left_out, read_value }
 import ./repair { RepairSort }
 import ./repair_rules {
   counts_as_left_out, keeps_limits_as_read, passes, passes_as, valid_members_are_read_as_sent,
@@ -76,9 +77,7 @@ pub data Memo {
   // rank them all again.
   winners: Map<PoolId, Closest> = Map(),
 
-  // How often repairs were tried, and what they gave. That's boxed, since few values need it.
-  tries: Int = 0,
-  attempts: Box<Attempts>? = none,
+  attempts: Attempts = Attempts(),
 
   // A memo for each of the value's items or members, in the same order.
   parts: List<Memo> = [],
@@ -90,7 +89,7 @@ pub spec fn Memo.describes(self, forms: Forms, allowed: [RepairSort], value: Val
     and (every id, winner in @winners {
       forms.pools.get(id) is some(pool) and fits_best(winner, forms, allowed, pool, value)
     })
-    and (if @attempts is some(known) { are_attempts(known.value, forms, value) })
+    and @attempts.describe(forms, value)
     and describe_parts(@parts, forms, allowed, value)
 }
 

@@ -2,11 +2,11 @@
 // be two or more of those. All of them declare it, each allows only listed values for it, and no
 // value is listed by two of them.
 
+import ./attempts { can_repair }
 import ./error_rules { form_lists }
 import ./form { Choice, FormId, Forms }
 import ./form_rules { all_list, are_ids, is_linked, is_linked_choice, is_usable }
 import ./overlaps { Overlaps, OwnedList }
-import ./reading { can_repair }
 import ./repair { RepairSort }
 import ./slips { as_number }
 import ./value { Value, distinct }

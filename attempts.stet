@@ -2,9 +2,10 @@
 
 import ./form { Choice, FormId, Forms, PoolId }
 import ./form_rules { are_ids, is_linked_choice, is_pool, is_usable }
+import ./ranking { closest_scalar }
 import ./repair { RepairSort, kind_given }
 import ./repair_rules { is_accepted, is_only_match, result_of }
-import ./score { Closest, closest_scalar, fits_best }
+import ./score { Closest, fits_best }
 import ./slips { as_listed, as_number, as_truth, is_ambiguous }
 import ./value { Value }
 

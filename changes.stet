@@ -2,10 +2,10 @@
 
 import ./form { Form, Forms, Layout }
 import ./form_rules { is_linked_form, is_usable }
+import ./memo { Memo, describe_parts }
 import ./reading { is_left_out, read_value }
 import ./repair { RepairSort }
 import ./repair_rules { member_as_read }
-import ./score { Memo, describe_parts }
 import ./value { Value }
 import ./value_rules { value_count }
 

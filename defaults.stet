@@ -4,10 +4,10 @@ import ./explain { errors_in }
 import ./flaw { SchemaError }
 import ./form { Choice, FormId, Forms }
 import ./form_rules { is_usable }
+import ./memo { Memo }
 import ./plans { Plan, Plans, are_plans, is_plan }
 import ./repair_rules { passing_is_valid_without_repairs }
 import ./rules { has_valid_defaults }
-import ./score { Memo }
 import ./value { Value }
 
 pub fn check_defaults_fit(forms: Forms) {

@@ -7,13 +7,13 @@ import ./error_rules { form_lists, has_all_listed, inner_choice, is_choice_at, i
 import ./form { Choice, FormId, Forms, Slot }
 import ./form_rules { is_linked, is_linked_choice, is_usable }
 import ./limits { is_true_by_itself, own_errors }
+import ./memo { Memo }
 import ./path { Step, part_at }
 import ./problem { ErrorLimit, RecordError }
 import ./reading { Reading, is_left_out, read_value }
 import ./repair { RepairSort }
 import ./repair_rules { as_read, counts_as_left_out, passes }
 import ./rules { is_valid, takes_kind }
-import ./score { Memo }
 import ./selectors { is_unlisted_by, offers, selected, selector_values }
 import ./value { Kind, Value }
 import ./value_rules { has_same }

@@ -2,6 +2,7 @@
 
 import ./form { Choice, Forms, Layout }
 import ./form_rules { is_linked_choice, is_linked_form, is_usable }
+import ./memo { Memo, describe_items, describe_members }
 import ./plans { FieldPlans, Plan, Plans, are_field_plans, are_plans, is_plan }
 import ./reading { Reading, is_left_out, read_value }
 import ./repair { RepairSort }
@@ -10,7 +11,6 @@ import ./rules {
   has_clean_members, has_faithful_items, has_faithful_members, is_clean, is_complete, is_faithful,
   keeps_layout, may_be_removed,
 }
-import ./score { Memo, describe_items, describe_members }
 import ./value { Value }
 
 // Returns the value with its repairs made and its defaults filled in, and without the fields that

@@ -3,9 +3,10 @@
 
 import ./form { Choice, FormId, Forms, Layout }
 import ./form_rules { is_linked_choice, is_linked_form, is_usable }
+import ./memo { Memo }
+import ./ranking { closest }
 import ./repair_rules { passes_as }
 import ./rules { has_valid_defaults, has_valid_own_defaults, is_clean, is_valid, is_valid_as }
-import ./score { Memo, closest }
 import ./value { Value }
 
 pub type Plan =

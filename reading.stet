@@ -3,10 +3,12 @@
 import ./attempts { attempt }
 import ./form { Choice, Forms, Slot }
 import ./form_rules { is_linked_choice, is_usable }
+import ./memo { Memo }
+import ./ranking { closest }
 import ./repair { RepairSort }
 import ./repair_rules { as_read, counts_as_left_out, is_accepted, passes, repair_for }
 import ./rules { is_clean, is_valid, takes_kind }
-import ./score { Closest, Memo, Score, closest, is_right }
+import ./score { Closest, Score, is_right }
 import ./slips { is_blank }
 import ./value { Value }
 import ./value_rules { value_count }

@@ -11,6 +11,7 @@ import ./fill { fill }
 import ./flaw { SchemaError }
 import ./form { Choice, FormId, Forms }
 import ./form_rules { is_linked_choice, is_usable }
+import ./memo { Memo }
 import ./path { part_at }
 import ./plans { Plans, are_plans, plan_defaults }
 import ./problem { ErrorLimit, RecordError }
@@ -19,7 +20,6 @@ import ./repair { Repair, RepairSort }
 import ./repair_rules { as_read, is_a_match, passes, passing_is_valid_without_repairs, repair_for }
 import ./report { repairs_in }
 import ./rules { clean_is_valid, has_valid_defaults, is_clean, is_clean_as, is_faithful, is_valid }
-import ./score { Memo }
 import ./shape { Shape }
 import ./shape_rules { follows, has_only_good_defaults }
 import ./slips { matches }

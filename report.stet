@@ -2,13 +2,13 @@
 
 import ./form { Choice, Forms }
 import ./form_rules { is_linked_choice, is_usable }
+import ./memo { Memo }
 import ./path { Step, part_at }
 import ./problem { ErrorLimit }
 import ./reading { Reading, is_left_out, read_value }
 import ./repair { Repair, RepairSort }
 import ./repair_rules { passes, passes_as, valid_members_are_read_as_sent }
 import ./rules { is_valid }
-import ./score { Memo }
 import ./value { Value }
 
 // Returns the first repairs, up to the limit, in the order that errors at those values would have.

@@ -1,5 +1,6 @@
 // A record's fields as its comparisons and needs see them, which is after any repairs.
 
+import ./descent { work_left }
 import ./form { Form, Forms, Layout }
 import ./form_rules { is_linked_form, is_usable }
 import ./memo { Memo, describe_parts }
@@ -7,7 +8,6 @@ import ./reading { is_left_out, read_value }
 import ./repair { RepairSort }
 import ./repair_rules { member_as_read }
 import ./value { Value }
-import ./value_rules { value_count }
 
 // What each of a record's fields is read as, if that isn't what was sent. It's none for one that
 // counts as left out.
@@ -24,7 +24,7 @@ pub fn changes_in_fields(
   value: Value,
   edit parts: List<Memo>,
 ) -> Changes {
-  decreases (value_count(value), 0)
+  decreases work_left(value, :changes_in_fields)
   proved require is_usable(forms) and is_linked_form(forms, form)
   proved require describe_parts(parts, forms, allowed, value)
   claim describe_parts(parts, forms, allowed, value)

@@ -1,6 +1,7 @@
 // Decides which alternative a value belongs to, or was most likely meant for.
 
 import ./changes { changes_in_fields, no_changes }
+import ./descent { work_left }
 import ./form { Choice, FormId, Forms }
 import ./form_rules { are_ids, is_linked_choice, is_pool, is_usable }
 import ./memo { Memo, describe_parts }
@@ -11,7 +12,6 @@ import ./rules { is_clean, is_valid, takes_kind }
 import ./score { Closest, Score, fits_best, is_right, own_score }
 import ./selectors { selected }
 import ./value { Value }
-import ./value_rules { value_count }
 
 // Finds the alternative that's closest to the value. Only the value's parts may be repaired here.
 pub fn closest(
@@ -21,7 +21,7 @@ pub fn closest(
   value: Value,
   edit memo: Memo,
 ) -> Closest {
-  decreases (value_count(value), 5)
+  decreases work_left(value, :closest)
   proved require is_usable(forms) and is_linked_choice(forms, choice)
   proved require memo.describes(forms, allowed, value)
   claim memo.describes(forms, allowed, value)
@@ -49,7 +49,7 @@ fn closest_among(
   value: Value,
   edit memo: Memo,
 ) -> Closest {
-  decreases (value_count(value), 4)
+  decreases work_left(value, :closest_among)
   proved require is_usable(forms) and is_linked_choice(forms, choice)
   proved require is_pool(forms.all, choice.ids, value.kind(), pool)
     and memo.describes(forms, allowed, value)
@@ -72,7 +72,7 @@ fn best_scoring(
   value: Value,
   edit memo: Memo,
 ) -> Closest {
-  decreases (value_count(value), 3)
+  decreases work_left(value, :best_scoring)
   proved require is_usable(forms) and are_ids(ids, forms.all.size)
   proved require memo.describes(forms, allowed, value)
   claim memo.describes(forms, allowed, value) and fits_best(result, forms, allowed, ids, value)
@@ -112,7 +112,7 @@ fn cached_score(
   value: Value,
   edit memo: Memo,
 ) -> Score {
-  decreases (value_count(value), 2)
+  decreases work_left(value, :cached_score)
   proved require is_usable(forms) and id < forms.all.size
   proved require memo.describes(forms, allowed, value)
   claim memo.describes(forms, allowed, value) and is_right(result, forms, allowed, id, value)
@@ -132,7 +132,7 @@ fn score_form(
   value: Value,
   edit parts: List<Memo>,
 ) -> Score {
-  decreases (value_count(value), 1)
+  decreases work_left(value, :score_form)
   proved require is_usable(forms) and id < forms.all.size
   proved require describe_parts(parts, forms, allowed, value)
   claim describe_parts(parts, forms, allowed, value) and is_right(result, forms, allowed, id, value)

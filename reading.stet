@@ -1,6 +1,7 @@
 // Decides how a value is read at its place: as it was sent, or after a repair.
 
 import ./attempts { attempt }
+import ./descent { work_left }
 import ./form { Choice, Forms, Slot }
 import ./form_rules { is_linked_choice, is_usable }
 import ./memo { Memo }
@@ -11,7 +12,6 @@ import ./rules { is_clean, is_valid, takes_kind }
 import ./score { Closest, Score, is_right }
 import ./slips { is_blank }
 import ./value { Value }
-import ./value_rules { value_count }
 
 pub data Reading {
   // The alternative that's closest to the value as it's read.
@@ -62,7 +62,7 @@ pub inline fn read_value(
   value: Value,
   edit memo: Memo,
 ) -> Reading {
-  decreases (value_count(value), 6)
+  decreases work_left(value, :read_value)
   proved require is_usable(forms) and is_linked_choice(forms, choice)
   proved require memo.describes(forms, allowed, value)
   claim memo.describes(forms, allowed, value)
@@ -144,7 +144,7 @@ pub inline fn is_left_out(
   value: Value,
   edit memo: Memo,
 ) -> Bool {
-  decreases (value_count(value), 7)
+  decreases work_left(value, :is_left_out)
   proved require is_usable(forms) and is_linked_choice(forms, slot.choice)
   proved require memo.describes(forms, allowed, value)
   claim memo.describes(forms, allowed, value)

@@ -68,7 +68,7 @@ pub spec fn has_same(values: [Value], value: Value) -> Bool {
 }
 
 // How many values this one is made of, counting itself. A search of its parts ends since each has
-// fewer. Functions that hand on the same value give their rank too, which falls with each call.
+// fewer.
 pub spec fn value_count(value: Value) -> Int {
   claim result >= 1
   claim if value is :list(items) {

@@ -2,11 +2,12 @@
 
 import ./error_rules { form_lists, has_all_listed }
 import ./form_rules { are_ids, is_linked_choice }
+import ./index { distinct }
 import ./listing { Listing }
 import ./rules { is_for_kind, takes_kind }
 import ./shape { Comparison, Need, Presence, Range, UnknownFields }
 import ./spellings { Spellings, no_spellings }
-import ./value { Kind, Value, distinct }
+import ./value { Kind, Value }
 
 // All of a schema's forms and pools, which are referred to by their positions here.
 pub data Forms {

@@ -2,7 +2,7 @@
 // again for each field that names it.
 
 import ./form { Form, FormId }
-import ./value { Value, digest, is_same }
+import ./index { ValueSet }
 
 // The values that are in just the same lists make up a group, so two lists overlap if they have a
 // group in common. However long a list is, it usually has very few.
@@ -10,34 +10,30 @@ pub type Overlaps { groups: Map<FormId, Set<GroupId>> }
 
 type GroupId = Size
 
-// A value, and the lists that have it.
-type Listed { value: read Value, lists: List<FormId> }
-
 pub fn Overlaps.among(forms: [Form], lists: Set<FormId>) -> Overlaps {
-  var by_digest = Map<u64, List<Listed>>()
+  var known = Set<List<FormId>>(), groups = Map<FormId, Set<GroupId>>()
+  for holders in holders_of_each_value(forms, lists) {
+    group = known.size
+    if not known.add(holders) { continue }
+    for id in holders { groups.get_or_insert(id, Set()).add(group) }
+  }
+
+  Overlaps { groups }
+}
+
+// For each value that any of these lists has, finds all of those that have it.
+fn holders_of_each_value(forms: [Form], lists: Set<FormId>) -> List<List<FormId>> {
+  var values = ValueSet(), holders = List<List<FormId>>()
   for id, form in forms {
     :one_of(listing) = form else continue
     if not lists.has(id) { continue }
     for value in listing.values {
-      edit alike = by_digest.get_or_insert(digest(value), [])
-      if alike.find_where(each => is_same(each.value, value)) is some(at) {
-        alike[at].lists.push(id)
-      } else {
-        alike.push(Listed { value, lists: [id] })
-      }
+      at = values.add(value)
+      if at < holders.size { holders[at].push(id) } else { holders.push([id]) }
     }
   }
 
-  var known = Set<List<FormId>>(), groups = Map<FormId, Set<GroupId>>()
-  for _, alike in by_digest {
-    for listed in alike {
-      group = known.size
-      if not known.add(listed.lists) { continue }
-      for id in listed.lists { groups.get_or_insert(id, Set()).add(group) }
-    }
-  }
-
-  Overlaps { groups }
+  holders
 }
 
 // A list, and the record alternative that has it.

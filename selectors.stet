@@ -6,10 +6,11 @@ import ./attempts { can_repair }
 import ./error_rules { form_lists }
 import ./form { Choice, FormId, Forms }
 import ./form_rules { all_list, are_ids, is_linked, is_linked_choice, is_usable }
+import ./index { distinct }
 import ./overlaps { Overlaps, OwnedList }
 import ./repair { RepairSort }
 import ./slips { as_number }
-import ./value { Value, distinct }
+import ./value { Value }
 import ./value_rules { are_same, has_same }
 
 // The selectors for each list of alternatives that has any.

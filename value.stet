@@ -3,7 +3,7 @@
 part proofs/value
 
 import xxh
-import ./value_rules { are_same, has_same, is_of_kind, order_between }
+import ./value_rules { are_same, is_of_kind, order_between }
 
 // A record, or any part of one.
 pub type Value =
@@ -96,30 +96,6 @@ pub fn is_same(left: Value, right: Value) -> Bool {
       and a.all((name, member) => b.get(name) is some(other) and is_same(member, other))
     else => compare(left, right) == :same
   }
-}
-
-// Leaves out each value that's the same as an earlier one.
-pub fn distinct(values: [Value]) -> List<Value> {
-  claim every each in result {
-    any value in values { identical(value, each) }
-  }
-
-  claim every value in values { has_same(result, value) }
-
-  // A schema may list very many values, so only those with the same digest are compared.
-  var kept = List<Value>(), positions = Map<u64, List<Size>>()
-  for value in values {
-    invariant every _, alike in positions {
-      every at in alike { at < kept.size }
-    }
-
-    edit alike = positions.get_or_insert(digest(value), [])
-    if alike.any(at => is_same(kept[at], value)) { continue }
-    alike.push(kept.size)
-    kept.push(value)
-  }
-
-  kept
 }
 
 // Values that are the same have the same digest, and others seldom do. It leaves out the parts of

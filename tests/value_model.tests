@@ -2,8 +2,9 @@
 
 import random { Rng }
 import ./samples { pick }
+import ../index { distinct }
 import ../listing { Listing }
-import ../value { Value, compare, distinct, is_same }
+import ../value { Value, compare, is_same }
 
 // Returns a number whose sign is that of `left - right`, or none if the two have no order.
 pub fn difference(left: Value, right: Value) -> Int? {

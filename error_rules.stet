@@ -156,7 +156,7 @@ pub spec fn inner_choice(form: Form, step: Step) -> Choice? {
 
 pub spec fn is_listed_at(forms: Forms, root: Choice, path: [Step], value: Value) -> Bool {
   any id, form in forms.all {
-    is_form_at(forms, root, path, id) and form_lists(form, value)
+    is_form_at(forms, root, path, id) and form_lists_exactly(form, value)
   }
 }
 
@@ -169,6 +169,7 @@ pub spec fn has_all_listed(given: [Value], forms: Forms, choice: Choice) -> Bool
   }
 }
 
-pub spec fn form_lists(form: Form, value: Value) -> Bool {
+// The form lists this very value, so 1 doesn't do for 1.0.
+pub spec fn form_lists_exactly(form: Form, value: Value) -> Bool {
   form is :one_of(listing) and any each in listing.values { identical(each, value) }
 }

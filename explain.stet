@@ -3,7 +3,9 @@
 part proofs/explain
 
 import ./changes { changes_in_fields }
-import ./error_rules { form_lists, has_all_listed, inner_choice, is_choice_at, is_form_at, is_true }
+import ./error_rules {
+  form_lists_exactly, has_all_listed, inner_choice, is_choice_at, is_form_at, is_true,
+}
 import ./form { Choice, FormId, Forms, Slot }
 import ./form_rules { is_linked, is_linked_choice, is_usable }
 import ./limits { is_true_by_itself, own_errors }
@@ -14,7 +16,8 @@ import ./reading { Reading, is_left_out, read_value }
 import ./repair { RepairSort }
 import ./repair_rules { as_read, counts_as_left_out, passes }
 import ./rules { is_valid, takes_kind }
-import ./selectors { is_unlisted_by, offers, selected, selector_values }
+import ./selector_rules { cannot_select, field_lists_exactly, forms_of_field }
+import ./selectors { selected, selector_values }
 import ./value { Kind, Value }
 import ./value_rules { has_same }
 

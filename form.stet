@@ -1,7 +1,7 @@
 // A schema after it's compiled.
 
-import ./error_rules { form_lists, has_all_listed }
-import ./form_rules { are_ids, is_linked_choice }
+import ./error_rules { form_lists_exactly, has_all_listed }
+import ./form_rules { is_linked_choice }
 import ./index { distinct }
 import ./listing { Listing }
 import ./rules { is_for_kind, takes_kind }
@@ -85,17 +85,17 @@ pub fn Forms.kinds(self, choice: Choice) -> List<Kind> {
 
 // Lists the values that any of the alternatives lists, each once, in the schema's order.
 pub fn Forms.allowed_values(self, choice: Choice) -> List<Value> {
-  proved require are_ids(choice.ids, @all.size)
+  proved require every id in choice.ids { id < @all.size }
   claim has_all_listed(result, self, choice)
   claim every each in result {
-    any id in choice.ids { form_lists(@all[id], each) }
+    any id in choice.ids { form_lists_exactly(@all[id], each) }
   }
 
   var values = List<Value>()
   for at, id in choice.ids {
     invariant every earlier in choice.ids[..at] {
       every each: Value {
-        if form_lists(@all[earlier], each) {
+        if form_lists_exactly(@all[earlier], each) {
           any value in values { identical(value, each) }
         }
       }

@@ -41,7 +41,7 @@ pub spec fn has_linked_needs(layout: Layout) -> Bool {
 
 pub spec fn is_linked_choice(forms: Forms, choice: Choice) -> Bool {
   are_ids(choice.ids, forms.all.size)
-    and (every name in choice.selectors { all_list(forms, choice.ids, name) })
+    and (every name in choice.selectors { is_selector_candidate(forms, choice.ids, name) })
     and are_pools(forms, choice.ids, choice.pools)
 }
 
@@ -65,16 +65,13 @@ pub spec fn are_ids(ids: [FormId], count: Int) -> Bool {
 }
 
 // Each of these alternatives that's a record has this field, and allows only listed values for it.
-pub spec fn all_list(forms: Forms, ids: [FormId], name: Str) -> Bool {
+pub spec fn is_selector_candidate(forms: Forms, ids: [FormId], name: Str) -> Bool {
   every id in ids {
     if forms.all.get(id) is some(:record(layout)) {
-      layout.slots.get(name) is some(slot) and is_listing(forms, slot.choice.ids)
+      layout.slots.get(name) is some(slot)
+        and every list in slot.choice.ids { forms.all.get(list) is some(:one_of(_)) }
     }
   }
-}
-
-pub spec fn is_listing(forms: Forms, ids: [FormId]) -> Bool {
-  every id in ids { forms.all.get(id) is some(:one_of(_)) }
 }
 
 // The forms differ in nothing but their selectors and pools.

@@ -88,17 +88,17 @@ pub spec fn only_match(forms: Forms, ids: [FormId], sent: Value) -> Value? {
     if is_only_match(forms, ids, sent, value) { identical(result, some(value)) }
   }
 
-  id = try ids.first_where(id => any each in listed_by(forms, id) {
+  id = try ids.first_where(id => any each in values_in_form(forms, id) {
     is_only_match(forms, ids, sent, each)
   })
 
-  listed_by(forms, id).first_where(each => is_only_match(forms, ids, sent, each))
+  values_in_form(forms, id).first_where(each => is_only_match(forms, ids, sent, each))
 }
 
 // It's a listed text that the sent one matches, and there's no other.
 pub spec fn is_only_match(forms: Forms, ids: [FormId], sent: Value, value: Value) -> Bool {
   is_a_match(forms, ids, sent, value) and every id in ids {
-    every each in listed_by(forms, id) {
+    every each in values_in_form(forms, id) {
       if matches(sent, each) { identical(each, value) }
     }
   }
@@ -106,11 +106,12 @@ pub spec fn is_only_match(forms: Forms, ids: [FormId], sent: Value, value: Value
 
 pub spec fn is_a_match(forms: Forms, ids: [FormId], sent: Value, value: Value) -> Bool {
   matches(sent, value) and any id in ids {
-    any each in listed_by(forms, id) { identical(each, value) }
+    any each in values_in_form(forms, id) { identical(each, value) }
   }
 }
 
-pub spec fn listed_by(forms: Forms, id: FormId) -> [Value] {
+// The values that a form lists. Only a `one_of` has any.
+pub spec fn values_in_form(forms: Forms, id: FormId) -> [Value] {
   if forms.all.get(id) is some(:one_of(listing)) { listing.values } else { [] }
 }
 

@@ -3,22 +3,20 @@
 // value is listed by two of them.
 
 import ./attempts { can_repair }
-import ./error_rules { form_lists }
 import ./form { Choice, FormId, Forms }
-import ./form_rules { all_list, are_ids, is_linked, is_linked_choice, is_usable }
-import ./index { distinct }
+import ./form_rules { is_selector_candidate, are_ids, is_linked, is_linked_choice, is_usable }
 import ./overlaps { Overlaps, OwnedList }
 import ./repair { RepairSort }
-import ./slips { as_number }
+import ./selector_rules { cannot_select, field_lists_exactly, forms_of_field, selects_nothing }
 import ./value { Value }
-import ./value_rules { are_same, has_same }
+import ./value_rules { has_same }
 
 // The selectors for each list of alternatives that has any.
 pub type SelectorsByIds = Map<List<FormId>, Set<Text>>
 
 pub spec fn are_selectors(selectors: SelectorsByIds, forms: Forms) -> Bool {
   every ids, names in selectors {
-    every name in names { all_list(forms, ids, name) }
+    every name in names { is_selector_candidate(forms, ids, name) }
   }
 }
 
@@ -64,13 +62,25 @@ fn records_among(forms: Forms, ids: [FormId]) -> List<FormId> {
   ids.filter(id => forms.all.get(id) is some(:record(_)))
 }
 
-// Returns none unless each of the records has this field, and allows only listed values for it.
-fn lists_for_field(forms: Forms, records: [FormId], name: Str) -> List<OwnedList>? {
-  claim if result is not none { all_list(forms, records, name) }
+// Finds the lists that the records among these alternatives have for a field. Returns none unless
+// each of them has the field, and allows only listed values for it.
+fn lists_for_field(forms: Forms, ids: [FormId], name: Str) -> List<OwnedList>? {
+  claim (result is not none) == is_selector_candidate(forms, ids, name)
+  claim if result is some(lists) {
+    every each in lists {
+      ids.has(each.owner) and forms_of_field(forms, each.owner, name).has(each.list)
+    }
+  }
+
+  claim if result is some(lists) {
+    every owner in ids {
+      every list in forms_of_field(forms, owner, name) { lists.has(OwnedList { owner, list }) }
+    }
+  }
 
   var lists = List<OwnedList>()
-  for owner in records {
-    some(:record(layout)) = forms.all.get(owner) else return none
+  for owner in ids {
+    some(:record(layout)) = forms.all.get(owner) else continue
     for list in (try layout.slots.get(name)).choice.ids {
       if forms.all.get(list) is not some(:one_of(_)) { return none }
       lists.push(OwnedList { owner, list })
@@ -80,107 +90,21 @@ fn lists_for_field(forms: Forms, records: [FormId], name: Str) -> List<OwnedList
   lists
 }
 
-// The alternative is a record that has this very value in a list for this field.
-pub spec fn offers(forms: Forms, alternative: FormId, name: Str, value: Value) -> Bool {
-  forms.all.get(alternative) is some(:record(layout))
-    and layout.slots.get(name) is some(slot)
-    and any id in slot.choice.ids { forms.all.get(id) is some(form) and form_lists(form, value) }
-}
-
-// The alternative is a record that lists the same value as this one for this field.
-pub spec fn lists_for(forms: Forms, alternative: FormId, name: Str, value: Value) -> Bool {
-  forms.all.get(alternative) is some(:record(layout))
-    and layout.slots.get(name) is some(slot)
-    and has_listed(forms, slot.choice, value)
-}
-
-spec fn has_listed(forms: Forms, field: Choice, value: Value) -> Bool {
-  any id in field.ids {
-    forms.all.get(id) is some(:one_of(listing))
-      and any each in listing.values { are_same(each, value) }
-  }
-}
-
-pub spec fn lists_none(
-  forms: Forms,
-  allowed: [RepairSort],
-  alternative: FormId,
-  names: Set<Text>,
-  members: Map<Text, Value>,
-) -> Bool {
-  every name in names {
-    if members.get(name) is some(member) {
-      is_unlisted_by(forms, allowed, alternative, name, member)
-    }
-  }
-}
-
-// The alternative lists neither the value nor a number that it may be read as.
-pub spec fn is_unlisted_by(
-  forms: Forms,
-  allowed: [RepairSort],
-  alternative: FormId,
-  name: Str,
-  value: Value,
-) -> Bool {
-  not lists_for(forms, alternative, name, value)
-    and if allowed.has(:number) and as_number(value) is some(number) {
-      not lists_for(forms, alternative, name, number)
-    }
-}
-
 // Returns the values that any alternative lists for a selector, in the schema's order.
 pub fn selector_values(forms: Forms, choice: Choice, name: Str) -> List<Value> {
   proved require is_linked(forms) and is_linked_choice(forms, choice) and choice.selectors.has(name)
   claim every each in result {
-    any id in choice.ids { offers(forms, id, name, each) }
+    any id in choice.ids { field_lists_exactly(forms, id, name, each) }
   }
 
   claim every id in choice.ids {
     every each: Value {
-      if offers(forms, id, name, each) { has_same(result, each) }
+      if field_lists_exactly(forms, id, name, each) { has_same(result, each) }
     }
   }
 
-  var values = List<Value>()
-  for at, id in choice.ids {
-    invariant every earlier in choice.ids[..at] {
-      every each: Value {
-        if offers(forms, earlier, name, each) {
-          any value in values { identical(value, each) }
-        }
-      }
-    }
-
-    values.append(listed_values(forms, id, name) else [])
-  }
-
-  distinct(values)
-}
-
-// Returns none unless the alternative has this field, and allows only listed values for it.
-fn listed_values(forms: Forms, alternative: FormId, name: Str) -> List<Value>? {
-  proved require is_linked(forms) and alternative < forms.all.size
-  claim if result is not none { all_list(forms, [alternative], name) }
-  claim if result is some(values) {
-    every each in values { offers(forms, alternative, name, each) }
-  }
-
-  claim every each: Value {
-    if all_list(forms, [alternative], name) and offers(forms, alternative, name, each) {
-      result is some(values) and any value in values { identical(value, each) }
-    }
-  }
-
-  :record(layout) = forms.form(alternative) else return none
-  slot = try layout.slots.get(name)
-  var values = List<Value>()
-  for id in slot.choice.ids {
-    :one_of(listing) = forms.form(id) else return none
-    values.extend(listing.values)
-  }
-
-  values
+  lists = lists_for_field(forms, choice.ids, name) else never
+  forms.allowed_values(Choice { ids: lists.map(each => each.list) })
 }
 
 // Returns the alternatives that list the most of the selector values that were sent, each after its
@@ -192,7 +116,7 @@ pub fn selected(forms: Forms, allowed: [RepairSort], choice: Choice, value: Valu
   }
 
   claim if result.is_empty() and value is :record(members) {
-    every id in choice.ids { lists_none(forms, allowed, id, choice.selectors, members) }
+    selects_nothing(forms, allowed, choice, members)
   }
 
   :record(members) = value else return []
@@ -203,10 +127,15 @@ pub fn selected(forms: Forms, allowed: [RepairSort], choice: Choice, value: Valu
     :record(layout) = forms.form(id) else continue
     count = choice.selectors.count(
       name => members.get(name) is some(member)
-        and lists(forms, allowed, layout.slots[name].choice, member)
+        and selects(forms, allowed, layout.slots[name].choice, member)
     )
 
-    prove count > 0 or lists_none(forms, allowed, id, choice.selectors, members)
+    prove count > 0 or every name in choice.selectors {
+      if members.get(name) is some(member) {
+        cannot_select(forms, allowed, forms_of_field(forms, id, name), member)
+      }
+    }
+
     if count > most {
       leaders.clear()
       most = count
@@ -218,12 +147,10 @@ pub fn selected(forms: Forms, allowed: [RepairSort], choice: Choice, value: Valu
   leaders
 }
 
-fn lists(forms: Forms, allowed: [RepairSort], field: Choice, value: Value) -> Bool {
+// Says whether a value names the record alternative that has this field, as sent or once repaired.
+fn selects(forms: Forms, allowed: [RepairSort], field: Choice, value: Value) -> Bool {
   proved require is_usable(forms) and is_linked_choice(forms, field)
-  claim if not result { not has_listed(forms, field, value) }
-  claim if not result and allowed.has(:number) and as_number(value) is some(number) {
-    not has_listed(forms, field, number)
-  }
+  claim result or cannot_select(forms, allowed, field.ids, value)
 
   is_listed = field.ids.any(id => forms.form(id) is :one_of(listing) and listing.has(value))
 

@@ -2,7 +2,7 @@
 
 import ./form { Choice, FormId, Forms }
 import ./form_rules { are_ids }
-import ./repair_rules { is_a_match, listed_by, only_match }
+import ./repair_rules { is_a_match, values_in_form, only_match }
 import ./value { Value }
 
 // `trim` would also remove form feeds.
@@ -39,7 +39,7 @@ pub fn as_listed(forms: Forms, ids: [FormId], value: Value) -> Value? {
     if not listing.has_kind(:text) { continue }
     for index, each in listing.values {
       invariant every earlier in ids[..at] {
-        are_all_found(listed_by(forms, earlier), value, found)
+        are_all_found(values_in_form(forms, earlier), value, found)
       }
 
       invariant are_all_found(listing.values[..index], value, found)

@@ -64,7 +64,7 @@ proof fn unlisted_value_is_true(
   require error.problem is :not_listed(given)
     and has_all_listed(given, forms, choice)
     and every each in given {
-      any id in choice.ids { form_lists(forms.all[id], each) }
+      any id in choice.ids { form_lists_exactly(forms.all[id], each) }
     }
 
   claim is_true(error, forms, allowed, root, whole)
@@ -109,16 +109,19 @@ proof fn unlisted_selector_is_true(
     forms.all.get(id) is some(:record(_))
   require error.path == path + [Step.field(name)],
     identical(part_at(whole, error.path), some(member))
-  require every other in choice.ids { is_unlisted_by(forms, allowed, other, name, member) }
+  require every other in choice.ids {
+    cannot_select(forms, allowed, forms_of_field(forms, other, name), member)
+  }
+
   require forms.all[id] is :record(layout)
     and layout.slots.get(name) is some(slot)
     and not passes(forms, allowed, slot.choice, member)
   require error.problem is :not_listed(given)
     and (every each: Value {
-      if offers(forms, id, name, each) { has_same(given, each) }
+      if field_lists_exactly(forms, id, name, each) { has_same(given, each) }
     })
     and every each in given {
-      any other in choice.ids { offers(forms, other, name, each) }
+      any other in choice.ids { field_lists_exactly(forms, other, name, each) }
     }
 
   claim is_true(error, forms, allowed, root, whole)

@@ -25,6 +25,16 @@ pub fn find_selectors(forms: Forms, choices: [List<FormId>]) -> SelectorsByIds {
   claim are_selectors(result, forms)
 
   // Only the records matter to a selector, and many choices may have the same ones.
+  (candidates, lists) = find_candidates(forms, choices)
+  by_records = without_overlaps(forms, candidates, Overlaps.among(forms.all, lists))
+  for_each_choice(forms, choices, by_records)
+}
+
+// Finds the fields for which all of a choice's records allow only listed values, and every list
+// that those fields use.
+fn find_candidates(forms: Forms, choices: [List<FormId>]) -> (SelectorsByIds, Set<FormId>) {
+  claim are_selectors(result.0, forms)
+
   var by_records = SelectorsByIds(), lists = Set<FormId>()
   for ids in choices {
     records = records_among(forms, ids)
@@ -41,12 +51,34 @@ pub fn find_selectors(forms: Forms, choices: [List<FormId>]) -> SelectorsByIds {
     by_records[records] = names
   }
 
-  overlaps = Overlaps.among(forms.all, lists)
-  for records, edit names in by_records {
+  (by_records, lists)
+}
+
+// Leaves out each field for which two of the records list the same value.
+fn without_overlaps(
+  forms: Forms,
+  take candidates: SelectorsByIds,
+  overlaps: Overlaps,
+) -> SelectorsByIds {
+  claim are_selectors(result, forms)
+
+  for records, edit names in candidates {
     names.retain(
       name => lists_for_field(forms, records, name) is some(owned) and overlaps.are_apart(owned)
     )
   }
+
+  candidates
+}
+
+// Gives each choice the selectors of its records.
+fn for_each_choice(
+  forms: Forms,
+  choices: [List<FormId>],
+  by_records: SelectorsByIds,
+) -> SelectorsByIds {
+  proved require are_selectors(by_records, forms)
+  claim are_selectors(result, forms)
 
   var found = SelectorsByIds()
   for ids in choices {

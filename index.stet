@@ -75,6 +75,7 @@ pub fn distinct(values: [Value]) -> List<Value> {
   claim every value in values { has_same(result, value) }
 
   var kept = ValueSet()
+  kept.values.reserve(values.size)
   for value in values { _ = kept.add(value) }
   kept.values.map(value => copy value)
 }

@@ -3,7 +3,7 @@
 import ./form { Choice, Forms, Layout }
 import ./form_rules { is_linked_choice, is_linked_form, is_usable }
 import ./memo { Memo, describe_items, describe_members }
-import ./plans { FieldPlans, Plan, Plans, are_field_plans, are_plans, is_plan }
+import ./plans { FieldPlans, Plan, Plans, are_field_plans, are_member_plans, are_plans, is_plan }
 import ./reading { Reading, is_left_out, read_value }
 import ./repair { RepairSort }
 import ./repair_rules { as_read, has_passing_members, keeps_layout_as_read, passes }
@@ -44,8 +44,9 @@ pub fn fill(
   match (forms.form(best.id), value) {
     (:list(item_choice, _), :list(items)) =>
       :list(fill_items(forms, plans, allowed, item_choice, items, edit memo.parts))
-    (:record(layout), :record(members)) =>
-      :record(fill_members(forms, plans, plans[best.id], allowed, layout, members, edit memo.parts))
+    (:record(layout), :record(members)) => :record(
+      fill_members(forms, plans, plans[best.id], allowed, layout, members, none, edit memo.parts)
+    )
     else => never  // Only a list or a record can need cleaning.
   }
 }
@@ -74,48 +75,49 @@ fn fill_items(
   filled
 }
 
-fn fill_members(
+// Cleans a record. The members of one that's in a default are `planned`, and need no `memos`.
+// This is inlined, so that neither caller pays for the other's case.
+inline fn fill_members(
   forms: Forms,
   plans: Plans,
   own_plans: FieldPlans,
   allowed: [RepairSort],
   layout: Layout,
   members: Map<Text, Value>,
-  edit parts: List<Memo>,
+  planned: [Plan]?,
+  edit memos: List<Memo>,
 ) -> Map<Text, Value> {
   proved require is_usable(forms) and is_linked_form(forms, :record(layout))
   proved require are_plans(plans, forms) and are_field_plans(own_plans, forms, layout)
   proved require keeps_layout_as_read(forms, allowed, layout, members)
     and has_passing_members(forms, allowed, layout, members)
-  proved require describe_members(parts, forms, allowed, members)
-  claim describe_members(parts, forms, allowed, members)
-  claim has_clean_members(forms, layout, result)
-  claim is_complete(layout, result)
-  claim has_faithful_members(forms, allowed, layout, members, result)
-  claim every name, member in members {
-    result.has(name) or may_be_removed(forms, allowed, layout, name, member)
+  proved require if planned is some(parts) {
+    allowed.is_empty() and are_member_plans(parts, forms, layout, members)
+  } else {
+    describe_members(memos, forms, allowed, members)
   }
 
+  claim if planned is none { describe_members(memos, forms, allowed, members) }
+  claim has_cleaned_members(forms, allowed, layout, members, result)
+  claim is_complete(layout, result)
   claim keeps_layout(forms, layout, result)
 
   var filled = Map<Text, Value>()
   for at in 0..members.size {
-    invariant describe_members(parts, forms, allowed, members)
-    invariant has_clean_members(forms, layout, filled)
-    invariant has_faithful_members(forms, allowed, layout, members, filled)
-    invariant every name, _ in filled { layout.slots.has(name) or layout.unknown_fields == :keep }
-    invariant every i in 0..at {
-      filled.has(members.key_at(i))
-        or may_be_removed(forms, allowed, layout, members.key_at(i), members.value_at(i))
-    }
+    invariant if planned is none { describe_members(memos, forms, allowed, members) }
+    invariant has_cleaned_first(forms, allowed, layout, members, filled, at)
 
     name = members.key_at(at)
     member = members.value_at(at)
-    if layout.slots.get(name) is some(slot) {
-      if is_left_out(forms, allowed, slot, member, edit parts[at]) { continue }
-      filled[name] = fill(forms, plans, allowed, slot.choice, member, edit parts[at])
-    } else if layout.unknown_fields == :keep {
-      filled[name] = member
+    slot = layout.slots.get(name) else {
+      if layout.unknown_fields == :keep { filled[name] = member }
+      continue
+    }
+
+    if planned is some(parts) {
+      filled[name] = fill_by_plan(forms, plans, parts[at], slot.choice, member)
+    } else if not is_left_out(forms, allowed, slot, member, edit memos[at]) {
+      filled[name] = fill(forms, plans, allowed, slot.choice, member, edit memos[at])
     }
   }
 
@@ -182,34 +184,8 @@ fn fill_by_plan(forms: Forms, plans: Plans, plan: Plan, choice: Choice, value: V
       )
     )
     (:record(layout), :record(members)) => {
-      var filled = Map<Text, Value>()
-      for at in 0..members.size {
-        invariant has_faithful_members(forms, [], layout, members, filled)
-
-        invariant every i in 0..at {
-          filled.has(members.key_at(i))
-            or may_be_removed(forms, [], layout, members.key_at(i), members.value_at(i))
-        }
-
-        name = members.key_at(at)
-        member = members.value_at(at)
-        if layout.slots.get(name) is some(slot) {
-          filled[name] = fill_by_plan(forms, plans, parts[at], slot.choice, member)
-        } else if layout.unknown_fields == :keep {
-          filled[name] = member
-        }
-      }
-
-      add_defaults(
-        forms,
-        plans,
-        plans[id],
-        layout,
-        edit filled,
-        proof_only([]),
-        proof_only(members),
-      )
-      :record(filled)
+      var no_memos = List<Memo>()
+      :record(fill_members(forms, plans, plans[id], [], layout, members, parts, edit no_memos))
     }
     else => never  // Only a list or a record can need cleaning.
   }
@@ -223,10 +199,23 @@ spec fn has_cleaned_members(
   sent: Map<Text, Value>,
   filled: Map<Text, Value>,
 ) -> Bool {
+  has_cleaned_first(forms, allowed, layout, sent, filled, sent.size)
+}
+
+// The same, when only the first `count` of those that were sent have been seen to.
+spec fn has_cleaned_first(
+  forms: Forms,
+  allowed: [RepairSort],
+  layout: Layout,
+  sent: Map<Text, Value>,
+  filled: Map<Text, Value>,
+  count: Int,
+) -> Bool {
   has_clean_members(forms, layout, filled)
     and has_faithful_members(forms, allowed, layout, sent, filled)
     and (every name, _ in filled { layout.slots.has(name) or layout.unknown_fields == :keep })
-    and every name, member in sent {
-      filled.has(name) or may_be_removed(forms, allowed, layout, name, member)
+    and every at in 0..min(count, sent.size) {
+      filled.has(sent.key_at(at))
+        or may_be_removed(forms, allowed, layout, sent.key_at(at), sent.value_at(at))
     }
 }

@@ -60,7 +60,8 @@ fn closest_among(
   best = best_scoring(forms, allowed, pool, value, edit memo)
   if best.score.fit.passes() or choice.selectors.is_empty() { return best }
 
-  ids = selected(forms, allowed, choice, value)
+  :record(members) = value else return best
+  ids = selected(forms, allowed, choice, members)
   if ids.is_empty() { best } else { best_scoring(forms, allowed, ids, value, edit memo) }
 }
 

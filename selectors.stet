@@ -141,17 +141,16 @@ pub fn selector_values(forms: Forms, choice: Choice, name: Str) -> List<Value> {
 
 // Returns the alternatives that list the most of the selector values that were sent, each after its
 // own repairs. There are none if no such value is listed.
-pub fn selected(forms: Forms, allowed: [RepairSort], choice: Choice, value: Value) -> List<FormId> {
+pub fn selected(
+  forms: Forms,
+  allowed: [RepairSort],
+  choice: Choice,
+  members: Map<Text, Value>,
+) -> List<FormId> {
   proved require is_usable(forms) and is_linked_choice(forms, choice)
-  claim every id in result {
-    choice.ids.has(id) and forms.all.get(id) is some(:record(_)) and value is :record(_)
-  }
+  claim every id in result { choice.ids.has(id) and forms.all.get(id) is some(:record(_)) }
+  claim if result.is_empty() { selects_nothing(forms, allowed, choice, members) }
 
-  claim if result.is_empty() and value is :record(members) {
-    selects_nothing(forms, allowed, choice, members)
-  }
-
-  :record(members) = value else return []
   var leaders = List<FormId>(), most = 0
   for id in choice.ids {
     invariant most >= 0 and leaders.is_empty() == (most == 0)

@@ -1,6 +1,65 @@
-// Why each sort of error that `explain` adds is true.
+// What's known at each point of a search, and why each sort of error that it adds is true.
 
 part of explain
+
+// The search is back where it was `before`, and has only added errors.
+spec fn Search.extends(self, before: Search) -> Bool {
+  identical(@forms, before.forms)
+    and identical(@allowed, before.allowed)
+    and identical(@whole, before.whole)
+    and identical(@root, before.root)
+    and @limit == before.limit
+    and @path == before.path
+    and @errors.size >= before.errors.size
+}
+
+// The search has got to this value, and the schema has this choice for that place.
+spec fn Search.is_at(self, choice: Choice, value: Value) -> Bool {
+  is_linked_choice(@forms, choice)
+    and is_choice_at(@forms, @root, @path, choice)
+    and identical(part_at(@whole, @path), some(value))
+}
+
+// The search has got to this value, and the schema has this form for that place.
+spec fn Search.is_in(self, id: FormId, value: Value) -> Bool {
+  id < @forms.all.size
+    and is_form_at(@forms, @root, @path, id)
+    and identical(part_at(@whole, @path), some(value))
+}
+
+// What the search has got to is read as `judged`, which doesn't follow the choice for that place.
+spec fn Search.is_at_fault(self, choice: Choice, judged: Value) -> Bool {
+  part_at(@whole, @path) is some(sent)
+    and @is_at(choice, sent)
+    and identical(as_read(@forms, @allowed, choice, sent), judged)
+    and (judged is not :record(_) or identical(sent, judged))
+    and not is_valid(@forms, choice, judged)
+}
+
+// The search has got to a selector of `records`, for which the closest one, `id`, has the choice
+// `field`. None of them lists its value.
+spec fn Search.is_at_unlisted_selector(
+  self,
+  records: Choice,
+  id: FormId,
+  name: Str,
+  field: Choice,
+  value: Value,
+) -> Bool {
+  @path.last() == Step.field(name)
+    and is_choice_at(@forms, @root, @path[..@path.size - 1], records)
+    and is_linked_choice(@forms, records)
+    and records.selectors.has(name)
+    and records.ids.has(id)
+    and identical(inner_choice(@forms.all[id], :field(name)), some(field))
+    and every other in records.ids {
+      cannot_select(@forms, @allowed, forms_of_field(@forms, other, name), value)
+    }
+}
+
+spec fn Search.may_add(self, error: RecordError) -> Bool {
+  is_true(error, @forms, @allowed, @root, @whole)
+}
 
 proof fn forms_are_at(forms: Forms, root: Choice, path: [Step], choice: Choice) {
   require is_choice_at(forms, root, path, choice)
@@ -15,116 +74,66 @@ proof fn inner_choice_is_at(forms: Forms, root: Choice, path: [Step], id: FormId
   claim is_choice_at(forms, root, path, inner)
 }
 
-// What's at `path` is read as `value`, which doesn't follow `choice`, which the schema has for that
-// place.
-spec fn is_at_fault(
-  forms: Forms,
-  allowed: [RepairSort],
-  root: Choice,
-  whole: Value,
-  path: [Step],
-  choice: Choice,
-  value: Value,
-) -> Bool {
-  is_choice_at(forms, root, path, choice)
-    and part_at(whole, path) is some(sent)
-    and identical(as_read(forms, allowed, choice, sent), value)
-    and (value is not :record(_) or identical(sent, value))
-    and not is_valid(forms, choice, value)
-}
-
-proof fn wrong_kind_is_true(
-  forms: Forms,
-  allowed: [RepairSort],
-  root: Choice,
-  whole: Value,
-  choice: Choice,
-  value: Value,
-  error: RecordError,
-) {
-  require is_at_fault(forms, allowed, root, whole, error.path, choice, value),
-    not takes_kind(forms, choice, value.kind())
+proof fn wrong_kind_is_true(search: Search, choice: Choice, judged: Value, error: RecordError) {
+  require search.is_at_fault(choice, judged), not takes_kind(search.forms, choice, judged.kind())
+  require error.path == search.path
   require error.problem is :wrong_kind(expected, found)
-    and found == value.kind()
-    and every kind: Kind { expected.has(kind) == takes_kind(forms, choice, kind) }
-  claim is_true(error, forms, allowed, root, whole)
+    and found == judged.kind()
+    and every kind: Kind { expected.has(kind) == takes_kind(search.forms, choice, kind) }
+  claim search.may_add(error)
 }
 
-proof fn unlisted_value_is_true(
-  forms: Forms,
-  allowed: [RepairSort],
-  root: Choice,
-  whole: Value,
-  choice: Choice,
-  value: Value,
-  error: RecordError,
-) {
-  require is_at_fault(forms, allowed, root, whole, error.path, choice, value),
-    is_linked_choice(forms, choice)
+proof fn unlisted_value_is_true(search: Search, choice: Choice, judged: Value, error: RecordError) {
+  require search.is_at_fault(choice, judged), error.path == search.path
   require error.problem is :not_listed(given)
-    and has_all_listed(given, forms, choice)
+    and has_all_listed(given, search.forms, choice)
     and every each in given {
-      any id in choice.ids { form_lists_exactly(forms.all[id], each) }
+      any id in choice.ids { form_lists_exactly(search.forms.all[id], each) }
     }
 
-  claim is_true(error, forms, allowed, root, whole)
+  claim search.may_add(error)
+
+  forms_are_at(search.forms, search.root, search.path, choice)
 }
 
 proof fn own_error_is_true(
-  forms: Forms,
-  allowed: [RepairSort],
-  root: Choice,
-  whole: Value,
-  path: [Step],
+  search: Search,
   choice: Choice,
   id: FormId,
-  value: Value,
+  judged: Value,
   own: RecordError,
   error: RecordError,
 ) {
-  require is_at_fault(forms, allowed, root, whole, path, choice, value),
-    choice.ids.has(id),
-    id < forms.all.size
-  require forms.all[id] is not :one_of(_),
-    is_true_by_itself(own, forms, allowed, forms.all[id], value)
-  require error.path == path + own.path, identical(error.problem, own.problem)
-  claim is_true(error, forms, allowed, root, whole)
+  require search.is_at_fault(choice, judged), choice.ids.has(id)
+  require search.forms.all[id] is not :one_of(_),
+    is_true_by_itself(own, search.forms, search.allowed, search.forms.all[id], judged)
+  require error.path == search.path + own.path, identical(error.problem, own.problem)
+  claim search.may_add(error)
+
+  forms_are_at(search.forms, search.root, search.path, choice)
 }
 
 proof fn unlisted_selector_is_true(
-  forms: Forms,
-  allowed: [RepairSort],
-  root: Choice,
-  whole: Value,
-  path: [Step],
-  choice: Choice,
+  search: Search,
+  records: Choice,
   id: FormId,
-  name: Text,
-  member: Value,
+  name: Str,
+  field: Choice,
+  value: Value,
   error: RecordError,
 ) {
-  require is_linked(forms), is_linked_choice(forms, choice), choice.selectors.has(name)
-  require is_choice_at(forms, root, path, choice),
-    choice.ids.has(id),
-    forms.all.get(id) is some(:record(_))
-  require error.path == path + [Step.field(name)],
-    identical(part_at(whole, error.path), some(member))
-  require every other in choice.ids {
-    cannot_select(forms, allowed, forms_of_field(forms, other, name), member)
-  }
-
-  require forms.all[id] is :record(layout)
-    and layout.slots.get(name) is some(slot)
-    and not passes(forms, allowed, slot.choice, member)
+  require search.is_at(field, value),
+    search.is_at_unlisted_selector(records, id, name, field, value)
+  require not passes(search.forms, search.allowed, field, value), error.path == search.path
   require error.problem is :not_listed(given)
     and (every each: Value {
-      if field_lists_exactly(forms, id, name, each) { has_same(given, each) }
+      if field_lists_exactly(search.forms, id, name, each) { has_same(given, each) }
     })
     and every each in given {
-      any other in choice.ids { field_lists_exactly(forms, other, name, each) }
+      any other in records.ids { field_lists_exactly(search.forms, other, name, each) }
     }
 
-  claim is_true(error, forms, allowed, root, whole)
+  claim search.may_add(error)
 
-  forms_are_at(forms, root, path, choice)
+  forms_are_at(search.forms, search.root, search.path[..search.path.size - 1], records)
 }

@@ -29,8 +29,8 @@ pub fn check_defaults_fit(forms: Forms) {
 }
 
 // Refuses a default that would have to be filled in again inside itself, such as `{}` for a field
-// whose shape is its own record's. The search goes where `fill` would go, but builds nothing, and
-// follows each default once.
+// whose shape is its own record's. The search goes where `fill_by_plan` would go, but builds
+// nothing, and follows each default once.
 pub fn check_defaults_end(forms: Forms, plans: Plans) {
   proved require are_plans(plans, forms)
 

@@ -9,7 +9,8 @@ import ./shape { Comparison, Need, Presence, Range, UnknownFields }
 import ./spellings { Spellings, no_spellings }
 import ./value { Kind, Value }
 
-// All of a schema's forms and pools, which are referred to by their positions here.
+// All of a schema's forms and pools, which are referred to by their positions here, and the
+// spellings that Listed mustn't pick between.
 pub data Forms {
   all: List<Form> = [],
   pools: List<List<FormId>> = [],

@@ -74,7 +74,7 @@ pub spec fn is_selector_candidate(forms: Forms, ids: [FormId], name: Str) -> Boo
   }
 }
 
-// The forms differ in nothing but their selectors and pools.
+// The forms differ in nothing but their selectors, pools and spellings.
 pub spec fn are_alike(forms: Forms, others: Forms) -> Bool {
   forms.all.size == others.all.size
     and every id, form in forms.all { is_alike(form, others.all[id]) }

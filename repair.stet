@@ -6,7 +6,8 @@ import ./value { Kind }
 // The sorts of repair, in the order that they're tried. Each ignores ASCII case, and spaces, tabs,
 // CRs and LFs around the sent text.
 pub table RepairSort | words: Str {
-  // Text that matches just one of the place's listed texts becomes that text.
+  // Text that matches just one of the place's listed texts becomes that text. In a field, it also
+  // has to match no other text that's listed for a field of that name, anywhere in the schema.
   listed             | "was read as a listed value"
   // A whole float below 2^53 in size becomes an integer, and decimal text becomes a number.
   number             | "was read as a number"

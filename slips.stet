@@ -8,21 +8,10 @@ import ./value { Value }
 // `trim` would also remove form feeds.
 const padding = ascii_set(" \t\r\n")
 
-spec fn are_all_found(listed: [Value], sent: Value, found: Str?) -> Bool {
-  every each in listed {
-    if matches(sent, each) { each is :text(text) and found == text }
-  }
-}
-
+// The sent text is the listed one, apart from ASCII case and the padding around it.
 pub spec fn matches(sent: Value, listed: Value) -> Bool {
   (sent, listed) is (:text(a), :text(b)) and a.trim_chars(padding).equals_no_case_ascii(b)
 }
-
-// From 2^53 on, a float may be another integer that was rounded.
-const exact_below = 9_007_199_254_740_992.0
-
-// A float can tell apart any two decimals of this many digits.
-const max_digits = 15
 
 // Returns none unless just one text matches, however many of the alternatives list it.
 pub fn as_listed(forms: Forms, ids: [FormId], value: Value) -> Value? {
@@ -54,10 +43,20 @@ pub fn as_listed(forms: Forms, ids: [FormId], value: Value) -> Value? {
   :text(try found)
 }
 
+// No text among these matches the sent one, except the one that's been found.
+spec fn are_all_found(listed: [Value], sent: Value, found: Str?) -> Bool {
+  every each in listed {
+    if matches(sent, each) { each is :text(text) and found == text }
+  }
+}
+
 // Says whether a field's text could as well be another that's listed for a field of the same name.
 pub fn is_ambiguous(forms: Forms, choice: Choice, listed: Value) -> Bool {
   listed is :text(text) and choice.field is some(name) and forms.spellings.has_rival(name, text)
 }
+
+// From 2^53 on, a float may be another integer that was rounded.
+const exact_below = 9_007_199_254_740_992.0
 
 pub fn as_number(value: Value) -> Value? {
   claim never panics
@@ -72,6 +71,9 @@ pub fn as_number(value: Value) -> Value? {
     else => none
   }
 }
+
+// A float can tell apart any two decimals of this many digits.
+const max_digits = 15
 
 // Reads an optional minus, digits with no needless leading zero, and perhaps a point and more
 // digits.

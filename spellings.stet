@@ -1,5 +1,6 @@
 // The texts that are listed for all fields of one name, anywhere in the schema. Listed mustn't pick
 // between two of them that differ only in case, such as "mW" and "MW", which are called rivals.
+// A text is contested if it has a rival anywhere in the schema, under whatever name.
 
 part proofs/spellings
 

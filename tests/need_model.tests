@@ -1,4 +1,4 @@
-// Needs where they're most likely to go wrong: among defaults, blanks and rival alternatives.
+// Needs where they're most likely to go wrong: among defaults, blanks and several alternatives.
 
 import random { Rng }
 import ./helpers { either, integer, list, parse }
@@ -32,10 +32,10 @@ fn random_members(edit rng: Rng) -> Value {
   :record(members)
 }
 
-test "rival records with needs get the model's outcome, with any repairs" (seed: u64) {
+test "record alternatives with needs get the model's outcome, with any repairs" (seed: u64) {
   var rng = random.new(seed)
-  rivals = List.filled_by(1 + rng.below(3), _ => Shape.record(random_needy_record(edit rng)))
-  root = list(either(rivals))
+  alternatives = List.filled_by(1 + rng.below(3), _ => Shape.record(random_needy_record(edit rng)))
+  root = list(either(alternatives))
   schema = Schema.compile(root)
   for _ in 0..6 {
     sent = Value.list([random_members(edit rng)])

@@ -450,7 +450,7 @@ test "random schemas and records get the model's errors, or its cleaned record" 
   }
 }
 
-test "rival records are ranked as the model ranks them" (seed: u64) {
+test "record alternatives are ranked as the model ranks them" (seed: u64) {
   var rng = random.new(seed)
   for _ in 0..4 {
     node = either([random_record(edit rng, 0), random_record(edit rng, 0)])
@@ -460,20 +460,20 @@ test "rival records are ranked as the model ranks them" (seed: u64) {
 }
 
 // Mostly lists of values, with other shapes, a name and more alternatives among them.
-pub fn random_rival_lists(edit rng: random.Rng, depth: Int) -> Shape {
+pub fn random_either_of_lists(edit rng: random.Rng, depth: Int) -> Shape {
   either(List.filled_by(1 + rng.below(3), _ => match rng.below(6) {
     0 => random_shape(edit rng, 1)
     1 => Shape.named("Node")
-    2 if depth > 0 => random_rival_lists(edit rng, depth - 1)
+    2 if depth > 0 => random_either_of_lists(edit rng, depth - 1)
     else => random_listing(edit rng)
   }))
 }
 
-test "rival lists of values give the model's allowed values" (seed: u64) {
+test "alternatives that are lists of values give the model's allowed values" (seed: u64) {
   var rng = random.new(seed)
   for _ in 0..4 {
     node = either([random_listing(edit rng), random_listing(edit rng)])
-    root = random_rival_lists(edit rng, 2)
+    root = random_either_of_lists(edit rng, 2)
     expect_models_outcomes(edit rng, root, node)
   }
 }

@@ -2,7 +2,7 @@
 
 import random { Rng }
 import ./helpers { define, either, list, optional, record, required }
-import ./outcome_model { Judge, random_rival_lists }
+import ./outcome_model { Judge, random_either_of_lists }
 import ./samples { exported, pick, random_record, random_shape, random_value }
 import ./selector_model { random_place }
 import ../flaw { SchemaError }
@@ -73,7 +73,7 @@ test "random schemas and records get the model's repairs" (seed: u64) {
   expect_repairs_of_samples(edit rng, root, node)
 }
 
-test "rival records are ranked with repairs as the model ranks them" (seed: u64) {
+test "record alternatives are ranked with repairs as the model ranks them" (seed: u64) {
   var rng = random.new(seed)
   node = random_shape(edit rng, 0)
   root = either(List.filled_by(2 + rng.below(3), at => random_record(edit rng, at % 2)))
@@ -104,7 +104,7 @@ test "fields that share alternatives, each with others of its own, get the model
   count = pick(edit rng, [3, 3, 3, 12])
   root = either(List.filled_by(count, _ => {
     shape = either(
-      [:named("Node"), random_lookalikes(edit rng), random_rival_lists(edit rng, 0)][..1
+      [:named("Node"), random_lookalikes(edit rng), random_either_of_lists(edit rng, 0)][..1
         + rng.below(3)]
     )
     record([

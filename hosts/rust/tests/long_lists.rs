@@ -208,18 +208,20 @@ const USES: [(&str, fn(&str, Value) -> Field); 7] = [
     ("with a default", |name, code| {
         defaulted(name, Shape::Either(vec![named("Other"), named("Code")]), code)
     }),
-    ("in rivals", |name, _| rivals(name, [named("Code"), named("Code")])),
-    ("as a selector", |name, _| rivals(name, [named("Code"), Shape::OneOf(vec![text(name)])])),
-    ("as nearly one", |name, code| rivals(name, [named("Code"), Shape::OneOf(vec![code])])),
+    ("in alternatives", |name, _| alternatives(name, [named("Code"), named("Code")])),
+    ("as a selector", |name, _| {
+        alternatives(name, [named("Code"), Shape::OneOf(vec![text(name)])])
+    }),
+    ("as nearly one", |name, code| alternatives(name, [named("Code"), Shape::OneOf(vec![code])])),
     ("beside another list", |name, _| {
-        rivals(name, [named("Other"), Shape::OneOf(vec![text(name)]), named("Code")])
+        alternatives(name, [named("Other"), Shape::OneOf(vec![text(name)]), named("Code")])
     }),
 ];
 
 /// A field that takes any of these shapes, each in a record alternative of its own.
-fn rivals<const N: usize>(name: &str, shapes: [Shape; N]) -> Field {
-    let alternatives = shapes.map(|shape| record_shape(vec![required(name, shape)]));
-    required(name, Shape::Either(alternatives.into()))
+fn alternatives<const N: usize>(name: &str, shapes: [Shape; N]) -> Field {
+    let records = shapes.map(|shape| record_shape(vec![required(name, shape)]));
+    required(name, Shape::Either(records.into()))
 }
 
 /// Compiling many uses of long lists should cost the uses plus the lists, and not their product.
@@ -266,7 +268,10 @@ fn nor_for_each_comparison_or_each_name_whose_texts_differ_only_in_case() {
     });
 
     expect_lists_paid_once("cases", [&lists[0], &lists[1]], |name, code| {
-        record_shape(vec![rivals(name, [named("Code"), named("Other"), Shape::OneOf(vec![code])])])
+        record_shape(vec![alternatives(
+            name,
+            [named("Code"), named("Other"), Shape::OneOf(vec![code])],
+        )])
     });
 
     expect_lists_paid_once("compared", [&lists[0], &lists[1]], |name, _| {

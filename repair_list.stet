@@ -29,7 +29,7 @@ pub fn repairs_in(
   }
 
   var path = List<Step>(), repairs = List<Repair>()
-  report(
+  add_repairs(
     forms,
     allowed,
     choice,
@@ -44,7 +44,7 @@ pub fn repairs_in(
 }
 
 // Adds the repairs in `value`, which is at `path` in `whole`, while there's room.
-fn report(
+fn add_repairs(
   forms: Forms,
   allowed: [RepairSort],
   choice: Choice,
@@ -90,7 +90,7 @@ fn report(
 
       if repairs.size == limit { return }
       path.push(:index(index))
-      report(
+      add_repairs(
         forms,
         allowed,
         item_choice,
@@ -117,7 +117,7 @@ fn report(
       if is_left_out(forms, allowed, slot, member, edit memo.parts[at]) {
         repairs.push(Repair { path, sort: :blank })
       } else {
-        report(
+        add_repairs(
           forms,
           allowed,
           slot.choice,

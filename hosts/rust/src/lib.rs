@@ -14,7 +14,7 @@ pub fn order_schema() -> Result<Schema, stet::Error<SchemaError>> {
     let item = record_shape(vec![
         required("sku", text_shape(1, 20)),
         defaulted("quantity", integer_shape(1, 999), Value::Int(1)),
-        defaulted("parts", list_shape(Shape::Named("Item".into()), 0), Value::List(vec![])),
+        defaulted("parts", list_shape(named("Item"), 0), Value::List(vec![])),
     ]);
 
     let payment = Shape::Either(vec![
@@ -33,7 +33,7 @@ pub fn order_schema() -> Result<Schema, stet::Error<SchemaError>> {
         fields: vec![
             required("ordered_on", text_shape(10, 10)),
             required("deliver_by", text_shape(10, 10)),
-            required("items", list_shape(Shape::Named("Item".into()), 1)),
+            required("items", list_shape(named("Item"), 1)),
             required("payment", payment),
             optional("discount", integer_shape(0, 1_000_000)),
             optional("currency", Shape::OneOf(vec![text("EUR"), text("USD")])),

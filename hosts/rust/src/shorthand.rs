@@ -1,5 +1,7 @@
 //! Short ways to write shapes and values. A real service would make its values from what it parsed.
-use stet_recordcheck::{Field, Presence, RangeInt, RangeSize, RecordShape, Shape, Value};
+use stet_recordcheck::{
+    Comparison, Field, Need, Presence, RangeInt, RangeSize, RecordShape, Relation, Shape, Value,
+};
 
 pub fn record<const N: usize>(members: [(&str, Value); N]) -> Value {
     Value::Record(members.into_iter().map(|(name, value)| (name.into(), value)).collect())
@@ -23,6 +25,22 @@ pub fn list_shape(item: Shape, min: usize) -> Shape {
 
 pub fn record_shape(fields: Vec<Field>) -> Shape {
     Shape::Record(RecordShape::with_defaults(fields))
+}
+
+/// A record whose field `left` has to be in this relation to its field `right`.
+pub fn comparing(fields: Vec<Field>, left: &str, relation: Relation, right: &str) -> Shape {
+    let comparisons = vec![Comparison { left: left.into(), relation, right: right.into() }];
+    Shape::Record(RecordShape { comparisons, ..RecordShape::with_defaults(fields) })
+}
+
+/// A record that has to have the field `needs` if it has `field`.
+pub fn needing(fields: Vec<Field>, field: &str, needs: &str) -> Shape {
+    let needs = vec![Need { field: field.into(), needs: needs.into() }];
+    Shape::Record(RecordShape { needs, ..RecordShape::with_defaults(fields) })
+}
+
+pub fn named(name: &str) -> Shape {
+    Shape::Named(name.into())
 }
 
 pub fn required(name: &str, shape: Shape) -> Field {

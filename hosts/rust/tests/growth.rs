@@ -1,9 +1,10 @@
 //! A check's time may grow in step with the schema, but no faster. `--nocapture` shows the times.
+mod timing;
+
 use importer::shorthand::*;
-use std::{collections::BTreeMap, time::Instant};
-use stet_recordcheck::{
-    Comparison, Need, RecordShape, Relation, Schema, Shape, Value, ALL_REPAIRS,
-};
+use std::collections::BTreeMap;
+use stet_recordcheck::{Relation, Schema, Shape, Value, ALL_REPAIRS};
+use timing::takes_under;
 
 const SMALL: usize = 20;
 const GROWTH: usize = 16;
@@ -21,22 +22,9 @@ fn expect_steady_growth(label: &str, schema_of_size: impl Fn(usize) -> Schema, s
 }
 
 fn expect_steady_times(label: &str, schemas: &[Schema; 2], check: impl Fn(&Schema)) {
-    let is_steady = (0..3).any(|_| {
-        let [small, large] = schemas.each_ref().map(|schema| {
-            let start = Instant::now();
-            check(schema);
-            start.elapsed()
-        });
-
-        println!("{label}: {small:?}, and then {large:?}");
-        large < small * 4 * GROWTH as u32
-    });
-
+    let [small, large] = schemas;
+    let is_steady = takes_under(label, 4 * GROWTH as u32, 3, || check(small), || check(large));
     assert!(is_steady, "{label}: the time grows faster than the schema");
-}
-
-fn named(name: &str) -> Shape {
-    Shape::Named(name.into())
 }
 
 /// Every alternative has an `op` of its own, and a list of `args`, whose shape may depend on the
@@ -110,10 +98,7 @@ fn nor_do_comparisons_or_blanks_in_fields_that_share_a_definition() {
     let schema_of_size = |size| {
         let alternative = |_| {
             let fields = ["a", "b"].map(|name| defaulted(name, named("Ranges"), Value::Int(1)));
-            let rule =
-                Comparison { left: "a".into(), relation: Relation::AtMost, right: "b".into() };
-            let comparisons = vec![rule];
-            Shape::Record(RecordShape { comparisons, ..RecordShape::with_defaults(fields.into()) })
+            comparing(fields.into(), "a", Relation::AtMost, "b")
         };
 
         rule_schema(size, alternative)
@@ -128,8 +113,7 @@ fn nor_do_needs_among_fields_that_share_a_definition() {
     let schema_of_size = |size| {
         let alternative = |_| {
             let fields = ["a", "b"].map(|name| optional(name, named("Ranges")));
-            let needs = vec![Need { field: "b".into(), needs: "a".into() }];
-            Shape::Record(RecordShape { needs, ..RecordShape::with_defaults(fields.into()) })
+            needing(fields.into(), "b", "a")
         };
 
         rule_schema(size, alternative)

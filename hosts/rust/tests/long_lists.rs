@@ -1,29 +1,16 @@
 //! A long list of allowed values is paid for once, and not again by each default that's filled in,
 //! by each alternative's comparison, or by each field that names it. `--nocapture` shows the times.
-use importer::shorthand::*;
-use std::{
-    collections::BTreeMap,
-    time::{Duration, Instant},
-};
-use stet_recordcheck::{
-    stet, Comparison, Field, Outcome, RecordShape, Relation, Schema, Shape, Value, ALL_REPAIRS,
-};
+mod timing;
 
-fn time(work: impl Fn()) -> Duration {
-    let start = Instant::now();
-    work();
-    start.elapsed()
-}
+use importer::shorthand::*;
+use std::collections::BTreeMap;
+use stet_recordcheck::{stet, Field, Outcome, Relation, Schema, Shape, Value, ALL_REPAIRS};
+use timing::takes_under;
 
 /// Paying again makes these take at least ten times as long. The bound leaves room for a busy
 /// machine.
 fn expect_about_as_long(label: &str, plain: impl Fn(), costly: impl Fn()) {
-    let is_close = (0..10).any(|_| {
-        let (plain, costly) = (time(&plain), time(&costly));
-        println!("{label}: {costly:?}, against {plain:?}");
-        costly < plain * 3
-    });
-
+    let is_close = takes_under(label, 3, 10, plain, costly);
     assert!(is_close, "{label}: the list is paid for again");
 }
 
@@ -108,13 +95,15 @@ fn filling_in_any_default_costs_the_same_however_much_its_field_allows() {
 /// A list of trips of 100 types, whose `from` and `to` are both a `Stop`. The first schema has no
 /// comparison, and in the second `from` must be less than `to`.
 fn trip_schemas(stop: &Shape) -> [Schema; 2] {
-    let rule = Comparison { left: "from".into(), relation: Relation::Less, right: "to".into() };
-    [vec![], vec![rule]].map(|comparisons| {
+    [false, true].map(|is_compared| {
         let trip = |at| {
             let [from, to] = ["from", "to"].map(|name| required(name, named("Stop")));
             let fields = vec![from, to, tag("type", &format!("t{at}"))];
-            let comparisons = comparisons.clone();
-            Shape::Record(RecordShape { comparisons, ..RecordShape::with_defaults(fields) })
+            if is_compared {
+                comparing(fields, "from", Relation::Less, "to")
+            } else {
+                record_shape(fields)
+            }
         };
 
         let root = list_shape(Shape::Either((0..100).map(trip).collect()), 0);
@@ -171,10 +160,6 @@ fn a_comparison_adds_little_whatever_its_fields_allow_and_whatever_is_sent() {
             }
         }
     }
-}
-
-fn named(name: &str) -> Shape {
-    Shape::Named(name.into())
 }
 
 #[test]
@@ -276,8 +261,7 @@ fn nor_for_each_comparison_or_each_name_whose_texts_differ_only_in_case() {
 
     expect_lists_paid_once("compared", [&lists[0], &lists[1]], |name, _| {
         let fields = vec![required(name, named("Code")), required("to", named("Code"))];
-        let rule = Comparison { left: name.into(), relation: Relation::Less, right: "to".into() };
-        Shape::Record(RecordShape { comparisons: vec![rule], ..RecordShape::with_defaults(fields) })
+        comparing(fields, name, Relation::Less, "to")
     });
 }
 

@@ -2,8 +2,8 @@
 use importer::shorthand::*;
 use std::collections::BTreeMap;
 use stet_recordcheck::{
-    stet, Comparison, Need, Outcome, Problem, RecordError, RecordShape, Relation, RepairOutcome,
-    Schema, Shape, Step, UnknownFields, Value, ALL_REPAIRS,
+    stet, Outcome, Problem, RecordError, RecordShape, Relation, RepairOutcome, Schema, Shape, Step,
+    UnknownFields, Value, ALL_REPAIRS,
 };
 
 fn check_within(bytes: u64, schema: &Schema, sent: &Value) -> Result<Outcome, stet::CallError> {
@@ -12,13 +12,12 @@ fn check_within(bytes: u64, schema: &Schema, sent: &Value) -> Result<Outcome, st
 
 #[test]
 fn a_deep_order_with_very_many_errors_fits_in_256_mb() {
-    let named = Shape::Named("Item".into());
     let item = record_shape(vec![
         required("sku", text_shape(1, 20)),
-        defaulted("parts", list_shape(named.clone(), 0), Value::List(vec![])),
+        defaulted("parts", list_shape(named("Item"), 0), Value::List(vec![])),
     ]);
 
-    let schema = Schema::compile(&named, &BTreeMap::from([("Item".into(), item)])).unwrap();
+    let schema = Schema::compile(&named("Item"), &BTreeMap::from([("Item".into(), item)])).unwrap();
     let kit = |parts| record([("sku", text("k")), ("parts", Value::List(parts))]);
     let sent = (0..60).fold(kit(vec![Value::Int(0); 200_000]), |inner, _| kit(vec![inner]));
     let outcome = check_within(256_000_000, &schema, &sent).unwrap();
@@ -75,14 +74,12 @@ fn very_many_errors_of_any_sort_need_little_more_memory_than_one() {
 
     let strict = || {
         let fields = ["a", "b"].map(|name| required(name, integer_shape(0, 9))).into();
-        let rule = Comparison { left: "a".into(), relation: Relation::Less, right: "b".into() };
-        Shape::Record(RecordShape { comparisons: vec![rule], ..RecordShape::with_defaults(fields) })
+        comparing(fields, "a", Relation::Less, "b")
     };
 
     let needy = || {
         let fields = ["a", "b"].map(|name| optional(name, integer_shape(0, 9))).into();
-        let needs = vec![Need { field: "a".into(), needs: "b".into() }];
-        Shape::Record(RecordShape { needs, ..RecordShape::with_defaults(fields) })
+        needing(fields, "a", "b")
     };
 
     let lenient = || {
@@ -117,7 +114,6 @@ fn very_many_errors_of_any_sort_need_little_more_memory_than_one() {
 #[test]
 fn very_many_deep_repairs_of_any_sort_need_little_more_memory_than_one() {
     const COUNT: usize = 20_000;
-    let named = Shape::Named("Node".into());
     let cases = [
         (Shape::OneOf(vec![text("a")]), text("a"), text("A")),
         (integer_shape(0, 9), Value::Int(1), text("1")),
@@ -127,11 +123,10 @@ fn very_many_deep_repairs_of_any_sort_need_little_more_memory_than_one() {
 
     for (shape, right, slip) in cases {
         // The field's shape is shared, so the check may want to remember what it finds there.
-        let shared = Shape::Named("Shared".into());
-        let leaf = record_shape(vec![defaulted("n", shared.clone(), right.clone())]);
-        let node = Shape::Either(vec![leaf, list_shape(named.clone(), 0), shared]);
+        let leaf = record_shape(vec![defaulted("n", named("Shared"), right.clone())]);
+        let node = Shape::Either(vec![leaf, list_shape(named("Node"), 0), named("Shared")]);
         let definitions = BTreeMap::from([("Node".into(), node), ("Shared".into(), shape)]);
-        let schema = Schema::compile(&named, &definitions).unwrap();
+        let schema = Schema::compile(&named("Node"), &definitions).unwrap();
         let [many, one] = [COUNT, 1].map(|slips| {
             let leaf = |at| record([("n", if at < slips { &slip } else { &right }.clone())]);
             let leaves = Value::List((0..COUNT).map(leaf).collect());

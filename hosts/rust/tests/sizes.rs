@@ -82,13 +82,12 @@ fn selectors_cope_with_very_many_records_values_or_alternatives() {
 
 /// Both of a rule's record alternatives lead to the same nested rule.
 fn rule_schema() -> Schema {
-    let named = Shape::Named("Rule".into());
     let alternative = |name| {
-        record_shape(vec![required("of", named.clone()), defaulted(name, Shape::Null, Value::Null)])
+        record_shape(vec![required("of", named("Rule")), defaulted(name, Shape::Null, Value::Null)])
     };
 
     let rule = Shape::Either(vec![Shape::Bool, alternative("a"), alternative("b")]);
-    Schema::compile(&named, &BTreeMap::from([("Rule".into(), rule)])).unwrap()
+    Schema::compile(&named("Rule"), &BTreeMap::from([("Rule".into(), rule)])).unwrap()
 }
 
 /// The crate allows 256 levels unless it's told otherwise, and counts two for each record or list.
@@ -137,13 +136,12 @@ fn a_deeper_record_is_an_error_that_leaves_the_schema_usable() {
 
 #[test]
 fn defaults_that_make_a_record_too_deep_are_an_error_too() {
-    let named = Shape::Named("Node".into());
     let node = record_shape(vec![
-        required("of", Shape::Either(vec![Shape::Null, named.clone()])),
+        required("of", Shape::Either(vec![Shape::Null, named("Node")])),
         defaulted("notes", Shape::Anything, record([("a", Value::Null)])),
     ]);
 
-    let schema = Schema::compile(&named, &BTreeMap::from([("Node".into(), node)])).unwrap();
+    let schema = Schema::compile(&named("Node"), &BTreeMap::from([("Node".into(), node)])).unwrap();
     assert!(matches!(schema.check(&nested(DEEPEST - 1, Value::Null)), Ok(Outcome::Cleaned(_))));
     let error = schema.check(&nested(DEEPEST, Value::Null)).unwrap_err();
     assert_eq!(error.kind, stet::ErrorKind::AnswerLost);

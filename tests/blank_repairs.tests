@@ -1,9 +1,8 @@
 import ./helpers {
   defaulted, either, integer, list, one_of, optional, parse, record, required, text,
 }
-import ./listed_repairs { payment }
 import ./repair_helpers { errors_left, repaired }
-import ./repairs { span }
+import ./schemas { payment, span }
 
 test "a blank that its field accepts stays" {
   shape = record([defaulted("n", either([integer(), :null]), `1`), optional("note", text())])

@@ -1,8 +1,9 @@
 import ./helpers {
-  defaulted, define, either, in_both_orders, integer, list, one_of, optional, parse, record,
-  required, tag, text,
+  define, either, in_both_orders, integer, list, one_of, optional, parse, record, required, tag,
+  text,
 }
 import ./repair_helpers { errors_left, repaired }
+import ./schemas { payment }
 import ../recordcheck { Schema }
 import ../shape { Shape }
 
@@ -30,14 +31,6 @@ test "Listed comes before Number and Truth" {
   expect repaired(shape, `"TRUE"`).0 == parse(`"true"`)
   expect repaired(shape, `" 1"`, [:truth, :number]).0 == parse(`1`)
   expect repaired(shape, `" 1"`, [:number, :listed]).0 == parse(`"1"`)
-}
-
-pub fn payment() -> Shape {
-  either([
-    record([tag("method", "card"), required("token", text(min: 8))]),
-    record([tag("method", "invoice"), defaulted("days", integer(0, 90), `30`)]),
-    record([tag("method", "cash")]),
-  ])
 }
 
 test "a selector goes by its repaired value" {

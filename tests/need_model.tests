@@ -2,7 +2,7 @@
 
 import random { Rng }
 import ./helpers { either, integer, list, parse }
-import ./outcome_model { Judge }
+import ./judge { Judge }
 import ./samples { pick, random_needs }
 import ../recordcheck { Schema }
 import ../repair { RepairSort }

@@ -3,7 +3,7 @@
 
 import random { Rng }
 import ./helpers { defaulted, define, either, integer, list, number, record, text }
-import ./outcome_model { Judge, field_named }
+import ./judge { Judge, field_named }
 import ./samples { pick, random_record, random_shape }
 import ./value_model { is_equal }
 import ../flaw { Flaw, SchemaError }

@@ -2,13 +2,15 @@
 
 import random { Rng }
 import ./helpers { define, either, list, optional, record, required }
-import ./outcome_model { Judge, random_either_of_lists }
-import ./samples { exported, pick, random_record, random_shape, random_value }
+import ./judge { Judge }
+import ./samples {
+  exported, pick, random_either_of_lists, random_record, random_shape, random_value,
+}
 import ./selector_model { random_place }
 import ../flaw { SchemaError }
 import ../path { Step }
 import ../recordcheck { Schema }
-import ../repair { Repair, RepairSort }
+import ../repair { RepairSort }
 import ../shape { Shape }
 import ../value { Value }
 

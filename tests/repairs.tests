@@ -3,9 +3,10 @@ import ./helpers {
   refusal, required, text,
 }
 import ./repair_helpers { errors_left, for_items, repaired }
+import ./schemas { span }
 import ../recordcheck { Schema }
 import ../repair { RepairSort }
-import ../shape { Comparison, RecordShape, Shape }
+import ../shape { Shape }
 import ../value { Value }
 
 test "true and false are read in any case, and with spaces, tabs, CRs and LFs around them" {
@@ -99,13 +100,6 @@ test "the limit applies to repairs, and they're all counted and made" {
   :cleaned(value, repairs, total) = outcome else panic("the record was rejected")
   expect value == :list(List.filled(101, Value.int(1))) and total == 101
   expect repairs.map(repair => "{repair}") == for_items(listed, "was read as a number")
-}
-
-pub fn span() -> Shape {
-  :record(RecordShape {
-    fields: [defaulted("min", integer(), `1`), required("max", integer())],
-    comparisons: [Comparison { left: "min", relation: :at_most, right: "max" }],
-  })
 }
 
 test "a comparison goes by the repaired values" {

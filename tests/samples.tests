@@ -43,6 +43,16 @@ pub fn random_listing(edit rng: Rng) -> Shape {
   :one_of(List.filled_by(1 + rng.below(3), _ => random_listed_value(edit rng)))
 }
 
+// Mostly lists of values, with other shapes, a name and more alternatives among them.
+pub fn random_either_of_lists(edit rng: Rng, depth: Int) -> Shape {
+  either(List.filled_by(1 + rng.below(3), _ => match rng.below(6) {
+    0 => random_shape(edit rng, 1)
+    1 => Shape.named("Node")
+    2 if depth > 0 => random_either_of_lists(edit rng, depth - 1)
+    else => random_listing(edit rng)
+  }))
+}
+
 fn random_listed_value(edit rng: Rng) -> Value {
   one = pick(edit rng, [Value.int(1), :float(1.0)])
   members = Map.of_pairs([(Text(pick(edit rng, names)), one)])

@@ -3,7 +3,7 @@
 
 import random { Rng }
 import ./helpers { define, either, optional, record, required, text }
-import ./outcome_model { Judge }
+import ./judge { Judge }
 import ./samples { pick, random_layout, random_value }
 import ./value_model { is_equal, without_repeats }
 import ../flaw { SchemaError }

@@ -1,8 +1,8 @@
 import ./helpers {
-  defaulted, define, either, errors, in_both_orders, integer, list, one_of, record, required, tag,
-  text,
+  defaulted, define, either, errors, in_both_orders, list, one_of, record, required, tag, text,
 }
 import ./repair_helpers { errors_left }
+import ./schemas { payment }
 import ../shape { Shape }
 import ../value { Value }
 
@@ -49,27 +49,19 @@ test "a field may be a selector in one place and not in another" {
   ) == ["a.number: is required", "a.currency: isn't a known field", `b.method: must be "sepa"`]
 }
 
-fn card_invoice_or_cash() -> Shape {
-  either([
-    record([tag("method", "card"), required("token", text(8))]),
-    record([tag("method", "invoice"), defaulted("days", integer(0, 90), `30`)]),
-    record([tag("method", "cash")]),
-  ])
-}
-
 test "a selector's value that nothing lists is told every alternative's values" {
-  expect errors(card_invoice_or_cash(), `{"method": "paypal"}`)
+  expect errors(payment(), `{"method": "paypal"}`)
     == [`method: must be "card" or "invoice" or "cash"`]
 }
 
 test "the other errors still come from the closest alternative" {
-  expect errors(card_invoice_or_cash(), `{"method": "Card", "token": "x"}`)
+  expect errors(payment(), `{"method": "Card", "token": "x"}`)
     == [`method: must be "card" or "invoice" or "cash"`, "token: must have a length of at least 8"]
 }
 
 test "a selector that's missing or of the wrong kind gets the usual error" {
-  expect errors(card_invoice_or_cash(), `{"token": "12345678"}`) == ["method: is required"]
-  expect errors(card_invoice_or_cash(), `{"method": 1}`) == ["method: must be text, not a number"]
+  expect errors(payment(), `{"token": "12345678"}`) == ["method: is required"]
+  expect errors(payment(), `{"method": 1}`) == ["method: must be text, not a number"]
 }
 
 test "once one selector names an alternative, the others are told only its values" {

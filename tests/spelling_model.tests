@@ -2,7 +2,7 @@
 
 import random { Rng }
 import ./helpers { define, either, integer, list, optional, record }
-import ./outcome_model { Judge }
+import ./judge { Judge }
 import ./samples { pick }
 import ../recordcheck { Schema }
 import ../shape { Shape }

@@ -14,7 +14,7 @@ test "text that matches one listed text becomes that text" {
   expect repaired(countries, `"us"`).0 == parse(`"US"`)
 }
 
-test "text that matches two isn't repaired, even if they're in different lists" {
+test "text that matches two listed texts isn't repaired, even if they're in different lists" {
   units = each(one_of(["mW", "MW"]), either([one_of(["mW"]), one_of(["MW"])]))
   expect errors_left(units, each(`"mw"`, `"MW "`)) == [`must be "mW" or "MW"`]
   expect repaired(units, `"MW"`) == (parse(`"MW"`), [])
@@ -40,7 +40,7 @@ test "a selector goes by its repaired value" {
     == [`method: must be "card" or "invoice" or "cash"`]
 }
 
-test "so does one that lists numbers" {
+test "a selector that lists numbers goes by its repaired value" {
   first = record([required("v", :one_of([:int(1), :int(2)]))])
   second = record([required("v", :one_of([:int(3), :int(4)])), required("a", text())])
   expect errors_left(either([first, second]), `{"v": "3"}`) == ["a: is required"]
@@ -74,12 +74,12 @@ test "50 megawatts aren't stored as 50 milliwatts" {
     == (parse(`{"n": 5, "unit": "MW"}`), ["n: was read as a number"])
 }
 
-test "nor are they if the alternatives part further up" {
+test "megawatts aren't stored as milliwatts if the alternatives part further up" {
   shape = either([milliwatts(), megawatts()].map(power => record([required("power", power)])))
   expect errors_left(shape, `{"power": {"n": 50, "unit": "MW"}}`) == ["power.n: must be at most 10"]
 }
 
-test "texts that are listed for a field of another name don't count" {
+test "a text that's listed for a field of another name doesn't count for Listed" {
   shape =
     record([required("country", one_of(["DE", "FR"])), required("language", one_of(["de", "fr"]))])
   expect repaired(shape, `{"country": "de", "language": "FR"}`)
@@ -89,7 +89,7 @@ test "texts that are listed for a field of another name don't count" {
     )
 }
 
-test "those for a field of the same name do, wherever it is" {
+test "a text that's listed for a field of the same name counts for Listed, wherever that is" {
   shape = record([
     required("country", record([required("code", one_of(["DE", "US"]))])),
     required("language", record([required("code", one_of(["de", "en"]))])),
@@ -98,13 +98,13 @@ test "those for a field of the same name do, wherever it is" {
     == [`country.code: must be "DE" or "US"`]
 }
 
-test "that goes for an unused definition too" {
+test "a text that's listed in an unused definition counts for Listed" {
   schema = Schema.compile(milliwatts(), define("Spare", megawatts()))
   expect schema.check_with_repairs(parse(`{"n": 50, "unit": "MW"}`), [:listed]) is :rejected([e], 1)
     and "{e}" == `unit: must be "mW"`
 }
 
-test "and even if a selector names one alternative" {
+test "Listed goes by the whole schema, even if a selector names one alternative" {
   small = record([tag("type", "small"), tag("unit", "mW")])
   sent = `{"type": "small", "unit": "mw"}`
   expect repaired(small, sent).1 == ["unit: was read as a listed value"]

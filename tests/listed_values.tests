@@ -16,13 +16,13 @@ test "an unlisted value is told the values of all of its own alternatives" {
   expect errors(shape, `{"country": 5}`, europe) == ["country: must be null or text, not a number"]
 }
 
-test "they may be of any kind, and each is given once" {
+test "an error's allowed values may be of any kind, and each is given once" {
   shape = either([one_of(["none"]), listing(["0", "1"]), listing(["1.0", "2"])])
   expect errors(shape, `3`) == [`must be "none" or 0 or 1 or 2`]
   expect errors(one_of(["a", "b", "a"]), `"c"`) == [`must be "a" or "b"`]
 }
 
-test "a list for the same field in another record doesn't count" {
+test "an error's allowed values leave out those for the same field in another record" {
   shape = either([
     record([tag("method", "ach"), tag("currency", "USD")]),
     record([
@@ -35,13 +35,13 @@ test "a list for the same field in another record doesn't count" {
     == [`currency: must be "EUR" or "CHF"`]
 }
 
-test "the lists are only given if one of them is the closest alternative" {
+test "allowed values are only given if a list of them is the closest alternative" {
   expect errors(either([integer(1, 2), listing(["7"]), listing(["8"])]), `5`)
     == ["must be at most 2"]
   expect errors(either([listing(["7"]), integer(1, 2), listing(["8"])]), `5`) == ["must be 7 or 8"]
 }
 
-test "a bad default is told them all too" {
+test "an unlisted default is told the values of all of its own alternatives" {
   expect refusal(record([defaulted("a", either([one_of(["x"]), one_of(["y"])]), `"z"`)]))
     == `root.a has a default that breaks its own limits: must be "x" or "y"`
 }

@@ -13,7 +13,7 @@ fn needing(fields: [Field], pairs: [(Str, Str)]) -> Shape {
   :record(RecordShape { fields, needs })
 }
 
-// The ticket's schema O.
+// An order whose discount and tip each need a currency.
 fn order(more_needs: [(Str, Str)] = []) -> Shape {
   fields = [
     optional("currency", one_of(["EUR", "USD"])),
@@ -27,7 +27,7 @@ fn order(more_needs: [(Str, Str)] = []) -> Shape {
 
 fn a_needs_b(b: Field) -> Shape { needing([optional("a", integer()), b], [("a", b.name)]) }
 
-test "a record may have neither field, both, or just the second" {
+test "a record may have neither of a need's fields, both, or just the second" {
   sent = each(
     `{"sku": "k"}`,
     `{"currency": "EUR", "sku": "k"}`,
@@ -37,7 +37,7 @@ test "a record may have neither field, both, or just the second" {
   expect cleaned(order(), sent) == parse(sent)
 }
 
-test "a field counts whatever its value, even null" {
+test "a field counts for a need whatever its value, even null" {
   expect errors(order(), `{"discount": 5, "sku": "k"}`) == ["currency: is required with discount"]
   expect errors(order(), `{"sku": "k", "tip": null}`) == ["currency: is required with tip"]
   expect errors(order(), `{"currency": "GBP", "discount": 5, "sku": "k"}`)
@@ -67,7 +67,7 @@ test "broken needs come before the errors of parts, and count under the limit" {
     and found.map(error => "{error}") == expected.first_items(limit)
 }
 
-test "they're in the order that they were written, and one that's written twice counts twice" {
+test "broken needs come in their written order, and one that's written twice counts twice" {
   fields = ["a", "b", "c"].map(name => optional(name, integer()))
   expect errors(needing(fields, [("a", "c"), ("a", "b"), ("a", "c")]), `{"a": 1}`)
     == ["c: is required with a", "b: is required with a", "c: is required with a"]

@@ -48,7 +48,7 @@ test "an odd name can't pass for another location" {
   ]
 }
 
-test "nor can it start a new line, or turn the rest of the error around" {
+test "an odd name can't start a new line, or turn the rest of the error around" {
   expect errors(record([]), `{"a\u2028b": 1, "a\u0085b": 2, "a\u202eb": 3, "größe": 4}`) == [
     `["a\u2028b"]: isn't a known field`,
     `["a\u0085b"]: isn't a known field`,

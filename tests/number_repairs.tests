@@ -6,7 +6,7 @@ test "decimal text becomes an integer if it's whole, and otherwise a float" {
     == (parse(`[3, 3, -0.5, 9007199254740993, 3.0]`), for_items(4, "was read as a number"))
 }
 
-test "other ways to write a number aren't read" {
+test "text that isn't plain decimal isn't read as a number" {
   sent = `["007", "1,5", "1e3", "+1", ".5", "9223372036854775808", "0.1234567890123456"]`
   expect errors_left(list(number()), sent) == for_items(7, "must be a number, not text")
 
@@ -36,7 +36,7 @@ test "whole text has to fit in 64 bits, however many zeros follow its point" {
   expect errors_left(number(), `"-9223372036854775809"`) == ["must be a number, not text"]
 }
 
-test "other text may have 15 digits, counting each that's written" {
+test "decimal text that isn't whole may have 15 digits, counting each that's written" {
   expect repaired(list(number()), `["-0.12345678901234", "12345678901234.5"]`).0
     == parse(`[-0.12345678901234, 12345678901234.5]`)
   expect errors_left(
@@ -59,7 +59,7 @@ test "a number that isn't accepted is judged as that number, where numbers are t
   expect errors_left(:one_of([:int(1), :int(2)]), `"3"`) == ["must be 1 or 2"]
 }
 
-test "elsewhere, or if Number isn't allowed, it's judged as sent" {
+test "decimal text is judged as sent where numbers aren't taken, or if Number isn't allowed" {
   expect errors_left(:bool, `"150"`) == ["must be true or false, not text"]
   expect errors_left(text(min: 5), `"150"`) == ["must have a length of at least 5"]
   expect errors_left(integer(1, 99), each(`"150"`, `"15"`), [:truth])

@@ -58,7 +58,7 @@ test "alternatives that share a recursive field don't multiply the work" {
     == ["{"of.".repeat(89)}of: must be an integer"]
 }
 
-test "nor do alternatives that are lists" {
+test "recursive alternatives that are lists don't multiply the work" {
   rows =
     define("Rows", either([integer(), list(:named("Rows"), max: 1), list(:named("Rows"), min: 1)]))
   (opening, closing) = ("[".repeat(90), "]".repeat(90))
@@ -67,7 +67,7 @@ test "nor do alternatives that are lists" {
     == ["{"[0]".repeat(90)}: must be an integer"]
 }
 
-test "nor do selectors, or a default at every level" {
+test "selectors or a default at every level don't multiply the work" {
   inner = optional("of", :named("Rule"))
   rule = define("Rule", either([
     record([tag("op", "not"), inner, defaulted("n", integer(), `0`)]),
@@ -81,7 +81,7 @@ test "nor do selectors, or a default at every level" {
     == parse(opening + `{"op": "all"}` + `, "n": 0}`.repeat(90))
 }
 
-test "nor do repairs at every level, or comparisons of them" {
+test "repairs at every level, and comparisons of them, don't multiply the work" {
   alternative = Shape.record(RecordShape {
     fields: [optional("of", :named("Rule")), required("a", integer()), required("b", integer())],
     comparisons: [Comparison { left: "a", relation: :less, right: "b" }],

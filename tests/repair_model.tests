@@ -1,4 +1,4 @@
-// Checks random records with repairs, against the slow model and against the ticket's rules.
+// Checks random records with repairs, against the slow model and for harm that they could do.
 
 import random { Rng }
 import ./helpers { define, either, list, optional, record, required }

@@ -82,7 +82,7 @@ test "a default is never repaired" {
     == "root.n has a default that breaks its own limits: must be a number, not text"
 }
 
-test "nor is a kept field, or a part of a listed value" {
+test "a kept field, or a part of a listed value, is never repaired" {
   expect repaired(record([required("a", integer())], :keep), `{"a": "1", "b": "1"}`).0
     == parse(`{"a": 1, "b": "1"}`)
   expect errors_left(:one_of([parse(`[1]`)]), `["1"]`) == ["must be [1]"]
@@ -109,7 +109,7 @@ test "a comparison goes by the repaired values" {
   expect errors_left(span(), `{"max": "0"}`) == ["max: must be at least min"]
 }
 
-test "it also goes by a value that's only judged as a number" {
+test "a comparison goes by a value that's only judged as a number" {
   expect errors_left(span(), `{"min": "2.5", "max": 2}`)
     == ["min: must be at most max", "min: must be an integer"]
 }

@@ -54,7 +54,7 @@ test "a selector's value that nothing lists is told every alternative's values" 
     == [`method: must be "card" or "invoice" or "cash"`]
 }
 
-test "the other errors still come from the closest alternative" {
+test "beside an unlisted selector, the other errors come from the closest alternative" {
   expect errors(payment(), `{"method": "Card", "token": "x"}`)
     == [`method: must be "card" or "invoice" or "cash"`, "token: must have a length of at least 8"]
 }

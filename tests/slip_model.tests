@@ -1,4 +1,4 @@
-// A slow model of what the repairs read in a value, from the ticket's words.
+// A slow model of what the repairs read in a value, from README.md and NOTES.md.
 
 import random { Rng }
 import ./samples { pick }

@@ -96,7 +96,7 @@ test "Listed never picks between two texts that are listed for fields of one nam
   }
 }
 
-test "and it makes every other repair that the model makes" (seed: u64) {
+test "Listed makes just the model's repairs where words are listed in several cases" (seed: u64) {
   var author = Author { rng: random.new(seed) }
   (root, definitions) = author.schema()
   schema = Schema.compile(root, definitions)

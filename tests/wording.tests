@@ -42,7 +42,7 @@ test "the number that an error gives is exactly the schema's" (limit: F64) {
   if limit.is_finite() { expect_exact_limits(limit) }
 }
 
-test "so is each number around a power of two" {
+test "an error gives exactly the schema's number, for each around a power of two" {
   for power in -70..=70 {
     for step in -1..=1 {
       limit = F64.from_bits(2.0.powi(power).bits() +% u64.wrap(step))
@@ -71,7 +71,7 @@ test "an unknown field's error is safe to print, and gives just that name" (name
   expect_safely_named(name)
 }
 
-test "that goes for each character that's unsafe to print" {
+test "each character that's unsafe to print is escaped in an unknown field's error" {
   for code in 0..=0x10_ffff {
     if Char.of(u32(code)) is some(char) and char.is_unsafe_to_print() {
       expect_safely_named("a\\{char}0")
@@ -89,7 +89,7 @@ test "a character that can't be seen in a name is escaped" {
   expect errors(record([required("sku", :text(Range {}))]), sent) == ["sku: is required", told]
 }
 
-// The ticket's characters, with Unicode's spaces written out.
+// The characters that NOTES.md says can't be seen, with Unicode's spaces written out.
 fn is_invisible(char: Char) -> Bool {
   Int(char) is 0xfeff | 0xad | 0x200b..=0x200d | 0x2060..=0x2064 | 9..=13 | 0x85 | 0xa0 | 0x1680
     | 0x2000..=0x200a | 0x2028 | 0x2029 | 0x202f | 0x205f | 0x3000
@@ -132,7 +132,7 @@ test "each character that can't be seen is escaped, wherever a name is given in 
   }
 }
 
-test "any other that's safe to print is given as it is" {
+test "a name's character that can be seen, and is safe to print, is given as it is" {
   for code in 0..=0x10_ffff {
     char = Char.of(u32(code)) else continue
     if is_invisible(char) or char.is_unsafe_to_print() or char is '"' | '\\' { continue }

@@ -59,7 +59,7 @@ fn alternatives_that_contain_each_other_do_not_square_the_time() {
 }
 
 #[test]
-fn nor_does_any_definition_that_they_share_with_any_sort_of_value() {
+fn no_shared_definition_squares_the_time_for_any_sort_of_value() {
     let values = [
         Value::Null,
         Value::Int(-1),
@@ -94,7 +94,7 @@ fn nor_does_any_definition_that_they_share_with_any_sort_of_value() {
 }
 
 #[test]
-fn nor_do_comparisons_or_blanks_in_fields_that_share_a_definition() {
+fn comparisons_and_blanks_in_fields_that_share_a_definition_do_not_square_the_time() {
     let schema_of_size = |size| {
         let alternative = |_| {
             let fields = ["a", "b"].map(|name| defaulted(name, named("Ranges"), Value::Int(1)));
@@ -109,7 +109,7 @@ fn nor_do_comparisons_or_blanks_in_fields_that_share_a_definition() {
 }
 
 #[test]
-fn nor_do_needs_among_fields_that_share_a_definition() {
+fn needs_among_fields_that_share_a_definition_do_not_square_the_time() {
     let schema_of_size = |size| {
         let alternative = |_| {
             let fields = ["a", "b"].map(|name| optional(name, named("Ranges")));

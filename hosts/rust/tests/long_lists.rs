@@ -247,7 +247,7 @@ fn compiling_does_not_pay_for_a_list_again_for_each_field_that_names_it() {
 }
 
 #[test]
-fn nor_for_each_comparison_or_each_name_whose_texts_differ_only_in_case() {
+fn compiling_does_not_pay_for_a_list_again_for_comparisons_or_texts_that_differ_in_case() {
     let lists = ["C", "c"].map(|letter| -> Vec<Value> {
         (0..5_000).map(|at| text(&format!("{letter}{at}"))).collect()
     });

@@ -31,7 +31,7 @@ fn a_deep_order_with_very_many_errors_fits_in_256_mb() {
 }
 
 #[test]
-fn so_does_a_long_list_of_wrong_codes() {
+fn a_long_list_of_wrong_codes_fits_in_256_mb() {
     let codes: Vec<Value> = (0..250).map(|code| text(&format!("C{code:04}"))).collect();
     let shape = list_shape(Shape::OneOf(codes.clone()), 0);
     let schema = Schema::compile(&shape, &BTreeMap::new()).unwrap();

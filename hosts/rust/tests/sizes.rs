@@ -116,7 +116,7 @@ fn a_record_may_be_as_deep_as_the_crate_allows() {
 }
 
 #[test]
-fn so_may_a_repair() {
+fn a_repair_may_be_as_deep_as_the_crate_allows() {
     let schema = rule_schema();
     let outcome = schema.check_with_repairs(&nested(DEEPEST, text("TRUE")), &ALL_REPAIRS).unwrap();
     let RepairOutcome::Cleaned { record, repairs, total: 1 } = outcome else { panic!() };
@@ -125,7 +125,7 @@ fn so_may_a_repair() {
 }
 
 #[test]
-fn a_deeper_record_is_an_error_that_leaves_the_schema_usable() {
+fn a_record_that_is_too_deep_is_an_error_that_leaves_the_schema_usable() {
     let schema = rule_schema();
     let deep = nested(DEEPEST + 1, Value::Bool(true));
     assert_eq!(schema.check(&deep).unwrap_err().kind, stet::ErrorKind::TooDeep);
@@ -135,7 +135,7 @@ fn a_deeper_record_is_an_error_that_leaves_the_schema_usable() {
 }
 
 #[test]
-fn defaults_that_make_a_record_too_deep_are_an_error_too() {
+fn defaults_that_make_a_record_too_deep_are_an_error() {
     let node = record_shape(vec![
         required("of", Shape::Either(vec![Shape::Null, named("Node")])),
         defaulted("notes", Shape::Anything, record([("a", Value::Null)])),

@@ -67,7 +67,7 @@ test "the other field's name can't pass for a number, or for a nested field" {
   expect errors(shape, "\{\"a\": 3, \"{name}\": 1}") == ["a: must be less than {written}"]
 }
 
-test "a comparison's refusal quotes a name that could pass for a number or a nested field" {
+test "a comparison's refusal quotes a name that could pass for a number" {
   shape = Shape.record(RecordShape {
     fields: [defaulted("a", integer(), `3`), defaulted("5", integer(), `1`)],
     comparisons: [Comparison { left: "a", relation: :less, right: "5" }],

@@ -123,7 +123,7 @@ fn listing(heading: &str, listed: &[impl Display], total: i64) -> Vec<String> {
     lines
 }
 
-/// Runs the README's example as a test.
+/// Runs the README's examples as tests.
 #[cfg(doctest)]
 #[doc = include_str!("../../../README.md")]
 struct Readme;

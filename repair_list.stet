@@ -104,6 +104,12 @@ fn add_repairs(
       _ = path.pop()
     }
     (:record(layout), :record(members)) => for at in 0..members.size {
+      // Without these first two, the proof takes a long search.
+      invariant memo.describes(forms, allowed, value) and path == old path and repairs.size <= limit
+      invariant every each in repairs {
+        allowed.has(each.sort) and part_at(whole, each.path) is not none
+      }
+
       invariant repairs.size > old repairs.size or every i in 0..at {
         if layout.slots.get(members.key_at(i)) is some(slot) {
           is_valid(forms, slot.choice, members.value_at(i))
@@ -113,6 +119,9 @@ fn add_repairs(
       if repairs.size == limit { return }
       slot = layout.slots.get(members.key_at(at)) else continue
       member = members.value_at(at)
+
+      // The proof is slow to find this by itself.
+      prove memo.parts[at].describes(forms, allowed, member)
       path.push(:field(members.key_at(at)))
       if is_left_out(forms, allowed, slot, member, edit memo.parts[at]) {
         repairs.push(Repair { path, sort: :blank })

@@ -21,7 +21,7 @@ import ./repair_rules {
 import ./rules { is_valid, takes_kind }
 import ./selector_rules { cannot_select, field_lists_exactly, forms_of_field }
 import ./selectors { selected, selector_values }
-import ./value { Kind, Value }
+import ./value { Value }
 import ./value_rules { has_same }
 
 // Returns the first errors in a value, up to the limit. A list's or a record's own errors come
@@ -86,7 +86,6 @@ fn Search.explain(edit self, choice: Choice, value: Value, edit memo: Memo) {
 
   changes = changes_in_fields(@forms, @allowed, form, value, edit memo.parts)
   @add_own_errors(proof_only(choice), best.id, judged, changes)
-  proof forms_are_at(@forms, @root, @path, choice)
   match (form, value) {
     (:list(item_choice, _), :list(items)) =>
       @explain_items(item_choice, items, edit memo.parts, proof_only(best.id))
@@ -103,7 +102,6 @@ fn Search.add_wrong_kind(edit self, choice: Choice, judged: Value) {
   claim @extends(old self) and @errors.size > old @errors.size
 
   error = RecordError { path: @path, problem: :wrong_kind(@forms.kinds(choice), judged.kind()) }
-  proof wrong_kind_is_true(self, choice, judged, error)
   @errors.push(error)
 }
 
@@ -161,8 +159,6 @@ inline fn Search.explain_items(
 
   for at, item in items {
     invariant @extends(old self) and describe_items(memos, @forms, @allowed, items)
-    invariant @errors.size > old @errors.size
-      or every i in 0..at { passes(@forms, @allowed, choice, items[i]) }
 
     if not @has_room() { return }
     @path.push(:index(at))

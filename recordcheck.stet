@@ -17,8 +17,8 @@ import ./plans { Plans, are_plans, plan_defaults }
 import ./problem { ErrorLimit, RecordError }
 import ./reading { read_value }
 import ./repair { Repair, RepairSort }
-import ./repair_rules { as_read, is_a_match, passes, passing_is_valid_without_repairs, repair_for }
 import ./repair_list { repairs_in }
+import ./repair_rules { as_read, is_a_match, passes, passing_is_valid_without_repairs, repair_for }
 import ./rules { clean_is_valid, has_valid_defaults, is_clean, is_clean_as, is_faithful, is_valid }
 import ./shape { Shape }
 import ./shape_rules { follows, has_only_good_defaults }

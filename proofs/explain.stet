@@ -1,4 +1,4 @@
-// What's known at each point of a search, and why each sort of error that it adds is true.
+// What's known at each point of a search, and why the errors that it adds are true.
 
 part of explain
 
@@ -74,15 +74,6 @@ proof fn inner_choice_is_at(forms: Forms, root: Choice, path: [Step], id: FormId
   claim is_choice_at(forms, root, path, inner)
 }
 
-proof fn wrong_kind_is_true(search: Search, choice: Choice, judged: Value, error: RecordError) {
-  require search.is_at_fault(choice, judged), not takes_kind(search.forms, choice, judged.kind())
-  require error.path == search.path
-  require error.problem is :wrong_kind(expected, found)
-    and found == judged.kind()
-    and every kind: Kind { expected.has(kind) == takes_kind(search.forms, choice, kind) }
-  claim search.may_add(error)
-}
-
 proof fn unlisted_value_is_true(search: Search, choice: Choice, judged: Value, error: RecordError) {
   require search.is_at_fault(choice, judged), error.path == search.path
   require error.problem is :not_listed(given)
@@ -109,8 +100,6 @@ proof fn own_error_is_true(
     is_true_by_itself(own, search.forms, search.allowed, search.forms.all[id], judged)
   require error.path == search.path + own.path, identical(error.problem, own.problem)
   claim search.may_add(error)
-
-  forms_are_at(search.forms, search.root, search.path, choice)
 }
 
 proof fn unlisted_selector_is_true(

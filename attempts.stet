@@ -82,11 +82,10 @@ pub fn Attempts.cached(
 
   pool = choice.pools.get(try kind_given(sort)) else return attempt(forms, choice.ids, sort, sent)
   var known = @cache.take() else Box.of(Cache())
-  if not known.value.has((sort, pool)) {
-    known.value[(sort, pool)] = attempt(forms, forms.pools[pool], sort, sent)
-  }
-
-  tried = copy known.value[(sort, pool)]
+  tried = copy known.value.get_or_insert_by(
+    (sort, pool),
+    () => attempt(forms, forms.pools[pool], sort, sent),
+  )
   @cache = known
   proof pool_has_the_same_attempt(tried, forms, choice.ids, forms.pools[pool], sort, sent)
   tried

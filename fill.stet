@@ -134,7 +134,7 @@ inline fn fill_members(
 }
 
 // Completes a record whose members that were `sent` are cleaned already.
-fn add_defaults(
+inline fn add_defaults(
   forms: Forms,
   plans: Plans,
   own_plans: FieldPlans,

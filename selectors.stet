@@ -82,6 +82,7 @@ fn for_each_choice(
 
   var found = SelectorsByIds()
   for ids in choices {
+    if ids.size < 2 { continue }
     if by_records.get(records_among(forms, ids)) is some(names) and not names.is_empty() {
       found[ids] = names
     }

@@ -22,7 +22,13 @@ spec fn are_kinds_of(kinds: [Kind], values: [Value]) -> Bool {
 pub fn Listing.of(take values: List<Value>) -> Listing {
   claim identical(result.values, old values)
 
-  kinds = Kind.all.filter(kind => values.any(value => value.kind() == kind))
+  var kinds = List<Kind>()
+  for at, value in values {
+    invariant are_kinds_of(kinds, values[..at])
+
+    kinds.push_unique(value.kind())
+  }
+
   index = if values.size > short_size { Index.of(values) } else { none }
   Listing { values, kinds, index }
 }
